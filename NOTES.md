@@ -1,0 +1,15 @@
+# Notes
+
+## Open questions about the spec
+- **What does a table drop where none of its rows has any weight?** Here it drops nothing, and so does a roll that reaches it from another table. Sharing that roll among the outer table's other rows would silently raise their chances above what their weights say.
+- **When is a fraction too large?** Here, when the lowest common denominator of one table's chances, in some region and at some level, is over 2^63 - 1. Larger numbers on the way to that answer don't count.
+- **Is a loop refused if no roll could follow it,** because one of its rows has no weight, or its rows apply in different regions? Here it is, so that changing a weight can never bring a loop to life.
+
+## Rules that must always hold
+1. An item drops with exactly the chance that its nested weights imply, and that's the chance that a designer is told.
+2. An item with no weight never drops.
+3. A draw wastes no random bits, and never uses one twice.
+4. An item's sources are all the places where it drops, best first by exact odds.
+5. A table that includes itself, or whose fractions grow too large, is refused by name, and no other table is refused for those reasons.
+6. Tables with the same odds share their bits.
+7. A damaged image is refused when it's opened, and never crashes the server later.
