@@ -1,0 +1,176 @@
+// Reads the text that world builders write. README.md describes it.
+
+import ./refusal { Refusal }
+import ./world { Level, Levels, Row, Table, Target, Weight, World }
+
+// A line that isn't blank, without its comment.
+type Line { number: Int, words: List<Str> }
+
+const byte_order_mark = "\u{feff}"
+
+pub fn parse(source: Str) -> World fails Refusal {
+  lines = split_lines(source.trim_prefix(byte_order_mark))
+  header_size = lines.find_where(line => line.begins_table()) else lines.size
+  var world = parse_header(lines[..header_size])
+
+  // Tables are declared first, so that a row can name one that's further down.
+  for line in lines {
+    if line.begins_table() { declare_table(edit world, line) }
+  }
+
+  var current = -1
+  for line in lines[header_size..] {
+    if line.begins_table() {
+      current += 1
+    } else {
+      row = parse_row(edit world, line)
+      world.tables.value_at(current).rows.push(row)
+    }
+  }
+
+  world
+}
+
+fn split_lines(source: Str) -> List<Line> {
+  var lines = List<Line>()
+  for index, text in source.lines() {
+    words = text.cut('#').0.words().list()
+    if not words.is_empty() { lines.push(Line { number: index + 1, words }) }
+  }
+
+  lines
+}
+
+fn Line.begins_table(self) -> Bool { @words is ["table", ..] }
+
+fn Line.refusal(self, problem: Str) -> Refusal { :bad_line(@number, problem) }
+
+fn Line.check_name(self, name: Str) {
+  // A comma is refused so that "regions a, b" doesn't declare a region called "a,".
+  if name is "in" | "at" or name.starts_with("@") or name.has(',') {
+    fail @refusal("'{name}' can't be a name")
+  }
+}
+
+// Returns a world that has no tables yet.
+fn parse_header(lines: [Line]) -> World {
+  var regions = Set<Text>(), levels: Levels? = none
+  for line in lines {
+    match line.words {
+      ["regions", _, ..] => for name in line.words[1..] {
+        line.check_name(name)
+        if not regions.add(name) { fail line.refusal("there's already a region '{name}'") }
+      }
+      ["levels", range] => {
+        if levels is not none { fail line.refusal("the levels have already been given") }
+        levels = parse_levels(range)
+          else fail line.refusal("'{range}' isn't a range of levels, such as 1-60, within 0-65535")
+      }
+      else => fail line.refusal("expected 'regions NAMES', 'levels FIRST-LAST' or 'table NAME'")
+    }
+  }
+
+  if regions.is_empty() { fail missing_header("regions") }
+  World {
+    levels: levels else fail missing_header("levels"),
+    regions,
+    tables: Map(),
+    outcomes: Set<Text>.of(["nothing"]),
+  }
+}
+
+fn missing_header(keyword: Str) -> Refusal {
+  :bad_line(1, "a '{keyword}' line has to come before the tables")
+}
+
+fn declare_table(edit world: World, line: Line) {
+  [_, name] = line.words else fail line.refusal("a table's name has to be one word")
+  line.check_name(name)
+  if world.tables.has(name) { fail line.refusal("there's already a table '{name}'") }
+  world.tables[name] = Table {}
+}
+
+// Reads "WEIGHT TARGET", and then "in REGIONS" and "at LEVELS" if they're there, in either order.
+fn parse_row(edit world: World, line: Line) -> Row {
+  [weight_word, target_word, ..] =
+    line.words else fail line.refusal("a row needs a weight and something to drop")
+
+  (weight, step) = parse_weight(weight_word)
+    else fail line.refusal("'{weight_word}' isn't a weight, such as 5 or 5+2/level, below 2^63")
+
+  var regions: List<Size>? = none, own_levels: Levels? = none
+  var rest = line.words[2..]
+  while rest is [keyword, ..] {
+    decreases rest.size
+
+    end = 1 + (rest[1..].find_where(word => word is "in" | "at") else (rest.size - 1))
+    match keyword {
+      "in" if regions is none => regions = parse_row_regions(world, line, rest[1..end])
+      "at" if own_levels is none => own_levels = parse_row_levels(world, line, rest[1..end])
+      else => fail line.refusal("didn't expect '{keyword}' here")
+    }
+
+    rest = rest[end..]
+  }
+
+  levels = own_levels else world.levels
+  last_weight = i128(step) * (levels.last - levels.first) + weight
+  if not 0 <= last_weight <= Int.max_value() {
+    fail line.refusal("the weight would reach {last_weight} at level {levels.last}")
+  }
+
+  Row { target: parse_target(edit world, line, target_word), regions, levels, weight, step }
+}
+
+fn parse_target(edit world: World, line: Line, word: Str) -> Target {
+  if word.strip_prefix("@") is some(name) {
+    return :nested(world.tables.position(name) else fail line.refusal("there's no table '{name}'"))
+  }
+
+  if world.outcomes.position(word) is some(outcome) { return :outcome(u32(outcome)) }
+  line.check_name(word)
+  world.outcomes.add(word)
+  :outcome(u32.of(world.outcomes.size - 1) else fail line.refusal("there are over 2^32 items"))
+}
+
+fn parse_row_regions(world: World, line: Line, names: [Str]) -> List<Size> {
+  if names.is_empty() { fail line.refusal("'in' needs at least one region") }
+  names.map(name => {
+    Size(world.regions.position(name) else fail line.refusal("there's no region '{name}'"))
+  })
+}
+
+// Reads levels as parse_levels does, or "10+" for level 10 and up.
+fn parse_row_levels(world: World, line: Line, words: [Str]) -> Levels {
+  [word] = words else fail line.refusal("'at' needs one range of levels, such as 7, 7-9 or 7+")
+  range: Text = if word.strip_suffix("+") is some(first) {
+    "{first}-{world.levels.last}"
+  } else {
+    word
+  }
+
+  if parse_levels(range) is some(levels)
+      and world.levels.has(levels.first)
+      and world.levels.has(levels.last) {
+    return levels
+  }
+
+  fail line.refusal("'{word}' isn't a range of levels within {world.levels}")
+}
+
+// Reads "7" or "7-9".
+fn parse_levels(word: Str) -> Levels? {
+  (first_word, last_word) = word.cut('-')
+  first = try Level.of(try first_word.parse_digits(10))
+  last = try Level.of(try (last_word else first_word).parse_digits(10))
+  if first <= last { Levels { first, last } } else { none }
+}
+
+// Reads "5", "5+2/level" or "5-2/level", as a weight and its step.
+fn parse_weight(word: Str) -> (Weight, Int)? {
+  ramp = word.strip_suffix("/level") else return (try word.parse_digits(10), 0)
+  sign_at = try ramp.find_in(signs)
+  (try ramp.bytes[..sign_at].parse_digits(10), try ramp.bytes[sign_at..].to_int())
+}
+
+const signs = ascii_set("+-")

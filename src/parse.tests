@@ -1,0 +1,96 @@
+const header = "regions fen crypt peak\nlevels 1-60\n"
+
+fn problem_in(source: Str) -> Text {
+  _ = parse(source) catch refusal { return "{refusal}" }
+  "no problem"
+}
+
+fn problem_in_row(row: Str) -> Text {
+  problem_in("{header}table rat\n{row}").trim_prefix("line 4: ")
+}
+
+test "every kind of row" {
+  world = parse("""
+    # A comment.
+    levels 1-60
+    regions fen crypt
+    regions peak
+
+    table goblin  # Another.
+      60 nothing
+      5+2/level @gem in peak fen at 10+
+      9-3/level dagger at 2-5 in crypt
+    table gem
+      0 ruby at 7
+    """)
+
+  expect world.regions.keys() == ["fen", "crypt", "peak"]
+  expect world.outcomes.keys() == ["nothing", "dagger", "ruby"]
+  expect world.tables["goblin"].rows == [
+    Row { target: :outcome(0), regions: none, levels: world.levels, weight: 60, step: 0 },
+    Row {
+      target: :nested(1),
+      regions: [2, 0],
+      levels: Levels { first: 10, last: 60 },
+      weight: 5,
+      step: 2,
+    },
+    Row {
+      target: :outcome(1),
+      regions: [1],
+      levels: Levels { first: 2, last: 5 },
+      weight: 9,
+      step: -3,
+    },
+  ]
+
+  expect "{world.levels} {world.tables["gem"].rows[0].levels}" == "1-60 7"
+}
+
+test "a file that was saved on Windows" {
+  expect parse("\u{feff}regions fen\r\nlevels 1\r\ntable rat\r\n\t1 épée\r\n")
+    == parse("regions fen\nlevels 1\ntable rat\n1 épée")
+}
+
+test problem_in {
+  ""                         => "line 1: a 'regions' line has to come before the tables"
+  "regions a\ntable t"       => "line 1: a 'levels' line has to come before the tables"
+  "regions a a"              => "line 1: there's already a region 'a'"
+  "regions a, b"             => "line 1: 'a,' can't be a name"
+  "levels 1\n\nlevels 2"     => "line 3: the levels have already been given"
+  "levels 0-65536"           => "line 1: '0-65536' isn't a range of levels, such as 1-60, within 0-65535"
+  "1 ruby"                   => "line 1: expected 'regions NAMES', 'levels FIRST-LAST' or 'table NAME'"
+  "{header}table big rat"    => "line 3: a table's name has to be one word"
+  "{header}table @rat"       => "line 3: '@rat' can't be a name"
+  "{header}table t\ntable t" => "line 4: there's already a table 't'"
+}
+
+test problem_in_row {
+  "ruby"                  => "a row needs a weight and something to drop"
+  "1 @gem"                => "there's no table 'gem'"
+  "1 in"                  => "'in' can't be a name"
+  "1 red ruby"            => "didn't expect 'ruby' here"
+  "1 ruby in"             => "'in' needs at least one region"
+  "1 ruby in moon"        => "there's no region 'moon'"
+  "1 ruby in fen in peak" => "didn't expect 'in' here"
+  "1 ruby at 1 at 2"      => "didn't expect 'at' here"
+  "1 ruby at 1 2"         => "'at' needs one range of levels, such as 7, 7-9 or 7+"
+  "59-1/level ruby"       => "no problem"
+  "58-1/level ruby"       => "the weight would reach -1 at level 60"
+}
+
+test "a weight has to be a whole number that fits" {
+  weight = each("-1", "+1", "1.5", "1/level", "1+/level", "1+-1/level", "9223372036854775808")
+  expect problem_in_row("{weight} ruby").starts_with("'{weight}' isn't a weight")
+}
+
+test "a weight can't grow past the largest Int" {
+  expect problem_in_row("9223372036854775806+1/level ruby at 1-2") == "no problem"
+  expect problem_in_row("9223372036854775806+1/level ruby at 1-3")
+    == "the weight would reach 9223372036854775808 at level 3"
+}
+
+test "a row's levels have to be among the world's" {
+  range = each("0", "61", "61+", "50-70", "9-7", "7-", "7-9+", "high")
+  expect problem_in_row("1 ruby at {range}") == "'{range}' isn't a range of levels within 1-60"
+}

@@ -1,0 +1,50 @@
+// Treasure tables as their builders wrote them, with each name replaced by its number.
+
+import ./odds { Outcome }
+
+// An image stores a level in two bytes.
+pub type Level = Int where 0 <= it <= 0xffff
+
+// Both ends are included.
+pub data Levels { first: Level, last: Level } where first <= last
+
+pub fn Levels.has(self, level: Int) -> Bool { @first <= level <= @last }
+
+pub Levels is Shown {
+  fn text(self) -> Text {
+    if @first == @last { "{@first}" } else { "{@first}-{@last}" }
+  }
+}
+
+pub type Weight = Int where it >= 0
+
+pub type Target = outcome(Outcome) | nested(Size)
+
+pub data Row {
+  target: Target,
+  regions: List<Size>?,  // This is none if the row applies everywhere.
+  levels: Levels,
+  weight: Weight,  // This is the weight at the row's first level.
+  step: Int,       // This is added for each level after that.
+} where 0 <= weight + step * (levels.last - levels.first) <= Int.max_value()
+
+pub fn Row.applies_in(self, region: Size) -> Bool { (@regions else return true).has(region) }
+
+pub fn Row.weight_at(self, region: Size, level: Level) -> Weight {
+  spec is_elsewhere = @regions is some(regions) and not regions.has(region)
+
+  claim never panics
+  claim if is_elsewhere or level < @levels.first or level > @levels.last {
+    result == 0
+  } else {
+    result == @weight + @step * (level - @levels.first)
+  }
+
+  if not (@levels.has(level) and @applies_in(region)) { return 0 }
+  @weight + @step * (level - @levels.first)
+}
+
+pub data Table { rows: List<Row> = [] }
+
+// The number of a region, a table or an outcome is its position here.
+pub data World { levels: Levels, regions: Set<Text>, tables: Map<Text, Table>, outcomes: Set<Text> }
