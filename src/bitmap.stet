@@ -1,0 +1,131 @@
+// A packed row of bits, which can count its ones and find the nth of them without reading them all.
+//
+//   4 bytes each   for each block of 512 bits after the first, the number of ones before it
+//   the rest       the bits, lowest first, padded with zeros to a whole byte
+
+const block_bits = 512
+
+// Bits are read a word at a time, so this many bytes have to follow a row. Their values don't
+// matter.
+pub const slack = 8
+
+// The number of bits in a row.
+pub type Width = Int where 1 <= it <= 0xffff_ffff
+
+// The row is at the start of `bytes`.
+pub data Bitmap { bytes: [u8], width: Width }
+
+pub fn packed_size(width: Width) -> Size { 4 * last_block(width) + (width + 7) / 8 }
+
+fn last_block(width: Width) -> Size { (width - 1) / block_bits }
+
+// Appends a row, given a function that returns each 64 of its bits.
+pub fn write(edit output: List<u8>, width: Width, word_at: fn(Int) -> u64) {
+  end = output.size + packed_size(width)
+  var ones = 0
+  for block in 0..last_block(width) {
+    for index in 0..block_bits / 64 {
+      ones += word_at(block * block_bits / 64 + index).count_ones()
+    }
+
+    output.put_le32(u32(ones))
+  }
+
+  for index in 0..width.ceil_div(64) { output.put_le64(word_at(index)) }
+  output.truncate(end)
+}
+
+pub fn Bitmap.count_ones(self) -> Int {
+  block = last_block(@width)
+  var ones = @ones_before(block)
+  for index in block * block_bits / 64..@width.ceil_div(64) { ones += @word(index).count_ones() }
+  ones
+}
+
+// Returns the position of the one that has `rank` ones before it. The row must have such a one.
+pub inline fn Bitmap.select(self, rank: Int) -> Int {
+  var block = 0, candidates = last_block(@width) + 1
+  while candidates > 1 {
+    half = candidates / 2
+    block += half * Int(@ones_before(block + half) <= rank)
+    candidates -= half
+  }
+
+  var left = rank - @ones_before(block), index = block * block_bits / 64
+  loop {
+    // The search stops before it counts any bits that lie past the row's end.
+    word = @unmasked_word(index)
+    if left < word.count_ones() { return 64 * index + select_in_word(word, left) }
+    left -= word.count_ones()
+    index += 1
+  }
+}
+
+// Returns 64 of the bits, with zeros for any that are past the row's end.
+pub fn Bitmap.word(self, index: Int) -> u64 {
+  require 0 <= 64 * index < @width
+
+  @unmasked_word(index) & (u64.max_value() >> max(64 * (index + 1) - @width, 0))
+}
+
+fn Bitmap.unmasked_word(self, index: Int) -> u64 {
+  @bytes.load_le64(4 * last_block(@width) + 8 * index)
+}
+
+fn Bitmap.ones_before(self, block: Int) -> Int {
+  if block == 0 { 0 } else { @bytes.load_le32(4 * (block - 1)) }
+}
+
+const each_byte: u64 = 0x0101_0101_0101_0101
+const high_bits: u64 = 0x8080_8080_8080_8080
+
+// Finds the right byte by comparing `rank` with all eight running counts at once, and then looks up
+// the bit, so there's no branch to mispredict (Vigna, "Broadword implementation of rank/select").
+inline fn select_in_word(word: u64, rank: Int) -> Int {
+  require 0 <= rank < 64
+
+  pairs = word -% ((word >> 1) & 0x5555_5555_5555_5555)
+  nibbles = (pairs & 0x3333_3333_3333_3333) +% ((pairs >> 2) & 0x3333_3333_3333_3333)
+  running = ((nibbles +% (nibbles >> 4)) & 0x0f0f_0f0f_0f0f_0f0f) *% each_byte
+  passed = (((u64(rank) *% each_byte) | high_bits) -% running) & high_bits
+  start = 8 * passed.count_ones()
+  left = rank - Int(((running <<% 8) >> start) & 0xff)
+  start + ones_in_byte[(word >> start) & 0xff][left]
+}
+
+// For each value of a byte, the positions of its ones.
+const ones_in_byte = list_ones_in_bytes()
+
+fn list_ones_in_bytes() -> [[u8; 8]; 256] {
+  var positions = [[u8(0); 8]; 256]
+  for byte in 0..256 {
+    var rest = u8(byte)
+    for rank in 0..u8(byte).count_ones() {
+      positions[byte][rank] = u8(rest.trailing_zeros())
+      rest &= rest - 1
+    }
+  }
+
+  positions
+}
+
+// Flips a square of bits over, so that bit j of word i becomes bit i of word j.
+pub fn transpose(edit square: [u64; 64]) {
+  swap_corners(edit square, 32, 0x0000_0000_ffff_ffff)
+  swap_corners(edit square, 16, 0x0000_ffff_0000_ffff)
+  swap_corners(edit square, 8, 0x00ff_00ff_00ff_00ff)
+  swap_corners(edit square, 4, 0x0f0f_0f0f_0f0f_0f0f)
+  swap_corners(edit square, 2, 0x3333_3333_3333_3333)
+  swap_corners(edit square, 1, 0x5555_5555_5555_5555)
+}
+
+// In each tile whose side is twice `side`, swaps the two quarters that are off the diagonal.
+inline fn swap_corners(edit square: [u64; 64], side: Int, low_columns: u64) {
+  for tile in 0..32 / side {
+    for row in 2 * side * tile..2 * side * tile + side {
+      difference = ((square[row] >> side) ^ square[row + side]) & low_columns
+      square[row] ^= difference <<% side
+      square[row + side] ^= difference
+    }
+  }
+}
