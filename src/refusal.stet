@@ -9,6 +9,8 @@ pub type Refusal =
   | includes_itself(List<Text>)
   // The chances here have no common denominator below 2^63, though those of its nested tables do.
   | fractions_too_large(Place)
+  // An image's offsets have 32 bits.
+  | image_too_large
 
 pub Refusal is Shown {
   fn text(self) -> Text {
@@ -21,6 +23,7 @@ pub Refusal is Shown {
         "the fractions of table '{place.table_name}' grow too large in {place.region} at level "
           + "{place.level}: their common denominator has to be below 2^63"
       }
+      :image_too_large => "the image would be larger than 4 GiB"
     }
   }
 }

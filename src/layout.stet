@@ -1,0 +1,108 @@
+// How an image is laid out. Numbers are little-endian, and offsets count from the image's start.
+//
+//   4 bytes        "LOOT"
+//   2 bytes        the format's version
+//   2 * 2 bytes    the first and last levels
+//   3 lists        the names of the regions, tables and outcomes: a varint size, and then words
+//   4 bytes each   the directory: for each table, and each region in turn, a schedule's offset
+//   the pieces     schedules, trees (see tree.stet) and labels, with no two alike
+//   8 bytes        the CRC-64 of all that, which is also the slack that lets pieces be read by words
+
+import cursor
+import cursor/low_bits
+import ./odds { Outcome }
+import ./world { Level, Levels }
+
+pub const magic = "LOOT"
+pub const version: u16 = 1
+pub const checksum_size = 8
+
+// The number of a region, a table or an outcome is its position here.
+pub data Header { levels: Levels, regions: Set<Text>, tables: Set<Text>, outcomes: Set<Text> }
+
+pub fn Header.encode(self) -> List<u8> {
+  var output = copy magic.bytes
+  output.put_le16(version)
+  output.put_le16(u16(@levels.first))
+  output.put_le16(u16(@levels.last))
+  put_names(edit output, @regions)
+  put_names(edit output, @tables)
+  put_names(edit output, @outcomes)
+  output
+}
+
+fn put_names(edit output: List<u8>, names: Set<Text>) {
+  cursor.put_length_prefixed(edit output, names.keys().join(" "))
+}
+
+pub fn Header.directory_size(self) -> Int { 4 * @tables.size * @regions.size }
+
+// Returns the offset of an entry within the directory.
+pub fn Header.directory_entry(self, table_id: Int, region: Int) -> Int {
+  4 * (table_id * @regions.size + region)
+}
+
+pub fn Header.label_width(self) -> LabelWidth { u64(@outcomes.size - 1).bit_width() }
+
+// A run of levels with the same odds, and the offsets of their tree and its labels.
+pub data PackedBand { first_level: Level, tree: u32, labels: u32 }
+
+const band_size = 10
+
+// A table's bands in one region: a 4-byte count, and then the fields of each, in order of level.
+pub data PackedSchedule { bytes: [u8] }
+
+pub fn encode_schedule(bands: [PackedBand]) -> List<u8> {
+  var output = List<u8>()
+  output.put_le32(u32(bands.size))
+  for band in bands {
+    output.put_le16(u16(band.first_level))
+    output.put_le32(band.tree)
+    output.put_le32(band.labels)
+  }
+
+  output
+}
+
+pub fn PackedSchedule.band_count(self) -> Int { @bytes.load_le32(0) }
+
+pub fn PackedSchedule.band(self, index: Int) -> PackedBand {
+  offset = band_offset(index)
+  PackedBand {
+    first_level: @first_level(index),
+    tree: @bytes.load_le32(offset + 2),
+    labels: @bytes.load_le32(offset + 6),
+  }
+}
+
+// The level has to be one of the world's.
+pub fn PackedSchedule.band_at(self, level: Int) -> PackedBand {
+  var index = 0, candidates = @band_count()
+  while candidates > 1 {
+    half = candidates / 2
+    index += half * Int(@first_level(index + half) <= level)
+    candidates -= half
+  }
+
+  @band(index)
+}
+
+fn PackedSchedule.first_level(self, index: Int) -> Level { @bytes.load_le16(band_offset(index)) }
+
+fn band_offset(index: Int) -> Int { 4 + band_size * index }
+
+pub type LabelWidth = Int where 0 <= it <= 32
+
+// The outcome that each position in a tree stands for, in `width` bits each, lowest first.
+pub data Labels { bytes: [u8], width: LabelWidth }
+
+pub fn encode_labels(outcomes: [Outcome], width: LabelWidth) -> List<u8> {
+  var writer = low_bits.Writer()
+  for outcome in outcomes { writer.put(outcome, width) }
+  writer.finish()
+}
+
+pub fn Labels.outcome(self, position: Int) -> Outcome {
+  first_bit = position * @width
+  u32((@bytes.load_le64(first_bit >> 3) >> (first_bit & 7)) & ((u64(1) << @width) - 1))
+}

@@ -1,0 +1,16 @@
+test "labels of every width read back" (numbers: List<u32>, width: LabelWidth) {
+  outcomes = numbers.map(number => u32(Int(number) % (1 << width)))
+  bytes = encode_labels(outcomes, width) + List.filled(checksum_size, u8(0xff))
+  labels = Labels { bytes, width }
+  expect List.filled_by(outcomes.size, position => labels.outcome(position)) == outcomes
+}
+
+test "a level belongs to the last band that starts by then" (starts: Set<Level>, level: Level) {
+  levels = starts.union(Set<Level>.of([0])).keys().sorted()
+  bands = levels.map(first => PackedBand { first_level: first, tree: ~u32(first), labels: 7 })
+  bytes = encode_schedule(bands)
+  for probe in levels + [level] {
+    expect PackedSchedule { bytes }.band_at(probe)
+      == bands.last_where(band => band.first_level <= probe)
+  }
+}

@@ -1,0 +1,70 @@
+// Writes flattened tables as an image.
+
+import crc
+import ./flatten { FlatWorld, Schedule }
+import ./layout { Header, LabelWidth, PackedBand }
+import ./odds { Odds }
+import ./refusal { Refusal }
+import ./tree
+import ./world { World }
+
+pub fn pack(world: World, flat: FlatWorld) -> List<u8> fails Refusal {
+  header = Header {
+    levels: world.levels,
+    regions: world.regions,
+    tables: Set.of(world.tables.keys()),
+    outcomes: world.outcomes,
+  }
+
+  var packer = Packer { output: header.encode(), label_width: header.label_width() }
+  directory = packer.output.size
+  if directory + header.directory_size() > u32.max_value() { fail :image_too_large }
+  packer.output.grow_by(header.directory_size(), 0)
+  for table_id, schedules in flat.schedules {
+    for region, schedule in schedules {
+      offset = packer.place_schedule(schedule, flat.odds)
+      packer.output.store_le32(directory + header.directory_entry(table_id, region), offset)
+    }
+  }
+
+  packer.output.put_le64(crc.crc64(0, packer.output))
+  packer.output
+}
+
+type Packer {
+  output: List<u8>,
+  label_width: LabelWidth,
+  piece_offsets: Map<List<u8>, u32> = Map(),
+  odds_offsets: Map<Size, (u32, u32)> = Map(),  // This saves encoding the same odds again.
+}
+
+fn Packer.place_schedule(edit self, schedule: Schedule, all_odds: Set<Odds>) -> u32 {
+  var bands = List<PackedBand>()
+  for band in schedule {
+    (tree_offset, labels) = @place_odds(band.odds_id, all_odds.key_at(band.odds_id))
+    bands.push(PackedBand { first_level: band.first_level, tree: tree_offset, labels })
+  }
+
+  @place(layout.encode_schedule(bands))
+}
+
+// Returns the offsets of a tree and its labels. Shares are sorted by chance, so odds that differ
+// only in their items get the same tree.
+fn Packer.place_odds(edit self, odds_id: Size, odds: Odds) -> (u32, u32) {
+  if @odds_offsets.get(odds_id) is some(offsets) { return offsets }
+  ways = odds.shares.map(share => Int(share.ways))
+  outcomes = odds.shares.map(share => share.outcome)
+  tree_offset = @place(tree.encode(ways, odds.total))
+  labels = @place(layout.encode_labels(outcomes, @label_width))
+  @odds_offsets[odds_id] = (tree_offset, labels)
+  (tree_offset, labels)
+}
+
+// Returns the offset of these bytes, and appends them only if no earlier piece is the same.
+fn Packer.place(edit self, take piece: List<u8>) -> u32 {
+  if @piece_offsets.get(piece) is some(offset) { return offset }
+  offset = u32.of(@output.size) else fail Refusal.image_too_large
+  @output.extend(piece)
+  @piece_offsets.put(piece, offset)
+  offset
+}
