@@ -1,7 +1,40 @@
 // Compiles nested treasure tables into Knuth-Yao trees, which draw items with exact odds.
+//
+//   image = loot.Image.open(loot.compile(source))
+//   var coins = loot.Coins(random.new(seed))
+//   item = image.drops("goblin", "crypt", 12).draw(edit coins)
 
 pub module
 
 import ./src/chance
+import ./src/coins
+import ./src/damaged
+import ./src/flatten { flatten }
+import ./src/image
+import ./src/pack { pack }
+import ./src/parse { parse }
+import ./src/refusal
+import ./src/world
 
+pub type Level = world.Level
+
+pub type Image = image.Image
+pub type Drops = image.Drops
+pub type ItemChance = image.ItemChance
 pub type Chance = chance.Chance
+pub type Levels = world.Levels
+
+pub trait Generator = coins.Generator
+pub type Coins<G: Generator> = coins.Coins<G>
+
+pub type Refusal = refusal.Refusal
+pub type Place = refusal.Place
+pub type Damaged = damaged.Damaged
+pub type Unknown = image.Unknown
+
+// Turns the text of some tables into the bytes of an image, which `Image.open` reads. The same text
+// always gives the same bytes.
+pub fn compile(source: Str) -> List<u8> fails Refusal {
+  written = parse(source)
+  pack(written, flatten(written))
+}

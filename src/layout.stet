@@ -8,8 +8,10 @@
 //   the pieces     schedules, trees (see tree.stet) and labels, with no two alike
 //   8 bytes        the CRC-64 of all that, which is also the slack that lets pieces be read by words
 
-import cursor
+import crc
+import cursor { Cursor }
 import cursor/low_bits
+import ./damaged { Damaged }
 import ./odds { Outcome }
 import ./world { Level, Levels }
 
@@ -33,6 +35,41 @@ pub fn Header.encode(self) -> List<u8> {
 
 fn put_names(edit output: List<u8>, names: Set<Text>) {
   cursor.put_length_prefixed(edit output, names.keys().join(" "))
+}
+
+// Tests the image's checksum, and returns its header and the offset of its directory.
+pub fn read_header(image: [u8]) -> (Header, Size) fails Damaged {
+  if not image.starts_with(magic) { fail :not_an_image }
+  if image.le16(magic.size) is some(found) and found != version { fail :unknown_version(found) }
+  contents = image.slice(0, image.size - checksum_size) else fail :bad_checksum
+  if image.le64(contents.size) != crc.crc64(0, contents) { fail :bad_checksum }
+
+  var input = cursor.new(contents)
+  header = Header.decode(edit input) catch cursor.Error(error) { fail :malformed(error.offset) }
+  (header, input.position())
+}
+
+fn Header.decode(edit input: Cursor) -> Header {
+  levels_offset = input.bytes(magic.size + 2).size
+  (first, last) = (input.le16(), input.le16())
+  if first > last { fail Damaged.malformed(levels_offset) }
+  Header {
+    levels: Levels { first, last },
+    regions: read_names(edit input),
+    tables: read_names(edit input),
+    outcomes: read_names(edit input),
+  }
+}
+
+fn read_names(edit input: Cursor) -> Set<Text> {
+  offset = input.position()
+  text = input.length_prefixed().utf8() else fail Damaged.malformed(offset)
+  var names = Set<Text>()
+  for name in text.words() {
+    if not names.add(name) { fail Damaged.malformed(offset) }
+  }
+
+  names
 }
 
 pub fn Header.directory_size(self) -> Int { 4 * @tables.size * @regions.size }

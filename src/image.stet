@@ -1,0 +1,100 @@
+// Draws and chances, read straight from a packed image.
+
+import ./chance { Chance }
+import ./coins { Coins, Generator }
+import ./damaged { Damaged }
+import ./layout { Header, Labels, PackedBand, PackedSchedule }
+import ./odds { nothing }
+import ./tree { Tree }
+import ./world { Levels }
+
+// A name or a level that an image doesn't have. It's a failure, so that a typo can't pass for an
+// item that never drops.
+pub type Unknown = no_table(Text) | no_region(Text) | no_item(Text) | no_level(Int)
+
+pub Unknown is Shown {
+  fn text(self) -> Text {
+    match self {
+      :no_table(name) => "there's no table '{name}'"
+      :no_region(name) => "there's no region '{name}'"
+      :no_item(name) => "there's no item '{name}'"
+      :no_level(level) => "there's no level {level}"
+    }
+  }
+}
+
+// Compiled tables. Only their names are unpacked, and nothing in an Image ever changes.
+pub type Image { pub readonly bytes: List<u8>, header: Header, directory: Size }
+
+// Opens what `compile` returned.
+pub fn Image.open(take bytes: List<u8>) -> Image fails Damaged {
+  (header, directory) = layout.read_header(bytes)
+  Image { bytes, header, directory }
+}
+
+pub fn Image.levels(self) -> Levels { @header.levels }
+
+// These three return names in the order in which they were first written.
+pub fn Image.regions(self) -> List<Text> { @header.regions.keys() }
+pub fn Image.tables(self) -> List<Text> { @header.tables.keys() }
+pub fn Image.items(self) -> List<Text> { copy @header.outcomes.keys()[1..] }
+
+// Finds what a table drops in one region at one level.
+pub fn Image.drops(self, table_name: Str, region: Str, level: Int) -> Drops fails Unknown {
+  from self
+
+  table_id = @header.tables.position(table_name) else fail :no_table(table_name)
+  region_id = @header.regions.position(region) else fail :no_region(region)
+  if not @header.levels.has(level) { fail :no_level(level) }
+  @drops_in(@schedule(table_id, region_id).band_at(level))
+}
+
+fn Image.schedule(self, table_id: Int, region: Int) -> PackedSchedule {
+  offset = @bytes.load_le32(@directory + @header.directory_entry(table_id, region))
+  PackedSchedule { bytes: @bytes[offset..] }
+}
+
+fn Image.drops_in(self, band: PackedBand) -> Drops {
+  Drops {
+    tree: Tree(@bytes[band.tree..]),
+    labels: Labels { bytes: @bytes[band.labels..], width: @header.label_width() },
+    names: @header.outcomes,
+  }
+}
+
+// One table's odds in one region at one level. It borrows its image.
+pub type Drops { tree: Tree, labels: Labels, names: read Set<Text> }
+
+// Returns the name of the item that drops, or none if nothing does.
+pub fn Drops.draw<G: Generator>(self, edit coins: Coins<G>) -> Str? {
+  from self
+
+  outcome = @labels.outcome(@tree.draw(edit coins))
+  if outcome == nothing { none } else { @names.key_at(outcome) }
+}
+
+// Returns the chance that a draw gives this item, or with "nothing", that it gives none.
+pub fn Drops.chance(self, item: Str) -> Chance fails Unknown {
+  @chance_of(@names.position(item) else fail :no_item(item))
+}
+
+fn Drops.chance_of(self, outcome: Int) -> Chance {
+  for position in 0..@tree.size {
+    if @labels.outcome(position) == outcome { return Chance(@tree.ways(position), @tree.total()) }
+  }
+
+  Chance(0, 1)
+}
+
+pub data ItemChance { item: Str, chance: Chance }
+
+// Lists all that a draw can give, likeliest first. That may include "nothing".
+pub fn Drops.chances(self) -> List<ItemChance> {
+  var chances = List<ItemChance>()
+  for position, ways in @tree.all_ways() {
+    item: Str = @names.key_at(@labels.outcome(position))
+    chances.push(ItemChance { item, chance: Chance(ways, @tree.total()) })
+  }
+
+  chances
+}

@@ -1,0 +1,65 @@
+// Small worlds whose odds were worked out by hand.
+
+import loot { Chance, Coins, Image }
+import random
+
+const source = """
+  regions fen crypt
+  levels 1-20
+
+  table goblin
+    4 nothing
+    3 coin
+    0 crown
+    1+1/level @gem at 10+
+  table gem
+    3 opal in crypt
+    1 coin in crypt
+  """
+
+fn opened(text: Str) -> Image { Image.open(loot.compile(text)) }
+
+fn listed(table_name: Str, region: Str, level: Int) -> Text {
+  image = opened(source)
+  image.drops(table_name, region, level).chances().map(row => "{row.item} {row.chance}").join(", ")
+}
+
+test listed {
+  "goblin", "crypt", 9  => "nothing 4/7, coin 3/7"
+  "goblin", "crypt", 10 => "nothing 1/2, coin 13/32, opal 3/32"
+  "goblin", "crypt", 20 => "opal 11/24, coin 23/72, nothing 2/9"
+}
+
+test "a table with no weight drops nothing, even inside another" {
+  expect listed("gem", "fen", 10) == "nothing 1/1"
+  expect listed("goblin", "fen", 10) == "nothing 5/8, coin 3/8"
+}
+
+test "an item with no weight has no chance" {
+  image = opened(source)
+  expect image.drops("goblin", "crypt", 9).chance(each("crown", "opal")) == Chance(0, 1)
+}
+
+test "a certain result takes no flips" {
+  image = opened("regions r\nlevels 0\ntable chest\n5 key\n7 key\ntable husk")
+  var coins = Coins(random.new(1))
+  expect image.drops("chest", "r", 0).draw(edit coins) == "key"
+  expect image.drops("husk", "r", 0).draw(edit coins) is none
+  expect coins.flips == 0
+}
+
+test "an image lists what it has, and names what it hasn't" {
+  image = opened(source)
+  expect image.regions() == ["fen", "crypt"] and "{image.levels()}" == "1-20"
+  expect image.tables() == ["goblin", "gem"] and image.items() == ["coin", "crown", "opal"]
+  expect image.drops("orc", "fen", 1) fails :no_table("orc")
+  expect image.drops("gem", "moon", 1) fails :no_region("moon")
+  expect image.drops("gem", "fen", each(0, 21, 65_537, Int.min_value())) fails :no_level(_)
+  expect image.drops("gem", "fen", 1).chance("gem") fails :no_item("gem")
+}
+
+test "a world may have no tables, or no items" {
+  expect opened("regions r\nlevels 1").tables().is_empty()
+  image = opened("regions r\nlevels 0-65535\ntable husk\n1 nothing")
+  expect image.drops("husk", "r", 65_535).chance("nothing") == Chance(1, 1)
+}
