@@ -1,5 +1,7 @@
 // Draws and chances, read straight from a packed image.
 
+part verify
+
 import ./chance { Chance }
 import ./coins { Coins, Generator }
 import ./damaged { Damaged }
@@ -26,10 +28,12 @@ pub Unknown is Shown {
 // Compiled tables. Only their names are unpacked, and nothing in an Image ever changes.
 pub type Image { pub readonly bytes: List<u8>, header: Header, directory: Size }
 
-// Opens what `compile` returned.
+// Opens what `compile` returned. All of it is checked now, so that no later call can meet damage.
 pub fn Image.open(take bytes: List<u8>) -> Image fails Damaged {
   (header, directory) = layout.read_header(bytes)
-  Image { bytes, header, directory }
+  image = Image { bytes, header, directory }
+  image.verify()
+  image
 }
 
 pub fn Image.levels(self) -> Levels { @header.levels }

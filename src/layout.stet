@@ -12,7 +12,7 @@ import crc
 import cursor { Cursor }
 import cursor/low_bits
 import ./damaged { Damaged }
-import ./odds { Outcome }
+import ./odds { Outcome, nothing }
 import ./world { Level, Levels }
 
 pub const magic = "LOOT"
@@ -53,12 +53,12 @@ fn Header.decode(edit input: Cursor) -> Header {
   levels_offset = input.bytes(magic.size + 2).size
   (first, last) = (input.le16(), input.le16())
   if first > last { fail Damaged.malformed(levels_offset) }
-  Header {
-    levels: Levels { first, last },
-    regions: read_names(edit input),
-    tables: read_names(edit input),
-    outcomes: read_names(edit input),
-  }
+  regions = read_names(edit input)
+  tables = read_names(edit input)
+  outcomes_offset = input.position()
+  outcomes = read_names(edit input)
+  if outcomes.position("nothing") != nothing { fail Damaged.malformed(outcomes_offset) }
+  Header { levels: Levels { first, last }, regions, tables, outcomes }
 }
 
 fn read_names(edit input: Cursor) -> Set<Text> {
@@ -101,6 +101,15 @@ pub fn encode_schedule(bands: [PackedBand]) -> List<u8> {
   output
 }
 
+// Says whether the bands are all there, and divide up the levels.
+pub fn PackedSchedule.is_sound(self, levels: Levels) -> Bool {
+  count = Int(@bytes.le32(0) else return false)
+  if count == 0 or band_offset(count) + checksum_size > @bytes.size { return false }
+  @first_level(0) == levels.first
+    and @first_level(count - 1) <= levels.last
+    and every index in 1..count { @first_level(index - 1) < @first_level(index) }
+}
+
 pub fn PackedSchedule.band_count(self) -> Int { @bytes.load_le32(0) }
 
 pub fn PackedSchedule.band(self, index: Int) -> PackedBand {
@@ -137,6 +146,18 @@ pub fn encode_labels(outcomes: [Outcome], width: LabelWidth) -> List<u8> {
   var writer = low_bits.Writer()
   for outcome in outcomes { writer.put(outcome, width) }
   writer.finish()
+}
+
+// Says whether there are `count` labels, each for a different outcome that exists.
+pub fn Labels.are_sound(self, count: Size, outcome_count: Size) -> Bool {
+  if (count * @width).ceil_div(8) + checksum_size > @bytes.size { return false }
+  var seen = Set<Outcome>()
+  for position in 0..count {
+    outcome = @outcome(position)
+    if outcome >= outcome_count or not seen.add(outcome) { return false }
+  }
+
+  true
 }
 
 pub fn Labels.outcome(self, position: Int) -> Outcome {

@@ -94,6 +94,26 @@ pub type Tree { bytes: [u8], pub readonly size: Width }
 
 pub fn Tree.new(bytes: [u8]) -> Tree { Tree { bytes, size: bytes.load_le32(size_offset) } }
 
+// Returns the tree at the start of `bytes` only if `encode` could have written it, for odds that
+// are sorted likeliest first.
+pub fn Tree.checked(bytes: [u8]) -> Tree? {
+  size = try Width.of(try bytes.le32(size_offset))
+  total = try Positive.of(try bytes.le_i64(total_offset))
+  end = header_size + stored_depth(total, size) * bitmap.packed_size(size)
+  if end + bitmap.slack > bytes.size { return none }
+
+  tree = Tree { bytes, size }
+  ways = tree.all_ways()
+  var left: Int = total, previous: Int = total
+  for count in ways {
+    if not 0 < count <= min(left, previous) { return none }
+    left -= count
+    previous = count
+  }
+
+  if left == 0 and encode(ways, total) == bytes[..end] { tree } else { none }
+}
+
 pub fn Tree.total(self) -> Positive { Int(@bytes.load_le64(total_offset)) }
 
 fn Tree.depth(self) -> Depth { stored_depth(@total(), @size) }

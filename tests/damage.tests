@@ -1,0 +1,74 @@
+// Images that were damaged by accident, or forged with a good checksum.
+
+import crc
+import loot { Image }
+import ./paths { ideal_leaves, leaves_by_depth }
+
+const source = """
+  regions a b
+  levels 1-3
+  table t
+    2 nothing
+    1 x in b at 2
+    4 @u
+  table u
+    1 y
+  """
+
+fn with_checksum(contents: [u8]) -> List<u8> {
+  concat([contents, crc.crc64(0, contents).le_bytes()])
+}
+
+// Whatever an image now says, its chances have to add up to 1 and its draws have to follow them.
+fn expect_consistent(image: Image) {
+  for table_name in image.tables() {
+    for region in image.regions() {
+      for level in [image.levels().first, 2, image.levels().last] {
+        drops = image.drops(table_name, region, level)
+        listed = drops.chances()
+        expect listed.all(row => drops.chance(row.item) == row.chance)
+        leaves = leaves_by_depth(20, (edit coins) => {
+          dropped = drops.draw(edit coins) else "nothing"
+          listed.find_where(row => row.item == dropped) else panic("an unlisted item dropped")
+        })
+
+        fractions = listed.map(row => (row.chance.numerator, row.chance.denominator))
+        expect leaves == ideal_leaves(20, fractions)
+      }
+    }
+  }
+}
+
+test "other files and other versions are told apart from damage" {
+  expect Image.open(copy source.bytes) fails :not_an_image
+  var bytes = loot.compile(source)
+  bytes[4] = 2
+  expect Image.open(bytes) fails :unknown_version(2)
+}
+
+test "an image that's cut short, or has any bit flipped, is refused" {
+  bytes = loot.compile(source)
+  for size in 4..bytes.size { expect Image.open(copy bytes[..size]) fails :bad_checksum }
+  for bit in 8 * 6..8 * bytes.size {
+    var flipped = copy bytes
+    flipped[bit / 8] ^= u8(1) << (bit % 8)
+    expect Image.open(flipped) fails :bad_checksum
+  }
+}
+
+test "an image that's cut short is refused even with a good checksum" {
+  bytes = loot.compile(source)
+  for size in 6..bytes.size - 8 {
+    expect Image.open(with_checksum(bytes[..size])) fails :malformed(_)
+  }
+}
+
+test "a forged image is either refused or works" {
+  mask = each(u8(1), 2, 4, 8, 16, 32, 64, 128, 255)
+  bytes = loot.compile(source)
+  for offset in 6..bytes.size - 8 {
+    var forged = copy bytes[..bytes.size - 8]
+    forged[offset] ^= mask
+    expect_consistent(Image.open(with_checksum(forged)) catch :malformed(_) { continue })
+  }
+}
