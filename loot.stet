@@ -21,6 +21,7 @@ pub type Level = world.Level
 pub type Image = image.Image
 pub type Drops = image.Drops
 pub type ItemChance = image.ItemChance
+pub type Source = image.Source
 pub type Chance = chance.Chance
 pub type Levels = world.Levels
 

@@ -1,6 +1,6 @@
 // Draws and chances, read straight from a packed image.
 
-part verify
+part sources, verify
 
 import ./chance { Chance }
 import ./coins { Coins, Generator }

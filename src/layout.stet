@@ -121,6 +121,11 @@ pub fn PackedSchedule.band(self, index: Int) -> PackedBand {
   }
 }
 
+pub fn PackedSchedule.levels_of(self, index: Int, world_levels: Levels) -> Levels {
+  last = if index + 1 < @band_count() { @first_level(index + 1) - 1 } else { world_levels.last }
+  Levels { first: @first_level(index), last }
+}
+
 // The level has to be one of the world's.
 pub fn PackedSchedule.band_at(self, level: Int) -> PackedBand {
   var index = 0, candidates = @band_count()

@@ -21,6 +21,7 @@ fn with_checksum(contents: [u8]) -> List<u8> {
 
 // Whatever an image now says, its chances have to add up to 1 and its draws have to follow them.
 fn expect_consistent(image: Image) {
+  for item in image.items() { expect image.sources(item) succeeds }
   for table_name in image.tables() {
     for region in image.regions() {
       for level in [image.levels().first, 2, image.levels().last] {

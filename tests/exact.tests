@@ -1,7 +1,7 @@
 // Random worlds, from their text to their draws, against the plain model.
 
 import loot { Chance, Image }
-import ./model { Ratio, Sketch }
+import ./model { Ratio, Sketch, Spot }
 import ./paths { ideal_leaves, leaves_by_depth }
 
 // Returns none only for a world that the model would refuse too.
@@ -44,4 +44,28 @@ test "over all series of up to 70 flips, each item drops with just its chance" (
   })
 
   expect leaves == ideal_leaves(70, chances.map(chance => (chance.numerator, chance.denominator)))
+}
+
+test "an item's sources are all the places where it drops, best first" (seed: Int) {
+  sketch = Sketch.random(seed)
+  image = compiled(sketch) else return
+  for item in image.items() {
+    // Each spot goes in before the first that's worse, so ties stay in order.
+    var expected = List<(Spot, Ratio)>()
+    for spot in sketch.spots() {
+      chance = sketch.chance(spot, item)
+      if chance.top.is_zero() { continue }
+      expected.insert(expected.count(((_, other)) => not chance.exceeds(other)), (spot, chance))
+    }
+
+    var found = List<(Spot, Ratio)>()
+    for source in image.sources(item) {
+      for level in source.levels.first..=source.levels.last {
+        spot = Spot { table_name: source.table_name, region: source.region, level }
+        found.push((spot, to_ratio(source.chance)))
+      }
+    }
+
+    expect found == expected
+  }
 }

@@ -63,3 +63,36 @@ test "a world may have no tables, or no items" {
   image = opened("regions r\nlevels 0-65535\ntable husk\n1 nothing")
   expect image.drops("husk", "r", 65_535).chance("nothing") == Chance(1, 1)
 }
+
+fn sources_of(item: Str, tables: Str) -> List<Text> {
+  image = opened("regions fen crypt\nlevels 1-20\n{tables}")
+  image.sources(item).map(place => "{place}")
+}
+
+test "an item with no weight has no sources, and a misspelled one fails" {
+  expect sources_of("crown", "table rat\n0 crown\n1 tail").is_empty()
+  expect sources_of("crwon", "table rat\n1 crown") fails :no_item("crwon")
+}
+
+test "a source spans levels where only other items change, but not a gap" {
+  tables = "table rat\n1 gem in fen at 1-9\n1 gem in fen at 15+\n1 tail at 1-5\n1 fang at 6+"
+  expect sources_of("gem", tables) == ["1/2 from rat in fen at 1-9", "1/2 from rat in fen at 15-20"]
+}
+
+test "sources are ranked even where floats would tie" {
+  expect sources_of(
+    "gem",
+    """
+      table worse
+        1 gem in fen
+        4611686018427387904 nothing
+      table better
+        1 gem in fen
+        4611686018427387903 nothing
+      """,
+  )
+    == [
+      "1/4611686018427387904 from better in fen at 1-20",
+      "1/4611686018427387905 from worse in fen at 1-20",
+    ]
+}
