@@ -9,18 +9,16 @@ import ./tree
 import ./world { World }
 
 pub fn pack(world: World, flat: FlatWorld) -> List<u8> fails Refusal {
-  header = Header {
-    levels: world.levels,
-    regions: world.regions,
-    tables: Set.of(world.tables.keys()),
-    outcomes: world.outcomes,
-  }
+  // A helper's odds are already mixed into the tables that include it.
+  tables = Set.of(world.tables.keys().filter(name => not world.tables[name].is_helper))
+  header = Header { levels: world.levels, regions: world.regions, tables, outcomes: world.outcomes }
 
   var packer = Packer { output: header.encode(), label_width: header.label_width() }
   directory = packer.output.size
   if directory + header.directory_size() > u32.max_value() { fail :image_too_large }
   packer.output.grow_by(header.directory_size(), 0)
-  for table_id, schedules in flat.schedules {
+  for position, schedules in flat.schedules {
+    table_id = header.tables.position(world.tables.key_at(position)) else continue
     for region, schedule in schedules {
       offset = packer.place_schedule(schedule, flat.odds)
       packer.output.store_le32(directory + header.directory_entry(table_id, region), offset)

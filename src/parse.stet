@@ -41,7 +41,7 @@ fn split_lines(source: Str) -> List<Line> {
   lines
 }
 
-fn Line.begins_table(self) -> Bool { @words is ["table", ..] }
+fn Line.begins_table(self) -> Bool { @words is ["table" | "helper", ..] }
 
 fn Line.refusal(self, problem: Str) -> Refusal { :bad_line(@number, problem) }
 
@@ -84,10 +84,10 @@ fn missing_header(keyword: Str) -> Refusal {
 }
 
 fn declare_table(edit world: World, line: Line) {
-  [_, name] = line.words else fail line.refusal("a table's name has to be one word")
+  [keyword, name] = line.words else fail line.refusal("a table's name has to be one word")
   line.check_name(name)
   if world.tables.has(name) { fail line.refusal("there's already a table '{name}'") }
-  world.tables[name] = Table {}
+  world.tables[name] = Table { is_helper: keyword == "helper" }
 }
 
 // Reads "WEIGHT TARGET", and then "in REGIONS" and "at LEVELS" if they're there, in either order.

@@ -44,7 +44,8 @@ pub fn Row.weight_at(self, region: Size, level: Level) -> Weight {
   @weight + @step * (level - @levels.first)
 }
 
-pub data Table { rows: List<Row> = [] }
+// A helper is only there for other tables to include.
+pub data Table { is_helper: Bool, rows: List<Row> = [] }
 
 // The number of a region, a table or an outcome is its position here.
 pub data World { levels: Levels, regions: Set<Text>, tables: Map<Text, Table>, outcomes: Set<Text> }

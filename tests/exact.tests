@@ -19,7 +19,7 @@ fn to_ratio(chance: Chance) -> Ratio { Ratio(chance.numerator, chance.denominato
 test "every chance is the fraction that its nested weights imply" (seed: Int) {
   sketch = Sketch.random(seed)
   image = compiled(sketch) else return
-  for spot in sketch.spots() {
+  for spot in sketch.playable_spots() {
     drops = image.drops(spot.table_name, spot.region, spot.level)
     for item in image.items() + ["nothing"] {
       chance = drops.chance(item)
@@ -52,7 +52,7 @@ test "an item's sources are all the places where it drops, best first" (seed: In
   for item in image.items() {
     // Each spot goes in before the first that's worse, so ties stay in order.
     var expected = List<(Spot, Ratio)>()
-    for spot in sketch.spots() {
+    for spot in sketch.playable_spots() {
       chance = sketch.chance(spot, item)
       if chance.top.is_zero() { continue }
       expected.insert(expected.count(((_, other)) => not chance.exceeds(other)), (spot, chance))

@@ -96,3 +96,13 @@ test "sources are ranked even where floats would tie" {
       "1/4611686018427387905 from worse in fen at 1-20",
     ]
 }
+
+test "a helper passes on its odds, but isn't a place to find anything" {
+  tables = "helper gem\n1 opal in fen\ntable rat\n1 @gem\n3 tail"
+  expect sources_of("opal", tables) == ["1/4 from rat in fen at 1-20"]
+  expect opened("regions fen\nlevels 1\n{tables}").tables() == ["rat"]
+}
+
+test "a helper that includes itself is refused, even if nothing uses it" {
+  expect loot.compile("regions fen\nlevels 1\nhelper gem\n1 @gem") fails :includes_itself(["gem"])
+}

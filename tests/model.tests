@@ -20,6 +20,8 @@ pub data Entry {
 
 pub data Sketch { tables: Map<Text, List<Entry>> }
 
+const helper_name = "t2"
+
 // Most of these are valid. Some have a loop, and some have fractions that are too large.
 pub fn Sketch.random(seed: Int) -> Sketch {
   var rng = random.new(seed)
@@ -58,7 +60,7 @@ fn random_entry(edit rng: random.Rng, owner: Int, table_count: Int) -> Entry {
 pub fn Sketch.source(self) -> Text {
   var text = "regions {regions.join(" ")}\nlevels {first_level}-{last_level}\n"
   for name, entries in @tables {
-    text.add("table {name}\n")
+    text.add("{if name == helper_name { "helper" } else { "table" }} {name}\n")
     for entry in entries {
       text.add("{entry.weight}{if entry.step < 0 { "" } else { "+" }}{entry.step}/level")
       text.add(" {entry.target} at {entry.first}-{entry.last}")
@@ -80,6 +82,10 @@ pub fn Sketch.spots(self) -> List<Spot> {
   }
 
   spots
+}
+
+pub fn Sketch.playable_spots(self) -> List<Spot> {
+  @spots().filter(spot => spot.table_name != helper_name)
 }
 
 pub fn Sketch.includes(self, outer: Str, inner: Str) -> Bool {
