@@ -3,7 +3,7 @@
 //   4 bytes each   for each block of 512 bits after the first, the number of ones before it
 //   the rest       the bits, lowest first, padded with zeros to a whole byte
 
-const block_bits = 512
+const block_words = 8
 
 // Bits are read a word at a time, so this many bytes have to follow a row. Their values don't
 // matter.
@@ -17,16 +17,14 @@ pub data Bitmap { bytes: [u8], width: Width }
 
 pub fn packed_size(width: Width) -> Size { 4 * last_block(width) + (width + 7) / 8 }
 
-fn last_block(width: Width) -> Size { (width - 1) / block_bits }
+fn last_block(width: Width) -> Size { (width - 1) / (64 * block_words) }
 
 // Appends a row, given a function that returns each 64 of its bits.
 pub fn write(edit output: List<u8>, width: Width, word_at: fn(Int) -> u64) {
   end = output.size + packed_size(width)
   var ones = 0
   for block in 0..last_block(width) {
-    for index in 0..block_bits / 64 {
-      ones += word_at(block * block_bits / 64 + index).count_ones()
-    }
+    for index in 0..block_words { ones += word_at(block * block_words + index).count_ones() }
 
     output.put_le32(u32(ones))
   }
@@ -38,12 +36,15 @@ pub fn write(edit output: List<u8>, width: Width, word_at: fn(Int) -> u64) {
 pub fn Bitmap.count_ones(self) -> Int {
   block = last_block(@width)
   var ones = @ones_before(block)
-  for index in block * block_bits / 64..@width.ceil_div(64) { ones += @word(index).count_ones() }
+  for index in block * block_words..@width.ceil_div(64) { ones += @word(index).count_ones() }
   ones
 }
 
 // Returns the position of the one that has `rank` ones before it. The row must have such a one.
 pub inline fn Bitmap.select(self, rank: Int) -> Int {
+  // Whatever lies past the row's end comes after that one, so it needn't be masked.
+  if @width <= 64 { return select_in_word(@bytes.load_le64(0), rank) }
+
   var block = 0, candidates = last_block(@width) + 1
   while candidates > 1 {
     half = candidates / 2
@@ -51,14 +52,18 @@ pub inline fn Bitmap.select(self, rank: Int) -> Int {
     candidates -= half
   }
 
-  var left = rank - @ones_before(block), index = block * block_bits / 64
-  loop {
-    // The search stops before it counts any bits that lie past the row's end.
-    word = @unmasked_word(index)
-    if left < word.count_ones() { return 64 * index + select_in_word(word, left) }
-    left -= word.count_ones()
-    index += 1
+  // Reading all of the block is quicker than stopping at the right word, which can't be predicted.
+  rank_in_block = rank - @ones_before(block)
+  first = block * block_words
+  var index = first, ones = 0, skipped = 0
+  for earlier in first..min(first + block_words - 1, (@width - 1) / 64) {
+    ones += @unmasked_word(earlier).count_ones()
+    is_passed = Int(ones <= rank_in_block)
+    index += is_passed
+    skipped = max(skipped, ones & -is_passed)
   }
+
+  64 * index + select_in_word(@unmasked_word(index), rank_in_block - skipped)
 }
 
 // Returns 64 of the bits, with zeros for any that are past the row's end.

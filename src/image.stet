@@ -43,6 +43,8 @@ pub fn Image.regions(self) -> List<Text> { @header.regions.keys() }
 pub fn Image.tables(self) -> List<Text> { @header.tables.keys() }
 pub fn Image.items(self) -> List<Text> { copy @header.outcomes.keys()[1..] }
 
+const cache_line = 64
+
 // Finds what a table drops in one region at one level.
 pub fn Image.drops(self, table_name: Str, region: Str, level: Int) -> Drops fails Unknown {
   from self
@@ -50,7 +52,13 @@ pub fn Image.drops(self, table_name: Str, region: Str, level: Int) -> Drops fail
   table_id = @header.tables.position(table_name) else fail :no_table(table_name)
   region_id = @header.regions.position(region) else fail :no_region(region)
   if not @header.levels.has(level) { fail :no_level(level) }
-  @drops_in(@schedule(table_id, region_id).band_at(level))
+  band = @schedule(table_id, region_id).band_at(level)
+
+  // In a large image, a draw would otherwise miss the cache several times in turn. The likeliest
+  // leaves and labels come first.
+  for line in 0..3 { @bytes.prefetch(Int(band.tree) + cache_line * line) }
+  for line in 0..2 { @bytes.prefetch(Int(band.labels) + cache_line * line) }
+  @drops_in(band)
 }
 
 fn Image.schedule(self, table_id: Int, region: Int) -> PackedSchedule {
@@ -70,7 +78,7 @@ fn Image.drops_in(self, band: PackedBand) -> Drops {
 pub type Drops { tree: Tree, labels: Labels, names: read Set<Text> }
 
 // Returns the name of the item that drops, or none if nothing does.
-pub fn Drops.draw<G: Generator>(self, edit coins: Coins<G>) -> Str? {
+pub inline fn Drops.draw<G: Generator>(self, edit coins: Coins<G>) -> Str? {
   from self
 
   outcome = @labels.outcome(@tree.draw(edit coins))

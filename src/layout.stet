@@ -165,7 +165,7 @@ pub fn Labels.are_sound(self, count: Size, outcome_count: Size) -> Bool {
   true
 }
 
-pub fn Labels.outcome(self, position: Int) -> Outcome {
+pub fn Labels.outcome(self, position: Size) -> Outcome {
   first_bit = position * @width
   u32((@bytes.load_le64(first_bit >> 3) >> (first_bit & 7)) & ((u64(1) << @width) - 1))
 }

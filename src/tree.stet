@@ -118,7 +118,7 @@ pub fn Tree.total(self) -> Positive { Int(@bytes.load_le64(total_offset)) }
 
 fn Tree.depth(self) -> Depth { stored_depth(@total(), @size) }
 
-fn Tree.leaves_at(self, depth: Int) -> Bitmap {
+fn Tree.leaves_at(self, depth: Depth) -> Bitmap {
   Bitmap { bytes: @bytes[header_size + (depth - 1) * bitmap.packed_size(@size)..], width: @size }
 }
 
