@@ -88,6 +88,11 @@ const high_bits: u64 = 0x8080_8080_8080_8080
 // the bit, so there's no branch to mispredict (Vigna, "Broadword implementation of rank/select").
 inline fn select_in_word(word: u64, rank: Int) -> Int {
   require 0 <= rank < 64
+  tested claim if rank < word.count_ones() {
+    0 <= result < 64
+      and (word >> result) & 1 == 1
+      and (word & ((u64(1) << result) - 1)).count_ones() == rank
+  }
 
   pairs = word -% ((word >> 1) & 0x5555_5555_5555_5555)
   nibbles = (pairs & 0x3333_3333_3333_3333) +% ((pairs >> 2) & 0x3333_3333_3333_3333)

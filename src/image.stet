@@ -80,6 +80,7 @@ pub type Drops { tree: Tree, labels: Labels, names: read Set<Text> }
 // Returns the name of the item that drops, or none if nothing does.
 pub inline fn Drops.draw<G: Generator>(self, edit coins: Coins<G>) -> Str? {
   from self
+  claim never allocates
 
   outcome = @labels.outcome(@tree.draw(edit coins))
   if outcome == nothing { none } else { @names.key_at(outcome) }

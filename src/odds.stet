@@ -35,21 +35,84 @@ pub fn mix(ingredients: [Ingredient]) -> Odds? {
 // Puts everything over one denominator and then reduces it. Returns none if that overflows before
 // it's reduced.
 fn mix_small(ingredients: [Ingredient]) -> Odds? {
+  claim if result is some(odds) {
+    any multiple: Int { is_weighted_mean(odds, ingredients, multiple) }
+  }
+
   var common = 1, total_weight = 0
-  for ingredient in ingredients {
+  for index, ingredient in ingredients {
+    invariant common > 0 and every done in ingredients[..index] { common % done.odds.total == 0 }
+    invariant total_weight == ingredients[..index].sum(done => done.weight)
+
     common = try checked_lcm(common, ingredient.odds.total)
     total_weight = try total_weight.checked_add(ingredient.weight)
   }
 
-  // The shares add up to this total, so nothing below can overflow.
+  // The shares add up to this total, so none of them can overflow.
   total = try total_weight.checked_mul(common)
-  var shares = List<Share>()
-  for ingredient in ingredients {
-    scale = common / ingredient.odds.total * ingredient.weight
-    for share in ingredient.odds.shares { shares.push(Share { ..share, ways: share.ways * scale }) }
+  mixed = normalize(total, pool(ingredients, common))
+  prove is_weighted_mean(mixed, ingredients, common)
+  mixed
+}
+
+// Each outcome's chance is the sum of each ingredient's weight times its chance there, divided by
+// the total weight. To say so in whole numbers, both sides are multiplied by a common denominator.
+spec fn is_weighted_mean(odds: Odds, ingredients: [Ingredient], common: Int) -> Bool {
+  total_weight = ingredients.sum(ingredient => ingredient.weight)
+  common > 0
+    and every ingredient in ingredients { common % ingredient.odds.total == 0 }
+    and every outcome: Outcome {
+      ways_of(odds.shares, outcome) * (total_weight * common)
+        == ingredients.sum(ingredient => ingredient.weighted_ways(outcome, common)) * odds.total
+    }
+}
+
+// Lists all the ingredients' shares, with each ingredient's scaled to add up to `weight * common`.
+fn pool(ingredients: [Ingredient], common: Positive) -> List<Share> {
+  claim every outcome: Outcome {
+    ways_of(result, outcome)
+      == ingredients.sum(ingredient => ingredient.weighted_ways(outcome, common))
   }
 
-  normalize(total, shares)
+  var shares = List<Share>()
+  for index, ingredient in ingredients {
+    invariant every outcome: Outcome {
+      ways_of(shares, outcome)
+        == ingredients[..index].sum(done => done.weighted_ways(outcome, common))
+    }
+
+    shares.append(
+      scaled(ingredient.odds.shares, common / ingredient.odds.total * ingredient.weight)
+    )
+  }
+
+  shares
+}
+
+// The weight times the outcome's chance, as a numerator over `common`.
+spec fn Ingredient.weighted_ways(self, outcome: Outcome, common: Int) -> Int {
+  common / @odds.total * @weight * ways_of(@odds.shares, outcome)
+}
+
+spec fn ways_of(shares: [Share], outcome: Outcome) -> Int {
+  shares.sum(share => if share.outcome == outcome { share.ways } else { 0 })
+}
+
+fn scaled(shares: [Share], factor: Int) -> List<Share> {
+  claim every outcome: Outcome {
+    ways_of(result, outcome) == factor * ways_of(shares, outcome)
+  }
+
+  var output = List<Share>()
+  for index, share in shares {
+    invariant every outcome: Outcome {
+      ways_of(output, outcome) == factor * ways_of(shares[..index], outcome)
+    }
+
+    output.push(Share { ..share, ways: share.ways * factor })
+  }
+
+  output
 }
 
 // Works out each outcome's chance by itself, in numbers of any size, since overflow on the way is
@@ -79,9 +142,29 @@ fn mix_large(ingredients: [Ingredient]) -> Odds? {
 
 // Merges, reduces and sorts shares that add up to `total`.
 fn normalize(total: Positive, take shares: List<Share>) -> Odds {
+  // No outcome's chance changes.
+  claim every outcome: Outcome {
+    ways_of(result.shares, outcome) * total == ways_of(old shares, outcome) * result.total
+  }
+
+  merged = merge(shares)
+  factor = common_factor(total, merged)
+  var reduced = divided(merged, factor)
+  reduced.sort_by_int(share => -share.ways)
+  Odds { total: total / factor, shares: reduced }
+}
+
+// Returns one share for each outcome, in order of outcome.
+fn merge(take shares: List<Share>) -> List<Share> {
+  claim every outcome: Outcome { ways_of(result, outcome) == ways_of(old shares, outcome) }
+
   var by_outcome = shares, merged = List<Share>()
   by_outcome.sort_by_int(share => share.outcome)
-  for share in by_outcome {
+  for index, share in by_outcome {
+    invariant every outcome: Outcome {
+      ways_of(merged, outcome) == ways_of(by_outcome[..index], outcome)
+    }
+
     if edit merged.last() is some(last) and last.outcome == share.outcome {
       last.ways += share.ways
     } else {
@@ -89,21 +172,46 @@ fn normalize(total: Positive, take shares: List<Share>) -> Odds {
     }
   }
 
-  var common: Int = total
-  for share in merged {
-    if common == 1 { break }
-    common = common.gcd(share.ways)
-  }
-
-  if common > 1 {
-    for edit share in merged { share.ways /= common }
-  }
-
-  merged.sort_by_int(share => -share.ways)
-  Odds { total: total / common, shares: merged }
+  merged
 }
 
-fn checked_lcm(a: Positive, b: Positive) -> Int? { (a / a.gcd(b)).checked_mul(b) }
+fn common_factor(total: Positive, shares: [Share]) -> Positive {
+  claim total % result == 0 and every share in shares { share.ways % result == 0 }
+
+  var factor = total
+  for index, share in shares {
+    invariant total % factor == 0 and every done in shares[..index] { done.ways % factor == 0 }
+
+    if factor == 1 { break }
+    factor = factor.gcd(share.ways)
+  }
+
+  factor
+}
+
+fn divided(shares: [Share], factor: Positive) -> List<Share> {
+  require every share in shares { share.ways % factor == 0 }
+  claim every outcome: Outcome {
+    ways_of(result, outcome) * factor == ways_of(shares, outcome)
+  }
+
+  var output = List<Share>()
+  for index, share in shares {
+    invariant every outcome: Outcome {
+      ways_of(output, outcome) * factor == ways_of(shares[..index], outcome)
+    }
+
+    output.push(Share { ..share, ways: share.ways / factor })
+  }
+
+  output
+}
+
+fn checked_lcm(a: Positive, b: Positive) -> Int? {
+  claim if result is some(multiple) { multiple > 0 and multiple % a == 0 and multiple % b == 0 }
+
+  (a / a.gcd(b)).checked_mul(b)
+}
 
 // A fraction of any size, in lowest terms.
 type Fraction { numerator: Nat, denominator: Nat }

@@ -88,6 +88,23 @@ fn ways_from_digits(digits: u64, total: Positive) -> Int {
   Int((i128(digits) * total + u64.max_value()) >> 64)
 }
 
+// The digits that are stored are enough to give back any numerator exactly.
+pub proof fn stored_digits_fix_the_chance(
+  ways: Positive,
+  total: Positive,
+  size: Width,
+  stored: u64,
+) {
+  require ways < total, size > 1
+  require 0 <= binary_digits(ways, total) - stored < 1 << (64 - stored_depth(total, size))
+  claim ways_from_digits(stored, total) == ways
+
+  depth = stored_depth(total, size)
+  prove total * (1 << (64 - depth)) <= 1 << 64 by { cases depth }
+  prove (binary_digits(ways, total) - stored + 1) * total <= 1 << 64
+  prove (ways - 1) * (1 << 64) < stored * total <= ways * (1 << 64)
+}
+
 // A tree that's read where it lies. It's at the start of `bytes`, and `bitmap.slack` bytes follow
 // it.
 pub type Tree { bytes: [u8], pub readonly size: Width }
