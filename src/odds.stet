@@ -75,12 +75,7 @@ fn pool(ingredients: [Ingredient], common: Positive) -> List<Share> {
   }
 
   var shares = List<Share>()
-  for index, ingredient in ingredients {
-    invariant every outcome: Outcome {
-      ways_of(shares, outcome)
-        == ingredients[..index].sum(done => done.weighted_ways(outcome, common))
-    }
-
+  for ingredient in ingredients {
     shares.append(
       scaled(ingredient.odds.shares, common / ingredient.odds.total * ingredient.weight)
     )

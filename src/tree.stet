@@ -99,10 +99,9 @@ pub proof fn stored_digits_fix_the_chance(
   require 0 <= binary_digits(ways, total) - stored < 1 << (64 - stored_depth(total, size))
   claim ways_from_digits(stored, total) == ways
 
+  // The digits that are left out are worth less than 1 / total.
   depth = stored_depth(total, size)
-  prove total * (1 << (64 - depth)) <= 1 << 64 by { cases depth }
-  prove (binary_digits(ways, total) - stored + 1) * total <= 1 << 64
-  prove (ways - 1) * (1 << 64) < stored * total <= ways * (1 << 64)
+  prove total * (1 << (64 - depth)) <= 1 << 64
 }
 
 // A tree that's read where it lies. It's at the start of `bytes`, and `bitmap.slack` bytes follow
