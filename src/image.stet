@@ -68,7 +68,7 @@ fn Image.schedule(self, table_id: Int, region: Int) -> PackedSchedule {
 
 fn Image.drops_in(self, band: PackedBand) -> Drops {
   Drops {
-    tree: Tree(@bytes[band.tree..]),
+    tree: Tree.trusted(@bytes[band.tree..]),
     labels: Labels { bytes: @bytes[band.labels..], width: @header.label_width() },
     names: @header.outcomes,
   }

@@ -108,10 +108,10 @@ pub proof fn stored_digits_fix_the_chance(
 // it.
 pub type Tree { bytes: [u8], pub readonly size: Width }
 
-pub fn Tree.new(bytes: [u8]) -> Tree { Tree { bytes, size: bytes.load_le32(size_offset) } }
+// This is only for bytes that `checked` has accepted.
+pub fn Tree.trusted(bytes: [u8]) -> Tree { Tree { bytes, size: bytes.load_le32(size_offset) } }
 
-// Returns the tree at the start of `bytes` only if `encode` could have written it, for odds that
-// are sorted likeliest first.
+// Returns the tree at the start of `bytes` only if `encode` could have written it.
 pub fn Tree.checked(bytes: [u8]) -> Tree? {
   size = try Width.of(try bytes.le32(size_offset))
   total = try Positive.of(try bytes.le_i64(total_offset))
@@ -120,11 +120,10 @@ pub fn Tree.checked(bytes: [u8]) -> Tree? {
 
   tree = Tree { bytes, size }
   ways = tree.all_ways()
-  var left: Int = total, previous: Int = total
+  var left: Int = total
   for count in ways {
-    if not 0 < count <= min(left, previous) { return none }
+    if not 0 < count <= left { return none }
     left -= count
-    previous = count
   }
 
   if left == 0 and encode(ways, total) == bytes[..end] { tree } else { none }

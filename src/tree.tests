@@ -5,10 +5,14 @@ fn packed(ways: [Int]) -> List<u8> {
   encode(ways, ways.sum()) + List.filled(bitmap.slack, u8(0xff))
 }
 
+type Unsound {}
+
+fn opened(bytes: [u8]) -> Tree { Tree.checked(bytes) else fail Unsound {} }
+
 // Follows every path to well below the stored depths.
 fn expect_exact(ways: [Int], extra_depth: Int) {
   bytes = packed(ways)
-  tree = Tree(bytes)
+  tree = opened(bytes)
   expect tree.all_ways() == ways
   expect List.filled_by(ways.size, outcome => tree.ways(outcome)) == ways
 
@@ -24,7 +28,7 @@ test "a tree, worked by hand" {
 
   (flips, outcome) = each(("0", 0), ("10", 1), ("110", 2), ("1110", 1), ("1".repeat(500) + "0", 2))
   var coins = rigged(flips)
-  expect Tree(bytes).draw(edit coins) == outcome and coins.flips == flips.size
+  expect opened(bytes).draw(edit coins) == outcome and coins.flips == flips.size
 }
 
 type Count = Int where 1 <= it <= 1 << 59
@@ -53,12 +57,12 @@ test "a tree with no leaves in its quick part" {
   bytes = packed(List.filled(1 << 16, 1))
   outcome = each(0, 511, 512, 40_000, 65_535)
   var coins = rigged(outcome.to_radix(2, 16))
-  expect Tree(bytes).draw(edit coins) == outcome and coins.flips == 16
+  expect opened(bytes).draw(edit coins) == outcome and coins.flips == 16
 }
 
 test "a die takes 11/3 flips on average, as Knuth and Yao found" {
   bytes = packed([1, 1, 1, 1, 1, 1])
   var coins = Coins(random.new(1)), counts = [0; 6]
-  for _ in 0..60_000 { counts[Tree(bytes).draw(edit coins)] += 1 }
+  for _ in 0..60_000 { counts[opened(bytes).draw(edit coins)] += 1 }
   expect 219_000 < coins.flips < 221_000 and counts.all(count => 9_700 < count < 10_300)
 }

@@ -25,11 +25,14 @@ fn Image.verify(self) fails Damaged {
 }
 
 fn Image.verify_band(self, band: PackedBand, edit checked: Checked) fails Damaged {
-  if checked.trees.add(band.tree) and Tree.checked(@piece_at(band.tree)) is none {
-    fail :malformed(band.tree)
+  if checked.trees.add(band.tree) {
+    tree = Tree.checked(@piece_at(band.tree)) else fail :malformed(band.tree)
+
+    // Drops.chances relies on the likeliest outcomes coming first.
+    if not tree.all_ways().reversed().is_sorted() { fail :malformed(band.tree) }
   }
 
-  count = Tree(@piece_at(band.tree)).size
+  count = Tree.trusted(@piece_at(band.tree)).size
   if not checked.labels.add((band.labels, count)) { return }
   labels = Labels { bytes: @piece_at(band.labels), width: @header.label_width() }
   if not labels.are_sound(count, @header.outcomes.size) { fail :malformed(band.labels) }
