@@ -73,3 +73,13 @@ test "a forged image is either refused or works" {
     expect_consistent(Image.open(with_checksum(forged)) catch :malformed(_) { continue })
   }
 }
+
+test "a forged tree that's out of order, or labels that run off the end, are refused" {
+  // src/pack.tests shows where each part of this image is.
+  bytes = loot.compile("regions r\nlevels 1-9\ntable t\n1 nothing\n3 gem")
+  var unsorted = copy bytes[..104], overrun = copy bytes[..104]
+  unsorted[74] = 0b10
+  expect Image.open(with_checksum(unsorted)) fails :malformed(30)
+  overrun.store_le32(100, 105)
+  expect Image.open(with_checksum(overrun)) fails :malformed(105)
+}
