@@ -13,3 +13,14 @@
 5. A table that includes itself, or whose fractions grow too large, is refused by name, and no other table is refused for those reasons.
 6. Tables with the same odds share their bits.
 7. A damaged image is refused when it's opened, and never crashes the server later.
+
+## Other rules
+- Rows that name the same item or table add up. A row for one region doesn't replace a general one.
+- A weight is a whole number below 2^63. A row whose step would take it below 0, or past that, at any of its levels is refused.
+- A row's levels have to lie within the world's.
+- A name is case-sensitive, and can't be `in` or `at`, start with `@`, or hold a comma.
+- Items aren't declared, and one may have a table's name. So `1 gem` drops an item called gem, and only `1 @gem` rolls on the table.
+- A helper that nothing uses is still refused for a loop or for large fractions.
+- Only the first problem is reported. For large fractions, that's a table whose own nested tables all fit.
+- `chance` and `sources` accept "nothing" as an item, and `chances` lists it, but `items` doesn't.
+- Sources that tie are in the order that their tables were written, then by region, and then by level. Items that tie are in the order that they were first written, after "nothing".

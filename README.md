@@ -1,2 +1,109 @@
 # loot
-Compiles nested treasure tables into Knuth-Yao trees, which draw items with exact odds from few random bits.
+Compiles nested treasure tables into a packed image of Knuth-Yao trees. A game server draws straight from the image, with exact odds and as few random bits as one draw can take: on average, under two more than the table's entropy. Designers can ask the same image for an item's true chance, and for the best places to find it.
+
+Add it with `stet add PATH games/loot`, where PATH is this folder.
+
+```stet
+import games/loot
+import random
+
+const tables = """
+  regions meadow crypt
+  levels 1-60
+
+  helper gem
+    9 garnet
+    1 diamond at 30+
+
+  table goblin
+    6 nothing
+    3 copper
+    1 @gem
+    2 @gem in crypt
+  """
+
+fn main() {
+  bytes = loot.compile(tables)  // Do this when the game is built, and save the bytes.
+  image = loot.Image.open(bytes)
+
+  var coins = loot.Coins(random.new(7))  // Make these once, and use them for every draw.
+  goblin = image.drops("goblin", "crypt", 35)
+  if goblin.draw(edit coins) is some(item) { Console.print("dropped {item}") }
+
+  Console.print("{goblin.chance("diamond")}")
+  for source in image.sources("diamond") { Console.print("{source}") }
+}
+```
+```text
+dropped copper
+1/40
+1/40 from goblin in crypt at 30-60
+1/100 from goblin in meadow at 30-60
+```
+demo/ has a larger world to start from. Build it with `stet build demo/main.stet -o tmp/demo`, and run `tmp/demo`.
+
+## Writing tables
+The text begins with the world's `regions` and `levels`. Each `table` then has rows, and a roll picks one of them in proportion to its weight. A `helper` is a table that's only there for others to include, so it isn't in the image or among an item's sources. Names are single words, `#` starts a comment, and indentation doesn't matter.
+
+| Row | Meaning |
+|-|-|
+| `3 copper` | An item, with a weight of 3 |
+| `6 nothing` | No drop |
+| `1 @gem` | A roll on another table, which may be further down |
+| `1 opal in fen crypt` | Only in those regions |
+| `1 opal at 10-20` | Only at those levels. `at 10` and `at 10+` work too, and `in` can go with `at` |
+| `5+2/level sword at 10+` | A weight of 5 at the row's first level, and 2 more at each one after it. `39-1/level` falls |
+
+## Calls
+| Call | What it gives |
+|-|-|
+| `compile(text)` | An image's bytes. It fails with a `Refusal`, which names the bad line, the tables on a loop, or the table, region and level whose chances have no common denominator below 2^63 |
+| `Image.open(bytes)` | An `Image`, once all of it has been checked. It fails with `Damaged` |
+| `image.drops(table, region, level)` | The `Drops` there, which borrow the image |
+| `drops.draw(edit coins)` | An item's name, or none |
+| `drops.chance(item)` | A `Chance`, with a `numerator` and `denominator` in lowest terms, and `to_float()` |
+| `drops.chances()` | All that can drop there, likeliest first |
+| `image.sources(item)` | Each table, region and run of levels where the item drops, best first |
+| `image.tables()`, `regions()`, `items()`, `levels()` | What the image has. Asking about anything else fails with `Unknown` |
+
+An Image never changes, so tasks can share one, each with its own `Coins`. `coins.flips` counts the bits that have been used. A seeded generator suits replays and tests. Where players mustn't be able to predict drops, use `loot.Coins(SecureBits {})`, with:
+```stet
+type SecureBits {}
+
+SecureBits is loot.Generator {
+  fn next_word(edit self) -> u64 { Random.bytes(8).load_le64(0) }
+}
+```
+
+## The image
+An item has a leaf at each depth where its chance has a binary 1, so a tree is stored as a row of bits for each depth. Draws and reported chances are both read from those rows. The rare draw that goes below them carries on by long division, so nothing is rounded. Tables with the same odds share one tree, even if their items differ. src/tree.stet and src/layout.stet describe the bytes. The format allows levels from 0 to 65,535, and 4 GiB in all.
+
+These times are from bench/main.stet, on one core of an AMD EPYC. Its game has 2,000 tables, 20 regions, 60 levels and 5,000 items, and makes a 51 MB image.
+
+| Job | Time |
+|-|-|
+| Compile the game, in about six times the image's size in memory | 0.8 s |
+| Open its image | 0.2 s |
+| Rank an item's 2,760 sources | 25 ms |
+| Find a random place by name, and draw | 200 ns |
+| Draw again from a table of 50 items | 10 ns, and 6.5 bits |
+| The same with 1,000 items | 23 ns, and 10.9 bits |
+| The same with 100,000 items | 85 ns, and 17.4 bits |
+
+With a cheap generator, a binary search of unpacked running totals is about twice as fast as those last three. It takes 64 bits for each draw, and more memory.
+
+## What's proved
+These hold for calls that return.
+- A row has no weight outside its regions and levels, and inside them has its starting weight plus its steps.
+- When a table's rows are mixed in 64-bit numbers, each item gets exactly the weighted mean of its chances in those rows.
+- A tree's stored depth is enough to recover every chance exactly.
+- An item's sources come back in order of their exact fractions, and ranking them loses none.
+- A draw doesn't allocate, unless its generator does.
+
+## What's only tested
+- Reading the text, finding the rows and nested odds that apply at each place, mixing where 64 bits overflow, finding an item's sources, and both kinds of refusal by name. Random worlds are compared with a plain model that uses fractions of any size.
+- Packing and drawing. The tests follow every series of flips to below the stored depths, and find that each item's leaves are its chance's binary digits. So they show exactly, and not by sampling, that the odds hold and that an item with no weight never drops.
+- That no random bit is lost or used twice, and that the same odds share their bytes.
+- That a damaged image is refused, and that one with a forged checksum is either refused or works.
+
+At run time, each table's chances are checked to add up to 1, both when it's compiled and when its image is opened. The code isn't proved never to panic. The refusal of an image over 4 GiB hasn't been tested, and the largest that's been tried is 1 GB.
