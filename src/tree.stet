@@ -9,7 +9,7 @@
 // A chance such as 1/3 has endless digits, so only the top of a tree is stored. That's deep enough
 // to fix each numerator, and the rare draw that goes deeper finds its leaves by long division.
 //
-//   16 * 2 bytes   for each depth from 0 to 15, how many of the 2^15 possible first flips end by then
+//   16 * 2 bytes   for each depth from 0 to 15, how many series of 15 flips have ended by then
 //   8 bytes        the chances' common denominator
 //   4 bytes        the number of outcomes
 //   the rest       for each stored depth from 1, a Bitmap of the outcomes that have a leaf there
@@ -17,8 +17,6 @@
 // A tree with one outcome needs no flips, and has zeros for its counts and no Bitmaps. Outcomes are
 // just positions here, so tables with different items can share a tree.
 
-import arrays
-import hint
 import ./bitmap { Bitmap, Width }
 import ./coins { Coins, Generator }
 import ./odds { Positive }
@@ -171,8 +169,6 @@ inline fn count_at_most(numbers: [u8], value: Int) -> Int {
 
 // Goes on a flip at a time from one of the branches at `quick_depth`, which count from the left.
 fn Tree.walk_stored<G: Generator>(self, branch: Int, edit coins: Coins<G>) -> Int {
-  hint.no_inline()
-
   var node = branch
   for depth in quick_depth + 1..=@depth() {
     leaves = @leaves_at(depth)
@@ -233,5 +229,8 @@ fn Tree.group_ways(self, group: Int) -> [Int; 64] {
   var square = [u64(0); 64]
   for depth in 1..=@depth() { square[64 - depth] = @leaves_at(depth).word(group) }
   bitmap.transpose(edit square)
-  arrays.map(square, digits => ways_from_digits(digits, @total()))
+
+  var ways = [0; 64]
+  for offset, digits in square { ways[offset] = ways_from_digits(digits, @total()) }
+  ways
 }
