@@ -85,12 +85,12 @@ These times are from bench/main.stet, on one core of an AMD EPYC. Its game has 2
 | Compile the game, in about six times the image's size in memory | 0.8 s |
 | Open its image | 0.2 s |
 | Rank an item's 2,760 sources | 25 ms |
-| Find a random place by name, and draw | 200 ns |
+| Find a random place by name, and draw | 200 to 300 ns |
 | Draw again from a table of 50 items | 10 ns, and 6.5 bits |
-| The same with 1,000 items | 23 ns, and 10.9 bits |
-| The same with 100,000 items | 85 ns, and 17.4 bits |
+| The same with 1,000 items | 24 ns, and 10.9 bits |
+| The same with 100,000 items | 85 to 160 ns, and 17.4 bits |
 
-With a cheap generator, a binary search of unpacked running totals is about twice as fast as those last three. It takes 64 bits for each draw, and more memory.
+With a cheap generator, a binary search of unpacked running totals is two to three times as fast as those last three. It takes 64 bits for each draw, and more memory.
 
 ## What's proved
 These hold for calls that return.
