@@ -1,0 +1,97 @@
+// The package against its plain version, for images in both versions of the format.
+
+import crc
+import loot { Coins, Image }
+import random
+import ./games { random_game }
+import ./model { Sketch }
+import ./paths { rigged }
+import ./plain { Flips, PlainGame }
+import ../src/odds { Odds }
+
+const demo_world: Str = embed "../demo/world.loot"
+
+fn expect_same(source: Str) {
+  game = PlainGame(source) catch expected {
+    _ = loot.compile(source) catch refusal {
+      expect refusal == expected
+      return
+    }
+
+    panic("tables were accepted, though {expected}")
+  }
+
+  expect loot.compile(source) == game.first_format()
+  for bytes in [loot.compile(source), game.first_format()] {
+    image = Image.open(bytes)
+    expect image.bytes == bytes
+    expect_same_places(image, game)
+    outcomes = game.world.outcomes
+    for outcome in 0..outcomes.size {
+      if outcome % outcomes.size.ceil_div(6) != 0 and outcome != outcomes.size - 1 { continue }
+      expect image.sources(outcomes.key_at(outcome)).map(found => "{found}")
+        == game.sources(outcome)
+    }
+  }
+}
+
+// The same seed has to give the same drops, so that replays still work.
+fn expect_same_places(image: Image, game: PlainGame) {
+  names = game.world.outcomes
+  var coins = Coins(random.new(1)), flips = Flips { rng: random.new(1) }, rng = random.new(2)
+  for (table_id, region, level), odds in game.odds {
+    if game.world.tables.value_at(table_id).is_helper { continue }
+    drops =
+      image.drops(game.world.tables.key_at(table_id), game.world.regions.key_at(region), level)
+    for _ in 0..4 {
+      expect (drops.draw(edit coins) else "nothing") == names.key_at(plain.draw(odds, edit flips))
+      expect coins.flips == flips.count
+      outcome = rng.below(names.size)
+      expect drops.chance(names.key_at(outcome)) == plain.chance_of(odds, outcome)
+    }
+
+    if rng.below(game.odds.size) >= 20 { continue }
+    expect drops.chances().map(row => "{row.item} {row.chance}") == odds.shares.map(share => {
+      "{names.key_at(share.outcome)} {loot.Chance(share.ways, odds.total)}"
+    })
+
+    expect_same_deep_draws(drops, odds, names, edit rng)
+  }
+}
+
+// A run of ones leads down the tree's right edge.
+fn expect_same_deep_draws(drops: loot.Drops, odds: Odds, names: Set<Text>, edit rng: random.Rng) {
+  for ones in [2, 4, 7, 10, 13, 16, 30, 70] {
+    path = "1".repeat(ones) + rng.next().to_radix(2, 64)
+    var coins = rigged(path), used = 0
+    outcome = plain.follow(odds, () => {
+      used += 1
+      Int(path[used - 1] == '1')
+    })
+
+    expect (drops.draw(edit coins) else "nothing") == names.key_at(outcome) and coins.flips == used
+  }
+}
+
+test "the demo's world gets the plain version's answers" { expect_same(demo_world) }
+
+test "small worlds get the plain version's answers" (seed: Int) {
+  expect_same(Sketch.random(seed).source())
+}
+
+test "some fixed games get the plain version's answers" {
+  set_time_limit(120s)
+  expect_same(random_game(each(0..30)))
+}
+
+test "random games get the plain version's answers" (seed: Int) {
+  set_time_limit(120s)
+  expect_same(random_game(seed))
+}
+
+// These checksums are of images that the first release compiled.
+test "the plain version writes the first format exactly" {
+  sources = [copy demo_world, random_game(1), random_game(2), random_game(3)]
+  expect sources.map(source => crc.crc32(0, PlainGame(source).first_format()))
+    == [2212483361, 1865627298, 3298718033, 1339954932]
+}
