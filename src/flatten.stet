@@ -1,7 +1,8 @@
 // Works out the flat odds of every table, in every region and at every level.
 
 import graph { Graph }
-import ./odds { Ingredient, Odds, Positive, mix, nothing }
+import ./mixer { Mixer }
+import ./odds { Ingredient, Odds, Positive, nothing }
 import ./refusal { Place, Refusal }
 import ./world { Level, Row, World }
 
@@ -44,7 +45,7 @@ fn inner_tables_first(world: World) -> List<u32> {
 type Recipe = List<(Positive, Size)>
 
 // Most recipes come up in many regions, so each is mixed only once.
-type Flattener { flat: FlatWorld, mixed: Map<Recipe, Size> = Map() }
+type Flattener { flat: FlatWorld, mixer: Mixer, mixed: Map<Recipe, Size> = Map() }
 
 // An outcome's number is also the odds_id of getting it for certain, so that a recipe can treat
 // items and nested tables alike.
@@ -53,6 +54,7 @@ fn Flattener.new(world: World) -> Flattener {
   for outcome in 0..world.outcomes.size { odds.put(Odds.certain(u32(outcome))) }
   Flattener {
     flat: FlatWorld { odds, schedules: List.filled(world.tables.size, List<Schedule>()) },
+    mixer: Mixer(world.outcomes.size),
   }
 }
 
@@ -119,7 +121,7 @@ fn Flattener.odds_id_of(edit self, take recipe: Recipe) -> Size? {
     ingredients.push(Ingredient { weight, odds: @flat.odds.key_at(odds_id) })
   }
 
-  odds = try mix(ingredients)
+  odds = try @mixer.odds_of(ingredients)
   odds_id = @flat.odds.position(odds) else @flat.odds.size
   if odds_id == @flat.odds.size { @flat.odds.put(odds) }
   @mixed.put(recipe, odds_id)
