@@ -20,9 +20,9 @@ test "a band starts only where the odds change" {
       1 ruby at 20-29 in crypt
     """)
 
-  expect flat.schedules[0][0].map(band => Int(band.first_level)) == [1]
-  expect flat.schedules[0][1].map(band => Int(band.first_level)) == [1, 20, 30]
-  expect flat.schedules[0] == flat.schedules[1]
+  expect flat.plans[0].schedule(0).map(band => Int(band.first_level)) == [1]
+  expect flat.plans[0].schedule(1).map(band => Int(band.first_level)) == [1, 20, 30]
+  expect flat.plans[0] == flat.plans[1]
 }
 
 test "a loop is refused by the names of the tables that are on it" {
@@ -55,9 +55,10 @@ test "random worlds get the model's odds, or are refused for the model's reason"
 
   expect not sketch.has_loop()
   for spot in sketch.spots() {
-    schedules = flat.schedules[try world.tables.position(spot.table_name)]
-    band = band_at(schedules[try world.regions.position(spot.region)], spot.level)
-    odds = flat.odds.key_at(band.odds_id)
+    own = flat.plans[try world.tables.position(spot.table_name)]
+    bands = own.schedule(try world.regions.position(spot.region))
+    band = try bands.last_where(started => started.first_level <= spot.level)
+    odds = flat.odds.key_at(band.id)
 
     // The shares add up to 1, so if each is right then none is missing.
     for share in odds.shares {

@@ -147,6 +147,8 @@ pub fn Mixer.reduce(edit self) {
 pub fn Mixer.odds_of(edit self, ingredients: [Ingredient]) -> Odds? {
   if not @mix(ingredients) { return none }
   @reduce()
+
+  // allow(slow-guard): Adding up the shares costs less than listing them, and checks the mix.
   Odds { total: @total, shares: @shares() }
 }
 

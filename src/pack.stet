@@ -1,9 +1,10 @@
 // Writes flattened tables as an image.
 
 import crc
-import ./flatten { FlatWorld, Schedule }
+import ./flatten { FlatWorld }
 import ./layout { Header, LabelWidth, PackedBand }
 import ./odds { Odds }
+import ./plan { Schedule }
 import ./refusal { Refusal }
 import ./tree
 import ./world { World }
@@ -17,10 +18,11 @@ pub fn pack(world: World, flat: FlatWorld) -> List<u8> fails Refusal {
   directory = packer.output.size
   if directory + header.directory_size() > u32.max_value() { fail :image_too_large }
   packer.output.grow_by(header.directory_size(), 0)
-  for position, schedules in flat.schedules {
+  for position, plan in flat.plans {
     table_id = header.tables.position(world.tables.key_at(position)) else continue
-    for region, schedule in schedules {
-      offset = packer.place_schedule(schedule, flat.odds)
+    offsets = plan.schedules.map(schedule => packer.place_schedule(schedule, flat.odds))
+    for region, class in plan.classes {
+      offset = offsets[class]
       packer.output.store_le32(directory + header.directory_entry(table_id, region), offset)
     }
   }
@@ -39,7 +41,7 @@ type Packer {
 fn Packer.place_schedule(edit self, schedule: Schedule, all_odds: Set<Odds>) -> u32 {
   var bands = List<PackedBand>()
   for band in schedule {
-    (tree_offset, labels) = @place_odds(band.odds_id, all_odds.key_at(band.odds_id))
+    (tree_offset, labels) = @place_odds(band.id, all_odds.key_at(band.id))
     bands.push(PackedBand { first_level: band.first_level, tree: tree_offset, labels })
   }
 
