@@ -19,6 +19,7 @@
 
 import ./bitmap { Bitmap, Width }
 import ./coins { Coins, Generator }
+import ./leaves { Depth, Leaves, binary_digits }
 import ./odds { Positive }
 
 // Draws that end by this depth take all their flips in one step.
@@ -28,35 +29,26 @@ const total_offset = 2 * (quick_depth + 1)
 const size_offset = total_offset + 8
 const header_size = size_offset + 4
 
-type Depth = Int where 0 <= it <= 64
-
 // Packs the tree in which each outcome has the chance `ways[outcome] / total`.
 pub fn encode(ways: [Int], total: Positive) -> List<u8> {
   require ways.all(count => count > 0), ways.sum() == total
 
   size = Width(ways.size)
 
-  // Each square starts with the digits of 64 outcomes, and ends with their leaves at 64 depths.
-  var squares = List.filled(size.ceil_div(64), [u64(0); 64])
-  if size > 1 {
-    for outcome, count in ways {
-      squares[outcome / 64][outcome % 64] = binary_digits(count, total)
-    }
-
-    for edit square in squares { bitmap.transpose(edit square) }
-  }
+  var leaves = Leaves()
+  if size > 1 { leaves.find(ways, total, stored_depth(total, size)) }
 
   var output = List<u8>(), ended = 0
   output.put_le16(0)
   for depth in 1..=quick_depth {
-    ended += squares.sum(square => square[64 - depth].count_ones()) << (quick_depth - depth)
+    ended += leaves.count(depth) << (quick_depth - depth)
     output.put_le16(u16(ended))
   }
 
   output.put_le64(u64(total))
   output.put_le32(u32(size))
   for depth in 1..=stored_depth(total, size) {
-    bitmap.write(edit output, size, index => squares[index][64 - depth])
+    bitmap.write(edit output, size, index => leaves.word(depth, index))
   }
 
   output
@@ -69,14 +61,6 @@ fn stored_depth(total: Positive, size: Width) -> Depth {
 
   if size == 1 { return 0 }
   max(max(u64(total).bit_width(), quick_depth), min(2 * u64(size).bit_width() + 6, 64))
-}
-
-// Returns the first 64 binary digits of ways / total.
-fn binary_digits(ways: Int, total: Positive) -> u64 {
-  require 0 <= ways < total
-  claim result * total <= ways * (1 << 64) < (result + 1) * total
-
-  u64(ways).div_wide(0, u64(total)).0
 }
 
 // Returns the numerator of the first fraction over `total` that's at least `digits / 2^64`.

@@ -1,0 +1,68 @@
+// Finds the leaves of a Knuth-Yao tree, which are the binary ones of its outcomes' chances.
+
+import masks
+import ./odds { Positive }
+
+pub type Depth = Int where 0 <= it <= 64
+
+// For each 64 outcomes, and each depth from 1, a word with a bit for those that have a leaf there.
+// One value can be used for many trees in turn.
+pub type Leaves { squares: List<[u64; 64]> = [], group_count: Size = 0 }
+  where group_count <= squares.size
+
+pub fn Leaves.new() -> Leaves { Leaves {} }
+
+// Finds them down to `depth`, for the chances `ways[outcome] / total`. None of those may be 1.
+pub simd fn Leaves.find(edit self, ways: [Int], total: Positive, depth: Depth) {
+  @squares.grow_to(ways.size.ceil_div(64), [u64(0); 64])
+  @group_count = ways.size.ceil_div(64)
+
+  divisor = Divisor(total, depth)
+  for group in 0..@group_count {
+    var digits = [u64(0); 64]
+    for offset, count in ways.chunk_up_to(group, 64) { digits[offset] = divisor.digits(count) }
+
+    edit square = @squares[group]
+    for byte in 0..depth.ceil_div(8) {
+      var bytes = [u8(0); 64]
+      for offset in 0..64 { bytes[offset] = u8.wrap(digits[offset] >> (56 - 8 * byte)) }
+      for bit in 0..8 {
+        square[8 * byte + bit] = masks.bitmask_x64(offset => bytes[offset] >= 0x80)
+        for offset in 0..64 { bytes[offset] = bytes[offset] +% bytes[offset] }
+      }
+    }
+  }
+}
+
+pub inline fn Leaves.word(self, depth: Int, group: Int) -> u64 { @squares[group][depth - 1] }
+
+pub inline fn Leaves.count(self, depth: Int) -> Int {
+  @squares[..@group_count].sum(square => square[depth - 1].count_ones())
+}
+
+// Returns the first 64 binary digits of ways / total.
+pub fn binary_digits(ways: Int, total: Positive) -> u64 {
+  require 0 <= ways < total
+  claim result * total <= ways * (1 << 64) < (result + 1) * total
+
+  u64(ways).div_wide(0, u64(total)).0
+}
+
+// Divides by multiplying, when only the first few digits are wanted.
+type Divisor { total: Positive, shift: Int, reciprocal: u64, wanted: u64 } where 0 <= shift < 64
+
+fn Divisor.new(total: Positive, depth: Depth) -> Divisor {
+  shift = u64(total).leading_zeros()
+  reciprocal = (u64.max_value() >> 1).div_wide(u64.max_value(), u64(total) << shift).0
+  wanted = if depth == 0 { u64(0) } else { u64.max_value() <<% (64 - depth) }
+  Divisor { total, shift, reciprocal, wanted }
+}
+
+// The wanted digits are those of `binary_digits`.
+inline fn Divisor.digits(self, ways: Int) -> u64 {
+  require 0 <= ways < @total
+
+  // This is too low by 4 at most, so it will do unless adding 4 would carry into a wanted digit.
+  estimate = (u64(ways) <<% @shift).mul_high(@reciprocal) <<% 1
+  if (estimate ^ (estimate +% 4)) & @wanted == 0 { estimate } else { binary_digits(ways, @total) }
+}
