@@ -19,18 +19,19 @@ pub fn packed_size(width: Width) -> Size { 4 * last_block(width) + (width + 7) /
 
 fn last_block(width: Width) -> Size { (width - 1) / (64 * block_words) }
 
-// Appends a row, given a function that returns each 64 of its bits.
-pub fn write(edit output: List<u8>, width: Width, word_at: fn(Int) -> u64) {
-  end = output.size + packed_size(width)
+// Writes a row at the start of `output`, given a function that returns each 64 of its bits. It may
+// overwrite the slack with zeros.
+pub inline fn write(edit output: [u8], width: Width, word_at: fn(Int) -> u64) {
   var ones = 0
   for block in 0..last_block(width) {
     for index in 0..block_words { ones += word_at(block * block_words + index).count_ones() }
 
-    output.put_le32(u32(ones))
+    output.store_le32(4 * block, u32(ones))
   }
 
-  for index in 0..width.ceil_div(64) { output.put_le64(word_at(index)) }
-  output.truncate(end)
+  for index in 0..width.ceil_div(64) {
+    output.store_le64(4 * last_block(width) + 8 * index, word_at(index))
+  }
 }
 
 pub fn Bitmap.count_ones(self) -> Int {

@@ -20,9 +20,9 @@ test "a row's ones are counted and found, at the edges of bytes, words and block
     }
   }
 
-  var bytes = List<u8>()
+  var bytes = List.filled(packed_size(width) + slack, u8(0))
   write(edit bytes, width, index => words[index])
-  expect bytes.size == packed_size(width)
+  expect bytes.split_off(packed_size(width)).all(byte => byte == 0)
 
   bytes.grow_by(slack, 0xff)
   row = Bitmap { bytes, width }

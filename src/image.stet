@@ -5,9 +5,9 @@ part sources, verify
 import ./chance { Chance }
 import ./coins { Coins, Generator }
 import ./damaged { Damaged }
-import ./layout { Header, Labels, PackedBand, PackedSchedule }
+import ./layout { Header, Labels, PackedOdds, PackedSchedule }
 import ./odds { nothing }
-import ./tree { Tree }
+import ./tree { Tree, WholeTree }
 import ./world { Levels }
 
 // A name or a level that an image doesn't have. It's a failure, so that a typo can't pass for an
@@ -52,37 +52,46 @@ pub fn Image.drops(self, table_name: Str, region: Str, level: Int) -> Drops fail
   table_id = @header.tables.position(table_name) else fail :no_table(table_name)
   region_id = @header.regions.position(region) else fail :no_region(region)
   if not @header.levels.has(level) { fail :no_level(level) }
-  band = @schedule(table_id, region_id).band_at(level)
+  odds = @schedule(table_id, region_id).odds_at(level)
 
   // In a large image, a draw would otherwise miss the cache several times in turn. The likeliest
   // leaves and labels come first.
-  for line in 0..3 { @bytes.prefetch(Int(band.tree) + cache_line * line) }
-  for line in 0..2 { @bytes.prefetch(Int(band.labels) + cache_line * line) }
-  @drops_in(band)
+  for line in 0..3 { @bytes.prefetch(Int(odds.tree) + cache_line * line) }
+  for line in 0..2 { @bytes.prefetch(Int(odds.labels) + cache_line * line) }
+  @drops_in(odds)
 }
 
 fn Image.schedule(self, table_id: Int, region: Int) -> PackedSchedule {
   offset = @bytes.load_le32(@directory + @header.directory_entry(table_id, region))
-  PackedSchedule { bytes: @bytes[offset..] }
+  PackedSchedule { bytes: @bytes[offset..], format: @header.format }
 }
 
-fn Image.drops_in(self, band: PackedBand) -> Drops {
+fn Image.drops_in(self, odds: PackedOdds) -> Drops {
   Drops {
-    tree: Tree.trusted(@bytes[band.tree..]),
-    labels: Labels { bytes: @bytes[band.labels..], width: @header.label_width() },
+    tree: Tree.trusted(@bytes[odds.tree..], @header.format),
+    labels: Labels { bytes: @bytes[odds.labels..], width: @header.label_width() },
+    tail: @bytes[odds.tail..],
     names: @header.outcomes,
   }
 }
 
 // One table's odds in one region at one level. It borrows its image.
-pub type Drops { tree: Tree, labels: Labels, names: read Set<Text> }
+pub type Drops { tree: Tree, labels: Labels, tail: [u8], names: read Set<Text> }
+
+fn Drops.whole_tree(self) -> WholeTree {
+  WholeTree.within(@tree, @tail) else panic("tails are checked when an image is opened")
+}
 
 // Returns the name of the item that drops, or none if nothing does.
 pub inline fn Drops.draw<G: Generator>(self, edit coins: Coins<G>) -> Str? {
   from self
   claim never allocates
 
-  outcome = @labels.outcome(@tree.draw(edit coins))
+  outcome = @labels.outcome(match @tree.draw(edit coins) {
+    :leaf(position) => position
+    :branch(branch) => @whole_tree().finish_draw(branch, edit coins)
+  })
+
   if outcome == nothing { none } else { @names.key_at(outcome) }
 }
 
@@ -93,7 +102,9 @@ pub fn Drops.chance(self, item: Str) -> Chance fails Unknown {
 
 fn Drops.chance_of(self, outcome: Int) -> Chance {
   for position in 0..@tree.size {
-    if @labels.outcome(position) == outcome { return Chance(@tree.ways(position), @tree.total()) }
+    if @labels.outcome(position) == outcome {
+      return Chance(@whole_tree().ways(position), @whole_tree().total)
+    }
   }
 
   Chance(0, 1)
@@ -104,9 +115,9 @@ pub data ItemChance { item: Str, chance: Chance }
 // Lists all that a draw can give, likeliest first. That may include "nothing".
 pub fn Drops.chances(self) -> List<ItemChance> {
   var chances = List<ItemChance>()
-  for position, ways in @tree.all_ways() {
+  for position, ways in @whole_tree().all_ways() {
     item: Str = @names.key_at(@labels.outcome(position))
-    chances.push(ItemChance { item, chance: Chance(ways, @tree.total()) })
+    chances.push(ItemChance { item, chance: Chance(ways, @whole_tree().total) })
   }
 
   chances

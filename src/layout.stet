@@ -5,26 +5,32 @@
 //   2 * 2 bytes    the first and last levels
 //   3 lists        the names of the regions, tables and outcomes: a varint size, and then words
 //   4 bytes each   the directory: for each table, and each region in turn, a schedule's offset
-//   the pieces     schedules, trees (see tree.stet) and labels, with no two alike
+//   the pieces     schedules, trees (see tree.stet), labels and tails, with no two alike
 //   8 bytes        the CRC-64 of all that, which is also the slack that lets pieces be read by words
 
 import crc
 import cursor { Cursor }
 import cursor/low_bits
 import ./damaged { Damaged }
+import ./format { Format }
 import ./odds { Outcome, nothing }
 import ./world { Level, Levels }
 
 pub const magic = "LOOT"
-pub const version: u16 = 1
 pub const checksum_size = 8
 
 // The number of a region, a table or an outcome is its position here.
-pub data Header { levels: Levels, regions: Set<Text>, tables: Set<Text>, outcomes: Set<Text> }
+pub data Header {
+  format: Format,
+  levels: Levels,
+  regions: Set<Text>,
+  tables: Set<Text>,
+  outcomes: Set<Text>,
+}
 
 pub fn Header.encode(self) -> List<u8> {
   var output = copy magic.bytes
-  output.put_le16(version)
+  output.put_le16(@format.version)
   output.put_le16(u16(@levels.first))
   output.put_le16(u16(@levels.last))
   put_names(edit output, @regions)
@@ -40,16 +46,21 @@ fn put_names(edit output: List<u8>, names: Set<Text>) {
 // Tests the image's checksum, and returns its header and the offset of its directory.
 pub fn read_header(image: [u8]) -> (Header, Size) fails Damaged {
   if not image.starts_with(magic) { fail :not_an_image }
-  if image.le16(magic.size) is some(found) and found != version { fail :unknown_version(found) }
+  version = image.le16(magic.size) else fail :bad_checksum
+  format =
+    Format.all.first_where(known => known.version == version) else fail :unknown_version(version)
   contents = image.slice(0, image.size - checksum_size) else fail :bad_checksum
   if image.le64(contents.size) != crc.crc64(0, contents) { fail :bad_checksum }
 
   var input = cursor.new(contents)
-  header = Header.decode(edit input) catch cursor.Error(error) { fail :malformed(error.offset) }
+  header = Header.decode(edit input, format) catch cursor.Error(error) {
+    fail :malformed(error.offset)
+  }
+
   (header, input.position())
 }
 
-fn Header.decode(edit input: Cursor) -> Header {
+fn Header.decode(edit input: Cursor, format: Format) -> Header {
   levels_offset = input.bytes(magic.size + 2).size
   (first, last) = (input.le16(), input.le16())
   if first > last { fail Damaged.malformed(levels_offset) }
@@ -58,7 +69,7 @@ fn Header.decode(edit input: Cursor) -> Header {
   outcomes_offset = input.position()
   outcomes = read_names(edit input)
   if outcomes.position("nothing") != nothing { fail Damaged.malformed(outcomes_offset) }
-  Header { levels: Levels { first, last }, regions, tables, outcomes }
+  Header { format, levels: Levels { first, last }, regions, tables, outcomes }
 }
 
 fn read_names(edit input: Cursor) -> Set<Text> {
@@ -81,21 +92,24 @@ pub fn Header.directory_entry(self, table_id: Int, region: Int) -> Int {
 
 pub fn Header.label_width(self) -> LabelWidth { u64(@outcomes.size - 1).bit_width() }
 
-// A run of levels with the same odds, and the offsets of their tree and its labels.
-pub data PackedBand { first_level: Level, tree: u32, labels: u32 }
+// The offsets of the pieces that make up some odds.
+pub data PackedOdds { tree: u32, labels: u32, tail: u32 }
 
-const band_size = 10
+// A run of levels with the same odds.
+pub data PackedBand { first_level: Level, odds: PackedOdds }
 
 // A table's bands in one region: a 4-byte count, and then the fields of each, in order of level.
-pub data PackedSchedule { bytes: [u8] }
+// In the first format, a tail is part of its tree, and has no field.
+pub data PackedSchedule { bytes: [u8], format: Format }
 
 pub fn encode_schedule(bands: [PackedBand]) -> List<u8> {
   var output = List<u8>()
   output.put_le32(u32(bands.size))
   for band in bands {
     output.put_le16(u16(band.first_level))
-    output.put_le32(band.tree)
-    output.put_le32(band.labels)
+    output.put_le32(band.odds.tree)
+    output.put_le32(band.odds.labels)
+    output.put_le32(band.odds.tail)
   }
 
   output
@@ -104,7 +118,7 @@ pub fn encode_schedule(bands: [PackedBand]) -> List<u8> {
 // Says whether the bands are all there, and divide up the levels.
 pub fn PackedSchedule.is_sound(self, levels: Levels) -> Bool {
   count = Int(@bytes.le32(0) else return false)
-  if count == 0 or band_offset(count) + checksum_size > @bytes.size { return false }
+  if count == 0 or @band_offset(count) + checksum_size > @bytes.size { return false }
   @first_level(0) == levels.first
     and @first_level(count - 1) <= levels.last
     and every index in 1..count { @first_level(index - 1) < @first_level(index) }
@@ -112,13 +126,11 @@ pub fn PackedSchedule.is_sound(self, levels: Levels) -> Bool {
 
 pub fn PackedSchedule.band_count(self) -> Int { @bytes.load_le32(0) }
 
-pub fn PackedSchedule.band(self, index: Int) -> PackedBand {
-  offset = band_offset(index)
-  PackedBand {
-    first_level: @first_level(index),
-    tree: @bytes.load_le32(offset + 2),
-    labels: @bytes.load_le32(offset + 6),
-  }
+pub fn PackedSchedule.odds(self, index: Int) -> PackedOdds {
+  offset = @band_offset(index)
+  tree = @bytes.load_le32(offset + 2)
+  tail = if @format is :first { tree } else { @bytes.load_le32(offset + 10) }
+  PackedOdds { tree, labels: @bytes.load_le32(offset + 6), tail }
 }
 
 pub fn PackedSchedule.levels_of(self, index: Int, world_levels: Levels) -> Levels {
@@ -127,7 +139,7 @@ pub fn PackedSchedule.levels_of(self, index: Int, world_levels: Levels) -> Level
 }
 
 // The level has to be one of the world's.
-pub fn PackedSchedule.band_at(self, level: Int) -> PackedBand {
+pub fn PackedSchedule.odds_at(self, level: Int) -> PackedOdds {
   var index = 0, candidates = @band_count()
   while candidates > 1 {
     half = candidates / 2
@@ -135,12 +147,14 @@ pub fn PackedSchedule.band_at(self, level: Int) -> PackedBand {
     candidates -= half
   }
 
-  @band(index)
+  @odds(index)
 }
 
-fn PackedSchedule.first_level(self, index: Int) -> Level { @bytes.load_le16(band_offset(index)) }
+fn PackedSchedule.first_level(self, index: Int) -> Level { @bytes.load_le16(@band_offset(index)) }
 
-fn band_offset(index: Int) -> Int { 4 + band_size * index }
+fn PackedSchedule.band_offset(self, index: Int) -> Int {
+  4 + index * (if @format is :first { 10 } else { 14 })
+}
 
 pub type LabelWidth = Int where 0 <= it <= 32
 

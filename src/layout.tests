@@ -7,10 +7,13 @@ test "labels of every width read back" (numbers: List<u32>, width: LabelWidth) {
 
 test "a level belongs to the last band that starts by then" (starts: Set<Level>, level: Level) {
   levels = starts.union(Set<Level>.of([0])).keys().sorted()
-  bands = levels.map(first => PackedBand { first_level: first, tree: ~u32(first), labels: 7 })
+  bands = levels.map(first => {
+    PackedBand { first_level: first, odds: PackedOdds { tree: ~u32(first), labels: 7, tail: 9 } }
+  })
+
   bytes = encode_schedule(bands)
   for probe in levels + [level] {
-    expect PackedSchedule { bytes }.band_at(probe)
-      == bands.last_where(band => band.first_level <= probe)
+    expect PackedSchedule { bytes, format: :second }.odds_at(probe)
+      == bands.last_where(band => band.first_level <= probe)?.odds
   }
 }

@@ -12,10 +12,11 @@ pub type Leaves { squares: List<[u64; 64]> = [], group_count: Size = 0 }
 
 pub fn Leaves.new() -> Leaves { Leaves {} }
 
-// Finds them down to `depth`, for the chances `ways[outcome] / total`. None of those may be 1.
+// Finds them down to `depth`, for the chances `ways[outcome] / total`. A chance of 1 needs depth 0.
 pub simd fn Leaves.find(edit self, ways: [Int], total: Positive, depth: Depth) {
   @squares.grow_to(ways.size.ceil_div(64), [u64(0); 64])
   @group_count = ways.size.ceil_div(64)
+  if depth == 0 { return }
 
   divisor = Divisor(total, depth)
   for group in 0..@group_count {

@@ -2,7 +2,8 @@
 
 import crc
 import ./flatten { FlatWorld }
-import ./layout { Header, LabelWidth, PackedBand }
+import ./layout { Header, LabelWidth, PackedBand, PackedOdds }
+import ./leaves { Leaves }
 import ./odds { Odds }
 import ./plan { Schedule }
 import ./refusal { Refusal }
@@ -12,7 +13,13 @@ import ./world { World }
 pub fn pack(world: World, flat: FlatWorld) -> List<u8> fails Refusal {
   // A helper's odds are already mixed into the tables that include it.
   tables = Set.of(world.tables.keys().filter(name => not world.tables[name].is_helper))
-  header = Header { levels: world.levels, regions: world.regions, tables, outcomes: world.outcomes }
+  header = Header {
+    format: :second,
+    levels: world.levels,
+    regions: world.regions,
+    tables,
+    outcomes: world.outcomes,
+  }
 
   var packer = Packer { output: header.encode(), label_width: header.label_width() }
   directory = packer.output.size
@@ -35,29 +42,33 @@ type Packer {
   output: List<u8>,
   label_width: LabelWidth,
   piece_offsets: Map<List<u8>, u32> = Map(),
-  odds_offsets: Map<Size, (u32, u32)> = Map(),  // This saves encoding the same odds again.
+  odds_offsets: Map<Size, PackedOdds> = Map(),  // This saves encoding the same odds again.
 }
 
 fn Packer.place_schedule(edit self, schedule: Schedule, all_odds: Set<Odds>) -> u32 {
   var bands = List<PackedBand>()
   for band in schedule {
-    (tree_offset, labels) = @place_odds(band.id, all_odds.key_at(band.id))
-    bands.push(PackedBand { first_level: band.first_level, tree: tree_offset, labels })
+    odds = @place_odds(band.id, all_odds.key_at(band.id))
+    bands.push(PackedBand { first_level: band.first_level, odds })
   }
 
   @place(layout.encode_schedule(bands))
 }
 
-// Returns the offsets of a tree and its labels. Shares are sorted by chance, so odds that differ
+// Shares are sorted by chance, so odds that differ
 // only in their items get the same tree.
-fn Packer.place_odds(edit self, odds_id: Size, odds: Odds) -> (u32, u32) {
+fn Packer.place_odds(edit self, odds_id: Size, odds: Odds) -> PackedOdds {
   if @odds_offsets.get(odds_id) is some(offsets) { return offsets }
   ways = odds.shares.map(share => Int(share.ways))
   outcomes = odds.shares.map(share => share.outcome)
-  tree_offset = @place(tree.encode(ways, odds.total))
-  labels = @place(layout.encode_labels(outcomes, @label_width))
-  @odds_offsets[odds_id] = (tree_offset, labels)
-  (tree_offset, labels)
+  var leaves = Leaves(), top = List<u8>(), tail = List<u8>()
+  leaves.find(ways, odds.total, tree.stored_depth(odds.total, ways.size))
+  tree.write(edit top, leaves, ways.size, :second)
+  tree.write_tail(edit tail, leaves, odds.total, ways.size)
+  labels = layout.encode_labels(outcomes, @label_width)
+  offsets = PackedOdds { tree: @place(top), labels: @place(labels), tail: @place(tail) }
+  @odds_offsets[odds_id] = offsets
+  offsets
 }
 
 // Returns the offset of these bytes, and appends them only if no earlier piece is the same.

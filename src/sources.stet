@@ -53,7 +53,7 @@ fn Image.unranked_sources(self, outcome: Int) -> List<Source> {
 }
 
 // One outcome's chance, by the offsets of a tree and its labels, so that shared odds are read once.
-type KnownChances = Map<(u32, u32), Chance>
+type KnownChances = Map<PackedOdds, Chance>
 
 data Run { levels: Levels, chance: Chance }
 
@@ -62,9 +62,8 @@ data Run { levels: Levels, chance: Chance }
 fn Image.runs(self, schedule: PackedSchedule, outcome: Int, edit known: KnownChances) -> List<Run> {
   var runs = List<Run>()
   for index in 0..schedule.band_count() {
-    band = schedule.band(index)
-    chance =
-      known.get_or_insert_by((band.tree, band.labels), () => @drops_in(band).chance_of(outcome))
+    odds = schedule.odds(index)
+    chance = known.get_or_insert_by(odds, () => @drops_in(odds).chance_of(outcome))
     if chance.numerator == 0 { continue }
 
     levels = schedule.levels_of(index, @header.levels)

@@ -6,135 +6,135 @@
 // left, in order of outcome, and the branches are on the right. So the leaves describe the whole
 // tree.
 //
-// A chance such as 1/3 has endless digits, so only the top of a tree is stored. That's deep enough
-// to fix each numerator, and the rare draw that goes deeper finds its leaves by long division.
+// A chance such as 1/3 has endless digits, so only the top of a tree is stored, in which nearly all
+// draws end. One that goes deeper needs the exact numerators, and finds its leaves by long
+// division.
 //
 //   16 * 2 bytes   for each depth from 0 to 15, how many series of 15 flips have ended by then
-//   8 bytes        the chances' common denominator
+//   8 bytes        only in the first format: the total, which is now in the tail (see tail.stet)
 //   4 bytes        the number of outcomes
-//   the rest       for each stored depth from 1, a Bitmap of the outcomes that have a leaf there
+//   the rest       for each of the top depths from 1, a Bitmap of the outcomes with a leaf there
+//
+// Outcomes come likeliest first, so only the first 2^d can have a leaf at depth d. In the second
+// format, the first six Bitmaps of a tree with over 64 outcomes are only that wide.
 //
 // A tree with one outcome needs no flips, and has zeros for its counts and no Bitmaps. Outcomes are
 // just positions here, so tables with different items can share a tree.
 
+part tail
+
 import ./bitmap { Bitmap, Width }
 import ./coins { Coins, Generator }
+import ./format { Format }
 import ./leaves { Depth, Leaves, binary_digits }
 import ./odds { Positive }
 
 // Draws that end by this depth take all their flips in one step.
 const quick_depth = 15
 
-const total_offset = 2 * (quick_depth + 1)
-const size_offset = total_offset + 8
-const header_size = size_offset + 4
+const counts_size = 2 * (quick_depth + 1)
 
-// Packs the tree in which each outcome has the chance `ways[outcome] / total`.
-pub fn encode(ways: [Int], total: Positive) -> List<u8> {
-  require ways.all(count => count > 0), ways.sum() == total
+const narrow_depth = 6
 
-  size = Width(ways.size)
+// Where each narrow Bitmap starts, and then the first that isn't narrow.
+const narrow_starts: [u8; 7] = [0, 1, 2, 3, 5, 9, 17]
 
-  var leaves = Leaves()
-  if size > 1 { leaves.find(ways, total, stored_depth(total, size)) }
+fn header_size(format: Format) -> Size {
+  counts_size + (if format is :first { 12 } else { 4 })
+}
 
-  var output = List<u8>(), ended = 0
-  output.put_le16(0)
-  for depth in 1..=quick_depth {
-    ended += leaves.count(depth) << (quick_depth - depth)
-    output.put_le16(u16(ended))
+// Fewer than size / 2^depth of the draws go deeper, and each of those visits every outcome, so the
+// depth grows with size.
+pub fn top_depth(size: Width) -> Depth {
+  claim size == 1 or result >= quick_depth
+
+  if size == 1 { 0 } else { (2 * u64(size).bit_width() + 6).clamp(quick_depth, 64) }
+}
+
+inline fn row_width(size: Width, depth: Int, format: Format) -> Width {
+  if format is :second and size > 64 and depth <= narrow_depth { 1 << depth } else { size }
+}
+
+inline fn row_start(size: Width, depth: Int, format: Format) -> Int {
+  row_size = bitmap.packed_size(size)
+  if format is :first or size <= 64 { return header_size(format) + (depth - 1) * row_size }
+  narrow_count = min(depth - 1, narrow_depth)
+  header_size(format) + narrow_starts[narrow_count] + (depth - 1 - narrow_count) * row_size
+}
+
+fn packed_size(size: Width, format: Format) -> Int { row_start(size, top_depth(size) + 1, format) }
+
+// Appends a tree whose leaves have been found, at least to its top depth. It leaves the first
+// format's total as 0.
+pub inline fn write(edit output: List<u8>, leaves: Leaves, size: Width, format: Format) {
+  start = output.size
+  output.grow_by(packed_size(size, format) + bitmap.slack, 0)
+  edit bytes = output[start..]
+  bytes.store_le32(header_size(format) - 4, u32(size))
+
+  var ended = 0
+  for depth in 1..=top_depth(size) {
+    edit row = bytes[row_start(size, depth, format)..]
+    bitmap.write(edit row, row_width(size, depth, format), index => leaves.word(depth, index))
+    if depth <= quick_depth {
+      ended += leaves.count(depth) << (quick_depth - depth)
+      bytes.store_le16(2 * depth, u16(ended))
+    }
   }
 
-  output.put_le64(u64(total))
-  output.put_le32(u32(size))
-  for depth in 1..=stored_depth(total, size) {
-    bitmap.write(edit output, size, index => leaves.word(depth, index))
-  }
-
-  output
-}
-
-// A numerator can be recovered from as many digits as the total has. Fewer than size / 2^depth of
-// the draws go deeper, and each of those visits every outcome, so the depth also grows with size.
-fn stored_depth(total: Positive, size: Width) -> Depth {
-  claim size == 1 or (result >= quick_depth and total < 1 << result)
-
-  if size == 1 { return 0 }
-  max(max(u64(total).bit_width(), quick_depth), min(2 * u64(size).bit_width() + 6, 64))
-}
-
-// Returns the numerator of the first fraction over `total` that's at least `digits / 2^64`.
-fn ways_from_digits(digits: u64, total: Positive) -> Int {
-  claim (result - 1) * (1 << 64) < digits * total <= result * (1 << 64)
-
-  Int((i128(digits) * total + u64.max_value()) >> 64)
-}
-
-// The digits that are stored are enough to give back any numerator exactly.
-pub proof fn stored_digits_fix_the_chance(
-  ways: Positive,
-  total: Positive,
-  size: Width,
-  stored: u64,
-) {
-  require ways < total, size > 1
-  require 0 <= binary_digits(ways, total) - stored < 1 << (64 - stored_depth(total, size))
-  claim ways_from_digits(stored, total) == ways
-
-  // The digits that are left out are worth less than 1 / total.
-  depth = stored_depth(total, size)
-  prove total * (1 << (64 - depth)) <= 1 << 64
+  output.truncate(output.size - bitmap.slack)
 }
 
 // A tree that's read where it lies. It's at the start of `bytes`, and `bitmap.slack` bytes follow
 // it.
-pub type Tree { bytes: [u8], pub readonly size: Width }
+pub type Tree { bytes: [u8], format: Format, pub readonly size: Width }
 
-// This is only for bytes that `checked` has accepted.
-pub fn Tree.trusted(bytes: [u8]) -> Tree { Tree { bytes, size: bytes.load_le32(size_offset) } }
-
-// Returns the tree at the start of `bytes` only if `encode` could have written it.
-pub fn Tree.checked(bytes: [u8]) -> Tree? {
-  size = try Width.of(try bytes.le32(size_offset))
-  total = try Positive.of(try bytes.le_i64(total_offset))
-  end = header_size + stored_depth(total, size) * bitmap.packed_size(size)
-  if end + bitmap.slack > bytes.size { return none }
-
-  tree = Tree { bytes, size }
-  ways = tree.all_ways()
-  var left: Int = total
-  for count in ways {
-    if not 0 < count <= left { return none }
-    left -= count
-  }
-
-  if left == 0 and encode(ways, total) == bytes[..end] { tree } else { none }
+// This is only for bytes that have been checked.
+pub inline fn Tree.trusted(bytes: [u8], format: Format) -> Tree {
+  Tree { bytes, format, size: bytes.load_le32(header_size(format) - 4) }
 }
 
-pub fn Tree.total(self) -> Positive { Int(@bytes.load_le64(total_offset)) }
+// Returns the tree at the start of `bytes` if it's all there. `has_leaves` checks its contents.
+pub fn Tree.within(bytes: [u8], format: Format) -> Tree? {
+  size = try Width.of(try bytes.le32(header_size(format) - 4))
+  if packed_size(size, format) + bitmap.slack > bytes.size { return none }
+  Tree { bytes, format, size }
+}
 
-fn Tree.depth(self) -> Depth { stored_depth(@total(), @size) }
+// Says whether the tree is just what `write` makes of these leaves.
+pub fn Tree.has_leaves(self, leaves: Leaves, edit scratch: List<u8>) -> Bool {
+  scratch.clear()
+  write(edit scratch, leaves, @size, @format)
+  rows = header_size(@format)
+  @bytes.starts_with(scratch[..counts_size]) and @bytes[rows..].starts_with(scratch[rows..])
+}
 
-fn Tree.leaves_at(self, depth: Depth) -> Bitmap {
-  Bitmap { bytes: @bytes[header_size + (depth - 1) * bitmap.packed_size(@size)..], width: @size }
+inline fn Tree.leaves_at(self, depth: Depth) -> Bitmap {
+  Bitmap {
+    bytes: @bytes[row_start(@size, depth, @format)..],
+    width: row_width(@size, depth, @format),
+  }
 }
 
 fn Tree.ended_by(self, depth: Int) -> Int { @bytes.load_le16(2 * depth) }
 
-// Returns an outcome, and spends just the flips that led to its leaf.
-pub inline fn Tree.draw<G: Generator>(self, edit coins: Coins<G>) -> Int {
-  if @size == 1 { return 0 }
+// A leaf has its outcome. Branches are at the top's last depth, and count from the left.
+pub type Node = leaf(Int) | branch(Int)
+
+// Goes as far as the top does, and spends just the flips that led there.
+pub inline fn Tree.draw<G: Generator>(self, edit coins: Coins<G>) -> Node {
+  if @size == 1 { return :leaf(0) }
 
   // Leaves are on the left, so as a number, the flips that end sooner are the smaller ones.
   flips = Int(coins.peek() >> (64 - quick_depth))
-  depth = count_at_most(@bytes[..total_offset], flips)
+  depth = count_at_most(@bytes[..counts_size], flips)
   if depth > quick_depth {
     coins.spend(quick_depth)
     return @walk_stored(flips - @ended_by(quick_depth), edit coins)
   }
 
   coins.spend(depth)
-  @leaves_at(depth).select((flips - @ended_by(depth - 1)) >> (quick_depth - depth))
+  :leaf(@leaves_at(depth).select((flips - @ended_by(depth - 1)) >> (quick_depth - depth)))
 }
 
 // Counts how many of sixteen 2-byte numbers are at most `value`, four at a time and with no branch.
@@ -152,69 +152,44 @@ inline fn count_at_most(numbers: [u8], value: Int) -> Int {
 }
 
 // Goes on a flip at a time from one of the branches at `quick_depth`, which count from the left.
-fn Tree.walk_stored<G: Generator>(self, branch: Int, edit coins: Coins<G>) -> Int {
+fn Tree.walk_stored<G: Generator>(self, branch: Int, edit coins: Coins<G>) -> Node {
   var node = branch
-  for depth in quick_depth + 1..=@depth() {
+  for depth in quick_depth + 1..=top_depth(@size) {
     leaves = @leaves_at(depth)
     leaf_count = leaves.count_ones()
     node = 2 * node + coins.flip()
-    if node < leaf_count { return leaves.select(node) }
+    if node < leaf_count { return :leaf(leaves.select(node)) }
     node -= leaf_count
   }
 
-  @walk_unstored(node, edit coins)
+  :branch(node)
 }
 
-// Goes on from one of the branches at the last stored depth. After d digits, dividing ways by total
+// Goes on from a branch that `draw` returned. `group_ways` gives the numerators of each 64
+// outcomes, with zeros for any that are past the last. After d digits, dividing ways by total
 // leaves the remainder ways * 2^d mod total, and the next digit is 1 if that's at least half of
 // total.
-fn Tree.walk_unstored<G: Generator>(self, branch: Int, edit coins: Coins<G>) -> Int {
-  total = @total()
-  var node = branch, power = (i128(1) << @depth()) % total
+pub fn Tree.walk_unstored<G: Generator>(
+  self,
+  branch: Int,
+  edit coins: Coins<G>,
+  total: Positive,
+  group_ways: fn(Int) -> [Int; 64],
+) -> Int {
+  var node = branch, power = u64((i128(1) << top_depth(@size)) % total)
 
   // Only an endless run of ones would keep this going, and that has no chance of happening.
   loop {
     node = 2 * node + coins.flip()
     for group in 0..@size.ceil_div(64) {
-      for offset, ways in @group_ways(group) {
-        if 2 * (power * ways % total) < total { continue }
+      for offset, ways in group_ways(group) {
+        remainder = power.mul_high(u64(ways)).div_wide(power *% u64(ways), u64(total)).1
+        if 2 * remainder < total { continue }
         if node == 0 { return 64 * group + offset }
         node -= 1
       }
     }
 
-    power = 2 * power % total
+    power = 2 * power % u64(total)
   }
-}
-
-// Returns the numerator of an outcome's chance, which is read from its leaves.
-pub fn Tree.ways(self, outcome: Size) -> Int {
-  require outcome < @size
-
-  if @size == 1 { return @total() }
-  var digits = u64(0)
-  for depth in 1..=@depth() {
-    digits |= ((@leaves_at(depth).word(outcome / 64) >> (outcome % 64)) & 1) << (64 - depth)
-  }
-
-  ways_from_digits(digits, @total())
-}
-
-pub fn Tree.all_ways(self) -> List<Int> {
-  if @size == 1 { return [@total()] }
-  var all = List<Int>()
-  for group in 0..@size.ceil_div(64) { all.extend(@group_ways(group)) }
-  all.truncate(@size)
-  all
-}
-
-// Returns the numerators of 64 outcomes, with zeros for any that are past the last.
-fn Tree.group_ways(self, group: Int) -> [Int; 64] {
-  var square = [u64(0); 64]
-  for depth in 1..=@depth() { square[64 - depth] = @leaves_at(depth).word(group) }
-  bitmap.transpose(edit square)
-
-  var ways = [0; 64]
-  for offset, digits in square { ways[offset] = ways_from_digits(digits, @total()) }
-  ways
 }

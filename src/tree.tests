@@ -1,16 +1,35 @@
 import random
 import ../tests/paths { ideal_leaves, leaves_by_depth, rigged }
 
+// Returns a tree, and then its tail.
 fn packed(ways: [Int]) -> List<u8> {
-  encode(ways, ways.sum()) + List.filled(bitmap.slack, u8(0xff))
+  var leaves = Leaves(), bytes = List<u8>()
+  leaves.find(ways, ways.sum(), stored_depth(ways.sum(), ways.size))
+  write(edit bytes, leaves, ways.size, :second)
+  write_tail(edit bytes, leaves, ways.sum(), ways.size)
+  bytes + List.filled(bitmap.slack, u8(0xff))
 }
 
 type Unsound {}
 
-fn opened(bytes: [u8]) -> Tree { Tree.checked(bytes) else fail Unsound {} }
+fn opened(bytes: [u8]) -> WholeTree {
+  top = Tree.within(bytes, :second) else fail Unsound {}
+  tree = WholeTree.within(top, bytes[packed_size(top.size, :second)..]) else fail Unsound {}
+  var leaves = Leaves(), scratch = List<u8>()
+  if not tree.is_sound(edit leaves, edit scratch) { fail Unsound {} }
+  tree
+}
+
+fn WholeTree.draw<G: Generator>(self, edit coins: Coins<G>) -> Int {
+  match @top.draw(edit coins) {
+    :leaf(outcome) => outcome
+    :branch(branch) => @finish_draw(branch, edit coins)
+  }
+}
 
 // Follows every path to well below the stored depths.
-fn expect_exact(ways: [Int], extra_depth: Int) {
+fn expect_exact(counts: [Int], extra_depth: Int) {
+  ways = counts.sorted().reversed()
   bytes = packed(ways)
   tree = opened(bytes)
   expect tree.all_ways() == ways
@@ -24,7 +43,7 @@ fn expect_exact(ways: [Int], extra_depth: Int) {
 test "a tree, worked by hand" {
   // In binary, 3/6 is 0.1, 2/6 is 0.010101... and 1/6 is 0.001010...
   bytes = packed([3, 2, 1])
-  expect bytes[header_size..header_size + 5] == [0b001, 0b010, 0b100, 0b010, 0b100]
+  expect bytes[header_size(:second)..][..5] == [0b001, 0b010, 0b100, 0b010, 0b100]
 
   (flips, outcome) = each(("0", 0), ("10", 1), ("110", 2), ("1110", 1), ("1".repeat(500) + "0", 2))
   var coins = rigged(flips)

@@ -3,11 +3,14 @@
 
 part of image
 
+import ./leaves { Leaves }
+
 // Pieces are shared, so the offsets of those that have been checked are remembered.
 type Checked {
   schedules: Set<u32> = Set(),
-  trees: Set<u32> = Set(),
-  labels: Set<(u32, Int)> = Set(),  // The same bytes can label trees of different sizes.
+  odds: Set<PackedOdds> = Set(),
+  leaves: Leaves = Leaves(),
+  scratch: List<u8> = [],
 }
 
 fn Image.verify(self) fails Damaged {
@@ -18,24 +21,20 @@ fn Image.verify(self) fails Damaged {
   for entry in @directory..directory_end by 4 {
     offset = @bytes.load_le32(entry)
     if not checked.schedules.add(offset) { continue }
-    schedule = PackedSchedule { bytes: @piece_at(offset) }
+    schedule = PackedSchedule { bytes: @piece_at(offset), format: @header.format }
     if not schedule.is_sound(@header.levels) { fail :malformed(offset) }
-    for index in 0..schedule.band_count() { @verify_band(schedule.band(index), edit checked) }
+    for index in 0..schedule.band_count() { @verify_odds(schedule.odds(index), edit checked) }
   }
 }
 
-fn Image.verify_band(self, band: PackedBand, edit checked: Checked) fails Damaged {
-  if checked.trees.add(band.tree) {
-    tree = Tree.checked(@piece_at(band.tree)) else fail :malformed(band.tree)
+fn Image.verify_odds(self, odds: PackedOdds, edit checked: Checked) fails Damaged {
+  if not checked.odds.add(odds) { return }
+  top = Tree.within(@piece_at(odds.tree), @header.format) else fail :malformed(odds.tree)
+  whole = WholeTree.within(top, @piece_at(odds.tail)) else fail :malformed(odds.tail)
+  if not whole.is_sound(edit checked.leaves, edit checked.scratch) { fail :malformed(odds.tree) }
 
-    // Drops.chances relies on the likeliest outcomes coming first.
-    if not tree.all_ways().reversed().is_sorted() { fail :malformed(band.tree) }
-  }
-
-  count = Tree.trusted(@piece_at(band.tree)).size
-  if not checked.labels.add((band.labels, count)) { return }
-  labels = Labels { bytes: @piece_at(band.labels), width: @header.label_width() }
-  if not labels.are_sound(count, @header.outcomes.size) { fail :malformed(band.labels) }
+  labels = Labels { bytes: @piece_at(odds.labels), width: @header.label_width() }
+  if not labels.are_sound(top.size, @header.outcomes.size) { fail :malformed(odds.labels) }
 }
 
 fn Image.piece_at(self, offset: u32) -> [u8] fails Damaged {

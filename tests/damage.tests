@@ -3,6 +3,7 @@
 import crc
 import loot { Image }
 import ./paths { ideal_leaves, leaves_by_depth }
+import ./plain { PlainGame }
 
 const source = """
   regions a b
@@ -14,6 +15,8 @@ const source = """
   table u
     1 y
   """
+
+fn in_each_format() -> List<u8> { each(loot.compile(source), PlainGame(source).first_format()) }
 
 fn with_checksum(contents: [u8]) -> List<u8> {
   concat([contents, crc.crc64(0, contents).le_bytes()])
@@ -42,13 +45,13 @@ fn expect_consistent(image: Image) {
 
 test "other files and other versions are told apart from damage" {
   expect Image.open(copy source.bytes) fails :not_an_image
-  var bytes = loot.compile(source)
-  bytes[4] = 2
-  expect Image.open(bytes) fails :unknown_version(2)
+  var bytes = in_each_format()
+  bytes[4] = 3
+  expect Image.open(bytes) fails :unknown_version(3)
 }
 
 test "an image that's cut short, or has any bit flipped, is refused" {
-  bytes = loot.compile(source)
+  bytes = in_each_format()
   for size in 4..bytes.size { expect Image.open(copy bytes[..size]) fails :bad_checksum }
   for bit in 8 * 6..8 * bytes.size {
     var flipped = copy bytes
@@ -58,7 +61,7 @@ test "an image that's cut short, or has any bit flipped, is refused" {
 }
 
 test "an image that's cut short is refused even with a good checksum" {
-  bytes = loot.compile(source)
+  bytes = in_each_format()
   for size in 6..bytes.size - 8 {
     expect Image.open(with_checksum(bytes[..size])) fails :malformed(_)
   }
@@ -66,7 +69,7 @@ test "an image that's cut short is refused even with a good checksum" {
 
 test "a forged image is either refused or works" {
   mask = each(u8(1), 2, 4, 8, 16, 32, 64, 128, 255)
-  bytes = loot.compile(source)
+  bytes = in_each_format()
   for offset in 6..bytes.size - 8 {
     var forged = copy bytes[..bytes.size - 8]
     forged[offset] ^= mask
@@ -74,9 +77,21 @@ test "a forged image is either refused or works" {
   }
 }
 
+const one_gem = "regions r\nlevels 1-9\ntable t\n1 nothing\n3 gem"
+
 test "a forged tree that's out of order, or labels that run off the end, are refused" {
   // src/pack.tests shows where each part of this image is.
-  bytes = loot.compile("regions r\nlevels 1-9\ntable t\n1 nothing\n3 gem")
+  bytes = loot.compile(one_gem)
+  end = bytes.size - 8
+  var unsorted = copy bytes[..end], overrun = copy bytes[..end]
+  unsorted[66] = 0b10
+  expect Image.open(with_checksum(unsorted)) fails :malformed(30)
+  overrun.store_le32(101, 110)
+  expect Image.open(with_checksum(overrun)) fails :malformed(110)
+}
+
+test "those forgeries are refused in the first format too" {
+  bytes = PlainGame(one_gem).first_format()
   var unsorted = copy bytes[..104], overrun = copy bytes[..104]
   unsorted[74] = 0b10
   expect Image.open(with_checksum(unsorted)) fails :malformed(30)

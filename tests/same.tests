@@ -21,7 +21,6 @@ fn expect_same(source: Str) {
     panic("tables were accepted, though {expected}")
   }
 
-  expect loot.compile(source) == game.first_format()
   for bytes in [loot.compile(source), game.first_format()] {
     image = Image.open(bytes)
     expect image.bytes == bytes
