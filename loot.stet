@@ -9,7 +9,6 @@ pub module
 import ./src/chance
 import ./src/coins
 import ./src/damaged
-import ./src/flatten { flatten }
 import ./src/image
 import ./src/pack { pack }
 import ./src/parse { parse }
@@ -35,7 +34,4 @@ pub type Unknown = image.Unknown
 
 // Turns the text of some tables into the bytes of an image, which `Image.open` reads. The same text
 // always gives the same bytes.
-pub fn compile(source: Str) -> List<u8> fails Refusal {
-  written = parse(source)
-  pack(written, flatten(written))
-}
+pub fn compile(source: Str) -> List<u8> fails Refusal { pack(parse(source)) }

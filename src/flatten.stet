@@ -1,4 +1,4 @@
-// Works out the flat odds of every table, in every region and at every level.
+// Works out the flat odds of tables, in every region and at every level.
 
 import graph { Graph }
 import ./mixer { Mixer }
@@ -13,8 +13,25 @@ pub data FlatWorld {
 }
 
 pub fn flatten(world: World) -> FlatWorld fails Refusal {
+  flatten_some(world, List.filled(world.tables.size, true))
+}
+
+// Flattens just the helpers, and the tables that others include. No other odds have to be kept.
+pub fn flatten_nested(world: World) -> FlatWorld fails Refusal {
+  var is_wanted = world.tables.map((_, written) => written.is_helper)
+  for _, written in world.tables {
+    for row in written.rows {
+      if row.target is :nested(inner) { is_wanted[inner] = true }
+    }
+  }
+
+  flatten_some(world, is_wanted)
+}
+
+fn flatten_some(world: World, is_wanted: [Bool]) -> FlatWorld fails Refusal {
   var flattener = Flattener(world), plans = List.filled(world.tables.size, Plan {})
   for table_id in inner_tables_first(world) {
+    if not is_wanted[table_id] { continue }
     plans[table_id] = Plan(world, table_id, plans, (recipe, region, level) => {
       flattener.odds_id_of(recipe) else {
         table_name = world.tables.key_at(table_id)

@@ -10,7 +10,6 @@
 
 import crc
 import cursor { Cursor }
-import cursor/low_bits
 import ./damaged { Damaged }
 import ./format { Format }
 import ./odds { Outcome, nothing }
@@ -161,10 +160,21 @@ pub type LabelWidth = Int where 0 <= it <= 32
 // The outcome that each position in a tree stands for, in `width` bits each, lowest first.
 pub data Labels { bytes: [u8], width: LabelWidth }
 
-pub fn encode_labels(outcomes: [Outcome], width: LabelWidth) -> List<u8> {
-  var writer = low_bits.Writer()
-  for outcome in outcomes { writer.put(outcome, width) }
-  writer.finish()
+pub fn write_labels(edit output: List<u8>, outcomes: [Outcome], width: LabelWidth) {
+  var offset: Int = output.size, word = u64(0), filled = 0
+  end = offset + (outcomes.size * width).ceil_div(8)
+  output.grow_to(end + 8, 0)
+  edit bytes = output[..]
+  for outcome in outcomes {
+    word |= u64(outcome) << filled
+    filled += width
+    bytes.store_le64(offset, word)
+    offset += filled >> 3
+    word >>= filled & ~7
+    filled &= 7
+  }
+
+  output.truncate(end)
 }
 
 // Says whether there are `count` labels, each for a different outcome that exists.

@@ -1,6 +1,8 @@
 test "labels of every width read back" (numbers: List<u32>, width: LabelWidth) {
   outcomes = numbers.map(number => u32(Int(number) % (1 << width)))
-  bytes = encode_labels(outcomes, width) + List.filled(checksum_size, u8(0xff))
+  var bytes = List<u8>()
+  write_labels(edit bytes, outcomes, width)
+  bytes.grow_by(checksum_size, 0xff)
   labels = Labels { bytes, width }
   expect List.filled_by(outcomes.size, position => labels.outcome(position)) == outcomes
 }

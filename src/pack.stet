@@ -1,36 +1,51 @@
-// Writes flattened tables as an image.
+// Writes tables as an image.
 
 import crc
-import ./flatten { FlatWorld }
-import ./layout { Header, LabelWidth, PackedBand, PackedOdds }
-import ./leaves { Leaves }
-import ./odds { Odds }
+import parallel
+import ./encoder { Encoder, Shelf, TooLarge }
+import ./flatten { FlatWorld, flatten, flatten_nested }
+import ./layout { Header, PackedBand, PackedOdds }
+import ./pieces { PieceIndex, Pieces }
 import ./plan { Schedule }
+import ./recipes { Recipes }
 import ./refusal { Refusal }
-import ./tree
 import ./world { World }
 
-pub fn pack(world: World, flat: FlatWorld) -> List<u8> fails Refusal {
-  // A helper's odds are already mixed into the tables that include it.
-  tables = Set.of(world.tables.keys().filter(name => not world.tables[name].is_helper))
+pub fn pack(world: World) -> List<u8> fails Refusal {
+  write_image(world, flatten_nested(world)) catch problem {
+    // Tables were mixed out of order, so go through them in order to find the first problem.
+    _ = flatten(world)
+    match problem {
+      Refusal(refusal) => fail refusal
+      TooLarge(_) => panic("flattening refuses any fractions that are too large")
+    }
+  }
+}
+
+fn write_image(world: World, flat: FlatWorld) -> List<u8> {
+  // A helper's odds are mixed into the tables that include it.
+  table_ids = List
+    .filled_by(world.tables.size, id => Size(id))
+    .filter(id => not world.tables.value_at(id).is_helper)
   header = Header {
     format: :second,
     levels: world.levels,
     regions: world.regions,
-    tables,
+    tables: Set.of(table_ids.map(id => copy world.tables.key_at(id))),
     outcomes: world.outcomes,
   }
 
-  var packer = Packer { output: header.encode(), label_width: header.label_width() }
+  var packer = Packer { output: header.encode() }
   directory = packer.output.size
-  if directory + header.directory_size() > u32.max_value() { fail :image_too_large }
+  if directory + header.directory_size() > u32.max_value() { fail Refusal.image_too_large }
   packer.output.grow_by(header.directory_size(), 0)
-  for position, plan in flat.plans {
-    table_id = header.tables.position(world.tables.key_at(position)) else continue
-    offsets = plan.schedules.map(schedule => packer.place_schedule(schedule, flat.odds))
+
+  recipes = Recipes(world, table_ids, flat.plans)
+  packer.place_recipes(recipes, flat, header)
+  for table_id, plan in recipes.plans {
+    offsets = plan.schedules.map(schedule => packer.place_schedule(schedule))
     for region, class in plan.classes {
-      offset = offsets[class]
-      packer.output.store_le32(directory + header.directory_entry(table_id, region), offset)
+      packer.output.store_le32(directory + header.directory_entry(table_id, region), offsets[class])
     }
   }
 
@@ -40,42 +55,86 @@ pub fn pack(world: World, flat: FlatWorld) -> List<u8> fails Refusal {
 
 type Packer {
   output: List<u8>,
-  label_width: LabelWidth,
-  piece_offsets: Map<List<u8>, u32> = Map(),
-  odds_offsets: Map<Size, PackedOdds> = Map(),  // This saves encoding the same odds again.
+  index: PieceIndex = PieceIndex(),
+  odds: List<PackedOdds> = [],  // These are by recipe.
 }
 
-fn Packer.place_schedule(edit self, schedule: Schedule, all_odds: Set<Odds>) -> u32 {
-  var bands = List<PackedBand>()
-  for band in schedule {
-    odds = @place_odds(band.id, all_odds.key_at(band.id))
-    bands.push(PackedBand { first_level: band.first_level, odds })
+// A job encodes this many recipes, and this many jobs run at once.
+const job_size = 512
+const round_size = 16
+
+type Job { encoder: Encoder, shelves: List<Shelf> = [] }
+
+// Places one round's pieces while the next round's are being encoded.
+fn Packer.place_recipes(edit self, recipes: Recipes, flat: FlatWorld, header: Header) {
+  count = recipes.encoded.count()
+  @index.reserve(2 * count)
+  @odds.reserve_exact(count)
+  var jobs = List.filled_by(min(count.ceil_div(job_size), round_size), _ => {
+    Job { encoder: Encoder(header.outcomes.size, header.label_width()) }
+  })
+
+  var ready = List<Shelf>()
+  for first in 0..count by job_size * round_size {
+    parallel.both_complete(
+      () => @place_shelves(ready),
+      () => {
+        jobs.parallel_each((number, edit job) => job.run(first + number * job_size, recipes, flat))
+      },
+    )
+
+    ready.clear()
+    for edit job in jobs { ready.append(job.shelves.take()) }
   }
 
-  @place(layout.encode_schedule(bands))
+  @place_shelves(ready)
 }
 
-// Shares are sorted by chance, so odds that differ
-// only in their items get the same tree.
-fn Packer.place_odds(edit self, odds_id: Size, odds: Odds) -> PackedOdds {
-  if @odds_offsets.get(odds_id) is some(offsets) { return offsets }
-  ways = odds.shares.map(share => Int(share.ways))
-  outcomes = odds.shares.map(share => share.outcome)
-  var leaves = Leaves(), top = List<u8>(), tail = List<u8>()
-  leaves.find(ways, odds.total, tree.stored_depth(odds.total, ways.size))
-  tree.write(edit top, leaves, ways.size, :second)
-  tree.write_tail(edit tail, leaves, odds.total, ways.size)
-  labels = layout.encode_labels(outcomes, @label_width)
-  offsets = PackedOdds { tree: @place(top), labels: @place(labels), tail: @place(tail) }
-  @odds_offsets[odds_id] = offsets
-  offsets
+fn Job.run(edit self, first: Int, recipes: Recipes, flat: FlatWorld) fails TooLarge {
+  var start = first
+  for table_end in recipes.table_ends[recipes.table_ends.partition_point(end => end <= first)..] {
+    end = min(table_end, first + job_size)
+    if start < end {
+      @shelves.push(@encoder.encode(recipes, start, end, flat.odds))
+    }
+
+    if end < table_end { return }
+    start = end
+  }
+}
+
+fn Packer.place_shelves(edit self, shelves: [Shelf]) {
+  for shelf in shelves {
+    trees = @place_all(shelf.trees, shelf.tree_hashes)
+    labels = @place_all(shelf.labels, shelf.label_hashes)
+    tails = @place_all(shelf.tails, shelf.tail_hashes)
+    for odds in shelf.odds {
+      @odds.push(PackedOdds {
+        tree: trees[odds.tree],
+        labels: labels[odds.labels],
+        tail: tails[odds.tail],
+      })
+    }
+  }
+}
+
+fn Packer.place_all(edit self, all: Pieces, hashes: [u32]) -> List<u32> {
+  @index.prefetch(hashes)
+  List.filled_by(all.count(), number => @place(all.piece(number), hashes[number]))
+}
+
+fn Packer.place_schedule(edit self, schedule: Schedule) -> u32 {
+  var bands =
+    schedule.map(band => PackedBand { first_level: band.first_level, odds: @odds[band.id] })
+  bands.dedup_by(band => band.odds)
+  piece = layout.encode_schedule(bands)
+  @place(piece, pieces.hash(piece))
 }
 
 // Returns the offset of these bytes, and appends them only if no earlier piece is the same.
-fn Packer.place(edit self, take piece: List<u8>) -> u32 {
-  if @piece_offsets.get(piece) is some(offset) { return offset }
-  offset = u32.of(@output.size) else fail Refusal.image_too_large
-  @output.extend(piece)
-  @piece_offsets.put(piece, offset)
+fn Packer.place(edit self, piece: [u8], hash: u32) -> u32 {
+  end = u32.of(@output.size) else fail Refusal.image_too_large
+  offset = @index.find_or_add(hash, end, earlier => @output[earlier..].starts_with(piece))
+  if offset == end { @output.extend(piece) }
   offset
 }

@@ -1,10 +1,6 @@
-import ./flatten { flatten }
 import ./parse { parse }
 
-fn packed(source: Str) -> List<u8> {
-  world = parse(source)
-  pack(world, flatten(world))
-}
+fn packed(source: Str) -> List<u8> { pack(parse(source)) }
 
 test "the format, worked by hand" {
   image = packed("regions r\nlevels 1-9\ntable t\n1 nothing\n3 gem")

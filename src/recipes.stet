@@ -1,0 +1,74 @@
+// Lists the different recipes of the tables that go in an image, so that each is mixed only once.
+
+import leb128
+import parallel
+import ./pieces { PieceIndex, Pieces }
+import ./plan { Plan, Term }
+import ./world { World }
+
+pub data Recipes {
+  encoded: Pieces = Pieces(),
+  plans: List<Plan> = [],  // These are by table, and their bands have the numbers of recipes.
+
+  // A table's new recipes are numbered in a row. This has the number after the last of them.
+  table_ends: List<Int> = [],
+}
+
+// This many tables are drafted at once, on all cores.
+const batch_size = 256
+
+// `nested` has the plans of the tables that others include.
+pub fn Recipes.new(world: World, table_ids: [Size], nested: [Plan]) -> Recipes {
+  var recipes = Recipes {}, index = PieceIndex()
+  for batch in table_ids.chunks(batch_size) {
+    drafts = parallel.map(batch, table_id => Draft(world, table_id, nested))
+    for draft in take drafts { recipes.add(draft, edit index) }
+  }
+
+  recipes
+}
+
+// One table's plan, with its own numbers for its recipes.
+type Draft { plan: Plan, encoded: Pieces, hashes: List<u32> }
+
+fn Draft.new(world: World, table_id: Size, nested: [Plan]) -> Draft {
+  var encoded = Pieces()
+  plan = Plan(world, table_id, nested, (recipe, _, _) => {
+    for term in recipe {
+      leb128.put(edit encoded.bytes, u64(term.weight))
+      leb128.put(edit encoded.bytes, u64(term.odds_id))
+    }
+
+    encoded.end_piece()
+  })
+
+  Draft { plan, hashes: encoded.hashes(), encoded }
+}
+
+fn Recipes.add(edit self, take draft: Draft, edit index: PieceIndex) {
+  index.reserve(draft.hashes.size)
+  index.prefetch(draft.hashes)
+  for edit schedule in draft.plan.schedules {
+    for edit band in schedule {
+      recipe = draft.encoded.piece(band.id)
+      next = u32(@encoded.count())
+      band.id =
+        index.find_or_add(draft.hashes[band.id], next, known => @encoded.piece(known) == recipe)
+      if band.id == next {
+        @encoded.bytes.extend(recipe)
+        _ = @encoded.end_piece()
+      }
+    }
+  }
+
+  @plans.push(draft.plan)
+  @table_ends.push(@encoded.count())
+}
+
+pub inline fn Recipes.each_term(self, number: Int, visit: fn(Term)) {
+  bytes = @encoded.piece(number)
+  var at = 0
+  while leb128.read(bytes, edit at) is some(weight) and leb128.read(bytes, edit at) is some(id) {
+    visit(Term { weight: Int(weight), odds_id: Int(id) })
+  }
+}
