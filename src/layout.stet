@@ -10,9 +10,10 @@
 
 import crc
 import cursor { Cursor }
+import parallel
 import ./damaged { Damaged }
 import ./format { Format }
-import ./odds { Outcome, nothing }
+import ./odds { Outcome, Positive, nothing }
 import ./world { Level, Levels }
 
 pub const magic = "LOOT"
@@ -42,6 +43,20 @@ fn put_names(edit output: List<u8>, names: Set<Text>) {
   cursor.put_length_prefixed(edit output, names.keys().join(" "))
 }
 
+// This has the polynomial of `crc.crc64`.
+const crc_joiner = crc.Crc64.of(0xc96c_5795_d787_0f42)
+
+// Returns `crc.crc64(0, bytes)`, which it works out on all cores.
+pub fn checksum(bytes: [u8], chunk_size: Positive = 1 << 20) -> u64 {
+  chunks = bytes.chunks(chunk_size).list()
+  var joined = u64(0)
+  for index, sum in parallel.map(chunks, chunk => crc.crc64(0, chunk)) {
+    joined = if index == 0 { sum } else { crc_joiner.combine(joined, sum, chunks[index].size) }
+  }
+
+  joined
+}
+
 // Tests the image's checksum, and returns its header and the offset of its directory.
 pub fn read_header(image: [u8]) -> (Header, Size) fails Damaged {
   if not image.starts_with(magic) { fail :not_an_image }
@@ -49,7 +64,7 @@ pub fn read_header(image: [u8]) -> (Header, Size) fails Damaged {
   format =
     Format.all.first_where(known => known.version == version) else fail :unknown_version(version)
   contents = image.slice(0, image.size - checksum_size) else fail :bad_checksum
-  if image.le64(contents.size) != crc.crc64(0, contents) { fail :bad_checksum }
+  if image.le64(contents.size) != checksum(contents) { fail :bad_checksum }
 
   var input = cursor.new(contents)
   header = Header.decode(edit input, format) catch cursor.Error(error) {
@@ -177,16 +192,8 @@ pub fn write_labels(edit output: List<u8>, outcomes: [Outcome], width: LabelWidt
   output.truncate(end)
 }
 
-// Says whether there are `count` labels, each for a different outcome that exists.
-pub fn Labels.are_sound(self, count: Size, outcome_count: Size) -> Bool {
-  if (count * @width).ceil_div(8) + checksum_size > @bytes.size { return false }
-  var seen = Set<Outcome>()
-  for position in 0..count {
-    outcome = @outcome(position)
-    if outcome >= outcome_count or not seen.add(outcome) { return false }
-  }
-
-  true
+pub fn Labels.has_room_for(self, count: Size) -> Bool {
+  (count * @width).ceil_div(8) + checksum_size <= @bytes.size
 }
 
 pub fn Labels.outcome(self, position: Size) -> Outcome {

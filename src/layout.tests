@@ -19,3 +19,7 @@ test "a level belongs to the last band that starts by then" (starts: Set<Level>,
       == bands.last_where(band => band.first_level <= probe)?.odds
   }
 }
+
+test "a checksum is the same when it's joined from chunks" (bytes: List<u8>, extra: u8) {
+  expect checksum(bytes, 1 + extra % 9) == crc.crc64(0, bytes)
+}

@@ -1,6 +1,5 @@
 // Writes tables as an image.
 
-import crc
 import parallel
 import ./encoder { Encoder, Shelf, TooLarge }
 import ./flatten { FlatWorld, flatten, flatten_nested }
@@ -49,7 +48,7 @@ fn write_image(world: World, flat: FlatWorld) -> List<u8> {
     }
   }
 
-  packer.output.put_le64(crc.crc64(0, packer.output))
+  packer.output.put_le64(layout.checksum(packer.output))
   packer.output
 }
 

@@ -1,3 +1,4 @@
+import crc
 import ./parse { parse }
 
 fn packed(source: Str) -> List<u8> { pack(parse(source)) }

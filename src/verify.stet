@@ -3,40 +3,77 @@
 
 part of image
 
+import parallel
 import ./leaves { Leaves }
-
-// Pieces are shared, so the offsets of those that have been checked are remembered.
-type Checked {
-  schedules: Set<u32> = Set(),
-  odds: Set<PackedOdds> = Set(),
-  leaves: Leaves = Leaves(),
-  scratch: List<u8> = [],
-}
 
 fn Image.verify(self) fails Damaged {
   directory_end = @directory + @header.directory_size()
   if directory_end + layout.checksum_size > @bytes.size { fail :malformed(@directory) }
 
-  var checked = Checked {}
+  var schedules = Set<u32>(), reached = Reached {}, bad_schedule: u32? = none
   for entry in @directory..directory_end by 4 {
     offset = @bytes.load_le32(entry)
-    if not checked.schedules.add(offset) { continue }
+    if not schedules.add(offset) { continue }
     schedule = PackedSchedule { bytes: @piece_at(offset), format: @header.format }
-    if not schedule.is_sound(@header.levels) { fail :malformed(offset) }
-    for index in 0..schedule.band_count() { @verify_odds(schedule.odds(index), edit checked) }
+    if not schedule.is_sound(@header.levels) {
+      bad_schedule = offset
+      break
+    }
+
+    for index in 0..schedule.band_count() { reached.add(schedule.odds(index)) }
   }
+
+  batch_size = max(reached.odds.size.ceil_div(64), 256)
+  parallel.each_index(reached.odds.size.ceil_div(batch_size), batch => {
+    var checker = Checker { sums: List.filled(@header.outcomes.size, 0) }
+    for odds in reached.odds.chunk_up_to(batch, batch_size) { checker.check(self, odds) }
+  })
+
+  if bad_schedule is some(offset) { fail :malformed(offset) }
 }
 
-fn Image.verify_odds(self, odds: PackedOdds, edit checked: Checked) fails Damaged {
-  if not checked.odds.add(odds) { return }
-  top = Tree.within(@piece_at(odds.tree), @header.format) else fail :malformed(odds.tree)
-  whole = WholeTree.within(top, @piece_at(odds.tail)) else fail :malformed(odds.tail)
-  if not whole.is_sound(edit checked.leaves, edit checked.scratch) { fail :malformed(odds.tree) }
+// An offset that's past the end has no bytes, which no piece is sound with.
+fn Image.piece_at(self, offset: u32) -> [u8] { @bytes[min(Int(offset), @bytes.size)..] }
 
-  labels = Labels { bytes: @piece_at(odds.labels), width: @header.label_width() }
-  if not labels.are_sound(top.size, @header.outcomes.size) { fail :malformed(odds.labels) }
+// The odds that schedules lead to. Each is listed at most twice, however often it's shared.
+type Reached {
+  odds: List<PackedOdds> = [],
+  furthest: PackedOdds = PackedOdds { tree: 0, labels: 0, tail: 0 },
+  others: Set<PackedOdds> = Set(),
 }
 
-fn Image.piece_at(self, offset: u32) -> [u8] fails Damaged {
-  @bytes.slice(offset, @bytes.size) else fail :malformed(offset)
+fn Reached.add(edit self, odds: PackedOdds) {
+  // Most have a piece that's further on than any so far, so they must be new, and need no hashing.
+  furthest = PackedOdds {
+    tree: max(odds.tree, @furthest.tree),
+    labels: max(odds.labels, @furthest.labels),
+    tail: max(odds.tail, @furthest.tail),
+  }
+
+  if furthest != @furthest or @others.add(odds) { @odds.push(odds) }
+  @furthest = furthest
+}
+
+// `sums` is by outcome, and is all zeros between checks.
+type Checker { sums: List<Int>, leaves: Leaves = Leaves(), scratch: List<u8> = [] }
+
+fn Checker.check(edit self, image: Image, odds: PackedOdds) fails Damaged {
+  top = Tree.within(image.piece_at(odds.tree), image.header.format) else fail :malformed(odds.tree)
+  whole = WholeTree.within(top, image.piece_at(odds.tail)) else fail :malformed(odds.tail)
+  if not whole.is_sound(edit @leaves, edit @scratch) { fail :malformed(odds.tree) }
+
+  labels = Labels { bytes: image.piece_at(odds.labels), width: image.header.label_width() }
+  if not @are_sound(labels, top.size) { fail :malformed(odds.labels) }
+}
+
+// Says whether there are `count` labels, each for a different outcome that exists.
+fn Checker.are_sound(edit self, labels: Labels, count: Size) -> Bool {
+  if not labels.has_room_for(count) { return false }
+  for position in 0..count {
+    edit mark = @sums.get(labels.outcome(position)) else return false
+    if replace(edit mark, 1) != 0 { return false }
+  }
+
+  for position in 0..count { @sums[labels.outcome(position)] = 0 }
+  true
 }
