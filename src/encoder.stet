@@ -3,8 +3,9 @@
 
 import ./layout { LabelWidth, PackedOdds }
 import ./leaves { Leaves }
-import ./mixer { Mixer }
+import ./mixer { Mixer, Scale }
 import ./odds { Ingredient, Odds, Outcome }
+import ./parts
 import ./pieces { Pieces }
 import ./recipes { Recipes }
 import ./tree
@@ -15,9 +16,9 @@ pub data Shelf {
   labels: Pieces = Pieces(),
   tails: Pieces = Pieces(),
   odds: List<PackedOdds> = [],  // For each recipe, this has the numbers of its pieces.
+  used_odds: List<u32> = [],    // These are in recipes that replace tails.
   tree_hashes: List<u32> = [],
   label_hashes: List<u32> = [],
-  tail_hashes: List<u32> = [],
 }
 
 pub data TooLarge {}
@@ -36,31 +37,67 @@ pub fn Encoder.new(outcome_count: Size, label_width: LabelWidth) -> Encoder {
 // Encodes the recipes from `first` up to `end`.
 pub fn Encoder.encode(edit self, recipes: Recipes, first: Int, end: Int, nested: Set<Odds>) -> Shelf
     fails TooLarge {
-  var shelf = Shelf {}, ingredients = List<Ingredient>()
+  var shelf = Shelf {}, ingredients = List<Ingredient>(), odds_ids = List<u32>()
   @last_outcomes.clear()
   for number in first..end {
     ingredients.clear()
+    odds_ids.clear()
     recipes.each_term(number, term => {
+      odds_ids.push(u32(term.odds_id))
       ingredients.push(Ingredient { weight: term.weight, odds: nested.key_at(term.odds_id) })
     })
 
-    if not @mixer.mix(ingredients) { fail TooLarge {} }
-    @add_mixed(edit shelf)
+    scale = Scale.of(ingredients)
+    if scale is some(small) {
+      @mixer.mix_at(ingredients, small)
+    } else if not @mixer.mix(ingredients) {
+      fail TooLarge {}
+    }
+
+    size = @mixer.ways.size
+    if scale is not none
+        and ingredients.size <= parts.max_terms
+        and recipe_cost(recipes, number, odds_ids, nested)
+          < tree.tail_rows_size(@mixer.total, size) {
+      @leaves.find(@mixer.ways, @mixer.total, tree.top_depth(size))
+      shelf.tails.bytes.push(u8(ingredients.size))
+      shelf.tails.bytes.extend(recipes.encoded.piece(number))
+      shelf.used_odds.extend(odds_ids)
+    } else {
+      @mixer.reduce()
+      @leaves.find(@mixer.ways, @mixer.total, tree.stored_depth(@mixer.total, size))
+      tree.write_tail(edit shelf.tails.bytes, @leaves, @mixer.total, size)
+    }
+
+    @finish_odds(edit shelf)
   }
 
   shelf.tree_hashes = shelf.trees.hashes()
   shelf.label_hashes = shelf.labels.hashes()
-  shelf.tail_hashes = shelf.tails.hashes()
   shelf
 }
 
-// Outcomes are sorted by chance, so odds that differ only in their items get the same tree.
-fn Encoder.add_mixed(edit self, edit shelf: Shelf) {
-  @mixer.reduce()
-  size = @mixer.ways.size
-  @leaves.find(@mixer.ways, @mixer.total, tree.stored_depth(@mixer.total, size))
-  tree.write_tail(edit shelf.tails.bytes, @leaves, @mixer.total, size)
-  tree.write(edit shelf.trees.bytes, @leaves, size, :second)
+pub fn Encoder.odds_of(edit self, recipes: Recipes, number: Int, nested: Set<Odds>) -> Odds
+    fails TooLarge {
+  var ingredients = List<Ingredient>()
+  recipes.each_term(number, term => {
+    ingredients.push(Ingredient { weight: term.weight, odds: nested.key_at(term.odds_id) })
+  })
+
+  @mixer.odds_of(ingredients) else fail TooLarge {}
+}
+
+// Returns a recipe's bytes, with its share of its parts' bytes.
+fn recipe_cost(recipes: Recipes, number: Int, odds_ids: [u32], nested: Set<Odds>) -> Int {
+  1 + recipes.encoded.piece(number).size + odds_ids.sum(odds_id => {
+    parts.share_size * (nested.key_at(odds_id).shares.size - 1) / recipes.uses[odds_id]
+  })
+}
+
+// Adds the top and the labels that go with the tail that was just written. Outcomes are sorted by
+// chance, so odds that differ only in their items get the same tree.
+fn Encoder.finish_odds(edit self, edit shelf: Shelf) {
+  tree.write(edit shelf.trees.bytes, @leaves, @mixer.ways.size, :second)
   if @mixer.outcomes != @last_outcomes {
     layout.write_labels(edit shelf.labels.bytes, @mixer.outcomes, @label_width)
     _ = shelf.labels.end_piece()

@@ -7,6 +7,7 @@ import ./coins { Coins, Generator }
 import ./damaged { Damaged }
 import ./layout { Header, Labels, PackedOdds, PackedSchedule }
 import ./odds { nothing }
+import ./parts { Parts, Recipe }
 import ./tree { Tree, WholeTree }
 import ./world { Levels }
 
@@ -26,12 +27,13 @@ pub Unknown is Shown {
 }
 
 // Compiled tables. Only their names are unpacked, and nothing in an Image ever changes.
-pub type Image { pub readonly bytes: List<u8>, header: Header, directory: Size }
+pub type Image { pub readonly bytes: List<u8>, header: Header, directory: Size, parts: Parts }
 
 // Opens what `compile` returned. All of it is checked now, so that no later call can meet damage.
 pub fn Image.open(take bytes: List<u8>) -> Image fails Damaged {
   (header, directory) = layout.read_header(bytes)
-  image = Image { bytes, header, directory }
+  parts = read_parts(bytes, header, directory)
+  image = Image { bytes, header, directory, parts }
   image.verify()
   image
 }
@@ -71,12 +73,13 @@ fn Image.drops_in(self, odds: PackedOdds) -> Drops {
     tree: Tree.trusted(@bytes[odds.tree..], @header.format),
     labels: Labels { bytes: @bytes[odds.labels..], width: @header.label_width() },
     tail: @bytes[odds.tail..],
+    parts: @parts,
     names: @header.outcomes,
   }
 }
 
 // One table's odds in one region at one level. It borrows its image.
-pub type Drops { tree: Tree, labels: Labels, tail: [u8], names: read Set<Text> }
+pub type Drops { tree: Tree, labels: Labels, tail: [u8], parts: read Parts, names: read Set<Text> }
 
 fn Drops.whole_tree(self) -> WholeTree {
   WholeTree.within(@tree, @tail) else panic("tails are checked when an image is opened")
@@ -89,10 +92,23 @@ pub inline fn Drops.draw<G: Generator>(self, edit coins: Coins<G>) -> Str? {
 
   outcome = @labels.outcome(match @tree.draw(edit coins) {
     :leaf(position) => position
-    :branch(branch) => @whole_tree().finish_draw(branch, edit coins)
+    :branch(branch) => @finish_draw(branch, edit coins)
   })
 
   if outcome == nothing { none } else { @names.key_at(outcome) }
+}
+
+// Returns the position of the leaf that a draw reaches from a branch below the tree's top.
+fn Drops.finish_draw<G: Generator>(self, branch: Int, edit coins: Coins<G>) -> Int {
+  recipe = Recipe.read(@tail, @parts) else return @whole_tree().finish_draw(branch, edit coins)
+  @tree.walk_unstored(branch, edit coins, recipe.total, group => {
+    var ways = [0; 64]
+    for offset in 0..min(64, @tree.size - 64 * group) {
+      ways[offset] = recipe.ways(@labels.outcome(64 * group + offset))
+    }
+
+    ways
+  })
 }
 
 // Returns the chance that a draw gives this item, or with "nothing", that it gives none.
@@ -101,10 +117,13 @@ pub fn Drops.chance(self, item: Str) -> Chance fails Unknown {
 }
 
 fn Drops.chance_of(self, outcome: Int) -> Chance {
+  if Recipe.read(@tail, @parts) is some(recipe) {
+    return Chance(recipe.ways(outcome), recipe.total)
+  }
+
+  whole = @whole_tree()
   for position in 0..@tree.size {
-    if @labels.outcome(position) == outcome {
-      return Chance(@whole_tree().ways(position), @whole_tree().total)
-    }
+    if @labels.outcome(position) == outcome { return Chance(whole.ways(position), whole.total) }
   }
 
   Chance(0, 1)
@@ -114,10 +133,16 @@ pub data ItemChance { item: Str, chance: Chance }
 
 // Lists all that a draw can give, likeliest first. That may include "nothing".
 pub fn Drops.chances(self) -> List<ItemChance> {
+  (all_ways, total) = if Recipe.read(@tail, @parts) is some(recipe) {
+    (List.filled_by(@tree.size, position => recipe.ways(@labels.outcome(position))), recipe.total)
+  } else {
+    (@whole_tree().all_ways(), @whole_tree().total)
+  }
+
   var chances = List<ItemChance>()
-  for position, ways in @whole_tree().all_ways() {
+  for position, ways in all_ways {
     item: Str = @names.key_at(@labels.outcome(position))
-    chances.push(ItemChance { item, chance: Chance(ways, @whole_tree().total) })
+    chances.push(ItemChance { item, chance: Chance(ways, total) })
   }
 
   chances

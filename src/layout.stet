@@ -5,7 +5,9 @@
 //   2 * 2 bytes    the first and last levels
 //   3 lists        the names of the regions, tables and outcomes: a varint size, and then words
 //   4 bytes each   the directory: for each table, and each region in turn, a schedule's offset
-//   the pieces     schedules, trees (see tree.stet), labels and tails, with no two alike
+//   4 bytes        the offset of the parts
+//   the pieces     schedules, trees (see tree.stet), labels, and tails or recipes, with no two alike
+//   the parts      the odds that recipes are mixed from (see parts.stet)
 //   8 bytes        the CRC-64 of all that, which is also the slack that lets pieces be read by words
 
 import crc

@@ -4,10 +4,12 @@ import parallel
 import ./encoder { Encoder, Shelf, TooLarge }
 import ./flatten { FlatWorld, flatten, flatten_nested }
 import ./layout { Header, PackedBand, PackedOdds }
+import ./parts
 import ./pieces { PieceIndex, Pieces }
 import ./plan { Schedule }
 import ./recipes { Recipes }
 import ./refusal { Refusal }
+import ./twins { Twins }
 import ./world { World }
 
 pub fn pack(world: World) -> List<u8> fails Refusal {
@@ -34,12 +36,17 @@ fn write_image(world: World, flat: FlatWorld) -> List<u8> {
     outcomes: world.outcomes,
   }
 
-  var packer = Packer { output: header.encode() }
+  var packer = Packer {
+    output: header.encode(),
+    uses: List.filled(flat.odds.size, 0),
+    encoder: Encoder(header.outcomes.size, header.label_width()),
+  }
+
   directory = packer.output.size
   if directory + header.directory_size() > u32.max_value() { fail Refusal.image_too_large }
-  packer.output.grow_by(header.directory_size(), 0)
+  packer.output.grow_by(header.directory_size() + 4, 0)
 
-  recipes = Recipes(world, table_ids, flat.plans)
+  recipes = Recipes(world, table_ids, flat)
   packer.place_recipes(recipes, flat, header)
   for table_id, plan in recipes.plans {
     offsets = plan.schedules.map(schedule => packer.place_schedule(schedule))
@@ -48,12 +55,22 @@ fn write_image(world: World, flat: FlatWorld) -> List<u8> {
     }
   }
 
+  packer.output.store_le32(directory + header.directory_size(), packer.end())
+  parts.write(
+    edit packer.output,
+    flat.odds,
+    packer.uses.map(count => count > 0),
+    world.outcomes.size,
+  )
   packer.output.put_le64(layout.checksum(packer.output))
   packer.output
 }
 
 type Packer {
   output: List<u8>,
+  uses: List<Int>,  // For each odds_id, this counts the terms in the image that have it.
+  encoder: Encoder,
+  twins: Twins = Twins(),
   index: PieceIndex = PieceIndex(),
   odds: List<PackedOdds> = [],  // These are by recipe.
 }
@@ -76,7 +93,7 @@ fn Packer.place_recipes(edit self, recipes: Recipes, flat: FlatWorld, header: He
   var ready = List<Shelf>()
   for first in 0..count by job_size * round_size {
     parallel.both_complete(
-      () => @place_shelves(ready),
+      () => @place_shelves(ready, recipes, flat),
       () => {
         jobs.parallel_each((number, edit job) => job.run(first + number * job_size, recipes, flat))
       },
@@ -86,7 +103,7 @@ fn Packer.place_recipes(edit self, recipes: Recipes, flat: FlatWorld, header: He
     for edit job in jobs { ready.append(job.shelves.take()) }
   }
 
-  @place_shelves(ready)
+  @place_shelves(ready, recipes, flat)
 }
 
 fn Job.run(edit self, first: Int, recipes: Recipes, flat: FlatWorld) fails TooLarge {
@@ -102,19 +119,38 @@ fn Job.run(edit self, first: Int, recipes: Recipes, flat: FlatWorld) fails TooLa
   }
 }
 
-fn Packer.place_shelves(edit self, shelves: [Shelf]) {
+fn Packer.place_shelves(edit self, shelves: [Shelf], recipes: Recipes, flat: FlatWorld) {
   for shelf in shelves {
     trees = @place_all(shelf.trees, shelf.tree_hashes)
-    labels = @place_all(shelf.labels, shelf.label_hashes)
-    tails = @place_all(shelf.tails, shelf.tail_hashes)
+    all_labels = @place_all(shelf.labels, shelf.label_hashes)
+    for odds_id in shelf.used_odds { @uses[odds_id] += 1 }
     for odds in shelf.odds {
-      @odds.push(PackedOdds {
-        tree: trees[odds.tree],
-        labels: labels[odds.labels],
-        tail: tails[odds.tail],
-      })
+      (tree, labels) = (trees[odds.tree], all_labels[odds.labels])
+      twin =
+        @twins.find(tree, labels, @odds, number => @encoder.odds_of(recipes, number, flat.odds))
+      tail = @place_tail(shelf.tails.piece(odds.tail), twin, recipes)
+      @odds.push(PackedOdds { tree, labels, tail })
     }
   }
+}
+
+// This is for the next recipe, whose piece may be a tail or the recipe itself.
+fn Packer.place_tail(edit self, piece: [u8], twin: Int?, recipes: Recipes) -> u32 {
+  is_recipe = piece[0] != 0
+  if twin is some(number) {
+    if is_recipe {
+      recipes.each_term(@odds.size, term => { @uses[term.odds_id] -= 1 })
+    }
+
+    return @odds[number].tail
+  }
+
+  if not is_recipe { return @place(piece, pieces.hash(piece)) }
+
+  // No two recipes are the same.
+  offset = @end()
+  @output.extend(piece)
+  offset
 }
 
 fn Packer.place_all(edit self, all: Pieces, hashes: [u32]) -> List<u32> {
@@ -132,8 +168,10 @@ fn Packer.place_schedule(edit self, schedule: Schedule) -> u32 {
 
 // Returns the offset of these bytes, and appends them only if no earlier piece is the same.
 fn Packer.place(edit self, piece: [u8], hash: u32) -> u32 {
-  end = u32.of(@output.size) else fail Refusal.image_too_large
+  end = @end()
   offset = @index.find_or_add(hash, end, earlier => @output[earlier..].starts_with(piece))
   if offset == end { @output.extend(piece) }
   offset
 }
+
+fn Packer.end(self) -> u32 { u32.of(@output.size) else fail Refusal.image_too_large }

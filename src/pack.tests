@@ -7,19 +7,20 @@ test "the format, worked by hand" {
   image = packed("regions r\nlevels 1-9\ntable t\n1 nothing\n3 gem")
   expect image[..10] == ['L', 'O', 'O', 'T', 2, 0, 1, 0, 9, 0]
   expect image[10..26] == "\u{1}r\u{1}t\u{b}nothing gem".bytes
-  expect image.load_le32(26) == 91  // The directory.
+  expect image.load_le32(26) == 95                       // The directory.
+  expect image.load_le32(30) == 113 and image[113] == 0  // There are no parts.
 
   // The tree. In binary, its chances are 0.11 and 0.01.
-  expect image[30..62].load_le16s(count => Int(count)) == [0, 0x4000] + List.filled(14, 0x8000)
-  expect image.load_le32(62) == 2
-  expect image[66..81] == [0b01, 0b11] + List.filled(13, u8(0))
+  expect image[34..66].load_le16s(count => Int(count)) == [0, 0x4000] + List.filled(14, 0x8000)
+  expect image.load_le32(66) == 2
+  expect image[70..85] == [0b01, 0b11] + List.filled(13, u8(0))
 
-  expect image[81] == 0b01                            // The labels: the gem, and then nothing.
-  expect image[82] == 0 and image.load_le64(83) == 4  // The tail.
+  expect image[85] == 0b01                            // The labels: the gem, and then nothing.
+  expect image[86] == 0 and image.load_le64(87) == 4  // The tail.
 
   // The schedule.
-  expect image[91..109] == [1, 0, 0, 0, 1, 0, 30, 0, 0, 0, 81, 0, 0, 0, 82, 0, 0, 0]
-  expect image[109..] == crc.crc64(0, image[..109]).le_bytes()
+  expect image[95..113] == [1, 0, 0, 0, 1, 0, 34, 0, 0, 0, 85, 0, 0, 0, 86, 0, 0, 0]
+  expect image[114..] == crc.crc64(0, image[..114]).le_bytes()
 }
 
 const base = "regions r\nlevels 1-9\ntable a\n3 axe\n2 bow\n1 cap\ntable b\n2 bow\n1 cap\n"
@@ -39,4 +40,29 @@ test "the same odds of other items take a schedule and labels, but no tree" {
 
 test "a region with the same odds as another takes only its name and directory entries" {
   expect packed("regions s\n{base}").size - packed(base).size == 2 + 2 * 4
+}
+
+// The totals here are large, and each pool is in many tables, so those have recipes.
+fn pooled_world() -> Text {
+  var text = "regions r\nlevels 1\nhelper p\n"
+  for item in 0..20 { text.add("{100_000 + item} p{item}\n") }
+  text.add("helper q\n")
+  for item in 0..20 { text.add("{70_000 + item} q{item}\n") }
+  for weight in 1..=30 { text.add("table t{weight}\n{weight} @p\n31 @q\n") }
+  text
+}
+
+fn pooled_cost_of(rows: Str) -> Int {
+  packed("{pooled_world()}table c\n{rows}").size - packed(pooled_world()).size - 2 - 4
+}
+
+test "a table that's mixed from common parts has a recipe of a few bytes in place of a tail" {
+  (top, labels, recipe, schedule) = (36 + 18 * 6, 31, 7, 18)
+  expect pooled_cost_of("1 nothing\n1 @p\n1 @q") == top + labels + recipe + schedule
+}
+
+test "the same odds by another recipe take no room, and nor do that recipe's parts" {
+  expect pooled_cost_of(
+    each("31 @q\n1 @p", "2 @p\n62 @q", "1 @t1", "30 @q\n2 @h\nhelper h\n1 @p\n1 @q")
+  ) == 0
 }

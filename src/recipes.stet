@@ -2,6 +2,7 @@
 
 import leb128
 import parallel
+import ./flatten { FlatWorld }
 import ./pieces { PieceIndex, Pieces }
 import ./plan { Plan, Term }
 import ./world { World }
@@ -12,20 +13,33 @@ pub data Recipes {
 
   // A table's new recipes are numbered in a row. This has the number after the last of them.
   table_ends: List<Int> = [],
+  uses: List<Int> = [],  // For each odds_id, this counts the terms that have it.
 }
 
 // This many tables are drafted at once, on all cores.
 const batch_size = 256
 
-// `nested` has the plans of the tables that others include.
-pub fn Recipes.new(world: World, table_ids: [Size], nested: [Plan]) -> Recipes {
+pub fn Recipes.new(world: World, table_ids: [Size], flat: FlatWorld) -> Recipes {
   var recipes = Recipes {}, index = PieceIndex()
   for batch in table_ids.chunks(batch_size) {
-    drafts = parallel.map(batch, table_id => Draft(world, table_id, nested))
+    drafts = parallel.map(batch, table_id => Draft(world, table_id, flat.plans))
     for draft in take drafts { recipes.add(draft, edit index) }
   }
 
+  recipes.uses = recipes.count_uses(flat.odds.size)
   recipes
+}
+
+fn Recipes.count_uses(self, odds_count: Size) -> List<Int> {
+  parallel.fold(
+    @encoded.count(),
+    min(1 + @encoded.count() / 10_000, 8),
+    List.filled(odds_count, 0),
+    (edit uses, number) => @each_term(number, term => { uses[term.odds_id] += 1 }),
+    (edit uses, take more) => {
+      for odds_id, count in more { uses[odds_id] += count }
+    },
+  )
 }
 
 // One table's plan, with its own numbers for its recipes.

@@ -1,6 +1,6 @@
 // A tail carries a tree on until its digits fix each numerator.
 //
-//   1 byte         0
+//   1 byte         0, which tells it from a recipe (see parts.stet)
 //   8 bytes        the chances' common denominator
 //   the rest       a Bitmap for each depth that's below the top
 //
@@ -40,7 +40,7 @@ pub proof fn stored_digits_fix_the_chance(
   prove total * (1 << (64 - depth)) <= 1 << 64
 }
 
-fn tail_rows_size(total: Positive, size: Width) -> Int {
+pub fn tail_rows_size(total: Positive, size: Width) -> Int {
   (stored_depth(total, size) - top_depth(size)) * bitmap.packed_size(size)
 }
 

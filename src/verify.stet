@@ -6,12 +6,20 @@ part of image
 import parallel
 import ./leaves { Leaves }
 
-fn Image.verify(self) fails Damaged {
-  directory_end = @directory + @header.directory_size()
-  if directory_end + layout.checksum_size > @bytes.size { fail :malformed(@directory) }
+// This also checks that the directory is all there.
+fn read_parts(bytes: [u8], header: Header, directory: Size) -> Parts fails Damaged {
+  directory_end = directory + header.directory_size()
+  if directory_end + layout.checksum_size > bytes.size { fail :malformed(directory) }
+  if header.format is :first { return Parts(header.outcomes.size) }
 
+  offset = bytes.load_le32(directory_end)
+  section = bytes.slice(offset, bytes.size - layout.checksum_size) else fail :malformed(offset)
+  Parts.read(section, header.outcomes.size) else fail :malformed(offset)
+}
+
+fn Image.verify(self) fails Damaged {
   var schedules = Set<u32>(), reached = Reached {}, bad_schedule: u32? = none
-  for entry in @directory..directory_end by 4 {
+  for entry in @directory..@directory + @header.directory_size() by 4 {
     offset = @bytes.load_le32(entry)
     if not schedules.add(offset) { continue }
     schedule = PackedSchedule { bytes: @piece_at(offset), format: @header.format }
@@ -55,15 +63,47 @@ fn Reached.add(edit self, odds: PackedOdds) {
 }
 
 // `sums` is by outcome, and is all zeros between checks.
-type Checker { sums: List<Int>, leaves: Leaves = Leaves(), scratch: List<u8> = [] }
+type Checker {
+  sums: List<Int>,
+  leaves: Leaves = Leaves(),
+  ways: List<Int> = [],
+  scratch: List<u8> = [],
+}
 
 fn Checker.check(edit self, image: Image, odds: PackedOdds) fails Damaged {
   top = Tree.within(image.piece_at(odds.tree), image.header.format) else fail :malformed(odds.tree)
+  labels = Labels { bytes: image.piece_at(odds.labels), width: image.header.label_width() }
+  if Recipe.read(image.piece_at(odds.tail), image.parts) is some(recipe) {
+    if not @find_ways(recipe, labels, top.size) { fail :malformed(odds.labels) }
+    @leaves.find(@ways, recipe.total, tree.top_depth(top.size))
+    if not top.has_leaves(@leaves, edit @scratch) { fail :malformed(odds.tree) }
+    return
+  }
+
   whole = WholeTree.within(top, image.piece_at(odds.tail)) else fail :malformed(odds.tail)
   if not whole.is_sound(edit @leaves, edit @scratch) { fail :malformed(odds.tree) }
-
-  labels = Labels { bytes: image.piece_at(odds.labels), width: image.header.label_width() }
   if not @are_sound(labels, top.size) { fail :malformed(odds.labels) }
+}
+
+// Lists the numerator of each label. Returns false unless the labels are all of the recipe's
+// outcomes, once each and likeliest first.
+fn Checker.find_ways(edit self, recipe: Recipe, labels: Labels, count: Size) -> Bool {
+  if count > @sums.size or not labels.has_room_for(count) { return false }
+  @ways.grow_to(count, 0)
+  @ways.truncate(count)
+  edit sums = @sums[..]
+  recipe.add_to(edit sums)
+
+  var left: Int = recipe.total, previous: Int = recipe.total
+  for position, edit ways in @ways {
+    edit sum = sums.get(labels.outcome(position)) else return false
+    ways = replace(edit sum, 0)
+    if not 0 < ways <= previous { return false }
+    left -= ways
+    previous = ways
+  }
+
+  left == 0
 }
 
 // Says whether there are `count` labels, each for a different outcome that exists.

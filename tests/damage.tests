@@ -16,7 +16,21 @@ const source = """
     1 y
   """
 
-fn in_each_format() -> List<u8> { each(loot.compile(source), PlainGame(source).first_format()) }
+// This table has a large total and several levels, so its image has recipes and a part.
+const with_recipes = """
+  regions a
+  levels 1-3
+  table t
+    1+1/level x
+    5 @u
+  helper u
+    700000000000001 y
+    900000000000000 z
+  """
+
+fn each_image() -> List<u8> {
+  each(loot.compile(source), loot.compile(with_recipes), PlainGame(source).first_format())
+}
 
 fn with_checksum(contents: [u8]) -> List<u8> {
   concat([contents, crc.crc64(0, contents).le_bytes()])
@@ -45,13 +59,13 @@ fn expect_consistent(image: Image) {
 
 test "other files and other versions are told apart from damage" {
   expect Image.open(copy source.bytes) fails :not_an_image
-  var bytes = in_each_format()
+  var bytes = each_image()
   bytes[4] = 3
   expect Image.open(bytes) fails :unknown_version(3)
 }
 
 test "an image that's cut short, or has any bit flipped, is refused" {
-  bytes = in_each_format()
+  bytes = each_image()
   for size in 4..bytes.size { expect Image.open(copy bytes[..size]) fails :bad_checksum }
   for bit in 8 * 6..8 * bytes.size {
     var flipped = copy bytes
@@ -61,7 +75,7 @@ test "an image that's cut short, or has any bit flipped, is refused" {
 }
 
 test "an image that's cut short is refused even with a good checksum" {
-  bytes = in_each_format()
+  bytes = each_image()
   for size in 6..bytes.size - 8 {
     expect Image.open(with_checksum(bytes[..size])) fails :malformed(_)
   }
@@ -69,7 +83,7 @@ test "an image that's cut short is refused even with a good checksum" {
 
 test "a forged image is either refused or works" {
   mask = each(u8(1), 2, 4, 8, 16, 32, 64, 128, 255)
-  bytes = in_each_format()
+  bytes = each_image()
   for offset in 6..bytes.size - 8 {
     var forged = copy bytes[..bytes.size - 8]
     forged[offset] ^= mask
@@ -84,10 +98,10 @@ test "a forged tree that's out of order, or labels that run off the end, are ref
   bytes = loot.compile(one_gem)
   end = bytes.size - 8
   var unsorted = copy bytes[..end], overrun = copy bytes[..end]
-  unsorted[66] = 0b10
-  expect Image.open(with_checksum(unsorted)) fails :malformed(30)
-  overrun.store_le32(101, 110)
-  expect Image.open(with_checksum(overrun)) fails :malformed(110)
+  unsorted[70] = 0b10
+  expect Image.open(with_checksum(unsorted)) fails :malformed(34)
+  overrun.store_le32(105, 115)
+  expect Image.open(with_checksum(overrun)) fails :malformed(115)
 }
 
 test "those forgeries are refused in the first format too" {

@@ -74,6 +74,19 @@ fn expect_same_deep_draws(drops: loot.Drops, odds: Odds, names: Set<Text>, edit 
 
 test "the demo's world gets the plain version's answers" { expect_same(demo_world) }
 
+test "odds that differ only below their trees' tops are kept apart" {
+  expect_same("""
+    regions r
+    levels 1-6
+    table rising
+      900000000000000+1/level a
+      700000000000000 b
+    table falling
+      700000000000000 b
+      900000000000005-1/level a
+    """)
+}
+
 test "small worlds get the plain version's answers" (seed: Int) {
   expect_same(Sketch.random(seed).source())
 }
