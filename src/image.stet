@@ -6,6 +6,7 @@ import ./chance { Chance }
 import ./coins { Coins, Generator }
 import ./damaged { Damaged }
 import ./layout { Header, Labels, PackedOdds, PackedSchedule }
+import ./names { NameIndex }
 import ./odds { nothing }
 import ./parts { Parts, Recipe }
 import ./tree { Tree, WholeTree }
@@ -27,13 +28,28 @@ pub Unknown is Shown {
 }
 
 // Compiled tables. Only their names are unpacked, and nothing in an Image ever changes.
-pub type Image { pub readonly bytes: List<u8>, header: Header, directory: Size, parts: Parts }
+pub type Image {
+  pub readonly bytes: List<u8>,
+  header: Header,
+  directory: Size,
+  parts: Parts,
+  table_index: NameIndex,
+  region_index: NameIndex,
+}
 
 // Opens what `compile` returned. All of it is checked now, so that no later call can meet damage.
 pub fn Image.open(take bytes: List<u8>) -> Image fails Damaged {
   (header, directory) = layout.read_header(bytes)
   parts = read_parts(bytes, header, directory)
-  image = Image { bytes, header, directory, parts }
+  image = Image {
+    table_index: NameIndex(header.tables),
+    region_index: NameIndex(header.regions),
+    bytes,
+    header,
+    directory,
+    parts,
+  }
+
   image.verify()
   image
 }
@@ -51,8 +67,8 @@ const cache_line = 64
 pub fn Image.drops(self, table_name: Str, region: Str, level: Int) -> Drops fails Unknown {
   from self
 
-  table_id = @header.tables.position(table_name) else fail :no_table(table_name)
-  region_id = @header.regions.position(region) else fail :no_region(region)
+  table_id = @table_index.position(table_name, @header.tables) else fail :no_table(table_name)
+  region_id = @region_index.position(region, @header.regions) else fail :no_region(region)
   if not @header.levels.has(level) { fail :no_level(level) }
   odds = @schedule(table_id, region_id).odds_at(level)
 

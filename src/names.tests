@@ -1,0 +1,22 @@
+test "an index finds what its set does" (names: Set<Text>, others: List<Text>) {
+  index = NameIndex(names)
+  for name in names.keys() + others { expect index.position(name, names) == names.position(name) }
+}
+
+test "every byte of a short name is in its words" {
+  size = each(1..=max_size)
+  name = List.filled(size, u8('a'))
+  for at in 0..size {
+    var other = copy name
+    other[at] = 'b'
+    expect Words(other) != Words(name)
+  }
+}
+
+test "names that are nearly alike all get slots" {
+  var names = Set<Text>()
+  for size in 0..=max_size { names.add("a".repeat(size)) }
+  for number in 0..3000 { names.add("monster{number}") }
+  index = NameIndex(names)
+  for position, name in names.keys() { expect index.position(name, Set()) == position }
+}
