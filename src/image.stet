@@ -1,14 +1,15 @@
 // Draws and chances, read straight from a packed image.
 
-part sources, verify
+part drops, sources, verify
 
 import ./chance { Chance }
 import ./coins { Coins, Generator }
 import ./damaged { Damaged }
-import ./layout { Header, Labels, PackedOdds, PackedSchedule }
+import ./layout { Header, LabelWidth, Labels, PackedOdds, PackedSchedule }
 import ./names { NameIndex }
 import ./odds { nothing }
 import ./parts { Parts, Recipe }
+import ./shortcuts { Shortcuts }
 import ./tree { Tree, WholeTree }
 import ./world { Levels }
 
@@ -35,15 +36,19 @@ pub type Image {
   parts: Parts,
   table_index: NameIndex,
   region_index: NameIndex,
+  label_width: LabelWidth,
+  shortcuts: Shortcuts,
 }
 
 // Opens what `compile` returned. All of it is checked now, so that no later call can meet damage.
 pub fn Image.open(take bytes: List<u8>) -> Image fails Damaged {
   (header, directory) = layout.read_header(bytes)
   parts = read_parts(bytes, header, directory)
-  image = Image {
+  var image = Image {
     table_index: NameIndex(header.tables),
     region_index: NameIndex(header.regions),
+    label_width: header.label_width(),
+    shortcuts: Shortcuts(header.levels),
     bytes,
     header,
     directory,
@@ -51,7 +56,18 @@ pub fn Image.open(take bytes: List<u8>) -> Image fails Damaged {
   }
 
   image.verify()
+  image.shortcuts = image.find_shortcuts()
   image
+}
+
+fn Image.find_shortcuts(self) -> Shortcuts {
+  var shortcuts = Shortcuts(@header.levels)
+  for table_id in 0..@header.tables.size {
+    (schedules, classes) = @schedules_of(table_id)
+    shortcuts.add_table(schedules, classes)
+  }
+
+  shortcuts
 }
 
 pub fn Image.levels(self) -> Levels { @header.levels }
@@ -61,105 +77,46 @@ pub fn Image.regions(self) -> List<Text> { @header.regions.keys() }
 pub fn Image.tables(self) -> List<Text> { @header.tables.keys() }
 pub fn Image.items(self) -> List<Text> { copy @header.outcomes.keys()[1..] }
 
-const cache_line = 64
+fn Image.schedule_offset(self, entry: Int) -> u32 { @bytes.load_le32(@directory + 4 * entry) }
 
-// Finds what a table drops in one region at one level.
-pub fn Image.drops(self, table_name: Str, region: Str, level: Int) -> Drops fails Unknown {
-  from self
-
-  table_id = @table_index.position(table_name, @header.tables) else fail :no_table(table_name)
-  region_id = @region_index.position(region, @header.regions) else fail :no_region(region)
-  if not @header.levels.has(level) { fail :no_level(level) }
-  odds = @schedule(table_id, region_id).odds_at(level)
-
-  // In a large image, a draw would otherwise miss the cache several times in turn. The likeliest
-  // leaves and labels come first.
-  for line in 0..3 { @bytes.prefetch(Int(odds.tree) + cache_line * line) }
-  for line in 0..2 { @bytes.prefetch(Int(odds.labels) + cache_line * line) }
-  @drops_in(odds)
+fn Image.schedule(self, entry: Int) -> PackedSchedule {
+  PackedSchedule { bytes: @bytes[@schedule_offset(entry)..], format: @header.format }
 }
 
-fn Image.schedule(self, table_id: Int, region: Int) -> PackedSchedule {
-  offset = @bytes.load_le32(@directory + @header.directory_entry(table_id, region))
-  PackedSchedule { bytes: @bytes[offset..], format: @header.format }
-}
-
-fn Image.drops_in(self, odds: PackedOdds) -> Drops {
-  Drops {
-    tree: Tree.trusted(@bytes[odds.tree..], @header.format),
-    labels: Labels { bytes: @bytes[odds.labels..], width: @header.label_width() },
-    tail: @bytes[odds.tail..],
-    parts: @parts,
-    names: @header.outcomes,
-  }
-}
-
-// One table's odds in one region at one level. It borrows its image.
-pub type Drops { tree: Tree, labels: Labels, tail: [u8], parts: read Parts, names: read Set<Text> }
-
-fn Drops.whole_tree(self) -> WholeTree {
-  WholeTree.within(@tree, @tail) else panic("tails are checked when an image is opened")
-}
-
-// Returns the name of the item that drops, or none if nothing does.
-pub inline fn Drops.draw<G: Generator>(self, edit coins: Coins<G>) -> Str? {
-  from self
-  claim never allocates
-
-  outcome = @labels.outcome(match @tree.draw(edit coins) {
-    :leaf(position) => position
-    :branch(branch) => @finish_draw(branch, edit coins)
-  })
-
-  if outcome == nothing { none } else { @names.key_at(outcome) }
-}
-
-// Returns the position of the leaf that a draw reaches from a branch below the tree's top.
-fn Drops.finish_draw<G: Generator>(self, branch: Int, edit coins: Coins<G>) -> Int {
-  recipe = Recipe.read(@tail, @parts) else return @whole_tree().finish_draw(branch, edit coins)
-  @tree.walk_unstored(branch, edit coins, recipe.total, group => {
-    var ways = [0; 64]
-    for offset in 0..min(64, @tree.size - 64 * group) {
-      ways[offset] = recipe.ways(@labels.outcome(64 * group + offset))
-    }
-
-    ways
-  })
-}
-
-// Returns the chance that a draw gives this item, or with "nothing", that it gives none.
-pub fn Drops.chance(self, item: Str) -> Chance fails Unknown {
-  @chance_of(@names.position(item) else fail :no_item(item))
-}
-
-fn Drops.chance_of(self, outcome: Int) -> Chance {
-  if Recipe.read(@tail, @parts) is some(recipe) {
-    return Chance(recipe.ways(outcome), recipe.total)
+// Returns a table's different schedules, and for each region, the number of its own.
+fn Image.schedules_of(self, table_id: Int) -> (List<PackedSchedule>, List<Int>) {
+  var schedules = List<PackedSchedule>(), classes = List<Int>(), offsets = Map<u32, Bool>()
+  for entry in @header.entry(table_id, 0)..@header.entry(table_id + 1, 0) {
+    classes.push(offsets.position_or_insert(@schedule_offset(entry), true))
+    if offsets.size > schedules.size { schedules.push(@schedule(entry)) }
   }
 
-  whole = @whole_tree()
-  for position in 0..@tree.size {
-    if @labels.outcome(position) == outcome { return Chance(whole.ways(position), whole.total) }
-  }
-
-  Chance(0, 1)
+  (schedules, classes)
 }
 
-pub data ItemChance { item: Str, chance: Chance }
+inline fn Image.tree_at(self, offset: Int) -> Tree {
+  Tree.trusted(@bytes[offset..], @header.format)
+}
 
-// Lists all that a draw can give, likeliest first. That may include "nothing".
-pub fn Drops.chances(self) -> List<ItemChance> {
-  (all_ways, total) = if Recipe.read(@tail, @parts) is some(recipe) {
-    (List.filled_by(@tree.size, position => recipe.ways(@labels.outcome(position))), recipe.total)
-  } else {
-    (@whole_tree().all_ways(), @whole_tree().total)
+inline fn Image.labels_at(self, offset: Int) -> Labels {
+  Labels { bytes: @bytes[offset..], width: @label_width }
+}
+
+// Returns none if these odds have a tail instead.
+fn Image.recipe(self, odds: PackedOdds) -> Recipe? { Recipe.read(@bytes[odds.tail..], @parts) }
+
+fn Image.whole_tree(self, odds: PackedOdds) -> WholeTree {
+  WholeTree.within(@tree_at(odds.tree), @bytes[odds.tail..])
+    else panic("tails are checked when an image is opened")
+}
+
+// Returns an outcome's chance, as a numerator and a denominator that may not be in lowest terms.
+fn Image.fraction(self, odds: PackedOdds, outcome: Int) -> (Int, Int) {
+  if @recipe(odds) is some(recipe) { return (recipe.ways(outcome), recipe.total) }
+  (whole, labels) = (@whole_tree(odds), @labels_at(odds.labels))
+  for position in 0..whole.top.size {
+    if labels.outcome(position) == outcome { return (whole.ways(position), whole.total) }
   }
 
-  var chances = List<ItemChance>()
-  for position, ways in all_ways {
-    item: Str = @names.key_at(@labels.outcome(position))
-    chances.push(ItemChance { item, chance: Chance(ways, total) })
-  }
-
-  chances
+  (0, 1)
 }

@@ -101,10 +101,8 @@ fn read_names(edit input: Cursor) -> Set<Text> {
 
 pub fn Header.directory_size(self) -> Int { 4 * @tables.size * @regions.size }
 
-// Returns the offset of an entry within the directory.
-pub fn Header.directory_entry(self, table_id: Int, region: Int) -> Int {
-  4 * (table_id * @regions.size + region)
-}
+// Returns the number of an entry in the directory.
+pub fn Header.entry(self, table_id: Int, region: Int) -> Int { table_id * @regions.size + region }
 
 pub fn Header.label_width(self) -> LabelWidth { u64(@outcomes.size - 1).bit_width() }
 
@@ -155,7 +153,9 @@ pub fn PackedSchedule.levels_of(self, index: Int, world_levels: Levels) -> Level
 }
 
 // The level has to be one of the world's.
-pub fn PackedSchedule.odds_at(self, level: Int) -> PackedOdds {
+pub fn PackedSchedule.odds_at(self, level: Int) -> PackedOdds { @odds(@index_at(level)) }
+
+pub fn PackedSchedule.index_at(self, level: Int) -> Int {
   var index = 0, candidates = @band_count()
   while candidates > 1 {
     half = candidates / 2
@@ -163,10 +163,12 @@ pub fn PackedSchedule.odds_at(self, level: Int) -> PackedOdds {
     candidates -= half
   }
 
-  @odds(index)
+  index
 }
 
-fn PackedSchedule.first_level(self, index: Int) -> Level { @bytes.load_le16(@band_offset(index)) }
+pub fn PackedSchedule.first_level(self, index: Int) -> Level {
+  @bytes.load_le16(@band_offset(index))
+}
 
 fn PackedSchedule.band_offset(self, index: Int) -> Int {
   4 + index * (if @format is :first { 10 } else { 14 })

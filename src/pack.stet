@@ -51,7 +51,7 @@ fn write_image(world: World, flat: FlatWorld) -> List<u8> {
   for table_id, plan in recipes.plans {
     offsets = plan.schedules.map(schedule => packer.place_schedule(schedule))
     for region, class in plan.classes {
-      packer.output.store_le32(directory + header.directory_entry(table_id, region), offsets[class])
+      packer.output.store_le32(directory + 4 * header.entry(table_id, region), offsets[class])
     }
   }
 
@@ -75,9 +75,29 @@ type Packer {
   odds: List<PackedOdds> = [],  // These are by recipe.
 }
 
-// A job encodes this many recipes, and this many jobs run at once.
-const job_size = 512
+// A job encodes about this many recipes, and this many jobs run at once.
+const job_size = 256
 const round_size = 16
+
+// A table that has more recipes than this is divided among several shelves.
+const max_shelf_size = 4096
+
+// Returns, for each job, the first recipe of each of its shelves, and then the end of its last.
+fn divide_work(table_ends: [Int]) -> List<List<Int>> {
+  var jobs = List<List<Int>>(), bounds: List<Int> = [0], start = 0
+  for table_end in table_ends {
+    for first in start..table_end by max_shelf_size {
+      end = min(first + max_shelf_size, table_end)
+      bounds.push(end)
+      if end - bounds[0] >= job_size { jobs.push(replace(edit bounds, [end])) }
+    }
+
+    start = table_end
+  }
+
+  jobs.push(bounds)
+  jobs
+}
 
 type Job { encoder: Encoder, shelves: List<Shelf> = [] }
 
@@ -86,16 +106,19 @@ fn Packer.place_recipes(edit self, recipes: Recipes, flat: FlatWorld, header: He
   count = recipes.encoded.count()
   @index.reserve(2 * count)
   @odds.reserve_exact(count)
-  var jobs = List.filled_by(min(count.ceil_div(job_size), round_size), _ => {
+  work = divide_work(recipes.table_ends)
+  var jobs = List.filled_by(min(work.size, round_size), _ => {
     Job { encoder: Encoder(header.outcomes.size, header.label_width()) }
   })
 
   var ready = List<Shelf>()
-  for first in 0..count by job_size * round_size {
+  for round in work.chunks(round_size) {
     parallel.both_complete(
       () => @place_shelves(ready, recipes, flat),
       () => {
-        jobs.parallel_each((number, edit job) => job.run(first + number * job_size, recipes, flat))
+        jobs[..round.size].parallel_each(
+          (number, edit job) => job.run(round[number], recipes, flat)
+        )
       },
     )
 
@@ -106,16 +129,9 @@ fn Packer.place_recipes(edit self, recipes: Recipes, flat: FlatWorld, header: He
   @place_shelves(ready, recipes, flat)
 }
 
-fn Job.run(edit self, first: Int, recipes: Recipes, flat: FlatWorld) fails TooLarge {
-  var start = first
-  for table_end in recipes.table_ends[recipes.table_ends.partition_point(end => end <= first)..] {
-    end = min(table_end, first + job_size)
-    if start < end {
-      @shelves.push(@encoder.encode(recipes, start, end, flat.odds))
-    }
-
-    if end < table_end { return }
-    start = end
+fn Job.run(edit self, bounds: [Int], recipes: Recipes, flat: FlatWorld) fails TooLarge {
+  for shelf in 1..bounds.size {
+    @shelves.push(@encoder.encode(recipes, bounds[shelf - 1], bounds[shelf], flat.odds))
   }
 }
 
@@ -153,9 +169,17 @@ fn Packer.place_tail(edit self, piece: [u8], twin: Int?, recipes: Recipes) -> u3
   offset
 }
 
+// Pads new pieces to the same size, for src/shortcuts.stet, unless that would add over an eighth.
 fn Packer.place_all(edit self, all: Pieces, hashes: [u32]) -> List<u32> {
   @index.prefetch(hashes)
-  List.filled_by(all.count(), number => @place(all.piece(number), hashes[number]))
+  largest = all.largest_size()
+  stride = if 8 * largest * all.count() <= 9 * all.bytes.size { largest } else { 0 }
+  List.filled_by(all.count(), number => {
+    end = @output.size
+    offset = @place(all.piece(number), hashes[number])
+    if offset == end { @output.grow_to(end + stride, 0) }
+    offset
+  })
 }
 
 fn Packer.place_schedule(edit self, schedule: Schedule) -> u32 {

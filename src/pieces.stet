@@ -23,9 +23,10 @@ pub fn Pieces.end_piece(edit self) -> u32 {
   u32(@count() - 1)
 }
 
-pub fn Pieces.clear(edit self) {
-  @bytes.clear()
-  @bounds.truncate(1)
+pub fn Pieces.largest_size(self) -> Int {
+  var largest = 0
+  for number in 0..@count() { largest = max(largest, @piece(number).size) }
+  largest
 }
 
 pub fn Pieces.hashes(self) -> List<u32> { List.filled_by(@count(), number => hash(@piece(number))) }

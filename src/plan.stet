@@ -18,6 +18,12 @@ pub data Plan { classes: List<u32> = [], schedules: List<Schedule> = [] }
 
 pub fn Plan.schedule(self, region: Size) -> [Band] { @schedules[@classes[region]] }
 
+pub fn Plan.largest_classes_first(self) -> List<Int> {
+  var sizes = List.filled(@schedules.size, 0)
+  for class in @classes { sizes[class] += 1 }
+  sizes.sorted_indexes((a, b) => a > b)
+}
+
 // `id_of` is given a recipe and its first region and level, and returns the id for its band. The
 // tables that this one includes must be in `plans` already, with an odds_id for each band.
 pub fn Plan.new<E>(

@@ -59,11 +59,12 @@ fn Draft.new(world: World, table_id: Size, nested: [Plan]) -> Draft {
   Draft { plan, hashes: encoded.hashes(), encoded }
 }
 
+// The class that's numbered first shares nothing with the others, so its pieces lie most evenly.
 fn Recipes.add(edit self, take draft: Draft, edit index: PieceIndex) {
   index.reserve(draft.hashes.size)
   index.prefetch(draft.hashes)
-  for edit schedule in draft.plan.schedules {
-    for edit band in schedule {
+  for class in draft.plan.largest_classes_first() {
+    for edit band in draft.plan.schedules[class] {
       recipe = draft.encoded.piece(band.id)
       next = u32(@encoded.count())
       band.id =

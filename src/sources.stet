@@ -43,7 +43,7 @@ fn Image.unranked_sources(self, outcome: Int) -> List<Source> {
     table_name: Str = @header.tables.key_at(table_id)
     for region_id in 0..@header.regions.size {
       region: Str = @header.regions.key_at(region_id)
-      for run in @runs(@schedule(table_id, region_id), outcome, edit known) {
+      for run in @runs(@schedule(@header.entry(table_id, region_id)), outcome, edit known) {
         sources.push(Source { table_name, region, levels: run.levels, chance: run.chance })
       }
     }
@@ -63,7 +63,11 @@ fn Image.runs(self, schedule: PackedSchedule, outcome: Int, edit known: KnownCha
   var runs = List<Run>()
   for index in 0..schedule.band_count() {
     odds = schedule.odds(index)
-    chance = known.get_or_insert_by(odds, () => @drops_in(odds).chance_of(outcome))
+    chance = known.get_or_insert_by(odds, () => {
+      (ways, total) = @fraction(odds, outcome)
+      Chance(ways, total)
+    })
+
     if chance.numerator == 0 { continue }
 
     levels = schedule.levels_of(index, @header.levels)

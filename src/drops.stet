@@ -1,0 +1,89 @@
+// What one table drops in one region at one level.
+
+part of image
+
+// One table's odds in one region at one level. It borrows its image.
+pub type Drops { image: read Image, entry: Int, level: Int, tree: Int, labels: Int }
+
+const cache_line = 64
+
+// Finds what a table drops in one region at one level.
+pub inline fn Image.drops(self, table_name: Str, region: Str, level: Int) -> Drops fails Unknown {
+  from self
+
+  table_id = @table_index.position(table_name, @header.tables) else fail :no_table(table_name)
+  region_id = @region_index.position(region, @header.regions) else fail :no_region(region)
+  if not @header.levels.has(level) { fail :no_level(level) }
+  entry = @header.entry(table_id, region_id)
+  (tree, labels) = @shortcuts.find(table_id, entry, level) else @look_up(entry, level)
+
+  // In a large image, a draw would otherwise miss the cache several times in turn. The likeliest
+  // leaves and labels come first.
+  for line in 0..3 { @bytes.prefetch(tree + cache_line * line) }
+  for line in 0..3 { @bytes.prefetch(labels + cache_line * line) }
+  Drops { image: self, entry, level, tree, labels }
+}
+
+fn Image.look_up(self, entry: Int, level: Int) -> (Int, Int) {
+  odds = @schedule(entry).odds_at(level)
+  (odds.tree, odds.labels)
+}
+
+fn Drops.odds(self) -> PackedOdds { @image.schedule(@entry).odds_at(@level) }
+
+// Returns the name of the item that drops, or none if nothing does.
+pub inline fn Drops.draw<G: Generator>(self, edit coins: Coins<G>) -> Str? {
+  from self
+  claim never allocates
+
+  outcome = @image.labels_at(@labels).outcome(match @image.tree_at(@tree).draw(edit coins) {
+    :leaf(position) => position
+    :branch(branch) => @finish_draw(branch, edit coins)
+  })
+
+  if outcome == nothing { none } else { @image.header.outcomes.key_at(outcome) }
+}
+
+// Returns the position of the leaf that a draw reaches from a branch below the tree's top.
+fn Drops.finish_draw<G: Generator>(self, branch: Int, edit coins: Coins<G>) -> Int {
+  odds = @odds()
+  recipe = @image.recipe(odds) else return @image.whole_tree(odds).finish_draw(branch, edit coins)
+  (top, labels) = (@image.tree_at(@tree), @image.labels_at(@labels))
+  top.walk_unstored(branch, edit coins, recipe.total, group => {
+    var ways = [0; 64]
+    for offset in 0..min(64, top.size - 64 * group) {
+      ways[offset] = recipe.ways(labels.outcome(64 * group + offset))
+    }
+
+    ways
+  })
+}
+
+// Returns the chance that a draw gives this item, or with "nothing", that it gives none.
+pub fn Drops.chance(self, item: Str) -> Chance fails Unknown {
+  outcome = @image.header.outcomes.position(item) else fail :no_item(item)
+  (ways, total) = @image.fraction(@odds(), outcome)
+  Chance(ways, total)
+}
+
+pub data ItemChance { item: Str, chance: Chance }
+
+// Lists all that a draw can give, likeliest first. That may include "nothing".
+pub fn Drops.chances(self) -> List<ItemChance> {
+  (odds, labels) = (@odds(), @image.labels_at(@labels))
+  (all_ways, total) = if @image.recipe(odds) is some(recipe) {
+    size = @image.tree_at(@tree).size
+    (List.filled_by(size, position => recipe.ways(labels.outcome(position))), recipe.total)
+  } else {
+    whole = @image.whole_tree(odds)
+    (whole.all_ways(), whole.total)
+  }
+
+  var chances = List<ItemChance>()
+  for position, ways in all_ways {
+    item: Str = @image.header.outcomes.key_at(labels.outcome(position))
+    chances.push(ItemChance { item, chance: Chance(ways, total) })
+  }
+
+  chances
+}
