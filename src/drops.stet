@@ -3,7 +3,14 @@
 part of image
 
 // One table's odds in one region at one level. It borrows its image.
-pub type Drops { image: read Image, entry: Int, level: Int, tree: Int, labels: Int }
+pub type Drops {
+  image: read Image,
+  entry: Int,
+  level: Int,
+  tree: Int,
+  labels: Int,
+  crown_bytes: [u8],
+} where crown_bytes.size == crown.packed_size
 
 const cache_line = 64
 
@@ -21,7 +28,13 @@ pub inline fn Image.drops(self, table_name: Str, region: Str, level: Int) -> Dro
   // leaves and labels come first.
   for line in 0..3 { @bytes.prefetch(tree + cache_line * line) }
   for line in 0..3 { @bytes.prefetch(labels + cache_line * line) }
-  Drops { image: self, entry, level, tree, labels }
+  crown_bytes = if @header.format is :first {
+    crown.empty[..]
+  } else {
+    @bytes[@crown_offset(table_id)..][..crown.packed_size]
+  }
+
+  Drops { image: self, entry, level, tree, labels, crown_bytes }
 }
 
 fn Image.look_up(self, entry: Int, level: Int) -> (Int, Int) {
@@ -36,19 +49,30 @@ pub inline fn Drops.draw<G: Generator>(self, edit coins: Coins<G>) -> Str? {
   from self
   claim never allocates
 
-  outcome = @image.labels_at(@labels).outcome(match @image.tree_at(@tree).draw(edit coins) {
-    :leaf(position) => position
-    :branch(branch) => @finish_draw(branch, edit coins)
-  })
+  flips = coins.peek()
+  outcome: Int = if crown.leaf_at(@crown_bytes, flips) is some(leaf) {
+    coins.spend(leaf.depth)
+    leaf.outcome
+  } else if @image.tree_at(@tree).quick_leaf(flips) is some((depth, position)) {
+    coins.spend(depth)
+    @image.labels_at(@labels).outcome(position)
+  } else {
+    @image.labels_at(@labels).outcome(@draw_deep(edit coins))
+  }
 
   if outcome == nothing { none } else { @image.header.outcomes.key_at(outcome) }
 }
 
-// Returns the position of the leaf that a draw reaches from a branch below the tree's top.
-fn Drops.finish_draw<G: Generator>(self, branch: Int, edit coins: Coins<G>) -> Int {
+// Returns the position of the leaf that a draw reaches, however deep that is.
+fn Drops.draw_deep<G: Generator>(self, edit coins: Coins<G>) -> Int {
+  (top, labels) = (@image.tree_at(@tree), @image.labels_at(@labels))
+  branch = match top.draw(edit coins) {
+    :leaf(position) => return position
+    :branch(number) => number
+  }
+
   odds = @odds()
   recipe = @image.recipe(odds) else return @image.whole_tree(odds).finish_draw(branch, edit coins)
-  (top, labels) = (@image.tree_at(@tree), @image.labels_at(@labels))
   top.walk_unstored(branch, edit coins, recipe.total, group => {
     var ways = [0; 64]
     for offset in 0..min(64, top.size - 64 * group) {

@@ -4,6 +4,7 @@ part drops, sources, verify
 
 import ./chance { Chance }
 import ./coins { Coins, Generator }
+import ./crown
 import ./damaged { Damaged }
 import ./layout { Header, LabelWidth, Labels, PackedOdds, PackedSchedule }
 import ./names { NameIndex }
@@ -83,15 +84,12 @@ fn Image.schedule(self, entry: Int) -> PackedSchedule {
   PackedSchedule { bytes: @bytes[@schedule_offset(entry)..], format: @header.format }
 }
 
-// Returns a table's different schedules, and for each region, the number of its own.
 fn Image.schedules_of(self, table_id: Int) -> (List<PackedSchedule>, List<Int>) {
-  var schedules = List<PackedSchedule>(), classes = List<Int>(), offsets = Map<u32, Bool>()
-  for entry in @header.entry(table_id, 0)..@header.entry(table_id + 1, 0) {
-    classes.push(offsets.position_or_insert(@schedule_offset(entry), true))
-    if offsets.size > schedules.size { schedules.push(@schedule(entry)) }
-  }
+  layout.schedules_of(@bytes, @header, @directory, table_id)
+}
 
-  (schedules, classes)
+inline fn Image.crown_offset(self, table_id: Int) -> u32 {
+  @bytes.load_le32(@directory + @header.crown_entry(table_id))
 }
 
 inline fn Image.tree_at(self, offset: Int) -> Tree {

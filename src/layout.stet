@@ -5,10 +5,13 @@
 //   2 * 2 bytes    the first and last levels
 //   3 lists        the names of the regions, tables and outcomes: a varint size, and then words
 //   4 bytes each   the directory: for each table, and each region in turn, a schedule's offset
+//   4 bytes each   for each table, the offset of its crown (see crown.stet)
 //   4 bytes        the offset of the parts
-//   the pieces     schedules, trees (see tree.stet), labels, and tails or recipes, with no two alike
+//   the pieces     trees (see tree.stet), labels, tails or recipes, schedules and crowns, each once
 //   the parts      the odds that recipes are mixed from (see parts.stet)
 //   8 bytes        the CRC-64 of all that, which is also the slack that lets pieces be read by words
+//
+// The first format has no crowns, recipes or parts, and no offsets for them.
 
 import crc
 import cursor { Cursor }
@@ -101,6 +104,10 @@ fn read_names(edit input: Cursor) -> Set<Text> {
 
 pub fn Header.directory_size(self) -> Int { 4 * @tables.size * @regions.size }
 
+// These two count from the directory's start.
+pub fn Header.crown_entry(self, table_id: Int) -> Int { @directory_size() + 4 * table_id }
+pub fn Header.parts_entry(self) -> Int { @crown_entry(@tables.size) }
+
 // Returns the number of an entry in the directory.
 pub fn Header.entry(self, table_id: Int, region: Int) -> Int { table_id * @regions.size + region }
 
@@ -127,6 +134,27 @@ pub fn encode_schedule(bands: [PackedBand]) -> List<u8> {
   }
 
   output
+}
+
+// Returns a table's different schedules, and for each region, the number of its own.
+pub fn schedules_of(
+  image: [u8],
+  header: Header,
+  directory: Size,
+  table_id: Int,
+) -> (List<PackedSchedule>, List<Int>) {
+  from image
+
+  var schedules = List<PackedSchedule>(), classes = List<Int>(), offsets = Map<u32, Bool>()
+  for entry in header.entry(table_id, 0)..header.entry(table_id + 1, 0) {
+    offset = image.load_le32(directory + 4 * entry)
+    classes.push(offsets.position_or_insert(offset, true))
+    if offsets.size > schedules.size {
+      schedules.push(PackedSchedule { bytes: image[offset..], format: header.format })
+    }
+  }
+
+  (schedules, classes)
 }
 
 // Says whether the bands are all there, and divide up the levels.

@@ -1,6 +1,7 @@
 // Writes tables as an image.
 
 import parallel
+import ./crown
 import ./encoder { Encoder, Shelf, TooLarge }
 import ./flatten { FlatWorld, flatten, flatten_nested }
 import ./layout { Header, PackedBand, PackedOdds }
@@ -44,7 +45,7 @@ fn write_image(world: World, flat: FlatWorld) -> List<u8> {
 
   directory = packer.output.size
   if directory + header.directory_size() > u32.max_value() { fail Refusal.image_too_large }
-  packer.output.grow_by(header.directory_size() + 4, 0)
+  packer.output.grow_by(header.parts_entry() + 4, 0)
 
   recipes = Recipes(world, table_ids, flat)
   packer.place_recipes(recipes, flat, header)
@@ -55,7 +56,8 @@ fn write_image(world: World, flat: FlatWorld) -> List<u8> {
     }
   }
 
-  packer.output.store_le32(directory + header.directory_size(), packer.end())
+  packer.place_crowns(header, directory)
+  packer.output.store_le32(directory + header.parts_entry(), packer.end())
   parts.write(
     edit packer.output,
     flat.odds,
@@ -188,6 +190,18 @@ fn Packer.place_schedule(edit self, schedule: Schedule) -> u32 {
   bands.dedup_by(band => band.odds)
   piece = layout.encode_schedule(bands)
   @place(piece, pieces.hash(piece))
+}
+
+fn Packer.place_crowns(edit self, header: Header, directory: Size) {
+  crowns = parallel.filled_by(header.tables.size, table_id => {
+    (schedules, _) = layout.schedules_of(@output, header, directory, table_id)
+    crown.encode(@output, schedules, header.label_width())
+  })
+
+  for table_id, piece in crowns {
+    offset = @place(piece, pieces.hash(piece))
+    @output.store_le32(directory + header.crown_entry(table_id), offset)
+  }
 }
 
 // Returns the offset of these bytes, and appends them only if no earlier piece is the same.

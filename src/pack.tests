@@ -7,35 +7,41 @@ test "the format, worked by hand" {
   image = packed("regions r\nlevels 1-9\ntable t\n1 nothing\n3 gem")
   expect image[..10] == ['L', 'O', 'O', 'T', 2, 0, 1, 0, 9, 0]
   expect image[10..26] == "\u{1}r\u{1}t\u{b}nothing gem".bytes
-  expect image.load_le32(26) == 95                       // The directory.
-  expect image.load_le32(30) == 113 and image[113] == 0  // There are no parts.
+  expect image[26..38].load_le32s(offset => Int(offset)) == [99, 117, 149]  // The directory.
 
   // The tree. In binary, its chances are 0.11 and 0.01.
-  expect image[34..66].load_le16s(count => Int(count)) == [0, 0x4000] + List.filled(14, 0x8000)
-  expect image.load_le32(66) == 2
-  expect image[70..85] == [0b01, 0b11] + List.filled(13, u8(0))
+  expect image[38..70].load_le16s(count => Int(count)) == [0, 0x4000] + List.filled(14, 0x8000)
+  expect image.load_le32(70) == 2
+  expect image[74..89] == [0b01, 0b11] + List.filled(13, u8(0))
 
-  expect image[85] == 0b01                            // The labels: the gem, and then nothing.
-  expect image[86] == 0 and image.load_le64(87) == 4  // The tail.
+  expect image[89] == 0b01                            // The labels: the gem, and then nothing.
+  expect image[90] == 0 and image.load_le64(91) == 4  // The tail.
 
   // The schedule.
-  expect image[95..113] == [1, 0, 0, 0, 1, 0, 34, 0, 0, 0, 85, 0, 0, 0, 86, 0, 0, 0]
-  expect image[114..] == crc.crc64(0, image[..114]).le_bytes()
+  expect image[99..117] == [1, 0, 0, 0, 1, 0, 38, 0, 0, 0, 89, 0, 0, 0, 90, 0, 0, 0]
+
+  // The crown has all three leaves.
+  expect image[117..133] == [64, 96, 128, 128, 128, 128, 128, 128, 1, 2, 2, 0, 0, 0, 0, 0]
+  expect image[133..149].load_le16s(outcome => Int(outcome)) == [1, 1, 0, 0, 0, 0, 0, 0]
+
+  expect image[149] == 0  // There are no parts.
+  expect image[150..] == crc.crc64(0, image[..150]).le_bytes()
 }
 
 const base = "regions r\nlevels 1-9\ntable a\n3 axe\n2 bow\n1 cap\ntable b\n2 bow\n1 cap\n"
 
-// Returns how many bytes a table adds to the image, apart from its name and its directory entry.
+// Returns how many bytes a table adds to the image, apart from its name and its two directory
+// entries.
 fn cost_of(rows: Str) -> Int {
-  packed("{base}table c\n{rows}").size - packed(base).size - 2 - 4
+  packed("{base}table c\n{rows}").size - packed(base).size - 2 - 8
 }
 
 test "a table with the same odds as another takes no room, however it's written" {
   expect cost_of(each("1 @a", "10 cap\n20 bow\n30 axe", "1 axe\n1 @b", "1+1/level @a\n0 bow")) == 0
 }
 
-test "the same odds of other items take a schedule and labels, but no tree" {
-  expect cost_of("3 cap\n1 nothing\n2 axe") == 18 + 1
+test "the same odds of other items take a schedule, labels and a crown, but no tree" {
+  expect cost_of("3 cap\n1 nothing\n2 axe") == 18 + 1 + 32
 }
 
 test "a region with the same odds as another takes only its name and directory entries" {
@@ -53,12 +59,13 @@ fn pooled_world() -> Text {
 }
 
 fn pooled_cost_of(rows: Str) -> Int {
-  packed("{pooled_world()}table c\n{rows}").size - packed(pooled_world()).size - 2 - 4
+  packed("{pooled_world()}table c\n{rows}").size - packed(pooled_world()).size - 2 - 8
 }
 
 test "a table that's mixed from common parts has a recipe of a few bytes in place of a tail" {
   (top, labels, recipe, schedule) = (36 + 18 * 6, 31, 7, 18)
-  expect pooled_cost_of("1 nothing\n1 @p\n1 @q") == top + labels + recipe + schedule
+  expect pooled_cost_of("1 nothing\n1 @p\n1 @q")
+    == top + labels + recipe + schedule + crown.packed_size
 }
 
 test "the same odds by another recipe take no room, and nor do that recipe's parts" {

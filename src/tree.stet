@@ -123,18 +123,23 @@ pub type Node = leaf(Int) | branch(Int)
 
 // Goes as far as the top does, and spends just the flips that led there.
 pub inline fn Tree.draw<G: Generator>(self, edit coins: Coins<G>) -> Node {
-  if @size == 1 { return :leaf(0) }
-
-  // Leaves are on the left, so as a number, the flips that end sooner are the smaller ones.
-  flips = Int(coins.peek() >> (64 - quick_depth))
-  depth = count_at_most(@bytes[..counts_size], flips)
-  if depth > quick_depth {
-    coins.spend(quick_depth)
-    return @walk_stored(flips - @ended_by(quick_depth), edit coins)
+  if @quick_leaf(coins.peek()) is some((depth, outcome)) {
+    coins.spend(depth)
+    return :leaf(outcome)
   }
 
-  coins.spend(depth)
-  :leaf(@leaves_at(depth).select((flips - @ended_by(depth - 1)) >> (quick_depth - depth)))
+  @walk_stored(edit coins)
+}
+
+// Returns the depth and the outcome of the leaf that some flips lead to, if it's by `quick_depth`.
+pub inline fn Tree.quick_leaf(self, all_flips: u64) -> (Int, Int)? {
+  if @size == 1 { return (0, 0) }
+
+  // Leaves are on the left, so as a number, the flips that end sooner are the smaller ones.
+  flips = Int(all_flips >> (64 - quick_depth))
+  depth = count_at_most(@bytes[..counts_size], flips)
+  if depth > quick_depth { return none }
+  (depth, @leaves_at(depth).select((flips - @ended_by(depth - 1)) >> (quick_depth - depth)))
 }
 
 // Counts how many of sixteen 2-byte numbers are at most `value`, four at a time and with no branch.
@@ -151,9 +156,10 @@ inline fn count_at_most(numbers: [u8], value: Int) -> Int {
   flags.count_ones()
 }
 
-// Goes on a flip at a time from one of the branches at `quick_depth`, which count from the left.
-fn Tree.walk_stored<G: Generator>(self, branch: Int, edit coins: Coins<G>) -> Node {
-  var node = branch
+// Goes on a flip at a time, for a draw that passes `quick_depth`.
+fn Tree.walk_stored<G: Generator>(self, edit coins: Coins<G>) -> Node {
+  var node = Int(coins.peek() >> (64 - quick_depth)) - @ended_by(quick_depth)
+  coins.spend(quick_depth)
   for depth in quick_depth + 1..=top_depth(@size) {
     leaves = @leaves_at(depth)
     leaf_count = leaves.count_ones()

@@ -8,9 +8,11 @@ import ./leaves { Leaves }
 
 // This also checks that the directory is all there.
 fn read_parts(bytes: [u8], header: Header, directory: Size) -> Parts fails Damaged {
-  directory_end = directory + header.directory_size()
+  is_first = header.format is :first
+  directory_end =
+    directory + (if is_first { header.directory_size() } else { header.parts_entry() })
   if directory_end + layout.checksum_size > bytes.size { fail :malformed(directory) }
-  if header.format is :first { return Parts(header.outcomes.size) }
+  if is_first { return Parts(header.outcomes.size) }
 
   offset = bytes.load_le32(directory_end)
   section = bytes.slice(offset, bytes.size - layout.checksum_size) else fail :malformed(offset)
@@ -38,6 +40,15 @@ fn Image.verify(self) fails Damaged {
   })
 
   if bad_schedule is some(offset) { fail :malformed(offset) }
+  if @header.format is :second {
+    parallel.each_index(@header.tables.size, table_id => @verify_crown(table_id))
+  }
+}
+
+fn Image.verify_crown(self, table_id: Int) fails Damaged {
+  expected = crown.encode(@bytes, @schedules_of(table_id).0, @label_width)
+  offset = @crown_offset(table_id)
+  if not @piece_at(offset).starts_with(expected) { fail :malformed(offset) }
 }
 
 // An offset that's past the end has no bytes, which no piece is sound with.
