@@ -45,7 +45,20 @@ pub fn Bitmap.count_ones(self) -> Int {
 pub inline fn Bitmap.select(self, rank: Int) -> Int {
   // Whatever lies past the row's end comes after that one, so it needn't be masked.
   if @width <= 64 { return select_in_word(@bytes.load_le64(0), rank) }
+  if @width <= 128 { return select_in_pair(@bytes, rank) }
+  @select_wide(rank)
+}
 
+// This is `select` for a row of up to 128 bits, which has 16 bytes that can be read.
+pub inline fn select_in_pair(bytes: [u8], rank: Int) -> Int {
+  require bytes.size >= 16
+
+  ones = bytes.load_le64(0).count_ones()
+  index = Int(ones <= rank)
+  64 * index + select_in_word(bytes.load_le64(8 * index), rank - (ones & -index))
+}
+
+fn Bitmap.select_wide(self, rank: Int) -> Int {
   var block = 0, candidates = last_block(@width) + 1
   while candidates > 1 {
     half = candidates / 2

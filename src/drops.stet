@@ -24,10 +24,6 @@ pub inline fn Image.drops(self, table_name: Str, region: Str, level: Int) -> Dro
   entry = @header.entry(table_id, region_id)
   (tree, labels) = @shortcuts.find(table_id, entry, level) else @look_up(entry, level)
 
-  // In a large image, a draw would otherwise miss the cache several times in turn. The likeliest
-  // leaves and labels come first.
-  for line in 0..3 { @bytes.prefetch(tree + cache_line * line) }
-  for line in 0..3 { @bytes.prefetch(labels + cache_line * line) }
   crown_bytes = if @header.format is :first {
     crown.empty[..]
   } else {
@@ -53,14 +49,26 @@ pub inline fn Drops.draw<G: Generator>(self, edit coins: Coins<G>) -> Str? {
   outcome: Int = if crown.leaf_at(@crown_bytes, flips) is some(leaf) {
     coins.spend(leaf.depth)
     leaf.outcome
-  } else if @image.tree_at(@tree).quick_leaf(flips) is some((depth, position)) {
-    coins.spend(depth)
-    @image.labels_at(@labels).outcome(position)
   } else {
-    @image.labels_at(@labels).outcome(@draw_deep(edit coins))
+    @draw_from_tree(flips, edit coins)
   }
 
-  if outcome == nothing { none } else { @image.header.outcomes.key_at(outcome) }
+  if outcome == nothing { none } else { @image.outcome_names.name(outcome, @image.header.outcomes) }
+}
+
+inline fn Drops.draw_from_tree<G: Generator>(self, flips: u64, edit coins: Coins<G>) -> Int {
+  // In a large image, this would otherwise miss the cache several times in turn. The likeliest
+  // leaves and labels come first.
+  for line in 1..3 { @image.bytes.prefetch(@tree + cache_line * line) }
+  for line in 0..3 { @image.bytes.prefetch(@labels + cache_line * line) }
+  position = if @image.tree_at(@tree).quick_leaf(flips) is some((depth, found)) {
+    coins.spend(depth)
+    found
+  } else {
+    @draw_deep(edit coins)
+  }
+
+  @image.labels_at(@labels).outcome(position)
 }
 
 // Returns the position of the leaf that a draw reaches, however deep that is.

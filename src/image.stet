@@ -7,7 +7,7 @@ import ./coins { Coins, Generator }
 import ./crown
 import ./damaged { Damaged }
 import ./layout { Header, LabelWidth, Labels, PackedOdds, PackedSchedule }
-import ./names { NameIndex }
+import ./names { NameIndex, NameList }
 import ./odds { nothing }
 import ./parts { Parts, Recipe }
 import ./shortcuts { Shortcuts }
@@ -37,6 +37,7 @@ pub type Image {
   parts: Parts,
   table_index: NameIndex,
   region_index: NameIndex,
+  outcome_names: NameList,
   label_width: LabelWidth,
   shortcuts: Shortcuts,
 }
@@ -48,6 +49,7 @@ pub fn Image.open(take bytes: List<u8>) -> Image fails Damaged {
   var image = Image {
     table_index: NameIndex(header.tables),
     region_index: NameIndex(header.regions),
+    outcome_names: NameList(header.outcomes),
     label_width: header.label_width(),
     shortcuts: Shortcuts(header.levels),
     bytes,

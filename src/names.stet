@@ -94,3 +94,25 @@ pub inline fn NameIndex.position(self, name: Str, names: Set<Text>) -> Int? {
 
   names.position(name)
 }
+
+// A set's names with nothing between them, so that few cache lines hold them all.
+pub type NameList { text: List<Ascii> = [], bounds: List<u32> = [] }
+
+// Slicing other text has to read it, so the list is left empty unless the names are all ASCII.
+pub fn NameList.new(names: Set<Text>) -> NameList {
+  var list = NameList { bounds: [0] }
+  for name in names {
+    list.text.extend(name.bytes.ascii() else return NameList {})
+    list.bounds.push(u32.of(list.text.size) else return NameList {})
+  }
+
+  list
+}
+
+// `names` has to be the set that the list was made from.
+pub inline fn NameList.name(self, position: Int, names: Set<Text>) -> Str {
+  from self, names
+
+  if position + 1 >= @bounds.size { return names.key_at(position) }
+  @text[@bounds[position]..@bounds[position + 1]].as_str()
+}

@@ -20,3 +20,10 @@ test "names that are nearly alike all get slots" {
   index = NameIndex(names)
   for position, name in names.keys() { expect index.position(name, Set()) == position }
 }
+
+test "a list has its set's names, whether or not they're ASCII" (names: Set<Text>) {
+  for chosen in [names.filter(name => name.is_ascii()), copy names] {
+    list = NameList(chosen)
+    for position, name in chosen.keys() { expect list.name(position, chosen) == name }
+  }
+}

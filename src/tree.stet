@@ -23,6 +23,7 @@
 
 part tail
 
+import masks
 import ./bitmap { Bitmap, Width }
 import ./coins { Coins, Generator }
 import ./format { Format }
@@ -136,24 +137,18 @@ pub inline fn Tree.quick_leaf(self, all_flips: u64) -> (Int, Int)? {
   if @size == 1 { return (0, 0) }
 
   // Leaves are on the left, so as a number, the flips that end sooner are the smaller ones.
-  flips = Int(all_flips >> (64 - quick_depth))
-  depth = count_at_most(@bytes[..counts_size], flips)
+  flips = u16(all_flips >> (64 - quick_depth))
+  counts = @bytes[..counts_size]
+  depth = masks.bitmask_x16(lane => counts.load_le16(2 * lane) <= flips).count_ones()
   if depth > quick_depth { return none }
-  (depth, @leaves_at(depth).select((flips - @ended_by(depth - 1)) >> (quick_depth - depth)))
-}
+  rank = (Int(flips) - counts.load_le16(2 * depth - 2)) >> (quick_depth - depth)
 
-// Counts how many of sixteen 2-byte numbers are at most `value`, four at a time and with no branch.
-// None of them may be over 2^15.
-inline fn count_at_most(numbers: [u8], value: Int) -> Int {
-  require numbers.size == 32, 0 <= value < 0x8000
-
-  lanes = u64(value + 0x8000) * 0x0001_0001_0001_0001
-  var flags = u64(0)
-  for word in 0..4 {
-    flags |= ((lanes -% numbers.load_le64(8 * word)) & 0x8000_8000_8000_8000) >> word
+  // Reading a narrow row as if it were wide finds the same leaf, and saves a branch on the depth.
+  if 64 < @size <= 128 {
+    return (depth, bitmap.select_in_pair(@bytes[row_start(@size, depth, @format)..], rank))
   }
 
-  flags.count_ones()
+  (depth, @leaves_at(depth).select(rank))
 }
 
 // Goes on a flip at a time, for a draw that passes `quick_depth`.
