@@ -18,16 +18,17 @@ const cache_line = 64
 pub inline fn Image.drops(self, table_name: Str, region: Str, level: Int) -> Drops fails Unknown {
   from self
 
-  table_id = @table_index.position(table_name, @header.tables) else fail :no_table(table_name)
-  region_id = @region_index.position(region, @header.regions) else fail :no_region(region)
+  slot = @cards.find(table_name, @header.tables) else fail :no_table(table_name)
+  region_id = (@region_index.find(region, @header.regions) else fail :no_region(region)).value
   if not @header.levels.has(level) { fail :no_level(level) }
-  entry = @header.entry(table_id, region_id)
-  (tree, labels) = @shortcuts.find(table_id, entry, level) else @look_up(entry, level)
+  entry = @header.entry(slot.position, region_id)
+  (tree, labels) = slot.value.find(region_id, level - @header.levels.first, @unusual_shortcuts)
+    else @look_up(entry, level)
 
   crown_bytes = if @header.format is :first {
     crown.empty[..]
   } else {
-    @bytes[@crown_offset(table_id)..][..crown.packed_size]
+    @bytes[slot.value.crown..][..crown.packed_size]
   }
 
   Drops { image: self, entry, level, tree, labels, crown_bytes }

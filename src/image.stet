@@ -10,7 +10,7 @@ import ./layout { Header, LabelWidth, Labels, PackedOdds, PackedSchedule }
 import ./names { NameIndex, NameList }
 import ./odds { nothing }
 import ./parts { Parts, Recipe }
-import ./shortcuts { Shortcuts }
+import ./shortcuts { Card, Shortcut }
 import ./tree { Tree, WholeTree }
 import ./world { Levels }
 
@@ -35,11 +35,11 @@ pub type Image {
   header: Header,
   directory: Size,
   parts: Parts,
-  table_index: NameIndex,
-  region_index: NameIndex,
+  cards: NameIndex<Card> = NameIndex(Set(), Card {}, _ => Card {}),
+  unusual_shortcuts: List<Shortcut> = [],
+  region_index: NameIndex<Int>,
   outcome_names: NameList,
   label_width: LabelWidth,
-  shortcuts: Shortcuts,
 }
 
 // Opens what `compile` returned. All of it is checked now, so that no later call can meet damage.
@@ -47,11 +47,9 @@ pub fn Image.open(take bytes: List<u8>) -> Image fails Damaged {
   (header, directory) = layout.read_header(bytes)
   parts = read_parts(bytes, header, directory)
   var image = Image {
-    table_index: NameIndex(header.tables),
-    region_index: NameIndex(header.regions),
+    region_index: NameIndex(header.regions, 0, region => region),
     outcome_names: NameList(header.outcomes),
     label_width: header.label_width(),
-    shortcuts: Shortcuts(header.levels),
     bytes,
     header,
     directory,
@@ -59,18 +57,17 @@ pub fn Image.open(take bytes: List<u8>) -> Image fails Damaged {
   }
 
   image.verify()
-  image.shortcuts = image.find_shortcuts()
+  var unusual = List<Shortcut>()
+  image.cards =
+    NameIndex(image.header.tables, Card {}, table_id => image.card(table_id, edit unusual))
+  image.unusual_shortcuts = unusual
   image
 }
 
-fn Image.find_shortcuts(self) -> Shortcuts {
-  var shortcuts = Shortcuts(@header.levels)
-  for table_id in 0..@header.tables.size {
-    (schedules, classes) = @schedules_of(table_id)
-    shortcuts.add_table(schedules, classes)
-  }
-
-  shortcuts
+fn Image.card(self, table_id: Int, edit unusual: List<Shortcut>) -> Card {
+  (schedules, classes) = @schedules_of(table_id)
+  offset = if @header.format is :first { u32(0) } else { @crown_offset(table_id) }
+  Card(offset, schedules, classes, @header.levels, edit unusual)
 }
 
 pub fn Image.levels(self) -> Levels { @header.levels }

@@ -1,18 +1,29 @@
 // Finds a name's position in a set faster than the set can.
 
-// A perfect hash table of the short names in a set. A name's hash picks a bucket, and each bucket
-// has a salt that sends its names to slots of their own. Any name that's left out is found by the
-// set.
-pub type NameIndex { salts: List<u8>, slots: List<Slot> }
+// A perfect hash table of the short names in a set, with a value for each. A name's hash picks a
+// bucket, and each bucket has a salt that sends its names to slots of their own. Any name that's
+// left out is found by the set, and its slot comes after those that a hash can pick.
+pub type NameIndex<T: Plain> {
+  salts: List<u8>,
+  slots: List<Slot<T>>,
+  hashed_count: Size,
+  slot_numbers: List<u32>,  // These are by position in the set.
+}
 
 // A name of up to 16 bytes is known by its size and these words.
 type Words { head: u64, tail: u64 }
 
 const max_size = 16
 
-type Slot { words: Words, size: u32, position: u32 }
+pub type Slot<T: Plain> {
+  words: Words,
+  size: u32,
+  pub readonly position: u32,
+  pub readonly value: T,
+}
 
-const empty_slot = Slot { words: Words { head: 0, tail: 0 }, size: max_size + 1, position: 0 }
+// No name matches a slot that has this size.
+const no_size: u32 = max_size + 1
 
 // The loads overlap as much as they need to, since a branch on the size couldn't be predicted.
 inline fn Words.new(name: [u8]) -> Words {
@@ -38,61 +49,83 @@ inline fn slot_of(hash: u64, salt: u8, slot_count: Size) -> Int {
   scaled((hash ^ salt) *% 0x9e37_79b9_7f4a_7c15, slot_count)
 }
 
-pub fn NameIndex.new(names: Set<Text>) -> NameIndex {
+// `blank` is for the slots that have no name.
+pub fn NameIndex.new(names: Set<Text>, blank: T, value_at: fn(Int) -> T) -> NameIndex<T> {
+  hashed_count = names.size + names.size / 4 + 1
+  empty = Slot { words: Words { head: 0, tail: 0 }, size: no_size, position: 0, value: blank }
   var index = NameIndex {
-    salts: List.filled(names.size / 2 + 1, u8(0)),
-    slots: List.filled(names.size + names.size / 4 + 1, empty_slot),
+    salts: find_salts(names, hashed_count),
+    slots: List.filled(hashed_count, empty),
+    hashed_count,
+    slot_numbers: [],
   }
 
-  var buckets = List.filled(index.salts.size, List<Slot>())
   for position in 0..names.size {
     name = names.key_at(position)
-    if name.size > max_size { continue }
-    slot = Slot { words: Words(name), size: u32(name.size), position: u32(position) }
-    buckets[scaled(slot.words.hash(name.size), index.salts.size)].push(slot)
-  }
-
-  // The largest buckets go first, while there's most room.
-  var order = List.filled_by(buckets.size, number => number)
-  order.sort_by_int(number => -buckets[number].size)
-  for number in order {
-    for salt in 0..256 {
-      index.salts[number] = u8(salt)
-      if index.try_salt(buckets[number], u8(salt)) { break }
+    slot = Slot { ..empty, position: u32(position), value: value_at(position) }
+    at = if name.size <= max_size { index.slot_number(Words(name), name.size) } else { none }
+    if at is some(number) and index.slots[number].size == no_size {
+      index.slot_numbers.push(u32(number))
+      index.slots[number] = Slot { ..slot, words: Words(name), size: u32(name.size) }
+    } else {
+      index.slot_numbers.push(u32(index.slots.size))
+      index.slots.push(slot)
     }
   }
 
   index
 }
 
-// Puts all of a bucket's names in their slots, or else none of them.
-fn NameIndex.try_salt(edit self, bucket: [Slot], salt: u8) -> Bool {
-  for count, slot in bucket {
-    at = slot_of(slot.words.hash(slot.size), salt, @slots.size)
-    if @slots[at] != empty_slot {
-      for done in bucket[..count] {
-        @slots[slot_of(done.words.hash(done.size), salt, @slots.size)] = empty_slot
-      }
+fn find_salts(names: Set<Text>, slot_count: Size) -> List<u8> {
+  var salts = List.filled(names.size / 2 + 1, u8(0)), is_taken = List.filled(slot_count, false)
+  var buckets = List.filled(salts.size, List<u64>())
+  for name in names {
+    if name.size > max_size { continue }
+    hash = Words(name).hash(name.size)
+    buckets[scaled(hash, salts.size)].push(hash)
+  }
 
+  // The largest buckets go first, while there's most room.
+  for number in buckets.sorted_indexes((a, b) => a.size > b.size) {
+    for salt in 0..256 {
+      salts[number] = u8(salt)
+      if try_salt(buckets[number], u8(salt), edit is_taken) { break }
+    }
+  }
+
+  salts
+}
+
+// Takes the slots of all of a bucket's names, or else none of them.
+fn try_salt(bucket: [u64], salt: u8, edit is_taken: [Bool]) -> Bool {
+  for count, hash in bucket {
+    if replace(edit is_taken[slot_of(hash, salt, is_taken.size)], true) {
+      for done in bucket[..count] { is_taken[slot_of(done, salt, is_taken.size)] = false }
       return false
     }
-
-    @slots[at] = slot
   }
 
   true
 }
 
+inline fn NameIndex.slot_number(self, words: Words, size: Int) -> Int {
+  hash = words.hash(size)
+  slot_of(hash, @salts[scaled(hash, @salts.size)], @hashed_count)
+}
+
 // `names` has to be the set that the index was made from.
-pub inline fn NameIndex.position(self, name: Str, names: Set<Text>) -> Int? {
+pub inline fn NameIndex.find(self, name: Str, names: Set<Text>) -> read Slot<T>? {
+  from self
+
   if name.size <= max_size {
     words = Words(name)
-    hash = words.hash(name.size)
-    slot = @slots[slot_of(hash, @salts[scaled(hash, @salts.size)], @slots.size)]
-    if slot.words == words and slot.size == name.size { return Int(slot.position) }
+    number = @slot_number(words, name.size)
+    @slots.prefetch(number)
+    slot = @slots[number]
+    if slot.words == words and slot.size == name.size { return @slots[number] }
   }
 
-  names.position(name)
+  @slots[@slot_numbers[try names.position(name)]]
 }
 
 // A set's names with nothing between them, so that few cache lines hold them all.

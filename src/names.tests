@@ -1,6 +1,8 @@
 test "an index finds what its set does" (names: Set<Text>, others: List<Text>) {
-  index = NameIndex(names)
-  for name in names.keys() + others { expect index.position(name, names) == names.position(name) }
+  index = NameIndex(names, -1, position => position)
+  for name in names.keys() + others {
+    expect index.find(name, names)?.value == names.position(name)
+  }
 }
 
 test "every byte of a short name is in its words" {
@@ -17,8 +19,8 @@ test "names that are nearly alike all get slots" {
   var names = Set<Text>()
   for size in 0..=max_size { names.add("a".repeat(size)) }
   for number in 0..3000 { names.add("monster{number}") }
-  index = NameIndex(names)
-  for position, name in names.keys() { expect index.position(name, Set()) == position }
+  index = NameIndex(names, -1, position => position)
+  for position, name in names.keys() { expect index.find(name, Set())?.value == position }
 }
 
 test "a list has its set's names, whether or not they're ASCII" (names: Set<Text>) {

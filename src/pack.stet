@@ -139,11 +139,13 @@ fn Job.run(edit self, bounds: [Int], recipes: Recipes, flat: FlatWorld) fails To
 
 fn Packer.place_shelves(edit self, shelves: [Shelf], recipes: Recipes, flat: FlatWorld) {
   for shelf in shelves {
-    trees = @place_all(shelf.trees, shelf.tree_hashes)
-    all_labels = @place_all(shelf.labels, shelf.label_hashes)
+    @index.prefetch(shelf.tree_hashes)
+    @index.prefetch(shelf.label_hashes)
+    (tree_room, labels_room) = (even_size(shelf.trees), even_size(shelf.labels))
     for odds_id in shelf.used_odds { @uses[odds_id] += 1 }
     for odds in shelf.odds {
-      (tree, labels) = (trees[odds.tree], all_labels[odds.labels])
+      labels = @place(shelf.labels.piece(odds.labels), shelf.label_hashes[odds.labels], labels_room)
+      tree = @place(shelf.trees.piece(odds.tree), shelf.tree_hashes[odds.tree], tree_room)
       twin =
         @twins.find(tree, labels, @odds, number => @encoder.odds_of(recipes, number, flat.odds))
       tail = @place_tail(shelf.tails.piece(odds.tail), twin, recipes)
@@ -171,17 +173,10 @@ fn Packer.place_tail(edit self, piece: [u8], twin: Int?, recipes: Recipes) -> u3
   offset
 }
 
-// Pads new pieces to the same size, for src/shortcuts.stet, unless that would add over an eighth.
-fn Packer.place_all(edit self, all: Pieces, hashes: [u32]) -> List<u32> {
-  @index.prefetch(hashes)
+// Returns a size to pad these pieces to, for shortcuts.stet, or 0 if that would add over an eighth.
+fn even_size(all: Pieces) -> Int {
   largest = all.largest_size()
-  stride = if 8 * largest * all.count() <= 9 * all.bytes.size { largest } else { 0 }
-  List.filled_by(all.count(), number => {
-    end = @output.size
-    offset = @place(all.piece(number), hashes[number])
-    if offset == end { @output.grow_to(end + stride, 0) }
-    offset
-  })
+  if 8 * largest * all.count() <= 9 * all.bytes.size { largest } else { 0 }
 }
 
 fn Packer.place_schedule(edit self, schedule: Schedule) -> u32 {
@@ -205,10 +200,14 @@ fn Packer.place_crowns(edit self, header: Header, directory: Size) {
 }
 
 // Returns the offset of these bytes, and appends them only if no earlier piece is the same.
-fn Packer.place(edit self, piece: [u8], hash: u32) -> u32 {
+fn Packer.place(edit self, piece: [u8], hash: u32, room: Int = 0) -> u32 {
   end = @end()
   offset = @index.find_or_add(hash, end, earlier => @output[earlier..].starts_with(piece))
-  if offset == end { @output.extend(piece) }
+  if offset == end {
+    @output.extend(piece)
+    @output.grow_to(end + room, 0)
+  }
+
   offset
 }
 

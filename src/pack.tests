@@ -8,17 +8,17 @@ test "the format, worked by hand" {
   expect image[..10] == ['L', 'O', 'O', 'T', 2, 0, 1, 0, 9, 0]
   expect image[10..26] == "\u{1}r\u{1}t\u{b}nothing gem".bytes
   expect image[26..38].load_le32s(offset => Int(offset)) == [99, 117, 149]  // The directory.
+  expect image[38] == 0b01  // The labels: the gem, and then nothing.
 
   // The tree. In binary, its chances are 0.11 and 0.01.
-  expect image[38..70].load_le16s(count => Int(count)) == [0, 0x4000] + List.filled(14, 0x8000)
-  expect image.load_le32(70) == 2
-  expect image[74..89] == [0b01, 0b11] + List.filled(13, u8(0))
+  expect image[39..71].load_le16s(count => Int(count)) == [0, 0x4000] + List.filled(14, 0x8000)
+  expect image.load_le32(71) == 2
+  expect image[75..90] == [0b01, 0b11] + List.filled(13, u8(0))
 
-  expect image[89] == 0b01                            // The labels: the gem, and then nothing.
   expect image[90] == 0 and image.load_le64(91) == 4  // The tail.
 
   // The schedule.
-  expect image[99..117] == [1, 0, 0, 0, 1, 0, 38, 0, 0, 0, 89, 0, 0, 0, 90, 0, 0, 0]
+  expect image[99..117] == [1, 0, 0, 0, 1, 0, 39, 0, 0, 0, 38, 0, 0, 0, 90, 0, 0, 0]
 
   // The crown has all three leaves.
   expect image[117..133] == [64, 96, 128, 128, 128, 128, 128, 128, 1, 2, 2, 0, 0, 0, 0, 0]

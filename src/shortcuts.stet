@@ -1,84 +1,123 @@
 // Finds a place's tree and labels without reading its schedule.
 //
 // A large game's schedules don't fit in the cache, and waiting for one would double the time that a
-// seldom-used place takes. The compiler spaces a table's trees and labels evenly where it can, so a
-// bit for each level is enough to find them.
+// seldom-used place takes. Where it can, the compiler puts a table's trees in a row at one size,
+// with labels just before the first tree that needs them. Two bits for each level are then enough
+// to find both.
 
 import ./layout { PackedSchedule }
 import ./world { Levels }
 
-// The offsets of one kind of piece over 64 levels. They start at `first`, and go up by `stride` at
-// each level that's marked. If they aren't so regular, this is all zeros.
-pub type Run { marks: u64 = 0, first: u32 = 0, stride: u32 = 0 }
+// The pieces of 64 levels, given those of the first. A mark shows a later level at which there's a
+// new piece, counting from the highest bit. If the pieces aren't in a row, this is all zeros.
+type Block { tree_marks: u64 = 0, label_marks: u64 = 0, tree: u32 = 0, labels: u32 = 0 }
 
-// Returns 0, where no piece can be, if the offset isn't known.
-pub inline fn Run.offset(self, level: Int) -> Int {
-  Int(@first) + Int(@stride) * (@marks <<% (63 - (level & 63))).count_ones()
+const block_count = 2
+
+// This covers a world's first 128 levels.
+pub type Shortcut { tree_size: u16, labels_size: u16, blocks: [Block; block_count] }
+
+// Returns the offsets of a tree and its labels, or none if only the schedule has them. `step` is
+// how far the level is above the world's first.
+pub inline fn Shortcut.find(self, step: Int) -> (Int, Int)? {
+  block = try @blocks.get(step >> 6)
+  if block.tree == 0 { return none }
+  tree_marks = block.tree_marks >> (63 - (step & 63))
+  label_marks = block.label_marks >> (63 - (step & 63))
+  tree = block.tree + @tree_size * tree_marks.count_ones() + @labels_size * label_marks.count_ones()
+
+  trees_since_labels = (tree_marks & ~label_marks & (label_marks -% 1)).count_ones()
+  new_labels = tree - @tree_size * trees_since_labels - @labels_size
+
+  // A branch here couldn't be predicted.
+  (tree, block.labels + ((new_labels - block.labels) & -Int(label_marks != 0)))
 }
 
-fn Run.add(edit self, level: Int, offset: u32) {
-  step = Int(offset) - @offset(level)
-  if @first == 0 or step == 0 { return }
-  if step < 0 or (@marks != 0 and step != @stride) {
-    self = Run {}
-  } else {
-    @marks |= u64(1) << (level & 63)
-    @stride = u32(step)
+pub fn Shortcut.empty() -> Shortcut {
+  Shortcut { tree_size: 0, labels_size: 0, blocks: [Block {}; block_count] }
+}
+
+// This guesses at the sizes, and then keeps only the blocks that agree with the schedule.
+pub fn Shortcut.new(schedule: PackedSchedule, levels: Levels) -> Shortcut {
+  var shortcut = Shortcut.empty()
+  shortcut.guess_sizes(schedule)
+  for number in 0..block_count {
+    if not shortcut.try_block(number, schedule, levels.first) { shortcut.blocks[number] = Block {} }
+  }
+
+  shortcut
+}
+
+fn Shortcut.guess_sizes(edit self, schedule: PackedSchedule) {
+  for index in 1..min(schedule.band_count(), 64 * block_count) {
+    (before, after) = (schedule.odds(index - 1), schedule.odds(index))
+    has_new_labels = after.labels != before.labels
+    tree_end: Int = if has_new_labels { after.labels } else { after.tree }
+    @tree_size = u16.of(tree_end - before.tree) else continue
+    @labels_size = u16.of(after.tree - tree_end) else continue
+    if has_new_labels { return }
   }
 }
 
-type Block { trees: Run, labels: Run }
-
-// With more levels than this, blocks would often be much larger than their schedules.
-const max_levels = 256
-
-const no_class: u8 = 255
-
-pub type Shortcuts {
-  levels: Levels,
-  block_count: Size,  // This is for each schedule.
-  first_blocks: List<Size> = [],  // These are by table.
-  classes: List<u8> = [],  // For each directory entry, this picks one of its table's schedules.
-  blocks: List<Block> = [],
-}
-
-pub fn Shortcuts.new(levels: Levels) -> Shortcuts {
-  Shortcuts { levels, block_count: (levels.last - levels.first) / 64 + 1 }
-}
-
-// Adds the next table, given its different schedules and the number of each region's.
-pub fn Shortcuts.add_table(edit self, schedules: [PackedSchedule], classes: [Int]) {
-  kept = if 64 * @block_count > max_levels { 0 } else { min(schedules.size, Int(no_class)) }
-  @first_blocks.push(@blocks.size)
-  for class in classes {
-    @classes.push(if class < kept { u8(class) } else { no_class })
-  }
-
-  for schedule in schedules[..kept] {
-    for number in 0..@block_count { @blocks.push(Block(schedule, @levels.first + 64 * number)) }
-  }
-}
-
-fn Block.new(schedule: PackedSchedule, first_level: Int) -> Block {
-  start = schedule.index_at(first_level)
-  var trees = Run { first: schedule.odds(start).tree }
-  var labels = Run { first: schedule.odds(start).labels }
+fn Shortcut.try_block(edit self, number: Int, schedule: PackedSchedule, first_level: Int) -> Bool {
+  start = schedule.index_at(first_level + 64 * number)
+  var before = schedule.odds(start)
+  @blocks[number] = Block { tree: before.tree, labels: before.labels }
   for index in start + 1..schedule.band_count() {
-    level = schedule.first_level(index) - first_level
-    if level >= 64 { break }
-    trees.add(level, schedule.odds(index).tree)
-    labels.add(level, schedule.odds(index).labels)
+    (step, odds) = (schedule.first_level(index) - first_level, schedule.odds(index))
+    if step >> 6 != number { break }
+    mark = u64(1) << (63 - (step & 63))
+    if odds.tree != before.tree { @blocks[number].tree_marks |= mark }
+    if odds.labels != before.labels { @blocks[number].label_marks |= mark }
+    if @find(step) != (Int(odds.tree), Int(odds.labels)) { return false }
+    before = odds
   }
 
-  Block { trees, labels }
+  true
 }
 
-// Returns the offsets of a tree and its labels, or none if only the schedule has them.
-pub inline fn Shortcuts.find(self, table_id: Int, entry: Int, level: Int) -> (Int, Int)? {
-  class = @classes[entry]
-  if class == no_class { return none }
-  above_first = level - @levels.first
-  block = @blocks[@first_blocks[table_id] + class * @block_count + (above_first >> 6)]
-  (tree, labels) = (block.trees.offset(above_first), block.labels.offset(above_first))
-  if tree == 0 or labels == 0 { none } else { (tree, labels) }
+// What a kill needs to know about its table. It's kept with the table's name, so that one wait for
+// memory brings both.
+pub data Card {
+  crown: u32 = 0,
+  // This is where the unusual regions' shortcuts start in a list of them all.
+  first_unusual: u32 = 0,
+  unusual_regions: u64 = 0,
+  usual: Shortcut = Shortcut.empty(),  // This is for the schedule that most regions have.
+}
+
+const max_regions = 64
+
+// `classes` has the number of each region's schedule.
+pub fn Card.new(
+  crown: u32,
+  schedules: [PackedSchedule],
+  classes: [Int],
+  levels: Levels,
+  edit unusual: List<Shortcut>,
+) -> Card {
+  var counts = List.filled(schedules.size, 0)
+  for class in classes.first_items(max_regions) { counts[class] += 1 }
+  usual = counts.find_max_by(count => count) else return Card { crown }
+
+  var card = Card {
+    crown,
+    first_unusual: u32(unusual.size),
+    usual: Shortcut(schedules[usual], levels),
+  }
+
+  for region, class in classes.first_items(max_regions) {
+    if class == usual { continue }
+    card.unusual_regions |= u64(1) << region
+    unusual.push(Shortcut(schedules[class], levels))
+  }
+
+  card
+}
+
+pub inline fn Card.find(self, region: Int, step: Int, unusual: [Shortcut]) -> (Int, Int)? {
+  if region >= max_regions { return none }
+  if (@unusual_regions >> region) & 1 == 0 { return @usual.find(step) }
+  earlier = @unusual_regions & ((u64(1) << region) - 1)
+  unusual[@first_unusual + earlier.count_ones()].find(step)
 }

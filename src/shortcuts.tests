@@ -7,8 +7,8 @@ test "a shortcut agrees with its schedule, and there's one wherever pieces are e
   is_even = rng.below(2) == 0
   for level in levels.first..=levels.last {
     if level > levels.first and rng.below(3) == 0 { continue }
-    tree += u32(40 * rng.below(2))
-    labels += u32(7 * rng.below(2))
+    if rng.below(2) == 0 { (labels, tree) = (tree + 40, tree + 7) }
+    tree += 40
     if not is_even and rng.below(100) == 0 { tree -= u32(rng.below(80)) }
     if not is_even and rng.below(100) == 0 { labels += 1 }
     bands.push(PackedBand { first_level: level, odds: PackedOdds { tree, labels, tail: 1 } })
@@ -16,13 +16,12 @@ test "a shortcut agrees with its schedule, and there's one wherever pieces are e
 
   bytes = layout.encode_schedule(bands)
   schedule = PackedSchedule { bytes, format: :second }
-  var shortcuts = Shortcuts(levels)
-  shortcuts.add_table([schedule], [0])
+  shortcut = Shortcut(schedule, levels)
   for level in levels.first..=levels.last {
-    if shortcuts.find(0, 0, level) is some(found) {
+    if shortcut.find(level - levels.first) is some(found) {
       expect found == (Int(schedule.odds_at(level).tree), Int(schedule.odds_at(level).labels))
     } else {
-      expect not is_even or levels.last - levels.first >= max_levels
+      expect not is_even or level - levels.first >= 128
     }
   }
 }

@@ -98,8 +98,8 @@ test "a forged tree that's out of order, or labels that run off the end, are ref
   bytes = loot.compile(one_gem)
   end = bytes.size - 8
   var unsorted = copy bytes[..end], overrun = copy bytes[..end]
-  unsorted[74] = 0b10
-  expect Image.open(with_checksum(unsorted)) fails :malformed(38)
+  unsorted[75] = 0b10
+  expect Image.open(with_checksum(unsorted)) fails :malformed(39)
   overrun.store_le32(109, 151)
   expect Image.open(with_checksum(overrun)) fails :malformed(151)
 }
