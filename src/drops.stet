@@ -5,10 +5,11 @@ part of image
 // One table's odds in one region at one level. It borrows its image.
 pub type Drops {
   image: read Image,
-  entry: Int,
+  table_id: u32,
+  region: u32,
   level: Int,
-  tree: Int,
-  labels: Int,
+  tree: u32,
+  labels: u32,
   crown_bytes: [u8],
 } where crown_bytes.size == crown.packed_size
 
@@ -18,28 +19,37 @@ const cache_line = 64
 pub inline fn Image.drops(self, table_name: Str, region: Str, level: Int) -> Drops fails Unknown {
   from self
 
-  slot = @cards.find(table_name, @header.tables) else fail :no_table(table_name)
-  region_id = (@region_index.find(region, @header.regions) else fail :no_region(region)).value
+  card = @cards.find(table_name, @header.tables) else fail :no_table(table_name)
+  region_id = @region_index.find(region, @header.regions) else fail :no_region(region)
   if not @header.levels.has(level) { fail :no_level(level) }
-  entry = @header.entry(slot.position, region_id)
-  (tree, labels) = slot.value.find(region_id, level - @header.levels.first, @unusual_shortcuts)
-    else @look_up(entry, level)
+  (tree, labels) = card.find(region_id, level - @header.levels.first, @unusual_shortcuts)
+    else @look_up(card.table_id, region_id, level)
 
   crown_bytes = if @header.format is :first {
     crown.empty[..]
   } else {
-    @bytes[slot.value.crown..][..crown.packed_size]
+    @bytes[card.crown..][..crown.packed_size]
   }
 
-  Drops { image: self, entry, level, tree, labels, crown_bytes }
+  Drops {
+    image: self,
+    table_id: card.table_id,
+    region: region_id,
+    level,
+    tree,
+    labels,
+    crown_bytes,
+  }
 }
 
-fn Image.look_up(self, entry: Int, level: Int) -> (Int, Int) {
-  odds = @schedule(entry).odds_at(level)
+fn Image.look_up(self, table_id: Int, region: Int, level: Int) -> (u32, u32) {
+  odds = @schedule(@header.entry(table_id, region)).odds_at(level)
   (odds.tree, odds.labels)
 }
 
-fn Drops.odds(self) -> PackedOdds { @image.schedule(@entry).odds_at(@level) }
+fn Drops.odds(self) -> PackedOdds {
+  @image.schedule(@image.header.entry(@table_id, @region)).odds_at(@level)
+}
 
 // Returns the name of the item that drops, or none if nothing does.
 pub inline fn Drops.draw<G: Generator>(self, edit coins: Coins<G>) -> Str? {
@@ -62,7 +72,8 @@ inline fn Drops.draw_from_tree<G: Generator>(self, flips: u64, edit coins: Coins
   // leaves and labels come first.
   for line in 1..3 { @image.bytes.prefetch(@tree + cache_line * line) }
   for line in 0..3 { @image.bytes.prefetch(@labels + cache_line * line) }
-  position = if @image.tree_at(@tree).quick_leaf(flips) is some((depth, found)) {
+  position = if @image.header.format is :second
+      and Tree.trusted(@image.bytes[@tree..], :second).quick_leaf(flips) is some((depth, found)) {
     coins.spend(depth)
     found
   } else {

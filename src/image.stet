@@ -37,7 +37,7 @@ pub type Image {
   parts: Parts,
   cards: NameIndex<Card> = NameIndex(Set(), Card {}, _ => Card {}),
   unusual_shortcuts: List<Shortcut> = [],
-  region_index: NameIndex<Int>,
+  region_index: NameIndex<u32>,
   outcome_names: NameList,
   label_width: LabelWidth,
 }
@@ -47,7 +47,7 @@ pub fn Image.open(take bytes: List<u8>) -> Image fails Damaged {
   (header, directory) = layout.read_header(bytes)
   parts = read_parts(bytes, header, directory)
   var image = Image {
-    region_index: NameIndex(header.regions, 0, region => region),
+    region_index: NameIndex(header.regions, u32(0), region => u32(region)),
     outcome_names: NameList(header.outcomes),
     label_width: header.label_width(),
     bytes,
@@ -67,7 +67,7 @@ pub fn Image.open(take bytes: List<u8>) -> Image fails Damaged {
 fn Image.card(self, table_id: Int, edit unusual: List<Shortcut>) -> Card {
   (schedules, classes) = @schedules_of(table_id)
   offset = if @header.format is :first { u32(0) } else { @crown_offset(table_id) }
-  Card(offset, schedules, classes, @header.levels, edit unusual)
+  Card(u32(table_id), offset, schedules, classes, @header.levels, edit unusual)
 }
 
 pub fn Image.levels(self) -> Levels { @header.levels }

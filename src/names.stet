@@ -15,12 +15,7 @@ type Words { head: u64, tail: u64 }
 
 const max_size = 16
 
-pub type Slot<T: Plain> {
-  words: Words,
-  size: u32,
-  pub readonly position: u32,
-  pub readonly value: T,
-}
+type Slot<T: Plain> { words: Words, size: u32, value: T }
 
 // No name matches a slot that has this size.
 const no_size: u32 = max_size + 1
@@ -30,7 +25,7 @@ inline fn Words.new(name: [u8]) -> Words {
   require name.size <= max_size
 
   if name.size < 4 { return Words { head: name.load_le64_padded(), tail: 0 } }
-  (step, last) = (name.size / 3 - 1, name.size - 4)
+  (step, last) = (4 * (name.size >> 3), name.size - 4)
   Words {
     head: (u64(name.load_le32(0)) << 32) | name.load_le32(step),
     tail: (u64(name.load_le32(last - step)) << 32) | name.load_le32(last),
@@ -52,7 +47,7 @@ inline fn slot_of(hash: u64, salt: u8, slot_count: Size) -> Int {
 // `blank` is for the slots that have no name.
 pub fn NameIndex.new(names: Set<Text>, blank: T, value_at: fn(Int) -> T) -> NameIndex<T> {
   hashed_count = names.size + names.size / 4 + 1
-  empty = Slot { words: Words { head: 0, tail: 0 }, size: no_size, position: 0, value: blank }
+  empty = Slot { words: Words { head: 0, tail: 0 }, size: no_size, value: blank }
   var index = NameIndex {
     salts: find_salts(names, hashed_count),
     slots: List.filled(hashed_count, empty),
@@ -62,7 +57,7 @@ pub fn NameIndex.new(names: Set<Text>, blank: T, value_at: fn(Int) -> T) -> Name
 
   for position in 0..names.size {
     name = names.key_at(position)
-    slot = Slot { ..empty, position: u32(position), value: value_at(position) }
+    slot = Slot { ..empty, value: value_at(position) }
     at = if name.size <= max_size { index.slot_number(Words(name), name.size) } else { none }
     if at is some(number) and index.slots[number].size == no_size {
       index.slot_numbers.push(u32(number))
@@ -114,7 +109,7 @@ inline fn NameIndex.slot_number(self, words: Words, size: Int) -> Int {
 }
 
 // `names` has to be the set that the index was made from.
-pub inline fn NameIndex.find(self, name: Str, names: Set<Text>) -> read Slot<T>? {
+pub inline fn NameIndex.find(self, name: Str, names: Set<Text>) -> read T? {
   from self
 
   if name.size <= max_size {
@@ -122,10 +117,10 @@ pub inline fn NameIndex.find(self, name: Str, names: Set<Text>) -> read Slot<T>?
     number = @slot_number(words, name.size)
     @slots.prefetch(number)
     slot = @slots[number]
-    if slot.words == words and slot.size == name.size { return @slots[number] }
+    if slot.words == words and slot.size == name.size { return @slots[number].value }
   }
 
-  @slots[@slot_numbers[try names.position(name)]]
+  @slots[@slot_numbers[try names.position(name)]].value
 }
 
 // A set's names with nothing between them, so that few cache lines hold them all.

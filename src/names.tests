@@ -1,8 +1,6 @@
 test "an index finds what its set does" (names: Set<Text>, others: List<Text>) {
   index = NameIndex(names, -1, position => position)
-  for name in names.keys() + others {
-    expect index.find(name, names)?.value == names.position(name)
-  }
+  for name in names.keys() + others { expect index.find(name, names) == names.position(name) }
 }
 
 test "every byte of a short name is in its words" {
@@ -20,7 +18,7 @@ test "names that are nearly alike all get slots" {
   for size in 0..=max_size { names.add("a".repeat(size)) }
   for number in 0..3000 { names.add("monster{number}") }
   index = NameIndex(names, -1, position => position)
-  for position, name in names.keys() { expect index.find(name, Set())?.value == position }
+  for position, name in names.keys() { expect index.find(name, Set()) == position }
 }
 
 test "a list has its set's names, whether or not they're ASCII" (names: Set<Text>) {

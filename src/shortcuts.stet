@@ -19,7 +19,7 @@ pub type Shortcut { tree_size: u16, labels_size: u16, blocks: [Block; block_coun
 
 // Returns the offsets of a tree and its labels, or none if only the schedule has them. `step` is
 // how far the level is above the world's first.
-pub inline fn Shortcut.find(self, step: Int) -> (Int, Int)? {
+pub inline fn Shortcut.find(self, step: Int) -> (u32, u32)? {
   block = try @blocks.get(step >> 6)
   if block.tree == 0 { return none }
   tree_marks = block.tree_marks >> (63 - (step & 63))
@@ -30,7 +30,7 @@ pub inline fn Shortcut.find(self, step: Int) -> (Int, Int)? {
   new_labels = tree - @tree_size * trees_since_labels - @labels_size
 
   // A branch here couldn't be predicted.
-  (tree, block.labels + ((new_labels - block.labels) & -Int(label_marks != 0)))
+  (u32(tree), u32(block.labels + ((new_labels - block.labels) & -Int(label_marks != 0))))
 }
 
 pub fn Shortcut.empty() -> Shortcut {
@@ -69,7 +69,7 @@ fn Shortcut.try_block(edit self, number: Int, schedule: PackedSchedule, first_le
     mark = u64(1) << (63 - (step & 63))
     if odds.tree != before.tree { @blocks[number].tree_marks |= mark }
     if odds.labels != before.labels { @blocks[number].label_marks |= mark }
-    if @find(step) != (Int(odds.tree), Int(odds.labels)) { return false }
+    if @find(step) != (odds.tree, odds.labels) { return false }
     before = odds
   }
 
@@ -79,6 +79,7 @@ fn Shortcut.try_block(edit self, number: Int, schedule: PackedSchedule, first_le
 // What a kill needs to know about its table. It's kept with the table's name, so that one wait for
 // memory brings both.
 pub data Card {
+  table_id: u32 = 0,
   crown: u32 = 0,
   // This is where the unusual regions' shortcuts start in a list of them all.
   first_unusual: u32 = 0,
@@ -90,6 +91,7 @@ const max_regions = 64
 
 // `classes` has the number of each region's schedule.
 pub fn Card.new(
+  table_id: u32,
   crown: u32,
   schedules: [PackedSchedule],
   classes: [Int],
@@ -98,9 +100,10 @@ pub fn Card.new(
 ) -> Card {
   var counts = List.filled(schedules.size, 0)
   for class in classes.first_items(max_regions) { counts[class] += 1 }
-  usual = counts.find_max_by(count => count) else return Card { crown }
+  usual = counts.find_max_by(count => count) else return Card { table_id, crown }
 
   var card = Card {
+    table_id,
     crown,
     first_unusual: u32(unusual.size),
     usual: Shortcut(schedules[usual], levels),
@@ -115,7 +118,7 @@ pub fn Card.new(
   card
 }
 
-pub inline fn Card.find(self, region: Int, step: Int, unusual: [Shortcut]) -> (Int, Int)? {
+pub inline fn Card.find(self, region: Int, step: Int, unusual: [Shortcut]) -> (u32, u32)? {
   if region >= max_regions { return none }
   if (@unusual_regions >> region) & 1 == 0 { return @usual.find(step) }
   earlier = @unusual_regions & ((u64(1) << region) - 1)

@@ -19,7 +19,7 @@ test "a shortcut agrees with its schedule, and there's one wherever pieces are e
   shortcut = Shortcut(schedule, levels)
   for level in levels.first..=levels.last {
     if shortcut.find(level - levels.first) is some(found) {
-      expect found == (Int(schedule.odds_at(level).tree), Int(schedule.odds_at(level).labels))
+      expect found == (schedule.odds_at(level).tree, schedule.odds_at(level).labels)
     } else {
       expect not is_even or level - levels.first >= 128
     }
