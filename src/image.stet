@@ -1,6 +1,6 @@
 // Draws and chances, read straight from a packed image.
 
-part drops, sources, verify
+part drops, sources, stock, verify
 
 import ./chance { Chance }
 import ./coins { Coins, Generator }
@@ -8,7 +8,7 @@ import ./crown
 import ./damaged { Damaged }
 import ./layout { Header, LabelWidth, Labels, PackedOdds, PackedSchedule }
 import ./names { NameIndex, NameList }
-import ./odds { nothing }
+import ./odds { Outcome, nothing }
 import ./parts { Parts, Recipe }
 import ./shortcuts { Card, Shortcut }
 import ./tree { Tree, WholeTree }
@@ -40,6 +40,7 @@ pub type Image {
   region_index: NameIndex<u32>,
   outcome_names: NameList,
   label_width: LabelWidth,
+  stock: Stock = Stock {},
 }
 
 // Opens what `compile` returned. All of it is checked now, so that no later call can meet damage.
@@ -61,6 +62,7 @@ pub fn Image.open(take bytes: List<u8>) -> Image fails Damaged {
   image.cards =
     NameIndex(image.header.tables, Card {}, table_id => image.card(table_id, edit unusual))
   image.unusual_shortcuts = unusual
+  image.stock = Stock(image)
   image
 }
 
@@ -99,6 +101,8 @@ inline fn Image.labels_at(self, offset: Int) -> Labels {
   Labels { bytes: @bytes[offset..], width: @label_width }
 }
 
+fn Image.has_recipe(self, odds: PackedOdds) -> Bool { @bytes[odds.tail] != 0 }
+
 // Returns none if these odds have a tail instead.
 fn Image.recipe(self, odds: PackedOdds) -> Recipe? { Recipe.read(@bytes[odds.tail..], @parts) }
 
@@ -109,7 +113,7 @@ fn Image.whole_tree(self, odds: PackedOdds) -> WholeTree {
 
 // Returns an outcome's chance, as a numerator and a denominator that may not be in lowest terms.
 fn Image.fraction(self, odds: PackedOdds, outcome: Int) -> (Int, Int) {
-  if @recipe(odds) is some(recipe) { return (recipe.ways(outcome), recipe.total) }
+  if @has_recipe(odds) { return @parts.fraction(@bytes[odds.tail..], outcome) }
   (whole, labels) = (@whole_tree(odds), @labels_at(odds.labels))
   for position in 0..whole.top.size {
     if labels.outcome(position) == outcome { return (whole.ways(position), whole.total) }

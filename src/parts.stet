@@ -110,15 +110,33 @@ inline fn Recipe.read_with(bytes: [u8], parts: Parts, multiple: fn(Int, Int) -> 
     common = try multiple(common, try Positive.of((try parts.parts.get(number)).total))
   }
 
-  Recipe { bytes: bytes[1..at], parts, common, total: try weights.checked_mul(common) }
+  Recipe { bytes, parts, common, total: try weights.checked_mul(common) }
 }
 
-// Calls `visit` with each term's weight and odds_id.
-inline fn Recipe.each_term(self, visit: fn(Int, Int)) {
-  var at = 0
-  while read_int(@bytes, edit at) is some(weight) and read_int(@bytes, edit at) is some(odds_id) {
-    visit(weight, odds_id)
+// Calls `visit` with the number, weight and odds_id of each term of a sound recipe.
+pub inline fn each_term(recipe: [u8], visit: fn(Int, Int, Int)) {
+  var at = 1
+  for number in 0..recipe[0] {
+    weight = next_int(recipe, edit at)
+    visit(number, weight, next_int(recipe, edit at))
   }
+}
+
+// This is `read_int` for bytes that it has already accepted.
+inline fn next_int(bytes: [u8], edit at: Int) -> Int {
+  low = Int(bytes[at])
+  if low < 0x80 {
+    at += 1
+    return low
+  }
+
+  high = Int(bytes[at + 1])
+  if high >= 0x80 {
+    return read_int(bytes, edit at) else panic("this recipe has been checked")
+  }
+
+  at += 2
+  low - 0x80 + 0x80 * high
 }
 
 // Returns none for an odds_id that's just an outcome.
@@ -127,7 +145,7 @@ inline fn Parts.part(self, odds_id: Int) -> read Part? { @parts.get(odds_id - @o
 // Returns the numerator of an outcome's chance.
 pub fn Recipe.ways(self, outcome: Int) -> Int {
   var sum = 0
-  @each_term((weight, odds_id) => {
+  each_term(@bytes, (_, weight, odds_id) => {
     if @parts.part(odds_id) is some(part) {
       ways = @parts.ways_in(part, outcome)
       if ways > 0 { sum += @common / part.total * weight * ways }
@@ -141,7 +159,7 @@ pub fn Recipe.ways(self, outcome: Int) -> Int {
 
 // Adds each outcome's numerator to its sum.
 pub fn Recipe.add_to(self, edit sums: [Int]) {
-  @each_term((weight, odds_id) => {
+  each_term(@bytes, (_, weight, odds_id) => {
     if @parts.part(odds_id) is some(part) {
       factor = @common / part.total * weight
       ways = @parts.ways[part.start..part.end]
@@ -152,4 +170,35 @@ pub fn Recipe.add_to(self, edit sums: [Int]) {
       sums[odds_id] += @common * weight
     }
   })
+}
+
+// Returns an outcome's chance in a sound recipe, as a numerator and a denominator. Only the parts
+// that have the outcome go into those, which makes this quicker than reading a Recipe.
+pub fn Parts.fraction(self, recipe: [u8], outcome: Int) -> (Int, Int) {
+  var sum = 0, common = 1, weights = 0
+  each_term(recipe, (_, weight, odds_id) => {
+    weights += weight
+    if odds_id == outcome { sum += weight * common }
+    part = @part(odds_id) else return
+    ways = @ways_in(part, outcome)
+    if ways == 0 { return }
+    if common == 1 {
+      (sum, common) = (sum * part.total + weight * ways, part.total)
+    } else {
+      factor = part.total / common.gcd(part.total)
+      common *= factor
+      sum = sum * factor + common / part.total * weight * ways
+    }
+  })
+
+  (sum, weights * common)
+}
+
+// Adds the outcomes that some odds have, or just the first `limit` of them.
+pub fn Parts.add_outcomes(self, odds_id: Int, limit: Int, edit found: Set<Outcome>) {
+  if @part(odds_id) is some(part) {
+    found.extend(@outcomes[part.start..part.end].first_items(limit))
+  } else {
+    found.add(u32(odds_id))
+  }
 }
