@@ -17,6 +17,9 @@ pub data Bitmap { bytes: [u8], width: Width }
 
 pub fn packed_size(width: Width) -> Size { 4 * last_block(width) + (width + 7) / 8 }
 
+// Says whether a row is just its bits, with no counts before them.
+pub fn is_plain(width: Width) -> Bool { last_block(width) == 0 }
+
 fn last_block(width: Width) -> Size { (width - 1) / (64 * block_words) }
 
 // Writes a row at the start of `output`, given a function that returns each 64 of its bits. It may

@@ -40,6 +40,7 @@ pub fn encode(image: [u8], schedules: [PackedSchedule], width: LabelWidth) -> [u
   var leaves = List<Leaf>()
   for number, schedule in schedules {
     for index in 0..schedule.band_count() {
+      if index % 8 == 0 { prefetch_bands(image, schedule, index) }
       odds = schedule.odds(index)
       tree = Tree.trusted(image[odds.tree..], schedule.format)
       labels = Labels { bytes: image[odds.labels..], width }
@@ -60,6 +61,13 @@ pub fn encode(image: [u8], schedules: [PackedSchedule], width: LabelWidth) -> [u
   }
 
   bytes
+}
+
+fn prefetch_bands(image: [u8], schedule: PackedSchedule, first: Int) {
+  for index in first..min(first + 12, schedule.band_count()) {
+    odds = schedule.odds(index)
+    for offset in [Int(odds.labels), odds.tree, Int(odds.tree) + 63] { image.prefetch(offset) }
+  }
 }
 
 fn series_count(leaf: Leaf) -> Int { 1 << (max_depth - leaf.depth) }

@@ -21,7 +21,7 @@ pub simd fn Leaves.find(edit self, ways: [Int], total: Positive, depth: Depth) {
   divisor = Divisor(total, depth)
   for group in 0..@group_count {
     var digits = [u64(0); 64]
-    for offset, count in ways.chunk_up_to(group, 64) { digits[offset] = divisor.digits(count) }
+    divisor.divide_all(ways.chunk_up_to(group, 64), edit digits)
 
     edit square = @squares[group]
     for byte in 0..depth.ceil_div(8) {
@@ -37,9 +37,7 @@ pub simd fn Leaves.find(edit self, ways: [Int], total: Positive, depth: Depth) {
 
 pub inline fn Leaves.word(self, depth: Int, group: Int) -> u64 { @squares[group][depth - 1] }
 
-pub inline fn Leaves.count(self, depth: Int) -> Int {
-  @squares[..@group_count].sum(square => square[depth - 1].count_ones())
-}
+pub inline fn Leaves.all(self) -> [[u64; 64]] { @squares[..@group_count] }
 
 // Returns the first 64 binary digits of ways / total.
 pub fn binary_digits(ways: Int, total: Positive) -> u64 {
@@ -66,4 +64,30 @@ inline fn Divisor.digits(self, ways: Int) -> u64 {
   // This is too low by 4 at most, so it will do unless adding 4 would carry into a wanted digit.
   estimate = (u64(ways) <<% @shift).mul_high(@reciprocal) <<% 1
   if (estimate ^ (estimate +% 4)) & @wanted == 0 { estimate } else { binary_digits(ways, @total) }
+}
+
+// An estimate from just the high halves of its factors is too low by less than this.
+const rough_error: u64 = (1 << 34) + 8
+
+// Does as `digits` for up to 64 numerators.
+inline fn Divisor.divide_all(self, ways: [Int], edit digits: [u64; 64]) {
+  require ways.size <= 64
+
+  if @wanted.trailing_zeros() < 40 {
+    for offset, count in ways { digits[offset] = @digits(count) }
+    return
+  }
+
+  // Vectors can multiply halves, and for a tree's top those are nearly always enough.
+  for offset, count in ways {
+    high_half = u32.wrap((u64.wrap(count) <<% @shift) >> 32)
+    digits[offset] = (u64(high_half) * u64(u32.wrap(@reciprocal >> 32))) <<% 1
+  }
+
+  var unsure = masks.bitmask_x64(at => (digits[at] ^ (digits[at] +% rough_error)) & @wanted != 0)
+  while unsure != 0 {
+    offset = masks.first_set_bit(unsure)
+    digits[offset] = @digits(ways[offset])
+    unsure = masks.clear_first_set_bit(unsure)
+  }
 }

@@ -106,6 +106,7 @@ type Job { encoder: Encoder, shelves: List<Shelf> = [] }
 // Places one round's pieces while the next round's are being encoded.
 fn Packer.place_recipes(edit self, recipes: Recipes, flat: FlatWorld, header: Header) {
   count = recipes.encoded.count()
+  @output.reserve_exact(likely_size(recipes, flat, header))
   @index.reserve(2 * count)
   @odds.reserve_exact(count)
   work = divide_work(recipes.table_ends)
@@ -129,6 +130,17 @@ fn Packer.place_recipes(edit self, recipes: Recipes, flat: FlatWorld, header: He
   }
 
   @place_shelves(ready, recipes, flat)
+
+  // Only other kinds of piece are left, so this memory can go before they're added.
+  (@index, @twins) = (PieceIndex(), Twins())
+}
+
+// Room that's never written takes no memory, but growing may copy the whole image. So this guesses
+// high, as if nothing were shared, up to a size that any machine can set aside.
+fn likely_size(recipes: Recipes, flat: FlatWorld, header: Header) -> Int {
+  var shares = 0
+  for odds_id, uses in recipes.uses { shares += uses * flat.odds.key_at(odds_id).shares.size }
+  min(80 * recipes.encoded.count() + shares * (24 + header.label_width()) / 8, 1 << 29)
 }
 
 fn Job.run(edit self, bounds: [Int], recipes: Recipes, flat: FlatWorld) fails TooLarge {

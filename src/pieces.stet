@@ -42,7 +42,7 @@ pub fn PieceIndex.new() -> PieceIndex { PieceIndex {} }
 
 pub fn PieceIndex.reserve(edit self, more: Size) {
   if 5 * (@count + more) < 4 * @slots.size { return }
-  size = max(3 * (@count + more) / 2 + 1, 2 * @slots.size)
+  size = max(4 * (@count + more) / 3 + 1, 2 * @slots.size)
   for slot in replace(edit @slots, List.filled(size, u64(0))) {
     if slot != 0 { @slots[@search(u32(slot >> 32), _ => false)] = slot }
   }

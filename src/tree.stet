@@ -73,17 +73,44 @@ pub inline fn write(edit output: List<u8>, leaves: Leaves, size: Width, format: 
   edit bytes = output[start..]
   bytes.store_le32(header_size(format) - 4, u32(size))
 
-  var ended = 0
-  for depth in 1..=top_depth(size) {
-    edit row = bytes[row_start(size, depth, format)..]
-    bitmap.write(edit row, row_width(size, depth, format), index => leaves.word(depth, index))
-    if depth <= quick_depth {
-      ended += leaves.count(depth) << (quick_depth - depth)
-      bytes.store_le16(2 * depth, u16(ended))
-    }
+  if size > 1 { write_rows(edit bytes, leaves, size, format) }
+  output.truncate(output.size - bitmap.slack)
+}
+
+inline fn write_rows(edit bytes: [u8], leaves: Leaves, size: Width, format: Format) {
+  var counts = [0; quick_depth], ended = 0
+  for square in leaves.all() {
+    for above in 0..quick_depth { counts[above] += square[above].count_ones() }
   }
 
-  output.truncate(output.size - bitmap.slack)
+  for depth in 1..=quick_depth {
+    ended += counts[depth - 1] << (quick_depth - depth)
+    bytes.store_le16(2 * depth, u16(ended))
+  }
+
+  if not bitmap.is_plain(size) or format is :first {
+    for depth in 1..=top_depth(size) {
+      edit row = bytes[row_start(size, depth, format)..]
+      bitmap.write(edit row, row_width(size, depth, format), index => leaves.word(depth, index))
+    }
+
+    return
+  }
+
+  // It's quicker to go down all the rows for each word. A row's last word runs over the start of
+  // the next row, so the last words go first.
+  narrow_count = if size > 64 { narrow_depth } else { 0 }
+  for above in 0..narrow_count {
+    bytes.store_le64(header_size(format) + narrow_starts[above], leaves.word(above + 1, 0))
+  }
+
+  for group, square in reverse leaves.all() {
+    var offset = row_start(size, narrow_count + 1, format) + 8 * group
+    for word in square[narrow_count..top_depth(size)] {
+      bytes.store_le64(offset, word)
+      offset += bitmap.packed_size(size)
+    }
+  }
 }
 
 // A tree that's read where it lies. It's at the start of `bytes`, and `bitmap.slack` bytes follow
