@@ -61,7 +61,7 @@ pub inline fn select_in_pair(bytes: [u8], rank: Int) -> Int {
   64 * index + select_in_word(bytes.load_le64(8 * index), rank - (ones & -index))
 }
 
-fn Bitmap.select_wide(self, rank: Int) -> Int {
+inline fn Bitmap.select_wide(self, rank: Int) -> Int {
   var block = 0, candidates = last_block(@width) + 1
   while candidates > 1 {
     half = candidates / 2

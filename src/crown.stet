@@ -47,8 +47,8 @@ pub fn encode(image: [u8], schedules: [PackedSchedule], width: LabelWidth) -> [u
       if number == 0 and index == 0 { leaves = first_leaves(tree, labels) }
       leaves.truncate(count_shared(leaves, tree, labels))
 
-      // Asking a crown first only saves time if it often has the answer.
-      if leaves.sum(series_count) < 1 << (max_depth - 2) { return empty }
+      // Asking a crown first only saves time if it usually has the answer.
+      if leaves.sum(series_count) < 1 << (max_depth - 1) { return empty }
     }
   }
 

@@ -72,8 +72,14 @@ inline fn Drops.draw_from_tree<G: Generator>(self, flips: u64, edit coins: Coins
   // leaves and labels come first.
   for line in 1..3 { @image.bytes.prefetch(@tree + cache_line * line) }
   for line in 0..3 { @image.bytes.prefetch(@labels + cache_line * line) }
-  position = if @image.header.format is :second
-      and Tree.trusted(@image.bytes[@tree..], :second).quick_leaf(flips) is some((depth, found)) {
+
+  // Each format gets its own code, in which its offsets are constants.
+  leaf = match @image.header.format {
+    :first => Tree.trusted(@image.bytes[@tree..], :first).quick_leaf(flips)
+    :second => Tree.trusted(@image.bytes[@tree..], :second).quick_leaf(flips)
+  }
+
+  position = if leaf is some((depth, found)) {
     coins.spend(depth)
     found
   } else {

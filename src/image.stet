@@ -29,7 +29,8 @@ pub Unknown is Shown {
   }
 }
 
-// Compiled tables. Only their names are unpacked, and nothing in an Image ever changes.
+// Compiled tables. Trees are read where they lie, and the other fields help to find them. Nothing
+// in an Image ever changes.
 pub type Image {
   pub readonly bytes: List<u8>,
   header: Header,

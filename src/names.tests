@@ -21,6 +21,12 @@ test "names that are nearly alike all get slots" {
   for position, name in names.keys() { expect index.find(name, Set()) == position }
 }
 
+test "names that are too long to hash are still found" {
+  names = Set<Text>.of(["a name that is too long", "a name that is also too long", "aaaa", "aaaaa"])
+  index = NameIndex(names, -1, position => position)
+  for position, name in names.keys() { expect index.find(name, names) == position }
+}
+
 test "a list has its set's names, whether or not they're ASCII" (names: Set<Text>) {
   for chosen in [names.filter(name => name.is_ascii()), copy names] {
     list = NameList(chosen)

@@ -1,4 +1,7 @@
 // Flat, exact odds, and how weights mix several of them into one.
+//
+// mixer.stet does most of the mixing. It's tested against `mix`, and calls it when 64 bits
+// overflow.
 
 import big { Nat }
 import ./chance { Chance }

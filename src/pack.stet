@@ -78,8 +78,8 @@ type Packer {
 }
 
 // A job encodes about this many recipes, and this many jobs run at once.
-const job_size = 256
-const round_size = 16
+const job_size = 64
+const round_size = 24
 
 // A table that has more recipes than this is divided among several shelves.
 const max_shelf_size = 4096

@@ -64,8 +64,7 @@ fn pooled_cost_of(rows: Str) -> Int {
 
 test "a table that's mixed from common parts has a recipe of a few bytes in place of a tail" {
   (top, labels, recipe, schedule) = (36 + 18 * 6, 31, 7, 18)
-  expect pooled_cost_of("1 nothing\n1 @p\n1 @q")
-    == top + labels + recipe + schedule + crown.packed_size
+  expect pooled_cost_of("1 nothing\n1 @p\n1 @q") == top + labels + recipe + schedule
 }
 
 test "the same odds by another recipe take no room, and nor do that recipe's parts" {

@@ -30,7 +30,8 @@ pub inline fn Shortcut.find(self, step: Int) -> (u32, u32)? {
   new_labels = tree - @tree_size * trees_since_labels - @labels_size
 
   // A branch here couldn't be predicted.
-  (u32(tree), u32(block.labels + ((new_labels - block.labels) & -Int(label_marks != 0))))
+  labels = block.labels + ((new_labels - block.labels) & -Int(label_marks != 0))
+  (try u32.of(tree), try u32.of(labels))
 }
 
 pub fn Shortcut.empty() -> Shortcut {

@@ -84,7 +84,8 @@ type Checker {
 fn Checker.check(edit self, image: Image, odds: PackedOdds) fails Damaged {
   top = Tree.within(image.piece_at(odds.tree), image.header.format) else fail :malformed(odds.tree)
   labels = Labels { bytes: image.piece_at(odds.labels), width: image.header.label_width() }
-  if Recipe.read(image.piece_at(odds.tail), image.parts) is some(recipe) {
+  if image.header.format is :second
+      and Recipe.read(image.piece_at(odds.tail), image.parts) is some(recipe) {
     if not @find_ways(recipe, labels, top.size) { fail :malformed(odds.labels) }
     @leaves.find(@ways, recipe.total, tree.top_depth(top.size))
     if not top.has_leaves(@leaves, edit @scratch) { fail :malformed(odds.tree) }

@@ -9,6 +9,7 @@ fn main() {
   deep_nesting()
   long_loop()
   many_items()
+  likely_late_item()
   every_level()
   huge_fractions()
 }
@@ -60,6 +61,15 @@ fn many_items() {
   }
 
   ensure((sum / 100_000 - 333_334).abs() < 1500, "draws from many items follow their weights")
+}
+
+// This item's number is too large for a crown.
+fn likely_late_item() {
+  var text = "{header}table t\n"
+  for item in 1..=65_535 { text.add("0 {item}\n") }
+  image = Image.open(loot.compile(text + "1 late"))
+  var coins = Coins(random.new(1))
+  ensure(image.drops("t", "r", 0).draw(edit coins) == "late", "an item's number can be large")
 }
 
 fn every_level() {

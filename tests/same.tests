@@ -87,6 +87,24 @@ test "odds that differ only below their trees' tops are kept apart" {
     """)
 }
 
+test "regions and levels that are beyond the shortcuts get the same answers" {
+  regions = List.filled_by(67, number => "r{number}").join(" ")
+  expect_same(
+    each(
+      "regions {regions}\nlevels 1-2\ntable t\n1+1/level a\n2 b in r0 r63\n3 épée in r62 r64 r66",
+      "regions r\nlevels 9-140\ntable t\n1+1/level a\n65 b\n128 c at 70+",
+    )
+  )
+}
+
+test "the first table whose fractions are too large is named, whether or not it's nested" {
+  rows = "9223372036854775807 a\n2 b in s at 2+\n"
+  (first, second) = (each("table", "helper"), each("table", "helper"))
+  source = "regions r s\nlevels 1-3\n{first} t\n{rows}{second} u\n{rows}"
+  expect loot.compile(source) fails :fractions_too_large(_)
+  expect_same(source)
+}
+
 test "small worlds get the plain version's answers" (seed: Int) {
   expect_same(Sketch.random(seed).source())
 }
