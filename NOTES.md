@@ -13,6 +13,7 @@
 5. A table that includes itself, or whose fractions grow too large, is refused by name, and no other table is refused for those reasons.
 6. Tables with the same odds share their bits.
 7. A damaged image is refused when it's opened, and never crashes the server later.
+8. An image in an earlier version of the format still opens, and the same tables and seed give the same drops in every version.
 
 ## Other rules
 - Rows that name the same item or table add up. A row for one region doesn't replace a general one.

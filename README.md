@@ -76,33 +76,44 @@ SecureBits is loot.Generator {
 ```
 
 ## The image
-An item has a leaf at each depth where its chance has a binary 1, so a tree is stored as a row of bits for each depth. Draws and reported chances are both read from those rows. The rare draw that goes below them carries on by long division, so nothing is rounded. Tables with the same odds share one tree, even if their items differ. src/tree.stet and src/layout.stet describe the bytes. The format allows levels from 0 to 65,535, and 4 GiB in all.
+An item has a leaf at each depth where its chance has a binary 1, so a tree is stored as a row of bits for each depth. Only its top is stored that way for draws, 20 depths for 100 items, and nearly every draw ends there. The rare one that goes below carries on by long division, so nothing is rounded. That needs the exact numerators, as a reported chance does. They come from further rows, or where it's smaller, from a recipe of a few bytes that weighs the flat odds of nested tables. Tables with the same odds share one tree, even if their items differ.
 
-These times are from bench/main.stet, on one core of an AMD EPYC. Its game has 2,000 tables, 20 regions, 60 levels and 5,000 items, and makes a 51 MB image.
+The first few leaves that all of a table's trees have in common are also kept together, so that a draw of "nothing" or gold seldom waits for memory. src/layout.stet describes the bytes. The format allows levels from 0 to 65,535, and 4 GiB in all. `compile` writes version 2 of it. Images in version 1 still open, and give the same drops from the same seed, but compiling them again makes a large game's draws faster.
+
+## Speed
+`compile`, `open` and `sources` use all the cores that are free, and their answers don't depend on how many there are. These times are from four cores of a shared Intel Xeon, and vary with its load.
+
+bench/game.stet has 3,000 tables of about 100 outcomes each, 24 regions and 80 levels. Its image is 136 MB, and the whole run takes about 190 MB of memory.
 
 | Job | Time |
 |-|-|
-| Compile the game, in about six times the image's size in memory | 0.8 s |
-| Open its image | 0.2 s |
-| Rank an item's 2,760 sources | 25 ms |
-| Find a random place by name, and draw | 200 to 300 ns |
-| Draw again from a table of 50 items | 10 ns, and 6.5 bits |
-| The same with 1,000 items | 24 ns, and 10.9 bits |
-| The same with 100,000 items | 85 to 160 ns, and 17.4 bits |
+| Compile the game | 0.2 to 0.3 s, or 0.7 s on one core |
+| Open its image | 0.1 s, or 0.3 s on one core |
+| 20 million kills, each of which finds a place by name and draws one to five times | 2.3 to 4.6 s |
+| 100,000 single chances | 0.04 to 0.12 s |
+| Rank the sources of 100 items | 0.1 s |
 
-With a cheap generator, a binary search of unpacked running totals is two to three times as fast as those last three. It takes 64 bits for each draw, and more memory.
+bench/main.stet draws again and again from one table.
+
+| Items | Time | Bits |
+|-|-|-|
+| 50 | 14 to 17 ns | 6.5 |
+| 1,000 | 35 to 50 ns | 10.9 |
+| 100,000 | 105 to 210 ns | 17.4 |
+
+With a cheap generator, a binary search of unpacked running totals is about two to three times as fast as those. It takes 64 bits for each draw, and more memory.
 
 ## What's proved
 These hold for calls that return.
 - A row has no weight outside its regions and levels, and inside them has its starting weight plus its steps.
-- When a table's rows are mixed in 64-bit numbers, each item gets exactly the weighted mean of its chances in those rows.
-- A tree's stored depth is enough to recover every chance exactly.
-- An item's sources come back in order of their exact fractions, and ranking them loses none.
+- The plain way of mixing a table's rows in 64-bit numbers gives each item exactly the weighted mean of its chances in those rows. `compile` uses a faster way, which is only tested against that one.
+- Where a tree has further rows and no recipe, they go deep enough to recover every chance exactly.
 - A draw doesn't allocate, unless its generator does.
 
 ## What's only tested
-- Reading the text, finding the rows and nested odds that apply at each place, mixing where 64 bits overflow, finding an item's sources, and both kinds of refusal by name. Random worlds are compared with a plain model that uses fractions of any size.
+- Reading the text, finding the rows and nested odds that apply at each place, the mixing that `compile` does, recipes, finding and ranking an item's sources, and both kinds of refusal by name. Random worlds are compared with a plain model that uses fractions of any size.
 - Packing and drawing. The tests follow every series of flips to below the stored depths, and find that each item's leaves are its chance's binary digits. So they show exactly, and not by sampling, that the odds hold and that an item with no weight never drops.
+- That the tuned code agrees with the plain version in tests/plain.tests, on every draw, chance, source and refusal that's tried, for images in both versions of the format. test/game.sh checks the large game against its answers from before the tuning.
 - That no random bit is lost or used twice, and that the same odds share their bytes.
 - That a damaged image is refused, and that one with a forged checksum is either refused or works.
 

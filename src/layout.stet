@@ -9,7 +9,7 @@
 //   4 bytes        the offset of the parts
 //   the pieces     trees (see tree.stet), labels, tails or recipes, schedules and crowns, each once
 //   the parts      the odds that recipes are mixed from (see parts.stet)
-//   8 bytes        the CRC-64 of all that, which is also the slack that lets pieces be read by words
+//   8 bytes        the CRC-64 of all that, which is also the slack for reading pieces by words
 //
 // The first format has no crowns, recipes or parts, and no offsets for them.
 

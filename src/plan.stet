@@ -40,6 +40,8 @@ pub fn Plan.new<E>(
 
     var level: Int = world.levels.first
     while level <= world.levels.last {
+      decreases world.levels.last - level
+
       next_change = find_recipe(rows, region, level, plans, edit recipe)
       id = id_of(recipe, region, level)
       if bands.last()?.id != id { bands.push(Band { first_level: u16(level), id }) }
@@ -81,6 +83,8 @@ fn find_recipe(
   plans: [Plan],
   edit recipe: List<Term>,
 ) -> Int {
+  claim result > level
+
   var next_change = Int.max_value()
   recipe.clear()
   for row in rows {

@@ -1,6 +1,6 @@
 #!/bin/sh
-# Runs the whole of a large game on all cores. These are the digests of its drops, chances and sources
-# from before the package was tuned.
+# Runs the whole of a large game on all cores. These are the digests of its drops, chances and
+# sources from before the package was tuned.
 set -e
 stet build bench/game.stet -o tmp/game
 test "$(tmp/game)" = "12356734132396540351
