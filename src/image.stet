@@ -9,7 +9,7 @@ import ./damaged { Damaged }
 import ./layout { Header, LabelWidth, Labels, PackedOdds, PackedSchedule }
 import ./names { NameIndex, NameList }
 import ./odds { Outcome, nothing }
-import ./parts { Parts, Recipe }
+import ./parts { Parts, Recipe, Terms }
 import ./shortcuts { Card, Shortcut }
 import ./tree { Tree, WholeTree }
 import ./world { Levels }
@@ -104,6 +104,9 @@ inline fn Image.labels_at(self, offset: Int) -> Labels {
 
 fn Image.has_recipe(self, odds: PackedOdds) -> Bool { @bytes[odds.tail] != 0 }
 
+// The odds must have a recipe.
+fn Image.terms(self, odds: PackedOdds) -> Terms { Terms.trusted(@bytes[odds.tail..]) }
+
 // Returns none if these odds have a tail instead.
 fn Image.recipe(self, odds: PackedOdds) -> Recipe? { Recipe.read(@bytes[odds.tail..], @parts) }
 
@@ -114,7 +117,7 @@ fn Image.whole_tree(self, odds: PackedOdds) -> WholeTree {
 
 // Returns an outcome's chance, as a numerator and a denominator that may not be in lowest terms.
 fn Image.fraction(self, odds: PackedOdds, outcome: Int) -> (Int, Int) {
-  if @has_recipe(odds) { return @parts.fraction(@bytes[odds.tail..], outcome) }
+  if @has_recipe(odds) { return @parts.fraction(@terms(odds), outcome) }
   (whole, labels) = (@whole_tree(odds), @labels_at(odds.labels))
   for position in 0..whole.top.size {
     if labels.outcome(position) == outcome { return (whole.ways(position), whole.total) }

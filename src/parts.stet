@@ -85,8 +85,19 @@ inline fn Parts.ways_in(self, part: Part, outcome: Int) -> Int {
   if at < part.end and @outcomes[at] == outcome { @ways[at] } else { 0 }
 }
 
+// The terms of a recipe that's known to be sound.
+pub type Terms { bytes: [u8] }
+
+// This is only for bytes that `Recipe.read` has accepted.
+pub fn Terms.trusted(bytes: [u8]) -> Terms { Terms { bytes } }
+
 // A recipe that's read where it lies. `common` is a multiple of each of its parts' totals.
-pub type Recipe { bytes: [u8], parts: read Parts, common: Positive, pub readonly total: Positive }
+pub type Recipe {
+  pub readonly terms: Terms,
+  parts: read Parts,
+  common: Positive,
+  pub readonly total: Positive,
+}
 
 // Returns none unless `bytes` starts with a sound recipe.
 pub fn Recipe.read(bytes: [u8], parts: Parts) -> Recipe? {
@@ -110,15 +121,15 @@ inline fn Recipe.read_with(bytes: [u8], parts: Parts, multiple: fn(Int, Int) -> 
     common = try multiple(common, try Positive.of((try parts.parts.get(number)).total))
   }
 
-  Recipe { bytes, parts, common, total: try weights.checked_mul(common) }
+  Recipe { terms: Terms { bytes }, parts, common, total: try weights.checked_mul(common) }
 }
 
-// Calls `visit` with the number, weight and odds_id of each term of a sound recipe.
-pub inline fn each_term(recipe: [u8], visit: fn(Int, Int, Int)) {
+// Calls `visit` with the number, weight and odds_id of each term.
+pub inline fn Terms.each_term(self, visit: fn(Int, Int, Int)) {
   var at = 1
-  for number in 0..recipe[0] {
-    weight = next_int(recipe, edit at)
-    visit(number, weight, next_int(recipe, edit at))
+  for number in 0..@bytes[0] {
+    weight = next_int(@bytes, edit at)
+    visit(number, weight, next_int(@bytes, edit at))
   }
 }
 
@@ -145,7 +156,7 @@ inline fn Parts.part(self, odds_id: Int) -> read Part? { @parts.get(odds_id - @o
 // Returns the numerator of an outcome's chance.
 pub fn Recipe.ways(self, outcome: Int) -> Int {
   var sum = 0
-  each_term(@bytes, (_, weight, odds_id) => {
+  @terms.each_term((_, weight, odds_id) => {
     if @parts.part(odds_id) is some(part) {
       ways = @parts.ways_in(part, outcome)
       if ways > 0 { sum += @common / part.total * weight * ways }
@@ -159,7 +170,7 @@ pub fn Recipe.ways(self, outcome: Int) -> Int {
 
 // Adds each outcome's numerator to its sum.
 pub fn Recipe.add_to(self, edit sums: [Int]) {
-  each_term(@bytes, (_, weight, odds_id) => {
+  @terms.each_term((_, weight, odds_id) => {
     if @parts.part(odds_id) is some(part) {
       factor = @common / part.total * weight
       ways = @parts.ways[part.start..part.end]
@@ -174,9 +185,9 @@ pub fn Recipe.add_to(self, edit sums: [Int]) {
 
 // Returns an outcome's chance in a sound recipe, as a numerator and a denominator. Only the parts
 // that have the outcome go into those, which makes this quicker than reading a Recipe.
-pub fn Parts.fraction(self, recipe: [u8], outcome: Int) -> (Int, Int) {
+pub fn Parts.fraction(self, terms: Terms, outcome: Int) -> (Int, Int) {
   var sum = 0, common = 1, weights = 0
-  each_term(recipe, (_, weight, odds_id) => {
+  terms.each_term((_, weight, odds_id) => {
     weights += weight
     if odds_id == outcome { sum += weight * common }
     part = @part(odds_id) else return

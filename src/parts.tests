@@ -11,7 +11,8 @@ test "a recipe, worked by hand" {
   recipe.add_to(edit sums)
   expect recipe.total == 48 and sums == [20, 9, 19]
   expect every outcome in 0..3 { recipe.ways(outcome) == sums[outcome] }
-  expect [0, 1, 2].map(outcome => parts.fraction(bytes, outcome)) == [(5, 12), (3, 16), (19, 48)]
+  expect [0, 1, 2].map(outcome => parts.fraction(recipe.terms, outcome))
+    == [(5, 12), (3, 16), (19, 48)]
 }
 
 fn varints(numbers: [Int]) -> List<u8> {

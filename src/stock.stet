@@ -54,7 +54,7 @@ fn Image.outcomes_of(self, table_id: Int) -> List<Outcome>? {
     for index in 0..schedule.band_count() {
       odds = schedule.odds(index)
       if @has_recipe(odds) {
-        parts.each_term(@bytes[odds.tail..], (number, _, odds_id) => {
+        @terms(odds).each_term((number, _, odds_id) => {
           // Most terms are as they were in the last band.
           if replace(edit last_ids[number], odds_id) != odds_id and odds_ids.add(odds_id) {
             @parts.add_outcomes(odds_id, limit + 1, edit outcomes)
