@@ -10,6 +10,7 @@ import ./layout { Header, LabelWidth, Labels, PackedOdds, PackedSchedule }
 import ./names { NameIndex, NameList }
 import ./odds { Outcome, nothing }
 import ./parts { Parts, Recipe, Terms }
+import ./ranking { Entry, Ranking }
 import ./shortcuts { Card, Shortcut }
 import ./tree { Tree, WholeTree }
 import ./world { Levels }

@@ -13,12 +13,13 @@ pub Source is Shown {
 // were written, then in that of their regions, and then by level.
 pub fn Image.sources(self, item: Str) -> List<Source> fails Unknown {
   from self
-  tested claim if succeeds { is_best_first(result) }
+  claim if succeeds { is_best_first(result) }
 
   outcome = @header.outcomes.position(item) else fail :no_item(item)
   table_ids = @stock.tables_for(outcome)
   batches = table_ids.chunks(max(table_ids.size / 16, 4)).list()
-  found = parallel.map(batches, batch => @find_runs(batch, outcome))
+  var found = Ranking<Site>()
+  for more in parallel.map(batches, batch => @find_sites(batch, outcome)) { found.add_all(more) }
   @ranked(found)
 }
 
@@ -32,85 +33,80 @@ spec fn is_best_first(sources: [Source]) -> Bool {
   }
 }
 
-// Some levels at which an outcome can drop. `chance` is a position in its Findings.
-data Run { levels: Levels, chance: Size }
+// A source, without its chance or its names. There may be millions, so it's kept small.
+data Site { table_id: u32, region: u32, first_level: u16, last_level: u16 }
 
-// A table in a region, and the range of its runs. Regions that have the same schedule share those.
-data Site { table_id: u32, region: u32, start: Size, end: Size }
-
-// Where an outcome drops in some of the tables. `chances` counts the sources that have each.
-type Findings { chances: Map<Chance, Int> = Map(), runs: List<Run> = [], sites: List<Site> = [] }
-
-// Many sources have the same chance, so only the different chances are sorted. Each source then
-// goes straight to its place.
-fn Image.ranked(self, found: [Findings]) -> List<Source> {
+fn Image.ranked(self, found: Ranking<Site>) -> List<Source> {
   from self
+  claim is_best_first(result)
 
-  var all = Map<Chance, Int>()
-  numbers = found.map(findings => findings.chances.map((chance, count) => {
-    number = all.position_or_insert(chance, 0)
-    all.value_at(number) += count
-    number
-  }))
-
-  var next_places = List.filled(all.size, 0), count = 0
-  for number in all.keys().sorted_indexes((a, b) => a.is_better_than(b)) {
-    next_places[number] = count
-    count += all.value_at(number)
+  // No source is lost.
+  claim result.size == found.entries.size
+  claim every entry in found.entries {
+    any source in result { @is_source_for(source, entry) }
   }
 
-  blank = Source { table_name: "", region: "", levels: @header.levels, chance: Chance(0, 1) }
-  var sources = List.filled(count, blank)
-  for batch, findings in found {
-    for site in findings.sites {
-      table_name: Str = @header.tables.key_at(site.table_id)
-      region: Str = @header.regions.key_at(site.region)
-      for run in findings.runs[site.start..site.end] {
-        edit place = next_places[numbers[batch][run.chance]]
-        chance = findings.chances.key_at(run.chance)
-        sources[place] = Source { table_name, region, levels: run.levels, chance }
-        place += 1
-      }
+  order = found.best_first()
+  sources = order.map(index => {
+    (site, chance) = found.entry(index)
+    Source {
+      table_name: @header.tables.key_at(site.table_id),
+      region: @header.regions.key_at(site.region),
+      levels: Levels { first: site.first_level, last: site.last_level },
+      chance,
     }
+  })
+
+  prove every place, index in order { @is_source_for(sources[place], found.entries[index]) }
+  prove every index, entry in found.entries {
+    any source in sources { @is_source_for(source, entry) }
+  } by {
+    prove order.has(index)
   }
 
   sources
 }
 
+spec fn Image.is_source_for(self, source: Source, entry: Entry<Site>) -> Bool {
+  @header.tables.position(source.table_name) == Int(entry.thing.table_id)
+    and @header.regions.position(source.region) == Int(entry.thing.region)
+    and source.levels.first == entry.thing.first_level
+    and source.levels.last == entry.thing.last_level
+    and source.chance == entry.chance
+}
+
 // One outcome's chance in each tree that has been searched, so that shared odds are read once.
 type KnownFractions = Map<PackedOdds, (Int, Int)>
 
-fn Image.find_runs(self, table_ids: [u32], outcome: Int) -> Findings {
-  var findings = Findings {}, known = KnownFractions()
+fn Image.find_sites(self, table_ids: [u32], outcome: Int) -> Ranking<Site> {
+  var found = Ranking<Site>(), known = KnownFractions()
   for table_id in table_ids {
     (schedules, classes) = @schedules_of(table_id)
-    var bounds: List<Size> = [findings.runs.size]
-    for schedule in schedules {
-      @add_runs(schedule, outcome, edit known, edit findings)
-      bounds.push(findings.runs.size)
-    }
-
+    runs = schedules.map(schedule => @find_runs(schedule, outcome, edit known))
     for region, class in classes {
-      site = Site { table_id, region: u32(region), start: bounds[class], end: bounds[class + 1] }
-      for run in findings.runs[site.start..site.end] { findings.chances.value_at(run.chance) += 1 }
-      if site.start < site.end { findings.sites.push(site) }
+      for run in runs[class] {
+        (first_level, last_level) = (u16(run.levels.first), u16(run.levels.last))
+        found.add(Site { table_id, region: u32(region), first_level, last_level }, run.chance)
+      }
     }
   }
 
-  findings
+  found
 }
 
+// Some levels at which an outcome can drop.
+data Run { levels: Levels, chance: Chance }
+
 // Bands that differ only in other outcomes are joined.
-fn Image.add_runs(
+fn Image.find_runs(
   self,
   schedule: PackedSchedule,
   outcome: Int,
   edit known: KnownFractions,
-  edit findings: Findings,
-) {
+) -> List<Run> {
   for index in 0..schedule.band_count() { @bytes.prefetch(schedule.odds(index).tail) }
 
-  var last_ways = 0, last_total = 1
+  var runs = List<Run>(), last_ways = 0, last_total = 1
   for index in 0..schedule.band_count() {
     odds = schedule.odds(index)
     (ways, total) = if @has_recipe(odds) {
@@ -124,11 +120,12 @@ fn Image.add_runs(
     if ways == 0 { continue }
 
     levels = schedule.levels_of(index, @header.levels)
-    if is_unchanged and edit findings.runs.last() is some(run) {
+    if is_unchanged and edit runs.last() is some(run) {
       run.levels.last = levels.last
     } else {
-      chance = findings.chances.position_or_insert(Chance(ways, total), 0)
-      findings.runs.push(Run { levels, chance })
+      runs.push(Run { levels, chance: Chance(ways, total) })
     }
   }
+
+  runs
 }
