@@ -1,10 +1,13 @@
 // Flat, exact odds, and how weights mix several of them into one.
 //
-// mixer.stet does most of the mixing. It's tested against `mix`, and calls it when 64 bits
-// overflow.
+// mixer.stet does most of the mixing, and calls `mix` when 64 bits overflow.
+
+part proofs/odds
 
 import big { Nat }
 import ./chance { Chance }
+import ./fraction { Fraction }
+import ./mean { Weighted, adds_up_to, is_mean }
 
 // An item's number, or `nothing`.
 pub type Outcome = u32
@@ -27,10 +30,26 @@ pub fn Odds.certain(outcome: Outcome) -> Odds {
 
 pub data Ingredient { weight: Positive, odds: read Odds }
 
+// Lists each ingredient's weight, and its chance of one outcome.
+pub spec fn rows_for(ingredients: [Ingredient], outcome: Outcome) -> [Weighted] {
+  ingredients.map(ingredient => Weighted {
+    weight: ingredient.weight,
+    ways: ways_of(ingredient.odds.shares, outcome),
+    total: ingredient.odds.total,
+  })
+}
+
+pub spec fn Odds.is_mix_of(self, ingredients: [Ingredient]) -> Bool {
+  every outcome: Outcome {
+    is_mean(rows_for(ingredients, outcome), ways_of(@shares, outcome), @total)
+  }
+}
+
 // Returns the odds of picking an ingredient by weight and then drawing from it, or none if their
 // lowest common denominator doesn't fit in an Int.
 pub fn mix(ingredients: [Ingredient]) -> Odds? {
   require not ingredients.is_empty()
+  claim if result is some(odds) { odds.is_mix_of(ingredients) }
 
   mix_small(ingredients) else mix_large(ingredients)
 }
@@ -38,6 +57,7 @@ pub fn mix(ingredients: [Ingredient]) -> Odds? {
 // Puts everything over one denominator and then reduces it. Returns none if that overflows before
 // it's reduced.
 fn mix_small(ingredients: [Ingredient]) -> Odds? {
+  claim if result is some(odds) { odds.is_mix_of(ingredients) }
   claim if result is some(odds) {
     any multiple: Int { is_weighted_mean(odds, ingredients, multiple) }
   }
@@ -55,6 +75,7 @@ fn mix_small(ingredients: [Ingredient]) -> Odds? {
   total = try total_weight.checked_mul(common)
   mixed = normalize(total, pool(ingredients, common))
   prove is_weighted_mean(mixed, ingredients, common)
+  proof weighted_mean_is_a_mix(mixed, ingredients, common)
   mixed
 }
 
@@ -88,11 +109,11 @@ fn pool(ingredients: [Ingredient], common: Positive) -> List<Share> {
 }
 
 // The weight times the outcome's chance, as a numerator over `common`.
-spec fn Ingredient.weighted_ways(self, outcome: Outcome, common: Int) -> Int {
+pub spec fn Ingredient.weighted_ways(self, outcome: Outcome, common: Int) -> Int {
   common / @odds.total * @weight * ways_of(@odds.shares, outcome)
 }
 
-spec fn ways_of(shares: [Share], outcome: Outcome) -> Int {
+pub spec fn ways_of(shares: [Share], outcome: Outcome) -> Int {
   shares.sum(share => if share.outcome == outcome { share.ways } else { 0 })
 }
 
@@ -116,26 +137,126 @@ fn scaled(shares: [Share], factor: Int) -> List<Share> {
 // Works out each outcome's chance by itself, in numbers of any size, since overflow on the way is
 // no reason to refuse odds that reduce to something small.
 fn mix_large(ingredients: [Ingredient]) -> Odds? {
-  var sums = Map<Outcome, Fraction>(), total_weight = Nat.zero()
-  for ingredient in ingredients {
-    weight = to_nat(ingredient.weight)
-    total_weight = total_weight.add(weight)
-    for share in ingredient.odds.shares {
-      term = Fraction(weight.mul(to_nat(share.ways)), to_nat(ingredient.odds.total))
-      sums[share.outcome] = if sums.get(share.outcome) is some(sum) { sum.plus(term) } else { term }
+  proved require not ingredients.is_empty()
+  claim if result is some(odds) { odds.is_mix_of(ingredients) }
+
+  (sums, total_weight) = (weighted_sums(ingredients), large_total_weight(ingredients))
+  var chances = List<Chance>(), total = 1
+  for number in 0..sums.size {
+    invariant chances.size == number and total > 0
+    invariant every chance in chances { total % chance.denominator == 0 }
+    invariant every done, chance in chances {
+      is_mean(rows_for(ingredients, sums.key_at(done)), chance.numerator, chance.denominator)
+    }
+
+    chance = try sums.value_at(number).chance_out_of(total_weight)
+    proof quotient_is_the_mean(ingredients, sums.key_at(number), sums.value_at(number), chance)
+    total = try checked_lcm(total, chance.denominator)
+    chances.push(chance)
+  }
+
+  shares = List.filled_by(chances.size, number => {
+    chance = chances[number]
+    Share { outcome: sums.key_at(number), ways: total / chance.denominator * chance.numerator }
+  })
+
+  proof chances_make_a_mix(ingredients, sums, chances, shares, total)
+  spec pooled = shares
+  mixed = normalize(total, shares)
+  proof same_chances_are_a_mix(ingredients, pooled, total, mixed)
+  mixed
+}
+
+fn large_total_weight(ingredients: [Ingredient]) -> Nat {
+  claim result.value() == ingredients.sum(ingredient => ingredient.weight)
+
+  var total = Nat.zero()
+  for index, ingredient in ingredients {
+    invariant total.value() == ingredients[..index].sum(done => done.weight)
+
+    total = total.add(Nat.from_u64(u64(ingredient.weight)))
+  }
+
+  total
+}
+
+// For each outcome, adds up each ingredient's weight times its chance there.
+fn weighted_sums(ingredients: [Ingredient]) -> Map<Outcome, Fraction> {
+  claim every outcome: Outcome { has_sum(result, outcome, rows_for(ingredients, outcome)) }
+
+  var sums = Map<Outcome, Fraction>()
+  for index, ingredient in ingredients {
+    invariant every outcome: Outcome {
+      has_sum(sums, outcome, rows_for(ingredients[..index], outcome))
+    }
+
+    spec earlier = sums
+    ingredient.add_to(edit sums)
+    prove every outcome: Outcome {
+      has_sum(sums, outcome, rows_for(ingredients[..index + 1], outcome))
+    } by {
+      one_more_ingredient(ingredients[..index + 1], outcome, earlier, sums)
     }
   }
 
-  var chances = List<(Outcome, Chance)>(), total = 1
-  for outcome, sum in sums {
-    chance = try Fraction(sum.numerator, sum.denominator.mul(total_weight)).to_chance()
-    total = try checked_lcm(total, chance.denominator)
-    chances.push((outcome, chance))
+  sums
+}
+
+fn Ingredient.add_to(self, edit sums: Map<Outcome, Fraction>) {
+  claim every outcome: Outcome {
+    has_grown(
+      sum_in(old sums, outcome),
+      sum_in(sums, outcome),
+      @weight * ways_of(@odds.shares, outcome),
+      @odds.total,
+    )
   }
 
-  normalize(total, chances.map(((outcome, chance)) => {
-    Share { outcome, ways: total / chance.denominator * chance.numerator }
-  }))
+  for index, share in @odds.shares {
+    invariant every outcome: Outcome {
+      has_grown(
+        sum_in(old sums, outcome),
+        sum_in(sums, outcome),
+        @weight * ways_of(@odds.shares[..index], outcome),
+        @odds.total,
+      )
+    }
+
+    spec earlier = sums
+    @add_share(share, edit sums)
+    proof growth_adds_up(
+      sum_in(old sums, share.outcome),
+      sum_in(earlier, share.outcome),
+      sum_in(sums, share.outcome),
+      @weight * ways_of(@odds.shares[..index], share.outcome),
+      @weight * share.ways,
+      @odds.total,
+    )
+  }
+}
+
+fn Ingredient.add_share(self, share: Share, edit sums: Map<Outcome, Fraction>) {
+  claim has_grown(
+    sum_in(old sums, share.outcome),
+    sum_in(sums, share.outcome),
+    @weight * share.ways,
+    @odds.total,
+  )
+  claim every other: Outcome {
+    other == share.outcome or sum_in(sums, other) == sum_in(old sums, other)
+  }
+
+  spec earlier = sum_in(sums, share.outcome)
+  term = Fraction.of_product(@weight, share.ways, @odds.total)
+  spec added = (term.top(), term.bottom())
+  sums[share.outcome] = if sums.get(share.outcome) is some(sum) { sum.plus(term) } else { term }
+  proof equal_fractions_add_alike(
+    earlier,
+    sum_in(sums, share.outcome),
+    added,
+    @weight * share.ways,
+    @odds.total,
+  )
 }
 
 // Merges, reduces and sorts shares that add up to `total`.
@@ -205,36 +326,8 @@ fn divided(shares: [Share], factor: Positive) -> List<Share> {
   output
 }
 
-fn checked_lcm(a: Positive, b: Positive) -> Int? {
+pub fn checked_lcm(a: Positive, b: Positive) -> Int? {
   claim if result is some(multiple) { multiple > 0 and multiple % a == 0 and multiple % b == 0 }
 
   (a / a.gcd(b)).checked_mul(b)
-}
-
-// A fraction of any size, in lowest terms.
-type Fraction { numerator: Nat, denominator: Nat }
-
-fn Fraction.new(numerator: Nat, denominator: Nat) -> Fraction {
-  common = numerator.gcd(denominator)
-  Fraction { numerator: divide(numerator, common), denominator: divide(denominator, common) }
-}
-
-// Only a factor that both denominators have can cancel in a sum (Knuth, TAOCP 4.5.1). Looking just
-// there keeps it cheap to add a small fraction to a huge one.
-fn Fraction.plus(self, other: Fraction) -> Fraction {
-  shared_factor = @denominator.gcd(other.denominator)
-  own_factor = divide(@denominator, shared_factor)
-  other_factor = divide(other.denominator, shared_factor)
-  sum = Fraction(@numerator.mul(other_factor).add(other.numerator.mul(own_factor)), shared_factor)
-  Fraction { ..sum, denominator: sum.denominator.mul(other_factor).mul(own_factor) }
-}
-
-fn Fraction.to_chance(self) -> Chance? {
-  Chance(try @numerator.to_integer().to_int(), try @denominator.to_integer().to_int())
-}
-
-fn to_nat(number: Positive) -> Nat { Nat.from_u64(u64(number)) }
-
-fn divide(number: Nat, factor: Nat) -> Nat {
-  (number.div_rem(factor) else panic("a factor of a denominator isn't 0")).quotient
 }

@@ -1,0 +1,75 @@
+// Fractions of any size, for odds that overflow on their way to a small answer.
+//
+// `Nat.gcd` isn't proved, so each division by a common factor checks that it leaves no remainder.
+
+import big { Nat }
+import ./chance { Chance }
+import ./mean
+import ./odds { Positive }
+
+// It's kept in lowest terms.
+pub type Fraction { numerator: Nat, denominator: Nat }
+  claim @denominator.value() > 0
+
+pub spec fn Fraction.top(self) -> Int { @numerator.value() }
+pub spec fn Fraction.bottom(self) -> Int { @denominator.value() }
+
+pub spec fn Fraction.equals(self, top: Int, bottom: Int) -> Bool {
+  @top() * bottom == top * @bottom()
+}
+
+fn Fraction.new(numerator: Nat, denominator: Nat) -> Fraction {
+  proved require denominator.value() > 0
+  claim result.equals(numerator.value(), denominator.value())
+
+  common = numerator.gcd(denominator)
+  Fraction { numerator: divide(numerator, common), denominator: divide(denominator, common) }
+}
+
+pub fn Fraction.of_product(weight: Positive, ways: Positive, total: Positive) -> Fraction {
+  claim result.equals(weight * ways, total)
+
+  Fraction(to_nat(weight).mul(to_nat(ways)), to_nat(total))
+}
+
+// Only a factor that both denominators have can cancel in a sum (Knuth, TAOCP 4.5.1). Looking just
+// there keeps it cheap to add a small fraction to a huge one.
+pub fn Fraction.plus(self, other: Fraction) -> Fraction {
+  claim result.equals(@top() * other.bottom() + other.top() * @bottom(), @bottom() * other.bottom())
+
+  shared_factor = @denominator.gcd(other.denominator)
+  own_factor = divide(@denominator, shared_factor)
+  other_factor = divide(other.denominator, shared_factor)
+  sum = Fraction(@numerator.mul(other_factor).add(other.numerator.mul(own_factor)), shared_factor)
+  Fraction { ..sum, denominator: sum.denominator.mul(other_factor).mul(own_factor) }
+}
+
+// Divides by `whole`, and returns none if the answer's numbers don't fit in an Int.
+pub fn Fraction.chance_out_of(self, whole: Nat) -> Chance? {
+  proved require whole.value() > 0
+  claim if result is some(chance) { chance.equals(@top(), @bottom() * whole.value()) }
+
+  share = Fraction(@numerator, @denominator.mul(whole))
+  spec reduced = share
+  chance =
+    Chance(try share.numerator.to_integer().to_int(), try share.denominator.to_integer().to_int())
+  proof mean.equal_fractions(
+    reduced.top(),
+    reduced.bottom(),
+    chance.numerator,
+    chance.denominator,
+    @top(),
+    @bottom() * whole.value(),
+  )
+  chance
+}
+
+fn to_nat(number: Positive) -> Nat { Nat.from_u64(u64(number)) }
+
+fn divide(number: Nat, factor: Nat) -> Nat {
+  claim factor.value() > 0 and number.value() == result.value() * factor.value()
+
+  division = number.div_rem(factor) else panic("a factor of a denominator isn't 0")
+  if not division.remainder.is_zero() { panic("a factor leaves no remainder") }
+  division.quotient
+}
