@@ -82,16 +82,6 @@ pub fn Encoder.encode(edit self, recipes: Recipes, first: Int, end: Int, nested:
   shelf
 }
 
-pub fn Encoder.odds_of(edit self, recipes: Recipes, number: Int, nested: Set<Odds>) -> Odds
-    fails TooLarge {
-  var ingredients = List<Ingredient>()
-  recipes.each_term(number, term => {
-    ingredients.push(Ingredient { weight: term.weight, odds: nested.key_at(term.odds_id) })
-  })
-
-  @mixer.odds_of(ingredients) else fail TooLarge {}
-}
-
 // Returns a recipe's bytes, with its share of its parts' bytes.
 fn recipe_cost(recipes: Recipes, number: Int, odds_ids: [u32], nested: Set<Odds>) -> Int {
   1 + recipes.encoded.piece(number).size + odds_ids.sum(odds_id => {

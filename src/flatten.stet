@@ -2,7 +2,7 @@
 
 import graph { Graph }
 import ./mixer { Mixer }
-import ./odds { Ingredient, Odds }
+import ./odds { Odds }
 import ./plan { Plan, Term }
 import ./refusal { Place, Refusal }
 import ./world { World }
@@ -70,12 +70,7 @@ fn Flattener.odds_id_of(edit self, recipe: [Term]) -> u32? {
   if recipe is [only] { return u32(only.odds_id) }
   if @mixed.get(recipe) is some(odds_id) { return odds_id }
 
-  var ingredients = List<Ingredient>()
-  for term in recipe {
-    ingredients.push(Ingredient { weight: term.weight, odds: @odds.key_at(term.odds_id) })
-  }
-
-  odds = try @mixer.odds_of(ingredients)
+  odds = try @mixer.odds_of(plan.ingredients_of(recipe, @odds))
   odds_id = u32(@odds.position(odds) else @odds.size)
   if odds_id == @odds.size { @odds.put(odds) }
   @mixed[recipe] = odds_id

@@ -10,7 +10,6 @@ import ./pieces { PieceIndex, Pieces }
 import ./plan { Schedule }
 import ./recipes { Recipes }
 import ./refusal { Refusal }
-import ./twins { Twins }
 import ./world { World }
 
 pub fn pack(world: World) -> List<u8> fails Refusal {
@@ -37,11 +36,7 @@ fn write_image(world: World, flat: FlatWorld) -> List<u8> {
     outcomes: world.outcomes,
   }
 
-  var packer = Packer {
-    output: header.encode(),
-    uses: List.filled(flat.odds.size, 0),
-    encoder: Encoder(header.outcomes.size, header.label_width()),
-  }
+  var packer = Packer { output: header.encode(), is_used: List.filled(flat.odds.size, false) }
 
   directory = packer.output.size
   if directory + header.directory_size() > u32.max_value() { fail Refusal.image_too_large }
@@ -58,21 +53,14 @@ fn write_image(world: World, flat: FlatWorld) -> List<u8> {
 
   packer.place_crowns(header, directory)
   packer.output.store_le32(directory + header.parts_entry(), packer.end())
-  parts.write(
-    edit packer.output,
-    flat.odds,
-    packer.uses.map(count => count > 0),
-    world.outcomes.size,
-  )
+  parts.write(edit packer.output, flat.odds, packer.is_used, world.outcomes.size)
   packer.output.put_le64(layout.checksum(packer.output))
   packer.output
 }
 
 type Packer {
   output: List<u8>,
-  uses: List<Int>,  // For each odds_id, this counts the terms in the image that have it.
-  encoder: Encoder,
-  twins: Twins = Twins(),
+  is_used: List<Bool>,  // For each odds_id, this says whether a recipe in the image has it.
   index: PieceIndex = PieceIndex(),
   odds: List<PackedOdds> = [],  // These are by recipe.
 }
@@ -117,7 +105,7 @@ fn Packer.place_recipes(edit self, recipes: Recipes, flat: FlatWorld, header: He
   var ready = List<Shelf>()
   for round in work.chunks(round_size) {
     parallel.both_complete(
-      () => @place_shelves(ready, recipes, flat),
+      () => @place_shelves(ready),
       () => {
         jobs[..round.size].parallel_each(
           (number, edit job) => job.run(round[number], recipes, flat)
@@ -129,10 +117,10 @@ fn Packer.place_recipes(edit self, recipes: Recipes, flat: FlatWorld, header: He
     for edit job in jobs { ready.append(job.shelves.take()) }
   }
 
-  @place_shelves(ready, recipes, flat)
+  @place_shelves(ready)
 
   // Only other kinds of piece are left, so this memory can go before they're added.
-  (@index, @twins) = (PieceIndex(), Twins())
+  @index = PieceIndex()
 }
 
 // Room that's never written takes no memory, but growing may copy the whole image. So this guesses
@@ -149,35 +137,24 @@ fn Job.run(edit self, bounds: [Int], recipes: Recipes, flat: FlatWorld) fails To
   }
 }
 
-fn Packer.place_shelves(edit self, shelves: [Shelf], recipes: Recipes, flat: FlatWorld) {
+fn Packer.place_shelves(edit self, shelves: [Shelf]) {
   for shelf in shelves {
     @index.prefetch(shelf.tree_hashes)
     @index.prefetch(shelf.label_hashes)
     (tree_room, labels_room) = (even_size(shelf.trees), even_size(shelf.labels))
-    for odds_id in shelf.used_odds { @uses[odds_id] += 1 }
+    for odds_id in shelf.used_odds { @is_used[odds_id] = true }
     for odds in shelf.odds {
       labels = @place(shelf.labels.piece(odds.labels), shelf.label_hashes[odds.labels], labels_room)
       tree = @place(shelf.trees.piece(odds.tree), shelf.tree_hashes[odds.tree], tree_room)
-      twin =
-        @twins.find(tree, labels, @odds, number => @encoder.odds_of(recipes, number, flat.odds))
-      tail = @place_tail(shelf.tails.piece(odds.tail), twin, recipes)
+      tail = @place_tail(shelf.tails.piece(odds.tail))
       @odds.push(PackedOdds { tree, labels, tail })
     }
   }
 }
 
-// This is for the next recipe, whose piece may be a tail or the recipe itself.
-fn Packer.place_tail(edit self, piece: [u8], twin: Int?, recipes: Recipes) -> u32 {
-  is_recipe = piece[0] != 0
-  if twin is some(number) {
-    if is_recipe {
-      recipes.each_term(@odds.size, term => { @uses[term.odds_id] -= 1 })
-    }
-
-    return @odds[number].tail
-  }
-
-  if not is_recipe { return @place(piece, pieces.hash(piece)) }
+// The piece may be a tail, or a recipe that replaces one.
+fn Packer.place_tail(edit self, piece: [u8]) -> u32 {
+  if piece[0] == 0 { return @place(piece, pieces.hash(piece)) }
 
   // No two recipes are the same.
   offset = @end()

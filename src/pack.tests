@@ -72,3 +72,31 @@ test "the same odds by another recipe take no room, and nor do that recipe's par
     each("31 @q\n1 @p", "2 @p\n62 @q", "1 @t1", "30 @q\n2 @h\nhelper h\n1 @p\n1 @q")
   ) == 0
 }
+
+// Each pool has a weight that grows, so a table that's mixed from them has new odds at each level.
+fn growing_pools() -> Text {
+  var text = "regions a b\nlevels 1-80\n"
+  for pool in 0..3 {
+    text.add("helper p{pool}\n1+1/level growing{pool}\n")
+    for item in 1..30 { text.add("{item + pool} item{pool}_{item}\n") }
+  }
+
+  text + "helper h\n1 @p0\n2 @p1\n"
+}
+
+// Whether a recipe pays depends on how many share its parts, and these mustn't count as many.
+test "a hundred tables with the same odds take no more room than one" {
+  first = growing_pools() + "table t001\n50 nothing\n1 @p0\n2 @p1\n3 @p2\n"
+  var text = copy first
+  spelling = each(0..3)
+  for n in 2..=101 {
+    scaled = "{50 * n} nothing\n{n} @p0\n{2 * n} @p1\n{3 * n} @p2\n"
+    split = "30 @p2\n{n} nothing\n20 @p1\n10 @p0\n{500 - n} nothing\n"
+    nested = "{50 * n} nothing\n{3 * n} @h\n{3 * n} @p2\n"
+    text.add("table t{n.zero_pad(3)}\n{[scaled, split, nested][spelling]}")
+  }
+
+  // The size of the list of names takes one more byte too.
+  (name, directory_entries) = (5, 3 * 4)
+  expect packed(text).size == packed(first).size + 100 * (name + directory_entries) + 1
+}

@@ -1,11 +1,37 @@
 // Divides a table's places into groups that have the same odds.
 
-import ./odds { Positive, nothing }
+import leb128
+import ./odds { Ingredient, Odds, Positive, nothing }
 import ./world { Level, Row, World }
 
 // A row that has some weight at a place. An outcome's number is also the odds_id of getting it for
 // certain, so that items and nested tables are treated alike. A place's terms are its recipe.
 pub data Term { weight: Positive, odds_id: Size }
+
+pub fn ingredients_of(recipe: [Term], nested: Set<Odds>) -> List<Ingredient> {
+  from nested
+
+  var ingredients = List<Ingredient>()
+  for term in recipe {
+    ingredients.push(Ingredient { weight: term.weight, odds: nested.key_at(term.odds_id) })
+  }
+
+  ingredients
+}
+
+pub fn write_terms(edit output: List<u8>, recipe: [Term]) {
+  for term in recipe {
+    leb128.put(edit output, u64(term.weight))
+    leb128.put(edit output, u64(term.odds_id))
+  }
+}
+
+pub inline fn each_term(bytes: [u8], visit: fn(Term)) {
+  var at = 0
+  while leb128.read(bytes, edit at) is some(weight) and leb128.read(bytes, edit at) is some(id) {
+    visit(Term { weight: Int(weight), odds_id: Int(id) })
+  }
+}
 
 // A run of levels that are alike. It lasts until the next band, or the world's last level.
 pub data Band { first_level: u16, id: u32 }

@@ -1,10 +1,11 @@
-// Lists the different recipes of the tables that go in an image, so that each is mixed only once.
+// Lists one recipe for each of the different odds that go in an image, so that those are mixed and
+// stored only once.
 
-import leb128
 import parallel
 import ./flatten { FlatWorld }
 import ./pieces { PieceIndex, Pieces }
 import ./plan { Plan, Term }
+import ./twins { Fingerprints, Twins }
 import ./world { World }
 
 pub data Recipes {
@@ -20,10 +21,11 @@ pub data Recipes {
 const batch_size = 256
 
 pub fn Recipes.new(world: World, table_ids: [Size], flat: FlatWorld) -> Recipes {
-  var recipes = Recipes {}, index = PieceIndex()
+  var recipes = Recipes {}, index = PieceIndex(), twins = Twins(world.outcomes.size)
+  fingerprints = Fingerprints(flat.odds)
   for batch in table_ids.chunks(batch_size) {
-    drafts = parallel.map(batch, table_id => Draft(world, table_id, flat.plans))
-    for draft in take drafts { recipes.add(draft, edit index) }
+    drafts = parallel.map(batch, table_id => Draft(world, table_id, flat, fingerprints))
+    for draft in take drafts { recipes.add(draft, flat, edit index, edit twins) }
   }
 
   recipes.uses = recipes.count_uses(flat.odds.size)
@@ -45,30 +47,36 @@ fn Recipes.count_uses(self, odds_count: Size) -> List<Int> {
 // One table's plan, with its own numbers for its recipes.
 type Draft { plan: Plan, encoded: Pieces, hashes: List<u32> }
 
-fn Draft.new(world: World, table_id: Size, nested: [Plan]) -> Draft {
-  var encoded = Pieces()
-  plan = Plan(world, table_id, nested, (recipe, _, _) => {
-    for term in recipe {
-      leb128.put(edit encoded.bytes, u64(term.weight))
-      leb128.put(edit encoded.bytes, u64(term.odds_id))
-    }
-
-    encoded.end_piece()
+fn Draft.new(world: World, table_id: Size, flat: FlatWorld, fingerprints: Fingerprints) -> Draft {
+  var encoded = Pieces(), hashes = List<u32>()
+  own = Plan(world, table_id, flat.plans, (recipe, _, _) => {
+    plan.write_terms(edit encoded.bytes, recipe)
+    number = encoded.end_piece()
+    if number == hashes.size { hashes.push(fingerprints.hash(recipe, flat.odds)) }
+    number
   })
 
-  Draft { plan, hashes: encoded.hashes(), encoded }
+  Draft { plan: own, hashes, encoded }
 }
 
 // The class that's numbered first shares nothing with the others, so its pieces lie most evenly.
-fn Recipes.add(edit self, take draft: Draft, edit index: PieceIndex) {
+fn Recipes.add(
+  edit self,
+  take draft: Draft,
+  flat: FlatWorld,
+  edit index: PieceIndex,
+  edit twins: Twins,
+) {
   index.reserve(draft.hashes.size)
   index.prefetch(draft.hashes)
   for class in draft.plan.largest_classes_first() {
     for edit band in draft.plan.schedules[class] {
       recipe = draft.encoded.piece(band.id)
       next = u32(@encoded.count())
-      band.id =
-        index.find_or_add(draft.hashes[band.id], next, known => @encoded.piece(known) == recipe)
+      band.id = index.find_or_add(draft.hashes[band.id], next, known => {
+        twins.are_same(recipe, @encoded.piece(known), known, flat.odds)
+      })
+
       if band.id == next {
         @encoded.bytes.extend(recipe)
         _ = @encoded.end_piece()
@@ -81,9 +89,5 @@ fn Recipes.add(edit self, take draft: Draft, edit index: PieceIndex) {
 }
 
 pub inline fn Recipes.each_term(self, number: Int, visit: fn(Term)) {
-  bytes = @encoded.piece(number)
-  var at = 0
-  while leb128.read(bytes, edit at) is some(weight) and leb128.read(bytes, edit at) is some(id) {
-    visit(Term { weight: Int(weight), odds_id: Int(id) })
-  }
+  plan.each_term(@encoded.piece(number), visit)
 }

@@ -1,37 +1,95 @@
-// Finds recipes that are written differently but have the same odds.
+// Finds recipes that are written differently but have the same odds, without mixing them all.
+//
+// Each outcome has a random-looking number, and the fingerprint of some odds is the mean of those,
+// modulo a prime. So a recipe's is the weighted mean of its terms', however it's written. Only
+// recipes whose fingerprints match are mixed and compared.
 
-import ./layout { PackedOdds }
-import ./odds { Odds }
+import parallel
+import ./mixer { Mixer }
+import ./odds { Ingredient, Odds }
+import ./plan { Term }
 
-// Twins have the same tree and labels, which is rare, so only those are mixed again and compared.
-pub type Twins {
-  // For each recipe, this has the last tree that was placed by then.
-  furthest_trees: List<u32> = [],
-  by_pieces: Map<(u32, u32), Int> = Map(),
-  by_odds: Map<Odds, Int> = Map(),
+// These are by odds_id.
+pub type Fingerprints { all: List<u64> }
+
+pub fn Fingerprints.new(nested: Set<Odds>) -> Fingerprints {
+  Fingerprints { all: parallel.filled_by(nested.size, id => fingerprint(nested.key_at(id))) }
 }
 
-pub fn Twins.new() -> Twins { Twins {} }
+// Recipes that have the same odds get the same hash.
+pub fn Fingerprints.hash(self, recipe: [Term], nested: Set<Odds>) -> u32 {
+  var sum = u64(0), weights = u64(0)
+  for term in recipe {
+    sum = plus(sum, times(u64(term.weight), @all[term.odds_id]))
+    weights = plus(weights, u64(term.weight))
+  }
 
-// Call this for each recipe in turn, with the pieces of those before it. It returns the number of
-// an earlier one that has the same odds.
-pub fn Twins.find<E>(
+  mean = if weights != 0 { divided(sum, weights) } else { mixed_fingerprint(recipe, nested) }
+  u32(scrambled(mean) >> 32)
+}
+
+// This is for weights that add up to a multiple of the prime, as no odds' total can.
+fn mixed_fingerprint(recipe: [Term], nested: Set<Odds>) -> u64 {
+  fingerprint(odds.mix(plan.ingredients_of(recipe, nested)) else return 0)
+}
+
+fn fingerprint(flat: Odds) -> u64 {
+  var sum = u64(0)
+  for share in flat.shares {
+    sum = plus(sum, times(u64(share.ways), scrambled(share.outcome) >> 1))
+  }
+
+  divided(sum, u64(flat.total))
+}
+
+fn scrambled(number: u64) -> u64 {
+  spread = number *% 0x9e37_79b9_7f4a_7c15
+  (spread ^ (spread >> 29)) *% 0xbf58_476d_1ce4_e5b9
+}
+
+const prime = u64.max_value() - 58
+
+fn plus(a: u64, b: u64) -> u64 {
+  if a >= prime - b { a - (prime - b) } else { a + b }
+}
+
+fn times(a: u64, b: u64) -> u64 { a.mul_high(b).div_wide(a *% b, prime).1 }
+
+fn divided(numerator: u64, denominator: u64) -> u64 {
+  var top = numerator, bottom = denominator
+  while bottom > 1 {
+    decreases bottom
+
+    // This multiplies both by -(prime / bottom).
+    (top, bottom) = (times(top, prime - prime / bottom), prime % bottom)
+  }
+
+  top
+}
+
+// `found` has the number of each twin's first spelling, so that no twin is mixed twice.
+pub type Twins { mixer: Mixer, found: Map<List<u8>, u32> = Map() }
+
+pub fn Twins.new(outcome_count: Size) -> Twins { Twins { mixer: Mixer(outcome_count) } }
+
+// Says whether an encoded recipe has the same odds as the earlier one that has this number.
+pub fn Twins.are_same(
   edit self,
-  tree: u32,
-  labels: u32,
-  earlier: [PackedOdds],
-  odds_of: fn(Int) -> Odds fails E,
-) -> Int? fails E {
-  furthest = @furthest_trees.last() else 0
-  @furthest_trees.push(max(tree, furthest))
-  if tree > furthest { return none }
+  recipe: [u8],
+  earlier: [u8],
+  number: u32,
+  nested: Set<Odds>,
+) -> Bool {
+  if recipe == earlier { return true }
+  if @found.get(recipe) is some(first) { return first == number }
+  own = @odds_of(recipe, nested) else return false
+  if @odds_of(earlier, nested) != own { return false }
+  @found[recipe] = number
+  true
+}
 
-  number = earlier.size
-  var alike: Int = @furthest_trees.partition_point(placed => placed < tree)
-  if earlier[alike].labels != labels { alike = @by_pieces.get_or_insert((tree, labels), number) }
-  if alike == number { return none }
-
-  _ = @by_odds.get_or_insert(odds_of(alike), alike)
-  twin = @by_odds.get_or_insert(odds_of(number), number)
-  if twin == number { none } else { twin }
+fn Twins.odds_of(edit self, recipe: [u8], nested: Set<Odds>) -> Odds? {
+  var terms = List<Term>()
+  plan.each_term(recipe, term => terms.push(term))
+  @mixer.odds_of(plan.ingredients_of(terms, nested))
 }

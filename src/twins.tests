@@ -1,0 +1,34 @@
+fn certainties() -> Set<Odds> {
+  Set.of(List.filled_by(3, outcome => Odds.certain(u32(outcome))))
+}
+
+fn recipe_of(terms: [(Int, Int)]) -> List<Term> {
+  terms.map(((weight, odds_id)) => Term { weight, odds_id })
+}
+
+type Rows = List<(odds.Positive, u8)> where 1 <= it.size <= 6
+
+test "a recipe has the hash of its flat odds" (rows: Rows) {
+  var nested = certainties()
+  recipe = recipe_of(rows.map(((weight, id)) => (Int(weight), Int(id % 3))))
+  mixed = odds.mix(plan.ingredients_of(recipe, nested)) else return
+  nested.add(mixed)
+  prints = Fingerprints(nested)
+  expect prints.hash(recipe, nested)
+    == prints.hash(recipe_of([(1, try nested.position(mixed))]), nested)
+}
+
+test "weights that add up to the prime get the same hash as any others" {
+  (nested, most) = (certainties(), Int.max_value())
+  prints = Fingerprints(nested)
+  expect prints.hash(recipe_of([(most, 1), (most - 57, 1)]), nested)
+    == prints.hash(recipe_of([(1, 1)]), nested)
+}
+
+test "recipes whose hashes collide are only twins if their odds are the same" {
+  var twins = Twins(3)
+  for _ in 0..2 {
+    expect not twins.are_same([2, 0, 4, 1], [2, 0, 1, 1], 0, certainties())
+    expect twins.are_same([2, 0, 4, 1], [2, 1, 1, 0], 1, certainties())
+  }
+}
