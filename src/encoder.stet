@@ -7,6 +7,7 @@ import ./mixer { Mixer, Scale }
 import ./odds { Ingredient, Odds, Outcome }
 import ./parts
 import ./pieces { Pieces }
+import ./plan { Term }
 import ./recipes { Recipes }
 import ./tree
 
@@ -37,13 +38,18 @@ pub fn Encoder.new(outcome_count: Size, label_width: LabelWidth) -> Encoder {
 // Encodes the recipes from `first` up to `end`.
 pub fn Encoder.encode(edit self, recipes: Recipes, first: Int, end: Int, nested: Set<Odds>) -> Shelf
     fails TooLarge {
-  var shelf = Shelf {}, ingredients = List<Ingredient>(), odds_ids = List<u32>()
+  var shelf = Shelf {}
+  var ingredients = List<Ingredient>()
+  var terms = List<Term>()
+  var odds_ids = List<u32>()
   @last_outcomes.clear()
   for number in first..end {
     ingredients.clear()
     odds_ids.clear()
+    terms.clear()
     recipes.each_term(number, term => {
       odds_ids.push(u32(term.odds_id))
+      terms.push(Term { ..term, odds_id: recipes.image_ids[term.odds_id] })
       ingredients.push(Ingredient { weight: term.weight, odds: nested.key_at(term.odds_id) })
     })
 
@@ -60,8 +66,7 @@ pub fn Encoder.encode(edit self, recipes: Recipes, first: Int, end: Int, nested:
         and recipe_cost(recipes, number, odds_ids, nested)
           < tree.tail_rows_size(@mixer.total, size) {
       @leaves.find(@mixer.ways, @mixer.total, tree.top_depth(size))
-      shelf.tails.bytes.push(u8(ingredients.size))
-      shelf.tails.bytes.extend(recipes.encoded.piece(number))
+      parts.write_recipe(edit shelf.tails.bytes, terms)
       shelf.used_odds.extend(odds_ids)
     } else {
       @mixer.reduce()

@@ -53,7 +53,7 @@ fn write_image(world: World, flat: FlatWorld) -> List<u8> {
 
   packer.place_crowns(header, directory)
   packer.output.store_le32(directory + header.parts_entry(), packer.end())
-  parts.write(edit packer.output, flat.odds, packer.is_used, world.outcomes.size)
+  parts.write(edit packer.output, recipes.part_ids, flat.odds, packer.is_used)
   packer.output.put_le64(layout.checksum(packer.output))
   packer.output
 }

@@ -88,15 +88,21 @@ fn growing_pools() -> Text {
 test "a hundred tables with the same odds take no more room than one" {
   first = growing_pools() + "table t001\n50 nothing\n1 @p0\n2 @p1\n3 @p2\n"
   var text = copy first
-  spelling = each(0..3)
+  spelling = each(0..4)
   for n in 2..=101 {
     scaled = "{50 * n} nothing\n{n} @p0\n{2 * n} @p1\n{3 * n} @p2\n"
     split = "30 @p2\n{n} nothing\n20 @p1\n10 @p0\n{500 - n} nothing\n"
     nested = "{50 * n} nothing\n{3 * n} @h\n{3 * n} @p2\n"
-    text.add("table t{n.zero_pad(3)}\n{[scaled, split, nested][spelling]}")
+    by_own_helper = "{500 - n} nothing\n{30 + n} @h{n}\n30 @p2\nhelper h{n}\n{n} nothing\n30 @h\n"
+    text.add("table t{n.zero_pad(3)}\n{[scaled, split, nested, by_own_helper][spelling]}")
   }
 
   // The size of the list of names takes one more byte too.
   (name, directory_entries) = (5, 3 * 4)
   expect packed(text).size == packed(first).size + 100 * (name + directory_entries) + 1
+}
+
+test "the odds of a helper that no recipe uses take no room" {
+  text = pooled_world().replace("helper p\n", "helper unused\n1 nothing\n1 p0\nhelper p\n")
+  expect packed(text) == packed(pooled_world())
 }

@@ -13,6 +13,7 @@
 
 import leb128
 import ./odds { Odds, Outcome, Positive }
+import ./plan { Term }
 
 // Finding a numerator visits every term, so odds that have more than this keep their tail.
 pub const max_terms = 32
@@ -20,10 +21,16 @@ pub const max_terms = 32
 // About how many bytes a part takes for each outcome, in the image and once it's opened.
 pub const share_size = 16
 
-pub fn write(edit output: List<u8>, all: Set<Odds>, is_used: [Bool], outcome_count: Size) {
-  end = max((is_used.find_last(true) else 0) + 1, outcome_count)
-  leb128.put(edit output, u64(end - outcome_count))
-  for odds_id in outcome_count..end {
+pub fn write_recipe(edit output: List<u8>, terms: [Term]) {
+  output.push(u8(terms.size))
+  plan.write_terms(edit output, terms)
+}
+
+// `odds_ids` has the position of each part in `all` and `is_used`.
+pub fn write(edit output: List<u8>, odds_ids: [Size], all: Set<Odds>, is_used: [Bool]) {
+  count = (odds_ids.find_last_where(odds_id => is_used[odds_id]) else -1) + 1
+  leb128.put(edit output, u64(count))
+  for odds_id in odds_ids[..count] {
     if not is_used[odds_id] {
       output.push(0)
       continue

@@ -9,39 +9,37 @@ import ./twins { Fingerprints, Twins }
 import ./world { World }
 
 pub data Recipes {
+  outcome_count: Size,
   encoded: Pieces = Pieces(),
   plans: List<Plan> = [],  // These are by table, and their bands have the numbers of recipes.
 
   // A table's new recipes are numbered in a row. This has the number after the last of them.
   table_ends: List<Int> = [],
   uses: List<Int> = [],  // For each odds_id, this counts the terms that have it.
+
+  // An image numbers just the odds that its recipes use, so that no others take up room there.
+  image_ids: List<Size> = [],  // These are by odds_id.
+  part_ids: List<Size> = [],   // These are the odds_ids of the image's parts.
 }
 
 // This many tables are drafted at once, on all cores.
 const batch_size = 256
 
 pub fn Recipes.new(world: World, table_ids: [Size], flat: FlatWorld) -> Recipes {
-  var recipes = Recipes {}, index = PieceIndex(), twins = Twins(world.outcomes.size)
+  var recipes = Recipes {
+    uses: List.filled(flat.odds.size, 0),
+    image_ids: List.filled_by(flat.odds.size, odds_id => Size(odds_id)),
+    outcome_count: world.outcomes.size,
+  }
+
+  var index = PieceIndex(), twins = Twins(world.outcomes.size)
   fingerprints = Fingerprints(flat.odds)
   for batch in table_ids.chunks(batch_size) {
     drafts = parallel.map(batch, table_id => Draft(world, table_id, flat, fingerprints))
     for draft in take drafts { recipes.add(draft, flat, edit index, edit twins) }
   }
 
-  recipes.uses = recipes.count_uses(flat.odds.size)
   recipes
-}
-
-fn Recipes.count_uses(self, odds_count: Size) -> List<Int> {
-  parallel.fold(
-    @encoded.count(),
-    min(1 + @encoded.count() / 10_000, 8),
-    List.filled(odds_count, 0),
-    (edit uses, number) => @each_term(number, term => { uses[term.odds_id] += 1 }),
-    (edit uses, take more) => {
-      for odds_id, count in more { uses[odds_id] += count }
-    },
-  )
 }
 
 // One table's plan, with its own numbers for its recipes.
@@ -77,15 +75,24 @@ fn Recipes.add(
         twins.are_same(recipe, @encoded.piece(known), known, flat.odds)
       })
 
-      if band.id == next {
-        @encoded.bytes.extend(recipe)
-        _ = @encoded.end_piece()
-      }
+      if band.id == next { @add_new(recipe) }
     }
   }
 
   @plans.push(draft.plan)
   @table_ends.push(@encoded.count())
+}
+
+fn Recipes.add_new(edit self, recipe: [u8]) {
+  @encoded.bytes.extend(recipe)
+  _ = @encoded.end_piece()
+  plan.each_term(recipe, term => {
+    @uses[term.odds_id] += 1
+    if @uses[term.odds_id] == 1 and term.odds_id >= @outcome_count {
+      @image_ids[term.odds_id] = @outcome_count + @part_ids.size
+      @part_ids.push(term.odds_id)
+    }
+  })
 }
 
 pub inline fn Recipes.each_term(self, number: Int, visit: fn(Term)) {

@@ -47,13 +47,17 @@ fn scrambled(number: u64) -> u64 {
   (spread ^ (spread >> 29)) *% 0xbf58_476d_1ce4_e5b9
 }
 
-const prime = u64.max_value() - 58
+const gap: u64 = 59
+const prime = u64.max_value() - (gap - 1)
 
-fn plus(a: u64, b: u64) -> u64 {
-  if a >= prime - b { a - (prime - b) } else { a + b }
+// 2^64 is `gap` more than the prime, so that's what each overflow is worth.
+fn plus(a: u64, b: u64) -> u64 { a +% b +% gap * u64(a >= prime - b) }
+
+fn times(a: u64, b: u64) -> u64 {
+  (high, low) = (a.mul_high(b), a *% b)
+  folded = low +% high *% gap
+  plus(folded, (high.mul_high(gap) + u64(folded < low)) * gap)
 }
-
-fn times(a: u64, b: u64) -> u64 { a.mul_high(b).div_wide(a *% b, prime).1 }
 
 fn divided(numerator: u64, denominator: u64) -> u64 {
   var top = numerator, bottom = denominator

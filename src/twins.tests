@@ -32,3 +32,9 @@ test "recipes whose hashes collide are only twins if their odds are the same" {
     expect twins.are_same([2, 0, 4, 1], [2, 1, 1, 0], 1, certainties())
   }
 }
+
+test "sums and products are those of whole numbers, modulo the prime" (first: u64, second: u64) {
+  (a, b) = (each(first % prime, prime - 1 - first % 99), each(second % prime, prime - 1))
+  expect plus(a, b) == (i128(a) + b) % prime
+  expect times(a, b) == a.mul_high(b).div_wide(a *% b, prime).1
+}
