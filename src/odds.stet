@@ -113,7 +113,7 @@ pub spec fn Ingredient.weighted_ways(self, outcome: Outcome, common: Int) -> Int
   common / @odds.total * @weight * ways_of(@odds.shares, outcome)
 }
 
-pub spec fn ways_of(shares: [Share], outcome: Outcome) -> Int {
+pub spec fn ways_of(shares: [Share], outcome: Int) -> Int {
   shares.sum(share => if share.outcome == outcome { share.ways } else { 0 })
 }
 

@@ -11,9 +11,13 @@
 //
 // The first odds_ids are the outcomes themselves, and the parts have those that follow.
 
+part recipe, proofs/parts
+
 import leb128
-import ./odds { Odds, Outcome, Positive }
+import ./mean { Weighted, is_mean }
+import ./odds { Odds, Outcome, Positive, Share, ways_of }
 import ./plan { Term }
+import ./varints
 
 // Finding a numerator visits every term, so odds that have more than this keep their tail.
 pub const max_terms = 32
@@ -49,167 +53,132 @@ pub fn write(edit output: List<u8>, odds_ids: [Size], all: Set<Odds>, is_used: [
 
 // Each part has a range of `outcomes` and `ways`, in order of outcome.
 pub type Parts {
-  outcome_count: Size,
+  pub readonly outcome_count: Size,
   parts: List<Part> = [],
   outcomes: List<Outcome> = [],
   ways: List<Int> = [],
+  pub readonly shares: ProofOnly<List<List<Share>>> = proof_only([]),  // These are by part.
 }
+  claim @shares.size == @parts.size and @outcomes.size == @ways.size
+  claim every shares in @shares { are_in_order(shares, @outcome_count) }
+  claim every number, part in @parts { part.holds(@shares[number], @outcomes, @ways) }
 
 // `filter` has a bit for the low byte of each outcome, which saves most searches for other ones.
-type Part { start: Size, end: Size, total: Int, filter: [u64; 4] }
+type Part { start: Size, end: Size, total: Int, filter: Filter }
 
-pub fn Parts.new(outcome_count: Size) -> Parts { Parts { outcome_count } }
+type Filter { words: [u64; 4] = [u64(0); 4] }
+
+inline fn Filter.may_have(self, outcome: Int) -> Bool {
+  (@words[(outcome >> 6) & 3] >> (outcome & 63)) & 1 == 1
+}
+
+inline fn Filter.add(edit self, outcome: Int) {
+  claim @may_have(outcome)
+  claim every other: Outcome { @may_have(other) or not (old self).may_have(other) }
+
+  @words[(outcome >> 6) & 3] |= u64(1) << (outcome & 63)
+}
+
+pub fn Parts.new(outcome_count: Size) -> Parts {
+  claim result.outcome_count == outcome_count and result.shares.is_empty()
+
+  Parts { outcome_count }
+}
 
 // Returns none if the parts at the start of `bytes` are malformed.
 pub fn Parts.read(bytes: [u8], outcome_count: Size) -> Parts? {
-  var all = Parts(outcome_count), at = 0
-  for _ in 0..try read_int(bytes, edit at) {
-    start = all.ways.size
-    var next = 0, total = 0, filter = [u64(0); 4]
-    for _ in 0..try read_int(bytes, edit at) {
-      skipped = try read_int(bytes, edit at)
-      ways = try Positive.of(try read_int(bytes, edit at))
-      if skipped >= outcome_count - next { return none }
-      outcome = next + skipped
-      all.outcomes.push(u32(outcome))
-      all.ways.push(ways)
-      filter[(outcome >> 6) & 3] |= u64(1) << (outcome & 63)
-      total = try total.checked_add(ways)
-      next = outcome + 1
-    }
+  claim if result is some(parts) { parts.outcome_count == outcome_count }
 
-    all.parts.push(Part { start, end: all.ways.size, total, filter })
+  var all = Parts(outcome_count), at = 0
+  for _ in 0..try varints.read(bytes, edit at) {
+    (shares, total) = try read_shares(bytes, edit at, outcome_count)
+    all.add(shares, total)
   }
 
   all
 }
 
-inline fn read_int(bytes: [u8], edit at: Int) -> Int? { Int.of(try leb128.read(bytes, edit at)) }
-
-inline fn Parts.ways_in(self, part: Part, outcome: Int) -> Int {
-  if (part.filter[(outcome >> 6) & 3] >> (outcome & 63)) & 1 == 0 { return 0 }
-  at = part.start + @outcomes[part.start..part.end].partition_point(other => other < outcome)
-  if at < part.end and @outcomes[at] == outcome { @ways[at] } else { 0 }
-}
-
-// The terms of a recipe that's known to be sound.
-pub type Terms { bytes: [u8] }
-
-// This is only for bytes that `Recipe.read` has accepted.
-pub fn Terms.trusted(bytes: [u8]) -> Terms { Terms { bytes } }
-
-// A recipe that's read where it lies. `common` is a multiple of each of its parts' totals.
-pub type Recipe {
-  pub readonly terms: Terms,
-  parts: read Parts,
-  common: Positive,
-  pub readonly total: Positive,
-}
-
-// Returns none unless `bytes` starts with a sound recipe.
-pub fn Recipe.read(bytes: [u8], parts: Parts) -> Recipe? {
-  from bytes, parts
-
-  // Any common multiple will do, and a product is far quicker to find than the least one.
-  Recipe.read_with(bytes, parts, (a, b) => a.checked_mul(b))
-    else Recipe.read_with(bytes, parts, (a, b) => (a / a.gcd(b)).checked_mul(b))
-}
-
-inline fn Recipe.read_with(bytes: [u8], parts: Parts, multiple: fn(Int, Int) -> Int?) -> Recipe? {
-  from bytes, parts
-
-  count = try bytes.first()
-  if not 1 <= count <= max_terms { return none }
-  var at = 1, common = 1, weights = 0
-  for _ in 0..count {
-    weights = try weights.checked_add(try Positive.of(try read_int(bytes, edit at)))
-    number = (try read_int(bytes, edit at)) - parts.outcome_count
-    if number < 0 { continue }
-    common = try multiple(common, try Positive.of((try parts.parts.get(number)).total))
+// Returns a part's shares and their total.
+fn read_shares(bytes: [u8], edit at: Int, outcome_count: Size) -> (List<Share>, Int)? {
+  claim if result is some((found, sum)) {
+    are_in_order(found, outcome_count) and sum == found.sum(share => share.ways)
   }
 
-  Recipe { terms: Terms { bytes }, parts, common, total: try weights.checked_mul(common) }
+  var shares = List<Share>(), next = 0, total = 0
+  for _ in 0..try varints.read(bytes, edit at) {
+    invariant 0 <= next <= outcome_count and are_in_order(shares, next)
+    invariant total == shares.sum(share => share.ways)
+
+    skipped = try varints.read(bytes, edit at)
+    ways = try Positive.of(try varints.read(bytes, edit at))
+    if skipped >= outcome_count - next { return none }
+    shares.push(Share { outcome: u32(next + skipped), ways })
+    total = try total.checked_add(ways)
+    next += skipped + 1
+  }
+
+  (shares, total)
 }
 
-// Calls `visit` with the number, weight and odds_id of each term.
-pub inline fn Terms.each_term(self, visit: fn(Int, Int, Int)) {
-  var at = 1
-  for number in 0..@bytes[0] {
-    weight = next_int(@bytes, edit at)
-    visit(number, weight, next_int(@bytes, edit at))
-  }
-}
+fn Parts.add(edit self, shares: [Share], total: Int) {
+  proved require are_in_order(shares, @outcome_count), total == shares.sum(share => share.ways)
+  claim @shares == old @shares + [shares] and @outcome_count == old @outcome_count
 
-// This is `read_int` for bytes that it has already accepted.
-inline fn next_int(bytes: [u8], edit at: Int) -> Int {
-  low = Int(bytes[at])
-  if low < 0x80 {
-    at += 1
-    return low
+  var filter = Filter {}
+  for index, share in shares {
+    invariant every done in shares[..index] { filter.may_have(done.outcome) }
+
+    filter.add(share.outcome)
   }
 
-  high = Int(bytes[at + 1])
-  if high >= 0x80 {
-    return read_int(bytes, edit at) else panic("this recipe has been checked")
-  }
-
-  at += 2
-  low - 0x80 + 0x80 * high
+  part = Part { start: @ways.size, end: @ways.size + shares.size, total, filter }
+  @outcomes.append(shares.map(share => share.outcome))
+  @ways.append(shares.map(share => Int(share.ways)))
+  prove part.holds(shares, @outcomes, @ways)
+  prove every number, earlier in @parts { earlier.holds(@shares[number], @outcomes, @ways) }
+  @parts.push(part)
+  @shares = proof_only(@shares + [shares])
 }
 
 // Returns none for an odds_id that's just an outcome.
 inline fn Parts.part(self, odds_id: Int) -> read Part? { @parts.get(odds_id - @outcome_count) }
 
-// Returns the numerator of an outcome's chance.
-pub fn Recipe.ways(self, outcome: Int) -> Int {
-  var sum = 0
-  @terms.each_term((_, weight, odds_id) => {
-    if @parts.part(odds_id) is some(part) {
-      ways = @parts.ways_in(part, outcome)
-      if ways > 0 { sum += @common / part.total * weight * ways }
-    } else if odds_id == outcome {
-      sum += @common * weight
-    }
-  })
+// These two are the numerator and the denominator of an outcome's chance in some odds.
+pub spec fn Parts.ways_for(self, odds_id: Int, outcome: Int) -> Int {
+  claim result >= 0
 
-  sum
+  shares = @shares.get(odds_id - @outcome_count) else return Int(odds_id == outcome)
+  ways_of(shares, outcome)
 }
 
-// Adds each outcome's numerator to its sum.
-pub fn Recipe.add_to(self, edit sums: [Int]) {
-  @terms.each_term((_, weight, odds_id) => {
-    if @parts.part(odds_id) is some(part) {
-      factor = @common / part.total * weight
-      ways = @parts.ways[part.start..part.end]
-      for at, outcome in @parts.outcomes[part.start..part.end] {
-        sums[outcome] += factor * ways[at]
-      }
-    } else {
-      sums[odds_id] += @common * weight
-    }
-  })
+pub spec fn Parts.total_for(self, odds_id: Int) -> Int {
+  if odds_id < @outcome_count { return 1 }
+  shares = @shares.get(odds_id - @outcome_count) else return 0
+  shares.sum(share => share.ways)
 }
 
-// Returns an outcome's chance in a sound recipe, as a numerator and a denominator. Only the parts
-// that have the outcome go into those, which makes this quicker than reading a Recipe.
-pub fn Parts.fraction(self, terms: Terms, outcome: Int) -> (Int, Int) {
-  var sum = 0, common = 1, weights = 0
-  terms.each_term((_, weight, odds_id) => {
-    weights += weight
-    if odds_id == outcome { sum += weight * common }
-    part = @part(odds_id) else return
-    ways = @ways_in(part, outcome)
-    if ways == 0 { return }
-    if common == 1 {
-      (sum, common) = (sum * part.total + weight * ways, part.total)
-    } else {
-      factor = part.total / common.gcd(part.total)
-      common *= factor
-      sum = sum * factor + common / part.total * weight * ways
-    }
-  })
+inline fn Parts.ways_in(self, odds_id: Int, outcome: Int) -> Int {
+  proved require 0 <= odds_id - @outcome_count < @parts.size
+  claim result == @ways_for(odds_id, outcome)
 
-  (sum, weights * common)
+  part = @parts[odds_id - @outcome_count]
+  spec shares = @shares[odds_id - @outcome_count]
+  prove part.holds(shares, @outcomes, @ways) and are_in_order(shares, @outcome_count)
+  if not part.filter.may_have(outcome) {
+    prove every share in shares { share.outcome != outcome }
+    return 0
+  }
+
+  outcomes = @outcomes[part.start..part.end]
+  prove every index, share in shares { share.outcome == outcomes[index] }
+  at = outcomes.partition_point(other => other < outcome)
+  if at < outcomes.size and outcomes[at] == outcome {
+    proof odds.only_share_has_all_the_ways(shares, at)
+    return @ways[part.start + at]
+  }
+
+  prove every share in shares { share.outcome != outcome }
+  0
 }
 
 // Adds the outcomes that some odds have, or just the first `limit` of them.

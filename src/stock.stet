@@ -54,12 +54,15 @@ fn Image.outcomes_of(self, table_id: Int) -> List<Outcome>? {
     for index in 0..schedule.band_count() {
       odds = schedule.odds(index)
       if @has_recipe(odds) {
-        @terms(odds).each_term((number, _, odds_id) => {
+        var at = 1
+        for number in 0..@terms(odds).bytes[0] {
+          (_, odds_id) = @terms(odds).next(edit at, proof_only(number))
+
           // Most terms are as they were in the last band.
           if replace(edit last_ids[number], odds_id) != odds_id and odds_ids.add(odds_id) {
             @parts.add_outcomes(odds_id, limit + 1, edit outcomes)
           }
-        })
+        }
       } else {
         (size, labels) = (@tree_at(odds.tree).size, @labels_at(odds.labels))
         if size > limit { return none }

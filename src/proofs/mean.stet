@@ -42,6 +42,13 @@ pub proof fn one_more_row(rows: [Weighted], a: Int, b: Int, c: Int, d: Int) {
   there_is_one_sum(rows, numerator, b * last.total, c, d)
 }
 
+pub proof fn sum_gives_the_mean(rows: [Weighted], sum: Int, common: Int) {
+  require adds_up_to(rows, sum, common), total_weight(rows) > 0
+  claim is_mean(rows, sum, total_weight(rows) * common)
+
+  there_is_one_sum(rows, sum, common, sum * total_weight(rows), total_weight(rows) * common)
+}
+
 // The rows' sum, as a numerator over a multiple of all their totals.
 pub spec fn pooled(rows: [Weighted], common: Int) -> Int { rows.sum(row => row.over(common)) }
 
@@ -54,15 +61,8 @@ pub proof fn pooling_gives_the_mean(rows: [Weighted], common: Int) {
   require every row in rows { row.total > 0 and common % row.total == 0 }
   claim is_mean(rows, pooled(rows, common), total_weight(rows) * common)
 
-  weight = total_weight(rows)
   pooling_gives_the_sum(rows, common)
-  there_is_one_sum(
-    rows,
-    pooled(rows, common),
-    common,
-    pooled(rows, common) * weight,
-    weight * common,
-  )
+  sum_gives_the_mean(rows, pooled(rows, common), common)
 }
 
 proof fn pooling_gives_the_sum(rows: [Weighted], common: Int) {

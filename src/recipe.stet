@@ -1,0 +1,276 @@
+// Reads a recipe where it lies in an image.
+
+part of parts
+
+// The terms of a recipe that's known to be sound.
+pub type Terms { pub readonly bytes: [u8] }
+
+// This is only for bytes that `Recipe.read` has accepted.
+pub fn Terms.trusted(bytes: [u8]) -> Terms { Terms { bytes } }
+
+pub spec fn Terms.count(self) -> Int { @bytes.first() else 0 }
+
+pub spec fn Terms.weight(self, number: Int) -> Int { varints.value_at(@bytes, @start(number)) }
+pub spec fn Terms.odds_id(self, number: Int) -> Int { varints.value_at(@bytes, @middle(number)) }
+
+pub spec fn Terms.start(self, number: Int) -> Int {
+  if number <= 0 {
+    1
+  } else {
+    varints.end_of(@bytes, varints.end_of(@bytes, @start(number - 1)))
+  }
+}
+
+spec fn Terms.middle(self, number: Int) -> Int { varints.end_of(@bytes, @start(number)) }
+
+// Lists the weights of the first few terms, and their chances of one outcome.
+pub spec fn Terms.rows(self, count: Int, parts: Parts, outcome: Int) -> [Weighted] {
+  claim result.size == max(count, 0)
+  claim every number, row in result { row == @row(number, parts, outcome) }
+
+  if count <= 0 {
+    []
+  } else {
+    @rows(count - 1, parts, outcome) + [@row(count - 1, parts, outcome)]
+  }
+}
+
+pub spec fn Terms.row(self, number: Int, parts: Parts, outcome: Int) -> Weighted {
+  odds_id = @odds_id(number)
+  Weighted {
+    weight: @weight(number),
+    ways: parts.ways_for(odds_id, outcome),
+    total: parts.total_for(odds_id),
+  }
+}
+
+spec fn Terms.weight_before(self, end: Int) -> Int {
+  if end <= 0 { 0 } else { @weight_before(end - 1) + @weight(end - 1) }
+}
+
+pub spec fn Terms.has(self, number: Int) -> Bool {
+  opaque
+
+  varints.is_at(@bytes, @start(number)) and varints.is_at(@bytes, @middle(number))
+}
+
+// The first few terms are all there, and `common` is a multiple of each one's total.
+pub spec fn Terms.are_sound(self, count: Int, parts: Parts, common: Int) -> Bool {
+  every number in 0..count {
+    total = parts.total_for(@odds_id(number))
+    @has(number) and @weight(number) > 0 and total > 0 and common % total == 0
+  }
+}
+
+// Returns the weight and the odds_id of the term that starts at `at`.
+pub inline fn Terms.next(self, edit at: Int, number: ProofOnly<Int>) -> (Int, Int) {
+  claim if number >= 0 and @has(number) and old at == @start(number) {
+    result.0 == @weight(number) and result.1 == @odds_id(number) and at == @start(number + 1)
+  }
+
+  weight = varints.read_again(@bytes, edit at)
+  (weight, varints.read_again(@bytes, edit at))
+}
+
+pub type Recipe {
+  pub readonly terms: Terms,
+  pub readonly parts: read Parts,
+  pub readonly common: Positive,
+  pub readonly total: Positive,
+}
+  claim 1 <= @terms.count() <= max_terms and @terms.are_sound(@terms.count(), @parts, @common)
+  claim @total == @terms.weight_before(@terms.count()) * @common
+
+// The numerator of an outcome's chance.
+pub spec fn Recipe.numerator(self, outcome: Int) -> Int {
+  opaque
+
+  @numerator_before(@terms.count(), outcome)
+}
+
+spec fn Recipe.numerator_before(self, end: Int, outcome: Int) -> Int {
+  if end <= 0 { return 0 }
+  @numerator_before(end - 1, outcome) + @terms.row(end - 1, @parts, outcome).over(@common)
+}
+
+pub proof fn numerator_is_the_mean(recipe: Recipe, outcome: Int) {
+  claim is_mean(
+    recipe.terms.rows(recipe.terms.count(), recipe.parts, outcome),
+    recipe.numerator(outcome),
+    recipe.total,
+  )
+
+  sums_of_rows(recipe, recipe.terms.count(), outcome)
+  mean.pooling_gives_the_mean(
+    recipe.terms.rows(recipe.terms.count(), recipe.parts, outcome),
+    recipe.common,
+  )
+}
+
+// Returns none unless `bytes` starts with a sound recipe.
+pub fn Recipe.read(bytes: [u8], parts: Parts) -> Recipe? {
+  from bytes, parts
+  claim if result is some(recipe) {
+    recipe.terms.bytes == bytes and identical(recipe.parts, parts)
+  }
+
+  // Any common multiple will do, and a product is far quicker to find than the least one.
+  Recipe.read_with(bytes, parts, false) else Recipe.read_with(bytes, parts, true)
+}
+
+inline fn Recipe.read_with(bytes: [u8], parts: Parts, wants_least: Bool) -> Recipe? {
+  from bytes, parts
+  claim if result is some(recipe) {
+    recipe.terms.bytes == bytes and identical(recipe.parts, parts)
+  }
+
+  (terms, count) = (Terms { bytes }, try bytes.first())
+  if not 1 <= count <= max_terms { return none }
+  var at = 1, common = 1, weights = 0
+  for number in 0..count {
+    invariant at == terms.start(number) and weights == terms.weight_before(number)
+    invariant common > 0 and terms.are_sound(number, parts, common)
+
+    weights = try weights.checked_add(try Positive.of(try varints.read(bytes, edit at)))
+    part_number = (try varints.read(bytes, edit at)) - parts.outcome_count
+    prove terms.has(number)
+    if part_number < 0 { continue }
+    total = try Positive.of((try parts.parts.get(part_number)).total)
+    prove total == parts.total_for(terms.odds_id(number))
+    common = try common_multiple(common, total, wants_least)
+  }
+
+  Recipe { terms, parts, common, total: try weights.checked_mul(common) }
+}
+
+inline fn common_multiple(a: Positive, b: Positive, wants_least: Bool) -> Int? {
+  claim if result is some(multiple) { multiple > 0 and multiple % a == 0 and multiple % b == 0 }
+
+  if wants_least { odds.checked_lcm(a, b) } else { a.checked_mul(b) }
+}
+
+pub fn Recipe.ways(self, outcome: Int) -> Int {
+  claim result == @numerator(outcome)
+
+  var sum = 0, at = 1
+  for number in 0..@terms.bytes[0] {
+    invariant at == @terms.start(number) and sum == @numerator_before(number, outcome)
+
+    (weight, odds_id) = @terms.next(edit at, proof_only(number))
+    if @parts.part(odds_id) is some(part) {
+      prove part.total == @parts.total_for(odds_id)
+      ways = @parts.ways_in(odds_id, outcome)
+      if ways > 0 { sum += @common / part.total * weight * ways }
+    } else if odds_id == outcome {
+      sum += @common * weight
+    }
+  }
+
+  sum
+}
+
+// Adds each outcome's numerator to its sum.
+pub fn Recipe.add_to(self, edit sums: [Int]) {
+  claim every outcome, sum in sums { sum == (old sums)[outcome] + @numerator(outcome) }
+
+  var at = 1
+  for number in 0..@terms.bytes[0] {
+    invariant at == @terms.start(number)
+    invariant every outcome, sum in sums {
+      sum == (old sums)[outcome] + @numerator_before(number, outcome)
+    }
+
+    (weight, odds_id) = @terms.next(edit at, proof_only(number))
+    if @parts.part(odds_id) is some(part) {
+      prove part.total == @parts.total_for(odds_id)
+      @parts.add_part(odds_id, @common / part.total * weight, edit sums)
+    } else {
+      sums[odds_id] += @common * weight
+    }
+  }
+}
+
+inline fn Parts.add_part(self, odds_id: Int, factor: Int, edit sums: [Int]) {
+  claim every outcome, sum in sums {
+    sum == (old sums)[outcome] + factor * @ways_for(odds_id, outcome)
+  }
+
+  part = @parts[odds_id - @outcome_count]
+  spec shares = @shares[odds_id - @outcome_count]
+  prove part.holds(shares, @outcomes, @ways)
+  ways = @ways[part.start..part.end]
+  for at, found in @outcomes[part.start..part.end] {
+    invariant every outcome, sum in sums {
+      sum == (old sums)[outcome] + factor * ways_of(shares[..at], outcome)
+    }
+
+    prove shares[at].outcome == found and shares[at].ways == ways[at]
+    sums[found] += factor * ways[at]
+  }
+}
+
+// Returns an outcome's chance in a sound recipe, as a numerator and a denominator. Only the parts
+// that have the outcome go into those, which makes this quicker than reading a Recipe.
+pub fn Parts.fraction(self, terms: Terms, outcome: Int) -> (Int, Int) {
+  spec is_sound = Recipe.read(terms.bytes, self) is not none
+
+  claim if is_sound {
+    is_mean(terms.rows(terms.count(), self, outcome), result.0, result.1)
+  }
+
+  var sum = 0, common = 1, weights = 0, at = 1
+  for number in 0..terms.bytes[0] {
+    invariant if is_sound {
+      at == terms.start(number)
+        and common > 0
+        and weights == mean.total_weight(terms.rows(number, self, outcome))
+        and weights >= number
+        and mean.adds_up_to(terms.rows(number, self, outcome), sum, common)
+    }
+
+    spec earlier = (sum, common)
+    (weight, odds_id) = terms.next(edit at, proof_only(number))
+    weights += weight
+    (sum, common) = @plus_term(sum, common, weight, odds_id, outcome)
+    proof if is_sound {
+      mean.one_more_row(terms.rows(number + 1, self, outcome), earlier.0, earlier.1, sum, common)
+    }
+  }
+
+  proof if is_sound {
+    mean.sum_gives_the_mean(terms.rows(terms.count(), self, outcome), sum, common)
+  }
+
+  (sum, weights * common)
+}
+
+// Adds a term's weight times its chance of the outcome to `sum / common`.
+inline fn Parts.plus_term(
+  self,
+  sum: Int,
+  common: Int,
+  weight: Int,
+  odds_id: Int,
+  outcome: Int,
+) -> (Int, Int) {
+  spec total = @total_for(odds_id)
+
+  claim if common > 0 and total > 0 {
+    result.1 > 0
+      and (sum * total + weight * @ways_for(odds_id, outcome) * common) * result.1
+        == result.0 * (common * total)
+  }
+
+  part = @part(odds_id)
+    else return (if odds_id == outcome { sum + weight * common } else { sum }, common)
+  prove part.total == total
+  ways = @ways_in(odds_id, outcome)
+  if ways == 0 { return (sum, common) }
+  if common == 1 { return (sum * part.total + weight * ways, part.total) }
+
+  shared_factor = common.gcd(part.total)
+  factor = part.total / shared_factor
+  prove common / shared_factor * shared_factor == common and factor * shared_factor == total
+  prove common / shared_factor * total == common * factor
+  (sum * factor + common / shared_factor * weight * ways, common * factor)
+}
