@@ -13,9 +13,8 @@
 
 part recipe, proofs/parts
 
-import leb128
 import ./mean { Weighted, is_mean }
-import ./odds { Odds, Outcome, Positive, Share, ways_of }
+import ./odds { Ingredient, Odds, Outcome, Positive, Share, ways_of }
 import ./plan { Term }
 import ./varints
 
@@ -25,29 +24,78 @@ pub const max_terms = 32
 // About how many bytes a part takes for each outcome, in the image and once it's opened.
 pub const share_size = 16
 
-pub fn write_recipe(edit output: List<u8>, terms: [Term]) {
-  output.push(u8(terms.size))
-  plan.write_terms(edit output, terms)
-}
-
 // `odds_ids` has the position of each part in `all` and `is_used`.
 pub fn write(edit output: List<u8>, odds_ids: [Size], all: Set<Odds>, is_used: [Bool]) {
-  count = (odds_ids.find_last_where(odds_id => is_used[odds_id]) else -1) + 1
-  leb128.put(edit output, u64(count))
-  for odds_id in odds_ids[..count] {
-    if not is_used[odds_id] {
-      output.push(0)
-      continue
+  // Each part that's used reads back as the odds that it was.
+  claim every outcome_count: Size {
+    if Parts.read(output[old output.size..], outcome_count) is some(parts) {
+      every number, odds_id in odds_ids {
+        if is_used.get(odds_id) == true {
+          odds_id < all.size and parts.has_odds(outcome_count + number, all.key_at(odds_id))
+        }
+      }
     }
+  }
 
-    var shares = copy all.key_at(odds_id).shares, next = 0
-    shares.sort_by_int(share => share.outcome)
-    leb128.put(edit output, u64(shares.size))
-    for share in shares {
-      leb128.put(edit output, u64(share.outcome - next))
-      leb128.put(edit output, u64(share.ways))
-      next = Int(share.outcome) + 1
+  count = used_count(odds_ids, is_used)
+  varints.write(edit output, count)
+  spec var stored: List<List<Share>> = []
+  for number in 0..count {
+    invariant output == old output + varints.encoding([count] + numbers_of_parts(stored))
+    invariant stored.size == number and are_stored(stored, odds_ids, all, is_used)
+    invariant every value in numbers_of_parts(stored) { 0 <= value <= Int.max_value() }
+
+    odds_id = odds_ids[number]
+    shares = if is_used[odds_id] { by_outcome(all.key_at(odds_id)) } else { List<Share>() }
+    write_shares(edit output, shares)
+    prove numbers_of_parts(stored + [shares]) == numbers_of_parts(stored) + numbers_of_part(shares)
+    spec stored = stored + [shares]
+  }
+
+  prove every outcome_count: Size {
+    if Parts.read(output[old output.size..], outcome_count) is some(parts) {
+      parts.shares == stored
     }
+  } by {
+    if Parts.read(output[old output.size..], outcome_count) is some(found) {
+      parts_read_back(output[old output.size..], stored, found.shares)
+    }
+  }
+}
+
+// Any parts after the last that's used are left out.
+fn used_count(odds_ids: [Size], is_used: [Bool]) -> Int {
+  claim 0 <= result <= odds_ids.size
+    and every number in result..odds_ids.size { is_used.get(odds_ids[number]) != true }
+
+  (odds_ids.find_last_where(odds_id => is_used.get(odds_id) == true) else -1) + 1
+}
+
+fn by_outcome(flat: Odds) -> List<Share> {
+  claim are_shares_of(result, flat)
+
+  var shares = copy flat.shares
+  shares.sort_by_int(share => share.outcome)
+  shares
+}
+
+fn write_shares(edit output: List<u8>, shares: [Share]) {
+  claim output == old output + varints.encoding(numbers_of_part(shares))
+  claim every value in numbers_of_part(shares) { 0 <= value <= Int.max_value() }
+
+  varints.write(edit output, shares.size)
+  var next = 0
+  for index, share in shares {
+    invariant output
+      == old output + varints.encoding([Int(shares.size)] + numbers_of_shares(shares[..index]))
+    invariant next == next_outcome(shares[..index])
+    invariant every value in numbers_of_shares(shares[..index]) { 0 <= value <= Int.max_value() }
+
+    prove numbers_of_shares(shares[..index + 1])
+      == numbers_of_shares(shares[..index]) + [Int(share.outcome) - next] + [Int(share.ways)]
+    varints.write(edit output, Int(share.outcome) - next)
+    varints.write(edit output, share.ways)
+    next = Int(share.outcome) + 1
   }
 }
 
@@ -87,10 +135,17 @@ pub fn Parts.new(outcome_count: Size) -> Parts {
 
 // Returns none if the parts at the start of `bytes` are malformed.
 pub fn Parts.read(bytes: [u8], outcome_count: Size) -> Parts? {
-  claim if result is some(parts) { parts.outcome_count == outcome_count }
+  claim if result is some(parts) {
+    parts.outcome_count == outcome_count and starts_with_parts(bytes, parts.shares)
+  }
 
   var all = Parts(outcome_count), at = 0
-  for _ in 0..try varints.read(bytes, edit at) {
+  count = try varints.read(bytes, edit at)
+  for number in 0..count {
+    invariant all.shares.size == number and all.outcome_count == outcome_count
+    invariant varints.numbers_from(bytes, 0)
+      == [count] + numbers_of_parts(all.shares) + varints.numbers_from(bytes, at)
+
     (shares, total) = try read_shares(bytes, edit at, outcome_count)
     all.add(shares, total)
   }
@@ -101,11 +156,18 @@ pub fn Parts.read(bytes: [u8], outcome_count: Size) -> Parts? {
 // Returns a part's shares and their total.
 fn read_shares(bytes: [u8], edit at: Int, outcome_count: Size) -> (List<Share>, Int)? {
   claim if result is some((found, sum)) {
-    are_in_order(found, outcome_count) and sum == found.sum(share => share.ways)
+    are_in_order(found, outcome_count)
+      and sum == found.sum(share => share.ways)
+      and varints.numbers_from(bytes, old at)
+        == numbers_of_part(found) + varints.numbers_from(bytes, at)
   }
 
   var shares = List<Share>(), next = 0, total = 0
-  for _ in 0..try varints.read(bytes, edit at) {
+  count = try varints.read(bytes, edit at)
+  for index in 0..count {
+    invariant shares.size == index and next == next_outcome(shares)
+    invariant varints.numbers_from(bytes, old at)
+      == [count] + numbers_of_shares(shares) + varints.numbers_from(bytes, at)
     invariant 0 <= next <= outcome_count and are_in_order(shares, next)
     invariant total == shares.sum(share => share.ways)
 
@@ -155,6 +217,11 @@ pub spec fn Parts.total_for(self, odds_id: Int) -> Int {
   if odds_id < @outcome_count { return 1 }
   shares = @shares.get(odds_id - @outcome_count) else return 0
   shares.sum(share => share.ways)
+}
+
+pub spec fn Parts.has_odds(self, odds_id: Int, flat: Odds) -> Bool {
+  @total_for(odds_id) == flat.total
+    and every outcome: Outcome { @ways_for(odds_id, outcome) == ways_of(flat.shares, outcome) }
 }
 
 inline fn Parts.ways_in(self, odds_id: Int, outcome: Int) -> Int {

@@ -1,3 +1,5 @@
+import leb128
+
 // There are three outcomes. The parts have the odds_ids 3, 4 and 5, and the second isn't used.
 const three_parts: [u8] = [3, 2, 0, 1, 1, 2, 0, 2, 1, 3, 0, 1]
 

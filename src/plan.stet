@@ -2,6 +2,7 @@
 
 import leb128
 import ./odds { Ingredient, Odds, Positive, nothing }
+import ./varints
 import ./world { Level, Row, World }
 
 // A row that has some weight at a place. An outcome's number is also the odds_id of getting it for
@@ -19,10 +20,26 @@ pub fn ingredients_of(recipe: [Term], nested: Set<Odds>) -> List<Ingredient> {
   ingredients
 }
 
+pub spec fn numbers_of(recipe: [Term]) -> [Int] {
+  claim result.size == 2 * recipe.size and every number in result { 0 <= number <= Int.max_value() }
+  claim every index, term in recipe {
+    result[2 * index] == term.weight and result[2 * index + 1] == term.odds_id
+  }
+
+  last = recipe.last() else return []
+  numbers_of(recipe[..recipe.size - 1]) + [Int(last.weight), last.odds_id]
+}
+
 pub fn write_terms(edit output: List<u8>, recipe: [Term]) {
-  for term in recipe {
-    leb128.put(edit output, u64(term.weight))
-    leb128.put(edit output, u64(term.odds_id))
+  claim output == old output + varints.encoding(numbers_of(recipe))
+
+  for index, term in recipe {
+    invariant output == old output + varints.encoding(numbers_of(recipe[..index]))
+
+    varints.write(edit output, term.weight)
+    varints.write(edit output, term.odds_id)
+    prove numbers_of(recipe[..index + 1])
+      == numbers_of(recipe[..index]) + [Int(term.weight)] + [Int(term.odds_id)]
   }
 }
 

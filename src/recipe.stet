@@ -1,6 +1,49 @@
-// Reads a recipe where it lies in an image.
+// Writes a recipe, and reads one where it lies in an image.
 
 part of parts
+
+pub spec fn recipe_bytes(terms: [Term]) -> [u8] {
+  require terms.size <= max_terms
+
+  [u8(terms.size)] + varints.encoding(plan.numbers_of(terms))
+}
+
+pub fn write_recipe(edit output: List<u8>, terms: [Term]) {
+  require terms.size <= max_terms
+  claim output == old output + recipe_bytes(terms)
+
+  output.push(u8(terms.size))
+  plan.write_terms(edit output, terms)
+}
+
+// If a recipe was written for some ingredients, and the parts have their odds, then both ways of
+// reading it give back each chance of their mix exactly.
+pub proof fn a_recipe_fixes_the_chance(
+  ingredients: [Ingredient],
+  terms: [Term],
+  recipe: Recipe,
+  outcome: Outcome,
+) {
+  spec rows = odds.rows_for(ingredients, outcome)
+
+  require terms.size == ingredients.size, terms.size <= max_terms
+  require appears_at(recipe.terms.bytes, recipe_bytes(terms), 0)
+  require every number, term in terms {
+    term.weight == ingredients[number].weight
+      and recipe.parts.has_odds(term.odds_id, ingredients[number].odds)
+  }
+
+  require Recipe.read(recipe.terms.bytes, recipe.parts) is not none
+
+  claim if recipe.ways(outcome) returns ways { is_mean(rows, ways, recipe.total) }
+  claim if recipe.parts.fraction(recipe.terms, outcome) returns (ways, total) {
+    is_mean(rows, ways, total)
+  }
+
+  terms_read_back(recipe.terms, terms)
+  prove recipe.terms.rows(terms.size, recipe.parts, outcome) == rows
+  numerator_is_the_mean(recipe, outcome)
+}
 
 // The terms of a recipe that's known to be sound.
 pub type Terms { pub readonly bytes: [u8] }

@@ -1,5 +1,7 @@
 // Varints that fit in an Int.
 
+part proofs/varints
+
 import leb128
 
 pub spec fn is_at(bytes: [u8], at: Int) -> Bool {
@@ -22,10 +24,50 @@ pub spec fn end_of(bytes: [u8], at: Int) -> Int {
   if 0 <= at <= bytes.size { at + leb128.end(bytes[at..], 0) } else { at }
 }
 
+// All the numbers that can be read in a row from `at`.
+pub spec fn numbers_from(bytes: [u8], at: Int) -> [Int] {
+  opaque
+
+  decreases bytes.size - at
+
+  if is_at(bytes, at) {
+    [value_at(bytes, at)] + numbers_from(bytes, end_of(bytes, at))
+  } else {
+    []
+  }
+}
+
+pub spec fn encoding(numbers: [Int]) -> [u8] {
+  numbers.flat_map(number => leb128.encoding(max(number, 0)))
+}
+
+pub proof fn reads_back(bytes: [u8], at: Int, numbers: [Int]) {
+  require appears_at(bytes, encoding(numbers), at)
+  require every number in numbers { 0 <= number <= Int.max_value() }
+  decreases numbers.size
+  claim numbers.is_prefix_of(numbers_from(bytes, at))
+
+  if numbers.size > 0 {
+    first_reads_back(bytes, at, numbers[0], encoding(numbers[1..]))
+    reads_back(bytes, end_of(bytes, at), numbers[1..])
+    unfold numbers_from(bytes, at)
+  }
+}
+
+pub inline fn write(edit output: List<u8>, number: Int) {
+  claim number >= 0 and output == old output + encoding([number])
+
+  leb128.put(edit output, u64(number))
+}
+
 pub inline fn read(bytes: [u8], edit at: Int) -> Int? {
   claim (result is not none) == is_at(bytes, old at)
   claim if result is some(value) {
     value == value_at(bytes, old at) and at == end_of(bytes, old at)
+  }
+
+  claim if result is some(value) {
+    numbers_from(bytes, old at) == [value] + numbers_from(bytes, at)
   }
 
   Int.of(try leb128.read(bytes, edit at))
@@ -51,18 +93,4 @@ pub inline fn read_again(bytes: [u8], edit at: Int) -> Int {
 
   at += 2
   low - 0x80 + 0x80 * high
-}
-
-proof fn short_varints(bytes: [u8]) {
-  require leb128.end(bytes, 0) > 0
-  claim if bytes[0] < 0x80 {
-    leb128.end(bytes, 0) == 1 and leb128.first(bytes) == bytes[0]
-  } else {
-    bytes.size > 1
-      and (bytes[1] >= 0x80
-        or (leb128.end(bytes, 0) == 2 and leb128.first(bytes) == bytes[0] - 0x80 + 0x80 * bytes[1]))
-  }
-
-  unfold leb128.value(bytes, 2) 3
-  unfold leb128.end(bytes, 0) 2
 }

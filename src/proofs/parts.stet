@@ -29,3 +29,126 @@ proof fn sums_of_rows(recipe: Recipe, count: Int, outcome: Int) {
 
   if count > 0 { sums_of_rows(recipe, count - 1, outcome) }
 }
+
+spec fn next_outcome(shares: [Share]) -> Int {
+  if shares.last() is some(last) { last.outcome + 1 } else { 0 }
+}
+
+spec fn numbers_of_shares(shares: [Share]) -> [Int] {
+  claim result.size == 2 * shares.size
+
+  last = shares.last() else return []
+  earlier = shares[..shares.size - 1]
+  numbers_of_shares(earlier) + [Int(last.outcome) - next_outcome(earlier), last.ways]
+}
+
+spec fn numbers_of_part(shares: [Share]) -> [Int] { [Int(shares.size)] + numbers_of_shares(shares) }
+
+spec fn numbers_of_parts(all: [List<Share>]) -> [Int] {
+  all.flat_map(shares => numbers_of_part(shares))
+}
+
+spec fn starts_with_parts(bytes: [u8], all: [List<Share>]) -> Bool {
+  ([Int(all.size)] + numbers_of_parts(all)).is_prefix_of(varints.numbers_from(bytes, 0))
+}
+
+spec fn are_shares_of(shares: [Share], flat: Odds) -> Bool {
+  shares.sum(share => share.ways) == flat.total
+    and every outcome: Outcome { ways_of(shares, outcome) == ways_of(flat.shares, outcome) }
+}
+
+spec fn are_stored(
+  stored: [List<Share>],
+  odds_ids: [Size],
+  all: Set<Odds>,
+  is_used: [Bool],
+) -> Bool {
+  stored.size <= odds_ids.size and every number, shares in stored {
+    odds_id = odds_ids[number]
+    if is_used.get(odds_id) == true {
+      odds_id < all.size and are_shares_of(shares, all.key_at(odds_id))
+    }
+  }
+}
+
+proof fn numbers_fix_the_shares(a: [Share], b: [Share]) {
+  require numbers_of_shares(a) == numbers_of_shares(b)
+  claim a == b
+
+  if a.size > 0 {
+    prove numbers_of_shares(a[..a.size - 1]) == numbers_of_shares(a)[..2 * a.size - 2]
+    numbers_fix_the_shares(a[..a.size - 1], b[..b.size - 1])
+    prove numbers_of_shares(a)[2 * a.size - 2] == numbers_of_shares(b)[2 * a.size - 2]
+    prove numbers_of_shares(a)[2 * a.size - 1] == numbers_of_shares(b)[2 * a.size - 1]
+  }
+}
+
+proof fn numbers_fix_the_parts(a: [List<Share>], b: [List<Share>], numbers: [Int]) {
+  require a.size == b.size,
+    numbers_of_parts(a).is_prefix_of(numbers),
+    numbers_of_parts(b).is_prefix_of(numbers)
+  decreases a.size
+  claim a == b
+
+  if a.size > 0 {
+    first_part_comes_first(a, numbers)
+    first_part_comes_first(b, numbers)
+    numbers_fix_the_shares(a[0], b[0])
+    numbers_fix_the_parts(a[1..], b[1..], numbers[1 + 2 * a[0].size..])
+  }
+}
+
+proof fn first_part_comes_first(all: [List<Share>], numbers: [Int]) {
+  require all.size > 0, numbers_of_parts(all).is_prefix_of(numbers)
+  claim numbers.size > 2 * all[0].size and numbers[0] == all[0].size
+  claim numbers[1..1 + 2 * all[0].size] == numbers_of_shares(all[0])
+  claim numbers_of_parts(all[1..]).is_prefix_of(numbers[1 + 2 * all[0].size..])
+
+  prove numbers_of_parts(all) == numbers_of_part(all[0]) + numbers_of_parts(all[1..])
+}
+
+proof fn parts_read_back(bytes: [u8], stored: [List<Share>], found: [List<Share>]) {
+  require bytes == varints.encoding([Int(stored.size)] + numbers_of_parts(stored))
+  require stored.size <= Int.max_value(),
+    every value in numbers_of_parts(stored) { 0 <= value <= Int.max_value() }
+  require starts_with_parts(bytes, found)
+  claim found == stored
+
+  numbers = varints.numbers_from(bytes, 0)
+  varints.reads_back(bytes, 0, [Int(stored.size)] + numbers_of_parts(stored))
+  prove numbers[0] == stored.size and numbers[0] == found.size
+  numbers_fix_the_parts(stored, found, numbers[1..])
+}
+
+proof fn terms_read_back(found: Terms, written: [Term]) {
+  require written.size <= max_terms, appears_at(found.bytes, recipe_bytes(written), 0)
+  claim found.count() == written.size
+  claim every number, term in written {
+    found.weight(number) == term.weight and found.odds_id(number) == term.odds_id
+  }
+
+  prove found.bytes[0] == recipe_bytes(written)[0]
+
+  varints.reads_back(found.bytes, 1, plan.numbers_of(written))
+  prove every number, term in written {
+    found.weight(number) == term.weight and found.odds_id(number) == term.odds_id
+  } by {
+    terms_are_in_a_row(found, number)
+  }
+}
+
+proof fn terms_are_in_a_row(terms: Terms, number: Int) {
+  spec numbers = varints.numbers_from(terms.bytes, 1)
+
+  require 0 <= number, 2 * number + 2 <= numbers.size
+
+  claim terms.weight(number) == numbers[2 * number]
+    and terms.odds_id(number) == numbers[2 * number + 1]
+  claim varints.numbers_from(terms.bytes, terms.start(number + 1)) == numbers[2 * number + 2..]
+
+  if number > 0 { terms_are_in_a_row(terms, number - 1) }
+  prove varints.numbers_from(terms.bytes, terms.start(number)) == numbers[2 * number..]
+  unfold varints.numbers_from(terms.bytes, terms.start(number))
+  prove varints.numbers_from(terms.bytes, terms.middle(number)) == numbers[2 * number + 1..]
+  unfold varints.numbers_from(terms.bytes, terms.middle(number))
+}
