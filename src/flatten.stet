@@ -1,9 +1,12 @@
 // Works out the flat odds of tables, in every region and at every level.
 
+part proofs/flatten
+
 import graph { Graph }
+import ./mean { Weighted, is_mean }
 import ./mixer { Mixer }
-import ./odds { Odds }
-import ./plan { Plan, Term }
+import ./odds { Odds, Outcome, ways_of }
+import ./plan { Numbering, Plan, Term }
 import ./refusal { Place, Refusal }
 import ./world { World }
 
@@ -32,13 +35,18 @@ fn flatten_some(world: World, is_wanted: [Bool]) -> FlatWorld fails Refusal {
   var flattener = Flattener(world), plans = List.filled(world.tables.size, Plan {})
   for table_id in inner_tables_first(world) {
     if not is_wanted[table_id] { continue }
-    plans[table_id] = Plan(world, table_id, plans, (recipe, region, level) => {
-      flattener.odds_id_of(recipe) else {
-        table_name = world.tables.key_at(table_id)
-        place = Place { table_name, region: world.regions.key_at(region), level }
-        fail Refusal.fractions_too_large(place)
-      }
-    })
+    plans[table_id] = Plan(
+      world,
+      world.tables.value_at(table_id).rows,
+      plans,
+      edit flattener,
+    ) catch refused {
+      fail Refusal.fractions_too_large(Place {
+        table_name: world.tables.key_at(table_id),
+        region: world.regions.key_at(refused.region),
+        level: refused.level,
+      })
+    }
   }
 
   FlatWorld { odds: flattener.odds, plans }
@@ -56,8 +64,24 @@ fn inner_tables_first(world: World) -> List<u32> {
   }
 }
 
+// Says whether the odds that have this odds_id are the weighted mean of the recipe's.
+pub spec fn is_mix(all: Set<Odds>, odds_id: u32, recipe: [Term]) -> Bool {
+  opaque
+
+  odds_id < all.size
+    and (every term in recipe { term.odds_id < all.size })
+    and every outcome: Outcome {
+      is_mean(
+        plan.rows_of(recipe, all, outcome),
+        ways_of(all.key_at(odds_id).shares, outcome),
+        all.key_at(odds_id).total,
+      )
+    }
+}
+
 // A recipe may come up in many places, and is mixed only once.
 type Flattener { odds: Set<Odds>, mixer: Mixer, mixed: Map<List<Term>, u32> = Map() }
+  claim every recipe, odds_id in @mixed { is_mix(@odds, odds_id, recipe) }
 
 fn Flattener.new(world: World) -> Flattener {
   var odds = Set<Odds>()
@@ -65,14 +89,31 @@ fn Flattener.new(world: World) -> Flattener {
   Flattener { odds, mixer: Mixer(world.outcomes.size) }
 }
 
-// Returns none if the fractions are too large.
-fn Flattener.odds_id_of(edit self, recipe: [Term]) -> u32? {
-  if recipe is [only] { return u32(only.odds_id) }
-  if @mixed.get(recipe) is some(odds_id) { return odds_id }
+Flattener is Numbering {
+  spec fn stands_for(self, id: u32, recipe: [Term]) -> Bool { is_mix(@odds, id, recipe) }
 
-  odds = try @mixer.odds_of(plan.ingredients_of(recipe, @odds))
-  odds_id = u32(@odds.position(odds) else @odds.size)
-  if odds_id == @odds.size { @odds.put(odds) }
-  @mixed[recipe] = odds_id
+  // Returns none if the fractions are too large.
+  fn id_of(edit self, recipe: [Term]) -> u32? {
+    if recipe is [only] and only.odds_id < @odds.size {
+      proof only_term_is_its_own_mix(@odds, recipe)
+      return u32(only.odds_id)
+    }
+
+    if @mixed.get(recipe) is some(odds_id) { return odds_id }
+
+    odds_id = number_odds(try @mixer.odds_of(plan.ingredients_of(recipe, @odds)), edit @odds)
+    proof new_odds_change_no_mix(old @odds, @odds)
+    proof new_odds_change_no_rows(old @odds, @odds, recipe)
+    prove is_mix(@odds, odds_id, recipe)
+    @mixed[recipe] = odds_id
+    odds_id
+  }
+}
+
+fn number_odds(take odds: Odds, edit all: Set<Odds>) -> u32 {
+  claim extends(old all, all) and result < all.size and all.key_at(result) == old odds
+
+  odds_id = u32(all.position(odds) else all.size)
+  if odds_id == all.size { all.put(odds) }
   odds_id
 }

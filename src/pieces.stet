@@ -11,6 +11,21 @@ pub fn Pieces.count(self) -> Int { @bounds.size - 1 }
 
 pub fn Pieces.piece(self, number: Int) -> [u8] { @bytes[@bounds[number]..@bounds[number + 1]] }
 
+// Says whether each piece has been ended.
+pub spec fn Pieces.is_tidy(self) -> Bool {
+  @bounds.last() == @bytes.size and every bound in @bounds { bound <= @bytes.size }
+}
+
+pub spec fn Pieces.has_piece(self, number: Int, piece: [u8]) -> Bool {
+  0 <= number < @bounds.size - 1
+    and @bounds[number] + piece.size == @bounds[number + 1]
+    and appears_at(@bytes, piece, @bounds[number])
+}
+
+pub spec fn Pieces.extends(self, earlier: Pieces) -> Bool {
+  earlier.bytes.is_prefix_of(@bytes) and earlier.bounds.is_prefix_of(@bounds)
+}
+
 // Returns the piece's number. One that's the same as the last is dropped, and gets that one's.
 pub fn Pieces.end_piece(edit self) -> u32 {
   start = @bounds[@count()]

@@ -3,9 +3,11 @@
 
 import parallel
 import ./flatten { FlatWorld }
+import ./odds { Odds }
 import ./pieces { PieceIndex, Pieces }
-import ./plan { Plan, Term }
+import ./plan { Numbering, Plan, Term }
 import ./twins { Fingerprints, Twins }
+import ./varints
 import ./world { World }
 
 pub data Recipes {
@@ -46,15 +48,41 @@ pub fn Recipes.new(world: World, table_ids: [Size], flat: FlatWorld) -> Recipes 
 type Draft { plan: Plan, encoded: Pieces, hashes: List<u32> }
 
 fn Draft.new(world: World, table_id: Size, flat: FlatWorld, fingerprints: Fingerprints) -> Draft {
-  var encoded = Pieces(), hashes = List<u32>()
-  own = Plan(world, table_id, flat.plans, (recipe, _, _) => {
-    plan.write_terms(edit encoded.bytes, recipe)
-    number = encoded.end_piece()
-    if number == hashes.size { hashes.push(fingerprints.hash(recipe, flat.odds)) }
-    number
-  })
+  var drafter = Drafter { nested: flat.odds, fingerprints }
+  own = Plan(world, world.tables.value_at(table_id).rows, flat.plans, edit drafter) catch _ {
+    panic("a drafter refuses no recipe")
+  }
 
-  Draft { plan: own, hashes, encoded }
+  Draft { plan: own, hashes: drafter.hashes, encoded: drafter.encoded }
+}
+
+type Drafter {
+  nested: read Set<Odds>,
+  fingerprints: read Fingerprints,
+  encoded: Pieces = Pieces(),
+  hashes: List<u32> = [],
+}
+  claim @encoded.is_tidy()
+
+Drafter is Numbering {
+  spec fn stands_for(self, id: u32, recipe: [Term]) -> Bool {
+    @encoded.has_piece(id, varints.encoding(plan.numbers_of(recipe)))
+  }
+
+  fn id_of(edit self, recipe: [Term]) -> u32? {
+    number = add_recipe(edit @encoded, recipe)
+    if number == @hashes.size { @hashes.push(@fingerprints.hash(recipe, @nested)) }
+    number
+  }
+}
+
+fn add_recipe(edit encoded: Pieces, recipe: [Term]) -> u32 {
+  proved require encoded.is_tidy()
+  claim encoded.is_tidy() and encoded.extends(old encoded)
+  claim encoded.has_piece(result, varints.encoding(plan.numbers_of(recipe)))
+
+  plan.write_terms(edit encoded.bytes, recipe)
+  encoded.end_piece()
 }
 
 // The class that's numbered first shares nothing with the others, so its pieces lie most evenly.

@@ -85,3 +85,12 @@ proof fn sign_of_sum(rows: [Weighted]) {
 
   if rows.size > 0 { sign_of_sum(rows[..rows.size - 1]) }
 }
+
+pub proof fn only_row_is_the_mean(rows: [Weighted]) {
+  require rows.size == 1, rows[0].weight > 0, rows[0].total > 0
+  claim is_mean(rows, rows[0].ways, rows[0].total)
+
+  unfold weighted_sum(rows) 2
+  prove total_weight(rows) == rows[0].weight
+  unfold adds_up_to(rows, rows[0].ways * total_weight(rows), rows[0].total)
+}

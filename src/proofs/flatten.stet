@@ -1,0 +1,40 @@
+// Why odds stay right as more are added.
+
+part of flatten
+
+spec fn extends(earlier: Set<Odds>, later: Set<Odds>) -> Bool {
+  earlier.size <= later.size
+    and every odds_id in 0..earlier.size { earlier.key_at(odds_id) == later.key_at(odds_id) }
+}
+
+proof fn new_odds_change_no_rows(earlier: Set<Odds>, later: Set<Odds>, recipe: [Term]) {
+  require extends(earlier, later), every term in recipe { term.odds_id < earlier.size }
+  claim every outcome: Outcome {
+    plan.rows_of(recipe, earlier, outcome) == plan.rows_of(recipe, later, outcome)
+  }
+}
+
+proof fn new_odds_change_no_mix(earlier: Set<Odds>, later: Set<Odds>) {
+  require extends(earlier, later)
+  claim every odds_id: u32 {
+    every recipe: List<Term> {
+      if is_mix(earlier, odds_id, recipe) { is_mix(later, odds_id, recipe) }
+    }
+  } by {
+    unfold is_mix(earlier, odds_id, recipe)
+    unfold is_mix(later, odds_id, recipe)
+    new_odds_change_no_rows(earlier, later, recipe)
+  }
+}
+
+proof fn only_term_is_its_own_mix(all: Set<Odds>, recipe: [Term]) {
+  require recipe.size == 1, recipe[0].odds_id < all.size
+  claim is_mix(all, u32(recipe[0].odds_id), recipe)
+
+  own = all.key_at(recipe[0].odds_id)
+  prove every outcome: Outcome {
+    is_mean(plan.rows_of(recipe, all, outcome), ways_of(own.shares, outcome), own.total)
+  } by {
+    mean.only_row_is_the_mean(plan.rows_of(recipe, all, outcome))
+  }
+}
