@@ -15,12 +15,41 @@ pub data FlatWorld {
   plans: List<Plan>,  // These are by table, and their bands have odds_ids.
 }
 
+// An outcome's number is the odds_id of getting it for certain. And at every place, each table
+// that's been flattened has the weighted mean of the odds of its rows there.
+pub spec fn FlatWorld.is_exact(self, world: World) -> Bool {
+  has_certainties(@odds, world.outcomes.size)
+    and @plans.size == world.tables.size
+    and every table_id, own in @plans {
+      rows = world.tables.value_at(table_id).rows
+      if is_planned(own) {
+        own.covers(world)
+          and plan.are_ready(rows, @plans, world)
+          and every region in 0..world.regions.size {
+            every level in world.levels.first..world.levels.last + 1 {
+              is_mix(@odds, own.id_at(region, level), plan.recipe_at(rows, region, level, @plans))
+            }
+          }
+      }
+    }
+}
+
+spec fn has_certainties(all: Set<Odds>, count: Int) -> Bool {
+  count <= all.size and every outcome in 0..count {
+    all.key_at(outcome).shares is [only] and only.outcome == outcome
+  }
+}
+
+fn is_planned(own: Plan) -> Bool { not own.classes.is_empty() }
+
 pub fn flatten(world: World) -> FlatWorld fails Refusal {
   flatten_some(world, List.filled(world.tables.size, true))
 }
 
 // Flattens just the helpers, and the tables that others include. No other odds have to be kept.
 pub fn flatten_nested(world: World) -> FlatWorld fails Refusal {
+  claim if succeeds { result.is_exact(world) }
+
   var is_wanted = world.tables.map((_, written) => written.is_helper)
   for _, written in world.tables {
     for row in written.rows {
@@ -32,27 +61,56 @@ pub fn flatten_nested(world: World) -> FlatWorld fails Refusal {
 }
 
 fn flatten_some(world: World, is_wanted: [Bool]) -> FlatWorld fails Refusal {
+  claim if succeeds { result.is_exact(world) }
+  claim if succeeds {
+    every table_id, own in result.plans { is_wanted.get(table_id) != true or is_planned(own) }
+  }
+
   var flattener = Flattener(world), plans = List.filled(world.tables.size, Plan {})
-  for table_id in inner_tables_first(world) {
+  order = inner_tables_first(world)
+  for index, table_id in order {
+    invariant flattener.outcome_count == world.outcomes.size and plans.size == world.tables.size
+    invariant every other in 0..plans.size { is_right_if_planned(world, other, plans, flattener) }
+    invariant every done in order[..index] {
+      is_wanted.get(done) != true or (done < plans.size and is_planned(plans[done]))
+    }
+
     if not is_wanted[table_id] { continue }
-    plans[table_id] = Plan(
-      world,
-      world.tables.value_at(table_id).rows,
-      plans,
-      edit flattener,
-    ) catch refused {
+    rows = world.tables.value_at(table_id).rows
+    if not is_next(world, table_id, plans) {
+      panic("each table comes once, after those it includes")
+    }
+
+    spec earlier = (plans, flattener)
+    plans[table_id] = Plan(world, rows, plans, edit flattener) catch refused {
       fail Refusal.fractions_too_large(Place {
         table_name: world.tables.key_at(table_id),
         region: world.regions.key_at(refused.region),
         level: refused.level,
       })
     }
+
+    proof one_more_table(world, table_id, earlier.0, earlier.1, plans, flattener)
   }
 
   FlatWorld { odds: flattener.odds, plans }
 }
 
+fn is_next(world: World, table_id: Int, plans: [Plan]) -> Bool {
+  not is_planned(plans[table_id]) and world.tables.value_at(table_id).rows.all(row => {
+    if row.target is :nested(inner) {
+      inner < plans.size and is_planned(plans[inner])
+    } else {
+      true
+    }
+  })
+}
+
 fn inner_tables_first(world: World) -> List<u32> {
+  claim if succeeds {
+    every table_id in 0..world.tables.size { result.has(u32(table_id)) }
+  }
+
   includes = Graph.filled_by(world.tables.size, (edit edges, table_id) => {
     for row in world.tables.value_at(table_id).rows {
       if row.target is :nested(inner) { edges.add(inner) }
@@ -80,13 +138,30 @@ pub spec fn is_mix(all: Set<Odds>, odds_id: u32, recipe: [Term]) -> Bool {
 }
 
 // A recipe may come up in many places, and is mixed only once.
-type Flattener { odds: Set<Odds>, mixer: Mixer, mixed: Map<List<Term>, u32> = Map() }
+type Flattener {
+  odds: Set<Odds>,
+  mixer: Mixer,
+  mixed: Map<List<Term>, u32> = Map(),
+  outcome_count: ProofOnly<Size>,
+}
+  claim has_certainties(@odds, @outcome_count)
   claim every recipe, odds_id in @mixed { is_mix(@odds, odds_id, recipe) }
 
 fn Flattener.new(world: World) -> Flattener {
+  claim result.outcome_count == world.outcomes.size
+
   var odds = Set<Odds>()
-  for outcome in 0..world.outcomes.size { odds.put(Odds.certain(u32(outcome))) }
-  Flattener { odds, mixer: Mixer(world.outcomes.size) }
+  for outcome in 0..world.outcomes.size {
+    invariant odds.size == outcome and has_certainties(odds, outcome)
+
+    odds.put(Odds.certain(u32(outcome)))
+  }
+
+  Flattener {
+    odds,
+    mixer: Mixer(world.outcomes.size),
+    outcome_count: proof_only(world.outcomes.size),
+  }
 }
 
 Flattener is Numbering {

@@ -49,3 +49,4 @@ pub data Table { is_helper: Bool, rows: List<Row> = [] }
 
 // The number of a region, a table or an outcome is its position here.
 pub data World { levels: Levels, regions: Set<Text>, tables: Map<Text, Table>, outcomes: Set<Text> }
+  where not regions.is_empty()

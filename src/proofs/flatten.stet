@@ -38,3 +38,54 @@ proof fn only_term_is_its_own_mix(all: Set<Odds>, recipe: [Term]) {
     mean.only_row_is_the_mean(plan.rows_of(recipe, all, outcome))
   }
 }
+
+spec fn is_right_if_planned(
+  world: World,
+  table_id: Int,
+  plans: [Plan],
+  flattener: Flattener,
+) -> Bool {
+  require 0 <= table_id < plans.size, plans.size == world.tables.size
+
+  (own, rows) = (plans[table_id], world.tables.value_at(table_id).rows)
+  not is_planned(own)
+    or (own.covers(world)
+      and plan.are_ready(rows, plans, world)
+      and own.follows(rows, world.levels, plans, flattener))
+}
+
+proof fn one_more_table(
+  world: World,
+  table_id: Int,
+  earlier_plans: [Plan],
+  earlier: Flattener,
+  plans: [Plan],
+  flattener: Flattener,
+) {
+  require 0 <= table_id < plans.size,
+    plans.size == world.tables.size,
+    earlier_plans.size == plans.size
+  require every other in 0..plans.size { other == table_id or plans[other] == earlier_plans[other] }
+  require every other in 0..plans.size { is_right_if_planned(world, other, earlier_plans, earlier) }
+  require not is_planned(earlier_plans[table_id]), plan.keeps_ids(earlier, flattener)
+  require plan.are_ready(world.tables.value_at(table_id).rows, earlier_plans, world),
+    plans[table_id].covers(world)
+  require plans[table_id].follows(
+    world.tables.value_at(table_id).rows,
+    world.levels,
+    earlier_plans,
+    flattener,
+  )
+  claim every other in 0..plans.size { is_right_if_planned(world, other, plans, flattener) } by {
+    numbering = if other == table_id { flattener } else { earlier }
+    plan.plan_still_follows(
+      plans[other],
+      world.tables.value_at(other).rows,
+      world.levels,
+      earlier_plans,
+      numbering,
+      plans,
+      flattener,
+    )
+  }
+}
