@@ -37,7 +37,7 @@ pub type Image {
   header: Header,
   directory: Size,
   parts: Parts,
-  cards: NameIndex<Card> = NameIndex(Set(), Card {}, _ => Card {}),
+  cards: NameIndex<Card> = NameIndex(Set(), Card {}, List<Card>()),
   unusual_shortcuts: List<Shortcut> = [],
   region_index: NameIndex<u32>,
   outcome_names: NameList,
@@ -50,7 +50,11 @@ pub fn Image.open(take bytes: List<u8>) -> Image fails Damaged {
   (header, directory) = layout.read_header(bytes)
   parts = read_parts(bytes, header, directory)
   var image = Image {
-    region_index: NameIndex(header.regions, u32(0), region => u32(region)),
+    region_index: NameIndex(
+      header.regions,
+      u32(0),
+      List.filled_by(header.regions.size, region => u32(region)),
+    ),
     outcome_names: NameList(header.outcomes),
     label_width: header.label_width(),
     bytes,
@@ -61,8 +65,11 @@ pub fn Image.open(take bytes: List<u8>) -> Image fails Damaged {
 
   image.verify()
   var unusual = List<Shortcut>()
-  image.cards =
-    NameIndex(image.header.tables, Card {}, table_id => image.card(table_id, edit unusual))
+  image.cards = NameIndex(
+    image.header.tables,
+    Card {},
+    List.filled_by(image.header.tables.size, table_id => image.card(table_id, edit unusual)),
+  )
   image.unusual_shortcuts = unusual
   image.stock = Stock(image)
   image

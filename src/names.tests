@@ -1,5 +1,9 @@
+fn index_of(names: Set<Text>) -> NameIndex<Int> {
+  NameIndex(names, -1, List.filled_by(names.size, position => position))
+}
+
 test "an index finds what its set does" (names: Set<Text>, others: List<Text>) {
-  index = NameIndex(names, -1, position => position)
+  index = index_of(names)
   for name in names.keys() + others { expect index.find(name, names) == names.position(name) }
 }
 
@@ -17,13 +21,13 @@ test "names that are nearly alike all get slots" {
   var names = Set<Text>()
   for size in 0..=max_size { names.add("a".repeat(size)) }
   for number in 0..3000 { names.add("monster{number}") }
-  index = NameIndex(names, -1, position => position)
+  index = index_of(names)
   for position, name in names.keys() { expect index.find(name, Set()) == position }
 }
 
 test "names that are too long to hash are still found" {
   names = Set<Text>.of(["a name that is too long", "a name that is also too long", "aaaa", "aaaaa"])
-  index = NameIndex(names, -1, position => position)
+  index = index_of(names)
   for position, name in names.keys() { expect index.find(name, names) == position }
 }
 
