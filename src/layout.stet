@@ -157,18 +157,89 @@ pub fn schedules_of(
   (schedules, classes)
 }
 
-// Says whether the bands are all there, and divide up the levels.
-pub fn PackedSchedule.is_sound(self, levels: Levels) -> Bool {
-  count = Int(@bytes.le32(0) else return false)
-  if count == 0 or @band_offset(count) + checksum_size > @bytes.size { return false }
-  @first_level(0) == levels.first
-    and @first_level(count - 1) <= levels.last
-    and every index in 1..count { @first_level(index - 1) < @first_level(index) }
+pub spec fn PackedSchedule.count(self) -> Int { @bytes.le32(0) else 0 }
+
+pub spec fn PackedSchedule.start_of(self, index: Int) -> Int {
+  opaque
+
+  if 0 <= index < 1 << 32 { @bytes.le16(@offset_of(index)) else 0 } else { 0 }
 }
 
-pub fn PackedSchedule.band_count(self) -> Int { @bytes.load_le32(0) }
+pub spec fn PackedSchedule.odds_of(self, index: Int) -> PackedOdds {
+  opaque
+
+  tree = word_at(@bytes, @offset_of(index) + 2)
+  tail = if @format is :first { tree } else { word_at(@bytes, @offset_of(index) + 10) }
+  PackedOdds { tree, labels: word_at(@bytes, @offset_of(index) + 6), tail }
+}
+
+spec fn PackedSchedule.offset_of(self, index: Int) -> Int {
+  if @format is :first { 4 + 10 * index } else { 4 + 14 * index }
+}
+
+pub spec fn word_at(bytes: [u8], offset: Int) -> u32 {
+  opaque
+
+  if 0 <= offset <= bytes.size - 4 { bytes.load_le32(offset) } else { 0 }
+}
+
+// A level has the odds of the last band that has started by then.
+pub spec fn PackedSchedule.odds_for(self, level: Int) -> PackedOdds { @odds_of(@band_for(level)) }
+
+pub spec fn PackedSchedule.band_for(self, level: Int) -> Int { @last_started(level, @count() - 1) }
+
+spec fn PackedSchedule.last_started(self, level: Int, index: Int) -> Int {
+  claim 0 <= result <= max(index, 0) and (result == 0 or @start_of(result) <= level)
+  claim every later in result + 1..index + 1 { @start_of(later) > level }
+
+  if index <= 0 { return 0 }
+  if @start_of(index) <= level { index } else { @last_started(level, index - 1) }
+}
+
+// The bands are all there, and divide up the levels.
+pub spec fn PackedSchedule.divides(self, levels: Levels) -> Bool {
+  @is_all_there()
+    and @start_of(0) == levels.first
+    and @start_of(@count() - 1) <= levels.last
+    and @is_in_order()
+}
+
+pub spec fn PackedSchedule.is_all_there(self) -> Bool {
+  @count() > 0 and @offset_of(@count()) + checksum_size <= @bytes.size
+}
+
+pub spec fn PackedSchedule.is_in_order(self) -> Bool {
+  every later in 0..@count() {
+    every earlier in 0..later { @start_of(earlier) < @start_of(later) }
+  }
+}
+
+pub fn PackedSchedule.is_sound(self, levels: Levels) -> Bool {
+  claim never panics
+  claim result == @divides(levels)
+
+  count = Int(@bytes.le32(0) else return false)
+  if count == 0 or @band_offset(count) + checksum_size > @bytes.size { return false }
+  for index in 1..count {
+    invariant every later in 0..index {
+      every earlier in 0..later { @start_of(earlier) < @start_of(later) }
+    }
+
+    if @first_level(index - 1) >= @first_level(index) { return false }
+  }
+
+  @first_level(0) == levels.first and @first_level(count - 1) <= levels.last
+}
+
+pub fn PackedSchedule.band_count(self) -> Int {
+  claim result == @count()
+
+  @bytes.load_le32(0)
+}
 
 pub fn PackedSchedule.odds(self, index: Int) -> PackedOdds {
+  claim result == @odds_of(index)
+
   offset = @band_offset(index)
   tree = @bytes.load_le32(offset + 2)
   tail = if @format is :first { tree } else { @bytes.load_le32(offset + 10) }
@@ -176,16 +247,32 @@ pub fn PackedSchedule.odds(self, index: Int) -> PackedOdds {
 }
 
 pub fn PackedSchedule.levels_of(self, index: Int, world_levels: Levels) -> Levels {
+  claim if @divides(world_levels) and 0 <= index < @count() {
+    every level in 0..0x1_0000 {
+      result.has(level) == (world_levels.has(level) and @band_for(level) == index)
+    }
+  }
+
   last = if index + 1 < @band_count() { @first_level(index + 1) - 1 } else { world_levels.last }
   Levels { first: @first_level(index), last }
 }
 
 // The level has to be one of the world's.
-pub fn PackedSchedule.odds_at(self, level: Int) -> PackedOdds { @odds(@index_at(level)) }
+pub fn PackedSchedule.odds_at(self, level: Int) -> PackedOdds {
+  claim if @is_in_order() { result == @odds_for(level) }
+
+  @odds(@index_at(level))
+}
 
 pub fn PackedSchedule.index_at(self, level: Int) -> Int {
+  claim 0 <= result < max(@count(), 1)
+  claim if @is_in_order() { result == @band_for(level) }
+
   var index = 0, candidates = @band_count()
   while candidates > 1 {
+    invariant 0 <= index and index + max(candidates, 1) <= max(@count(), 1)
+    invariant if @is_in_order() { index <= @band_for(level) < index + max(candidates, 1) }
+
     half = candidates / 2
     index += half * Int(@first_level(index + half) <= level)
     candidates -= half
@@ -195,6 +282,8 @@ pub fn PackedSchedule.index_at(self, level: Int) -> Int {
 }
 
 pub fn PackedSchedule.first_level(self, index: Int) -> Level {
+  claim if 0 <= index < @count() { result == @start_of(index) }
+
   @bytes.load_le16(@band_offset(index))
 }
 
