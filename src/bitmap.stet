@@ -3,6 +3,10 @@
 //   4 bytes each   for each block of 512 bits after the first, the number of ones before it
 //   the rest       the bits, lowest first, padded with zeros to a whole byte
 
+part proofs/bitmap
+
+import ./bits { bit, ones_below }
+
 const block_words = 8
 
 // Bits are read a word at a time, so this many bytes have to follow a row. Their values don't
@@ -105,30 +109,80 @@ const high_bits: u64 = 0x8080_8080_8080_8080
 // the bit, so there's no branch to mispredict (Vigna, "Broadword implementation of rank/select").
 inline fn select_in_word(word: u64, rank: Int) -> Int {
   require 0 <= rank < 64
-  tested claim if rank < word.count_ones() {
-    0 <= result < 64
-      and (word >> result) & 1 == 1
-      and (word & ((u64(1) << result) - 1)).count_ones() == rank
+  claim if rank < word.count_ones() {
+    0 <= result < 64 and bit(word, result) == 1 and ones_below(word, result) == rank
   }
+
+  running = running_counts(word)
+  proof bits.counting_all_the_ones(word)
+  byte = count_passed(running, rank)
+  start = 8 * byte
+  left = rank - Int(((running <<% 8) >> start) & 0xff)
+  proof shifting_gives_the_byte_before(running, byte)
+  proof counting_into_a_byte(word, byte, 8)
+  offset = select_in_byte((word >> start) & 0xff, left)
+  proof counting_into_a_byte(word, byte, offset)
+  start + offset
+}
+
+// Each byte of the result counts the word's ones up to the end of that byte.
+inline fn running_counts(word: u64) -> u64 {
+  claim every byte in 0..8 { byte_of(result, byte) == ones_below(word, 8 * byte + 8) }
+  claim every byte in 0..7 { byte_of(result, byte) <= byte_of(result, byte + 1) }
+
+  counts = byte_counts(word)
+  proof multiplying_adds_up_bytes(counts)
+  prove every byte in 0..8 {
+    ones_below(word, 8 * byte + 8) == ones_below(word, 8 * byte) + byte_of(counts, byte)
+  } by {
+    counting_into_a_byte(word, byte, 8)
+    bits.masking_counts_the_low_ones(byte_of(word, byte), 8)
+  }
+
+  counts *% each_byte
+}
+
+inline fn byte_counts(word: u64) -> u64 {
+  claim every byte in 0..8 {
+    byte_of(result, byte) == byte_of(word, byte).count_ones() and byte_of(result, byte) <= 8
+  } by bits
 
   pairs = word -% ((word >> 1) & 0x5555_5555_5555_5555)
   nibbles = (pairs & 0x3333_3333_3333_3333) +% ((pairs >> 2) & 0x3333_3333_3333_3333)
-  running = ((nibbles +% (nibbles >> 4)) & 0x0f0f_0f0f_0f0f_0f0f) *% each_byte
-  passed = (((u64(rank) *% each_byte) | high_bits) -% running) & high_bits
-  start = 8 * passed.count_ones()
-  left = rank - Int(((running <<% 8) >> start) & 0xff)
-  start + ones_in_byte[(word >> start) & 0xff][left]
+  (nibbles +% (nibbles >> 4)) & 0x0f0f_0f0f_0f0f_0f0f
 }
 
-// For each value of a byte, the positions of its ones.
+// Returns how many of the running counts are at most `rank`.
+inline fn count_passed(running: u64, rank: Int) -> Int {
+  require 0 <= rank < 64
+  claim if rank < byte_of(running, 7) <= 64
+      and (every byte in 0..7 { byte_of(running, byte) <= byte_of(running, byte + 1) }) {
+    0 <= result < 8 and every byte in 0..8 { (byte < result) == (byte_of(running, byte) <= rank) }
+  } by bits
+
+  ((((u64(rank) *% each_byte) | high_bits) -% running) & high_bits).count_ones()
+}
+
+inline fn select_in_byte(byte: u64, rank: Int) -> Int {
+  claim if byte < 256 and 0 <= rank < ones_below(byte, 8) {
+    0 <= result < 8 and bit(byte, result) == 1 and ones_below(byte, result) == rank
+  }
+
+  proof if byte < 256 and 0 <= rank < ones_below(byte, 8) { table_has_the_ones(byte, rank) }
+  table_entry(u8.wrap(byte), rank)
+}
+
+inline fn table_entry(byte: u8, rank: Int) -> u32 { (ones_in_byte[byte] >> (4 * rank)) & 7 }
+
+// For each value of a byte, the positions of its ones, in four bits each.
 const ones_in_byte = list_ones_in_bytes()
 
-fn list_ones_in_bytes() -> [[u8; 8]; 256] {
-  var positions = [[u8(0); 8]; 256]
+fn list_ones_in_bytes() -> [u32; 256] {
+  var positions = [u32(0); 256]
   for byte in 0..256 {
     var rest = u8(byte)
     for rank in 0..u8(byte).count_ones() {
-      positions[byte][rank] = u8(rest.trailing_zeros())
+      positions[byte] |= u32(rest.trailing_zeros()) << (4 * rank)
       rest &= rest - 1
     }
   }

@@ -1,4 +1,4 @@
-// Counting a word's ones, for proofs.
+// Counting the ones of words and rows, for claims and proofs.
 
 pub spec fn bit(word: u64, position: Int) -> Int {
   claim 0 <= result <= 1
@@ -35,4 +35,52 @@ pub proof fn counting_all_the_ones(word: u64) {
 
   masking_counts_the_low_ones(word, 63)
   prove word.count_ones() == (word & ((u64(1) <<% 63) -% 1)).count_ones() + bit(word, 63)
+}
+
+// A row is a list of 0s and 1s, with zeros past its end.
+pub spec fn digit_at(row: [Int], position: Int) -> Int { Int(row.get(position) == 1) }
+
+pub spec fn ones_before(row: [Int], end: Int) -> Int {
+  claim 0 <= result <= max(end, 0)
+
+  if end <= 0 { 0 } else { ones_before(row, end - 1) + digit_at(row, end - 1) }
+}
+
+// This position has the one that has `rank` ones before it.
+pub spec fn is_nth_one(row: [Int], rank: Int, position: Int) -> Bool {
+  digit_at(row, position) == 1 and ones_before(row, position) == rank
+}
+
+// The word's first `count` bits are the row's from `start`.
+pub spec fn matches(word: u64, row: [Int], start: Int, count: Int) -> Bool {
+  every offset in 0..count { bit(word, offset) == digit_at(row, start + offset) }
+}
+
+pub proof fn counting_a_match(word: u64, row: [Int], start: Int, count: Int) {
+  require start >= 0, count >= 0, matches(word, row, start, count)
+  claim ones_before(row, start + count) == ones_before(row, start) + ones_below(word, count)
+
+  if count > 0 { counting_a_match(word, row, start, count - 1) }
+}
+
+pub proof fn ones_only_add_up(row: [Int], start: Int, end: Int) {
+  decreases max(end - start, 0)
+  claim if start <= end { ones_before(row, start) <= ones_before(row, end) }
+
+  if start < end { ones_only_add_up(row, start, end - 1) }
+}
+
+pub proof fn zeros_add_nothing(row: [Int], start: Int, end: Int) {
+  require start <= end, every position in start..end { digit_at(row, position) == 0 }
+  decreases end - start
+  claim ones_before(row, start) == ones_before(row, end)
+
+  if start < end { zeros_add_nothing(row, start, end - 1) }
+}
+
+pub proof fn low_ones_only_add_up(word: u64, start: Int, end: Int) {
+  decreases max(end - start, 0)
+  claim if start <= end { ones_below(word, start) <= ones_below(word, end) }
+
+  if start < end { low_ones_only_add_up(word, start, end - 1) }
 }

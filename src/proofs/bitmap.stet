@@ -1,0 +1,54 @@
+// Why counting by blocks, words and bytes finds the right one.
+
+part of bitmap
+
+spec fn byte_of(word: u64, byte: Int) -> u64 {
+  require 0 <= byte < 8
+
+  (word >> (8 * byte)) & 0xff
+}
+
+proof fn multiplying_adds_up_bytes(counts: u64) {
+  require every byte in 0..8 { byte_of(counts, byte) <= 8 }
+  claim byte_of(counts *% each_byte, 0) == byte_of(counts, 0)
+  claim every byte in 0..7 {
+    byte_of(counts *% each_byte, byte + 1)
+      == byte_of(counts *% each_byte, byte) + byte_of(counts, byte + 1)
+  }
+}
+
+proof fn shifting_gives_the_byte_before(word: u64, byte: Int) {
+  require 0 <= byte < 8
+  claim byte_of(word <<% 8, byte) == if byte == 0 { 0 } else { byte_of(word, byte - 1) } by bits
+}
+
+proof fn counting_into_a_byte(word: u64, byte: Int, end: Int) {
+  require 0 <= byte < 8, 0 <= end <= 8
+  claim ones_below(word, 8 * byte + end)
+    == ones_below(word, 8 * byte) + ones_below(byte_of(word, byte), end)
+  claim end == 8 or bit(word, 8 * byte + end) == bit(byte_of(word, byte), end) by bits
+
+  if end > 0 { counting_into_a_byte(word, byte, end - 1) }
+}
+
+proof fn table_has_the_ones(byte: u64, rank: Int) {
+  require byte < 256, 0 <= rank < ones_below(byte, 8)
+  claim table_entry(u8(byte), rank) < 8 and bit(byte, table_entry(u8(byte), rank)) == 1
+  claim ones_below(byte, table_entry(u8(byte), rank)) == rank
+
+  bits.masking_counts_the_low_ones(byte, 8)
+  table_entry_is_right(u8(byte), rank)
+  bits.masking_counts_the_low_ones(byte, table_entry(u8(byte), rank))
+}
+
+proof fn table_entry_is_right(byte: u8, rank: Int) {
+  require 0 <= rank < 8
+  claim is_right_entry(byte, rank, table_entry(byte, rank)) by bits
+}
+
+spec fn is_right_entry(byte: u64, rank: Int, position: u32) -> Bool {
+  rank >= byte.count_ones()
+    or (position < 8
+      and (byte >> position) & 1 == 1
+      and (byte & ((u64(1) <<% position) -% 1)).count_ones() == rank)
+}
