@@ -5,7 +5,7 @@
 
 part proofs/bitmap
 
-import ./bits { bit, ones_below }
+import ./bits { bit, digit_at, ones_below }
 
 const block_words = 8
 
@@ -39,6 +39,66 @@ pub inline fn write(edit output: [u8], width: Width, word_at: fn(Int) -> u64) {
   for index in 0..width.ceil_div(64) {
     output.store_le64(4 * last_block(width) + 8 * index, word_at(index))
   }
+}
+
+// Says whether these are the bits and the counts of a row, which has no ones past the width.
+pub spec fn Bitmap.holds(self, row: [Int]) -> Bool {
+  opaque
+
+  @is_all_there()
+    and (every position in @width..row.size { digit_at(row, position) == 0 })
+    and (every index in 0..(@width + 63) / 64 { @has_word_of(row, index) })
+    and every block in 0..last_block(@width) + 1 {
+      @ones_before(block) == bits.ones_before(row, 512 * block)
+    }
+}
+
+pub spec fn Bitmap.is_all_there(self) -> Bool { packed_size(@width) + slack <= @bytes.size }
+
+spec fn Bitmap.has_word_of(self, row: [Int], index: Int) -> Bool {
+  require @is_all_there(), 0 <= 64 * index < @width
+
+  bits.matches(@unmasked_word(index), row, 64 * index, min(64, @width - 64 * index))
+}
+
+// Says whether this is just what `write` makes of one of the words in each square.
+pub inline fn Bitmap.has_words(
+  self,
+  squares: [[u64; 64]],
+  number: Int,
+  row: ProofOnly<List<Int>>,
+) -> Bool {
+  spec are_of_row = @is_all_there()
+    and max(row.size, @width) <= 64 * squares.size
+    and every index, square in squares { bits.matches(square[number], row, 64 * index, 64) }
+
+  require 0 <= number < 64
+  claim if result and are_of_row { @holds(row) }
+
+  for index, square in squares {
+    invariant every done in 0..index { @word_or_zero(done) == squares[done][number] }
+
+    if @word_or_zero(index) != square[number] { return false }
+  }
+
+  var ones = 0
+  for index in 0..last_block(@width) * block_words {
+    invariant if are_of_row { ones == bits.ones_before(row, 64 * index) }
+    invariant if are_of_row {
+      every block in 0..index / block_words + 1 {
+        @ones_before(block) == bits.ones_before(row, 512 * block)
+      }
+    }
+
+    proof if are_of_row { bits.counting_a_word(squares[index][number], row, index) }
+    ones += squares[index][number].count_ones()
+    if (index + 1) % block_words == 0 and @ones_before((index + 1) / block_words) != ones {
+      return false
+    }
+  }
+
+  proof if are_of_row { same_words_hold_the_row(self, row, squares.size) }
+  @width % 8 == 0 or @bytes[packed_size(@width) - 1] >> (@width % 8) == 0
 }
 
 pub fn Bitmap.count_ones(self) -> Int {
@@ -92,6 +152,10 @@ pub fn Bitmap.word(self, index: Int) -> u64 {
   require 0 <= 64 * index < @width
 
   @unmasked_word(index) & (u64.max_value() >> max(64 * (index + 1) - @width, 0))
+}
+
+pub inline fn Bitmap.word_or_zero(self, index: Int) -> u64 {
+  if 0 <= index <= (@width - 1) / 64 { @word(index) } else { 0 }
 }
 
 fn Bitmap.unmasked_word(self, index: Int) -> u64 {

@@ -63,6 +63,14 @@ pub proof fn counting_a_match(word: u64, row: [Int], start: Int, count: Int) {
   if count > 0 { counting_a_match(word, row, start, count - 1) }
 }
 
+pub proof fn counting_a_word(word: u64, row: [Int], index: Int) {
+  require index >= 0, matches(word, row, 64 * index, 64)
+  claim ones_before(row, 64 * index + 64) == ones_before(row, 64 * index) + word.count_ones()
+
+  counting_a_match(word, row, 64 * index, 64)
+  counting_all_the_ones(word)
+}
+
 pub proof fn ones_only_add_up(row: [Int], start: Int, end: Int) {
   decreases max(end - start, 0)
   claim if start <= end { ones_before(row, start) <= ones_before(row, end) }

@@ -94,6 +94,28 @@ inline fn double(edit bytes: [u8; 64]) {
 
 pub inline fn Leaves.word(self, depth: Int, group: Int) -> u64 { @squares[group][depth - 1] }
 
+pub inline fn Leaves.count_at(self, depth: Int, tree: ProofOnly<IdealTree>) -> Int {
+  require 1 <= depth <= 64
+  claim if @are_of(tree, depth) { result == tree.leaf_count(depth) }
+
+  var count = 0
+  for group, square in @all() {
+    invariant if @are_of(tree, depth) { count == bits.ones_before(tree.leaves(depth), 64 * group) }
+
+    proof if @are_of(tree, depth) {
+      bits.counting_a_word(square[depth - 1], tree.leaves(depth), group)
+    }
+
+    count += square[depth - 1].count_ones()
+  }
+
+  proof if @are_of(tree, depth) {
+    bits.zeros_add_nothing(tree.leaves(depth), tree.ways.size, 64 * @group_count)
+  }
+
+  count
+}
+
 pub inline fn Leaves.all(self) -> [[u64; 64]] { @squares[..@group_count] }
 
 // Returns the first 64 binary digits of ways / total.

@@ -19,6 +19,7 @@ pub fn stored_depth(total: Positive, size: Width) -> Depth {
 
 // Returns the numerator of the first fraction over `total` that's at least `digits / 2^64`.
 fn ways_from_digits(digits: u64, total: Positive) -> Int {
+  claim never panics
   claim (result - 1) * (1 << 64) < digits * total <= result * (1 << 64)
 
   Int((i128(digits) * total + u64.max_value()) >> 64)
@@ -64,11 +65,15 @@ fn write_tail_rows(edit output: List<u8>, leaves: Leaves, total: Positive, size:
 
 // A tree's top with its tail. It's read where it lies.
 pub type WholeTree { pub readonly top: Tree, pub readonly total: Positive, tail_rows: [u8] }
+  claim @top.is_all_there() and tail_rows_size(@total, @top.size) + bitmap.slack <= @tail_rows.size
 
 // Returns none unless the tail is all there. In the first format, `tail` isn't used.
 pub fn WholeTree.within(top: Tree, tail: [u8]) -> WholeTree? {
   from top, tail
+  claim never panics
+  claim if result is some(whole) { identical(whole.top, top) }
 
+  if not top.is_all_there() { return none }
   is_first = top.format is :first
   if not is_first and tail.first() != 0 { return none }
   stated = if is_first { top.bytes.le_i64(counts_size) } else { tail.le_i64(1) }
@@ -83,64 +88,130 @@ pub fn WholeTree.within(top: Tree, tail: [u8]) -> WholeTree? {
   WholeTree { top, total, tail_rows }
 }
 
+// The tree of the numerators that the rows give.
+pub spec fn WholeTree.ideal(self) -> IdealTree {
+  opaque
+
+  claim result.total == @total and result.ways.size == @top.size
+  claim every position, ways in result.ways { ways == @numerator(position) }
+
+  IdealTree { ways: range_list(0, @top.size).map(position => @numerator(position)), total: @total }
+}
+
+spec fn WholeTree.numerator(self, position: Int) -> Int {
+  if @top.size > 1 and 0 <= position < @top.size {
+    @group_ways(position / 64)[position % 64]
+  } else {
+    @total
+  }
+}
+
+// Every stored row is that of the ideal tree.
+pub spec fn WholeTree.is_right(self) -> Bool {
+  @top.is_top_of(@ideal()) and @has_rows_before(@depth() + 1)
+}
+
+spec fn WholeTree.has_rows_before(self, end: Int) -> Bool {
+  every depth in 1..min(end, @depth() + 1) { @leaves_at(depth).holds(@ideal().leaves(depth)) }
+}
+
 // Says whether the compiler could have written this tree.
-pub fn WholeTree.is_sound(self, edit leaves: Leaves, edit scratch: List<u8>) -> Bool {
+pub fn WholeTree.is_sound(self, edit leaves: Leaves) -> Bool {
+  claim if result { @is_right() }
+
   ways = @all_ways()
-  var left: Int = @total, previous: Int = @total
-  for count in ways {
-    if not 0 < count <= min(left, previous) { return false }
-    left -= count
-    previous = count
+  if not @top.has_chances(ways, @total, @depth(), edit leaves) { return false }
+  prove IdealTree { ways, total: @total } == @ideal()
+  proof unfold @top.is_top_of(@ideal())
+  for depth in top_depth(@top.size) + 1..@depth() + 1 {
+    invariant @has_rows_before(depth)
+
+    if not @leaves_at(depth)
+        .has_words(leaves.all(), depth - 1, proof_only(@ideal().leaves(depth))) {
+      return false
+    }
   }
 
-  if left != 0 { return false }
-  leaves.find(ways, @total, @depth())
-  scratch.clear()
-  write_tail_rows(edit scratch, leaves, @total, @top.size)
-  @tail_rows.starts_with(scratch) and @top.has_leaves(leaves, edit scratch)
+  true
 }
 
 fn WholeTree.depth(self) -> Depth { stored_depth(@total, @top.size) }
 
-// Calls `visit` with each stored depth, and a bit for each of 64 outcomes that has a leaf there.
-inline fn WholeTree.each_word(self, group: Int, visit: fn(Int, u64)) {
-  size = @top.size
-  for depth in 1..=top_depth(size) {
-    leaves = @top.leaves_at(depth)
-    if 64 * group < leaves.width { visit(depth, leaves.word(group)) }
-  }
+inline fn WholeTree.leaves_at(self, depth: Depth) -> Bitmap {
+  proved require 1 <= depth <= @depth()
+  claim never panics
+  claim result.is_all_there() and result.width <= @top.size
 
-  for row in 0..@depth() - top_depth(size) {
-    leaves = Bitmap { bytes: @tail_rows[row * bitmap.packed_size(size)..], width: size }
-    visit(top_depth(size) + 1 + row, leaves.word(group))
-  }
+  row = depth - top_depth(@top.size) - 1
+  proof if row < 0 { row_is_all_there(@top, depth) }
+  if row < 0 { return @top.leaves_at(depth) }
+  prove (row + 1) * bitmap.packed_size(@top.size) <= tail_rows_size(@total, @top.size)
+  Bitmap { bytes: @tail_rows[row * bitmap.packed_size(@top.size)..], width: @top.size }
 }
 
 // Returns the numerator of an outcome's chance, which is read from its leaves.
 pub fn WholeTree.ways(self, outcome: Size) -> Int {
   require outcome < @top.size
+  claim never panics
+  claim if @is_right() { result == @ideal().ways[outcome] }
 
   if @top.size == 1 { return @total }
-  var digits = u64(0)
-  @each_word(outcome / 64, (depth, word) => {
-    digits |= ((word >> (outcome % 64)) & 1) << (64 - depth)
-  })
+  spec ways = @ideal().ways[outcome]
+  prove if @is_right() { 0 < ways < @total } by {
+    unfold @top.is_top_of(@ideal())
+    ideal.no_chance_is_over_one(@ideal())
+  }
 
-  ways_from_digits(digits, @total)
+  var digits = u64(0)
+  for depth in 1..@depth() + 1 {
+    invariant if @is_right() {
+      digits == digits_to(depth - 1, ways, @total) and digits < 1 << (depth - 1)
+    }
+
+    word = @leaves_at(depth).word_or_zero(outcome / 64)
+    prove if @is_right() {
+      2 * digits + bits.bit(word, outcome % 64) == digits_to(depth, ways, @total)
+    } by {
+      bitmap.each_word_matches(@leaves_at(depth), @ideal().leaves(depth), outcome / 64)
+      prove bits.bit(word, outcome % 64) == bits.digit_at(@ideal().leaves(depth), outcome)
+      ideal.digits_grow_by_one(depth, ways, @total)
+    }
+
+    digits = digits +% digits +% ((word >> (outcome % 64)) & 1)
+  }
+
+  proof if @is_right() {
+    shifted_digits_fix_the_chance(ways, @total, @top.size, digits)
+  }
+
+  ways_from_digits(digits <<% (64 - @depth()), @total)
 }
 
 pub fn WholeTree.all_ways(self) -> List<Int> {
+  claim result == @ideal().ways
+
   if @top.size == 1 { return [@total] }
   var all = List<Int>()
-  for group in 0..@top.size.ceil_div(64) { all.extend(@group_ways(group)) }
+  for group in 0..@top.size.ceil_div(64) {
+    invariant all.size == 64 * group
+    invariant every position in 0..min(all.size, @top.size) {
+      all[position] == @numerator(position)
+    }
+
+    all.extend(@group_ways(group))
+  }
+
   all.truncate(@top.size)
   all
 }
 
 // Returns the numerators of 64 outcomes, with zeros for any that are past the last.
 fn WholeTree.group_ways(self, group: Int) -> [Int; 64] {
+  claim never panics
+  claim terminates
+
   var square = [u64(0); 64]
-  @each_word(group, (depth, word) => { square[64 - depth] = word })
+  for depth in 1..@depth() + 1 { square[64 - depth] = @leaves_at(depth).word_or_zero(group) }
   bitmap.transpose(edit square)
 
   var ways = [0; 64]

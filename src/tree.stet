@@ -21,12 +21,14 @@
 // A tree with one outcome needs no flips, and has zeros for its counts and no Bitmaps. Outcomes are
 // just positions here, so tables with different items can share a tree.
 
-part tail
+part tail, proofs/tree
 
 import masks
 import ./bitmap { Bitmap, Width }
+import ./bits
 import ./coins { Coins, Generator }
 import ./format { Format }
+import ./ideal { IdealTree, digits_to }
 import ./leaves { Depth, Leaves, binary_digits }
 import ./odds { Positive }
 
@@ -122,19 +124,124 @@ pub inline fn Tree.trusted(bytes: [u8], format: Format) -> Tree {
   Tree { bytes, format, size: bytes.load_le32(header_size(format) - 4) }
 }
 
-// Returns the tree at the start of `bytes` if it's all there. `has_leaves` checks its contents.
+// Returns the tree at the start of `bytes` if it's all there. `has_chances` checks its contents.
 pub fn Tree.within(bytes: [u8], format: Format) -> Tree? {
-  size = try Width.of(try bytes.le32(header_size(format) - 4))
-  if packed_size(size, format) + bitmap.slack > bytes.size { return none }
-  Tree { bytes, format, size }
+  claim never panics
+  claim if result is some(top) {
+    top.is_all_there() and identical(top, Tree.trusted(bytes, format))
+  }
+
+  top = Tree { bytes, format, size: try Width.of(try bytes.le32(header_size(format) - 4)) }
+  if top.is_all_there() { top } else { none }
 }
 
-// Says whether the tree is just what `write` makes of these leaves.
-pub fn Tree.has_leaves(self, leaves: Leaves, edit scratch: List<u8>) -> Bool {
-  scratch.clear()
-  write(edit scratch, leaves, @size, @format)
-  rows = header_size(@format)
-  @bytes.starts_with(scratch[..counts_size]) and @bytes[rows..].starts_with(scratch[rows..])
+pub fn Tree.is_all_there(self) -> Bool {
+  claim never panics
+
+  packed_size(@size, @format) + bitmap.slack <= @bytes.size
+}
+
+// Says whether the counts and the rows are those of an ideal tree.
+pub spec fn Tree.is_top_of(self, tree: IdealTree) -> Bool {
+  opaque
+
+  tree.is_whole()
+    and tree.ways.size == @size
+    and @is_all_there()
+    and (@size == 1
+      or (@has_counts_of(tree, quick_depth + 1) and @has_rows_of(tree, top_depth(@size) + 1)))
+}
+
+spec fn Tree.has_counts_of(self, tree: IdealTree, end: Int) -> Bool {
+  @bytes.size >= counts_size and every depth in 0..min(end, quick_depth + 1) {
+    @ended_by(depth) == tree.ended(depth) * (1 << (quick_depth - depth))
+  }
+}
+
+spec fn Tree.has_rows_of(self, tree: IdealTree, end: Int) -> Bool {
+  @is_all_there() and every depth in 1..min(end, top_depth(@size) + 1) {
+    @leaves_at(depth).holds(tree.leaves(depth))
+  }
+}
+
+// Says whether this is the top of the tree for these chances, which have to be likeliest first and
+// add up to 1. If so, their leaves have been found down to `depth`.
+pub fn Tree.has_chances(
+  self,
+  ways: [Int],
+  total: Positive,
+  depth: Depth,
+  edit leaves: Leaves,
+) -> Bool {
+  spec tree = IdealTree { ways, total }
+
+  proved require @is_all_there(),
+    ways.size == @size,
+    depth >= top_depth(@size),
+    @size > 1 or depth == 0
+  claim if result {
+    @is_top_of(tree) and tree.is_whole() and leaves.are_of(tree, depth)
+  }
+
+  var left: Int = total, previous: Int = total
+  for position, count in ways {
+    invariant left == total - ways[..position].sum() and every done in ways[..position] { done > 0 }
+
+    if not 0 < count <= min(left, previous) { return false }
+    left -= count
+    previous = count
+  }
+
+  if left != 0 { return false }
+  proof ideal.no_chance_is_over_one(tree)
+  leaves.find(ways, total, depth)
+  @has_leaves(leaves, proof_only(tree))
+}
+
+// Says whether the tree is just what `write` makes of these leaves. It reads the tree as a draw
+// does, so it doesn't rely on `write`.
+fn Tree.has_leaves(self, leaves: Leaves, tree: ProofOnly<IdealTree>) -> Bool {
+  spec are_right = @is_all_there()
+    and tree.is_whole()
+    and tree.ways.size == @size
+    and leaves.are_of(tree, top_depth(@size))
+
+  claim if result and are_right { @is_top_of(tree) }
+
+  if @size == 1 { return @bytes[..counts_size].all(byte => byte == 0) }
+  for depth in 1..top_depth(@size) + 1 {
+    invariant if are_right { @has_rows_of(tree, depth) }
+
+    proof if are_right { row_is_all_there(self, depth) }
+    if not @leaves_at(depth).has_words(leaves.all(), depth - 1, proof_only(tree.leaves(depth))) {
+      return false
+    }
+  }
+
+  @has_counts(leaves, tree)
+}
+
+fn Tree.has_counts(self, leaves: Leaves, tree: ProofOnly<IdealTree>) -> Bool {
+  spec are_right = @bytes.size >= counts_size
+    and tree.is_whole()
+    and tree.ways.size > 1
+    and leaves.are_of(tree, quick_depth)
+
+  claim if result and are_right { @has_counts_of(tree, quick_depth + 1) }
+
+  proof if are_right { ideal.root_is_a_leaf_if_alone(tree) }
+  if @ended_by(0) != 0 { return false }
+  var ended = 0
+  for depth in 1..quick_depth + 1 {
+    invariant if are_right {
+      ended == tree.ended(depth - 1) and @has_counts_of(tree, depth)
+    }
+
+    ended = 2 * ended + leaves.count_at(depth, tree)
+    if @ended_by(depth) != ended << (quick_depth - depth) { return false }
+  }
+
+  true
 }
 
 inline fn Tree.leaves_at(self, depth: Depth) -> Bitmap {

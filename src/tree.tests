@@ -15,8 +15,8 @@ type Unsound {}
 fn opened(bytes: [u8]) -> WholeTree {
   top = Tree.within(bytes, :second) else fail Unsound {}
   tree = WholeTree.within(top, bytes[packed_size(top.size, :second)..]) else fail Unsound {}
-  var leaves = Leaves(), scratch = List<u8>()
-  if not tree.is_sound(edit leaves, edit scratch) { fail Unsound {} }
+  var leaves = Leaves()
+  if not tree.is_sound(edit leaves) { fail Unsound {} }
   tree
 }
 

@@ -74,12 +74,7 @@ fn Reached.add(edit self, odds: PackedOdds) {
 }
 
 // `sums` is by outcome, and is all zeros between checks.
-type Checker {
-  sums: List<Int>,
-  leaves: Leaves = Leaves(),
-  ways: List<Int> = [],
-  scratch: List<u8> = [],
-}
+type Checker { sums: List<Int>, leaves: Leaves = Leaves(), ways: List<Int> = [] }
 
 fn Checker.check(edit self, image: Image, odds: PackedOdds) fails Damaged {
   top = Tree.within(image.piece_at(odds.tree), image.header.format) else fail :malformed(odds.tree)
@@ -87,19 +82,23 @@ fn Checker.check(edit self, image: Image, odds: PackedOdds) fails Damaged {
   if image.header.format is :second
       and Recipe.read(image.piece_at(odds.tail), image.parts) is some(recipe) {
     if not @find_ways(recipe, labels, top.size) { fail :malformed(odds.labels) }
-    @leaves.find(@ways, recipe.total, tree.top_depth(top.size))
-    if not top.has_leaves(@leaves, edit @scratch) { fail :malformed(odds.tree) }
+    if not top.has_chances(@ways, recipe.total, tree.top_depth(top.size), edit @leaves) {
+      fail :malformed(odds.tree)
+    }
+
     return
   }
 
   whole = WholeTree.within(top, image.piece_at(odds.tail)) else fail :malformed(odds.tail)
-  if not whole.is_sound(edit @leaves, edit @scratch) { fail :malformed(odds.tree) }
+  if not whole.is_sound(edit @leaves) { fail :malformed(odds.tree) }
   if not @are_sound(labels, top.size) { fail :malformed(odds.labels) }
 }
 
 // Lists the numerator of each label. Returns false unless the labels are all of the recipe's
 // outcomes, once each and likeliest first.
 fn Checker.find_ways(edit self, recipe: Recipe, labels: Labels, count: Size) -> Bool {
+  claim if result { @ways.size == count }
+
   if count > @sums.size or not labels.has_room_for(count) { return false }
   @ways.grow_to(count, 0)
   @ways.truncate(count)

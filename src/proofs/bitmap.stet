@@ -52,3 +52,48 @@ spec fn is_right_entry(byte: u64, rank: Int, position: u32) -> Bool {
       and (byte >> position) & 1 == 1
       and (byte & ((u64(1) <<% position) -% 1)).count_ones() == rank)
 }
+
+proof fn masking_keeps_the_low_bits(word: u64, dropped: Int) {
+  require 0 <= dropped < 64
+  claim every offset in 0..64 {
+    bit(word & (u64.max_value() >> dropped), offset)
+      == if offset < 64 - dropped { bit(word, offset) } else { 0 }
+  } by bits
+}
+
+pub proof fn each_word_matches(bitmap: Bitmap, row: [Int], index: Size) {
+  require bitmap.holds(row)
+  claim bitmap.is_all_there() and bits.matches(bitmap.word_or_zero(index), row, 64 * index, 64)
+
+  unfold bitmap.holds(row)
+  if 64 * index < bitmap.width {
+    prove bitmap.has_word_of(row, index)
+    masking_keeps_the_low_bits(bitmap.unmasked_word(index), max(64 * (index + 1) - bitmap.width, 0))
+  }
+}
+
+proof fn same_words_hold_the_row(bitmap: Bitmap, row: [Int], count: Size) {
+  require bitmap.is_all_there(), max(row.size, bitmap.width) <= 64 * count
+  require every index in 0..count {
+    bits.matches(bitmap.word_or_zero(index), row, 64 * index, 64)
+  }
+
+  require every block in 0..last_block(bitmap.width) + 1 {
+    bitmap.ones_before(block) == bits.ones_before(row, 512 * block)
+  }
+
+  claim bitmap.holds(row)
+
+  prove every position in bitmap.width..row.size { digit_at(row, position) == 0 } by {
+    index = position / 64
+    prove bit(bitmap.word_or_zero(index), position % 64) == digit_at(row, position)
+    if 64 * index < bitmap.width {
+      masking_keeps_the_low_bits(bitmap.unmasked_word(index), 64 * (index + 1) - bitmap.width)
+    }
+  }
+
+  prove every index in 0..(bitmap.width + 63) / 64 { bitmap.has_word_of(row, index) } by {
+    prove bits.matches(bitmap.word_or_zero(index), row, 64 * index, 64)
+    masking_keeps_the_low_bits(bitmap.unmasked_word(index), max(64 * (index + 1) - bitmap.width, 0))
+  }
+}
