@@ -43,12 +43,12 @@ pub inline fn Image.drops(self, table_name: Str, region: Str, level: Int) -> Dro
 }
 
 fn Image.look_up(self, table_id: Int, region: Int, level: Int) -> (u32, u32) {
-  odds = @schedule(@header.entry(table_id, region)).odds_at(level)
+  odds = @contents().schedule(@header.entry(table_id, region)).odds_at(level)
   (odds.tree, odds.labels)
 }
 
 fn Drops.odds(self) -> PackedOdds {
-  @image.schedule(@image.header.entry(@table_id, @region)).odds_at(@level)
+  @image.contents().schedule(@image.header.entry(@table_id, @region)).odds_at(@level)
 }
 
 // Returns the name of the item that drops, or none if nothing does.
@@ -86,19 +86,20 @@ inline fn Drops.draw_from_tree<G: Generator>(self, flips: u64, edit coins: Coins
     @draw_deep(edit coins)
   }
 
-  @image.labels_at(@labels).outcome(position)
+  @image.contents().labels_at(@labels).outcome(position)
 }
 
 // Returns the position of the leaf that a draw reaches, however deep that is.
 fn Drops.draw_deep<G: Generator>(self, edit coins: Coins<G>) -> Int {
-  (top, labels) = (@image.tree_at(@tree), @image.labels_at(@labels))
+  (top, labels) = (@image.contents().tree_at(@tree), @image.contents().labels_at(@labels))
   branch = match top.draw(edit coins) {
     :leaf(position) => return position
     :branch(number) => number
   }
 
   odds = @odds()
-  recipe = @image.recipe(odds) else return @image.whole_tree(odds).finish_draw(branch, edit coins)
+  recipe = @image.contents().recipe(odds)
+    else return @image.contents().whole_tree(odds).finish_draw(branch, edit coins)
   top.walk_unstored(branch, edit coins, recipe.total, group => {
     var ways = [0; 64]
     for offset in 0..min(64, top.size - 64 * group) {
@@ -112,7 +113,7 @@ fn Drops.draw_deep<G: Generator>(self, edit coins: Coins<G>) -> Int {
 // Returns the chance that a draw gives this item, or with "nothing", that it gives none.
 pub fn Drops.chance(self, item: Str) -> Chance fails Unknown {
   outcome = @image.header.outcomes.position(item) else fail :no_item(item)
-  (ways, total) = @image.fraction(@odds(), outcome)
+  (ways, total) = @image.contents().fraction(@odds(), outcome)
   Chance(ways, total)
 }
 
@@ -120,12 +121,12 @@ pub data ItemChance { item: Str, chance: Chance }
 
 // Lists all that a draw can give, likeliest first. That may include "nothing".
 pub fn Drops.chances(self) -> List<ItemChance> {
-  (odds, labels) = (@odds(), @image.labels_at(@labels))
-  (all_ways, total) = if @image.recipe(odds) is some(recipe) {
-    size = @image.tree_at(@tree).size
+  (odds, labels) = (@odds(), @image.contents().labels_at(@labels))
+  (all_ways, total) = if @image.contents().recipe(odds) is some(recipe) {
+    size = @image.contents().tree_at(@tree).size
     (List.filled_by(size, position => recipe.ways(labels.outcome(position))), recipe.total)
   } else {
-    whole = @image.whole_tree(odds)
+    whole = @image.contents().whole_tree(odds)
     (whole.all_ways(), whole.total)
   }
 

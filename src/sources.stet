@@ -19,7 +19,10 @@ pub fn Image.sources(self, item: Str) -> List<Source> fails Unknown {
   table_ids = @stock.tables_for(outcome)
   batches = table_ids.chunks(max(table_ids.size / 16, 4)).list()
   var found = Ranking<Site>()
-  for more in parallel.map(batches, batch => @find_sites(batch, outcome)) { found.add_all(more) }
+  for more in parallel.map(batches, batch => @contents().find_sites(batch, outcome)) {
+    found.add_all(more)
+  }
+
   @ranked(found)
 }
 
@@ -78,7 +81,7 @@ spec fn Image.is_source_for(self, source: Source, entry: Entry<Site>) -> Bool {
 // One outcome's chance in each tree that has been searched, so that shared odds are read once.
 type KnownFractions = Map<PackedOdds, (Int, Int)>
 
-fn Image.find_sites(self, table_ids: [u32], outcome: Int) -> Ranking<Site> {
+fn Contents.find_sites(self, table_ids: [u32], outcome: Int) -> Ranking<Site> {
   var found = Ranking<Site>(), known = KnownFractions()
   for table_id in table_ids {
     (schedules, classes) = @schedules_of(table_id)
@@ -98,7 +101,7 @@ fn Image.find_sites(self, table_ids: [u32], outcome: Int) -> Ranking<Site> {
 data Run { levels: Levels, chance: Chance }
 
 // Bands that differ only in other outcomes are joined.
-fn Image.find_runs(
+fn Contents.find_runs(
   self,
   schedule: PackedSchedule,
   outcome: Int,

@@ -12,9 +12,10 @@ type Stock {
 // its bands isn't listed. That keeps the lists in proportion to the image's schedules.
 const max_outcomes_per_band = 16
 
-fn Stock.new(image: Image) -> Stock {
-  by_table = parallel.filled_by(image.header.tables.size, table_id => image.outcomes_of(table_id))
-  var stock = Stock { bounds: List.filled(image.header.outcomes.size + 1, 0) }, count = 0
+fn Stock.new(contents: Contents) -> Stock {
+  by_table =
+    parallel.filled_by(contents.header.tables.size, table_id => contents.outcomes_of(table_id))
+  var stock = Stock { bounds: List.filled(contents.header.outcomes.size + 1, 0) }, count = 0
   for table_id, listed in by_table {
     if listed is some(outcomes) {
       for outcome in outcomes { stock.bounds[outcome] += 1 }
@@ -46,7 +47,7 @@ fn Stock.tables_for(self, outcome: Int) -> List<u32> {
 }
 
 // Returns none if there are too many.
-fn Image.outcomes_of(self, table_id: Int) -> List<Outcome>? {
+fn Contents.outcomes_of(self, table_id: Int) -> List<Outcome>? {
   (schedules, _) = @schedules_of(table_id)
   limit = max_outcomes_per_band * schedules.sum(schedule => schedule.band_count())
   var outcomes = Set<Outcome>(), odds_ids = Set<Int>(), last_ids = [-1; parts.max_terms]

@@ -19,7 +19,7 @@ fn read_parts(bytes: [u8], header: Header, directory: Size) -> Parts fails Damag
   Parts.read(section, header.outcomes.size) else fail :malformed(offset)
 }
 
-fn Image.verify(self) fails Damaged {
+fn Contents.verify(self) fails Damaged {
   var schedules = Set<u32>(), reached = Reached {}, bad_schedule: u32? = none
   for entry in @directory..@directory + @header.directory_size() by 4 {
     offset = @bytes.load_le32(entry)
@@ -45,14 +45,14 @@ fn Image.verify(self) fails Damaged {
   }
 }
 
-fn Image.verify_crown(self, table_id: Int) fails Damaged {
+fn Contents.verify_crown(self, table_id: Int) fails Damaged {
   expected = crown.encode(@bytes, @schedules_of(table_id).0, @label_width)
   offset = @crown_offset(table_id)
   if not @piece_at(offset).starts_with(expected) { fail :malformed(offset) }
 }
 
 // An offset that's past the end has no bytes, which no piece is sound with.
-fn Image.piece_at(self, offset: u32) -> [u8] { @bytes[min(Int(offset), @bytes.size)..] }
+fn Contents.piece_at(self, offset: u32) -> [u8] { @bytes[min(Int(offset), @bytes.size)..] }
 
 // The odds that schedules lead to. Each is listed at most twice, however often it's shared.
 type Reached {
@@ -76,11 +76,12 @@ fn Reached.add(edit self, odds: PackedOdds) {
 // `sums` is by outcome, and is all zeros between checks.
 type Checker { sums: List<Int>, leaves: Leaves = Leaves(), ways: List<Int> = [] }
 
-fn Checker.check(edit self, image: Image, odds: PackedOdds) fails Damaged {
-  top = Tree.within(image.piece_at(odds.tree), image.header.format) else fail :malformed(odds.tree)
-  labels = Labels { bytes: image.piece_at(odds.labels), width: image.header.label_width() }
-  if image.header.format is :second
-      and Recipe.read(image.piece_at(odds.tail), image.parts) is some(recipe) {
+fn Checker.check(edit self, contents: Contents, odds: PackedOdds) fails Damaged {
+  top = Tree.within(contents.piece_at(odds.tree), contents.header.format)
+    else fail :malformed(odds.tree)
+  labels = Labels { bytes: contents.piece_at(odds.labels), width: contents.header.label_width() }
+  if contents.header.format is :second
+      and Recipe.read(contents.piece_at(odds.tail), contents.parts) is some(recipe) {
     if not @find_ways(recipe, labels, top.size) { fail :malformed(odds.labels) }
     if not top.has_chances(@ways, recipe.total, tree.top_depth(top.size), edit @leaves) {
       fail :malformed(odds.tree)
@@ -89,7 +90,7 @@ fn Checker.check(edit self, image: Image, odds: PackedOdds) fails Damaged {
     return
   }
 
-  whole = WholeTree.within(top, image.piece_at(odds.tail)) else fail :malformed(odds.tail)
+  whole = WholeTree.within(top, contents.piece_at(odds.tail)) else fail :malformed(odds.tail)
   if not whole.is_sound(edit @leaves) { fail :malformed(odds.tree) }
   if not @are_sound(labels, top.size) { fail :malformed(odds.labels) }
 }
