@@ -11,11 +11,40 @@ data Contents {
   label_width: LabelWidth,
 }
 
+spec fn Contents.schedule_in(self, table_id: Int, region: Int) -> PackedSchedule {
+  layout.schedule_in(@bytes, @header, @directory, table_id, region)
+}
+
+// The outcome at each position of some odds.
+spec fn Contents.outcomes_in(self, odds: PackedOdds) -> [Outcome] {
+  top = @top(odds) else return []
+  @labels_at(odds.labels).first(top.size)
+}
+
+// The tree of the chances that a recipe or a tail gives.
+spec fn Contents.ideal(self, odds: PackedOdds) -> IdealTree {
+  opaque
+
+  if @recipe(odds) is some(recipe) {
+    return IdealTree {
+      ways: @outcomes_in(odds).map(outcome => recipe.numerator(outcome)),
+      total: recipe.total,
+    }
+  }
+
+  whole = @whole(odds) else return IdealTree { ways: [], total: 0 }
+  whole.ideal()
+}
+
+fn Contents.piece_at(self, offset: u32) -> [u8] { layout.piece_at(@bytes, offset) }
+
 fn Contents.schedule_offset(self, entry: Int) -> u32 { @bytes.load_le32(@directory + 4 * entry) }
 
-fn Contents.schedule(self, entry: Int) -> PackedSchedule {
-  PackedSchedule { bytes: @bytes[@schedule_offset(entry)..], format: @header.format }
+fn Contents.schedule_at(self, offset: u32) -> PackedSchedule {
+  layout.schedule_at(@bytes, @header.format, offset)
 }
+
+fn Contents.schedule(self, entry: Int) -> PackedSchedule { @schedule_at(@schedule_offset(entry)) }
 
 fn Contents.schedules_of(self, table_id: Int) -> (List<PackedSchedule>, List<Int>) {
   layout.schedules_of(@bytes, @header, @directory, table_id)
@@ -29,21 +58,32 @@ inline fn Contents.tree_at(self, offset: Int) -> Tree {
   Tree.trusted(@bytes[offset..], @header.format)
 }
 
-inline fn Contents.labels_at(self, offset: Int) -> Labels {
-  Labels { bytes: @bytes[offset..], width: @label_width }
+inline fn Contents.labels_at(self, offset: u32) -> Labels {
+  Labels { bytes: @piece_at(offset), width: @label_width }
 }
 
-fn Contents.has_recipe(self, odds: PackedOdds) -> Bool { @bytes[odds.tail] != 0 }
+fn Contents.has_recipe(self, odds: PackedOdds) -> Bool {
+  @header.format is :second and @bytes[odds.tail] != 0
+}
 
 // The odds must have a recipe.
 fn Contents.terms(self, odds: PackedOdds) -> Terms { Terms.trusted(@bytes[odds.tail..]) }
 
 // Returns none if these odds have a tail instead.
-fn Contents.recipe(self, odds: PackedOdds) -> Recipe? { Recipe.read(@bytes[odds.tail..], @parts) }
+fn Contents.recipe(self, odds: PackedOdds) -> Recipe? {
+  if @header.format is :first { none } else { Recipe.read(@piece_at(odds.tail), @parts) }
+}
+
+fn Contents.top(self, odds: PackedOdds) -> Tree? {
+  Tree.within(@piece_at(odds.tree), @header.format)
+}
+
+fn Contents.whole(self, odds: PackedOdds) -> WholeTree? {
+  WholeTree.within(try @top(odds), @piece_at(odds.tail))
+}
 
 fn Contents.whole_tree(self, odds: PackedOdds) -> WholeTree {
-  WholeTree.within(@tree_at(odds.tree), @bytes[odds.tail..])
-    else panic("tails are checked when an image is opened")
+  @whole(odds) else panic("tails are checked when an image is opened")
 }
 
 // Returns an outcome's chance, as a numerator and a denominator that may not be in lowest terms.

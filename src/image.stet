@@ -1,14 +1,15 @@
 // Draws and chances, read straight from a packed image.
 
-part contents, drops, sources, stock, verify
+part contents, drops, sources, stock, verify, proofs/image
 
 import ./chance { Chance }
 import ./coins { Coins, Generator }
 import ./crown
 import ./damaged { Damaged }
+import ./ideal { IdealTree }
 import ./layout { Header, LabelWidth, Labels, PackedOdds, PackedSchedule }
 import ./names { NameIndex, NameList }
-import ./odds { Outcome, nothing }
+import ./odds { Outcome, Positive, nothing }
 import ./parts { Parts, Recipe, Terms }
 import ./ranking { Entry, Ranking }
 import ./shortcuts { Card, Shortcut }
@@ -44,6 +45,7 @@ pub type Image {
   label_width: LabelWidth,
   stock: Stock,
 }
+  claim @contents().is_sound()
 
 // Opens what `compile` returned. All of it is checked now, so that no later call can meet damage.
 pub fn Image.open(take bytes: List<u8>) -> Image fails Damaged {

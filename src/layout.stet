@@ -144,18 +144,55 @@ pub fn schedules_of(
   table_id: Int,
 ) -> (List<PackedSchedule>, List<Int>) {
   from image
+  claim result.1.size == header.regions.size
+  claim every region, class in result.1 {
+    0 <= class < result.0.size
+      and result.0[class] == schedule_in(image, header, directory, table_id, region)
+  }
 
   var schedules = List<PackedSchedule>(), classes = List<Int>(), offsets = Map<u32, Bool>()
-  for entry in header.entry(table_id, 0)..header.entry(table_id + 1, 0) {
-    offset = image.load_le32(directory + 4 * entry)
-    classes.push(offsets.position_or_insert(offset, true))
-    if offsets.size > schedules.size {
-      schedules.push(PackedSchedule { bytes: image[offset..], format: header.format })
+  for region in 0..header.regions.size {
+    invariant classes.size == region and schedules.size == offsets.size
+    invariant every class, schedule in schedules {
+      schedule == schedule_at(image, header.format, offsets.key_at(class))
     }
+
+    invariant every done, class in classes {
+      0 <= class < schedules.size
+        and schedules[class] == schedule_in(image, header, directory, table_id, done)
+    }
+
+    offset = image.load_le32(directory + 4 * header.entry(table_id, region))
+    classes.push(offsets.position_or_insert(offset, true))
+    if offsets.size > schedules.size { schedules.push(schedule_at(image, header.format, offset)) }
   }
 
   (schedules, classes)
 }
+
+// The schedule that the directory has for a table in a region.
+pub spec fn schedule_in(
+  image: [u8],
+  header: Header,
+  directory: Int,
+  table_id: Int,
+  region: Int,
+) -> PackedSchedule {
+  opaque
+
+  schedule_at(
+    image,
+    header.format,
+    word_at(image, directory + 4 * (table_id * header.regions.size + region)),
+  )
+}
+
+pub fn schedule_at(image: [u8], format: Format, offset: u32) -> PackedSchedule {
+  PackedSchedule { bytes: piece_at(image, offset), format }
+}
+
+// An offset that's past the end has no bytes, which no piece is sound with.
+pub inline fn piece_at(image: [u8], offset: u32) -> [u8] { image[min(Int(offset), image.size)..] }
 
 pub spec fn PackedSchedule.count(self) -> Int { @bytes.le32(0) else 0 }
 
@@ -320,4 +357,32 @@ pub fn Labels.has_room_for(self, count: Size) -> Bool {
 pub fn Labels.outcome(self, position: Size) -> Outcome {
   first_bit = position * @width
   u32((@bytes.load_le64(first_bit >> 3) >> (first_bit & 7)) & ((u64(1) << @width) - 1))
+}
+
+// The first few labels, or zeros if they aren't all there.
+pub spec fn Labels.first(self, count: Size) -> [Outcome] {
+  opaque
+
+  claim result.size == count
+  claim every position, found in result { found == @outcome_or_zero(position) }
+
+  range_list(0, count).map(position => @outcome_or_zero(position))
+}
+
+pub spec fn Labels.outcome_or_zero(self, position: Int) -> Outcome {
+  opaque
+
+  if 0 <= position < 1 << 32 and position * @width / 8 + 8 <= @bytes.size {
+    @outcome(position)
+  } else {
+    0
+  }
+}
+
+pub proof fn label_is_there(labels: Labels, count: Size, position: Size) {
+  require position < count <= 1 << 32, labels.has_room_for(count)
+  claim position * labels.width / 8 + 8 <= labels.bytes.size
+  claim labels.first(count)[position] == labels.outcome(position)
+
+  prove position * labels.width <= count * labels.width
 }

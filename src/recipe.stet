@@ -128,6 +128,8 @@ pub type Recipe {
 pub spec fn Recipe.numerator(self, outcome: Int) -> Int {
   opaque
 
+  claim 0 <= result <= @total by { numerator_is_in_range(self, @terms.count(), outcome) }
+
   @numerator_before(@terms.count(), outcome)
 }
 
@@ -214,11 +216,13 @@ pub fn Recipe.ways(self, outcome: Int) -> Int {
 
 // Adds each outcome's numerator to its sum.
 pub fn Recipe.add_to(self, edit sums: [Int]) {
+  claim sums.sum() == (old sums).sum() + @total
   claim every outcome, sum in sums { sum == (old sums)[outcome] + @numerator(outcome) }
 
   var at = 1
   for number in 0..@terms.bytes[0] {
     invariant at == @terms.start(number)
+    invariant sums.sum() == (old sums).sum() + @terms.weight_before(number) * @common
     invariant every outcome, sum in sums {
       sum == (old sums)[outcome] + @numerator_before(number, outcome)
     }
@@ -226,6 +230,7 @@ pub fn Recipe.add_to(self, edit sums: [Int]) {
     (weight, odds_id) = @terms.next(edit at, proof_only(number))
     if @parts.part(odds_id) is some(part) {
       prove part.total == @parts.total_for(odds_id)
+      prove @common / part.total * weight * part.total == weight * @common
       @parts.add_part(odds_id, @common / part.total * weight, edit sums)
     } else {
       sums[odds_id] += @common * weight
@@ -234,6 +239,7 @@ pub fn Recipe.add_to(self, edit sums: [Int]) {
 }
 
 inline fn Parts.add_part(self, odds_id: Int, factor: Int, edit sums: [Int]) {
+  claim sums.sum() == (old sums).sum() + factor * @total_for(odds_id)
   claim every outcome, sum in sums {
     sum == (old sums)[outcome] + factor * @ways_for(odds_id, outcome)
   }
@@ -243,6 +249,7 @@ inline fn Parts.add_part(self, odds_id: Int, factor: Int, edit sums: [Int]) {
   prove part.holds(shares, @outcomes, @ways)
   ways = @ways[part.start..part.end]
   for at, found in @outcomes[part.start..part.end] {
+    invariant sums.sum() == (old sums).sum() + factor * shares[..at].sum(share => share.ways)
     invariant every outcome, sum in sums {
       sum == (old sums)[outcome] + factor * ways_of(shares[..at], outcome)
     }

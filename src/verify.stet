@@ -4,6 +4,7 @@
 part of image
 
 import parallel
+import ./bitmap { Width }
 import ./leaves { Leaves }
 
 // This also checks that the directory is all there.
@@ -19,30 +20,114 @@ fn read_parts(bytes: [u8], header: Header, directory: Size) -> Parts fails Damag
   Parts.read(section, header.outcomes.size) else fail :malformed(offset)
 }
 
+// Each schedule divides up the levels, and each of its bands has sound odds.
+spec fn Contents.is_sound(self) -> Bool {
+  opaque
+
+  every table_id in 0..@header.tables.size {
+    every region in 0..@header.regions.size {
+      @directory + 4 * (table_id * @header.regions.size + region) + 4 <= @bytes.size
+        and @is_sound_schedule(@schedule_in(table_id, region))
+    }
+  }
+}
+
+spec fn Contents.is_sound_schedule(self, schedule: PackedSchedule) -> Bool {
+  schedule.divides(@header.levels)
+    and every index in 0..schedule.count() { @are_sound(schedule.odds_of(index)) }
+}
+
+// The top is that of the ideal tree, whose chances add up to 1, and each outcome that has a chance
+// has one label.
+spec fn Contents.are_sound(self, odds: PackedOdds) -> Bool {
+  opaque
+
+  top = @top(odds) else return false
+  is_tail_sound = if @recipe(odds) is some(recipe) {
+    every outcome in 0..@header.outcomes.size {
+      recipe.numerator(outcome) == 0 or any found in @outcomes_in(odds) { found == outcome }
+    }
+  } else {
+    @whole(odds) is some(whole) and whole.is_right()
+  }
+
+  is_tail_sound
+    and top.is_top_of(@ideal(odds))
+    and are_different(@labels_at(odds.labels), top.size, @header.outcomes.size)
+}
+
+// There are `count` labels, each for a different outcome that exists.
+spec fn are_different(labels: Labels, count: Width, outcome_count: Int) -> Bool {
+  labels.has_room_for(count)
+    and labels.first(count).all_distinct(outcome => outcome)
+    and every outcome in labels.first(count) { outcome < outcome_count }
+}
+
 fn Contents.verify(self) fails Damaged {
+  claim if succeeds { @is_sound() }
+
   var schedules = Set<u32>(), reached = Reached {}, bad_schedule: u32? = none
-  for entry in @directory..@directory + @header.directory_size() by 4 {
-    offset = @bytes.load_le32(entry)
+  spec entry_count = @header.tables.size * @header.regions.size
+  for entry in 0..@header.tables.size * @header.regions.size {
+    invariant bad_schedule is none
+      and every known in schedules { reached.has_all_of(@schedule_at(known), @header.levels) }
+    invariant every done in 0..entry { @is_among(done, schedules) }
+
+    offset = @schedule_offset(entry)
+    prove offset == layout.word_at(@bytes, @directory + 4 * entry)
     if not schedules.add(offset) { continue }
-    schedule = PackedSchedule { bytes: @piece_at(offset), format: @header.format }
+    schedule = @schedule_at(offset)
     if not schedule.is_sound(@header.levels) {
       bad_schedule = offset
       break
     }
 
-    for index in 0..schedule.band_count() { reached.add(schedule.odds(index)) }
+    reached.add_all(schedule)
   }
 
-  batch_size = max(reached.odds.size.ceil_div(64), 256)
-  parallel.each_index(reached.odds.size.ceil_div(batch_size), batch => {
-    var checker = Checker { sums: List.filled(@header.outcomes.size, 0) }
-    for odds in reached.odds.chunk_up_to(batch, batch_size) { checker.check(self, odds) }
-  })
-
+  @verify_odds(reached.odds)
   if bad_schedule is some(offset) { fail :malformed(offset) }
+  proof all_that_is_reached_is_sound(self, schedules, reached)
   if @header.format is :second {
     parallel.each_index(@header.tables.size, table_id => @verify_crown(table_id))
   }
+}
+
+fn Contents.verify_odds(self, all: [PackedOdds]) fails Damaged {
+  claim if succeeds {
+    every odds in all { @are_sound(odds) }
+  }
+
+  batch_size = max(all.size.ceil_div(64), 256)
+  verdicts =
+    parallel.filled_by(all.size.ceil_div(batch_size), batch => @judge_batch(all, batch, batch_size))
+  for verdict in verdicts {
+    if verdict is :damaged(damage) { fail damage }
+  }
+
+  prove every index, odds in all { @are_sound(odds) } by {
+    prove index / batch_size < verdicts.size
+    prove verdicts[index / batch_size] is :sound
+  }
+}
+
+type Verdict = sound | damaged(Damaged)
+
+fn Contents.judge_batch(self, all: [PackedOdds], batch: Size, batch_size: Positive) -> Verdict {
+  claim if result is :sound {
+    every index, odds in all { index / batch_size != batch or @are_sound(odds) }
+  }
+
+  var checker = Checker { sums: List.filled(@header.outcomes.size, 0) }
+  start = batch * batch_size
+  for index in start..min(start + batch_size, all.size) {
+    invariant checker.is_clear(@header.outcomes.size)
+    invariant every done in start..min(index, all.size) { @are_sound(all[done]) }
+
+    checker.check(self, all[index]) catch damage { return :damaged(damage) }
+  }
+
+  :sound
 }
 
 fn Contents.verify_crown(self, table_id: Int) fails Damaged {
@@ -51,17 +136,35 @@ fn Contents.verify_crown(self, table_id: Int) fails Damaged {
   if not @piece_at(offset).starts_with(expected) { fail :malformed(offset) }
 }
 
-// An offset that's past the end has no bytes, which no piece is sound with.
-fn Contents.piece_at(self, offset: u32) -> [u8] { @bytes[min(Int(offset), @bytes.size)..] }
-
 // The odds that schedules lead to. Each is listed at most twice, however often it's shared.
 type Reached {
   odds: List<PackedOdds> = [],
   furthest: PackedOdds = PackedOdds { tree: 0, labels: 0, tail: 0 },
   others: Set<PackedOdds> = Set(),
 }
+  claim every other in @others { @odds.has(other) }
+
+spec fn Reached.has_all_of(self, schedule: PackedSchedule, levels: Levels) -> Bool {
+  schedule.divides(levels)
+    and every index in 0..schedule.count() { @odds.has(schedule.odds_of(index)) }
+}
+
+fn Reached.add_all(edit self, schedule: PackedSchedule) {
+  claim every odds: PackedOdds { @odds.has(odds) or not (old @odds).has(odds) }
+  claim every index in 0..schedule.count() { @odds.has(schedule.odds_of(index)) }
+
+  for index in 0..schedule.band_count() {
+    invariant every odds: PackedOdds { @odds.has(odds) or not (old @odds).has(odds) }
+    invariant every done in 0..index { @odds.has(schedule.odds_of(done)) }
+
+    @add(schedule.odds(index))
+  }
+}
 
 fn Reached.add(edit self, odds: PackedOdds) {
+  claim @odds.has(odds)
+    and every other: PackedOdds { @odds.has(other) or not (old @odds).has(other) }
+
   // Most have a piece that's further on than any so far, so they must be new, and need no hashing.
   furthest = PackedOdds {
     tree: max(odds.tree, @furthest.tree),
@@ -76,13 +179,21 @@ fn Reached.add(edit self, odds: PackedOdds) {
 // `sums` is by outcome, and is all zeros between checks.
 type Checker { sums: List<Int>, leaves: Leaves = Leaves(), ways: List<Int> = [] }
 
+spec fn Checker.is_clear(self, outcome_count: Int) -> Bool {
+  @sums.size == outcome_count and every sum in @sums { sum == 0 }
+}
+
 fn Checker.check(edit self, contents: Contents, odds: PackedOdds) fails Damaged {
-  top = Tree.within(contents.piece_at(odds.tree), contents.header.format)
-    else fail :malformed(odds.tree)
-  labels = Labels { bytes: contents.piece_at(odds.labels), width: contents.header.label_width() }
-  if contents.header.format is :second
-      and Recipe.read(contents.piece_at(odds.tail), contents.parts) is some(recipe) {
+  proved require @is_clear(contents.header.outcomes.size)
+  claim if succeeds {
+    contents.are_sound(odds) and @is_clear(contents.header.outcomes.size)
+  }
+
+  top = contents.top(odds) else fail :malformed(odds.tree)
+  labels = contents.labels_at(odds.labels)
+  if contents.recipe(odds) is some(recipe) {
     if not @find_ways(recipe, labels, top.size) { fail :malformed(odds.labels) }
+    prove IdealTree { ways: @ways, total: recipe.total } == contents.ideal(odds)
     if not top.has_chances(@ways, recipe.total, tree.top_depth(top.size), edit @leaves) {
       fail :malformed(odds.tree)
     }
@@ -90,42 +201,109 @@ fn Checker.check(edit self, contents: Contents, odds: PackedOdds) fails Damaged 
     return
   }
 
-  whole = WholeTree.within(top, contents.piece_at(odds.tail)) else fail :malformed(odds.tail)
+  whole = contents.whole(odds) else fail :malformed(odds.tail)
   if not whole.is_sound(edit @leaves) { fail :malformed(odds.tree) }
-  if not @are_sound(labels, top.size) { fail :malformed(odds.labels) }
+  if not has_different_labels(labels, top.size, edit @sums) { fail :malformed(odds.labels) }
 }
 
 // Lists the numerator of each label. Returns false unless the labels are all of the recipe's
-// outcomes, once each and likeliest first.
-fn Checker.find_ways(edit self, recipe: Recipe, labels: Labels, count: Size) -> Bool {
-  claim if result { @ways.size == count }
+// outcomes, once each.
+fn Checker.find_ways(edit self, recipe: Recipe, labels: Labels, count: Width) -> Bool {
+  spec outcomes = labels.first(count)
+
+  proved require @is_clear(@sums.size)
+  claim if result {
+    @is_clear(old @sums.size) and are_different(labels, count, @sums.size)
+  }
+
+  claim if result { @ways == outcomes.map(outcome => recipe.numerator(outcome)) }
+  claim if result {
+    every outcome in 0..@sums.size {
+      recipe.numerator(outcome) == 0 or any found in outcomes { found == outcome }
+    }
+  }
 
   if count > @sums.size or not labels.has_room_for(count) { return false }
   @ways.grow_to(count, 0)
   @ways.truncate(count)
-  edit sums = @sums[..]
-  recipe.add_to(edit sums)
+  recipe.add_to(edit @sums)
+  take_sums(labels, recipe.total, edit @sums, edit @ways)
+}
 
-  var left: Int = recipe.total, previous: Int = recipe.total
-  for position, edit ways in @ways {
-    edit sum = sums.get(labels.outcome(position)) else return false
-    ways = replace(edit sum, 0)
-    if not 0 < ways <= previous { return false }
-    left -= ways
-    previous = ways
+fn take_sums(labels: Labels, total: Int, edit sums: [Int], edit ways: [Int]) -> Bool {
+  spec outcomes = labels.first(old ways.size)
+
+  proved require 0 < ways.size < 1 << 32, labels.has_room_for(ways.size)
+  proved require sums.sum() == total, every sum in sums { sum >= 0 }
+  claim if result {
+    are_different(labels, ways.size, sums.size) and every sum in sums { sum == 0 }
+  }
+
+  claim if result {
+    every position, outcome in outcomes { (old sums).get(outcome) == ways[position] }
+  }
+
+  claim if result {
+    every outcome, sum in old sums {
+      sum == 0 or any found in outcomes { found == outcome }
+    }
+  }
+
+  var left = total
+  for position in 0..ways.size {
+    invariant left == sums.sum() and every sum in sums { sum >= 0 }
+    invariant every done in 0..position {
+      sums.get(outcomes[done]) == 0
+        and (old sums).get(outcomes[done]) == ways[done]
+        and every earlier in 0..done { outcomes[earlier] != outcomes[done] }
+    }
+
+    invariant every other, sum in sums {
+      sum == (old sums)[other] or any done in 0..position { outcomes[done] == other }
+    }
+
+    proof layout.label_is_there(labels, ways.size, position)
+    outcome = labels.outcome(position)
+    if outcome >= sums.size or sums[outcome] == 0 { return false }
+    ways[position] = replace(edit sums[outcome], 0)
+    left -= ways[position]
   }
 
   left == 0
 }
 
-// Says whether there are `count` labels, each for a different outcome that exists.
-fn Checker.are_sound(edit self, labels: Labels, count: Size) -> Bool {
-  if not labels.has_room_for(count) { return false }
-  for position in 0..count {
-    edit mark = @sums.get(labels.outcome(position)) else return false
-    if replace(edit mark, 1) != 0 { return false }
+fn has_different_labels(labels: Labels, count: Width, edit marks: [Int]) -> Bool {
+  spec outcomes = labels.first(count)
+
+  proved require every mark in marks { mark == 0 }
+  claim if result {
+    are_different(labels, count, marks.size) and every mark in marks { mark == 0 }
   }
 
-  for position in 0..count { @sums[labels.outcome(position)] = 0 }
+  if not labels.has_room_for(count) { return false }
+  for position in 0..count {
+    invariant every done in 0..position {
+      marks.get(outcomes[done]) == 1
+        and every earlier in 0..done { outcomes[earlier] != outcomes[done] }
+    }
+
+    invariant every other, mark in marks {
+      mark == 0 or any done in 0..position { outcomes[done] == other }
+    }
+
+    proof layout.label_is_there(labels, count, position)
+    outcome = labels.outcome(position)
+    if outcome >= marks.size or replace(edit marks[outcome], 1) != 0 { return false }
+  }
+
+  for position in 0..count {
+    invariant every other, mark in marks {
+      mark == 0 or any left in position..count { outcomes[left] == other }
+    }
+
+    proof layout.label_is_there(labels, count, position)
+    marks[labels.outcome(position)] = 0
+  }
+
   true
 }

@@ -30,6 +30,21 @@ proof fn sums_of_rows(recipe: Recipe, count: Int, outcome: Int) {
   if count > 0 { sums_of_rows(recipe, count - 1, outcome) }
 }
 
+proof fn numerator_is_in_range(recipe: Recipe, end: Int, outcome: Int) {
+  require end <= recipe.terms.count()
+  claim 0
+    <= recipe.numerator_before(end, outcome)
+    <= recipe.terms.weight_before(end) * recipe.common
+
+  if end > 0 {
+    numerator_is_in_range(recipe, end - 1, outcome)
+    row = recipe.terms.row(end - 1, recipe.parts, outcome)
+    prove row.ways <= row.total
+    prove recipe.common / row.total * row.weight * row.total == row.weight * recipe.common
+    prove 0 <= row.over(recipe.common) <= row.weight * recipe.common
+  }
+}
+
 spec fn next_outcome(shares: [Share]) -> Int {
   if shares.last() is some(last) { last.outcome + 1 } else { 0 }
 }
