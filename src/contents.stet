@@ -15,6 +15,11 @@ spec fn Contents.schedule_in(self, table_id: Int, region: Int) -> PackedSchedule
   layout.schedule_in(@bytes, @header, @directory, table_id, region)
 }
 
+// The odds that the image has for a place.
+spec fn Contents.odds_at(self, table_id: Int, region: Int, level: Int) -> PackedOdds {
+  @schedule_in(table_id, region).odds_for(level)
+}
+
 // The outcome at each position of some odds.
 spec fn Contents.outcomes_in(self, odds: PackedOdds) -> [Outcome] {
   top = @top(odds) else return []
@@ -44,7 +49,15 @@ fn Contents.schedule_at(self, offset: u32) -> PackedSchedule {
   layout.schedule_at(@bytes, @header.format, offset)
 }
 
-fn Contents.schedule(self, entry: Int) -> PackedSchedule { @schedule_at(@schedule_offset(entry)) }
+fn Contents.look_up(self, table_id: u32, region: u32, level: Int) -> PackedOdds {
+  proved require @is_sound(), table_id < @header.tables.size, region < @header.regions.size
+  claim result == @odds_at(table_id, region, level) and @are_sound(result)
+
+  proof schedule_is_sound(self, table_id, region)
+  schedule = @schedule_at(@schedule_offset(@header.entry(table_id, region)))
+  prove schedule == @schedule_in(table_id, region)
+  schedule.odds_at(level)
+}
 
 fn Contents.schedules_of(self, table_id: Int) -> (List<PackedSchedule>, List<Int>) {
   layout.schedules_of(@bytes, @header, @directory, table_id)

@@ -12,18 +12,34 @@ pub type Drops {
   labels: u32,
   crown_bytes: [u8],
 } where crown_bytes.size == crown.packed_size
+  claim @table_id < @image.header.tables.size and @region < @image.header.regions.size
+  claim @tree == @packed_odds().tree and @labels == @packed_odds().labels
+
+spec fn Drops.packed_odds(self) -> PackedOdds {
+  @image.contents().odds_at(@table_id, @region, @level)
+}
 
 const cache_line = 64
 
 // Finds what a table drops in one region at one level.
 pub inline fn Image.drops(self, table_name: Str, region: Str, level: Int) -> Drops fails Unknown {
   from self
+  claim succeeds
+    == (@header.tables.has(table_name)
+      and @header.regions.has(region)
+      and @header.levels.has(level))
+  claim if succeeds {
+    identical(result.image, self)
+      and @header.tables.position(table_name) == Int(result.table_id)
+      and @header.regions.position(region) == Int(result.region)
+      and result.level == level
+  }
 
   card = @cards.find(table_name, @header.tables) else fail :no_table(table_name)
   region_id = @region_index.find(region, @header.regions) else fail :no_region(region)
   if not @header.levels.has(level) { fail :no_level(level) }
-  (tree, labels) = card.find(region_id, level - @header.levels.first, @unusual_shortcuts)
-    else @look_up(card.table_id, region_id, level)
+  prove @contents().has_card(card.table_id, card, @unusual_shortcuts)
+  (tree, labels) = @pieces_at(card, region_id, level)
 
   crown_bytes = if @header.format is :first {
     crown.empty[..]
@@ -42,13 +58,36 @@ pub inline fn Image.drops(self, table_name: Str, region: Str, level: Int) -> Dro
   }
 }
 
-fn Image.look_up(self, table_id: Int, region: Int, level: Int) -> (u32, u32) {
-  odds = @contents().schedule(@header.entry(table_id, region)).odds_at(level)
+inline fn Image.pieces_at(self, card: Card, region: u32, level: Int) -> (u32, u32) {
+  spec schedule = @contents().schedule_in(card.table_id, region)
+
+  proved require @contents().has_card(card.table_id, card, @unusual_shortcuts)
+  proved require card.table_id < @header.tables.size,
+    region < @header.regions.size,
+    @header.levels.has(level)
+  claim result == (schedule.odds_for(level).tree, schedule.odds_for(level).labels)
+
+  proof shortcuts.a_card_finds_the_place(
+    card, region, level, @unusual_shortcuts, schedule, @header.levels,
+  )
+  if card.find(region, level - @header.levels.first, @unusual_shortcuts) is some(found) {
+    return found
+  }
+
+  odds = @look_up(card.table_id, region, level)
   (odds.tree, odds.labels)
 }
 
+fn Image.look_up(self, table_id: u32, region: u32, level: Int) -> PackedOdds {
+  proved require table_id < @header.tables.size, region < @header.regions.size
+
+  @contents().look_up(table_id, region, level)
+}
+
 fn Drops.odds(self) -> PackedOdds {
-  @image.contents().schedule(@image.header.entry(@table_id, @region)).odds_at(@level)
+  claim result == @packed_odds() and @image.contents().are_sound(result)
+
+  @image.look_up(@table_id, @region, @level)
 }
 
 // Returns the name of the item that drops, or none if nothing does.

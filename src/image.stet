@@ -46,6 +46,12 @@ pub type Image {
   stock: Stock,
 }
   claim @contents().is_sound()
+  claim identical(@cards.names, @header.tables) and identical(@region_index.names, @header.regions)
+  claim identical(@outcome_names.names, @header.outcomes)
+  claim every region, number in @region_index.values { number == region }
+  claim every table_id, card in @cards.values {
+    @contents().has_card(table_id, card, @unusual_shortcuts)
+  }
 
 // Opens what `compile` returned. All of it is checked now, so that no later call can meet damage.
 pub fn Image.open(take bytes: List<u8>) -> Image fails Damaged {
@@ -74,13 +80,37 @@ pub fn Image.open(take bytes: List<u8>) -> Image fails Damaged {
   }
 }
 
+spec fn Contents.has_card(self, table_id: Int, card: Card, unusual: [Shortcut]) -> Bool {
+  card.table_id == table_id and every region in 0..@header.regions.size {
+    card.agrees_with(region, unusual, @schedule_in(table_id, region), @header.levels)
+  }
+}
+
 fn Contents.cards(self) -> (List<Card>, List<Shortcut>) {
+  proved require @is_sound()
+  claim every table_id, card in result.0 { @has_card(table_id, card, result.1) }
+
   var cards = List<Card>(), unusual = List<Shortcut>()
-  for table_id in 0..@header.tables.size { cards.push(@card(table_id, edit unusual)) }
+  for table_id in 0..@header.tables.size {
+    invariant cards.size == table_id
+      and every done, card in cards { @has_card(done, card, unusual) }
+
+    cards.push(@card(table_id, edit unusual))
+  }
+
   (cards, unusual)
 }
 
 fn Contents.card(self, table_id: Int, edit unusual: List<Shortcut>) -> Card {
+  proved require @is_sound(), 0 <= table_id < @header.tables.size
+  claim @has_card(table_id, result, unusual) and (old unusual).is_prefix_of(unusual)
+
+  prove every region in 0..@header.regions.size {
+    @schedule_in(table_id, region).divides(@header.levels)
+  } by {
+    schedule_is_sound(self, table_id, region)
+  }
+
   (schedules, classes) = @schedules_of(table_id)
   offset = if @header.format is :first { u32(0) } else { @crown_offset(table_id) }
   Card(u32(table_id), offset, schedules, classes, @header.levels, edit unusual)

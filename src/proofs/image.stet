@@ -35,3 +35,17 @@ proof fn all_that_is_reached_is_sound(contents: Contents, offsets: Set<u32>, rea
     prove reached.has_all_of(contents.schedule_in(table_id, region), contents.header.levels)
   }
 }
+
+proof fn schedule_is_sound(contents: Contents, table_id: Int, region: Int) {
+  spec schedule = contents.schedule_in(table_id, region)
+
+  require contents.is_sound(),
+    0 <= table_id < contents.header.tables.size,
+    0 <= region < contents.header.regions.size
+
+  claim contents.is_sound_schedule(schedule)
+  claim contents.directory + 4 * (table_id * contents.header.regions.size + region) + 4
+    <= contents.bytes.size
+
+  unfold contents.is_sound()
+}
