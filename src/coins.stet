@@ -47,6 +47,11 @@ internal fn Coins.flip(edit self) -> Int {
   side
 }
 
+// The first few of 64 flips, as a number.
+pub spec fn first_flips(flips: u64, count: Int) -> Int {
+  if 0 < count <= 64 { flips >> (64 - count) } else { 0 }
+}
+
 // Returns 64 bits of two joined words, after skipping the highest few.
 fn window(high: u64, low: u64, skipped: Int) -> u64 {
   require 0 <= skipped < 64

@@ -14,6 +14,13 @@ pub type Drops {
 } where crown_bytes.size == crown.packed_size
   claim @table_id < @image.header.tables.size and @region < @image.header.regions.size
   claim @tree == @packed_odds().tree and @labels == @packed_odds().labels
+  claim @crown_bytes == crown.empty
+    or crown.suits(
+      @crown_bytes,
+      @image.bytes,
+      @image.contents().schedule_in(@table_id, @region),
+      @image.label_width,
+    )
 
 spec fn Drops.packed_odds(self) -> PackedOdds {
   @image.contents().odds_at(@table_id, @region, @level)

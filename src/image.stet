@@ -48,6 +48,8 @@ pub type Image {
   claim @contents().is_sound()
   claim identical(@cards.names, @header.tables) and identical(@region_index.names, @header.regions)
   claim identical(@outcome_names.names, @header.outcomes)
+  claim @header.format is :first
+    or every table_id, card in @cards.values { @contents().has_crown(table_id, card.crown) }
   claim every region, number in @region_index.values { number == region }
   claim every table_id, card in @cards.values {
     @contents().has_card(table_id, card, @unusual_shortcuts)
@@ -61,7 +63,7 @@ pub fn Image.open(take bytes: List<u8>) -> Image fails Damaged {
   contents = Contents { bytes, header, directory, parts, label_width }
   contents.verify()
 
-  (cards, unusual_shortcuts) = contents.cards()
+  (cards, unusual_shortcuts) = contents.cards(contents.verify_crowns())
   Image {
     cards: NameIndex(header.tables, Card {}, cards),
     unusual_shortcuts,
@@ -86,24 +88,28 @@ spec fn Contents.has_card(self, table_id: Int, card: Card, unusual: [Shortcut]) 
   }
 }
 
-fn Contents.cards(self) -> (List<Card>, List<Shortcut>) {
+fn Contents.cards(self, crowns: [u32]) -> (List<Card>, List<Shortcut>) {
   proved require @is_sound()
-  claim every table_id, card in result.0 { @has_card(table_id, card, result.1) }
+  claim every table_id, card in result.0 {
+    @has_card(table_id, card, result.1) and crowns.get(table_id) == card.crown
+  }
 
   var cards = List<Card>(), unusual = List<Shortcut>()
   for table_id in 0..@header.tables.size {
-    invariant cards.size == table_id
-      and every done, card in cards { @has_card(done, card, unusual) }
+    invariant cards.size == table_id and every done, card in cards {
+      @has_card(done, card, unusual) and crowns.get(done) == card.crown
+    }
 
-    cards.push(@card(table_id, edit unusual))
+    cards.push(@card(table_id, crowns[table_id], edit unusual))
   }
 
   (cards, unusual)
 }
 
-fn Contents.card(self, table_id: Int, edit unusual: List<Shortcut>) -> Card {
+fn Contents.card(self, table_id: Int, crown_offset: u32, edit unusual: List<Shortcut>) -> Card {
   proved require @is_sound(), 0 <= table_id < @header.tables.size
   claim @has_card(table_id, result, unusual) and (old unusual).is_prefix_of(unusual)
+  claim result.crown == crown_offset
 
   prove every region in 0..@header.regions.size {
     @schedule_in(table_id, region).divides(@header.levels)
@@ -112,8 +118,7 @@ fn Contents.card(self, table_id: Int, edit unusual: List<Shortcut>) -> Card {
   }
 
   (schedules, classes) = @schedules_of(table_id)
-  offset = if @header.format is :first { u32(0) } else { @crown_offset(table_id) }
-  Card(u32(table_id), offset, schedules, classes, @header.levels, edit unusual)
+  Card(u32(table_id), crown_offset, schedules, classes, @header.levels, edit unusual)
 }
 
 pub fn Image.levels(self) -> Levels { @header.levels }

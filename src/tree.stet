@@ -253,6 +253,20 @@ inline fn Tree.leaves_at(self, depth: Depth) -> Bitmap {
 
 fn Tree.ended_by(self, depth: Int) -> Int { @bytes.load_le16(2 * depth) }
 
+// Returns the series of flips that ends at an outcome's leaf at this depth, if it has one.
+pub inline fn Tree.series_of(self, depth: Int, position: Int) -> Int? {
+  require 0 <= depth <= quick_depth, 0 <= position < 64
+
+  if @size == 1 or depth == 0 {
+    return if @size == 1 and depth == 0 and position == 0 { 0 } else { none }
+  }
+
+  word = @leaves_at(depth).word(0)
+  if (word >> position) & 1 == 0 { return none }
+  (@ended_by(depth - 1) >> (quick_depth - depth))
+    + (word & ((u64(1) <<% position) -% 1)).count_ones()
+}
+
 // A leaf has its outcome. Branches are at the top's last depth, and count from the left.
 pub type Node = leaf(Int) | branch(Int)
 

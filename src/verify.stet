@@ -88,9 +88,6 @@ fn Contents.verify(self) fails Damaged {
   @verify_odds(reached.odds)
   if bad_schedule is some(offset) { fail :malformed(offset) }
   proof all_that_is_reached_is_sound(self, schedules, reached)
-  if @header.format is :second {
-    parallel.each_index(@header.tables.size, table_id => @verify_crown(table_id))
-  }
 }
 
 fn Contents.verify_odds(self, all: [PackedOdds]) fails Damaged {
@@ -130,10 +127,44 @@ fn Contents.judge_batch(self, all: [PackedOdds], batch: Size, batch_size: Positi
   :sound
 }
 
-fn Contents.verify_crown(self, table_id: Int) fails Damaged {
+spec fn Contents.has_crown(self, table_id: Int, offset: u32) -> Bool {
+  offset + crown.packed_size <= @bytes.size and every region in 0..@header.regions.size {
+    crown.suits(
+      @bytes[offset..offset + crown.packed_size],
+      @bytes,
+      @schedule_in(table_id, region),
+      @label_width,
+    )
+  }
+}
+
+// Returns the offset of each table's crown, or zeros in the first format, which has none.
+fn Contents.verify_crowns(self) -> List<u32> fails Damaged {
+  claim if succeeds { result.size == @header.tables.size }
+  claim if succeeds and @header.format is :second {
+    every table_id, offset in result { @has_crown(table_id, offset) }
+  }
+
+  if @header.format is :first { return List.filled(@header.tables.size, u32(0)) }
+  found = parallel.filled_by(@header.tables.size, table_id => @sound_crown(table_id))
+  var offsets = List<u32>()
+  for table_id, offset in found {
+    invariant offsets.size == table_id and every done, own in offsets { @has_crown(done, own) }
+
+    offsets.push(offset else fail :malformed(@crown_offset(table_id)))
+  }
+
+  offsets
+}
+
+fn Contents.sound_crown(self, table_id: Int) -> u32? {
+  claim if result is some(found) { @has_crown(table_id, found) }
+
   expected = crown.encode(@bytes, @schedules_of(table_id).0, @label_width)
   offset = @crown_offset(table_id)
-  if not @piece_at(offset).starts_with(expected) { fail :malformed(offset) }
+  if not @piece_at(offset).starts_with(expected) { return none }
+  prove @bytes[offset..offset + crown.packed_size] == expected
+  offset
 }
 
 // The odds that schedules lead to. Each is listed at most twice, however often it's shared.

@@ -34,3 +34,24 @@ proof fn shifting_back_loses_little(word: u64, shift: Int) {
   require 0 <= shift < 64
   claim 0 <= word - ((word >> shift) <<% shift) < 1 << shift by bits
 }
+
+pub proof fn series_ends_at_the_leaf(top: Tree, tree: IdealTree, depth: Int, position: Int) {
+  require top.is_top_of(tree), 0 <= depth <= quick_depth, 0 <= position < 64
+  claim if top.series_of(depth, position) is some(series) {
+    tree.has_leaf(depth, series, position) and position < top.size
+  }
+
+  unfold top.is_top_of(tree)
+  ideal.root_is_a_leaf_if_alone(tree)
+  if top.size > 1 and depth > 0 {
+    row_is_all_there(top, depth)
+    word = top.leaves_at(depth).word(0)
+    bitmap.each_word_matches(top.leaves_at(depth), tree.leaves(depth), 0)
+    prove bits.bit(word, position) == bits.digit_at(tree.leaves(depth), position)
+    bits.counting_a_match(word, tree.leaves(depth), 0, position)
+    bits.masking_counts_the_low_ones(word, position)
+    prove top.ended_by(depth - 1) >> (quick_depth - depth) == 2 * tree.ended(depth - 1) by {
+      cases depth
+    }
+  }
+}
