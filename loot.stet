@@ -9,6 +9,7 @@ pub module
 import ./src/chance
 import ./src/coins
 import ./src/damaged
+import ./src/ideal
 import ./src/image
 import ./src/pack { pack }
 import ./src/parse { parse }
@@ -31,6 +32,10 @@ pub type Refusal = refusal.Refusal
 pub type Place = refusal.Place
 pub type Damaged = damaged.Damaged
 pub type Unknown = image.Unknown
+
+// Only claims use these two.
+pub type IdealTree = ideal.IdealTree
+pub type Series = coins.Series
 
 // Turns the text of some tables into the bytes of an image, which `Image.open` reads. The same text
 // always gives the same bytes.

@@ -5,7 +5,7 @@
 
 part proofs/bitmap
 
-import ./bits { bit, digit_at, ones_below }
+import ./bits { bit, digit_at, is_nth_one, ones_below }
 
 const block_words = 8
 
@@ -101,34 +101,87 @@ pub inline fn Bitmap.has_words(
   @width % 8 == 0 or @bytes[packed_size(@width) - 1] >> (@width % 8) == 0
 }
 
-pub fn Bitmap.count_ones(self) -> Int {
+pub fn Bitmap.count_ones(self, row: ProofOnly<List<Int>>) -> Int {
+  proved require @holds(row)
+  claim never panics
+  claim result == bits.ones_before(row, row.size)
+
+  proof all_ones_are_inside(self, row)
   block = last_block(@width)
   var ones = @ones_before(block)
-  for index in block * block_words..@width.ceil_div(64) { ones += @word(index).count_ones() }
+  for index in block * block_words..@width.ceil_div(64) {
+    invariant ones == bits.ones_before(row, 64 * index)
+
+    proof masked_word_counts(self, row, index)
+    ones += @word(index).count_ones()
+  }
+
+  proof bits.zeros_add_nothing(row, @width, 64 * @width.ceil_div(64))
   ones
 }
 
-// Returns the position of the one that has `rank` ones before it. The row must have such a one.
-pub inline fn Bitmap.select(self, rank: Int) -> Int {
+// Returns the position of the one that has `rank` ones before it.
+pub inline fn Bitmap.select(self, rank: Int, row: ProofOnly<List<Int>>) -> Int {
+  proved require @holds(row), 0 <= rank < bits.ones_before(row, row.size)
+  claim never panics
+  claim is_nth_one(row, rank, result)
+
   // Whatever lies past the row's end comes after that one, so it needn't be masked.
-  if @width <= 64 { return select_in_word(@bytes.load_le64(0), rank) }
-  if @width <= 128 { return select_in_pair(@bytes, rank) }
-  @select_wide(rank)
+  if @width <= 64 {
+    proof all_ones_are_inside(self, row)
+    proof one_is_in_this_word(self, row, 0, rank)
+    return select_in_word(@bytes.load_le64(0), rank)
+  }
+
+  if @width <= 128 { return select_in_pair(@bytes, rank, proof_only(@width), row) }
+  @select_wide(rank, row)
 }
 
 // This is `select` for a row of up to 128 bits, which has 16 bytes that can be read.
-pub inline fn select_in_pair(bytes: [u8], rank: Int) -> Int {
+pub inline fn select_in_pair(
+  bytes: [u8],
+  rank: Int,
+  width: ProofOnly<Width>,
+  row: ProofOnly<List<Int>>,
+) -> Int {
+  spec pair = Bitmap { bytes, width }
+
   require bytes.size >= 16
+  proved require width <= 128, pair.holds(row), 0 <= rank < bits.ones_before(row, row.size)
+  claim never panics
+  claim is_nth_one(row, rank, result)
+
+  proof {
+    all_ones_are_inside(pair, row)
+    if width > 64 { whole_word_counts(pair, row, 0) }
+    one_is_in_this_word(pair, row, Int(width > 64 and bits.ones_before(row, 64) <= rank), rank)
+  }
 
   ones = bytes.load_le64(0).count_ones()
   index = Int(ones <= rank)
+  prove ones & -index == if index == 1 { ones } else { 0 }
   64 * index + select_in_word(bytes.load_le64(8 * index), rank - (ones & -index))
 }
 
-inline fn Bitmap.select_wide(self, rank: Int) -> Int {
+inline fn Bitmap.select_wide(self, rank: Int, row: ProofOnly<List<Int>>) -> Int {
+  proved require @holds(row), 0 <= rank < bits.ones_before(row, row.size)
+  claim never panics
+  claim is_nth_one(row, rank, result)
+
+  proof all_ones_are_inside(self, row)
   var block = 0, candidates = last_block(@width) + 1
   while candidates > 1 {
+    invariant block >= 0 and candidates >= 1 and block + candidates <= last_block(@width) + 1
+    invariant bits.ones_before(row, 512 * block)
+      <= rank
+      < bits.ones_before(row, min(512 * (block + candidates), @width))
+
     half = candidates / 2
+    proof bits.ones_only_add_up(
+      row,
+      512 * (block + half),
+      min(512 * (block + candidates - half), @width),
+    )
     block += half * Int(@ones_before(block + half) <= rank)
     candidates -= half
   }
@@ -136,14 +189,25 @@ inline fn Bitmap.select_wide(self, rank: Int) -> Int {
   // Reading all of the block is quicker than stopping at the right word, which can't be predicted.
   rank_in_block = rank - @ones_before(block)
   first = block * block_words
+  last = min(first + block_words - 1, (@width - 1) / 64)
+  spec base = bits.ones_before(row, 64 * first)
   var index = first, ones = 0, skipped = 0
-  for earlier in first..min(first + block_words - 1, (@width - 1) / 64) {
+  for earlier in first..last {
+    invariant first <= index <= earlier and 0 <= skipped <= min(ones, rank_in_block)
+    invariant base + ones == bits.ones_before(row, 64 * earlier)
+    invariant base + skipped == bits.ones_before(row, 64 * index)
+    invariant index == earlier
+      or (rank_in_block < ones and rank < bits.ones_before(row, 64 * index + 64))
+
+    proof whole_word_counts(self, row, earlier)
     ones += @unmasked_word(earlier).count_ones()
     is_passed = Int(ones <= rank_in_block)
+    prove ones & -is_passed == if is_passed == 1 { ones } else { 0 }
     index += is_passed
     skipped = max(skipped, ones & -is_passed)
   }
 
+  proof one_is_in_this_word(self, row, index, rank)
   64 * index + select_in_word(@unmasked_word(index), rank_in_block - skipped)
 }
 
@@ -173,9 +237,9 @@ const high_bits: u64 = 0x8080_8080_8080_8080
 // the bit, so there's no branch to mispredict (Vigna, "Broadword implementation of rank/select").
 inline fn select_in_word(word: u64, rank: Int) -> Int {
   require 0 <= rank < 64
-  claim if rank < word.count_ones() {
-    0 <= result < 64 and bit(word, result) == 1 and ones_below(word, result) == rank
-  }
+  proved require rank < word.count_ones()
+  claim never panics
+  claim 0 <= result < 64 and bit(word, result) == 1 and ones_below(word, result) == rank
 
   running = running_counts(word)
   proof bits.counting_all_the_ones(word)
@@ -191,6 +255,7 @@ inline fn select_in_word(word: u64, rank: Int) -> Int {
 
 // Each byte of the result counts the word's ones up to the end of that byte.
 inline fn running_counts(word: u64) -> u64 {
+  claim never panics
   claim every byte in 0..8 { byte_of(result, byte) == ones_below(word, 8 * byte + 8) }
   claim every byte in 0..7 { byte_of(result, byte) <= byte_of(result, byte + 1) }
 
@@ -219,20 +284,21 @@ inline fn byte_counts(word: u64) -> u64 {
 // Returns how many of the running counts are at most `rank`.
 inline fn count_passed(running: u64, rank: Int) -> Int {
   require 0 <= rank < 64
-  claim if rank < byte_of(running, 7) <= 64
-      and (every byte in 0..7 { byte_of(running, byte) <= byte_of(running, byte + 1) }) {
-    0 <= result < 8 and every byte in 0..8 { (byte < result) == (byte_of(running, byte) <= rank) }
-  } by bits
+  proved require rank < byte_of(running, 7) <= 64,
+    every byte in 0..7 { byte_of(running, byte) <= byte_of(running, byte + 1) }
+  claim never panics
+  claim 0 <= result < 8
+    and every byte in 0..8 { (byte < result) == (byte_of(running, byte) <= rank) } by bits
 
   ((((u64(rank) *% each_byte) | high_bits) -% running) & high_bits).count_ones()
 }
 
 inline fn select_in_byte(byte: u64, rank: Int) -> Int {
-  claim if byte < 256 and 0 <= rank < ones_below(byte, 8) {
-    0 <= result < 8 and bit(byte, result) == 1 and ones_below(byte, result) == rank
-  }
+  proved require byte < 256, 0 <= rank < ones_below(byte, 8)
+  claim never panics
+  claim 0 <= result < 8 and bit(byte, result) == 1 and ones_below(byte, result) == rank
 
-  proof if byte < 256 and 0 <= rank < ones_below(byte, 8) { table_has_the_ones(byte, rank) }
+  proof table_has_the_ones(byte, rank)
   table_entry(u8.wrap(byte), rank)
 }
 

@@ -4,6 +4,9 @@ fn has_bit(words: [u64], position: Int) -> Bool {
   (words[position / 64] >> (position % 64)) & 1 == 1
 }
 
+// Tests don't keep proof-only values.
+fn unproved() -> ProofOnly<List<Int>> { proof_only([]) }
+
 test "a word's ones are found in order" (word: u64) {
   ones = List.filled_by(64, bit => bit).filter(bit => has_bit([word], bit))
   expect List.filled_by(ones.size, rank => select_in_word(word, rank)) == ones
@@ -26,8 +29,8 @@ test "a row's ones are counted and found, at the edges of bytes, words and block
 
   bytes.grow_by(slack, 0xff)
   row = Bitmap { bytes, width }
-  expect row.count_ones() == ones.size
-  expect List.filled_by(ones.size, rank => row.select(rank)) == ones
+  expect row.count_ones(unproved()) == ones.size
+  expect List.filled_by(ones.size, rank => row.select(rank, unproved())) == ones
   expect List.filled_by(words.size, index => row.word(index)) == words
 }
 

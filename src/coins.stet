@@ -16,6 +16,16 @@ pub unique type Coins<G: Generator> {
   current: u64,
   following: u64,
   pub readonly flips: u64 = 0,  // This counts the flips that have been used.
+  pub readonly drawn: ProofOnly<Series> = proof_only(Series {}),  // This draw has used these.
+}
+
+// Some flips, as a binary number with the first in its highest digit.
+pub spec data Series { length: Int = 0, value: Int = 0 }
+
+pub spec fn Series.plus(self, flips: u64, count: Int) -> Series {
+  require count >= 0
+
+  Series { length: @length + count, value: @value * (1 << count) + first_flips(flips, count) }
 }
 
 pub fn Coins.new(take generator: G) -> Coins<G> {
@@ -25,13 +35,26 @@ pub fn Coins.new(take generator: G) -> Coins<G> {
   Coins { generator: source, current, following }
 }
 
+// This is only for proofs, and does nothing when it's run.
+internal inline fn Coins.start_draw(edit self) { @drawn = proof_only(Series {}) }
+
+// How many flips had been used when this draw started.
+pub spec fn Coins.start(self) -> Int { @flips - @drawn.length }
+
 // Returns the next 64 flips, with the first in the highest bit, and doesn't use them up.
 internal fn Coins.peek(self) -> u64 { window(@current, @following, Int(@flips % 64)) }
 
 internal fn Coins.spend(edit self, count: Int) {
   require 0 <= count <= 64
   claim @flips == old @flips + count
+  claim @drawn == (old @drawn).plus((old self).peek(), count)
 
+  // The flips that were seen and not spent are the next ones.
+  claim every i in 0..64 {
+    i < count or bit(@peek(), i) == bit((old self).peek(), i - count)
+  }
+
+  @drawn = proof_only(@drawn.plus(@peek(), count))
   if Int(@flips % 64) + count >= 64 {
     @current = @following
     @following = @generator.next_word()
@@ -42,6 +65,9 @@ internal fn Coins.spend(edit self, count: Int) {
 
 // Returns 0 or 1.
 internal fn Coins.flip(edit self) -> Int {
+  claim 0 <= result <= 1 and @start() == (old self).start()
+  claim @drawn == Series { length: old @drawn.length + 1, value: 2 * old @drawn.value + result }
+
   side = Int(@peek() >> 63)
   @spend(1)
   side

@@ -97,63 +97,123 @@ fn Drops.odds(self) -> PackedOdds {
   @image.look_up(@table_id, @region, @level)
 }
 
+// The Knuth-Yao tree of these odds.
+pub spec fn Drops.ideal(self) -> IdealTree { @image.contents().ideal(@packed_odds()) }
+
+spec fn Drops.outcomes(self) -> [Outcome] { @image.contents().outcomes_in(@packed_odds()) }
+
+// Says whether this position of the tree stands for this item, or with none, for no drop.
+pub spec fn Drops.gives(self, position: Int, item: Str?) -> Bool {
+  outcome = @outcomes().get(position) else return false
+  name = item else return outcome == nothing
+  outcome != nothing and @image.header.outcomes.position(name) == Int(outcome)
+}
+
 // Returns the name of the item that drops, or none if nothing does.
 pub inline fn Drops.draw<G: Generator>(self, edit coins: Coins<G>) -> Str? {
   from self
   claim never allocates
 
-  flips = coins.peek()
-  outcome: Int = if crown.leaf_at(@crown_bytes, flips) is some(leaf) {
-    coins.spend(leaf.depth)
-    leaf.outcome
-  } else {
-    @draw_from_tree(flips, edit coins)
+  // It spends just the flips that lead to a leaf of the ideal tree, and gives that leaf's item.
+  claim coins.flips == old coins.flips + coins.drawn.length
+  claim any position in 0..@ideal().ways.size {
+    ends_at(coins.drawn, @ideal(), position) and @gives(position, result)
   }
 
+  coins.start_draw()
+  outcome = @draw_outcome(edit coins)
   if outcome == nothing { none } else { @image.outcome_names.name(outcome, @image.header.outcomes) }
 }
 
+inline fn Drops.draw_outcome<G: Generator>(self, edit coins: Coins<G>) -> Int {
+  proved require coins.drawn == Series {}
+  claim coins.start() == (old coins).start() and 0 <= result < @image.header.outcomes.size
+  claim any position, outcome in @outcomes() {
+    outcome == result and ends_at(coins.drawn, @ideal(), position)
+  }
+
+  proof drops_have_a_tree(self)
+  flips = coins.peek()
+  if crown.leaf_at(@crown_bytes, flips) is some(leaf) {
+    proof drops_have_a_crown(self, flips)
+    coins.spend(leaf.depth)
+    return leaf.outcome
+  }
+
+  position = @draw_from_tree(flips, edit coins)
+  labels = Labels { bytes: @image.bytes[@labels..], width: @image.label_width }
+  proof layout.label_is_there(labels, @top().size, position)
+  labels.outcome(position)
+}
+
+inline fn Drops.top(self) -> Tree { Tree.trusted(@image.bytes[@tree..], @image.header.format) }
+
 inline fn Drops.draw_from_tree<G: Generator>(self, flips: u64, edit coins: Coins<G>) -> Int {
+  proved require coins.drawn == Series {}, flips == coins.peek()
+  claim ends_at(coins.drawn, @ideal(), result) and coins.start() == (old coins).start()
+
   // In a large image, this would otherwise miss the cache several times in turn. The likeliest
   // leaves and labels come first.
   for line in 1..3 { @image.bytes.prefetch(@tree + cache_line * line) }
   for line in 0..3 { @image.bytes.prefetch(@labels + cache_line * line) }
 
   // Each format gets its own code, in which its offsets are constants.
+  proof drops_have_a_tree(self)
   leaf = match @image.header.format {
-    :first => Tree.trusted(@image.bytes[@tree..], :first).quick_leaf(flips)
-    :second => Tree.trusted(@image.bytes[@tree..], :second).quick_leaf(flips)
+    :first => Tree.trusted(@image.bytes[@tree..], :first).quick_leaf(flips, proof_only(@ideal()))
+    :second => Tree.trusted(@image.bytes[@tree..], :second).quick_leaf(flips, proof_only(@ideal()))
   }
 
-  position = if leaf is some((depth, found)) {
-    coins.spend(depth)
-    found
-  } else {
-    @draw_deep(edit coins)
-  }
-
-  @image.contents().labels_at(@labels).outcome(position)
+  (depth, position) = leaf else return @draw_deep(edit coins)
+  coins.spend(depth)
+  position
 }
 
 // Returns the position of the leaf that a draw reaches, however deep that is.
 fn Drops.draw_deep<G: Generator>(self, edit coins: Coins<G>) -> Int {
-  (top, labels) = (@image.contents().tree_at(@tree), @image.contents().labels_at(@labels))
-  branch = match top.draw(edit coins) {
+  proved require coins.drawn == Series {}
+  claim ends_at(coins.drawn, @ideal(), result) and coins.start() == (old coins).start()
+
+  proof drops_have_a_tree(self)
+  top = @top()
+  branch = match top.draw(edit coins, proof_only(@ideal())) {
     :leaf(position) => return position
     :branch(number) => number
   }
 
-  odds = @odds()
-  recipe = @image.contents().recipe(odds)
-    else return @image.contents().whole_tree(odds).finish_draw(branch, edit coins)
-  top.walk_unstored(branch, edit coins, recipe.total, group => {
+  (contents, odds) = (@image.contents(), @odds())
+  proof odds_have_numerators(contents, odds)
+  if contents.recipe(odds) is some(recipe) {
+    labeled = LabeledRecipe { recipe, labels: contents.labels_at(@labels), count: top.size }
+    return top.walk_unstored(branch, edit coins, recipe.total, labeled, proof_only(@ideal()))
+  }
+
+  whole = contents.whole_tree(odds)
+  top.walk_unstored(branch, edit coins, whole.total, whole, proof_only(@ideal()))
+}
+
+data LabeledRecipe { recipe: Recipe, labels: Labels, count: Width }
+
+LabeledRecipe is Numerators {
+  spec fn are_those_of(self, ideal: IdealTree) -> Bool {
+    @labels.has_room_for(@count)
+      and ideal.ways.size == @count
+      and every position, outcome in @labels.first(@count) {
+        ideal.ways[position] == @recipe.numerator(outcome)
+      }
+  }
+
+  fn group(self, number: Size, ideal: ProofOnly<IdealTree>) -> [Int; 64] {
     var ways = [0; 64]
-    for offset in 0..min(64, top.size - 64 * group) {
-      ways[offset] = recipe.ways(labels.outcome(64 * group + offset))
+    for offset in 0..min(64, @count - 64 * number) {
+      invariant every done in 0..offset { ways[done] == ideal.ways[64 * number + done] }
+
+      proof layout.label_is_there(@labels, @count, 64 * number + offset)
+      ways[offset] = @recipe.ways(@labels.outcome(64 * number + offset))
     }
 
     ways
-  })
+  }
 }
 
 // Returns the chance that a draw gives this item, or with "nothing", that it gives none.

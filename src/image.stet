@@ -3,7 +3,7 @@
 part contents, drops, sources, stock, verify, proofs/image
 
 import ./chance { Chance }
-import ./coins { Coins, Generator }
+import ./coins { Coins, Generator, Series, first_flips }
 import ./crown
 import ./damaged { Damaged }
 import ./ideal { IdealTree }
@@ -13,7 +13,7 @@ import ./odds { Outcome, Positive, nothing }
 import ./parts { Parts, Recipe, Terms }
 import ./ranking { Entry, Ranking }
 import ./shortcuts { Card, Shortcut }
-import ./tree { Tree, WholeTree }
+import ./tree { Numerators, Tree, WholeTree, ends_at }
 import ./world { Levels }
 
 // A name or a level that an image doesn't have. It's a failure, so that a typo can't pass for an

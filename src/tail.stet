@@ -219,7 +219,10 @@ fn WholeTree.group_ways(self, group: Int) -> [Int; 64] {
   ways
 }
 
-// Returns the outcome of a draw that left the top at this branch.
-pub fn WholeTree.finish_draw<G: Generator>(self, branch: Int, edit coins: Coins<G>) -> Int {
-  @top.walk_unstored(branch, edit coins, @total, group => @group_ways(group))
+pub WholeTree is Numerators {
+  spec fn are_those_of(self, tree: IdealTree) -> Bool { tree == @ideal() }
+
+  fn group(self, number: Size, _tree: ProofOnly<IdealTree>) -> [Int; 64] {
+    if @top.size == 1 { [Int(@total); 64] } else { @group_ways(number) }
+  }
 }

@@ -26,7 +26,7 @@ part tail, proofs/tree
 import masks
 import ./bitmap { Bitmap, Width }
 import ./bits
-import ./coins { Coins, Generator }
+import ./coins { Coins, Generator, Series, first_flips }
 import ./format { Format }
 import ./ideal { IdealTree, digits_to }
 import ./leaves { Depth, Leaves, binary_digits }
@@ -270,75 +270,240 @@ pub inline fn Tree.series_of(self, depth: Int, position: Int) -> Int? {
 // A leaf has its outcome. Branches are at the top's last depth, and count from the left.
 pub type Node = leaf(Int) | branch(Int)
 
+pub spec fn ends_at(drawn: Series, tree: IdealTree, position: Int) -> Bool {
+  tree.has_leaf(drawn.length, drawn.value, position)
+}
+
+// The series hasn't ended, and `branch` others that haven't are on its left.
+pub spec fn is_at_branch(drawn: Series, tree: IdealTree, branch: Int) -> Bool {
+  drawn.length >= 0
+    and drawn.value < 1 << drawn.length
+    and 0 <= branch
+    and drawn.value == tree.ended(drawn.length) + branch
+}
+
+pub spec fn Tree.has_reached(self, drawn: Series, tree: IdealTree, node: Node) -> Bool {
+  match node {
+    :leaf(position) => ends_at(drawn, tree, position)
+    :branch(branch) => drawn.length == top_depth(@size) and is_at_branch(drawn, tree, branch)
+  }
+}
+
 // Goes as far as the top does, and spends just the flips that led there.
-pub inline fn Tree.draw<G: Generator>(self, edit coins: Coins<G>) -> Node {
-  if @quick_leaf(coins.peek()) is some((depth, outcome)) {
+pub inline fn Tree.draw<G: Generator>(
+  self,
+  edit coins: Coins<G>,
+  tree: ProofOnly<IdealTree>,
+) -> Node {
+  proved require @is_top_of(tree), coins.drawn == Series {}
+  claim @has_reached(coins.drawn, tree, result) and coins.start() == (old coins).start()
+
+  if @quick_leaf(coins.peek(), tree) is some((depth, outcome)) {
     coins.spend(depth)
     return :leaf(outcome)
   }
 
-  @walk_stored(edit coins)
+  @walk_stored(edit coins, tree)
 }
 
 // Returns the depth and the outcome of the leaf that some flips lead to, if it's by `quick_depth`.
-pub inline fn Tree.quick_leaf(self, all_flips: u64) -> (Int, Int)? {
+pub inline fn Tree.quick_leaf(self, all_flips: u64, tree: ProofOnly<IdealTree>) -> (Int, Int)? {
+  proved require @is_top_of(tree)
+  claim never panics
+  claim if result is some((found_depth, position)) {
+    found_depth <= quick_depth
+      and tree.has_leaf(found_depth, first_flips(all_flips, found_depth), position)
+  } else {
+    @size > 1 and first_flips(all_flips, quick_depth) >= tree.ended(quick_depth)
+  }
+
+  proof top_has_its_counts(self, tree)
   if @size == 1 { return (0, 0) }
 
   // Leaves are on the left, so as a number, the flips that end sooner are the smaller ones.
   flips = u16(all_flips >> (64 - quick_depth))
   counts = @bytes[..counts_size]
-  depth = masks.bitmask_x16(lane => counts.load_le16(2 * lane) <= flips).count_ones()
+  proof counts_only_grow(self, tree)
+  depth = count_passed(counts, flips)
+  proof counts_give_the_rank(self, tree, all_flips, depth)
   if depth > quick_depth { return none }
   rank = (Int(flips) - counts.load_le16(2 * depth - 2)) >> (quick_depth - depth)
+  (depth, @select(depth, rank, tree))
+}
+
+// Returns how many of the counts, which are in order, are at most `flips`.
+inline fn count_passed(counts: [u8], flips: u16) -> Int {
+  require counts.size == counts_size
+  proved require every lane in 0..quick_depth {
+    counts.load_le16(2 * lane) <= counts.load_le16(2 * lane + 2)
+  }
+
+  claim never panics
+  claim 0 <= result <= 16
+    and every lane in 0..16 { (lane < result) == (counts.load_le16(2 * lane) <= flips) }
+
+  passed = masks.bitmask_x16(lane => counts.load_le16(2 * lane) <= flips)
+  proof low_ones_are_counted(passed)
+  passed.count_ones()
+}
+
+// Returns the outcome whose leaf has `rank` others on its left at this depth.
+inline fn Tree.select(self, depth: Depth, rank: Int, tree: ProofOnly<IdealTree>) -> Int {
+  proved require @is_top_of(tree),
+    1 <= depth <= top_depth(@size),
+    0 <= rank < tree.leaf_count(depth)
+  claim never panics
+  claim bits.is_nth_one(tree.leaves(depth), rank, result)
+
+  proof top_has_the_row(self, tree, depth)
+  proof row_is_all_there(self, depth)
 
   // Reading a narrow row as if it were wide finds the same leaf, and saves a branch on the depth.
   if 64 < @size <= 128 {
-    return (depth, bitmap.select_in_pair(@bytes[row_start(@size, depth, @format)..], rank))
+    row = @bytes[row_start(@size, depth, @format)..]
+    return bitmap.select_in_pair(
+      row,
+      rank,
+      proof_only(row_width(@size, depth, @format)),
+      proof_only(tree.leaves(depth)),
+    )
   }
 
-  (depth, @leaves_at(depth).select(rank))
+  @leaves_at(depth).select(rank, proof_only(tree.leaves(depth)))
 }
 
 // Goes on a flip at a time, for a draw that passes `quick_depth`.
-fn Tree.walk_stored<G: Generator>(self, edit coins: Coins<G>) -> Node {
+fn Tree.walk_stored<G: Generator>(self, edit coins: Coins<G>, tree: ProofOnly<IdealTree>) -> Node {
+  proved require @is_top_of(tree), @size > 1, coins.drawn == Series {}
+  proved require first_flips(coins.peek(), quick_depth) >= tree.ended(quick_depth)
+  claim @has_reached(coins.drawn, tree, result) and coins.start() == (old coins).start()
+
+  proof top_has_its_counts(self, tree)
   var node = Int(coins.peek() >> (64 - quick_depth)) - @ended_by(quick_depth)
   coins.spend(quick_depth)
-  for depth in quick_depth + 1..=top_depth(@size) {
-    leaves = @leaves_at(depth)
-    leaf_count = leaves.count_ones()
+  for depth in quick_depth + 1..top_depth(@size) + 1 {
+    invariant coins.drawn.length == depth - 1 and is_at_branch(coins.drawn, tree, node)
+    invariant coins.start() == (old coins).start()
+
+    proof top_has_the_row(self, tree, depth)
+    proof row_is_all_there(self, depth)
+    proof ideal.few_series_go_on(tree, depth - 1)
+    leaf_count = @leaves_at(depth).count_ones(proof_only(tree.leaves(depth)))
     node = 2 * node + coins.flip()
-    if node < leaf_count { return :leaf(leaves.select(node)) }
+    if node < leaf_count { return :leaf(@select(depth, node, tree)) }
     node -= leaf_count
   }
 
   :branch(node)
 }
 
-// Goes on from a branch that `draw` returned. `group_ways` gives the numerators of each 64
-// outcomes, with zeros for any that are past the last. After d digits, dividing ways by total
-// leaves the remainder ways * 2^d mod total, and the next digit is 1 if that's at least half of
-// total.
-pub fn Tree.walk_unstored<G: Generator>(
+// Gives a tree's numerators, 64 at a time.
+pub trait Numerators {
+  spec are_those_of(self, tree: IdealTree) -> Bool
+
+  group(self, number: Size, tree: ProofOnly<IdealTree>) -> [Int; 64]
+    proved require @are_those_of(tree), 64 * number < tree.ways.size
+    claim every offset in 0..min(64, tree.ways.size - 64 * number) {
+      result[offset] == tree.ways[64 * number + offset]
+    }
+}
+
+// Goes on from a branch that `draw` returned, and finds the leaves by long division.
+pub fn Tree.walk_unstored<G: Generator, N: Numerators>(
   self,
   branch: Int,
   edit coins: Coins<G>,
   total: Positive,
-  group_ways: fn(Int) -> [Int; 64],
+  numerators: N,
+  tree: ProofOnly<IdealTree>,
 ) -> Int {
+  proved require @is_top_of(tree), total == tree.total, numerators.are_those_of(tree)
+  proved require @has_reached(coins.drawn, tree, :branch(branch))
+  claim ends_at(coins.drawn, tree, result) and coins.start() == (old coins).start()
+
+  proof top_has_its_counts(self, tree)
   var node = branch, power = u64((i128(1) << top_depth(@size)) % total)
 
   // Only an endless run of ones would keep this going, and that has no chance of happening.
   loop {
-    node = 2 * node + coins.flip()
-    for group in 0..@size.ceil_div(64) {
-      for offset, ways in group_ways(group) {
-        remainder = power.mul_high(u64(ways)).div_wide(power *% u64(ways), u64(total)).1
-        if 2 * remainder < total { continue }
-        if node == 0 { return 64 * group + offset }
-        node -= 1
-      }
+    invariant is_at_branch(coins.drawn, tree, node) and power == (1 << coins.drawn.length) % total
+    invariant coins.start() == (old coins).start()
+
+    spec above = coins.drawn
+    proof ideal.few_series_go_on(tree, above.length)
+    node = match @unstored_node(
+      2 * node + coins.flip(),
+      power,
+      total,
+      numerators,
+      tree,
+      proof_only(above),
+    ) {
+      :leaf(position) => return position
+      :branch(next) => next
     }
 
+    proof doubling_a_power(above.length, total)
     power = 2 * power % u64(total)
   }
+}
+
+// Returns the node that has `rank` others on its left, at the depth that's just below `above`.
+fn Tree.unstored_node<N: Numerators>(
+  self,
+  rank: Int,
+  power: u64,
+  total: Positive,
+  numerators: N,
+  tree: ProofOnly<IdealTree>,
+  above: ProofOnly<Series>,
+) -> Node {
+  spec row = tree.leaves(above.length + 1)
+
+  proved require tree.is_whole(),
+    tree.ways.size == @size,
+    total == tree.total,
+    numerators.are_those_of(tree)
+  proved require rank >= 0, above.length >= 0, power == (1 << above.length) % total
+  claim match result {
+    :leaf(position) => bits.is_nth_one(row, rank, position)
+    :branch(branch) => branch >= 0 and branch == rank - bits.ones_before(row, @size)
+  }
+
+  proof ideal.no_chance_is_over_one(tree)
+  var left = rank, group = [0; 64]
+  for position in 0..@size {
+    invariant left >= 0 and left == rank - bits.ones_before(row, position)
+    invariant position % 64 == 0 or every other in position..min(position / 64 * 64 + 64, @size) {
+      group[other % 64] == tree.ways[other]
+    }
+
+    if position % 64 == 0 { group = numerators.group(position / 64, tree) }
+    prove group[position % 64] == tree.ways[position]
+    if not is_next_digit_one(group[position % 64], power, total, above) { continue }
+    if left == 0 { return :leaf(position) }
+    left -= 1
+  }
+
+  :branch(left)
+}
+
+// After d digits, dividing ways by total leaves the remainder ways * 2^d mod total, and the next
+// digit is 1 if that's at least half of total.
+inline fn is_next_digit_one(
+  ways: Int,
+  power: u64,
+  total: Positive,
+  above: ProofOnly<Series>,
+) -> Bool {
+  proved require 0 <= ways <= total, above.length >= 0, power == (1 << above.length) % total
+  claim never panics
+  claim Int(result) == digits_to(above.length + 1, ways, total) % 2
+
+  prove power.mul_high(u64(ways)) <= power
+  remainder = power.mul_high(u64(ways)).div_wide(power *% u64(ways), u64(total)).1
+  prove remainder == ways * power % total
+  proof remainders_multiply(ways, 1 << above.length, total)
+  proof ideal.next_digit(above.length, ways, total)
+  2 * remainder >= total
 }

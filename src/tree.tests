@@ -21,9 +21,9 @@ fn opened(bytes: [u8]) -> WholeTree {
 }
 
 fn WholeTree.draw<G: Generator>(self, edit coins: Coins<G>) -> Int {
-  match @top.draw(edit coins) {
+  match @top.draw(edit coins, proof_only(@ideal())) {
     :leaf(outcome) => outcome
-    :branch(branch) => @finish_draw(branch, edit coins)
+    :branch(branch) => @top.walk_unstored(branch, edit coins, @total, self, proof_only(@ideal()))
   }
 }
 

@@ -97,3 +97,64 @@ proof fn same_words_hold_the_row(bitmap: Bitmap, row: [Int], count: Size) {
     masking_keeps_the_low_bits(bitmap.unmasked_word(index), max(64 * (index + 1) - bitmap.width, 0))
   }
 }
+
+proof fn all_ones_are_inside(bitmap: Bitmap, row: [Int]) {
+  require bitmap.holds(row)
+  claim bitmap.is_all_there()
+    and bits.ones_before(row, row.size) == bits.ones_before(row, bitmap.width)
+  claim every position in bitmap.width..row.size { digit_at(row, position) == 0 }
+  claim every block in 0..last_block(bitmap.width) + 1 {
+    bitmap.ones_before(block) == bits.ones_before(row, 512 * block)
+  }
+
+  unfold bitmap.holds(row)
+  bits.zeros_add_nothing(row, min(row.size, bitmap.width), max(row.size, bitmap.width))
+}
+
+proof fn whole_word_counts(bitmap: Bitmap, row: [Int], index: Int) {
+  require bitmap.holds(row), 0 <= index, 64 * index + 64 <= bitmap.width
+  claim bits.ones_before(row, 64 * index + 64)
+    == bits.ones_before(row, 64 * index) + bitmap.unmasked_word(index).count_ones()
+
+  unfold bitmap.holds(row)
+  prove bitmap.has_word_of(row, index)
+  bits.counting_a_match(bitmap.unmasked_word(index), row, 64 * index, 64)
+  bits.counting_all_the_ones(bitmap.unmasked_word(index))
+}
+
+proof fn masked_word_counts(bitmap: Bitmap, row: [Int], index: Int) {
+  require bitmap.holds(row), 0 <= 64 * index < bitmap.width
+  claim bits.ones_before(row, 64 * index + 64)
+    == bits.ones_before(row, 64 * index) + bitmap.word(index).count_ones()
+
+  unfold bitmap.holds(row)
+  prove bitmap.has_word_of(row, index)
+  masking_keeps_the_low_bits(bitmap.unmasked_word(index), max(64 * (index + 1) - bitmap.width, 0))
+  bits.counting_a_match(bitmap.word(index), row, 64 * index, 64)
+  bits.counting_all_the_ones(bitmap.word(index))
+}
+
+proof fn one_is_in_this_word(bitmap: Bitmap, row: [Int], index: Int, rank: Int) {
+  spec word = bitmap.unmasked_word(index)
+  spec left = rank - bits.ones_before(row, 64 * index)
+  spec count = min(64, bitmap.width - 64 * index)
+
+  require bitmap.holds(row), bitmap.is_all_there(), 0 <= 64 * index < bitmap.width
+  require left >= 0, rank < bits.ones_before(row, 64 * index + count)
+
+  claim left < word.count_ones()
+  claim every offset in 0..64 {
+    if bit(word, offset) == 1 and ones_below(word, offset) == left {
+      is_nth_one(row, rank, 64 * index + offset)
+    }
+  } by {
+    bits.low_ones_only_add_up(word, count, offset)
+    bits.counting_a_match(word, row, 64 * index, offset)
+  }
+
+  unfold bitmap.holds(row)
+  prove bitmap.has_word_of(row, index)
+  bits.counting_a_match(word, row, 64 * index, count)
+  bits.counting_all_the_ones(word)
+  bits.low_ones_only_add_up(word, count, 64)
+}

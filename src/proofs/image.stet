@@ -49,3 +49,80 @@ proof fn schedule_is_sound(contents: Contents, table_id: Int, region: Int) {
 
   unfold contents.is_sound()
 }
+
+proof fn odds_have_a_tree(contents: Contents, odds: PackedOdds) {
+  spec top = contents.tree_at(odds.tree)
+
+  require contents.are_sound(odds)
+
+  claim odds.tree <= contents.bytes.size and odds.labels <= contents.bytes.size
+  claim contents.tree_at(odds.tree) returns _
+  claim top.is_top_of(contents.ideal(odds))
+    and contents.ideal(odds).is_whole()
+    and contents.ideal(odds).ways.size == top.size
+  claim contents.outcomes_in(odds) == contents.labels_at(odds.labels).first(top.size)
+  claim are_different(contents.labels_at(odds.labels), top.size, contents.header.outcomes.size)
+
+  unfold contents.are_sound(odds)
+  tree.top_has_its_counts(top, contents.ideal(odds))
+}
+
+proof fn odds_have_numerators(contents: Contents, odds: PackedOdds) {
+  spec own = contents.ideal(odds)
+
+  require contents.are_sound(odds)
+
+  claim if contents.recipe(odds) is some(recipe) {
+    own.total == recipe.total and every position, outcome in contents.outcomes_in(odds) {
+      own.ways.get(position) == recipe.numerator(outcome)
+    }
+  } else {
+    contents.whole(odds) is some(whole) and whole.is_right() and own == whole.ideal()
+  }
+
+  unfold contents.are_sound(odds)
+  unfold contents.ideal(odds)
+}
+
+proof fn drops_are_sound(drops: Drops) {
+  spec schedule = drops.image.contents().schedule_in(drops.table_id, drops.region)
+
+  claim drops.image.contents().are_sound(drops.packed_odds())
+    and schedule.band_for(drops.level) < schedule.count()
+
+  schedule_is_sound(drops.image.contents(), drops.table_id, drops.region)
+}
+
+proof fn drops_have_a_tree(drops: Drops) {
+  spec labels = drops.image.contents().labels_at(drops.labels)
+
+  claim drops.tree <= drops.image.bytes.size and drops.labels <= drops.image.bytes.size
+  claim drops.top() returns _
+  claim drops.top().is_top_of(drops.ideal()) and drops.ideal().ways.size == drops.top().size
+  claim drops.outcomes() == labels.first(drops.top().size) and labels.has_room_for(drops.top().size)
+  claim every outcome in drops.outcomes() { outcome < drops.image.header.outcomes.size }
+
+  drops_are_sound(drops)
+  odds_have_a_tree(drops.image.contents(), drops.packed_odds())
+}
+
+proof fn drops_have_a_crown(drops: Drops, flips: u64) {
+  claim if crown.leaf_at(drops.crown_bytes, flips) is some(leaf) {
+    0 <= leaf.depth <= 64 and any position, outcome in drops.outcomes() {
+      outcome == leaf.outcome
+        and drops.ideal().has_leaf(leaf.depth, first_flips(flips, leaf.depth), position)
+    }
+  }
+
+  (image, odds) = (drops.image, drops.packed_odds())
+  if drops.crown_bytes != crown.empty {
+    drops_are_sound(drops)
+    unfold image.contents().are_sound(odds)
+    schedule = image.contents().schedule_in(drops.table_id, drops.region)
+    prove schedule.format == image.header.format
+    unfold crown.suits(drops.crown_bytes, image.bytes, schedule, image.label_width)
+    if crown.band_at(image.bytes, schedule.format, odds, image.label_width) is some(band) {
+      crown.a_crown_follows_the_tree(drops.crown_bytes, band, drops.ideal(), flips)
+    }
+  }
+}

@@ -55,3 +55,111 @@ pub proof fn series_ends_at_the_leaf(top: Tree, tree: IdealTree, depth: Int, pos
     }
   }
 }
+
+pub proof fn top_has_its_counts(top: Tree, tree: IdealTree) {
+  require top.is_top_of(tree)
+  claim tree.is_whole() and tree.ways.size == top.size and top.bytes.size >= counts_size
+  claim if top.size == 1 {
+    tree.has_leaf(0, 0, 0)
+  } else {
+    tree.ended(0) == 0 and top.ended_by(quick_depth) == tree.ended(quick_depth)
+  }
+
+  unfold top.is_top_of(tree)
+  ideal.root_is_a_leaf_if_alone(tree)
+}
+
+proof fn top_has_the_row(top: Tree, tree: IdealTree, depth: Depth) {
+  require top.is_top_of(tree), 1 <= depth <= top_depth(top.size)
+  claim top.is_all_there() and top.leaves_at(depth).holds(tree.leaves(depth))
+
+  unfold top.is_top_of(tree)
+}
+
+proof fn count_is_of_15_flips(top: Tree, tree: IdealTree, depth: Int) {
+  require top.is_top_of(tree),
+    top.size > 1,
+    0 <= depth <= quick_depth,
+    top.bytes.size >= counts_size
+  claim top.bytes[..counts_size].load_le16(2 * depth)
+    == tree.ended(depth) * (1 << (quick_depth - depth))
+
+  unfold top.is_top_of(tree)
+  prove top.bytes[..counts_size].load_le16(2 * depth) == top.ended_by(depth)
+}
+
+proof fn counts_only_grow(top: Tree, tree: IdealTree) {
+  spec counts = top.bytes[..counts_size]
+
+  require top.is_top_of(tree), top.size > 1, top.bytes.size >= counts_size
+
+  claim every lane in 0..quick_depth {
+    counts.load_le16(2 * lane) <= counts.load_le16(2 * lane + 2)
+  } by {
+    count_is_of_15_flips(top, tree, lane)
+    count_is_of_15_flips(top, tree, lane + 1)
+    prove 2 * tree.ended(lane) <= tree.ended(lane + 1)
+    cases lane
+  }
+}
+
+proof fn low_ones_are_counted(mask: u16) {
+  require every lane in 0..15 {
+    (u64(mask) >> lane) & 1 == 1 or (u64(mask) >> (lane + 1)) & 1 != 1
+  }
+
+  claim every lane in 0..16 { (lane < mask.count_ones()) == ((u64(mask) >> lane) & 1 == 1) } by bits
+}
+
+proof fn counts_give_the_rank(top: Tree, tree: IdealTree, all_flips: u64, depth: Int) {
+  spec counts = top.bytes[..counts_size]
+  spec flips = first_flips(all_flips, quick_depth)
+
+  require top.is_top_of(tree), top.size > 1, top.bytes.size >= counts_size, 0 <= depth <= 16
+  require every lane in 0..16 { (lane < depth) == (counts.load_le16(2 * lane) <= flips) }
+
+  claim depth > 0
+    and if depth > quick_depth {
+      flips >= tree.ended(quick_depth)
+    } else {
+      rank = (flips - counts.load_le16(2 * depth - 2)) >> (quick_depth - depth)
+      0 <= rank < tree.leaf_count(depth)
+        and first_flips(all_flips, depth) == 2 * tree.ended(depth - 1) + rank
+    }
+
+  top_has_its_counts(top, tree)
+  count_is_of_15_flips(top, tree, 0)
+  count_is_of_15_flips(top, tree, depth - 1)
+  if depth <= quick_depth {
+    count_is_of_15_flips(top, tree, depth)
+    dropping_later_flips(all_flips, depth, tree.ended(depth - 1), tree.ended(depth))
+  }
+}
+
+proof fn dropping_later_flips(all_flips: u64, depth: Int, above: Int, ended: Int) {
+  spec flips = first_flips(all_flips, quick_depth)
+  spec start = above * (1 << (quick_depth - (depth - 1)))
+
+  require 0 < depth <= quick_depth,
+    0 <= above,
+    start <= flips < ended * (1 << (quick_depth - depth))
+
+  claim 2 * above <= first_flips(all_flips, depth) < ended by { cases depth }
+  claim first_flips(all_flips, depth) == 2 * above + ((flips - start) >> (quick_depth - depth)) by {
+    cases depth
+  }
+}
+
+proof fn remainders_multiply(a: Int, b: Int, total: Int) {
+  require a >= 0, b >= 0, total > 0
+  claim a * (b % total) % total == a * b % total
+
+  prove a * b == a * (b % total) + a * (b / total) * total
+}
+
+proof fn doubling_a_power(depth: Int, total: Int) {
+  require depth >= 0, total > 0
+  claim 2 * ((1 << depth) % total) % total == (1 << (depth + 1)) % total
+
+  remainders_multiply(2, 1 << depth, total)
+}
