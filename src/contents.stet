@@ -41,6 +41,24 @@ spec fn Contents.ideal(self, odds: PackedOdds) -> IdealTree {
   whole.ideal()
 }
 
+// An outcome's numerator in that tree.
+spec fn Contents.ways_of(self, odds: PackedOdds, outcome: Int) -> Int {
+  opaque
+
+  position = @outcomes_in(odds).find_where(found => found == outcome) else return 0
+  @ideal(odds).ways.get(position) else 0
+}
+
+// Says whether an outcome's chance in that tree is `ways / total`.
+spec fn Contents.has_chance(self, odds: PackedOdds, outcome: Int, ways: Int, total: Int) -> Bool {
+  opaque
+
+  0 <= ways <= total
+    and total > 0
+    and (ways > 0) == (@ways_of(odds, outcome) > 0)
+    and ways * @ideal(odds).total == @ways_of(odds, outcome) * total
+}
+
 fn Contents.piece_at(self, offset: u32) -> [u8] { layout.piece_at(@bytes, offset) }
 
 fn Contents.schedule_offset(self, entry: Int) -> u32 { @bytes.load_le32(@directory + 4 * entry) }
@@ -101,9 +119,30 @@ fn Contents.whole_tree(self, odds: PackedOdds) -> WholeTree {
 
 // Returns an outcome's chance, as a numerator and a denominator that may not be in lowest terms.
 fn Contents.fraction(self, odds: PackedOdds, outcome: Int) -> (Int, Int) {
-  if @has_recipe(odds) { return @parts.fraction(@terms(odds), outcome) }
+  spec is_sound = @are_sound(odds) and 0 <= outcome < @header.outcomes.size
+
+  claim if is_sound { @has_chance(odds, outcome, result.0, result.1) }
+
+  proof if is_sound {
+    odds_have_a_tree(self, odds)
+    odds_have_numerators(self, odds)
+    first_byte_tells_a_recipe(self, odds)
+    outcome_has_its_ways(self, odds, outcome)
+  }
+
+  if @has_recipe(odds) {
+    (ways, total) = @parts.fraction(@terms(odds), outcome)
+    proof if is_sound { mean_is_the_chance(self, odds, outcome, ways, total) }
+    return (ways, total)
+  }
+
   (whole, labels) = (@whole_tree(odds), @labels_at(odds.labels))
   for position in 0..whole.top.size {
+    invariant if is_sound {
+      every done in 0..position { @outcomes_in(odds)[done] != outcome }
+    }
+
+    proof if is_sound { layout.label_is_there(labels, whole.top.size, position) }
     if labels.outcome(position) == outcome { return (whole.ways(position), whole.total) }
   }
 

@@ -216,31 +216,118 @@ LabeledRecipe is Numerators {
   }
 }
 
+// Says whether the ideal tree gives an item this chance.
+pub spec fn Drops.has_chance(self, item: Str, chance: Chance) -> Bool {
+  outcome = @image.header.outcomes.position(item) else return false
+  @image.contents().has_chance(@packed_odds(), outcome, chance.numerator, chance.denominator)
+}
+
 // Returns the chance that a draw gives this item, or with "nothing", that it gives none.
 pub fn Drops.chance(self, item: Str) -> Chance fails Unknown {
+  claim succeeds == @image.header.outcomes.has(item)
+  claim if succeeds { @has_chance(item, result) }
+
   outcome = @image.header.outcomes.position(item) else fail :no_item(item)
   (ways, total) = @image.contents().fraction(@odds(), outcome)
-  Chance(ways, total)
+  chance = Chance(ways, total)
+  proof equal_fraction_is_the_chance(
+    @image.contents(),
+    @packed_odds(),
+    outcome,
+    ways,
+    total,
+    chance,
+  )
+  chance
+}
+
+// Whatever a draw gives has, in the ideal tree, just the chance that a designer is told. That isn't
+// 0, so an item that has no chance never drops.
+pub proof fn a_drop_has_the_chance_that_is_told(
+  drops: Drops,
+  position: Int,
+  item: Str?,
+  told: Chance,
+) {
+  require drops.gives(position, item), drops.has_chance(item else "nothing", told)
+  claim drops.ideal().is_whole() and told.numerator > 0
+  claim drops.ideal().ways.get(position) is some(ways) and told.equals(ways, drops.ideal().total)
+  claim every other in 0..drops.ideal().ways.size {
+    other == position or not drops.gives(other, item)
+  }
+
+  (contents, odds, outcome) =
+    (drops.image.contents(), drops.packed_odds(), drops.outcomes()[position])
+  drops_are_sound(drops)
+  odds_have_a_tree(contents, odds)
+  outcome_has_its_ways(contents, odds, outcome)
+  unfold contents.has_chance(odds, outcome, told.numerator, told.denominator)
 }
 
 pub data ItemChance { item: Str, chance: Chance }
 
 // Lists all that a draw can give, likeliest first. That may include "nothing".
 pub fn Drops.chances(self) -> List<ItemChance> {
-  (odds, labels) = (@odds(), @image.contents().labels_at(@labels))
-  (all_ways, total) = if @image.contents().recipe(odds) is some(recipe) {
-    size = @image.contents().tree_at(@tree).size
-    (List.filled_by(size, position => recipe.ways(labels.outcome(position))), recipe.total)
-  } else {
-    whole = @image.contents().whole_tree(odds)
-    (whole.all_ways(), whole.total)
-  }
+  claim result.size == @outcomes().size
+  claim every position, row in result { @is_listed(row, position) }
 
+  (all_ways, total) = @all_ways()
   var chances = List<ItemChance>()
+  proof drops_have_a_tree(self)
   for position, ways in all_ways {
-    item: Str = @image.header.outcomes.key_at(labels.outcome(position))
-    chances.push(ItemChance { item, chance: Chance(ways, total) })
+    invariant chances.size == position and every done, row in chances { @is_listed(row, done) }
+
+    chances.push(@row(position, ways, total))
   }
 
   chances
+}
+
+spec fn Drops.is_listed(self, row: ItemChance, position: Int) -> Bool {
+  outcome = @outcomes().get(position) else return false
+  @image.header.outcomes.position(row.item) == Int(outcome) and @has_chance(row.item, row.chance)
+}
+
+inline fn Drops.row(self, position: Size, ways: Int, total: Int) -> ItemChance {
+  proved require @ideal().ways.get(position) == ways, total == @ideal().total
+  claim @is_listed(result, position)
+
+  contents = @image.contents()
+  labels = contents.labels_at(@labels)
+  proof drops_have_a_tree(self)
+  proof layout.label_is_there(labels, @top().size, position)
+  outcome = labels.outcome(position)
+  proof {
+    drops_are_sound(self)
+    odds_have_a_tree(contents, @packed_odds())
+    outcome_has_its_ways(contents, @packed_odds(), outcome)
+  }
+
+  chance = Chance(ways, total)
+  proof equal_fraction_is_the_chance(contents, @packed_odds(), outcome, ways, total, chance)
+  ItemChance { item: @image.header.outcomes.key_at(outcome), chance }
+}
+
+// Returns the numerator at each position, and their total.
+fn Drops.all_ways(self) -> (List<Int>, Int) {
+  claim result.0 == @ideal().ways and result.1 == @ideal().total
+
+  (contents, odds) = (@image.contents(), @odds())
+  proof drops_have_a_tree(self)
+  proof odds_have_numerators(contents, odds)
+  recipe = contents.recipe(odds) else {
+    whole = contents.whole_tree(odds)
+    return (whole.all_ways(), whole.total)
+  }
+
+  (labels, count) = (contents.labels_at(@labels), @top().size)
+  var all = List<Int>()
+  for position in 0..count {
+    invariant all.size == position and every done, ways in all { ways == @ideal().ways[done] }
+
+    proof layout.label_is_there(labels, count, position)
+    all.push(recipe.ways(labels.outcome(position)))
+  }
+
+  (all, recipe.total)
 }

@@ -8,6 +8,7 @@ import ./crown
 import ./damaged { Damaged }
 import ./ideal { IdealTree }
 import ./layout { Header, LabelWidth, Labels, PackedOdds, PackedSchedule }
+import ./mean
 import ./names { NameIndex, NameList }
 import ./odds { Outcome, Positive, nothing }
 import ./parts { Parts, Recipe, Terms }
@@ -45,7 +46,7 @@ pub type Image {
   label_width: LabelWidth,
   stock: Stock,
 }
-  claim @contents().is_sound()
+  claim @contents().is_sound() and @header.outcomes.position("nothing") == Int(nothing)
   claim identical(@cards.names, @header.tables) and identical(@region_index.names, @header.regions)
   claim identical(@outcome_names.names, @header.outcomes)
   claim @header.format is :first

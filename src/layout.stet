@@ -64,6 +64,8 @@ pub fn checksum(bytes: [u8], chunk_size: Positive = 1 << 20) -> u64 {
 
 // Tests the image's checksum, and returns its header and the offset of its directory.
 pub fn read_header(image: [u8]) -> (Header, Size) fails Damaged {
+  claim if succeeds { result.0.outcomes.position("nothing") == Int(nothing) }
+
   if not image.starts_with(magic) { fail :not_an_image }
   version = image.le16(magic.size) else fail :bad_checksum
   format =
@@ -80,6 +82,8 @@ pub fn read_header(image: [u8]) -> (Header, Size) fails Damaged {
 }
 
 fn Header.decode(edit input: Cursor, format: Format) -> Header {
+  claim if succeeds { result.outcomes.position("nothing") == Int(nothing) }
+
   levels_offset = input.bytes(magic.size + 2).size
   (first, last) = (input.le16(), input.le16())
   if first > last { fail Damaged.malformed(levels_offset) }

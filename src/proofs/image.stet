@@ -126,3 +126,76 @@ proof fn drops_have_a_crown(drops: Drops, flips: u64) {
     }
   }
 }
+
+proof fn first_byte_tells_a_recipe(contents: Contents, odds: PackedOdds) {
+  require contents.are_sound(odds)
+  claim contents.header.format is :first or odds.tail < contents.bytes.size
+  claim contents.has_recipe(odds) == (contents.recipe(odds) is not none)
+
+  unfold contents.are_sound(odds)
+}
+
+proof fn outcome_has_its_ways(contents: Contents, odds: PackedOdds, outcome: Int) {
+  spec ways = contents.ways_of(odds, outcome)
+
+  require contents.are_sound(odds)
+
+  claim 0 <= ways <= contents.ideal(odds).total
+  claim (ways > 0) == any found in contents.outcomes_in(odds) { found == outcome }
+  claim every position, found in contents.outcomes_in(odds) {
+    found != outcome or contents.ideal(odds).ways.get(position) == ways
+  }
+
+  claim if contents.recipe(odds) is some(recipe) and 0 <= outcome < contents.header.outcomes.size {
+    recipe.numerator(outcome) == ways
+  }
+
+  odds_have_a_tree(contents, odds)
+  odds_have_numerators(contents, odds)
+  ideal.no_chance_is_over_one(contents.ideal(odds))
+  unfold contents.are_sound(odds)
+  unfold contents.ways_of(odds, outcome)
+}
+
+proof fn mean_is_the_chance(
+  contents: Contents,
+  odds: PackedOdds,
+  outcome: Int,
+  ways: Int,
+  total: Int,
+) {
+  require contents.are_sound(odds), 0 <= outcome < contents.header.outcomes.size
+  require contents.recipe(odds) is some(own)
+    and mean.is_mean(own.terms.rows(own.terms.count(), own.parts, outcome), ways, total)
+  claim contents.has_chance(odds, outcome, ways, total)
+
+  odds_have_numerators(contents, odds)
+  outcome_has_its_ways(contents, odds, outcome)
+  if contents.recipe(odds) is some(recipe) {
+    parts.numerator_is_the_mean(recipe, outcome)
+    rows = recipe.terms.rows(recipe.terms.count(), recipe.parts, outcome)
+    mean.there_is_one_mean(rows, ways, total, recipe.numerator(outcome), recipe.total)
+  }
+}
+
+proof fn equal_fraction_is_the_chance(
+  contents: Contents,
+  odds: PackedOdds,
+  outcome: Int,
+  ways: Int,
+  total: Int,
+  chance: Chance,
+) {
+  require contents.has_chance(odds, outcome, ways, total), chance.equals(ways, total)
+  claim contents.has_chance(odds, outcome, chance.numerator, chance.denominator)
+
+  unfold contents.has_chance(odds, outcome, ways, total)
+  mean.equal_fractions(
+    ways,
+    total,
+    chance.numerator,
+    chance.denominator,
+    contents.ways_of(odds, outcome),
+    contents.ideal(odds).total,
+  )
+}
