@@ -51,6 +51,7 @@ pub type Image {
   claim identical(@outcome_names.names, @header.outcomes)
   claim @header.format is :first
     or every table_id, card in @cards.values { @contents().has_crown(table_id, card.crown) }
+  claim @stock.covers(@contents(), @header.tables.size)
   claim every region, number in @region_index.values { number == region }
   claim every table_id, card in @cards.values {
     @contents().has_card(table_id, card, @unusual_shortcuts)

@@ -248,11 +248,27 @@ inline fn Parts.ways_in(self, odds_id: Int, outcome: Int) -> Int {
   0
 }
 
-// Adds the outcomes that some odds have, or just the first `limit` of them.
-pub fn Parts.add_outcomes(self, odds_id: Int, limit: Int, edit found: Set<Outcome>) {
+// Says whether the set has each outcome that these odds can give.
+pub spec fn Parts.has_only(self, odds_id: Int, outcomes: Set<Outcome>) -> Bool {
+  every outcome: Outcome { @ways_for(odds_id, outcome) == 0 or outcomes.has(outcome) }
+}
+
+// Adds the outcomes that some odds have, or returns false if there are over `limit` of them.
+pub fn Parts.add_outcomes(self, odds_id: Int, limit: Int, edit found: Set<Outcome>) -> Bool {
+  claim every outcome: Outcome { found.has(outcome) or not (old found).has(outcome) }
+  claim if result { @has_only(odds_id, found) }
+
   if @part(odds_id) is some(part) {
-    found.extend(@outcomes[part.start..part.end].first_items(limit))
+    if part.end - part.start > limit { return false }
+    spec shares = @shares[odds_id - @outcome_count]
+    prove part.holds(shares, @outcomes, @ways)
+    found.extend(@outcomes[part.start..part.end])
+    prove every index, share in shares {
+      @outcomes[part.start..part.end][index] == share.outcome and found.has(share.outcome)
+    }
   } else {
     found.add(u32(odds_id))
   }
+
+  true
 }

@@ -3,8 +3,7 @@
 part of image
 
 type Stock {
-  bounds: List<Int> = [],  // An outcome's tables start at its bound, and end at the next.
-  tables: List<u32> = [],
+  tables: List<List<u32>>,   // These are by outcome.
   unlisted: List<u32> = [],  // These tables may drop anything.
 }
 
@@ -12,67 +11,219 @@ type Stock {
 // its bands isn't listed. That keeps the lists in proportion to the image's schedules.
 const max_outcomes_per_band = 16
 
+spec fn Contents.can_drop(self, table_id: Int, outcome: Int) -> Bool {
+  opaque
+
+  any region in 0..@header.regions.size { @is_in_schedule(@schedule_in(table_id, region), outcome) }
+}
+
+spec fn Contents.is_in_schedule(self, schedule: PackedSchedule, outcome: Int) -> Bool {
+  opaque
+
+  any index in 0..schedule.count() { @is_in_odds(schedule.odds_of(index), outcome) }
+}
+
+spec fn Contents.is_in_odds(self, odds: PackedOdds, outcome: Int) -> Bool {
+  @are_sound(odds) and @ways_of(odds, outcome) > 0
+}
+
+// It has each of the first few tables under all that the table can drop, and has no other table.
+spec fn Stock.covers(self, contents: Contents, table_count: Int) -> Bool {
+  @tables.size == contents.header.outcomes.size
+    and (every listed in @unlisted { listed < table_count })
+    and (every all in @tables {
+      every listed in all { listed < table_count }
+    })
+    and every table_id in 0..table_count {
+      every outcome in 0..@tables.size {
+        @has(table_id, outcome) or not contents.can_drop(table_id, outcome)
+      }
+    }
+}
+
+spec fn Stock.has(self, table_id: Int, outcome: Int) -> Bool {
+  0 <= table_id < 1 << 32
+    and 0 <= outcome < @tables.size
+    and (@tables[outcome].has(u32(table_id)) or @unlisted.has(u32(table_id)))
+}
+
 fn Stock.new(contents: Contents) -> Stock {
+  claim result.covers(contents, contents.header.tables.size)
+
   by_table =
     parallel.filled_by(contents.header.tables.size, table_id => contents.outcomes_of(table_id))
-  var stock = Stock { bounds: List.filled(contents.header.outcomes.size + 1, 0) }, count = 0
+  var stock = Stock { tables: List.filled(contents.header.outcomes.size, List<u32>()) }
   for table_id, listed in by_table {
+    invariant stock.covers(contents, table_id)
+
     if listed is some(outcomes) {
-      for outcome in outcomes { stock.bounds[outcome] += 1 }
+      add_table(edit stock.tables, u32(table_id), outcomes)
     } else {
       stock.unlisted.push(u32(table_id))
     }
-  }
 
-  // Each bound starts at the end of its range, and moves back as that's filled.
-  for edit bound in stock.bounds {
-    count += bound
-    bound = count
-  }
-
-  stock.tables = List.filled(count, u32(0))
-  for table_id, listed in reverse by_table {
-    for outcome in listed else continue {
-      stock.bounds[outcome] -= 1
-      stock.tables[stock.bounds[outcome]] = u32(table_id)
+    prove every outcome in 0..stock.tables.size {
+      stock.has(table_id, outcome) or not contents.can_drop(table_id, outcome)
     }
   }
 
   stock
 }
 
+fn add_table(edit tables: [List<u32>], table_id: u32, outcomes: [Outcome]) {
+  claim every outcome, all in tables { has_gained((old tables)[outcome], all, table_id) }
+  claim every outcome in outcomes { outcome < tables.size and tables[outcome].has(table_id) }
+
+  for index, outcome in outcomes {
+    invariant every other, all in tables { has_gained((old tables)[other], all, table_id) }
+    invariant every done in outcomes[..index] { done < tables.size and tables[done].has(table_id) }
+
+    tables[outcome].push(table_id)
+  }
+}
+
+spec fn has_gained(earlier: [u32], later: [u32], added: u32) -> Bool {
+  earlier.is_prefix_of(later) and every index in earlier.size..later.size { later[index] == added }
+}
+
 // Returns, in order, all the tables that can drop an outcome, and perhaps some others.
 fn Stock.tables_for(self, outcome: Int) -> List<u32> {
-  (@tables[@bounds[outcome]..@bounds[outcome + 1]] + @unlisted).sorted()
+  claim every table_id: u32 { result.has(table_id) == @has(table_id, outcome) }
+  claim are_rising(result)
+
+  var table_ids = (@tables[outcome] + @unlisted).sorted()
+  table_ids.dedup()
+  table_ids
+}
+
+spec fn are_rising(table_ids: [u32]) -> Bool {
+  every later, table_id in table_ids {
+    every earlier in 0..later { table_ids[earlier] < table_id }
+  }
 }
 
 // Returns none if there are too many.
 fn Contents.outcomes_of(self, table_id: Int) -> List<Outcome>? {
-  (schedules, _) = @schedules_of(table_id)
-  limit = max_outcomes_per_band * schedules.sum(schedule => schedule.band_count())
-  var outcomes = Set<Outcome>(), odds_ids = Set<Int>(), last_ids = [-1; parts.max_terms]
-  for schedule in schedules {
-    for index in 0..schedule.band_count() {
-      odds = schedule.odds(index)
-      if @has_recipe(odds) {
-        var at = 1
-        for number in 0..@terms(odds).bytes[0] {
-          (_, odds_id) = @terms(odds).next(edit at, proof_only(number))
-
-          // Most terms are as they were in the last band.
-          if replace(edit last_ids[number], odds_id) != odds_id and odds_ids.add(odds_id) {
-            @parts.add_outcomes(odds_id, limit + 1, edit outcomes)
-          }
-        }
-      } else {
-        (size, labels) = (@tree_at(odds.tree).size, @labels_at(odds.labels))
-        if size > limit { return none }
-        for position in 0..size { outcomes.add(labels.outcome(position)) }
-      }
-
-      if outcomes.size > limit { return none }
+  claim if result is some(all) {
+    every outcome in 0..@header.outcomes.size {
+      not @can_drop(table_id, outcome) or (outcome < 1 << 32 and all.has(u32(outcome)))
     }
   }
 
-  outcomes.into_list()
+  (schedules, _) = @schedules_of(table_id)
+  limit = max_outcomes_per_band * schedules.sum(schedule => schedule.band_count())
+  var found = Gathered { parts: @parts, limit }
+  for number, schedule in schedules {
+    invariant identical(found.parts, @parts)
+    invariant every done in schedules[..number] { @is_gathered(done, done.count(), found.outcomes) }
+
+    for index in 0..schedule.band_count() {
+      invariant identical(found.parts, @parts) and @is_gathered(schedule, index, found.outcomes)
+      invariant every done in schedules[..number] {
+        @is_gathered(done, done.count(), found.outcomes)
+      }
+
+      if not @gather(schedule.odds(index), edit found) or found.outcomes.size > limit {
+        return none
+      }
+    }
+  }
+
+  proof table_is_gathered(self, table_id, found.outcomes)
+  found.outcomes.keys()
+}
+
+// Some outcomes, which include all those of the odds_ids that have been seen.
+type Gathered {
+  parts: read Parts,
+  limit: Int,
+  outcomes: Set<Outcome> = Set(),
+  odds_ids: Set<Int> = Set(),
+  last_ids: [Int; parts.max_terms] = [-1; parts.max_terms],
+}
+  claim every odds_id in @odds_ids { @parts.has_only(odds_id, @outcomes) }
+  claim every odds_id in @last_ids { odds_id == -1 or @odds_ids.has(odds_id) }
+
+// Returns false if there are too many.
+inline fn Contents.gather(self, odds: PackedOdds, edit found: Gathered) -> Bool {
+  proved require identical(found.parts, @parts)
+  claim found.extends(old found)
+  claim if result and @are_sound(odds) {
+    every outcome in @outcomes_in(odds) { found.outcomes.has(outcome) }
+  }
+
+  proof if @are_sound(odds) {
+    odds_have_a_tree(self, odds)
+    first_byte_tells_a_recipe(self, odds)
+  }
+
+  if not @has_recipe(odds) {
+    return found.add_labels(@labels_at(odds.labels), @tree_at(odds.tree).size)
+  }
+
+  if not found.add_terms(@terms(odds)) { return false }
+  proof if @are_sound(odds) { recipe_is_gathered(self, odds, found.outcomes) }
+  true
+}
+
+spec fn Gathered.extends(self, earlier: Gathered) -> Bool {
+  identical(@parts, earlier.parts)
+    and every outcome: Outcome { @outcomes.has(outcome) or not earlier.outcomes.has(outcome) }
+}
+
+inline fn Gathered.add_labels(edit self, labels: Labels, count: Width) -> Bool {
+  claim @extends(old self)
+  claim if result and labels.has_room_for(count) {
+    every outcome in labels.first(count) { @outcomes.has(outcome) }
+  }
+
+  if count > @limit { return false }
+  for position in 0..count {
+    invariant every outcome: Outcome { @outcomes.has(outcome) or not (old @outcomes).has(outcome) }
+    invariant if labels.has_room_for(count) {
+      every done in 0..position { @outcomes.has(labels.first(count)[done]) }
+    }
+
+    proof if labels.has_room_for(count) { layout.label_is_there(labels, count, position) }
+    @outcomes.add(labels.outcome(position))
+  }
+
+  true
+}
+
+inline fn Gathered.add_terms(edit self, terms: Terms) -> Bool {
+  spec are_there = every number in 0..terms.count() { terms.has(number) }
+
+  claim @extends(old self)
+  claim if result and are_there {
+    every number in 0..terms.count() { @parts.has_only(terms.odds_id(number), @outcomes) }
+  }
+
+  var at = 1
+  for number in 0..terms.bytes[0] {
+    invariant @extends(old self)
+    invariant if are_there {
+      at == terms.start(number)
+        and every done in 0..number { @parts.has_only(terms.odds_id(done), @outcomes) }
+    }
+
+    (_, odds_id) = terms.next(edit at, proof_only(number))
+    if not @add_odds(odds_id, number) { return false }
+  }
+
+  true
+}
+
+inline fn Gathered.add_odds(edit self, odds_id: Size, number: Int) -> Bool {
+  claim @extends(old self) and if result { @parts.has_only(odds_id, @outcomes) }
+
+  // Most terms are as they were in the last band.
+  if @last_ids[number] == odds_id { return true }
+  if not @odds_ids.has(odds_id) {
+    if not @parts.add_outcomes(odds_id, @limit, edit @outcomes) { return false }
+    @odds_ids.add(odds_id)
+  }
+
+  @last_ids[number] = odds_id
+  true
 }

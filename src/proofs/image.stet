@@ -199,3 +199,52 @@ proof fn equal_fraction_is_the_chance(
     contents.ideal(odds).total,
   )
 }
+
+spec fn Contents.is_gathered(
+  self,
+  schedule: PackedSchedule,
+  end: Int,
+  found: Set<Outcome>,
+) -> Bool {
+  every index in 0..end {
+    if @are_sound(schedule.odds_of(index)) {
+      every outcome in @outcomes_in(schedule.odds_of(index)) { found.has(outcome) }
+    }
+  }
+}
+
+proof fn recipe_is_gathered(contents: Contents, odds: PackedOdds, found: Set<Outcome>) {
+  require contents.are_sound(odds)
+  require contents.recipe(odds) is some(own) and every number in 0..own.terms.count() {
+    own.parts.has_only(own.terms.odds_id(number), found)
+  }
+
+  claim every outcome in contents.outcomes_in(odds) { found.has(outcome) } by {
+    if contents.recipe(odds) is some(recipe) { parts.recipe_has_only_its_terms(recipe, outcome) }
+  }
+
+  odds_have_a_tree(contents, odds)
+  odds_have_numerators(contents, odds)
+}
+
+proof fn table_is_gathered(contents: Contents, table_id: Int, found: Set<Outcome>) {
+  require every region in 0..contents.header.regions.size {
+    schedule = contents.schedule_in(table_id, region)
+    contents.is_gathered(schedule, schedule.count(), found)
+  }
+
+  claim every outcome in 0..contents.header.outcomes.size {
+    not contents.can_drop(table_id, outcome) or (outcome < 1 << 32 and found.has(u32(outcome)))
+  } by {
+    prove every region in 0..contents.header.regions.size {
+      not contents.is_in_schedule(contents.schedule_in(table_id, region), outcome)
+    } by {
+      own = contents.schedule_in(table_id, region)
+      prove every index in 0..own.count() {
+        not contents.is_in_odds(own.odds_of(index), outcome)
+      } by {
+        outcome_has_its_ways(contents, own.odds_of(index), outcome)
+      }
+    }
+  }
+}

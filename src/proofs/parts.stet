@@ -167,3 +167,13 @@ proof fn terms_are_in_a_row(terms: Terms, number: Int) {
   prove varints.numbers_from(terms.bytes, terms.middle(number)) == numbers[2 * number + 1..]
   unfold varints.numbers_from(terms.bytes, terms.middle(number))
 }
+
+pub proof fn recipe_has_only_its_terms(recipe: Recipe, outcome: Int) {
+  require every number in 0..recipe.terms.count() {
+    recipe.parts.ways_for(recipe.terms.odds_id(number), outcome) == 0
+  }
+
+  claim recipe.numerator(outcome) == 0
+
+  prove every end in 0..recipe.terms.count() + 1 { recipe.numerator_before(end, outcome) == 0 }
+}
