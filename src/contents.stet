@@ -69,6 +69,7 @@ fn Contents.schedule_at(self, offset: u32) -> PackedSchedule {
 
 fn Contents.look_up(self, table_id: u32, region: u32, level: Int) -> PackedOdds {
   proved require @is_sound(), table_id < @header.tables.size, region < @header.regions.size
+  claim never panics
   claim result == @odds_at(table_id, region, level) and @are_sound(result)
 
   proof schedule_is_sound(self, table_id, region)
@@ -119,11 +120,11 @@ fn Contents.whole_tree(self, odds: PackedOdds) -> WholeTree {
 
 // Returns an outcome's chance, as a numerator and a denominator that may not be in lowest terms.
 fn Contents.fraction(self, odds: PackedOdds, outcome: Int) -> (Int, Int) {
-  spec is_sound = @are_sound(odds) and 0 <= outcome < @header.outcomes.size
+  proved require @are_sound(odds), 0 <= outcome < @header.outcomes.size
+  claim never panics
+  claim @has_chance(odds, outcome, result.0, result.1)
 
-  claim if is_sound { @has_chance(odds, outcome, result.0, result.1) }
-
-  proof if is_sound {
+  proof {
     odds_have_a_tree(self, odds)
     odds_have_numerators(self, odds)
     first_byte_tells_a_recipe(self, odds)
@@ -132,17 +133,15 @@ fn Contents.fraction(self, odds: PackedOdds, outcome: Int) -> (Int, Int) {
 
   if @has_recipe(odds) {
     (ways, total) = @parts.fraction(@terms(odds), outcome)
-    proof if is_sound { mean_is_the_chance(self, odds, outcome, ways, total) }
+    proof mean_is_the_chance(self, odds, outcome, ways, total)
     return (ways, total)
   }
 
   (whole, labels) = (@whole_tree(odds), @labels_at(odds.labels))
   for position in 0..whole.top.size {
-    invariant if is_sound {
-      every done in 0..position { @outcomes_in(odds)[done] != outcome }
-    }
+    invariant every done in 0..position { @outcomes_in(odds)[done] != outcome }
 
-    proof if is_sound { layout.label_is_there(labels, whole.top.size, position) }
+    proof layout.label_is_there(labels, whole.top.size, position)
     if labels.outcome(position) == outcome { return (whole.ways(position), whole.total) }
   }
 

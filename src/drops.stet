@@ -31,6 +31,7 @@ const cache_line = 64
 // Finds what a table drops in one region at one level.
 pub inline fn Image.drops(self, table_name: Str, region: Str, level: Int) -> Drops fails Unknown {
   from self
+  claim never panics
   claim succeeds
     == (@header.tables.has(table_name)
       and @header.regions.has(region)
@@ -72,6 +73,7 @@ inline fn Image.pieces_at(self, card: Card, region: u32, level: Int) -> (u32, u3
   proved require card.table_id < @header.tables.size,
     region < @header.regions.size,
     @header.levels.has(level)
+  claim never panics
   claim result == (schedule.odds_for(level).tree, schedule.odds_for(level).labels)
 
   proof shortcuts.a_card_finds_the_place(
@@ -92,6 +94,7 @@ fn Image.look_up(self, table_id: u32, region: u32, level: Int) -> PackedOdds {
 }
 
 fn Drops.odds(self) -> PackedOdds {
+  claim never panics
   claim result == @packed_odds() and @image.contents().are_sound(result)
 
   @image.look_up(@table_id, @region, @level)
@@ -112,6 +115,7 @@ pub spec fn Drops.gives(self, position: Int, item: Str?) -> Bool {
 // Returns the name of the item that drops, or none if nothing does.
 pub inline fn Drops.draw<G: Generator>(self, edit coins: Coins<G>) -> Str? {
   from self
+  claim never panics except [Coins.spend]
   claim never allocates
 
   // It spends just the flips that lead to a leaf of the ideal tree, and gives that leaf's item.
@@ -127,6 +131,7 @@ pub inline fn Drops.draw<G: Generator>(self, edit coins: Coins<G>) -> Str? {
 
 inline fn Drops.draw_outcome<G: Generator>(self, edit coins: Coins<G>) -> Int {
   proved require coins.drawn == Series {}
+  claim never panics except [Coins.spend]
   claim coins.start() == (old coins).start() and 0 <= result < @image.header.outcomes.size
   claim any position, outcome in @outcomes() {
     outcome == result and ends_at(coins.drawn, @ideal(), position)
@@ -150,6 +155,7 @@ inline fn Drops.top(self) -> Tree { Tree.trusted(@image.bytes[@tree..], @image.h
 
 inline fn Drops.draw_from_tree<G: Generator>(self, flips: u64, edit coins: Coins<G>) -> Int {
   proved require coins.drawn == Series {}, flips == coins.peek()
+  claim never panics except [Coins.spend]
   claim ends_at(coins.drawn, @ideal(), result) and coins.start() == (old coins).start()
 
   // In a large image, this would otherwise miss the cache several times in turn. The likeliest
@@ -172,6 +178,7 @@ inline fn Drops.draw_from_tree<G: Generator>(self, flips: u64, edit coins: Coins
 // Returns the position of the leaf that a draw reaches, however deep that is.
 fn Drops.draw_deep<G: Generator>(self, edit coins: Coins<G>) -> Int {
   proved require coins.drawn == Series {}
+  claim never panics except [Coins.spend]
   claim ends_at(coins.drawn, @ideal(), result) and coins.start() == (old coins).start()
 
   proof drops_have_a_tree(self)
@@ -204,6 +211,8 @@ LabeledRecipe is Numerators {
   }
 
   fn group(self, number: Size, ideal: ProofOnly<IdealTree>) -> [Int; 64] {
+    claim never panics
+
     var ways = [0; 64]
     for offset in 0..min(64, @count - 64 * number) {
       invariant every done in 0..offset { ways[done] == ideal.ways[64 * number + done] }
@@ -224,11 +233,13 @@ pub spec fn Drops.has_chance(self, item: Str, chance: Chance) -> Bool {
 
 // Returns the chance that a draw gives this item, or with "nothing", that it gives none.
 pub fn Drops.chance(self, item: Str) -> Chance fails Unknown {
+  claim never panics
   claim succeeds == @image.header.outcomes.has(item)
   claim if succeeds { @has_chance(item, result) }
 
   outcome = @image.header.outcomes.position(item) else fail :no_item(item)
   (ways, total) = @image.contents().fraction(@odds(), outcome)
+  proof unfold @image.contents().has_chance(@packed_odds(), outcome, ways, total)
   chance = Chance(ways, total)
   proof equal_fraction_is_the_chance(
     @image.contents(),
@@ -268,6 +279,7 @@ pub data ItemChance { item: Str, chance: Chance }
 
 // Lists all that a draw can give, likeliest first. That may include "nothing".
 pub fn Drops.chances(self) -> List<ItemChance> {
+  claim never panics
   claim result.size == @outcomes().size
   claim every position, row in result { @is_listed(row, position) }
 
@@ -290,6 +302,7 @@ spec fn Drops.is_listed(self, row: ItemChance, position: Int) -> Bool {
 
 inline fn Drops.row(self, position: Size, ways: Int, total: Int) -> ItemChance {
   proved require @ideal().ways.get(position) == ways, total == @ideal().total
+  claim never panics
   claim @is_listed(result, position)
 
   contents = @image.contents()
@@ -310,6 +323,7 @@ inline fn Drops.row(self, position: Size, ways: Int, total: Int) -> ItemChance {
 
 // Returns the numerator at each position, and their total.
 fn Drops.all_ways(self) -> (List<Int>, Int) {
+  claim never panics
   claim result.0 == @ideal().ways and result.1 == @ideal().total
 
   (contents, odds) = (@image.contents(), @odds())

@@ -149,6 +149,7 @@ pub fn schedules_of(
 ) -> (List<PackedSchedule>, List<Int>) {
   from image
   claim result.1.size == header.regions.size
+  claim every class in 0..result.0.size { result.1.has(class) }
   claim every region, class in result.1 {
     0 <= class < result.0.size
       and result.0[class] == schedule_in(image, header, directory, table_id, region)
@@ -157,6 +158,7 @@ pub fn schedules_of(
   var schedules = List<PackedSchedule>(), classes = List<Int>(), offsets = Map<u32, Bool>()
   for region in 0..header.regions.size {
     invariant classes.size == region and schedules.size == offsets.size
+    invariant every class in 0..schedules.size { classes.has(class) }
     invariant every class, schedule in schedules {
       schedule == schedule_at(image, header.format, offsets.key_at(class))
     }

@@ -13,6 +13,7 @@
 
 part recipe, proofs/parts
 
+import ./chance
 import ./mean { Weighted, is_mean }
 import ./odds { Ingredient, Odds, Outcome, Positive, Share, ways_of }
 import ./plan { Term }
@@ -226,6 +227,7 @@ pub spec fn Parts.has_odds(self, odds_id: Int, flat: Odds) -> Bool {
 
 inline fn Parts.ways_in(self, odds_id: Int, outcome: Int) -> Int {
   proved require 0 <= odds_id - @outcome_count < @parts.size
+  claim never panics
   claim result == @ways_for(odds_id, outcome)
 
   part = @parts[odds_id - @outcome_count]

@@ -155,6 +155,7 @@ pub proof fn numerator_is_the_mean(recipe: Recipe, outcome: Int) {
 // Returns none unless `bytes` starts with a sound recipe.
 pub fn Recipe.read(bytes: [u8], parts: Parts) -> Recipe? {
   from bytes, parts
+  claim never panics
   claim if result is some(recipe) {
     recipe.terms.bytes == bytes and identical(recipe.parts, parts)
   }
@@ -165,6 +166,7 @@ pub fn Recipe.read(bytes: [u8], parts: Parts) -> Recipe? {
 
 inline fn Recipe.read_with(bytes: [u8], parts: Parts, wants_least: Bool) -> Recipe? {
   from bytes, parts
+  claim never panics
   claim if result is some(recipe) {
     recipe.terms.bytes == bytes and identical(recipe.parts, parts)
   }
@@ -195,12 +197,14 @@ inline fn common_multiple(a: Positive, b: Positive, wants_least: Bool) -> Int? {
 }
 
 pub fn Recipe.ways(self, outcome: Int) -> Int {
+  claim never panics
   claim result == @numerator(outcome)
 
   var sum = 0, at = 1
   for number in 0..@terms.bytes[0] {
     invariant at == @terms.start(number) and sum == @numerator_before(number, outcome)
 
+    proof term_is_in_range(self, number, outcome)
     (weight, odds_id) = @terms.next(edit at, proof_only(number))
     if @parts.part(odds_id) is some(part) {
       prove part.total == @parts.total_for(odds_id)
@@ -262,35 +266,40 @@ inline fn Parts.add_part(self, odds_id: Int, factor: Int, edit sums: [Int]) {
 // Returns an outcome's chance in a sound recipe, as a numerator and a denominator. Only the parts
 // that have the outcome go into those, which makes this quicker than reading a Recipe.
 pub fn Parts.fraction(self, terms: Terms, outcome: Int) -> (Int, Int) {
-  spec is_sound = Recipe.read(terms.bytes, self) is not none
+  proved require Recipe.read(terms.bytes, self) is not none
+  claim never panics
+  claim is_mean(terms.rows(terms.count(), self, outcome), result.0, result.1)
 
-  claim if is_sound {
-    is_mean(terms.rows(terms.count(), self, outcome), result.0, result.1)
-  }
-
+  // The denominator divides the recipe's own, so it fits too.
+  spec multiple = Recipe.read(terms.bytes, self)?.common else 1
   var sum = 0, common = 1, weights = 0, at = 1
   for number in 0..terms.bytes[0] {
-    invariant if is_sound {
-      at == terms.start(number)
-        and common > 0
-        and weights == mean.total_weight(terms.rows(number, self, outcome))
-        and weights >= number
-        and mean.adds_up_to(terms.rows(number, self, outcome), sum, common)
-    }
+    invariant at == terms.start(number) and common > 0 and multiple % common == 0
+    invariant weights == terms.weight_before(number) and weights >= number
+    invariant 0 <= sum <= weights * common and weights * multiple <= Int.max_value()
+    invariant weights == mean.total_weight(terms.rows(number, self, outcome))
+    invariant mean.adds_up_to(terms.rows(number, self, outcome), sum, common)
 
     spec earlier = (sum, common)
-    (weight, odds_id) = terms.next(edit at, proof_only(number))
-    weights += weight
-    (sum, common) = @plus_term(sum, common, weight, odds_id, outcome)
-    proof if is_sound {
-      mean.one_more_row(terms.rows(number + 1, self, outcome), earlier.0, earlier.1, sum, common)
+    proof if Recipe.read(terms.bytes, self) is some(recipe) {
+      term_is_in_range(recipe, number, outcome)
     }
+
+    (weight, odds_id) = terms.next(edit at, proof_only(number))
+    (sum, common) =
+      @plus_term(sum, common, weight, odds_id, outcome, proof_only(weights), proof_only(multiple))
+    weights += weight
+    proof mean.one_more_row(
+      terms.rows(number + 1, self, outcome),
+      earlier.0,
+      earlier.1,
+      sum,
+      common,
+    )
   }
 
-  proof if is_sound {
-    mean.sum_gives_the_mean(terms.rows(terms.count(), self, outcome), sum, common)
-  }
-
+  proof mean.sum_gives_the_mean(terms.rows(terms.count(), self, outcome), sum, common)
+  prove weights * common <= weights * multiple
   (sum, weights * common)
 }
 
@@ -302,25 +311,52 @@ inline fn Parts.plus_term(
   weight: Int,
   odds_id: Int,
   outcome: Int,
+  weights: ProofOnly<Int>,
+  multiple: ProofOnly<Int>,
 ) -> (Int, Int) {
   spec total = @total_for(odds_id)
 
-  claim if common > 0 and total > 0 {
-    result.1 > 0
-      and (sum * total + weight * @ways_for(odds_id, outcome) * common) * result.1
-        == result.0 * (common * total)
-  }
+  proved require odds_id >= 0, total > 0, weight > 0
+  proved require common > 0, weights >= 0, 0 <= sum <= weights * common
+  proved require multiple > 0,
+    multiple % common == 0,
+    multiple % total == 0,
+    (weights + weight) * multiple <= Int.max_value()
+  claim never panics
+  claim result.1 > 0 and multiple % result.1 == 0 and 0 <= result.0 <= (weights + weight) * result.1
+  claim (sum * total + weight * @ways_for(odds_id, outcome) * common) * result.1
+    == result.0 * (common * total)
 
+  prove (weights + weight) * common <= (weights + weight) * multiple
   part = @part(odds_id)
     else return (if odds_id == outcome { sum + weight * common } else { sum }, common)
   prove part.total == total
   ways = @ways_in(odds_id, outcome)
   if ways == 0 { return (sum, common) }
-  if common == 1 { return (sum * part.total + weight * ways, part.total) }
 
-  shared_factor = common.gcd(part.total)
-  factor = part.total / shared_factor
-  prove common / shared_factor * shared_factor == common and factor * shared_factor == total
-  prove common / shared_factor * total == common * factor
-  (sum * factor + common / shared_factor * weight * ways, common * factor)
+  // Both fractions are scaled to their lowest common denominator.
+  (factor, own_factor) = factors_to_lcm(common, part.total, multiple)
+  prove 0 < ways <= total
+  prove 0 <= sum * factor <= weights * common * factor
+  prove 0 < own_factor * weight <= own_factor * weight * ways <= own_factor * weight * total
+  prove own_factor * weight * total == weight * common * factor
+  prove common * factor <= multiple
+  prove (weights + weight) * (common * factor) <= (weights + weight) * multiple
+  (sum * factor + own_factor * weight * ways, common * factor)
+}
+
+// Returns what each number has to be multiplied by to give their least common multiple.
+inline fn factors_to_lcm(a: Int, b: Int, multiple: ProofOnly<Int>) -> (Int, Int) {
+  proved require a > 0, b > 0, multiple > 0, multiple % a == 0, multiple % b == 0
+  claim never panics
+  claim result.0 > 0
+    and result.1 > 0
+    and a * result.0 == b * result.1
+    and multiple % (a * result.0) == 0
+
+  if a == 1 { return (b, 1) }
+  shared_factor = a.gcd(b)
+  proof chance.lcm_divides_any_multiple(a, b, multiple)
+  prove a / shared_factor * shared_factor == a and b / shared_factor * shared_factor == b
+  (b / shared_factor, a / shared_factor)
 }

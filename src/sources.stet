@@ -227,11 +227,11 @@ fn Contents.add_table(
   for class, schedule in schedules {
     invariant @are_right(known, outcome) and runs.size == class
     invariant every done, own in runs {
-      if @is_sound_schedule(schedules[done]) {
-        @are_runs_of(own, schedules[done], outcome, @header.levels.last + 1)
-      }
+      @are_runs_of(own, schedules[done], outcome, @header.levels.last + 1)
     }
 
+    prove classes.has(class)
+    proof unfold @is_sound()
     runs.push(@find_runs(schedule, outcome, edit known))
   }
 
@@ -273,33 +273,26 @@ fn Contents.find_runs(
   outcome: Int,
   edit known: KnownFractions,
 ) -> List<Run> {
-  spec is_sound = @is_sound_schedule(schedule)
-
+  proved require @is_sound_schedule(schedule)
   proved require 0 <= outcome < @header.outcomes.size, @are_right(known, outcome)
   claim @are_right(known, outcome)
-  claim if is_sound {
-    @are_runs_of(result, schedule, outcome, @header.levels.last + 1)
-  }
+  claim @are_runs_of(result, schedule, outcome, @header.levels.last + 1)
 
   for index in 0..schedule.band_count() { @bytes.prefetch(schedule.odds(index).tail) }
 
   var runs = List<Run>()
   for index in 0..schedule.band_count() {
     invariant @are_right(known, outcome)
-    invariant if is_sound {
-      @are_runs_of(runs, schedule, outcome, @band_start(schedule, index))
-    }
+    invariant @are_runs_of(runs, schedule, outcome, @band_start(schedule, index))
 
     (ways, total) = @known_fraction(schedule.odds(index), outcome, edit known)
-    proof if is_sound { band_has_its_levels(self, schedule, index) }
+    proof band_has_its_levels(self, schedule, index)
     proof unfold @has_chance(schedule.odds_of(index), outcome, ways, total)
     if ways > 0 {
       spec earlier = runs
       levels = schedule.levels_of(index, @header.levels)
       add_run(edit runs, levels, ways, total)
-      proof if is_sound {
-        one_more_band(self, schedule, outcome, index, earlier, runs, levels, ways, total)
-      }
+      proof one_more_band(self, schedule, outcome, index, earlier, runs, levels, ways, total)
     }
   }
 
@@ -313,8 +306,8 @@ inline fn Contents.known_fraction(
   edit known: KnownFractions,
 ) -> (Int, Int) {
   proved require 0 <= outcome < @header.outcomes.size, @are_right(known, outcome)
-  claim @are_right(known, outcome)
-  claim if @are_sound(odds) { @has_chance(odds, outcome, result.0, result.1) }
+  proved require @are_sound(odds)
+  claim @are_right(known, outcome) and @has_chance(odds, outcome, result.0, result.1)
 
   if @has_recipe(odds) { return @fraction(odds, outcome) }
   known.get_or_insert_by(odds, () => @fraction(odds, outcome))

@@ -188,6 +188,7 @@ pub fn WholeTree.ways(self, outcome: Size) -> Int {
 }
 
 pub fn WholeTree.all_ways(self) -> List<Int> {
+  claim never panics
   claim result == @ideal().ways
 
   if @top.size == 1 { return [@total] }

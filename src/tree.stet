@@ -296,6 +296,7 @@ pub inline fn Tree.draw<G: Generator>(
   tree: ProofOnly<IdealTree>,
 ) -> Node {
   proved require @is_top_of(tree), coins.drawn == Series {}
+  claim never panics except [Coins.spend]
   claim @has_reached(coins.drawn, tree, result) and coins.start() == (old coins).start()
 
   if @quick_leaf(coins.peek(), tree) is some((depth, outcome)) {
@@ -376,6 +377,7 @@ inline fn Tree.select(self, depth: Depth, rank: Int, tree: ProofOnly<IdealTree>)
 fn Tree.walk_stored<G: Generator>(self, edit coins: Coins<G>, tree: ProofOnly<IdealTree>) -> Node {
   proved require @is_top_of(tree), @size > 1, coins.drawn == Series {}
   proved require first_flips(coins.peek(), quick_depth) >= tree.ended(quick_depth)
+  claim never panics except [Coins.spend]
   claim @has_reached(coins.drawn, tree, result) and coins.start() == (old coins).start()
 
   proof top_has_its_counts(self, tree)
@@ -419,6 +421,7 @@ pub fn Tree.walk_unstored<G: Generator, N: Numerators>(
 ) -> Int {
   proved require @is_top_of(tree), total == tree.total, numerators.are_those_of(tree)
   proved require @has_reached(coins.drawn, tree, :branch(branch))
+  claim never panics except [Coins.spend]
   claim ends_at(coins.drawn, tree, result) and coins.start() == (old coins).start()
 
   proof top_has_its_counts(self, tree)
@@ -465,6 +468,7 @@ fn Tree.unstored_node<N: Numerators>(
     total == tree.total,
     numerators.are_those_of(tree)
   proved require rank >= 0, above.length >= 0, power == (1 << above.length) % total
+  claim never panics
   claim match result {
     :leaf(position) => bits.is_nth_one(row, rank, position)
     :branch(branch) => branch >= 0 and branch == rank - bits.ones_before(row, @size)

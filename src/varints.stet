@@ -61,6 +61,7 @@ pub inline fn write(edit output: List<u8>, number: Int) {
 }
 
 pub inline fn read(bytes: [u8], edit at: Int) -> Int? {
+  claim never panics
   claim (result is not none) == is_at(bytes, old at)
   claim if result is some(value) {
     value == value_at(bytes, old at) and at == end_of(bytes, old at)

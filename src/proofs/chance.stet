@@ -56,3 +56,23 @@ proof fn only_factor_is_one(chance: Chance, numerator: Int, denominator: Int, fa
   prove factor <= chance.denominator
   prove chance.numerator % factor == 0 and chance.denominator % factor == 0
 }
+
+pub proof fn lcm_divides_any_multiple(a: Int, b: Int, multiple: Int) {
+  require 0 < a <= Int.max_value(),
+    0 < b <= Int.max_value(),
+    multiple > 0,
+    multiple % a == 0,
+    multiple % b == 0
+  claim b / a.gcd(b) > 0 and multiple % (a * (b / a.gcd(b))) == 0
+
+  prove multiple / a * a == multiple and multiple / b * b == multiple
+
+  (greatest, unit) = (a.gcd(b), common_unit(a, b, multiple / b, multiple / a))
+  prove unit.in_first <= b and a % unit.in_first == 0 and b % unit.in_first == 0
+  prove greatest / unit.in_first * unit.in_first == greatest and b / greatest * greatest == b
+  prove unit.denominator * unit.in_first
+    == b / greatest * (greatest / unit.in_first) * unit.in_first
+  prove unit.denominator == b / greatest * (greatest / unit.in_first)
+  prove multiple / a == unit.in_second * (greatest / unit.in_first) * (b / greatest)
+  divides_in_turn(multiple, a, b / greatest)
+}

@@ -177,3 +177,30 @@ pub proof fn recipe_has_only_its_terms(recipe: Recipe, outcome: Int) {
 
   prove every end in 0..recipe.terms.count() + 1 { recipe.numerator_before(end, outcome) == 0 }
 }
+
+proof fn weights_only_grow(recipe: Recipe, start: Int, end: Int) {
+  require start <= end <= recipe.terms.count()
+  decreases end - start
+  claim recipe.terms.weight_before(start) <= recipe.terms.weight_before(end)
+
+  if start < end { weights_only_grow(recipe, start, end - 1) }
+}
+
+proof fn term_is_in_range(recipe: Recipe, number: Int, outcome: Int) {
+  spec row = recipe.terms.row(number, recipe.parts, outcome)
+
+  require 0 <= number < recipe.terms.count()
+
+  claim recipe.terms.has(number)
+    and row.weight > 0
+    and row.total > 0
+    and recipe.common % row.total == 0
+  claim recipe.terms.weight_before(number + 1) * recipe.common <= recipe.total
+  claim 0 <= recipe.numerator_before(number, outcome)
+    and recipe.numerator_before(number + 1, outcome) <= recipe.total
+  claim row.ways == 0 or 0 <= recipe.common / row.total * row.weight <= row.over(recipe.common)
+
+  weights_only_grow(recipe, number + 1, recipe.terms.count())
+  numerator_is_in_range(recipe, number, outcome)
+  numerator_is_in_range(recipe, number + 1, outcome)
+}
