@@ -125,3 +125,15 @@ test "the plain version writes the first format exactly" {
   expect sources.map(source => crc.crc32(0, PlainGame(source).first_format()))
     == [2212483361, 1865627298, 3298718033, 1339954932]
 }
+
+const second_source: Str = embed "golden/second.loot"
+const second_image: [u8] = embed "golden/second.bin"
+
+// `open` checks an image with code that `compile` shares, so only old bytes show that both changed.
+test "an image that an earlier release wrote in the second format gives the same answers" {
+  (image, game) = (Image.open(second_image), PlainGame(second_source))
+  expect_same_places(image, game)
+  for outcome, item in game.world.outcomes.keys() {
+    expect image.sources(item).map(found => "{found}") == game.sources(outcome)
+  }
+}
