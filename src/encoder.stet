@@ -10,6 +10,7 @@ import ./pieces { Pieces }
 import ./plan { Term }
 import ./recipes { Recipes }
 import ./tree
+import ./varints
 
 // The pieces of some recipes of one table, which are placed together.
 pub data Shelf {
@@ -63,7 +64,7 @@ pub fn Encoder.encode(edit self, recipes: Recipes, first: Int, end: Int, nested:
     size = @mixer.ways.size
     if scale is not none
         and ingredients.size <= parts.max_terms
-        and recipe_cost(recipes, number, odds_ids, nested)
+        and recipe_cost(recipes, terms, odds_ids, nested)
           < tree.tail_rows_size(@mixer.total, size) {
       @leaves.find(@mixer.ways, @mixer.total, tree.top_depth(size))
       parts.write_recipe(edit shelf.tails.bytes, terms)
@@ -88,8 +89,9 @@ pub fn Encoder.encode(edit self, recipes: Recipes, first: Int, end: Int, nested:
 }
 
 // Returns a recipe's bytes, with its share of its parts' bytes.
-fn recipe_cost(recipes: Recipes, number: Int, odds_ids: [u32], nested: Set<Odds>) -> Int {
-  1 + recipes.encoded.piece(number).size + odds_ids.sum(odds_id => {
+fn recipe_cost(recipes: Recipes, terms: [Term], odds_ids: [u32], nested: Set<Odds>) -> Int {
+  own_size = 1 + terms.sum(term => varints.size_of(term.weight) + varints.size_of(term.odds_id))
+  own_size + odds_ids.sum(odds_id => {
     parts.share_size * (nested.key_at(odds_id).shares.size - 1) / recipes.uses[odds_id]
   })
 }

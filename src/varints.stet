@@ -54,6 +54,8 @@ pub proof fn reads_back(bytes: [u8], at: Int, numbers: [Int]) {
   }
 }
 
+pub fn size_of(number: Int) -> Int { max(u64(number).bit_width().ceil_div(7), 1) }
+
 pub inline fn write(edit output: List<u8>, number: Int) {
   claim number >= 0 and output == old output + encoding([number])
 

@@ -12,6 +12,7 @@ fn main() {
   likely_late_item()
   every_level()
   huge_fractions()
+  huge_directory()
 }
 
 fn ensure(is_true: Bool, rule: Str) {
@@ -103,4 +104,13 @@ fn huge_fractions() {
   }
 
   panic("huge fractions were accepted")
+}
+
+// The directory alone would take 4 GiB.
+fn huge_directory() {
+  var text = "levels 1\n"
+  for number in 0..1 << 15 { text.add("regions r{number}\n") }
+  for number in 0..1 << 15 { text.add("table t{number}\n") }
+  _ = loot.compile(text) catch :image_too_large { return }
+  panic("a huge directory was accepted")
 }

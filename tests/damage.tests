@@ -2,6 +2,7 @@
 
 import crc
 import loot { Image }
+import random { Rng }
 import ./paths { ideal_leaves, leaves_by_depth }
 import ./plain { PlainGame }
 
@@ -88,6 +89,34 @@ test "a forged image is either refused or works" {
     var forged = copy bytes[..bytes.size - 8]
     forged[offset] ^= mask
     expect_consistent(Image.open(with_checksum(forged)) catch :malformed(_) { continue })
+  }
+}
+
+// This has crowns, shortcuts, recipes, and rows of more than one word.
+const larger_image: [u8] = embed "golden/second.bin"
+
+// Copying a field from elsewhere makes an offset that leads to a sound piece of the wrong kind, or
+// of other odds, as flipping bits seldom does.
+fn forge(edit contents: [u8], edit rng: Rng) {
+  (at, other) = (6 + rng.below(contents.size - 20), 6 + rng.below(contents.size - 20))
+  match rng.below(5) {
+    0 => contents[at] ^= u8(1) << rng.below(8)
+    1 => contents[at..at + 1 + rng.below(10)].fill([u8(0), 0x7f, 0xff][rng.below(3)])
+    2 => contents.store_le32(at, u32(contents.size + 12 - rng.below(64)))
+    3 => contents.store_le32(at, contents.load_le32(max(at - [4, 10, 14][rng.below(3)], 0)))
+    else => contents.store_le32(at, contents.load_le32(other))
+  }
+}
+
+test "an image that's forged in several places is either refused or works" (seed: Int) {
+  set_time_limit(120s)
+  var rng = random.new(seed)
+  for bytes in [copy larger_image, loot.compile(with_recipes), PlainGame(source).first_format()] {
+    for _ in 0..10 {
+      var forged = copy bytes[..bytes.size - 8]
+      for _ in 0..1 + rng.below(3) { forge(edit forged, edit rng) }
+      expect_consistent(Image.open(with_checksum(forged)) catch :malformed(_) { continue })
+    }
   }
 }
 
