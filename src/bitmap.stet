@@ -76,8 +76,6 @@ pub inline fn Bitmap.has_words(
   claim if result and are_of_row { @holds(row) }
 
   for index, square in squares {
-    invariant every done in 0..index { @word_or_zero(done) == squares[done][number] }
-
     if @word_or_zero(index) != square[number] { return false }
   }
 
@@ -106,7 +104,6 @@ pub fn Bitmap.count_ones(self, row: ProofOnly<List<Int>>) -> Int {
   claim never panics
   claim result == bits.ones_before(row, row.size)
 
-  proof all_ones_are_inside(self, row)
   block = last_block(@width)
   var ones = @ones_before(block)
   for index in block * block_words..@width.ceil_div(64) {
@@ -116,7 +113,6 @@ pub fn Bitmap.count_ones(self, row: ProofOnly<List<Int>>) -> Int {
     ones += @word(index).count_ones()
   }
 
-  proof bits.zeros_add_nothing(row, @width, 64 * @width.ceil_div(64))
   ones
 }
 
@@ -128,7 +124,6 @@ pub inline fn Bitmap.select(self, rank: Int, row: ProofOnly<List<Int>>) -> Int {
 
   // Whatever lies past the row's end comes after that one, so it needn't be masked.
   if @width <= 64 {
-    proof all_ones_are_inside(self, row)
     proof one_is_in_this_word(self, row, 0, rank)
     return select_in_word(@bytes.load_le64(0), rank)
   }
@@ -177,11 +172,6 @@ inline fn Bitmap.select_wide(self, rank: Int, row: ProofOnly<List<Int>>) -> Int 
       < bits.ones_before(row, min(512 * (block + candidates), @width))
 
     half = candidates / 2
-    proof bits.ones_only_add_up(
-      row,
-      512 * (block + half),
-      min(512 * (block + candidates - half), @width),
-    )
     block += half * Int(@ones_before(block + half) <= rank)
     candidates -= half
   }
@@ -242,7 +232,6 @@ inline fn select_in_word(word: u64, rank: Int) -> Int {
   claim 0 <= result < 64 and bit(word, result) == 1 and ones_below(word, result) == rank
 
   running = running_counts(word)
-  proof bits.counting_all_the_ones(word)
   byte = count_passed(running, rank)
   start = 8 * byte
   left = rank - Int(((running <<% 8) >> start) & 0xff)
@@ -260,13 +249,6 @@ inline fn running_counts(word: u64) -> u64 {
   claim every byte in 0..7 { byte_of(result, byte) <= byte_of(result, byte + 1) }
 
   counts = byte_counts(word)
-  proof multiplying_adds_up_bytes(counts)
-  prove every byte in 0..8 {
-    ones_below(word, 8 * byte + 8) == ones_below(word, 8 * byte) + byte_of(counts, byte)
-  } by {
-    counting_into_a_byte(word, byte, 8)
-    bits.masking_counts_the_low_ones(byte_of(word, byte), 8)
-  }
 
   counts *% each_byte
 }

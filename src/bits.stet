@@ -16,26 +16,10 @@ pub proof fn masking_counts_the_low_ones(word: u64, end: Int) {
   require 0 <= end < 64
   claim (word & ((u64(1) <<% end) -% 1)).count_ones() == ones_below(word, end)
 
-  if end > 0 {
-    masking_counts_the_low_ones(word, end - 1)
-    one_more_bit(word, end)
-  }
+  if end > 0 { masking_counts_the_low_ones(word, end - 1) }
 }
 
-proof fn one_more_bit(word: u64, end: Int) {
-  require 0 < end < 64
-  claim (word & ((u64(1) <<% end) -% 1)).count_ones()
-      == (word & ((u64(1) <<% (end - 1)) -% 1)).count_ones() + bit(word, end - 1) by {
-    cases end
-  }
-}
-
-pub proof fn counting_all_the_ones(word: u64) {
-  claim word.count_ones() == ones_below(word, 64)
-
-  masking_counts_the_low_ones(word, 63)
-  prove word.count_ones() == (word & ((u64(1) <<% 63) -% 1)).count_ones() + bit(word, 63)
-}
+pub proof fn counting_all_the_ones(word: u64) { claim word.count_ones() == ones_below(word, 64) }
 
 // A row is a list of 0s and 1s, with zeros past its end.
 pub spec fn digit_at(row: [Int], position: Int) -> Int { Int(row.get(position) == 1) }
@@ -68,7 +52,6 @@ pub proof fn counting_a_word(word: u64, row: [Int], index: Int) {
   claim ones_before(row, 64 * index + 64) == ones_before(row, 64 * index) + word.count_ones()
 
   counting_a_match(word, row, 64 * index, 64)
-  counting_all_the_ones(word)
 }
 
 pub proof fn ones_only_add_up(row: [Int], start: Int, end: Int) {

@@ -83,9 +83,7 @@ pub proof fn a_crown_follows_the_tree(bytes: [u8], band: Band, tree: IdealTree, 
 
   first = flips >> (64 - max_depth)
   if leaf_for(bytes, first) is some(found) {
-    unfold band.has_crown(bytes)
     prove band.leads(first, found)
-    unfold band.leads(first, found)
     prove first_flips(flips, found.depth) == first >> (max_depth - found.depth) by {
       cases found.depth
     }
@@ -135,7 +133,6 @@ fn shared_entries(image: [u8], schedules: [PackedSchedule], width: LabelWidth) -
   first = schedules.first() else return []
   var entries = first_entries(band_at(image, first.format, first.odds(0), width) else return [])
   for number, schedule in schedules {
-    invariant are_in_a_row(entries)
     invariant every done in schedules[..number] {
       are_shared(entries, image, done, done.count(), width)
     }
@@ -183,11 +180,7 @@ fn first_entries(band: Band) -> List<Entry> {
 
   var entries = List<Entry>()
   for depth in 0..max_depth + 1 {
-    invariant are_in_a_row(entries)
-
     for position in 0..min(band.top.size, max_leaves) {
-      invariant are_in_a_row(entries)
-
       series = band.top.series_of(depth, position) else continue
       entry = Entry {
         leaf: Leaf { depth, outcome: band.labels.outcome(position) },
@@ -223,8 +216,6 @@ fn pack(entries: [Entry]) -> [u8; packed_size] {
 
   var bytes = empty
   for number in 0..max_leaves {
-    invariant every done in 0..number { has_packed(bytes, entries, done) }
-
     bytes[number] = u8(end_of(entries.first_items(number + 1)))
     entry = entries.get(number) else continue
     bytes[max_leaves + number] = u8(entry.leaf.depth)

@@ -215,8 +215,6 @@ LabeledRecipe is Numerators {
 
     var ways = [0; 64]
     for offset in 0..min(64, @count - 64 * number) {
-      invariant every done in 0..offset { ways[done] == ideal.ways[64 * number + done] }
-
       proof layout.label_is_there(@labels, @count, 64 * number + offset)
       ways[offset] = @recipe.ways(@labels.outcome(64 * number + offset))
     }
@@ -241,14 +239,6 @@ pub fn Drops.chance(self, item: Str) -> Chance fails Unknown {
   (ways, total) = @image.contents().fraction(@odds(), outcome)
   proof unfold @image.contents().has_chance(@packed_odds(), outcome, ways, total)
   chance = Chance(ways, total)
-  proof equal_fraction_is_the_chance(
-    @image.contents(),
-    @packed_odds(),
-    outcome,
-    ways,
-    total,
-    chance,
-  )
   chance
 }
 
@@ -312,7 +302,6 @@ inline fn Drops.row(self, position: Size, ways: Int, total: Int) -> ItemChance {
   outcome = labels.outcome(position)
   proof {
     drops_are_sound(self)
-    odds_have_a_tree(contents, @packed_odds())
     outcome_has_its_ways(contents, @packed_odds(), outcome)
   }
 

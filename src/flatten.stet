@@ -68,12 +68,10 @@ fn flatten_some(world: World, is_wanted: [Bool]) -> FlatWorld fails Refusal {
 
   var flattener = Flattener(world), plans = List.filled(world.tables.size, Plan {})
   order = inner_tables_first(world)
-  for index, table_id in order {
-    invariant flattener.outcome_count == world.outcomes.size and plans.size == world.tables.size
+  for table_id in order {
+    // A table that's done stays right while later ones add more odds.
     invariant every other in 0..plans.size { is_right_if_planned(world, other, plans, flattener) }
-    invariant every done in order[..index] {
-      is_wanted.get(done) != true or (done < plans.size and is_planned(plans[done]))
-    }
+    invariant flattener.outcome_count == world.outcomes.size and plans.size == world.tables.size
 
     if not is_wanted[table_id] { continue }
     rows = world.tables.value_at(table_id).rows

@@ -50,17 +50,8 @@ pub fn Fraction.chance_out_of(self, whole: Nat) -> Chance? {
   claim if result is some(chance) { chance.equals(@top(), @bottom() * whole.value()) }
 
   share = Fraction(@numerator, @denominator.mul(whole))
-  spec reduced = share
   chance =
     Chance(try share.numerator.to_integer().to_int(), try share.denominator.to_integer().to_int())
-  proof mean.equal_fractions(
-    reduced.top(),
-    reduced.bottom(),
-    chance.numerator,
-    chance.denominator,
-    @top(),
-    @bottom() * whole.value(),
-  )
   chance
 }
 

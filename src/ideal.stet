@@ -82,7 +82,6 @@ pub proof fn flips_reach_only_one_leaf(
   claim other == position or not tree.has_leaf(depth, series, other)
 
   only_ended_series_lead_anywhere(tree, depth - 1, series / 2, other)
-  bits.ones_only_add_up(tree.leaves(depth), min(position, other) + 1, max(position, other))
 }
 
 // At any depth, fewer series than there are outcomes have yet to end.
@@ -92,5 +91,4 @@ pub proof fn few_series_go_on(tree: IdealTree, depth: Int) {
 
   ended_is_all_the_digits(tree, depth)
   digits_are_nearly_exact(tree, depth, tree.ways.size)
-  prove tree.ways[..tree.ways.size] == tree.ways
 }

@@ -115,8 +115,6 @@ fn Contents.card(self, table_id: Int, crown_offset: u32, edit unusual: List<Shor
 
   prove every region in 0..@header.regions.size {
     @schedule_in(table_id, region).divides(@header.levels)
-  } by {
-    schedule_is_sound(self, table_id, region)
   }
 
   (schedules, classes) = @schedules_of(table_id)

@@ -158,14 +158,8 @@ pub fn schedules_of(
   var schedules = List<PackedSchedule>(), classes = List<Int>(), offsets = Map<u32, Bool>()
   for region in 0..header.regions.size {
     invariant classes.size == region and schedules.size == offsets.size
-    invariant every class in 0..schedules.size { classes.has(class) }
     invariant every class, schedule in schedules {
       schedule == schedule_at(image, header.format, offsets.key_at(class))
-    }
-
-    invariant every done, class in classes {
-      0 <= class < schedules.size
-        and schedules[class] == schedule_in(image, header, directory, table_id, done)
     }
 
     offset = image.load_le32(directory + 4 * header.entry(table_id, region))
@@ -389,6 +383,4 @@ pub proof fn label_is_there(labels: Labels, count: Size, position: Size) {
   require position < count <= 1 << 32, labels.has_room_for(count)
   claim position * labels.width / 8 + 8 <= labels.bytes.size
   claim labels.first(count)[position] == labels.outcome(position)
-
-  prove position * labels.width <= count * labels.width
 }

@@ -65,8 +65,6 @@ inline fn list_by_depth(digits: [u64; 64], depth: Depth, edit square: [u64; 64])
   claim every above in 0..depth { has_digit(square[above], digits, above) }
 
   for byte in 0..depth.ceil_div(8) {
-    invariant every above in 0..8 * byte { has_digit(square[above], digits, above) }
-
     var bytes = [u8(0); 64]
     for offset in 0..64 { bytes[offset] = u8.wrap(digits[offset] >> (56 - 8 * byte)) }
     for shift in 0..8 {
@@ -109,10 +107,6 @@ pub inline fn Leaves.count_at(self, depth: Int, tree: ProofOnly<IdealTree>) -> I
     count += square[depth - 1].count_ones()
   }
 
-  proof if @are_of(tree, depth) {
-    bits.zeros_add_nothing(tree.leaves(depth), tree.ways.size, 64 * @group_count)
-  }
-
   count
 }
 
@@ -137,7 +131,6 @@ fn Divisor.new(total: Positive, depth: Depth) -> Divisor {
   claim result.total == total and result.depth == depth
 
   shift = u64(total).leading_zeros()
-  prove 1 << 63 <= total * (1 << shift) < 1 << 64
   reciprocal = (u64.max_value() >> 1).div_wide(u64.max_value(), u64(total) << shift).0
   wanted = if depth == 0 { u64(0) } else { u64.max_value() <<% (64 - depth) }
   Divisor { total, depth, shift, reciprocal, wanted }
@@ -154,6 +147,8 @@ inline fn Divisor.digits(self, ways: Int) -> u64 {
 
   estimate = (u64(ways) <<% @shift).mul_high(@reciprocal) <<% 1
   proof estimate_is_close(self, ways)
+
+  // The estimate is too low by 4 at most.
   proof close_digits_will_do(self, ways, estimate, 4)
   if @is_sure(estimate, 4) { return estimate }
 
@@ -185,11 +180,7 @@ inline fn Divisor.divide_all(self, ways: [Int], edit digits: [u64; 64]) {
   claim every offset in ways.size..64 { digits[offset] == (old digits)[offset] }
 
   if @depth > 24 {
-    for offset, count in ways {
-      invariant every done in 0..offset { @gives(digits[done], ways[done]) }
-
-      digits[offset] = @digits(count)
-    }
+    for offset, count in ways { digits[offset] = @digits(count) }
 
     return
   }
@@ -209,8 +200,6 @@ inline fn Divisor.divide_all(self, ways: [Int], edit digits: [u64; 64]) {
     invariant every at, count in ways {
       if 0 <= count < @total and bit(unsure, at) == 0 { @gives(digits[at], count) }
     }
-
-    invariant every at in ways.size..64 { digits[at] == (old digits)[at] }
 
     offset = masks.first_set_bit(unsure)
     digits[offset] = @digits(ways[offset])

@@ -49,10 +49,7 @@ pub proof fn there_is_one_mean(
     == (other_total > 0 and ways * other_total == other_ways * total)
 
   weight = total_weight(rows)
-  unfold is_mean(rows, ways, total)
-  unfold is_mean(rows, other_ways, other_total)
   there_is_one_sum(rows, ways * weight, total, other_ways * weight, other_total)
-  cancels(ways * other_total, other_ways * total, weight)
 }
 
 // An outcome has a chance just when some row with a weight can give it.
@@ -62,6 +59,4 @@ pub proof fn only_weight_gives_a_chance(rows: [Weighted], ways: Int, total: Int)
   claim ways >= 0 and (ways > 0) == any row in rows { row.weight > 0 and row.ways > 0 }
 
   sign_of_sum(rows)
-  unfold is_mean(rows, ways, total)
-  unfold adds_up_to(rows, ways * total_weight(rows), total)
 }

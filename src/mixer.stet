@@ -70,7 +70,6 @@ pub fn Scale.of(ingredients: [Ingredient]) -> Scale? {
   var common = 1, weights = 0
   for index, ingredient in ingredients {
     invariant common > 0 and every done in ingredients[..index] { common % done.odds.total == 0 }
-    invariant weights == ingredients[..index].sum(done => done.weight)
 
     own = ingredient.odds.total
     common = if common == 1 { own } else { try common_multiple(common, own) }
@@ -112,7 +111,6 @@ pub fn Mixer.mix_at(edit self, ingredients: [Ingredient], scale: Scale) {
   prove every outcome: Outcome {
     is_mean(rows_for(ingredients, outcome), listed_ways(@outcomes, @ways, outcome), @total)
   } by {
-    prove listed_ways(@outcomes, @ways, outcome) == pooled_ways(ingredients, outcome, scale.common)
     odds.pooled_ways_are_the_mean(ingredients, outcome, scale.common)
   }
 }
@@ -145,16 +143,7 @@ fn add_shares(shares: [Share], factor: Int, edit sums: [Int]) {
     sum_at(sums, outcome) == sum_at(old sums, outcome) + factor * ways_of(shares, outcome)
   }
 
-  for index, share in shares {
-    invariant every sum in sums { sum >= 0 }
-    invariant sums.sum() == (old sums).sum() + factor * shares[..index].sum(done => done.ways)
-    invariant every outcome: Outcome {
-      sum_at(sums, outcome)
-        == sum_at(old sums, outcome) + factor * ways_of(shares[..index], outcome)
-    }
-
-    sums[share.outcome] += share.ways * factor
-  }
+  for share in shares { sums[share.outcome] += share.ways * factor }
 }
 
 // Takes the sums of the outcomes that are listed, drops any that have none, and returns their
@@ -177,20 +166,13 @@ fn collect(edit sums: [Int], edit outcomes: [Outcome], edit ways: [Int]) -> (Siz
 
   var count = 0, collected = 0
   for position in 0..outcomes.size {
-    invariant 0 <= count <= position and collected == (old sums).sum() - sums.sum()
-    invariant has_moved(old sums, sums, outcomes[..count], ways[..count])
-
-    spec earlier = (sums, outcomes[..count], ways[..count])
     outcome = outcomes[position]
     sum = replace(edit sums[outcome], 0)
-    prove sum != 0 or sums == earlier.0
     if sum == 0 { continue }
     outcomes[count] = outcome
     ways[count] = sum
     count += 1
     collected += sum
-    proof moving_one_more(old sums, earlier.0, earlier.1, earlier.2, outcome)
-    prove outcomes[..count] == earlier.1 + [outcome] and ways[..count] == earlier.2 + [sum]
   }
 
   (count, collected)
@@ -208,18 +190,12 @@ fn collect_rest(
   claim has_moved(all, sums, outcomes, ways)
   claim every ingredient in ingredients { are_taken(ingredient.odds.shares, sums) }
 
-  for index, ingredient in ingredients {
-    invariant has_moved(all, sums, outcomes, ways)
-    invariant every done in ingredients[..index] { are_taken(done.odds.shares, sums) }
-
+  for ingredient in ingredients {
     for at, share in ingredient.odds.shares {
-      invariant has_moved(all, sums, outcomes, ways)
-      invariant every done in ingredients[..index] { are_taken(done.odds.shares, sums) }
       invariant are_taken(ingredient.odds.shares[..at], sums)
 
       spec earlier = sums
       sum = replace(edit sums[share.outcome], 0)
-      prove sum != 0 or sums == earlier
       if sum == 0 { continue }
       proof moving_one_more(all, earlier, outcomes, ways, share.outcome)
       outcomes.push(share.outcome)
@@ -249,16 +225,12 @@ fn sort_by_insertion(edit outcomes: [Outcome], edit ways: [Int]) -> Bool {
 
   var moves = 0
   for next in 1..ways.size {
-    invariant every each in ways { each > 0 }
-    invariant has_same_shares(outcomes, ways, old outcomes, old ways)
-
     (outcome, count) = (outcomes[next], ways[next])
     if not precedes(outcome, count, outcomes[next - 1], ways[next - 1]) { continue }
 
     var at = next
-    prove outcomes.with_item_at(at, outcome) == outcomes and ways.with_item_at(at, count) == ways
     while at > 0 and precedes(outcome, count, outcomes[at - 1], ways[at - 1]) {
-      invariant 0 <= at <= next and every each in ways { each > 0 }
+      // Putting the held share in the gap would give the shares that there were at first.
       invariant has_same_shares(
         outcomes.with_item_at(at, outcome),
         ways.with_item_at(at, count),
@@ -298,7 +270,6 @@ pub fn Mixer.reduce(edit self) {
   if factor == 1 { return }
   @total /= factor
   divide(edit @ways, factor)
-  prove @total * factor == old @total
   prove every outcome: Outcome {
     listed_ways(@outcomes, @ways, outcome) * factor == listed_ways(@outcomes, old @ways, outcome)
   } by {
@@ -310,9 +281,7 @@ fn common_factor(total: Positive, ways: [Int]) -> Int {
   claim result > 0 and total % result == 0 and every count in ways { count % result == 0 }
 
   var factor: Int = total
-  for at, count in reverse ways {
-    invariant factor > 0 and total % factor == 0 and every done in ways[at..] { done % factor == 0 }
-
+  for count in reverse ways {
     factor = gcd(count, factor)
     if factor == 1 { break }
   }
@@ -347,7 +316,6 @@ fn shares_of(outcomes: [Outcome], ways: [Int]) -> List<Share> {
   }
 
   shares = List.filled_by(ways.size, at => Share { outcome: outcomes[at], ways: ways[at] })
-  proof shares_are_as_listed(shares, outcomes, ways)
   shares
 }
 
@@ -359,5 +327,4 @@ fn set_shares(edit outcomes: List<Outcome>, edit ways: List<Int>, shares: [Share
 
   outcomes = shares.map(share => share.outcome)
   ways = shares.map(share => Int(share.ways))
-  proof shares_are_as_listed(shares, outcomes, ways)
 }

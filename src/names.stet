@@ -82,8 +82,6 @@ pub fn NameIndex.new(names: Set<Text>, blank: T, values: [T]) -> NameIndex<T> {
         and (number >= hashed_count or slots[number].size != no_size)
     }
 
-    invariant every slot in slots { slot.is_right(names, values) }
-
     name = names.key_at(position)
     at = if name.size <= max_size {
       slot_number(Words(name), name.size, salts, hashed_count)

@@ -161,9 +161,7 @@ fn mix_large(ingredients: [Ingredient]) -> Odds? {
   })
 
   proof chances_make_a_mix(ingredients, sums, chances, shares, total)
-  spec pooled = shares
   mixed = normalize(total, shares)
-  proof same_chances_are_a_mix(ingredients, pooled, total, mixed)
   mixed
 }
 
@@ -171,11 +169,7 @@ fn large_total_weight(ingredients: [Ingredient]) -> Nat {
   claim result.value() == ingredients.sum(ingredient => ingredient.weight)
 
   var total = Nat.zero()
-  for index, ingredient in ingredients {
-    invariant total.value() == ingredients[..index].sum(done => done.weight)
-
-    total = total.add(Nat.from_u64(u64(ingredient.weight)))
-  }
+  for ingredient in ingredients { total = total.add(Nat.from_u64(u64(ingredient.weight))) }
 
   total
 }
@@ -186,10 +180,6 @@ fn weighted_sums(ingredients: [Ingredient]) -> Map<Outcome, Fraction> {
 
   var sums = Map<Outcome, Fraction>()
   for index, ingredient in ingredients {
-    invariant every outcome: Outcome {
-      has_sum(sums, outcome, rows_for(ingredients[..index], outcome))
-    }
-
     spec earlier = sums
     ingredient.add_to(edit sums)
     prove every outcome: Outcome {

@@ -44,7 +44,6 @@ pub fn write(edit output: List<u8>, odds_ids: [Size], all: Set<Odds>, is_used: [
   for number in 0..count {
     invariant output == old output + varints.encoding([count] + numbers_of_parts(stored))
     invariant stored.size == number and are_stored(stored, odds_ids, all, is_used)
-    invariant every value in numbers_of_parts(stored) { 0 <= value <= Int.max_value() }
 
     odds_id = odds_ids[number]
     shares = if is_used[odds_id] { by_outcome(all.key_at(odds_id)) } else { List<Share>() }
@@ -90,10 +89,7 @@ fn write_shares(edit output: List<u8>, shares: [Share]) {
     invariant output
       == old output + varints.encoding([Int(shares.size)] + numbers_of_shares(shares[..index]))
     invariant next == next_outcome(shares[..index])
-    invariant every value in numbers_of_shares(shares[..index]) { 0 <= value <= Int.max_value() }
 
-    prove numbers_of_shares(shares[..index + 1])
-      == numbers_of_shares(shares[..index]) + [Int(share.outcome) - next] + [Int(share.ways)]
     varints.write(edit output, Int(share.outcome) - next)
     varints.write(edit output, share.ways)
     next = Int(share.outcome) + 1
@@ -169,8 +165,6 @@ fn read_shares(bytes: [u8], edit at: Int, outcome_count: Size) -> (List<Share>, 
     invariant shares.size == index and next == next_outcome(shares)
     invariant varints.numbers_from(bytes, old at)
       == [count] + numbers_of_shares(shares) + varints.numbers_from(bytes, at)
-    invariant 0 <= next <= outcome_count and are_in_order(shares, next)
-    invariant total == shares.sum(share => share.ways)
 
     skipped = try varints.read(bytes, edit at)
     ways = try Positive.of(try varints.read(bytes, edit at))
@@ -197,8 +191,6 @@ fn Parts.add(edit self, shares: [Share], total: Int) {
   part = Part { start: @ways.size, end: @ways.size + shares.size, total, filter }
   @outcomes.append(shares.map(share => share.outcome))
   @ways.append(shares.map(share => Int(share.ways)))
-  prove part.holds(shares, @outcomes, @ways)
-  prove every number, earlier in @parts { earlier.holds(@shares[number], @outcomes, @ways) }
   @parts.push(part)
   @shares = proof_only(@shares + [shares])
 }
@@ -231,22 +223,12 @@ inline fn Parts.ways_in(self, odds_id: Int, outcome: Int) -> Int {
   claim result == @ways_for(odds_id, outcome)
 
   part = @parts[odds_id - @outcome_count]
-  spec shares = @shares[odds_id - @outcome_count]
-  prove part.holds(shares, @outcomes, @ways) and are_in_order(shares, @outcome_count)
-  if not part.filter.may_have(outcome) {
-    prove every share in shares { share.outcome != outcome }
-    return 0
-  }
+  if not part.filter.may_have(outcome) { return 0 }
 
   outcomes = @outcomes[part.start..part.end]
-  prove every index, share in shares { share.outcome == outcomes[index] }
   at = outcomes.partition_point(other => other < outcome)
-  if at < outcomes.size and outcomes[at] == outcome {
-    proof odds.only_share_has_all_the_ways(shares, at)
-    return @ways[part.start + at]
-  }
+  if at < outcomes.size and outcomes[at] == outcome { return @ways[part.start + at] }
 
-  prove every share in shares { share.outcome != outcome }
   0
 }
 
@@ -262,12 +244,7 @@ pub fn Parts.add_outcomes(self, odds_id: Int, limit: Int, edit found: Set<Outcom
 
   if @part(odds_id) is some(part) {
     if part.end - part.start > limit { return false }
-    spec shares = @shares[odds_id - @outcome_count]
-    prove part.holds(shares, @outcomes, @ways)
     found.extend(@outcomes[part.start..part.end])
-    prove every index, share in shares {
-      @outcomes[part.start..part.end][index] == share.outcome and found.has(share.outcome)
-    }
   } else {
     found.add(u32(odds_id))
   }

@@ -61,8 +61,6 @@ pub fn write_terms(edit output: List<u8>, recipe: [Term]) {
 
     varints.write(edit output, term.weight)
     varints.write(edit output, term.odds_id)
-    prove numbers_of(recipe[..index + 1])
-      == numbers_of(recipe[..index]) + [Int(term.weight)] + [Int(term.odds_id)]
   }
 }
 
@@ -379,14 +377,11 @@ fn split(edit classes: [u32], keys: [u32]) {
   var numbers = Map<(u32, u32), Bool>()
   spec var newest = 0
   for region in 0..classes.size {
-    invariant region <= keys.size
-      and every other in region..classes.size { classes[other] == (old classes)[other] }
     invariant every done in 0..region {
       classes[done] < numbers.size
         and numbers.key_at(classes[done]) == ((old classes)[done], keys[done])
     }
 
-    invariant every done in 0..region { follows_a_smaller(classes, done) }
     invariant numbers.size == 0 or (0 <= newest < region and classes[newest] == numbers.size - 1)
 
     spec count = numbers.size
@@ -414,7 +409,6 @@ fn find_recipe(
   var next_change = Int.max_value()
   recipe.clear()
   for index, row in rows {
-    invariant next_change > level
     invariant if is_ready {
       every later in level..min(next_change, 0x1_0000) {
         terms_at(rows[..index], region, later, plans) == recipe
@@ -461,7 +455,6 @@ inline fn add_term(
       bands = plans[inner].schedule(region)
       started = bands.partition_point(band => band.first_level <= level)
       recipe.push(Term { weight, odds_id: bands[started - 1].id })
-      proof if is_ready { band_lasts_until_the_next(bands, started - 1) }
       if bands.get(started) is some(next) { return min(next_change, next.first_level) }
     }
   }

@@ -98,7 +98,6 @@ fn ranks_of(chances: Map<Chance, ()>) -> List<Size> {
   }
 
   all = chances.keys()
-  proof chances_have_an_order(all)
   order = all.sorted_indexes((a, b) => a.is_better_than(b))
   prove every later in 0..order.size {
     every earlier in 0..later { all[order[earlier]].exceeds(all[order[later]]) }
@@ -111,12 +110,6 @@ fn ranks_of(chances: Map<Chance, ()>) -> List<Size> {
     invariant every done in 0..rank { ranks[order[done]] == done }
 
     ranks[number] = rank
-  }
-
-  prove every number in 0..order.size {
-    ranks[number] < order.size and order[ranks[number]] == number
-  } by {
-    prove order.has(number)
   }
 
   ranks
@@ -136,6 +129,7 @@ fn in_order_of_keys(keys: [Size], key_count: Size) -> List<Size> {
       next_places[other] == count_below(keys, other) + count_equal(keys[..index], other)
     }
 
+    // No index is overwritten once it's in its place.
     invariant every done in 0..index { order.get(place_of(keys, done)) == done }
 
     prove next_places[key] == place_of(keys, index)
@@ -165,10 +159,7 @@ fn first_places(keys: [Size], key_count: Size) -> List<Int> {
 
   for key in 0..key_count {
     invariant below == count_below(keys, key)
-    invariant every done in 0..key { places[done] == count_below(keys, done) }
-    invariant every other in key..key_count { places[other] == count_equal(keys, other) }
 
-    proof counts_add_up(keys, key, key + 1)
     below += replace(edit places[key], below)
   }
 

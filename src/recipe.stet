@@ -180,10 +180,8 @@ inline fn Recipe.read_with(bytes: [u8], parts: Parts, wants_least: Bool) -> Reci
 
     weights = try weights.checked_add(try Positive.of(try varints.read(bytes, edit at)))
     part_number = (try varints.read(bytes, edit at)) - parts.outcome_count
-    prove terms.has(number)
     if part_number < 0 { continue }
     total = try Positive.of((try parts.parts.get(part_number)).total)
-    prove total == parts.total_for(terms.odds_id(number))
     common = try common_multiple(common, total, wants_least)
   }
 
@@ -258,7 +256,6 @@ inline fn Parts.add_part(self, odds_id: Int, factor: Int, edit sums: [Int]) {
       sum == (old sums)[outcome] + factor * ways_of(shares[..at], outcome)
     }
 
-    prove shares[at].outcome == found and shares[at].ways == ways[at]
     sums[found] += factor * ways[at]
   }
 }
@@ -327,7 +324,6 @@ inline fn Parts.plus_term(
   claim (sum * total + weight * @ways_for(odds_id, outcome) * common) * result.1
     == result.0 * (common * total)
 
-  prove (weights + weight) * common <= (weights + weight) * multiple
   part = @part(odds_id)
     else return (if odds_id == outcome { sum + weight * common } else { sum }, common)
   prove part.total == total
@@ -340,7 +336,6 @@ inline fn Parts.plus_term(
   prove 0 <= sum * factor <= weights * common * factor
   prove 0 < own_factor * weight <= own_factor * weight * ways <= own_factor * weight * total
   prove own_factor * weight * total == weight * common * factor
-  prove common * factor <= multiple
   prove (weights + weight) * (common * factor) <= (weights + weight) * multiple
   (sum * factor + own_factor * weight * ways, common * factor)
 }
@@ -357,6 +352,5 @@ inline fn factors_to_lcm(a: Int, b: Int, multiple: ProofOnly<Int>) -> (Int, Int)
   if a == 1 { return (b, 1) }
   shared_factor = a.gcd(b)
   proof chance.lcm_divides_any_multiple(a, b, multiple)
-  prove a / shared_factor * shared_factor == a and b / shared_factor * shared_factor == b
   (b / shared_factor, a / shared_factor)
 }

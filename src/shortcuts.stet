@@ -109,7 +109,6 @@ fn Sizes.try_block(self, schedule: PackedSchedule, first_level: Int) -> Block? {
   var block = Block { tree: before.tree, labels: before.labels }
   spec is_sound = schedule.is_in_order()
   spec var marked = 0
-  proof unmarked_block_has_its_own_pieces(self, block, before)
   for index in start + 1..schedule.band_count() {
     invariant if is_sound { @block_agrees(block, schedule, first_level, index) }
     invariant 0 <= marked < 64 and if is_sound { block.up_to(marked) == block }
@@ -133,12 +132,6 @@ fn Sizes.try_block(self, schedule: PackedSchedule, first_level: Int) -> Block? {
         odds.labels != before.labels,
         other,
       )
-    }
-
-    prove every other in 0..64 {
-      if is_sound {
-        (schedule.band_for(first_level + other) >= index) == (other >= offset)
-      }
     }
 
     spec marked = offset

@@ -22,9 +22,7 @@ pub fn Image.sources(self, item: Str) -> List<Source> fails Unknown {
 
   outcome = @header.outcomes.position(item) else fail :no_item(item)
   table_ids = @stock.tables_for(outcome)
-  prove every table_id in table_ids { table_ids.has(table_id) and table_id < @header.tables.size }
   found = @contents().find_all_sites(table_ids, outcome)
-  proof other_tables_have_no_sites(self, outcome, table_ids, found.entries)
   @ranked(found, proof_only(outcome))
 }
 
@@ -185,7 +183,6 @@ fn Contents.find_all_sites(self, table_ids: [u32], outcome: Int) -> Ranking<Site
     found.add_all(more)
   }
 
-  prove table_ids[..batch_start(table_ids, size, batches.size)] == table_ids
   found
 }
 
@@ -199,11 +196,8 @@ fn Contents.find_sites(self, table_ids: [u32], outcome: Int) -> Ranking<Site> {
 
   var found = Ranking<Site>(), known = KnownFractions()
   for index, table_id in table_ids {
-    invariant @are_right(known, outcome) and @lists(found.entries, outcome, table_ids[..index])
-
     spec earlier = found.entries
     added = @add_table(table_id, outcome, edit known, edit found)
-    prove table_ids[index..index + 1] == [table_id]
     proof lists_join(self, outcome, earlier, added, table_ids, index, index + 1)
   }
 
@@ -230,18 +224,12 @@ fn Contents.add_table(
       @are_runs_of(own, schedules[done], outcome, @header.levels.last + 1)
     }
 
-    prove classes.has(class)
-    proof unfold @is_sound()
     runs.push(@find_runs(schedule, outcome, edit known))
   }
 
   spec var added: List<Entry<Site>> = []
   for region, class in classes {
-    invariant found.entries == old found.entries + added
-      and @lists_regions(added, outcome, table_id, region)
-
     add_sites(edit found, table_id, u32(region), runs[class])
-    proof schedule_is_sound(self, table_id, region)
     proof one_more_region(self, outcome, added, table_id, u32(region), runs[class])
     spec added = added + entries_of(runs[class], table_id, u32(region))
   }
@@ -252,11 +240,7 @@ fn Contents.add_table(
 inline fn add_sites(edit found: Ranking<Site>, table_id: u32, region: u32, runs: [Run]) {
   claim found.entries == old found.entries + entries_of(runs, table_id, region)
 
-  for index, run in runs {
-    invariant found.entries == old found.entries + entries_of(runs[..index], table_id, region)
-
-    found.add(run.site(table_id, region), run.chance)
-  }
+  for run in runs { found.add(run.site(table_id, region), run.chance) }
 }
 
 // Some levels at which an outcome can drop.
@@ -282,12 +266,10 @@ fn Contents.find_runs(
 
   var runs = List<Run>()
   for index in 0..schedule.band_count() {
-    invariant @are_right(known, outcome)
     invariant @are_runs_of(runs, schedule, outcome, @band_start(schedule, index))
 
     (ways, total) = @known_fraction(schedule.odds(index), outcome, edit known)
     proof band_has_its_levels(self, schedule, index)
-    proof unfold @has_chance(schedule.odds_of(index), outcome, ways, total)
     if ways > 0 {
       spec earlier = runs
       levels = schedule.levels_of(index, @header.levels)

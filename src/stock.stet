@@ -54,16 +54,10 @@ fn Stock.new(contents: Contents) -> Stock {
     parallel.filled_by(contents.header.tables.size, table_id => contents.outcomes_of(table_id))
   var stock = Stock { tables: List.filled(contents.header.outcomes.size, List<u32>()) }
   for table_id, listed in by_table {
-    invariant stock.covers(contents, table_id)
-
     if listed is some(outcomes) {
       add_table(edit stock.tables, u32(table_id), outcomes)
     } else {
       stock.unlisted.push(u32(table_id))
-    }
-
-    prove every outcome in 0..stock.tables.size {
-      stock.has(table_id, outcome) or not contents.can_drop(table_id, outcome)
     }
   }
 
@@ -74,12 +68,7 @@ fn add_table(edit tables: [List<u32>], table_id: u32, outcomes: [Outcome]) {
   claim every outcome, all in tables { has_gained((old tables)[outcome], all, table_id) }
   claim every outcome in outcomes { outcome < tables.size and tables[outcome].has(table_id) }
 
-  for index, outcome in outcomes {
-    invariant every other, all in tables { has_gained((old tables)[other], all, table_id) }
-    invariant every done in outcomes[..index] { done < tables.size and tables[done].has(table_id) }
-
-    tables[outcome].push(table_id)
-  }
+  for outcome in outcomes { tables[outcome].push(table_id) }
 }
 
 spec fn has_gained(earlier: [u32], later: [u32], added: u32) -> Bool {
@@ -114,9 +103,6 @@ fn Contents.outcomes_of(self, table_id: Int) -> List<Outcome>? {
   limit = max_outcomes_per_band * schedules.sum(schedule => schedule.band_count())
   var found = Gathered { parts: @parts, limit }
   for number, schedule in schedules {
-    invariant identical(found.parts, @parts)
-    invariant every done in schedules[..number] { @is_gathered(done, done.count(), found.outcomes) }
-
     for index in 0..schedule.band_count() {
       invariant identical(found.parts, @parts) and @is_gathered(schedule, index, found.outcomes)
       invariant every done in schedules[..number] {
@@ -179,12 +165,10 @@ inline fn Gathered.add_labels(edit self, labels: Labels, count: Width) -> Bool {
 
   if count > @limit { return false }
   for position in 0..count {
-    invariant every outcome: Outcome { @outcomes.has(outcome) or not (old @outcomes).has(outcome) }
     invariant if labels.has_room_for(count) {
       every done in 0..position { @outcomes.has(labels.first(count)[done]) }
     }
 
-    proof if labels.has_room_for(count) { layout.label_is_there(labels, count, position) }
     @outcomes.add(labels.outcome(position))
   }
 
@@ -201,7 +185,6 @@ inline fn Gathered.add_terms(edit self, terms: Terms) -> Bool {
 
   var at = 1
   for number in 0..terms.bytes[0] {
-    invariant @extends(old self)
     invariant if are_there {
       at == terms.start(number)
         and every done in 0..number { @parts.has_only(terms.odds_id(done), @outcomes) }

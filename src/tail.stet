@@ -121,8 +121,6 @@ pub fn WholeTree.is_sound(self, edit leaves: Leaves) -> Bool {
 
   ways = @all_ways()
   if not @top.has_chances(ways, @total, @depth(), edit leaves) { return false }
-  prove IdealTree { ways, total: @total } == @ideal()
-  proof unfold @top.is_top_of(@ideal())
   for depth in top_depth(@top.size) + 1..@depth() + 1 {
     invariant @has_rows_before(depth)
 
@@ -143,9 +141,7 @@ inline fn WholeTree.leaves_at(self, depth: Depth) -> Bitmap {
   claim result.is_all_there() and result.width <= @top.size
 
   row = depth - top_depth(@top.size) - 1
-  proof if row < 0 { row_is_all_there(@top, depth) }
   if row < 0 { return @top.leaves_at(depth) }
-  prove (row + 1) * bitmap.packed_size(@top.size) <= tail_rows_size(@total, @top.size)
   Bitmap { bytes: @tail_rows[row * bitmap.packed_size(@top.size)..], width: @top.size }
 }
 
@@ -157,10 +153,7 @@ pub fn WholeTree.ways(self, outcome: Size) -> Int {
 
   if @top.size == 1 { return @total }
   spec ways = @ideal().ways[outcome]
-  prove if @is_right() { 0 < ways < @total } by {
-    unfold @top.is_top_of(@ideal())
-    ideal.no_chance_is_over_one(@ideal())
-  }
+  prove if @is_right() { 0 < ways < @total }
 
   var digits = u64(0)
   for depth in 1..@depth() + 1 {
@@ -173,7 +166,6 @@ pub fn WholeTree.ways(self, outcome: Size) -> Int {
       2 * digits + bits.bit(word, outcome % 64) == digits_to(depth, ways, @total)
     } by {
       bitmap.each_word_matches(@leaves_at(depth), @ideal().leaves(depth), outcome / 64)
-      prove bits.bit(word, outcome % 64) == bits.digit_at(@ideal().leaves(depth), outcome)
       ideal.digits_grow_by_one(depth, ways, @total)
     }
 

@@ -184,9 +184,7 @@ pub fn Tree.has_chances(
   }
 
   var left: Int = total, previous: Int = total
-  for position, count in ways {
-    invariant left == total - ways[..position].sum() and every done in ways[..position] { done > 0 }
-
+  for count in ways {
     if not 0 < count <= min(left, previous) { return false }
     left -= count
     previous = count
@@ -318,7 +316,6 @@ pub inline fn Tree.quick_leaf(self, all_flips: u64, tree: ProofOnly<IdealTree>) 
     @size > 1 and first_flips(all_flips, quick_depth) >= tree.ended(quick_depth)
   }
 
-  proof top_has_its_counts(self, tree)
   if @size == 1 { return (0, 0) }
 
   // Leaves are on the left, so as a number, the flips that end sooner are the smaller ones.
@@ -344,7 +341,6 @@ inline fn count_passed(counts: [u8], flips: u16) -> Int {
     and every lane in 0..16 { (lane < result) == (counts.load_le16(2 * lane) <= flips) }
 
   passed = masks.bitmask_x16(lane => counts.load_le16(2 * lane) <= flips)
-  proof low_ones_are_counted(passed)
   passed.count_ones()
 }
 
@@ -355,9 +351,6 @@ inline fn Tree.select(self, depth: Depth, rank: Int, tree: ProofOnly<IdealTree>)
     0 <= rank < tree.leaf_count(depth)
   claim never panics
   claim bits.is_nth_one(tree.leaves(depth), rank, result)
-
-  proof top_has_the_row(self, tree, depth)
-  proof row_is_all_there(self, depth)
 
   // Reading a narrow row as if it were wide finds the same leaf, and saves a branch on the depth.
   if 64 < @size <= 128 {
@@ -380,15 +373,12 @@ fn Tree.walk_stored<G: Generator>(self, edit coins: Coins<G>, tree: ProofOnly<Id
   claim never panics except [Coins.spend]
   claim @has_reached(coins.drawn, tree, result) and coins.start() == (old coins).start()
 
-  proof top_has_its_counts(self, tree)
   var node = Int(coins.peek() >> (64 - quick_depth)) - @ended_by(quick_depth)
   coins.spend(quick_depth)
   for depth in quick_depth + 1..top_depth(@size) + 1 {
     invariant coins.drawn.length == depth - 1 and is_at_branch(coins.drawn, tree, node)
-    invariant coins.start() == (old coins).start()
 
     proof top_has_the_row(self, tree, depth)
-    proof row_is_all_there(self, depth)
     proof ideal.few_series_go_on(tree, depth - 1)
     leaf_count = @leaves_at(depth).count_ones(proof_only(tree.leaves(depth)))
     node = 2 * node + coins.flip()
@@ -424,13 +414,11 @@ pub fn Tree.walk_unstored<G: Generator, N: Numerators>(
   claim never panics except [Coins.spend]
   claim ends_at(coins.drawn, tree, result) and coins.start() == (old coins).start()
 
-  proof top_has_its_counts(self, tree)
   var node = branch, power = u64((i128(1) << top_depth(@size)) % total)
 
   // Only an endless run of ones would keep this going, and that has no chance of happening.
   loop {
     invariant is_at_branch(coins.drawn, tree, node) and power == (1 << coins.drawn.length) % total
-    invariant coins.start() == (old coins).start()
 
     spec above = coins.drawn
     proof ideal.few_series_go_on(tree, above.length)
@@ -446,7 +434,6 @@ pub fn Tree.walk_unstored<G: Generator, N: Numerators>(
       :branch(next) => next
     }
 
-    proof doubling_a_power(above.length, total)
     power = 2 * power % u64(total)
   }
 }
@@ -483,7 +470,6 @@ fn Tree.unstored_node<N: Numerators>(
     }
 
     if position % 64 == 0 { group = numerators.group(position / 64, tree) }
-    prove group[position % 64] == tree.ways[position]
     if not is_next_digit_one(group[position % 64], power, total, above) { continue }
     if left == 0 { return :leaf(position) }
     left -= 1
@@ -504,7 +490,6 @@ inline fn is_next_digit_one(
   claim never panics
   claim Int(result) == digits_to(above.length + 1, ways, total) % 2
 
-  prove power.mul_high(u64(ways)) <= power
   remainder = power.mul_high(u64(ways)).div_wide(power *% u64(ways), u64(total)).1
   prove remainder == ways * power % total
   proof remainders_multiply(ways, 1 << above.length, total)

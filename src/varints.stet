@@ -50,7 +50,6 @@ pub proof fn reads_back(bytes: [u8], at: Int, numbers: [Int]) {
   if numbers.size > 0 {
     first_reads_back(bytes, at, numbers[0], encoding(numbers[1..]))
     reads_back(bytes, end_of(bytes, at), numbers[1..])
-    unfold numbers_from(bytes, at)
   }
 }
 

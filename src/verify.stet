@@ -69,12 +69,9 @@ fn Contents.verify(self) fails Damaged {
   var schedules = Set<u32>(), reached = Reached {}, bad_schedule: u32? = none
   spec entry_count = @header.tables.size * @header.regions.size
   for entry in 0..@header.tables.size * @header.regions.size {
-    invariant bad_schedule is none
-      and every known in schedules { reached.has_all_of(@schedule_at(known), @header.levels) }
     invariant every done in 0..entry { @is_among(done, schedules) }
 
     offset = @schedule_offset(entry)
-    prove offset == layout.word_at(@bytes, @directory + 4 * entry)
     if not schedules.add(offset) { continue }
     schedule = @schedule_at(offset)
     if not schedule.is_sound(@header.levels) {
@@ -103,7 +100,6 @@ fn Contents.verify_odds(self, all: [PackedOdds]) fails Damaged {
   }
 
   prove every index, odds in all { @are_sound(odds) } by {
-    prove index / batch_size < verdicts.size
     prove verdicts[index / batch_size] is :sound
   }
 }
@@ -118,9 +114,6 @@ fn Contents.judge_batch(self, all: [PackedOdds], batch: Size, batch_size: Positi
   var checker = Checker { sums: List.filled(@header.outcomes.size, 0) }
   start = batch * batch_size
   for index in start..min(start + batch_size, all.size) {
-    invariant checker.is_clear(@header.outcomes.size)
-    invariant every done in start..min(index, all.size) { @are_sound(all[done]) }
-
     checker.check(self, all[index]) catch damage { return :damaged(damage) }
   }
 
@@ -149,8 +142,6 @@ fn Contents.verify_crowns(self) -> List<u32> fails Damaged {
   found = parallel.filled_by(@header.tables.size, table_id => @sound_crown(table_id))
   var offsets = List<u32>()
   for table_id, offset in found {
-    invariant offsets.size == table_id and every done, own in offsets { @has_crown(done, own) }
-
     offsets.push(offset else fail :malformed(@crown_offset(table_id)))
   }
 
@@ -184,12 +175,7 @@ fn Reached.add_all(edit self, schedule: PackedSchedule) {
   claim every odds: PackedOdds { @odds.has(odds) or not (old @odds).has(odds) }
   claim every index in 0..schedule.count() { @odds.has(schedule.odds_of(index)) }
 
-  for index in 0..schedule.band_count() {
-    invariant every odds: PackedOdds { @odds.has(odds) or not (old @odds).has(odds) }
-    invariant every done in 0..index { @odds.has(schedule.odds_of(done)) }
-
-    @add(schedule.odds(index))
-  }
+  for index in 0..schedule.band_count() { @add(schedule.odds(index)) }
 }
 
 fn Reached.add(edit self, odds: PackedOdds) {
@@ -332,7 +318,6 @@ fn has_different_labels(labels: Labels, count: Width, edit marks: [Int]) -> Bool
       mark == 0 or any left in position..count { outcomes[left] == other }
     }
 
-    proof layout.label_is_there(labels, count, position)
     marks[labels.outcome(position)] = 0
   }
 

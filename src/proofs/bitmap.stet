@@ -8,15 +8,6 @@ spec fn byte_of(word: u64, byte: Int) -> u64 {
   (word >> (8 * byte)) & 0xff
 }
 
-proof fn multiplying_adds_up_bytes(counts: u64) {
-  require every byte in 0..8 { byte_of(counts, byte) <= 8 }
-  claim byte_of(counts *% each_byte, 0) == byte_of(counts, 0)
-  claim every byte in 0..7 {
-    byte_of(counts *% each_byte, byte + 1)
-      == byte_of(counts *% each_byte, byte) + byte_of(counts, byte + 1)
-  }
-}
-
 proof fn shifting_gives_the_byte_before(word: u64, byte: Int) {
   require 0 <= byte < 8
   claim byte_of(word <<% 8, byte) == if byte == 0 { 0 } else { byte_of(word, byte - 1) } by bits
@@ -38,7 +29,6 @@ proof fn table_has_the_ones(byte: u64, rank: Int) {
 
   bits.masking_counts_the_low_ones(byte, 8)
   table_entry_is_right(u8(byte), rank)
-  bits.masking_counts_the_low_ones(byte, table_entry(u8(byte), rank))
 }
 
 proof fn table_entry_is_right(byte: u8, rank: Int) {
@@ -53,23 +43,9 @@ spec fn is_right_entry(byte: u64, rank: Int, position: u32) -> Bool {
       and (byte & ((u64(1) <<% position) -% 1)).count_ones() == rank)
 }
 
-proof fn masking_keeps_the_low_bits(word: u64, dropped: Int) {
-  require 0 <= dropped < 64
-  claim every offset in 0..64 {
-    bit(word & (u64.max_value() >> dropped), offset)
-      == if offset < 64 - dropped { bit(word, offset) } else { 0 }
-  } by bits
-}
-
 pub proof fn each_word_matches(bitmap: Bitmap, row: [Int], index: Size) {
   require bitmap.holds(row)
   claim bitmap.is_all_there() and bits.matches(bitmap.word_or_zero(index), row, 64 * index, 64)
-
-  unfold bitmap.holds(row)
-  if 64 * index < bitmap.width {
-    prove bitmap.has_word_of(row, index)
-    masking_keeps_the_low_bits(bitmap.unmasked_word(index), max(64 * (index + 1) - bitmap.width, 0))
-  }
 }
 
 proof fn same_words_hold_the_row(bitmap: Bitmap, row: [Int], count: Size) {
@@ -87,15 +63,9 @@ proof fn same_words_hold_the_row(bitmap: Bitmap, row: [Int], count: Size) {
   prove every position in bitmap.width..row.size { digit_at(row, position) == 0 } by {
     index = position / 64
     prove bit(bitmap.word_or_zero(index), position % 64) == digit_at(row, position)
-    if 64 * index < bitmap.width {
-      masking_keeps_the_low_bits(bitmap.unmasked_word(index), 64 * (index + 1) - bitmap.width)
-    }
   }
 
-  prove every index in 0..(bitmap.width + 63) / 64 { bitmap.has_word_of(row, index) } by {
-    prove bits.matches(bitmap.word_or_zero(index), row, 64 * index, 64)
-    masking_keeps_the_low_bits(bitmap.unmasked_word(index), max(64 * (index + 1) - bitmap.width, 0))
-  }
+  prove every index in 0..(bitmap.width + 63) / 64 { bitmap.has_word_of(row, index) }
 }
 
 proof fn all_ones_are_inside(bitmap: Bitmap, row: [Int]) {
@@ -106,9 +76,6 @@ proof fn all_ones_are_inside(bitmap: Bitmap, row: [Int]) {
   claim every block in 0..last_block(bitmap.width) + 1 {
     bitmap.ones_before(block) == bits.ones_before(row, 512 * block)
   }
-
-  unfold bitmap.holds(row)
-  bits.zeros_add_nothing(row, min(row.size, bitmap.width), max(row.size, bitmap.width))
 }
 
 proof fn whole_word_counts(bitmap: Bitmap, row: [Int], index: Int) {
@@ -116,10 +83,7 @@ proof fn whole_word_counts(bitmap: Bitmap, row: [Int], index: Int) {
   claim bits.ones_before(row, 64 * index + 64)
     == bits.ones_before(row, 64 * index) + bitmap.unmasked_word(index).count_ones()
 
-  unfold bitmap.holds(row)
-  prove bitmap.has_word_of(row, index)
   bits.counting_a_match(bitmap.unmasked_word(index), row, 64 * index, 64)
-  bits.counting_all_the_ones(bitmap.unmasked_word(index))
 }
 
 proof fn masked_word_counts(bitmap: Bitmap, row: [Int], index: Int) {
@@ -127,11 +91,7 @@ proof fn masked_word_counts(bitmap: Bitmap, row: [Int], index: Int) {
   claim bits.ones_before(row, 64 * index + 64)
     == bits.ones_before(row, 64 * index) + bitmap.word(index).count_ones()
 
-  unfold bitmap.holds(row)
-  prove bitmap.has_word_of(row, index)
-  masking_keeps_the_low_bits(bitmap.unmasked_word(index), max(64 * (index + 1) - bitmap.width, 0))
   bits.counting_a_match(bitmap.word(index), row, 64 * index, 64)
-  bits.counting_all_the_ones(bitmap.word(index))
 }
 
 proof fn one_is_in_this_word(bitmap: Bitmap, row: [Int], index: Int, rank: Int) {
@@ -152,9 +112,6 @@ proof fn one_is_in_this_word(bitmap: Bitmap, row: [Int], index: Int, rank: Int) 
     bits.counting_a_match(word, row, 64 * index, offset)
   }
 
-  unfold bitmap.holds(row)
-  prove bitmap.has_word_of(row, index)
   bits.counting_a_match(word, row, 64 * index, count)
   bits.counting_all_the_ones(word)
-  bits.low_ones_only_add_up(word, count, 64)
 }

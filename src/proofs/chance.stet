@@ -10,17 +10,13 @@ proof fn dividing_leaves_no_factor(ways: Int, total: Int, common: Int) {
     ways / common % factor != 0 or total / common % factor != 0
   } by {
     divides_in_turn(ways, common, factor)
-    divides_in_turn(total, common, factor)
     prove common < common * factor <= total
-    prove common % (common * factor) == 0
   }
 }
 
 proof fn divides_in_turn(number: Int, a: Int, b: Int) {
   require number >= 0, a > 0, b > 0, number % a == 0, number / a % b == 0
   claim number % (a * b) == 0
-
-  prove number == number / a / b * (a * b)
 }
 
 // A fraction, and what both its numbers are multiplied by to give each of two others.
@@ -51,10 +47,6 @@ proof fn only_factor_is_one(chance: Chance, numerator: Int, denominator: Int, fa
   require factor > 0, denominator > 0
   require chance.numerator == factor * numerator, chance.denominator == factor * denominator
   claim factor == 1
-
-  unfold is_in_lowest_terms(chance.numerator, chance.denominator)
-  prove factor <= chance.denominator
-  prove chance.numerator % factor == 0 and chance.denominator % factor == 0
 }
 
 pub proof fn lcm_divides_any_multiple(a: Int, b: Int, multiple: Int) {
@@ -65,14 +57,6 @@ pub proof fn lcm_divides_any_multiple(a: Int, b: Int, multiple: Int) {
     multiple % b == 0
   claim b / a.gcd(b) > 0 and multiple % (a * (b / a.gcd(b))) == 0
 
-  prove multiple / a * a == multiple and multiple / b * b == multiple
-
   (greatest, unit) = (a.gcd(b), common_unit(a, b, multiple / b, multiple / a))
   prove unit.in_first <= b and a % unit.in_first == 0 and b % unit.in_first == 0
-  prove greatest / unit.in_first * unit.in_first == greatest and b / greatest * greatest == b
-  prove unit.denominator * unit.in_first
-    == b / greatest * (greatest / unit.in_first) * unit.in_first
-  prove unit.denominator == b / greatest * (greatest / unit.in_first)
-  prove multiple / a == unit.in_second * (greatest / unit.in_first) * (b / greatest)
-  divides_in_turn(multiple, a, b / greatest)
 }

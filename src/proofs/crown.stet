@@ -62,11 +62,9 @@ spec fn has_packed(bytes: [u8; packed_size], entries: [Entry], number: Int) -> B
 }
 
 proof fn entry_has_a_range(entry: Entry, first: u64) {
-  claim 0 <= entry.start() < entry.end() <= 1 << max_depth by { cases entry.leaf.depth }
+  claim 0 <= entry.start() < entry.end() <= 1 << max_depth
   claim if entry.start() <= first < entry.end() {
     first >> (max_depth - entry.leaf.depth) == entry.series
-  } by {
-    cases entry.leaf.depth
   }
 }
 
@@ -84,7 +82,6 @@ proof fn lanes_compare_the_counts(counts: u64, first: u64) {
   }
 
   flags = (((first | 0x80) *% 0x0001_0101_0101_0101) -% counts) & 0x0080_8080_8080_8080
-  prove every number in 0..7 { count_at(counts, number) <= 128 } by { cases number }
   each_lane_compares(counts, first)
   flags_are_counted(flags)
 }
@@ -96,8 +93,6 @@ proof fn each_lane_compares(counts: u64, first: u64) {
 
   claim every number in 0..7 {
     (count_at(flags, number) != 0) == (count_at(counts, number) <= first)
-  } by {
-    cases first
   }
 }
 
@@ -126,16 +121,11 @@ proof fn bytes_lead_to_an_entry(bytes: [u8; packed_size], entries: [Entry], firs
   }
 
   counts = bytes.load_le64(0)
-  prove every entry in entries { 0 <= entry.start() < entry.end() <= 128 } by {
-    entry_has_a_range(entry, first)
-  }
+  prove every entry in entries { 0 <= entry.start() < entry.end() <= 128 }
 
-  prove every each in 0..8 { count_at(counts, each) == bytes[each] } by { cases each }
-  prove every each in 0..7 { bytes[each] <= bytes[each + 1] } by {
-    prove has_packed(bytes, entries, each) and has_packed(bytes, entries, each + 1)
-  }
+  prove every each in 0..8 { count_at(counts, each) == bytes[each] }
+  prove every each in 0..7 { bytes[each] <= bytes[each + 1] }
 
-  prove has_packed(bytes, entries, 7)
   if first < bytes[7] {
     lanes_compare_the_counts(counts, first)
     prove has_packed(bytes, entries, number) and first < bytes[number]
@@ -157,7 +147,6 @@ proof fn entries_make_a_crown(bytes: [u8; packed_size], entries: [Entry], band: 
     if leaf_for(bytes, u64(first)) is some(leaf) { band.leads(u64(first), leaf) }
   } by {
     bytes_lead_to_an_entry(bytes, entries, u64(first))
-    prove band.has_entry(entries[count_passed(bytes.load_le64(0), u64(first))])
   }
 }
 

@@ -20,10 +20,6 @@ proof fn new_odds_change_no_mix(earlier: Set<Odds>, later: Set<Odds>) {
     every recipe: List<Term> {
       if is_mix(earlier, odds_id, recipe) { is_mix(later, odds_id, recipe) }
     }
-  } by {
-    unfold is_mix(earlier, odds_id, recipe)
-    unfold is_mix(later, odds_id, recipe)
-    new_odds_change_no_rows(earlier, later, recipe)
   }
 }
 

@@ -7,22 +7,11 @@ pub proof fn next_digit(depth: Int, ways: Int, total: Int) {
   require depth >= 0, ways >= 0, total > 0
   claim digits_to(depth + 1, ways, total)
     == 2 * digits_to(depth, ways, total) + Int(2 * (ways * (1 << depth) % total) >= total)
-
-  prove ways * (1 << (depth + 1)) == 2 * (ways * (1 << depth))
-
-  dividing_a_double(ways * (1 << depth), total)
-}
-
-proof fn dividing_a_double(number: Int, total: Int) {
-  require number >= 0, total > 0
-  claim 2 * number / total == 2 * (number / total) + Int(2 * (number % total) >= total)
 }
 
 pub proof fn digits_grow_by_one(depth: Int, ways: Int, total: Int) {
   require 0 <= ways <= total, total > 0
   claim digits_to(depth, ways, total) / 2 == digits_to(depth - 1, ways, total)
-
-  if depth > 0 { next_digit(depth - 1, ways, total) }
 }
 
 pub proof fn no_chance_is_over_one(tree: IdealTree) {
@@ -50,7 +39,6 @@ proof fn digits_gain_the_leaves(tree: IdealTree, depth: Int, end: Int) {
 
   if end > 0 {
     digits_gain_the_leaves(tree, depth, end - 1)
-    no_chance_is_over_one(tree)
     digits_grow_by_one(depth, tree.ways[end - 1], tree.total)
   }
 }
@@ -70,12 +58,7 @@ proof fn digits_are_nearly_exact(tree: IdealTree, depth: Int, end: Int) {
     <= tree.ways[..end].sum() * (1 << depth) - digits_before(tree, depth, end) * tree.total
     <= end * (tree.total - 1)
 
-  if end > 0 {
-    digits_are_nearly_exact(tree, depth, end - 1)
-    ways = tree.ways[end - 1]
-    prove tree.ways[..end].sum() == tree.ways[..end - 1].sum() + ways
-    prove 0 <= ways * (1 << depth) - digits_to(depth, ways, tree.total) * tree.total < tree.total
-  }
+  if end > 0 { digits_are_nearly_exact(tree, depth, end - 1) }
 }
 
 pub proof fn only_ended_series_lead_anywhere(
@@ -88,7 +71,6 @@ pub proof fn only_ended_series_lead_anywhere(
   decreases max(depth + 1, 0)
   claim if tree.leads_to(depth, series, position) { series < tree.ended(depth) }
 
-  bits.ones_only_add_up(tree.leaves(depth), position + 1, tree.ways.size)
   if depth >= 0 {
     only_ended_series_lead_anywhere(tree, depth - 1, series / 2, position)
   }
@@ -135,7 +117,6 @@ proof fn counting_all_series(tree: IdealTree, depth: Int, position: Int) {
   counting_one_flip_more(tree, depth, 1 << depth, position)
   few_series_go_on(tree, depth)
   bits.ones_only_add_up(tree.leaves(depth), position + 1, tree.ways.size)
-  no_chance_is_over_one(tree)
   digits_grow_by_one(depth, tree.ways[position], tree.total)
 }
 

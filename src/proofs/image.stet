@@ -29,10 +29,7 @@ proof fn all_that_is_reached_is_sound(contents: Contents, offsets: Set<u32>, rea
         and contents.is_sound_schedule(contents.schedule_in(table_id, region))
     }
   } by {
-    prove (table_id + 1) * region_count <= contents.header.tables.size * region_count
     prove contents.is_among(table_id * region_count + region, offsets)
-    unfold layout.schedule_in(contents.bytes, contents.header, contents.directory, table_id, region)
-    prove reached.has_all_of(contents.schedule_in(table_id, region), contents.header.levels)
   }
 }
 
@@ -46,8 +43,6 @@ proof fn schedule_is_sound(contents: Contents, table_id: Int, region: Int) {
   claim contents.is_sound_schedule(schedule)
   claim contents.directory + 4 * (table_id * contents.header.regions.size + region) + 4
     <= contents.bytes.size
-
-  unfold contents.is_sound()
 }
 
 proof fn odds_have_a_tree(contents: Contents, odds: PackedOdds) {
@@ -62,9 +57,6 @@ proof fn odds_have_a_tree(contents: Contents, odds: PackedOdds) {
     and contents.ideal(odds).ways.size == top.size
   claim contents.outcomes_in(odds) == contents.labels_at(odds.labels).first(top.size)
   claim are_different(contents.labels_at(odds.labels), top.size, contents.header.outcomes.size)
-
-  unfold contents.are_sound(odds)
-  tree.top_has_its_counts(top, contents.ideal(odds))
 }
 
 proof fn odds_have_numerators(contents: Contents, odds: PackedOdds) {
@@ -79,9 +71,6 @@ proof fn odds_have_numerators(contents: Contents, odds: PackedOdds) {
   } else {
     contents.whole(odds) is some(whole) and whole.is_right() and own == whole.ideal()
   }
-
-  unfold contents.are_sound(odds)
-  unfold contents.ideal(odds)
 }
 
 proof fn drops_are_sound(drops: Drops) {
@@ -89,8 +78,6 @@ proof fn drops_are_sound(drops: Drops) {
 
   claim drops.image.contents().are_sound(drops.packed_odds())
     and schedule.band_for(drops.level) < schedule.count()
-
-  schedule_is_sound(drops.image.contents(), drops.table_id, drops.region)
 }
 
 proof fn drops_have_a_tree(drops: Drops) {
@@ -102,7 +89,6 @@ proof fn drops_have_a_tree(drops: Drops) {
   claim drops.outcomes() == labels.first(drops.top().size) and labels.has_room_for(drops.top().size)
   claim every outcome in drops.outcomes() { outcome < drops.image.header.outcomes.size }
 
-  drops_are_sound(drops)
   odds_have_a_tree(drops.image.contents(), drops.packed_odds())
 }
 
@@ -151,9 +137,6 @@ proof fn outcome_has_its_ways(contents: Contents, odds: PackedOdds, outcome: Int
   }
 
   odds_have_a_tree(contents, odds)
-  odds_have_numerators(contents, odds)
-  ideal.no_chance_is_over_one(contents.ideal(odds))
-  unfold contents.are_sound(odds)
   unfold contents.ways_of(odds, outcome)
 }
 
@@ -169,8 +152,6 @@ proof fn mean_is_the_chance(
     and mean.is_mean(own.terms.rows(own.terms.count(), own.parts, outcome), ways, total)
   claim contents.has_chance(odds, outcome, ways, total)
 
-  odds_have_numerators(contents, odds)
-  outcome_has_its_ways(contents, odds, outcome)
   if contents.recipe(odds) is some(recipe) {
     parts.numerator_is_the_mean(recipe, outcome)
     rows = recipe.terms.rows(recipe.terms.count(), recipe.parts, outcome)
@@ -188,16 +169,6 @@ proof fn equal_fraction_is_the_chance(
 ) {
   require contents.has_chance(odds, outcome, ways, total), chance.equals(ways, total)
   claim contents.has_chance(odds, outcome, chance.numerator, chance.denominator)
-
-  unfold contents.has_chance(odds, outcome, ways, total)
-  mean.equal_fractions(
-    ways,
-    total,
-    chance.numerator,
-    chance.denominator,
-    contents.ways_of(odds, outcome),
-    contents.ideal(odds).total,
-  )
 }
 
 spec fn Contents.is_gathered(
@@ -224,7 +195,6 @@ proof fn recipe_is_gathered(contents: Contents, odds: PackedOdds, found: Set<Out
   }
 
   odds_have_a_tree(contents, odds)
-  odds_have_numerators(contents, odds)
 }
 
 proof fn table_is_gathered(contents: Contents, table_id: Int, found: Set<Outcome>) {
@@ -235,16 +205,5 @@ proof fn table_is_gathered(contents: Contents, table_id: Int, found: Set<Outcome
 
   claim every outcome in 0..contents.header.outcomes.size {
     not contents.can_drop(table_id, outcome) or (outcome < 1 << 32 and found.has(u32(outcome)))
-  } by {
-    prove every region in 0..contents.header.regions.size {
-      not contents.is_in_schedule(contents.schedule_in(table_id, region), outcome)
-    } by {
-      own = contents.schedule_in(table_id, region)
-      prove every index in 0..own.count() {
-        not contents.is_in_odds(own.odds_of(index), outcome)
-      } by {
-        outcome_has_its_ways(contents, own.odds_of(index), outcome)
-      }
-    }
   }
 }

@@ -9,11 +9,8 @@ proof fn product_is_close(ways: Int, total: Int, reciprocal: Int, exact: Int) {
   claim (exact - 2) * (1 << 63) <= ways * reciprocal < (exact + 1) * (1 << 63)
   claim 0 <= exact < 1 << 64
 
-  prove (1 << 127) - total <= reciprocal * total < 1 << 127
   prove ways * ((1 << 127) - total) <= ways * reciprocal * total <= ways * (1 << 127)
   prove ways * reciprocal * total < (exact + 1) * (1 << 63) * total
-  prove (exact * (1 << 63) - ways) * total <= ways * reciprocal * total
-  prove exact * (1 << 63) - ways <= ways * reciprocal
 }
 
 proof fn scaled_product_is_close(divisor: Divisor, ways: Int) {
@@ -27,12 +24,6 @@ proof fn scaled_product_is_close(divisor: Divisor, ways: Int) {
   claim exact < 1 << 64
 
   scale = 1 << divisor.shift
-  prove ways * scale < divisor.total * scale
-  prove u64(ways) <<% divisor.shift == ways * scale
-  prove exact * divisor.total <= ways * (1 << 64) < (exact + 1) * divisor.total
-  prove exact * divisor.total * scale
-    <= ways * (1 << 64) * scale
-    < (exact + 1) * divisor.total * scale
   product_is_close(ways * scale, divisor.total * scale, divisor.reciprocal, exact)
 }
 
@@ -56,9 +47,6 @@ proof fn rough_estimate_is_close(divisor: Divisor, ways: Int) {
 
 proof fn high_halves_are_close(a: u64, b: u64) {
   claim 0 <= a * b - (a >> 32) * (b >> 32) * (1 << 64) < 1 << 97
-
-  prove (a >> 32) * (1 << 32) * ((b >> 32) * (1 << 32)) <= a * b
-  prove a * b < ((a >> 32) + 1) * (1 << 32) * (((b >> 32) + 1) * (1 << 32))
 }
 
 proof fn no_carry_no_change(estimate: u64, error: u64, exact: u64, dropped: Int) {
@@ -94,7 +82,6 @@ proof fn close_digits_will_do(divisor: Divisor, ways: Int, estimate: u64, error:
 
   claim if error == 0 or divisor.is_sure(estimate, error) { divisor.gives(estimate, ways) }
 
-  scaled_product_is_close(divisor, ways)
   if divisor.depth > 0 {
     dropping_digits(u64(exact), ways, divisor.total, 64, divisor.depth)
     if divisor.is_sure(estimate, error) {
@@ -164,7 +151,6 @@ proof fn digits_make_a_square(
       bit(square[depth - 1], offset) == bits.digit_at(tree.leaves(depth), 64 * group + offset)
     }
   } by {
-    unfold has_digit(square[depth - 1], digits, depth - 1)
     if offset < ways.size {
       dropping_digits(digits[offset], ways[offset], tree.total, divisor.depth, depth)
     }

@@ -11,19 +11,11 @@ pub proof fn cancels(a: Int, b: Int, factor: Int) {
 pub proof fn equal_fractions(a: Int, b: Int, c: Int, d: Int, e: Int, f: Int) {
   require b > 0, d > 0, a * d == c * b
   claim (a * f == e * b) == (c * f == e * d)
-
-  cancels(a * f, e * b, d)
-  cancels(c * f, e * d, b)
-  prove a * f * d == c * f * b
 }
 
 pub proof fn there_is_one_sum(rows: [Weighted], a: Int, b: Int, c: Int, d: Int) {
   require adds_up_to(rows, a, b)
   claim b > 0 and adds_up_to(rows, c, d) == (d > 0 and a * d == c * b)
-
-  unfold adds_up_to(rows, a, b)
-  unfold adds_up_to(rows, c, d)
-  equal_fractions(a, b, weighted_sum(rows).numerator, weighted_sum(rows).denominator, c, d)
 }
 
 // If all but the last row add up to a / b, this is what they add up to with it.
@@ -33,20 +25,11 @@ pub proof fn one_more_row(rows: [Weighted], a: Int, b: Int, c: Int, d: Int) {
     and row.total > 0
     and (a * row.total + row.weight * row.ways * b) * d == c * (b * row.total)
   claim adds_up_to(rows, c, d)
-
-  (last, sum) = (rows[rows.size - 1], weighted_sum(rows[..rows.size - 1]))
-  numerator = a * last.total + last.weight * last.ways * b
-  unfold adds_up_to(rows[..rows.size - 1], a, b)
-  unfold adds_up_to(rows, numerator, b * last.total)
-  prove a * sum.denominator * last.total * last.total == sum.numerator * b * last.total * last.total
-  there_is_one_sum(rows, numerator, b * last.total, c, d)
 }
 
 pub proof fn sum_gives_the_mean(rows: [Weighted], sum: Int, common: Int) {
   require adds_up_to(rows, sum, common), total_weight(rows) > 0
   claim is_mean(rows, sum, total_weight(rows) * common)
-
-  there_is_one_sum(rows, sum, common, sum * total_weight(rows), total_weight(rows) * common)
 }
 
 // The rows' sum, as a numerator over a multiple of all their totals.
@@ -62,7 +45,6 @@ pub proof fn pooling_gives_the_mean(rows: [Weighted], common: Int) {
   claim is_mean(rows, pooled(rows, common), total_weight(rows) * common)
 
   pooling_gives_the_sum(rows, common)
-  sum_gives_the_mean(rows, pooled(rows, common), common)
 }
 
 proof fn pooling_gives_the_sum(rows: [Weighted], common: Int) {
@@ -72,9 +54,6 @@ proof fn pooling_gives_the_sum(rows: [Weighted], common: Int) {
   if rows.last() is some(last) {
     earlier = rows[..rows.size - 1]
     pooling_gives_the_sum(earlier, common)
-    prove pooled(rows, common) == pooled(earlier, common) + last.over(common)
-    prove last.over(common) * last.total == last.weight * last.ways * common
-    one_more_row(rows, pooled(earlier, common), common, pooled(rows, common), common)
   }
 }
 
@@ -89,8 +68,4 @@ proof fn sign_of_sum(rows: [Weighted]) {
 pub proof fn only_row_is_the_mean(rows: [Weighted]) {
   require rows.size == 1, rows[0].weight > 0, rows[0].total > 0
   claim is_mean(rows, rows[0].ways, rows[0].total)
-
-  unfold weighted_sum(rows) 2
-  prove total_weight(rows) == rows[0].weight
-  unfold adds_up_to(rows, rows[0].ways * total_weight(rows), rows[0].total)
 }

@@ -48,23 +48,6 @@ proof fn scaling_the_list(
   }
 }
 
-proof fn adding_to_the_list(
-  outcomes: [Outcome],
-  ways: [Int],
-  added: Outcome,
-  count: Int,
-  outcome: Outcome,
-) {
-  require outcomes.size == ways.size
-  claim listed_ways(outcomes + [added], ways + [count], outcome)
-    == listed_ways(outcomes, ways, outcome) + (if added == outcome { count } else { 0 })
-
-  prove every end in 0..ways.size + 1 {
-    ways_before(end, outcomes + [added], ways + [count], outcome)
-      == ways_before(end, outcomes, ways, outcome)
-  }
-}
-
 proof fn moving_one_more(
   all: [Int],
   left: [Int],
@@ -74,14 +57,6 @@ proof fn moving_one_more(
 ) {
   require has_moved(all, left, outcomes, ways), moved < left.size, left[moved] != 0
   claim has_moved(all, left.with_item_at(moved, 0), outcomes + [moved], ways + [left[moved]])
-
-  prove every outcome: Outcome {
-    sum_at(left.with_item_at(moved, 0), outcome)
-        + listed_ways(outcomes + [moved], ways + [left[moved]], outcome)
-      == sum_at(all, outcome)
-  } by {
-    adding_to_the_list(outcomes, ways, moved, left[moved], outcome)
-  }
 }
 
 proof fn none_is_left(
@@ -100,8 +75,6 @@ proof fn none_is_left(
   require every ingredient in ingredients { are_taken(ingredient.odds.shares, left) }
   claim every at, sum in left { sum == 0 } by {
     prove every ingredient in ingredients { ways_of(ingredient.odds.shares, u32(at)) == 0 }
-    prove pooled_ways(ingredients, u32(at), common) == 0
-    prove sum_at(all, u32(at)) == 0
   }
 }
 
@@ -114,52 +87,6 @@ proof fn moving_the_gap(outcomes: [Outcome], ways: [Int], at: Int, held: Outcome
     outcomes.with_item_at(at, held),
     ways.with_item_at(at, count),
   )
-
-  swapping_neighbors(
-    outcomes.with_item_at(at, outcomes[at - 1]).with_item_at(at - 1, held),
-    ways.with_item_at(at, ways[at - 1]).with_item_at(at - 1, count),
-    outcomes.with_item_at(at, held),
-    ways.with_item_at(at, count),
-    at,
-  )
-}
-
-proof fn swapping_neighbors(a: [Outcome], a_ways: [Int], b: [Outcome], b_ways: [Int], at: Int) {
-  require 0 < at < a.size, a_ways.size == a.size, b.size == a.size, b_ways.size == a.size
-  require every i in 0..a.size {
-    i == at or i == at - 1 or (a[i] == b[i] and a_ways[i] == b_ways[i])
-  }
-
-  require a[at] == b[at - 1],
-    a[at - 1] == b[at],
-    a_ways[at] == b_ways[at - 1],
-    a_ways[at - 1] == b_ways[at]
-  claim every outcome: Outcome {
-    listed_ways(a, a_ways, outcome) == listed_ways(b, b_ways, outcome)
-  } by {
-    prove every end in 0..at {
-      ways_before(end, a, a_ways, outcome) == ways_before(end, b, b_ways, outcome)
-    }
-
-    prove ways_before(at + 1, a, a_ways, outcome) == ways_before(at + 1, b, b_ways, outcome)
-    prove every end in at + 1..a.size + 1 {
-      ways_before(end, a, a_ways, outcome) == ways_before(end, b, b_ways, outcome)
-    }
-  }
-}
-
-proof fn shares_are_as_listed(shares: [Share], outcomes: [Outcome], ways: [Int]) {
-  require outcomes.size == shares.size, ways.size == shares.size
-  require every at, share in shares { share.outcome == outcomes[at] and share.ways == ways[at] }
-  claim every outcome: Outcome {
-    ways_of(shares, outcome) == listed_ways(outcomes, ways, outcome)
-  } by {
-    prove every end in 0..shares.size + 1 {
-      ways_of(shares[..end], outcome) == ways_before(end, outcomes, ways, outcome)
-    }
-
-    prove shares[..shares.size] == shares
-  }
 }
 
 pub proof fn reducing_keeps_the_mix(mixer: Mixer, reduced: Mixer, ingredients: [Ingredient]) {
@@ -172,14 +99,6 @@ pub proof fn reducing_keeps_the_mix(mixer: Mixer, reduced: Mixer, ingredients: [
   claim every outcome: Outcome {
     is_mean(
       rows_for(ingredients, outcome),
-      listed_ways(reduced.outcomes, reduced.ways, outcome),
-      reduced.total,
-    )
-  } by {
-    mean.there_is_one_mean(
-      rows_for(ingredients, outcome),
-      listed_ways(mixer.outcomes, mixer.ways, outcome),
-      mixer.total,
       listed_ways(reduced.outcomes, reduced.ways, outcome),
       reduced.total,
     )

@@ -15,24 +15,6 @@ spec fn Slot.is_right(self, names: Set<Text>, values: [T]) -> Bool {
 proof fn words_fix_the_name(a: [u8], b: [u8]) {
   require a.size == b.size, a.size <= max_size, Words(a) == Words(b)
   claim a == b
-
-  if a.size >= 4 {
-    (step, last) = (4 * (a.size >> 3), a.size - 4)
-    halves_fix_the_bytes(a, b, 0, step)
-    halves_fix_the_bytes(a, b, last - step, last)
-  } else {
-    prove every at in 0..a.size { a[at] == b[at] } by { cases a.size }
-  }
-}
-
-proof fn halves_fix_the_bytes(a: [u8], b: [u8], high: Int, low: Int) {
-  require a.size == b.size, a.size <= max_size, 0 <= high <= a.size - 4, 0 <= low <= a.size - 4
-  require (u64(a.load_le32(high)) <<% 32) | a.load_le32(low)
-    == (u64(b.load_le32(high)) <<% 32) | b.load_le32(low)
-  claim every at in high..high + 4 { a[at] == b[at] }
-  claim every at in low..low + 4 { a[at] == b[at] }
-
-  prove a.load_le32(high) == b.load_le32(high) and a.load_le32(low) == b.load_le32(low)
 }
 
 spec fn are_listed(text: [Ascii], bounds: [u32], names: Set<Text>) -> Bool {

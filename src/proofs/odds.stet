@@ -17,7 +17,6 @@ pub proof fn pooled_ways_are_the_mean(ingredients: [Ingredient], outcome: Outcom
   )
 
   rows = rows_for(ingredients, outcome)
-  weights_are_the_same(ingredients, outcome)
   prove mean.pooled(rows, common) == pooled_ways(ingredients, outcome, common)
   mean.pooling_gives_the_mean(rows, common)
 }
@@ -76,11 +75,6 @@ proof fn equal_fractions_add_alike(
   require added.1 > 0, added.0 * total == ways * added.1
   require b.0 * (a.1 * added.1) == (a.0 * added.1 + added.0 * a.1) * b.1
   claim has_grown(a, b, ways, total)
-
-  prove b.0 * (a.1 * added.1) * total == (a.0 * added.1 + added.0 * a.1) * b.1 * total
-  prove added.0 * total * a.1 * b.1 == ways * added.1 * a.1 * b.1
-
-  mean.cancels((a.0 * total + ways * a.1) * b.1, b.0 * (a.1 * total), added.1)
 }
 
 proof fn growth_adds_up(
@@ -93,11 +87,6 @@ proof fn growth_adds_up(
 ) {
   require b.1 > 0, has_grown(a, b, first, total), has_grown(b, c, second, total)
   claim has_grown(a, c, first + second, total)
-
-  prove (a.0 * total + first * a.1) * b.1 * c.1 == b.0 * (a.1 * total) * c.1
-  prove (b.0 * total + second * b.1) * c.1 * a.1 == c.0 * (b.1 * total) * a.1
-
-  mean.cancels((a.0 * total + (first + second) * a.1) * c.1, c.0 * (a.1 * total), b.1)
 }
 
 proof fn one_more_ingredient(
@@ -117,7 +106,6 @@ proof fn one_more_ingredient(
   claim has_sum(later, outcome, rows_for(ingredients, outcome))
 
   (rows, a, b) = (rows_for(ingredients, outcome), sum_in(earlier, outcome), sum_in(later, outcome))
-  prove rows[..rows.size - 1] == rows_for(ingredients[..ingredients.size - 1], outcome)
   mean.one_more_row(rows, a.0, a.1, b.0, b.1)
 }
 
@@ -130,24 +118,12 @@ proof fn quotient_is_the_mean(
   require ingredients.size > 0, adds_up_to(rows_for(ingredients, outcome), sum.top(), sum.bottom())
   require chance.equals(sum.top(), sum.bottom() * ingredients.sum(ingredient => ingredient.weight))
   claim is_mean(rows_for(ingredients, outcome), chance.numerator, chance.denominator)
-
-  rows = rows_for(ingredients, outcome)
-  weights_are_the_same(ingredients, outcome)
-  mean.there_is_one_sum(
-    rows,
-    sum.top(),
-    sum.bottom(),
-    chance.numerator * mean.total_weight(rows),
-    chance.denominator,
-  )
 }
 
 pub proof fn only_share_has_all_the_ways(shares: [Share], index: Int) {
   require 0 <= index < shares.size
   require every other, share in shares { other == index or share.outcome != shares[index].outcome }
   claim ways_of(shares, shares[index].outcome) == shares[index].ways
-
-  prove ways_of(shares.without(index), shares[index].outcome) == 0
 }
 
 proof fn chances_make_a_mix(
@@ -182,33 +158,6 @@ proof fn chances_make_a_mix(
     } else {
       prove ways_of(shares, outcome) == 0
       weights_are_the_same(ingredients, outcome)
-      mean.there_is_one_sum(rows, 0, 1, 0, total)
     }
-  }
-}
-
-proof fn same_chances_are_a_mix(
-  ingredients: [Ingredient],
-  shares: [Share],
-  total: Int,
-  odds: Odds,
-) {
-  require every outcome: Outcome {
-    is_mean(rows_for(ingredients, outcome), ways_of(shares, outcome), total)
-      and ways_of(odds.shares, outcome) * total == ways_of(shares, outcome) * odds.total
-  }
-
-  claim odds.is_mix_of(ingredients)
-
-  prove every outcome: Outcome {
-    is_mean(rows_for(ingredients, outcome), ways_of(odds.shares, outcome), odds.total)
-  } by {
-    mean.there_is_one_mean(
-      rows_for(ingredients, outcome),
-      ways_of(shares, outcome),
-      total,
-      ways_of(odds.shares, outcome),
-      odds.total,
-    )
   }
 }

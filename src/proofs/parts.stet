@@ -41,7 +41,6 @@ proof fn numerator_is_in_range(recipe: Recipe, end: Int, outcome: Int) {
     row = recipe.terms.row(end - 1, recipe.parts, outcome)
     prove row.ways <= row.total
     prove recipe.common / row.total * row.weight * row.total == row.weight * recipe.common
-    prove 0 <= row.over(recipe.common) <= row.weight * recipe.common
   }
 }
 
@@ -90,12 +89,7 @@ proof fn numbers_fix_the_shares(a: [Share], b: [Share]) {
   require numbers_of_shares(a) == numbers_of_shares(b)
   claim a == b
 
-  if a.size > 0 {
-    prove numbers_of_shares(a[..a.size - 1]) == numbers_of_shares(a)[..2 * a.size - 2]
-    numbers_fix_the_shares(a[..a.size - 1], b[..b.size - 1])
-    prove numbers_of_shares(a)[2 * a.size - 2] == numbers_of_shares(b)[2 * a.size - 2]
-    prove numbers_of_shares(a)[2 * a.size - 1] == numbers_of_shares(b)[2 * a.size - 1]
-  }
+  if a.size > 0 { numbers_fix_the_shares(a[..a.size - 1], b[..b.size - 1]) }
 }
 
 proof fn numbers_fix_the_parts(a: [List<Share>], b: [List<Share>], numbers: [Int]) {
@@ -118,8 +112,6 @@ proof fn first_part_comes_first(all: [List<Share>], numbers: [Int]) {
   claim numbers.size > 2 * all[0].size and numbers[0] == all[0].size
   claim numbers[1..1 + 2 * all[0].size] == numbers_of_shares(all[0])
   claim numbers_of_parts(all[1..]).is_prefix_of(numbers[1 + 2 * all[0].size..])
-
-  prove numbers_of_parts(all) == numbers_of_part(all[0]) + numbers_of_parts(all[1..])
 }
 
 proof fn parts_read_back(bytes: [u8], stored: [List<Share>], found: [List<Share>]) {
@@ -131,7 +123,6 @@ proof fn parts_read_back(bytes: [u8], stored: [List<Share>], found: [List<Share>
 
   numbers = varints.numbers_from(bytes, 0)
   varints.reads_back(bytes, 0, [Int(stored.size)] + numbers_of_parts(stored))
-  prove numbers[0] == stored.size and numbers[0] == found.size
   numbers_fix_the_parts(stored, found, numbers[1..])
 }
 
@@ -141,8 +132,6 @@ proof fn terms_read_back(found: Terms, written: [Term]) {
   claim every number, term in written {
     found.weight(number) == term.weight and found.odds_id(number) == term.odds_id
   }
-
-  prove found.bytes[0] == recipe_bytes(written)[0]
 
   varints.reads_back(found.bytes, 1, plan.numbers_of(written))
   prove every number, term in written {
@@ -162,10 +151,6 @@ proof fn terms_are_in_a_row(terms: Terms, number: Int) {
   claim varints.numbers_from(terms.bytes, terms.start(number + 1)) == numbers[2 * number + 2..]
 
   if number > 0 { terms_are_in_a_row(terms, number - 1) }
-  prove varints.numbers_from(terms.bytes, terms.start(number)) == numbers[2 * number..]
-  unfold varints.numbers_from(terms.bytes, terms.start(number))
-  prove varints.numbers_from(terms.bytes, terms.middle(number)) == numbers[2 * number + 1..]
-  unfold varints.numbers_from(terms.bytes, terms.middle(number))
 }
 
 pub proof fn recipe_has_only_its_terms(recipe: Recipe, outcome: Int) {
@@ -202,5 +187,4 @@ proof fn term_is_in_range(recipe: Recipe, number: Int, outcome: Int) {
 
   weights_only_grow(recipe, number + 1, recipe.terms.count())
   numerator_is_in_range(recipe, number, outcome)
-  numerator_is_in_range(recipe, number + 1, outcome)
 }

@@ -38,17 +38,6 @@ spec fn is_alike_in(row: Row, a: Size, b: Size, plans: [Plan]) -> Bool {
     }
 }
 
-proof fn band_lasts_until_the_next(bands: [Band], index: Int) {
-  require are_in_order(bands), 0 <= index < bands.size
-  claim every level in Int(bands[index].first_level)..0x1_0000 {
-    if index + 1 == bands.size or level < bands[index + 1].first_level {
-      band_id(bands, level) == bands[index].id
-    }
-  }
-
-  if index + 1 < bands.size { band_lasts_until_the_next(bands[..bands.size - 1], index) }
-}
-
 proof fn same_terms_same_recipe(
   rows: [Row],
   region: Size,
@@ -104,7 +93,6 @@ proof fn bands_still_follow<N: Numbering>(
     later.stands_for(band_id(bands, level), recipe_at(rows, region, level, plans))
   } by {
     recipe_is_short(rows, region, level, plans)
-    prove earlier.stands_for(band_id(bands, level), recipe_at(rows, region, level, plans))
   }
 }
 
@@ -148,8 +136,6 @@ pub proof fn plan_still_follows<N: Numbering>(
     )
     prove every level in 0..0x1_0000 {
       recipe_at(rows, region, level, plans) == recipe_at(rows, region, level, later_plans)
-    } by {
-      same_terms_same_recipe(rows, region, level, plans, region, level, later_plans)
     }
   }
 }

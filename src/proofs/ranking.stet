@@ -2,10 +2,6 @@
 
 part of ranking
 
-proof fn chances_have_an_order(all: [Chance]) {
-  claim is_strict_weak_order(all, (a, b) => a.is_better_than(b))
-}
-
 spec fn goes_before(keys: [Size], a: Int, b: Int) -> Bool {
   require 0 <= a < keys.size, 0 <= b < keys.size
 
@@ -23,18 +19,9 @@ spec fn place_of(keys: [Size], index: Int) -> Int {
   count_below(keys, keys[index]) + count_equal(keys[..index], keys[index])
 }
 
-proof fn counts_add_up(keys: [Size], key: Int, larger: Int) {
-  require key < larger
-  claim count_below(keys, key) + count_equal(keys, key) == count_below(keys, key + 1)
-  claim count_below(keys, key + 1) <= count_below(keys, larger)
-}
-
 proof fn place_is_among_its_equals(keys: [Size], index: Int) {
   require 0 <= index < keys.size
   claim count_below(keys, keys[index]) <= place_of(keys, index) < count_below(keys, keys[index] + 1)
-
-  counts_add_up(keys, keys[index], keys[index] + 1)
-  prove count_equal(keys[..index], keys[index]) < count_equal(keys, keys[index])
 }
 
 proof fn places_are_in_order(keys: [Size], a: Int, b: Int) {
@@ -42,8 +29,6 @@ proof fn places_are_in_order(keys: [Size], a: Int, b: Int) {
   claim if goes_before(keys, a, b) { place_of(keys, a) < place_of(keys, b) }
 
   place_is_among_its_equals(keys, a)
-  place_is_among_its_equals(keys, b)
-  if keys[a] < keys[b] { counts_add_up(keys, keys[a], keys[b]) }
   if a < b {
     prove count_equal(keys[..a], keys[a]) < count_equal(keys[..b], keys[a])
   }
@@ -61,10 +46,6 @@ proof fn places_give_the_order(keys: [Size], order: [Size]) {
     order[place] < keys.size and place_of(keys, order[place]) == place
   } by {
     no_place_is_empty(keys, order, place)
-  }
-
-  prove every index in 0..keys.size { order.has(index) } by {
-    prove order[place_of(keys, index)] == index
   }
 
   prove every later in 0..order.size {

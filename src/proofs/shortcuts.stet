@@ -18,12 +18,6 @@ spec fn Sizes.block_agrees(
   }
 }
 
-proof fn unmarked_block_has_its_own_pieces(sizes: Sizes, block: Block, odds: PackedOdds) {
-  require block == Block { tree: odds.tree, labels: odds.labels }
-  claim every offset in 0..64 { block.up_to(offset) == block }
-  claim agrees(sizes.last_pieces(block), odds)
-}
-
 proof fn marks_change_only_later_levels(
   block: Block,
   marked: Int,

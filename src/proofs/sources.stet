@@ -83,14 +83,6 @@ proof fn one_more_band(
   require contents.are_runs_of(earlier, schedule, outcome, levels.first),
     has_added(earlier, runs, levels, ways, total)
   claim contents.are_runs_of(runs, schedule, outcome, levels.last + 1)
-
-  last = runs[runs.size - 1]
-  band_has_its_levels(contents, schedule, index)
-  equal_fraction_is_the_chance(contents, schedule.odds_of(index), outcome, ways, total, last.chance)
-  prove last.chance.numerator > 0
-  prove every number, run in earlier {
-    runs[number].levels.first == run.levels.first and runs[number].levels.last >= run.levels.last
-  }
 }
 
 spec fn Site.place(self) -> (Int, Int) { (@table_id, @region) }
@@ -167,23 +159,6 @@ spec fn entries_of(runs: [Run], table_id: u32, region: u32) -> [Entry<Site>] {
   runs.map(run => Entry { thing: run.site(table_id, region), chance: run.chance })
 }
 
-proof fn more_entries_cover_as_much(
-  contents: Contents,
-  outcome: Int,
-  a: [Entry<Site>],
-  b: [Entry<Site>],
-  table_id: Int,
-  region: Int,
-) {
-  claim if contents.covers(a, outcome, table_id, region)
-      or contents.covers(b, outcome, table_id, region) {
-    contents.covers(a + b, outcome, table_id, region)
-  }
-
-  prove every index, entry in a { (a + b)[index] == entry }
-  prove every index, entry in b { (a + b)[a.size + index] == entry }
-}
-
 proof fn one_more_region(
   contents: Contents,
   outcome: Int,
@@ -206,12 +181,6 @@ proof fn one_more_region(
 
   prove every index, run in runs { added[index].thing == run.site(table_id, region) }
   prove contents.covers(added, outcome, table_id, region)
-  prove contents.are_true(added, outcome)
-  prove every other in 0..region + 1 {
-    contents.covers(entries + added, outcome, table_id, other)
-  } by {
-    more_entries_cover_as_much(contents, outcome, entries, added, table_id, other)
-  }
 }
 
 proof fn lists_join(
@@ -227,64 +196,6 @@ proof fn lists_join(
   require contents.lists(a, outcome, table_ids[..start]),
     contents.lists(b, outcome, table_ids[start..end])
   claim contents.lists(a + b, outcome, table_ids[..end])
-
-  prove every earlier in a {
-    every later in b { earlier.thing.table_id < later.thing.table_id }
-  }
-
-  prove every index in 0..end {
-    every region in 0..contents.header.regions.size {
-      contents.covers(a + b, outcome, table_ids[index], region)
-    }
-  } by {
-    prove table_ids[index]
-      == if index < start {
-        table_ids[..start][index]
-      } else {
-        table_ids[start..end][index - start]
-      }
-
-    more_entries_cover_as_much(contents, outcome, a, b, table_ids[index], region)
-  }
-}
-
-proof fn other_tables_have_no_sites(
-  image: Image,
-  outcome: Int,
-  table_ids: [u32],
-  entries: [Entry<Site>],
-) {
-  spec contents = image.contents()
-
-  require 0 <= outcome < image.header.outcomes.size, contents.lists(entries, outcome, table_ids)
-  require every table_id: u32 {
-    table_ids.has(table_id) == image.stock.has(table_id, outcome)
-  }
-
-  claim every table_id in 0..image.header.tables.size {
-    contents.covers_table(entries, outcome, table_id)
-  } by {
-    if contents.can_drop(table_id, outcome) {
-      prove table_ids.has(u32(table_id))
-    } else {
-      nothing_to_cover(contents, outcome, table_id, entries)
-    }
-  }
-}
-
-proof fn nothing_to_cover(contents: Contents, outcome: Int, table_id: Int, entries: [Entry<Site>]) {
-  require contents.is_sound(),
-    0 <= table_id < contents.header.tables.size,
-    not contents.can_drop(table_id, outcome)
-  claim every region in 0..contents.header.regions.size {
-    contents.covers(entries, outcome, table_id, region)
-  } by {
-    schedule = contents.schedule_in(table_id, region)
-    schedule_is_sound(contents, table_id, region)
-    unfold contents.can_drop(table_id, outcome)
-    unfold contents.is_in_schedule(schedule, outcome)
-    prove every level in 0..0x1_0000 { not contents.is_in_odds(schedule.odds_for(level), outcome) }
-  }
 }
 
 proof fn sources_miss_no_place(

@@ -10,10 +10,6 @@ proof fn row_is_all_there(top: Tree, depth: Depth) {
       + bitmap.slack
     <= top.bytes.size
   claim top.size <= 64 or row_start(top.size, depth, top.format) + 16 <= top.bytes.size
-
-  row_size = bitmap.packed_size(top.size)
-  prove depth * row_size <= top_depth(top.size) * row_size
-  prove 7 * row_size <= top_depth(top.size) * row_size
 }
 
 proof fn shifted_digits_fix_the_chance(ways: Positive, total: Positive, size: Width, digits: u64) {
@@ -24,7 +20,6 @@ proof fn shifted_digits_fix_the_chance(ways: Positive, total: Positive, size: Wi
   claim ways_from_digits(digits <<% (64 - depth), total) == ways
 
   exact = binary_digits(ways, total)
-  prove exact == digits_to(64, ways, total)
   leaves.dropping_digits(exact, ways, total, 64, depth)
   shifting_back_loses_little(exact, 64 - depth)
   stored_digits_fix_the_chance(ways, total, size, digits <<% (64 - depth))
@@ -50,9 +45,7 @@ pub proof fn series_ends_at_the_leaf(top: Tree, tree: IdealTree, depth: Int, pos
     prove bits.bit(word, position) == bits.digit_at(tree.leaves(depth), position)
     bits.counting_a_match(word, tree.leaves(depth), 0, position)
     bits.masking_counts_the_low_ones(word, position)
-    prove top.ended_by(depth - 1) >> (quick_depth - depth) == 2 * tree.ended(depth - 1) by {
-      cases depth
-    }
+    prove top.ended_by(depth - 1) >> (quick_depth - depth) == 2 * tree.ended(depth - 1)
   }
 }
 
@@ -65,15 +58,12 @@ pub proof fn top_has_its_counts(top: Tree, tree: IdealTree) {
     tree.ended(0) == 0 and top.ended_by(quick_depth) == tree.ended(quick_depth)
   }
 
-  unfold top.is_top_of(tree)
   ideal.root_is_a_leaf_if_alone(tree)
 }
 
 proof fn top_has_the_row(top: Tree, tree: IdealTree, depth: Depth) {
   require top.is_top_of(tree), 1 <= depth <= top_depth(top.size)
   claim top.is_all_there() and top.leaves_at(depth).holds(tree.leaves(depth))
-
-  unfold top.is_top_of(tree)
 }
 
 proof fn count_is_of_15_flips(top: Tree, tree: IdealTree, depth: Int) {
@@ -83,9 +73,6 @@ proof fn count_is_of_15_flips(top: Tree, tree: IdealTree, depth: Int) {
     top.bytes.size >= counts_size
   claim top.bytes[..counts_size].load_le16(2 * depth)
     == tree.ended(depth) * (1 << (quick_depth - depth))
-
-  unfold top.is_top_of(tree)
-  prove top.bytes[..counts_size].load_le16(2 * depth) == top.ended_by(depth)
 }
 
 proof fn counts_only_grow(top: Tree, tree: IdealTree) {
@@ -96,19 +83,8 @@ proof fn counts_only_grow(top: Tree, tree: IdealTree) {
   claim every lane in 0..quick_depth {
     counts.load_le16(2 * lane) <= counts.load_le16(2 * lane + 2)
   } by {
-    count_is_of_15_flips(top, tree, lane)
     count_is_of_15_flips(top, tree, lane + 1)
-    prove 2 * tree.ended(lane) <= tree.ended(lane + 1)
-    cases lane
   }
-}
-
-proof fn low_ones_are_counted(mask: u16) {
-  require every lane in 0..15 {
-    (u64(mask) >> lane) & 1 == 1 or (u64(mask) >> (lane + 1)) & 1 != 1
-  }
-
-  claim every lane in 0..16 { (lane < mask.count_ones()) == ((u64(mask) >> lane) & 1 == 1) } by bits
 }
 
 proof fn counts_give_the_rank(top: Tree, tree: IdealTree, all_flips: u64, depth: Int) {
@@ -128,38 +104,10 @@ proof fn counts_give_the_rank(top: Tree, tree: IdealTree, all_flips: u64, depth:
     }
 
   top_has_its_counts(top, tree)
-  count_is_of_15_flips(top, tree, 0)
-  count_is_of_15_flips(top, tree, depth - 1)
-  if depth <= quick_depth {
-    count_is_of_15_flips(top, tree, depth)
-    dropping_later_flips(all_flips, depth, tree.ended(depth - 1), tree.ended(depth))
-  }
-}
-
-proof fn dropping_later_flips(all_flips: u64, depth: Int, above: Int, ended: Int) {
-  spec flips = first_flips(all_flips, quick_depth)
-  spec start = above * (1 << (quick_depth - (depth - 1)))
-
-  require 0 < depth <= quick_depth,
-    0 <= above,
-    start <= flips < ended * (1 << (quick_depth - depth))
-
-  claim 2 * above <= first_flips(all_flips, depth) < ended by { cases depth }
-  claim first_flips(all_flips, depth) == 2 * above + ((flips - start) >> (quick_depth - depth)) by {
-    cases depth
-  }
+  if depth <= quick_depth { count_is_of_15_flips(top, tree, depth) }
 }
 
 proof fn remainders_multiply(a: Int, b: Int, total: Int) {
   require a >= 0, b >= 0, total > 0
   claim a * (b % total) % total == a * b % total
-
-  prove a * b == a * (b % total) + a * (b / total) * total
-}
-
-proof fn doubling_a_power(depth: Int, total: Int) {
-  require depth >= 0, total > 0
-  claim 2 * ((1 << depth) % total) % total == (1 << (depth + 1)) % total
-
-  remainders_multiply(2, 1 << depth, total)
 }

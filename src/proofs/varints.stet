@@ -13,7 +13,6 @@ proof fn short_varints(bytes: [u8]) {
   }
 
   unfold leb128.value(bytes, 2) 3
-  unfold leb128.end(bytes, 0) 2
 }
 
 proof fn first_reads_back(bytes: [u8], at: Int, number: Int, rest: [u8]) {
@@ -21,6 +20,4 @@ proof fn first_reads_back(bytes: [u8], at: Int, number: Int, rest: [u8]) {
   claim is_at(bytes, at)
     and value_at(bytes, at) == number
     and appears_at(bytes, rest, end_of(bytes, at))
-
-  leb128.reads_back(bytes[at..], u64(number))
 }
