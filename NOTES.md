@@ -23,5 +23,6 @@
 - Items aren't declared, and one may have a table's name. So `1 gem` drops an item called gem, and only `1 @gem` rolls on the table.
 - A helper that nothing uses is still refused for a loop or for large fractions.
 - Only the first problem is reported. For large fractions, that's a table whose own nested tables all fit.
+- Odds that several tables have are stored once, in the way that suits the first table written with them. A later table with the same odds adds only its name and its directory entries, but reordering tables can change an image's size.
 - `chance` and `sources` accept "nothing" as an item, and `chances` lists it, but `items` doesn't.
 - Sources that tie are in the order that their tables were written, then by region, and then by level. Items that tie are in the order that they were first written, after "nothing".

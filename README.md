@@ -104,17 +104,40 @@ bench/main.stet draws again and again from one table.
 With a cheap generator, a binary search of unpacked running totals is about two to three times as fast as those. It takes 64 bits for each draw, and more memory.
 
 ## What's proved
-These hold for calls that return.
+These are about the code that runs. Unless they say otherwise, they hold for calls that return. No one proof goes from a table's text to its drops: those about compiling stop before the image is put together, and the rest start from whatever odds an image has.
+
+**Compiling**
 - A row has no weight outside its regions and levels, and inside them has its starting weight plus its steps.
-- The plain way of mixing a table's rows in 64-bit numbers gives each item exactly the weighted mean of its chances in those rows. `compile` uses a faster way, which is only tested against that one.
-- Where a tree has further rows and no recipe, they go deep enough to recover every chance exactly.
+- Regions and levels are only grouped where a table's rows and nested odds give the same mix, so no change in the odds is missed.
+- Each way of mixing rows gives each item exactly the weighted mean of its chances in them. That's the fast mixer, the plain way, and the way for numbers over 64 bits. The mean is 0 just when no row that has a weight can give the item.
+- Each helper or nested table that's flattened has that mean of its rows, in every region and at every level.
+- The leaves that are found for a tree are the binary digits of its chances.
+- A tree's further rows go deep enough to recover every chance exactly.
+- A recipe gives back every chance exactly too, if its terms name the right parts, and the parts read back as the odds that were written. Both suppose that `open` accepts those bytes.
+
+**Any image that `open` accepts,** in either format, and even if it was forged
+- `drops` finds the odds that the image's schedules have for the table, region and level that were asked for. It fails just when one of those is unknown.
+- Those odds add up to 1.
+- A draw gives the item at the leaf that its flips reach in the endless Knuth-Yao tree of those odds, whether it ends in a crown, in a top or below it. It spends just the flips on the way there.
+- Of all the series of n flips, for any n, the share that reaches an item in that tree is its chance, rounded down to a whole series.
+- `chance` and `chances` report those same chances, in lowest terms. An item whose chance is 0 never drops.
+- `sources` has each place where the item has a chance, once, with that chance, and has no other. They're best first, and ties are in order of table, region and level.
+- `drops`, `chance` and `chances` never panic. Nor does `draw`, unless its generator does, or its `Coins` have counted 2^64 flips.
 - A draw doesn't allocate, unless its generator does.
 
-## What's only tested
-- Reading the text, finding the rows and nested odds that apply at each place, the mixing that `compile` does, recipes, finding and ranking an item's sources, and both kinds of refusal by name. Random worlds are compared with a plain model that uses fractions of any size.
-- Packing and drawing. The tests follow every series of flips to below the stored depths, and find that each item's leaves are its chance's binary digits. So they show exactly, and not by sampling, that the odds hold and that an item with no weight never drops.
-- That the tuned code agrees with the plain version in tests/plain.tests, on every draw, chance, source and refusal that's tried, for images in both versions of the format. test/game.sh checks the large game against its answers from before the tuning.
-- That no random bit is lost or used twice, and that the same odds share their bytes.
-- That a damaged image is refused, and that one with a forged checksum is either refused or works.
+src/mean.stet defines the mean, and src/ideal.stet the tree. The claims share a few small readers with the code, such as those that find a label or a row in the bytes, so they take the format from those. Lemmas are in src/proofs/.
 
-At run time, each table's chances are checked to add up to 1, both when it's compiled and when its image is opened. The code isn't proved never to panic. The refusal of an image over 4 GiB hasn't been tested, and the largest that's been tried is 1 GB.
+## What's checked at run time
+- `open` checks all that the proofs above rely on: the schedules, the labels, that each table's chances add up to 1, and that each top and crown has just those chances' leaves.
+- `compile` checks that each table comes after those that it includes, that a nested table's chances add up to 1, and that a factor of a number over 64 bits divides it exactly.
+
+## What's only tested
+- Reading the text, and putting the image together: numbering recipes and parts, and writing trees, labels and schedules where they belong. Random worlds are compared with a plain model that uses fractions of any size, from their text to every series of flips.
+- That `compile` accepts what it should, both kinds of refusal by name, and that `open` accepts what `compile` wrote.
+- That the tuned code agrees with the plain version in tests/plain.tests, on every draw, chance, source and refusal that's tried. That covers the order of `chances`, and that a source's run of levels is as long as it can be.
+- That images from earlier releases still open and give the same drops. test/game.sh checks the large game against its answers from before the tuning.
+- That `Coins` hands out each of its generator's bits once and in order.
+- That the same odds share their bytes, however many tables have them and however they're written.
+- That accidental damage is refused, and that `open` and `sources` don't panic on a forged image.
+
+`compile` isn't proved never to panic. The refusal of an image over 4 GiB is only tested where its directory alone is that large, and the largest image that's been tried is 1 GB.
