@@ -100,7 +100,8 @@ fn Recipes.add(
       recipe = draft.encoded.piece(band.id)
       next = u32(@encoded.count())
       band.id = index.find_or_add(draft.hashes[band.id], next, known => {
-        twins.are_same(recipe, @encoded.piece(known), known, flat.odds)
+        earlier = @encoded.piece(known)
+        recipe == earlier or twins.are_same(terms_of(recipe), terms_of(earlier), known, flat.odds)
       })
 
       if band.id == next { @add_new(recipe) }
@@ -109,6 +110,12 @@ fn Recipes.add(
 
   @plans.push(draft.plan)
   @table_ends.push(@encoded.count())
+}
+
+fn terms_of(recipe: [u8]) -> List<Term> {
+  var terms = List<Term>()
+  plan.each_term(recipe, term => terms.push(term))
+  terms
 }
 
 fn Recipes.add_new(edit self, recipe: [u8]) {

@@ -72,28 +72,21 @@ fn divided(numerator: u64, denominator: u64) -> u64 {
 }
 
 // `found` has the number of each twin's first spelling, so that no twin is mixed twice.
-pub type Twins { mixer: Mixer, found: Map<List<u8>, u32> = Map() }
+pub type Twins { mixer: Mixer, found: Map<List<Term>, u32> = Map() }
 
 pub fn Twins.new(outcome_count: Size) -> Twins { Twins { mixer: Mixer(outcome_count) } }
 
-// Says whether an encoded recipe has the same odds as the earlier one that has this number.
+// Says whether a recipe has the same odds as the earlier one that has this number.
 pub fn Twins.are_same(
   edit self,
-  recipe: [u8],
-  earlier: [u8],
+  recipe: [Term],
+  earlier: [Term],
   number: u32,
   nested: Set<Odds>,
 ) -> Bool {
-  if recipe == earlier { return true }
   if @found.get(recipe) is some(first) { return first == number }
-  own = @odds_of(recipe, nested) else return false
-  if @odds_of(earlier, nested) != own { return false }
+  own = @mixer.odds_of(plan.ingredients_of(recipe, nested)) else return false
+  if @mixer.odds_of(plan.ingredients_of(earlier, nested)) != own { return false }
   @found[recipe] = number
   true
-}
-
-fn Twins.odds_of(edit self, recipe: [u8], nested: Set<Odds>) -> Odds? {
-  var terms = List<Term>()
-  plan.each_term(recipe, term => terms.push(term))
-  @mixer.odds_of(plan.ingredients_of(terms, nested))
 }

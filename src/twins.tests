@@ -27,9 +27,10 @@ test "weights that add up to the prime get the same hash as any others" {
 
 test "recipes whose hashes collide are only twins if their odds are the same" {
   var twins = Twins(3)
+  recipe = recipe_of([(2, 0), (4, 1)])
   for _ in 0..2 {
-    expect not twins.are_same([2, 0, 4, 1], [2, 0, 1, 1], 0, certainties())
-    expect twins.are_same([2, 0, 4, 1], [2, 1, 1, 0], 1, certainties())
+    expect not twins.are_same(recipe, recipe_of([(2, 0), (1, 1)]), 0, certainties())
+    expect twins.are_same(recipe, recipe_of([(2, 1), (1, 0)]), 1, certainties())
   }
 }
 
