@@ -204,16 +204,27 @@ pub fn Recipe.ways(self, outcome: Int) -> Int {
 
     proof term_is_in_range(self, number, outcome)
     (weight, odds_id) = @terms.next(edit at, proof_only(number))
-    if @parts.part(odds_id) is some(part) {
-      prove part.total == @parts.total_for(odds_id)
-      ways = @parts.ways_in(odds_id, outcome)
-      if ways > 0 { sum += @common / part.total * weight * ways }
-    } else if odds_id == outcome {
-      sum += @common * weight
-    }
+    sum += @term_ways(weight, odds_id, outcome)
   }
 
   sum
+}
+
+// Returns one term's share of an outcome's numerator.
+inline fn Recipe.term_ways(self, weight: Int, odds_id: Int, outcome: Int) -> Int {
+  spec row = Weighted {
+    weight,
+    ways: @parts.ways_for(odds_id, outcome),
+    total: @parts.total_for(odds_id),
+  }
+
+  proved require weight > 0, odds_id >= 0, row.total > 0, row.over(@common) <= @total
+  claim never panics
+  claim result == row.over(@common)
+
+  part = @parts.part(odds_id) else return if odds_id == outcome { @common * weight } else { 0 }
+  ways = @parts.ways_in(odds_id, outcome)
+  if ways > 0 { @common / part.total * weight * ways } else { 0 }
 }
 
 // Adds each outcome's numerator to its sum.
