@@ -237,7 +237,6 @@ pub fn Drops.chance(self, item: Str) -> Chance fails Unknown {
 
   outcome = @image.header.outcomes.position(item) else fail :no_item(item)
   (ways, total) = @image.contents().fraction(@odds(), outcome)
-  proof unfold @image.contents().has_chance(@packed_odds(), outcome, ways, total)
   chance = Chance(ways, total)
   chance
 }

@@ -71,7 +71,6 @@ fn flatten_some(world: World, is_wanted: [Bool]) -> FlatWorld fails Refusal {
   for table_id in order {
     // A table that's done stays right while later ones add more odds.
     invariant every other in 0..plans.size { is_right_if_planned(world, other, plans, flattener) }
-    invariant flattener.outcome_count == world.outcomes.size and plans.size == world.tables.size
 
     if not is_wanted[table_id] { continue }
     rows = world.tables.value_at(table_id).rows

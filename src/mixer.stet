@@ -191,9 +191,7 @@ fn collect_rest(
   claim every ingredient in ingredients { are_taken(ingredient.odds.shares, sums) }
 
   for ingredient in ingredients {
-    for at, share in ingredient.odds.shares {
-      invariant are_taken(ingredient.odds.shares[..at], sums)
-
+    for share in ingredient.odds.shares {
       spec earlier = sums
       sum = replace(edit sums[share.outcome], 0)
       if sum == 0 { continue }

@@ -111,7 +111,6 @@ fn Sizes.try_block(self, schedule: PackedSchedule, first_level: Int) -> Block? {
   spec var marked = 0
   for index in start + 1..schedule.band_count() {
     invariant if is_sound { @block_agrees(block, schedule, first_level, index) }
-    invariant 0 <= marked < 64 and if is_sound { block.up_to(marked) == block }
     invariant marked == 0 or first_level + marked == schedule.start_of(index - 1)
 
     (offset, odds) = (schedule.first_level(index) - first_level, schedule.odds(index))

@@ -321,7 +321,6 @@ pub inline fn Tree.quick_leaf(self, all_flips: u64, tree: ProofOnly<IdealTree>) 
   // Leaves are on the left, so as a number, the flips that end sooner are the smaller ones.
   flips = u16(all_flips >> (64 - quick_depth))
   counts = @bytes[..counts_size]
-  proof counts_only_grow(self, tree)
   depth = count_passed(counts, flips)
   proof counts_give_the_rank(self, tree, all_flips, depth)
   if depth > quick_depth { return none }
@@ -464,7 +463,6 @@ fn Tree.unstored_node<N: Numerators>(
   proof ideal.no_chance_is_over_one(tree)
   var left = rank, group = [0; 64]
   for position in 0..@size {
-    invariant left >= 0 and left == rank - bits.ones_before(row, position)
     invariant position % 64 == 0 or every other in position..min(position / 64 * 64 + 64, @size) {
       group[other % 64] == tree.ways[other]
     }

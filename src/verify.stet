@@ -304,10 +304,6 @@ fn has_different_labels(labels: Labels, count: Width, edit marks: [Int]) -> Bool
         and every earlier in 0..done { outcomes[earlier] != outcomes[done] }
     }
 
-    invariant every other, mark in marks {
-      mark == 0 or any done in 0..position { outcomes[done] == other }
-    }
-
     proof layout.label_is_there(labels, count, position)
     outcome = labels.outcome(position)
     if outcome >= marks.size or replace(edit marks[outcome], 1) != 0 { return false }

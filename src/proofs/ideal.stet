@@ -116,7 +116,6 @@ proof fn counting_all_series(tree: IdealTree, depth: Int, position: Int) {
   if depth > 0 { counting_all_series(tree, depth - 1, position) }
   counting_one_flip_more(tree, depth, 1 << depth, position)
   few_series_go_on(tree, depth)
-  bits.ones_only_add_up(tree.leaves(depth), position + 1, tree.ways.size)
   digits_grow_by_one(depth, tree.ways[position], tree.total)
 }
 

@@ -137,7 +137,6 @@ proof fn outcome_has_its_ways(contents: Contents, odds: PackedOdds, outcome: Int
   }
 
   odds_have_a_tree(contents, odds)
-  unfold contents.ways_of(odds, outcome)
 }
 
 proof fn mean_is_the_chance(

@@ -156,7 +156,6 @@ proof fn chances_make_a_mix(
         total,
       )
     } else {
-      prove ways_of(shares, outcome) == 0
       weights_are_the_same(ingredients, outcome)
     }
   }

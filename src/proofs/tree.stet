@@ -36,13 +36,9 @@ pub proof fn series_ends_at_the_leaf(top: Tree, tree: IdealTree, depth: Int, pos
     tree.has_leaf(depth, series, position) and position < top.size
   }
 
-  unfold top.is_top_of(tree)
-  ideal.root_is_a_leaf_if_alone(tree)
   if top.size > 1 and depth > 0 {
-    row_is_all_there(top, depth)
     word = top.leaves_at(depth).word(0)
     bitmap.each_word_matches(top.leaves_at(depth), tree.leaves(depth), 0)
-    prove bits.bit(word, position) == bits.digit_at(tree.leaves(depth), position)
     bits.counting_a_match(word, tree.leaves(depth), 0, position)
     bits.masking_counts_the_low_ones(word, position)
     prove top.ended_by(depth - 1) >> (quick_depth - depth) == 2 * tree.ended(depth - 1)
@@ -73,18 +69,6 @@ proof fn count_is_of_15_flips(top: Tree, tree: IdealTree, depth: Int) {
     top.bytes.size >= counts_size
   claim top.bytes[..counts_size].load_le16(2 * depth)
     == tree.ended(depth) * (1 << (quick_depth - depth))
-}
-
-proof fn counts_only_grow(top: Tree, tree: IdealTree) {
-  spec counts = top.bytes[..counts_size]
-
-  require top.is_top_of(tree), top.size > 1, top.bytes.size >= counts_size
-
-  claim every lane in 0..quick_depth {
-    counts.load_le16(2 * lane) <= counts.load_le16(2 * lane + 2)
-  } by {
-    count_is_of_15_flips(top, tree, lane + 1)
-  }
 }
 
 proof fn counts_give_the_rank(top: Tree, tree: IdealTree, all_flips: u64, depth: Int) {
