@@ -1,0 +1,18 @@
+#!/bin/sh
+# A program that imports the package proves some of its claims again, by themselves and without
+# proofs/found/. If one of those fails there, that program can't be released.
+set -e
+package=$PWD
+program=$(mktemp -d)
+trap 'rm -rf "$program"' EXIT
+cd "$program"
+stet new . tool empty
+stet add "$package" games/loot
+
+# Prints README.md's nth example.
+example() {
+  awk -v wanted="$1" '/^```/ { on = /stet/ && ++seen == wanted; next } on' "$package/README.md"
+}
+
+example 1 > src/main.stet
+stet prove --thorough
