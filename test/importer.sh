@@ -16,3 +16,17 @@ example() {
 
 example 1 > src/main.stet
 stet prove --thorough
+
+# Each argument is a call to try in a program of its own.
+for call in "$@"; do
+  {
+    echo 'import games/loot'
+    example 2
+    echo 'fn main() {'
+    case $call in image*) echo '  image = loot.Image.open(Random.bytes(99))' ;; esac
+    case $call in *coins*) echo '  var coins = loot.Coins(SecureBits {})' ;; esac
+    echo "  _ = $call"
+    echo '}'
+  } > src/main.stet
+  stet prove --thorough
+done
