@@ -159,6 +159,7 @@ proof fn shared_entries_make_a_crown(
 ) {
   require are_in_a_row(entries),
     every number in 0..max_leaves { has_packed(bytes, entries, number) }
+  require image.size <= Size.max_items()  // An importer's proof needs this (test/importer.sh).
   require are_shared(entries, image, schedule, schedule.count(), width)
   claim suits(bytes, image, schedule, width)
 
