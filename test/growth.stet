@@ -1,0 +1,32 @@
+// Worlds that could easily take far longer than their size deserves. Each is timed against an
+// ordinary one, by CPU time, so that neither the machine's speed nor its load matters.
+
+import loot
+import unix { Process }
+
+fn main() { same_large_fractions() }
+
+fn cpu_time() -> Duration {
+  :ok(user, kernel, _) = Process.resource_usage() else panic("a process can read its own times")
+  Duration.from_ms((user + kernel) / 1000)
+}
+
+fn compile_time(text: Str) -> Duration {
+  start = cpu_time()
+  _ = loot.compile(text) catch :fractions_too_large(_) {}
+  cpu_time() - start
+}
+
+fn ensure_comparable(time: Duration, ordinary: Duration, job: Str) {
+  if time > ordinary * 10 + 500ms { panic("{job} took {time}, where {ordinary} is ordinary") }
+}
+
+// The outer table has the same odds at every level, by different weights.
+fn two_pools(weight: Int) -> Text {
+  "regions r\nlevels 1-8000\ntable t\n1+1/level @a\n1+1/level @b\n"
+    + "helper a\n1 axe\n{weight} bow\nhelper b\n1 cap\n{weight + 2} dart"
+}
+
+fn same_large_fractions() {
+  ensure_comparable(compile_time(two_pools(1 << 32)), compile_time(two_pools(4)), "a refusal")
+}
