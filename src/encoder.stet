@@ -4,7 +4,7 @@
 import ./layout { LabelWidth, PackedOdds }
 import ./leaves { Leaves }
 import ./mixer { Mixer, Scale }
-import ./odds { Ingredient, Odds, Outcome }
+import ./odds { Ingredient, Odds, Outcome, TooLarge }
 import ./parts
 import ./pieces { Pieces }
 import ./plan { Term }
@@ -22,8 +22,6 @@ pub data Shelf {
   tree_hashes: List<u32> = [],
   label_hashes: List<u32> = [],
 }
-
-pub data TooLarge {}
 
 pub type Encoder {
   label_width: LabelWidth,

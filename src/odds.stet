@@ -28,6 +28,9 @@ pub fn Odds.certain(outcome: Outcome) -> Odds {
   Odds { total: 1, shares: [Share { outcome, ways: 1 }] }
 }
 
+// Some odds have no common denominator that fits in an Int.
+pub data TooLarge {}
+
 pub data Ingredient { weight: Positive, odds: read Odds }
 
 // Lists each ingredient's weight, and its chance of one outcome.

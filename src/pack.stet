@@ -2,9 +2,10 @@
 
 import parallel
 import ./crown
-import ./encoder { Encoder, Shelf, TooLarge }
+import ./encoder { Encoder, Shelf }
 import ./flatten { FlatWorld, flatten, flatten_nested }
 import ./layout { Header, PackedBand, PackedOdds }
+import ./odds { TooLarge }
 import ./parts
 import ./pieces { PieceIndex, Pieces }
 import ./plan { Schedule }

@@ -69,12 +69,12 @@ pub fn PieceIndex.prefetch(self, hashes: [u32]) {
 }
 
 // Returns the place of an earlier piece that `is_same` accepts, or else adds and returns `place`.
-pub fn PieceIndex.find_or_add(
+pub fn PieceIndex.find_or_add<E>(
   edit self,
   piece_hash: u32,
   place: u32,
-  is_same: fn(u32) -> Bool,
-) -> u32 {
+  is_same: fn(u32) -> Bool fails E,
+) -> u32 fails E {
   @reserve(1)
   at = @search(piece_hash | 1, is_same)
   if @slots[at] != 0 { return u32.wrap(@slots[at]) }
@@ -86,7 +86,7 @@ pub fn PieceIndex.find_or_add(
 fn PieceIndex.home(self, tag: u32) -> Int { Int((u64(tag) << 32).mul_high(u64(@slots.size))) }
 
 // Returns the slot that matches, or else an empty one.
-fn PieceIndex.search(self, tag: u32, is_same: fn(u32) -> Bool) -> Int {
+fn PieceIndex.search<E>(self, tag: u32, is_same: fn(u32) -> Bool fails E) -> Int fails E {
   var at = @home(tag)
   for _ in 0..@slots.size {
     slot = @slots[at]

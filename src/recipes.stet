@@ -3,7 +3,7 @@
 
 import parallel
 import ./flatten { FlatWorld }
-import ./odds { Odds }
+import ./odds { Odds, TooLarge }
 import ./pieces { PieceIndex, Pieces }
 import ./plan { Numbering, Plan, Term }
 import ./twins { Fingerprints, Twins }
@@ -27,7 +27,7 @@ pub data Recipes {
 // This many tables are drafted at once, on all cores.
 const batch_size = 256
 
-pub fn Recipes.new(world: World, table_ids: [Size], flat: FlatWorld) -> Recipes {
+pub fn Recipes.new(world: World, table_ids: [Size], flat: FlatWorld) -> Recipes fails TooLarge {
   var recipes = Recipes {
     uses: List.filled(flat.odds.size, 0),
     image_ids: List.filled_by(flat.odds.size, odds_id => Size(odds_id)),

@@ -6,7 +6,7 @@
 
 import parallel
 import ./mixer { Mixer }
-import ./odds { Ingredient, Odds }
+import ./odds { Odds, TooLarge }
 import ./plan { Term }
 
 // These are by odds_id.
@@ -83,9 +83,9 @@ pub fn Twins.are_same(
   earlier: [Term],
   number: u32,
   nested: Set<Odds>,
-) -> Bool {
+) -> Bool fails TooLarge {
   if @found.get(recipe) is some(first) { return first == number }
-  own = @mixer.odds_of(plan.ingredients_of(recipe, nested)) else return false
+  own = @mixer.odds_of(plan.ingredients_of(recipe, nested)) else fail TooLarge {}
   if @mixer.odds_of(plan.ingredients_of(earlier, nested)) != own { return false }
   @found[recipe] = number
   true
