@@ -4,7 +4,10 @@
 import loot
 import unix { Process }
 
-fn main() { same_large_fractions() }
+fn main() {
+  same_large_fractions()
+  related_items()
+}
 
 fn cpu_time() -> Duration {
   :ok(user, kernel, _) = Process.resource_usage() else panic("a process can read its own times")
@@ -29,4 +32,15 @@ fn two_pools(weight: Int) -> Text {
 
 fn same_large_fractions() {
   ensure_comparable(compile_time(two_pools(1 << 32)), compile_time(two_pools(4)), "a refusal")
+}
+
+// With each level, one item gains the weight that item 62 and "nothing" lose.
+fn rising_item(number: Int) -> Text {
+  unused = List.filled_by(62, index => "0 item{index + 1}\n").join("")
+  "regions r\nlevels 1-8000\ntable t\n{unused}"
+    + "2+2/level item{number}\n9000-1/level item62\n9000-1/level nothing"
+}
+
+fn related_items() {
+  ensure_comparable(compile_time(rising_item(31)), compile_time(rising_item(30)), "a rising item")
 }
