@@ -1,5 +1,5 @@
-fn certainties() -> Set<Odds> {
-  Set.of(List.filled_by(3, outcome => Odds.certain(u32(outcome))))
+fn certainties(count: Size = 3) -> Set<Odds> {
+  Set.of(List.filled_by(count, outcome => Odds.certain(u32(outcome))))
 }
 
 fn recipe_of(terms: [(Int, Int)]) -> List<Term> {
@@ -23,6 +23,23 @@ test "weights that add up to the prime get the same hash as any others" {
   prints = Fingerprints(nested)
   expect prints.hash(recipe_of([(most, 1), (most - 57, 1)]), nested)
     == prints.hash(recipe_of([(1, 1)]), nested)
+}
+
+// By luck alone, about one pair of these 100,000 would collide.
+test "different odds of small weights seldom have the same hash" {
+  nested = certainties(200)
+  prints = Fingerprints(nested)
+  var hashes = List<u32>()
+  for first in 0..nested.size {
+    hashes.push(prints.hash(recipe_of([(1, first)]), nested))
+    for second in 0..first {
+      for (a, b) in [(1, 1), (1, 2), (2, 1), (1, 3), (3, 1)] {
+        hashes.push(prints.hash(recipe_of([(a, first), (b, second)]), nested))
+      }
+    }
+  }
+
+  expect hashes.size - Set.of(hashes).size <= 8
 }
 
 test "recipes whose hashes collide are only twins if their odds are the same" {
