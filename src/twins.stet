@@ -42,9 +42,12 @@ fn fingerprint(flat: Odds) -> u64 {
   divided(sum, u64(flat.total))
 }
 
+// This is SplitMix64. With less mixing, some outcomes' numbers are simple means of others'.
 fn scrambled(number: u64) -> u64 {
-  spread = number *% 0x9e37_79b9_7f4a_7c15
-  (spread ^ (spread >> 29)) *% 0xbf58_476d_1ce4_e5b9
+  var word = (number +% 1) *% 0x9e37_79b9_7f4a_7c15
+  word = (word ^ (word >> 30)) *% 0xbf58_476d_1ce4_e5b9
+  word = (word ^ (word >> 27)) *% 0x94d0_49bb_1331_11eb
+  word ^ (word >> 31)
 }
 
 const gap: u64 = 59
