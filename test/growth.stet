@@ -7,6 +7,7 @@ import unix { Process }
 fn main() {
   same_large_fractions()
   related_items()
+  copies()
 }
 
 fn cpu_time() -> Duration {
@@ -17,6 +18,13 @@ fn cpu_time() -> Duration {
 fn compile_time(text: Str) -> Duration {
   start = cpu_time()
   _ = loot.compile(text) catch :fractions_too_large(_) {}
+  cpu_time() - start
+}
+
+fn open_time(text: Str) -> Duration {
+  bytes = loot.compile(text)
+  start = cpu_time()
+  _ = loot.Image.open(bytes)
   cpu_time() - start
 }
 
@@ -43,4 +51,18 @@ fn rising_item(number: Int) -> Text {
 
 fn related_items() {
   ensure_comparable(compile_time(rising_item(31)), compile_time(rising_item(30)), "a rising item")
+}
+
+fn wide_table(item_count: Int, copy_count: Int) -> Text {
+  var text = "regions r\nlevels 1-400\ntable wide\n1+1/level gold\n"
+  for item in 1..=item_count { text.add("{item} item{item}\n") }
+  for number in 0..copy_count { text.add("table t{number}\n1 @wide\n") }
+  text
+}
+
+// Copies of a wide table should cost about what it and copies of a narrow one do together.
+fn copies() {
+  (wide, many, both) = (wide_table(2000, 1), wide_table(2, 2000), wide_table(2000, 2000))
+  ensure_comparable(open_time(both), open_time(wide) + open_time(many), "opening copies")
+  ensure_comparable(compile_time(both), compile_time(wide) + compile_time(many), "compiling copies")
 }
