@@ -53,16 +53,25 @@ fn related_items() {
   ensure_comparable(compile_time(rising_item(31)), compile_time(rising_item(30)), "a rising item")
 }
 
-fn wide_table(item_count: Int, copy_count: Int) -> Text {
+// `rows` gives the rows of each table that includes it.
+fn wide_table(item_count: Int, user_count: Int, rows: fn(Int) -> Text) -> Text {
   var text = "regions r\nlevels 1-400\ntable wide\n1+1/level gold\n"
   for item in 1..=item_count { text.add("{item} item{item}\n") }
-  for number in 0..copy_count { text.add("table t{number}\n1 @wide\n") }
+  for number in 0..user_count { text.add("table t{number}\n{rows(number)}\n") }
   text
 }
 
-// Copies of a wide table should cost about what it and copies of a narrow one do together.
-fn copies() {
-  (wide, many, both) = (wide_table(2000, 1), wide_table(2, 2000), wide_table(2000, 2000))
+// Many users of a wide table should cost about as much as a few of it, and many of a narrow one.
+fn shared_odds(rows: fn(Int) -> Text) {
+  (wide, many) = (wide_table(2000, 8, rows), wide_table(2, 2000, rows))
+  both = wide_table(2000, 2000, rows)
   ensure_comparable(open_time(both), open_time(wide) + open_time(many), "opening copies")
   ensure_comparable(compile_time(both), compile_time(wide) + compile_time(many), "compiling copies")
+}
+
+fn copies() {
+  shared_odds(_ => "1 @wide")
+  shared_odds(number => "1 @h{number}\nhelper h{number}\n{number + 1} @wide")
+  shared_odds(number => "1 @wide\n{number} key at 400")               // Each has its own schedule.
+  shared_odds(number => "1 @wide\n{(1 << 40) + number % 8} nothing")  // These have recipes.
 }
