@@ -101,7 +101,8 @@ fn Recipes.add(
       next = u32(@encoded.count())
       band.id = index.find_or_add(draft.hashes[band.id], next, known => {
         earlier = @encoded.piece(known)
-        recipe == earlier or twins.are_same(terms_of(recipe), terms_of(earlier), known, flat.odds)
+        recipe == earlier
+          or twins.are_same(terms_of(recipe), () => terms_of(earlier), known, flat.odds)
       })
 
       if band.id == next { @add_new(recipe) }

@@ -8,8 +8,12 @@ type Stock {
 }
 
 // Tables can share very large odds at no cost, so one that has more outcomes than this for each of
-// its bands isn't listed. That keeps the lists in proportion to the image's schedules.
+// its bands isn't listed.
 const max_outcomes_per_band = 16
+
+// Listing reads shared odds again for each band that has them. This limit keeps all that reading,
+// and the lists, in proportion to the image. Only one whose odds are widely shared can reach it.
+const max_reads_per_byte = 8
 
 spec fn Contents.can_drop(self, table_id: Int, outcome: Int) -> Bool {
   opaque
@@ -50,8 +54,11 @@ spec fn Stock.has(self, table_id: Int, outcome: Int) -> Bool {
 fn Stock.new(contents: Contents) -> Stock {
   claim result.covers(contents, contents.header.tables.size)
 
-  by_table =
-    parallel.filled_by(contents.header.tables.size, table_id => contents.outcomes_of(table_id))
+  is_affordable = contents.affordable_tables()
+  by_table = parallel.filled_by(contents.header.tables.size, table_id => {
+    if is_affordable[table_id] { contents.outcomes_of(table_id) } else { none }
+  })
+
   var stock = Stock { tables: List.filled(contents.header.outcomes.size, List<u32>()) }
   for table_id, listed in by_table {
     if listed is some(outcomes) {
@@ -62,6 +69,25 @@ fn Stock.new(contents: Contents) -> Stock {
   }
 
   stock
+}
+
+fn Contents.affordable_tables(self) -> List<Bool> {
+  var left = max_reads_per_byte * @bytes.size, is_affordable = List<Bool>()
+  for reads in parallel.filled_by(@header.tables.size, table_id => @reads_to_list(table_id)) {
+    is_affordable.push(reads <= left)
+    if reads <= left { left -= reads }
+  }
+
+  is_affordable
+}
+
+fn Contents.reads_to_list(self, table_id: Int) -> Int {
+  var reads = 0
+  for schedule in @schedules_of(table_id).0 {
+    for index in 0..schedule.band_count() { reads += @tree_at(schedule.odds(index).tree).size }
+  }
+
+  reads
 }
 
 fn add_table(edit tables: [List<u32>], table_id: u32, outcomes: [Outcome]) {

@@ -79,17 +79,18 @@ pub type Twins { mixer: Mixer, found: Map<List<Term>, u32> = Map() }
 
 pub fn Twins.new(outcome_count: Size) -> Twins { Twins { mixer: Mixer(outcome_count) } }
 
-// Says whether a recipe has the same odds as the earlier one that has this number.
+// Says whether a recipe has the same odds as the earlier one that has this number. That one may be
+// far longer, so it's only read if it has to be mixed.
 pub fn Twins.are_same(
   edit self,
   recipe: [Term],
-  earlier: [Term],
+  read_earlier: fn() -> List<Term>,
   number: u32,
   nested: Set<Odds>,
 ) -> Bool fails TooLarge {
   if @found.get(recipe) is some(first) { return first == number }
   own = @mixer.odds_of(plan.ingredients_of(recipe, nested)) else fail TooLarge {}
-  if @mixer.odds_of(plan.ingredients_of(earlier, nested)) != own { return false }
+  if @mixer.odds_of(plan.ingredients_of(read_earlier(), nested)) != own { return false }
   @found[recipe] = number
   true
 }

@@ -38,6 +38,18 @@ test "copies that lengthen other odds' ids don't tip the choice between a recipe
   expect_free_copies(-14)
 }
 
+test "each of many copies of a wide table is a source, though most are left out of the stock" {
+  var text = "regions r\nlevels 1-20\nhelper wide\n1+1/level gold\n"
+  for item in 0..200 { text.add("1 item{item}\n") }
+  for number in 0..100 { text.add("table t{number}\n1 @wide\n") }
+  image = Image.open(loot.compile(text + "table chest\n1 key"))
+  expect image.sources("item7").map(source => "{source}") == List.filled_by(2000, rank => {
+    "1/{201 + rank / 100} from t{rank % 100} in r at {1 + rank / 100}"
+  })
+
+  expect image.sources("key").map(source => "{source}") == ["1/1 from chest in r at 1-20"]
+}
+
 const demo_world: Str = embed "../demo/world.loot"
 
 fn play(image: Image, seed: Int) -> List<Text> {
