@@ -8,7 +8,7 @@ import ./mixer { Mixer }
 import ./odds { Odds, Outcome, ways_of }
 import ./plan { Numbering, Plan, Term }
 import ./refusal { Place, Refusal }
-import ./world { World }
+import ./world { Row, World }
 
 pub data FlatWorld {
   odds: Set<Odds>,    // An odds_id is a position here.
@@ -50,20 +50,59 @@ pub fn flatten(world: World) -> FlatWorld fails Refusal {
 pub fn flatten_nested(world: World) -> FlatWorld fails Refusal {
   claim if succeeds { result.is_exact(world) }
 
-  var is_wanted = world.tables.map((_, written) => written.is_helper)
-  for _, written in world.tables {
-    for row in written.rows {
-      if row.target is :nested(inner) { is_wanted[inner] = true }
-    }
+  flatten_some(world, inner_tables(world))
+}
+
+// Says whether a table is a helper, or one of the first few tables includes it.
+spec fn is_inner(world: World, table_id: Int, outer_count: Int) -> Bool {
+  any outer in 0..min(outer_count, world.tables.size) {
+    written = world.tables.value_at(outer)
+    (outer == table_id and written.is_helper) or includes(written.rows, table_id)
+  }
+}
+
+spec fn includes(rows: [Row], table_id: Int) -> Bool {
+  any row in rows { row.target is :nested(inner) and inner == table_id }
+}
+
+fn inner_tables(world: World) -> List<Bool> {
+  claim result.size == world.tables.size
+  claim every table_id, found in result { found == is_inner(world, table_id, world.tables.size) }
+
+  var marks = List.filled(world.tables.size, false)
+  for outer in 0..world.tables.size {
+    invariant every table_id, found in marks { found == is_inner(world, table_id, outer) }
+
+    written = world.tables.value_at(outer)
+    if written.is_helper { marks[outer] = true }
+    mark_included(written.rows, edit marks)
   }
 
-  flatten_some(world, is_wanted)
+  marks
+}
+
+fn mark_included(rows: [Row], edit marks: [Bool]) {
+  claim every table_id, found in marks {
+    found == ((old marks)[table_id] or includes(rows, table_id))
+  }
+
+  for row in rows {
+    if row.target is :nested(inner) { marks[inner] = true }
+  }
 }
 
 fn flatten_some(world: World, is_wanted: [Bool]) -> FlatWorld fails Refusal {
+  proved require every table_id, wanted in is_wanted {
+    wanted == is_inner(world, table_id, world.tables.size)
+  }
+
   claim if succeeds { result.is_exact(world) }
+
+  // Flat odds take several times the room that they do in an image, so no others are kept.
   claim if succeeds {
-    every table_id, own in result.plans { is_wanted.get(table_id) != true or is_planned(own) }
+    every table_id, own in result.plans {
+      is_planned(own) == is_inner(world, table_id, world.tables.size)
+    }
   }
 
   var flattener = Flattener(world), plans = List.filled(world.tables.size, Plan {})
@@ -108,13 +147,13 @@ fn inner_tables_first(world: World) -> List<u32> {
     every table_id in 0..world.tables.size { result.has(u32(table_id)) }
   }
 
-  includes = Graph.filled_by(world.tables.size, (edit edges, table_id) => {
+  inclusions = Graph.filled_by(world.tables.size, (edit edges, table_id) => {
     for row in world.tables.value_at(table_id).rows {
       if row.target is :nested(inner) { edges.add(inner) }
     }
   })
 
-  includes.reverse_toposort() catch cycle {
+  inclusions.reverse_toposort() catch cycle {
     fail Refusal.includes_itself(cycle.nodes.map(table_id => copy world.tables.key_at(table_id)))
   }
 }
