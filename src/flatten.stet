@@ -4,9 +4,9 @@ part proofs/flatten
 
 import graph { Graph }
 import ./mean { Weighted, is_mean }
-import ./mixer { Mixer }
+import ./mixer { Mixer, Scale }
 import ./odds { Odds, Outcome, ways_of }
-import ./plan { Numbering, Plan, Term }
+import ./plan { Numbering, Plan, Refused, Term }
 import ./refusal { Place, Refusal }
 import ./world { Row, World }
 
@@ -42,15 +42,97 @@ spec fn has_certainties(all: Set<Odds>, count: Int) -> Bool {
 
 fn is_planned(own: Plan) -> Bool { not own.classes.is_empty() }
 
-pub fn flatten(world: World) -> FlatWorld fails Refusal {
-  flatten_some(world, List.filled(world.tables.size, true))
-}
-
 // Flattens just the helpers, and the tables that others include. No other odds have to be kept.
-pub fn flatten_nested(world: World) -> FlatWorld fails Refusal {
+// With `checks_all`, it goes through the other tables too, only to see that their fractions fit.
+pub fn flatten_nested(world: World, checks_all: Bool = false) -> FlatWorld fails Refusal {
   claim if succeeds { result.is_exact(world) }
 
-  flatten_some(world, inner_tables(world))
+  // Flat odds take several times the room that they do in an image.
+  claim if succeeds {
+    every table_id, own in result.plans {
+      is_planned(own) == is_inner(world, table_id, world.tables.size)
+    }
+  }
+
+  is_wanted = inner_tables(world)
+  var flattener = Flattener(world), plans = List.filled(world.tables.size, Plan {})
+  var known = Set<List<Term>>()
+  order = inner_tables_first(world)
+  for index, table_id in order {
+    // A table that's done stays right while later ones add more odds.
+    invariant every other in 0..plans.size { is_right_if_planned(world, other, plans, flattener) }
+    invariant every other, own in plans { is_wanted[other] or not is_planned(own) }
+    invariant every done in order[..index] {
+      done < plans.size and is_planned(plans[done]) == is_wanted[done]
+    }
+
+    if not is_wanted[table_id] {
+      if checks_all {
+        check_fractions(world, table_id, plans, flattener.odds, edit known)
+      }
+
+      continue
+    }
+
+    rows = world.tables.value_at(table_id).rows
+    if not is_next(world, table_id, plans) {
+      panic("each table comes once, after those it includes")
+    }
+
+    spec earlier = (plans, flattener)
+    plans[table_id] = Plan(world, rows, plans, edit flattener) catch refused {
+      fail too_large(world, table_id, refused)
+    }
+
+    proof one_more_table(world, table_id, earlier.0, earlier.1, plans, flattener)
+  }
+
+  prove every table_id, own in plans { is_planned(own) == is_wanted[table_id] } by {
+    prove order.has(u32(table_id))
+  }
+
+  FlatWorld { odds: flattener.odds, plans }
+}
+
+fn check_fractions(
+  world: World,
+  table_id: Int,
+  plans: [Plan],
+  nested: Set<Odds>,
+  edit known: Set<List<Term>>,
+) fails Refusal {
+  var gauge = Gauge { nested, known: replace(edit known, Set()) }
+  _ = Plan(world, world.tables.value_at(table_id).rows, plans, edit gauge) catch refused {
+    fail too_large(world, table_id, refused)
+  }
+
+  known = take gauge.known
+}
+
+// Refuses the recipes whose fractions are too large, and keeps no odds. Few have to be mixed to
+// tell, and `known` has those.
+type Gauge { nested: read Set<Odds>, known: Set<List<Term>> }
+
+Gauge is Numbering {
+  spec fn stands_for(self, _id: u32, _recipe: [Term]) -> Bool { true }
+
+  fn id_of(edit self, recipe: [Term]) -> u32? {
+    ingredients = plan.ingredients_of(recipe, @nested)
+    if Scale.of(ingredients) is none and not @known.has(recipe) {
+      _ = try odds.mix(ingredients)
+      @known.add(recipe)
+    }
+
+    0
+  }
+}
+
+fn too_large(world: World, table_id: Int, refused: Refused) -> Refusal {
+  :fractions_too_large(Place {
+    table_name: world.tables.key_at(table_id),
+    region: world.regions.key_at(refused.region),
+    level: refused.level,
+  })
 }
 
 // Says whether a table is a helper, or one of the first few tables includes it.
@@ -89,47 +171,6 @@ fn mark_included(rows: [Row], edit marks: [Bool]) {
   for row in rows {
     if row.target is :nested(inner) { marks[inner] = true }
   }
-}
-
-fn flatten_some(world: World, is_wanted: [Bool]) -> FlatWorld fails Refusal {
-  proved require every table_id, wanted in is_wanted {
-    wanted == is_inner(world, table_id, world.tables.size)
-  }
-
-  claim if succeeds { result.is_exact(world) }
-
-  // Flat odds take several times the room that they do in an image, so no others are kept.
-  claim if succeeds {
-    every table_id, own in result.plans {
-      is_planned(own) == is_inner(world, table_id, world.tables.size)
-    }
-  }
-
-  var flattener = Flattener(world), plans = List.filled(world.tables.size, Plan {})
-  order = inner_tables_first(world)
-  for table_id in order {
-    // A table that's done stays right while later ones add more odds.
-    invariant every other in 0..plans.size { is_right_if_planned(world, other, plans, flattener) }
-
-    if not is_wanted[table_id] { continue }
-    rows = world.tables.value_at(table_id).rows
-    if not is_next(world, table_id, plans) {
-      panic("each table comes once, after those it includes")
-    }
-
-    spec earlier = (plans, flattener)
-    plans[table_id] = Plan(world, rows, plans, edit flattener) catch refused {
-      fail Refusal.fractions_too_large(Place {
-        table_name: world.tables.key_at(table_id),
-        region: world.regions.key_at(refused.region),
-        level: refused.level,
-      })
-    }
-
-    proof one_more_table(world, table_id, earlier.0, earlier.1, plans, flattener)
-  }
-
-  FlatWorld { odds: flattener.odds, plans }
 }
 
 fn is_next(world: World, table_id: Int, plans: [Plan]) -> Bool {

@@ -3,6 +3,12 @@ import ./parse { parse }
 
 const header = "regions fen crypt\nlevels 1-60\n"
 
+// Only a helper's odds are sure to be kept.
+fn flatten(take world: World) -> FlatWorld {
+  for table_id in 0..world.tables.size { world.tables.value_at(table_id).is_helper = true }
+  flatten_nested(world)
+}
+
 fn flattened(tables: Str) -> FlatWorld { flatten(parse(header + tables)) }
 
 fn refusal_of(tables: Str) -> Text {

@@ -3,7 +3,7 @@
 import parallel
 import ./crown
 import ./encoder { Encoder, Shelf }
-import ./flatten { FlatWorld, flatten, flatten_nested }
+import ./flatten { FlatWorld, flatten_nested }
 import ./layout { Header, PackedBand, PackedOdds }
 import ./odds { TooLarge }
 import ./parts
@@ -16,7 +16,7 @@ import ./world { World }
 pub fn pack(world: World) -> List<u8> fails Refusal {
   write_image(world, flatten_nested(world)) catch problem {
     // Tables were mixed out of order, so go through them in order to find the first problem.
-    _ = flatten(world)
+    _ = flatten_nested(world, checks_all: true)
     match problem {
       Refusal(refusal) => fail refusal
       TooLarge(_) => panic("flattening refuses any fractions that are too large")

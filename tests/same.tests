@@ -105,6 +105,12 @@ test "the first table whose fractions are too large is named, whether or not it'
   expect_same(source)
 }
 
+test "a table whose large numbers cancel isn't blamed for a later one" {
+  cancels = "9223372036854775807 a\n9223372036854775807 b\n"
+  source = "regions r\nlevels 1\ntable t\n{cancels}table u\n{cancels}table v\n{cancels}1 c"
+  expect loot.compile(source) fails :fractions_too_large(loot.Place { table_name: "v", .. })
+}
+
 test "small worlds get the plain version's answers" (seed: Int) {
   expect_same(Sketch.random(seed).source())
 }
