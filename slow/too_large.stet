@@ -3,7 +3,10 @@
 
 import loot
 
-fn main() { ensure_refused(many_tables()) }
+fn main() {
+  ensure_refused(many_tables())
+  ensure_refused(one_wide_table())
+}
 
 fn ensure_refused(text: Str) {
   _ = loot.compile(text) catch :image_too_large { return }
@@ -23,4 +26,8 @@ fn many_tables() -> Text {
   }
 
   text
+}
+
+fn one_wide_table() -> Text {
+  world_with_pool(65_535, 80_000) + "table t\n1 @pool\n1+1/level nothing\n"
 }

@@ -11,6 +11,7 @@ fn main() {
   many_items()
   likely_late_item()
   every_level()
+  wide_first_level()
   huge_fractions()
   huge_directory()
 }
@@ -84,6 +85,14 @@ fn every_level() {
 
   levels = image.sources("gem").map(source => Int(source.levels.first))
   ensure(levels == List.filled_by(65_535, rank => 65_535 - rank), "higher levels rank first")
+}
+
+// If every level's tree were the size of the first, the image would take over 500 GB.
+fn wide_first_level() {
+  var text = "{header}table t\n1 @pool at 0\n1+1/level gem\n1 coal\nhelper pool\n"
+  for item in 0..1_500_000 { text.add("1 {item}\n") }
+  image = Image.open(loot.compile(text))
+  ensure(image.drops("t", "r", 0).chance("7") == Chance(1, 4_500_000), "one level can be wide")
 }
 
 // The total of the outer table's first half has a denominator of about 100,000 bits. Its second
