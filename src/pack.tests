@@ -1,4 +1,5 @@
 import crc
+import random
 import ./parse { parse }
 
 fn packed(source: Str) -> List<u8> { pack(parse(source)) }
@@ -105,4 +106,27 @@ test "a hundred tables with the same odds take no more room than one" {
 test "the odds of a helper that no recipe uses take no room" {
   text = pooled_world().replace("helper p\n", "helper unused\n1 nothing\n1 p0\nhelper p\n")
   expect packed(text) == packed(pooled_world())
+}
+
+// A round's pieces are all in memory before any is placed, or the image's size is checked.
+test "jobs have each recipe once, and go on only while they have few outcomes" (seed: Int) {
+  var rng = random.new(seed), text = "regions r\nlevels 1-900\nhelper pool\n"
+  width = 1 + rng.below(3000)
+  for item in 0..width { text.add("1 item{item}\n") }
+  var table_ids = List<Size>()
+  for number in 1..=rng.below(4) {
+    text.add("table t{number}\n1 @pool\n1+1/level own{number} at 1-{1 + rng.below(900)}\n")
+    table_ids.push(number)
+  }
+
+  world = parse(text)
+  recipes = Recipes(world, table_ids, flatten_nested(world))
+  var next = 0
+  for bounds in divide_work(recipes.table_ends) {
+    expect bounds[0] == next and bounds.is_sorted()
+    next = try bounds.last()
+    expect (next - 1 - bounds[0]) * width < 1 << 20
+  }
+
+  expect next == recipes.encoded.count()
 }
