@@ -74,11 +74,6 @@ pub fn Encoder.encode(edit self, recipes: Recipes, first: Int, end: Int, nested:
     }
 
     @finish_odds(edit shelf)
-
-    // The rest are likely to be about the size of the first.
-    if number == first {
-      shelf.trees.bytes.reserve_exact(shelf.trees.bytes.size * (end - first - 1) * 9 / 8)
-    }
   }
 
   shelf.tree_hashes = shelf.trees.hashes()

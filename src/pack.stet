@@ -73,14 +73,23 @@ const round_size = 24
 // A table that has more recipes than this is divided among several shelves.
 const max_shelf_size = 4096
 
+// A job also ends once its recipes have this many outcomes, since a round's pieces are all in
+// memory before the image's size is checked.
+const max_job_width = 1 << 20
+
 // Returns, for each job, the first recipe of each of its shelves, and then the end of its last.
-fn divide_work(table_ends: [Int]) -> List<List<Int>> {
-  var jobs = List<List<Int>>(), bounds: List<Int> = [0], start = 0
-  for table_end in table_ends {
-    for first in start..table_end by max_shelf_size {
-      end = min(first + max_shelf_size, table_end)
+fn divide_work(recipes: Recipes) -> List<List<Int>> {
+  var jobs = List<List<Int>>(), bounds: List<Int> = [0], start = 0, width = 0
+  for table_end in recipes.table_ends {
+    for end in start + 1..=table_end {
+      width += recipes.widths[end - 1]
+      is_full = width >= max_job_width
+      if not (is_full or end == table_end or (end - start) % max_shelf_size == 0) { continue }
       bounds.push(end)
-      if end - bounds[0] >= job_size { jobs.push(replace(edit bounds, [end])) }
+      if is_full or end - bounds[0] >= job_size {
+        jobs.push(replace(edit bounds, [end]))
+        width = 0
+      }
     }
 
     start = table_end
@@ -98,7 +107,7 @@ fn Packer.place_recipes(edit self, recipes: Recipes, flat: FlatWorld, header: He
   @output.reserve_exact(likely_size(recipes, flat, header))
   @index.reserve(2 * count)
   @odds.reserve_exact(count)
-  work = divide_work(recipes.table_ends)
+  work = divide_work(recipes)
   var jobs = List.filled_by(min(work.size, round_size), _ => {
     Job { encoder: Encoder(header.outcomes.size, header.label_width()) }
   })

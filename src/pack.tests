@@ -122,7 +122,7 @@ test "jobs have each recipe once, and go on only while they have few outcomes" (
   world = parse(text)
   recipes = Recipes(world, table_ids, flatten_nested(world))
   var next = 0
-  for bounds in divide_work(recipes.table_ends) {
+  for bounds in divide_work(recipes) {
     expect bounds[0] == next and bounds.is_sorted()
     next = try bounds.last()
     expect (next - 1 - bounds[0]) * width < 1 << 20

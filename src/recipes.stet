@@ -13,6 +13,7 @@ import ./world { World }
 pub data Recipes {
   outcome_count: Size,
   encoded: Pieces = Pieces(),
+  widths: List<Int> = [],  // Each recipe has at most this many outcomes.
   plans: List<Plan> = [],  // These are by table, and their bands have the numbers of recipes.
 
   // A table's new recipes are numbered in a row. This has the number after the last of them.
@@ -105,7 +106,7 @@ fn Recipes.add(
           or twins.are_same(terms_of(recipe), () => terms_of(earlier), known, flat.odds)
       })
 
-      if band.id == next { @add_new(recipe) }
+      if band.id == next { @add_new(recipe, flat.odds) }
     }
   }
 
@@ -119,16 +120,20 @@ fn terms_of(recipe: [u8]) -> List<Term> {
   terms
 }
 
-fn Recipes.add_new(edit self, recipe: [u8]) {
+fn Recipes.add_new(edit self, recipe: [u8], nested: Set<Odds>) {
   @encoded.bytes.extend(recipe)
   _ = @encoded.end_piece()
+  var width = 0
   plan.each_term(recipe, term => {
+    width += nested.key_at(term.odds_id).shares.size
     @uses[term.odds_id] += 1
     if @uses[term.odds_id] == 1 and term.odds_id >= @outcome_count {
       @image_ids[term.odds_id] = @outcome_count + @part_ids.size
       @part_ids.push(term.odds_id)
     }
   })
+
+  @widths.push(min(width, @outcome_count))
 }
 
 pub inline fn Recipes.each_term(self, number: Int, visit: fn(Term)) {
