@@ -130,3 +130,8 @@ test "jobs have each recipe once, and go on only while they have few outcomes" (
 
   expect next == recipes.encoded.count()
 }
+
+test "pieces whose hashes collide are only shared if their bytes are the same" {
+  var packer = Packer { output: [], is_used: [] }
+  expect ["ab", "cd", "ab", "cd"].map(piece => Int(packer.place(piece, 7))) == [0, 2, 0, 2]
+}

@@ -25,3 +25,22 @@ test "odds are listed once or else refused, however large and however spelled" (
 
   expect recipes.encoded.count() == 1
 }
+
+fn colliding_weights(nested: Set<Odds>) -> (Int, Int) {
+  prints = Fingerprints(nested)
+  var weights = Map<u32, Int>()
+  for weight in 1 << 20..1 << 21 {
+    hash = prints.hash([Term { weight, odds_id: 1 }, Term { weight: 1, odds_id: 0 }], nested)
+    if weights.get(hash) is some(earlier) { return (earlier, weight) }
+    weights[hash] = weight
+  }
+
+  panic("some of a million 32-bit hashes collide")
+}
+
+test "different odds are both listed, even if their hashes collide" {
+  (first, second) = colliding_weights(Set.of([Odds.certain(0), Odds.certain(1)]))
+  world =
+    parse("regions r\nlevels 1\ntable t\n{first} gem\n1 nothing\ntable u\n{second} gem\n1 nothing")
+  expect Recipes(world, [0, 1], flatten_nested(world)).encoded.count() == 2
+}

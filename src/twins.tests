@@ -48,6 +48,7 @@ test "recipes whose hashes collide are only twins if their odds are the same" {
   for _ in 0..2 {
     expect not twins.are_same(recipe, () => recipe_of([(2, 0), (1, 1)]), 0, certainties())
     expect twins.are_same(recipe, () => recipe_of([(2, 1), (1, 0)]), 1, certainties())
+    expect not twins.are_same(recipe, () => recipe_of([(1, 2)]), 2, certainties())
   }
 }
 

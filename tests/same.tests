@@ -87,6 +87,19 @@ test "odds that differ only below their trees' tops are kept apart" {
     """)
 }
 
+test "tables at the limits of what a recipe can hold get the same answers" {
+  var text = "regions r\nlevels 1-40\nhelper pool\n"
+  for item in 0..100 { text.add("{1_000_000_000_000 + item} item{item}\n") }
+
+  // These have the most terms, one more, and a total that only fits once it's reduced.
+  rows = each(
+    "1+1/level gold\n" + "1 @pool\n".repeat(31),
+    "1+1/level gold\n" + "1 @pool\n".repeat(32),
+    "1000000+1000000/level gold\n1000000 @pool",
+  )
+  expect_same("{text}table t\n{rows}")
+}
+
 test "regions and levels that are beyond the shortcuts get the same answers" {
   regions = List.filled_by(67, number => "r{number}").join(" ")
   expect_same(
