@@ -4,6 +4,9 @@
 - **What does a table drop where none of its rows has any weight?** Here it drops nothing, and so does a roll that reaches it from another table. Sharing that roll among the outer table's other rows would silently raise their chances above what their weights say.
 - **When is a fraction too large?** Here, when the lowest common denominator of one table's chances, in some region and at some level, is over 2^63 - 1. Larger numbers on the way to that answer don't count.
 - **Is a loop refused if no roll could follow it,** because one of its rows has no weight, or its rows apply in different regions? Here it is, so that changing a weight can never bring a loop to life.
+- **Should a name with a no-break space be refused?** Here only ASCII spaces separate words, so a row that's pasted from a web page can quietly mean something else: `6 nothing` with one after it drops an item, and `1 gem in crypt` with two inside it drops "gem in crypt" everywhere. Refusing them would stop that, but they're also the only way to write "Iron Sword", and rule 8 keeps such tables working.
+- **Should `compile` have a limit on its memory?** Here only the image has one, so a vast world can run out first (see Speed in README.md). A limit would refuse it cleanly, but would also refuse some worlds that a large machine can compile.
+- **Must shared odds be stored in their smallest form?** Here they're stored once, in the way that suits the first table written with them. So a table that's just `1 @goblin` costs 10 bytes below goblin, but can more than double a small image above it. Trying each spelling would slow `compile`.
 
 ## Rules that must always hold
 1. An item drops with exactly the chance that its nested weights imply, and that's the chance that a designer is told.
@@ -23,6 +26,7 @@
 - Items aren't declared, and one may have a table's name. So `1 gem` drops an item called gem, and only `1 @gem` rolls on the table.
 - A helper that nothing uses is still refused for a loop or for large fractions.
 - Only the first problem is reported. For large fractions, that's a table whose own nested tables all fit.
-- Odds that several tables have are stored once, in the way that suits the first table written with them. A later table with the same odds adds only its name and its directory entries, but reordering tables can change an image's size.
+- A table with the same odds as an earlier one adds only its name and its directory entries.
+- A line ends with LF or CR LF, so a lone CR doesn't end a comment.
 - `chance` and `sources` accept "nothing" as an item, and `chances` lists it, but `items` doesn't.
 - Sources that tie are in the order that their tables were written, then by region, and then by level. Items that tie are in the order that they were first written, after "nothing".

@@ -78,7 +78,7 @@ SecureBits is loot.Generator {
 ## The image
 An item has a leaf at each depth where its chance has a binary 1, so a tree is stored as a row of bits for each depth. Only its top is stored that way for draws, 20 depths for 100 items, and nearly every draw ends there. The rare one that goes below carries on by long division, so nothing is rounded. That needs the exact numerators, as a reported chance does. They come from further rows, or where it's smaller, from a recipe of a few bytes that weighs the flat odds of nested tables. Tables with the same odds share one tree, even if their items differ.
 
-The first few leaves that all of a table's trees have in common are also kept together, so that a draw of "nothing" or gold seldom waits for memory. src/layout.stet describes the bytes. The format allows levels from 0 to 65,535, and 4 GiB in all. `compile` writes version 2 of it. Images in version 1 still open, and give the same drops from the same seed, but compiling them again makes a large game's draws faster.
+The first few leaves that all of a table's trees have in common are also kept together, so that a draw of "nothing" or gold seldom waits for memory. src/layout.stet describes the bytes. The format allows levels from 0 to 65,535, and about 4 GiB in all, since each piece has to start within that. `compile` writes version 2 of it. Images in version 1 still open, and give the same drops from the same seed, but compiling them again makes a large game's draws faster.
 
 ## Speed
 `compile`, `open` and `sources` use all the cores that are free, and their answers don't depend on how many there are. These times are from four cores of a shared Intel Xeon, and vary with its load.
@@ -92,6 +92,8 @@ bench/game.stet has 3,000 tables of about 100 outcomes each, 24 regions and 80 l
 | 20 million kills, each of which finds a place by name and draws one to five times | 2.3 to 4.6 s |
 | 100,000 single chances | 0.04 to 0.12 s |
 | Rank the sources of 100 items | 0.1 s |
+
+Besides the image, `compile` keeps about 16 bytes for each item of a helper or nested table, and 4 for each row of a table, at every place where their odds differ. Nothing limits those, so 80,000 rows whose odds change at each of 65,535 levels run out of memory before they can be refused. And tables that reach the same odds by different weights are mixed and compared on one core.
 
 bench/main.stet draws again and again from one table.
 
@@ -110,7 +112,7 @@ These are about the code that runs. Unless they say otherwise, they hold for cal
 - A row has no weight outside its regions and levels, and inside them has its starting weight plus its steps.
 - Regions and levels are only grouped where a table's rows and nested odds give the same mix, so no change in the odds is missed.
 - Each way of mixing rows gives each item exactly the weighted mean of its chances in them. That's the fast mixer, the plain way, and the way for numbers over 64 bits. The mean is 0 just when no row that has a weight can give the item.
-- Each helper or nested table that's flattened has that mean of its rows, in every region and at every level.
+- Every helper and nested table is flattened to that mean of its rows, in every region and at every level.
 - The leaves that are found for a tree are the binary digits of its chances.
 - A tree's further rows go deep enough to recover every chance exactly.
 - A recipe gives back every chance exactly too, if its terms name the right parts, and the parts read back as the odds that were written. Both suppose that `open` accepts those bytes.
@@ -122,10 +124,12 @@ These are about the code that runs. Unless they say otherwise, they hold for cal
 - Of all the series of n flips, for any n, the share that reaches an item in that tree is its chance, rounded down to a whole series.
 - `chance` and `chances` report those same chances, in lowest terms. An item whose chance is 0 never drops.
 - `sources` has each place where the item has a chance, once, with that chance, and has no other. They're best first, and ties are in order of table, region and level.
-- `drops`, `chance` and `chances` never panic. Nor does `draw`, unless its generator does, or its `Coins` have counted 2^64 flips.
+- `drops`, `chance` and `chances` never panic. Nor does `draw`, apart from the step that spends flips, which is only tested. That calls the generator, and can count 2^64 flips.
 - A draw doesn't allocate, unless its generator does.
 
-src/mean.stet defines the mean, and src/ideal.stet the tree. The claims share a few small readers with the code, such as those that find a label or a row in the bytes, so they take the format from those. Lemmas are in src/proofs/.
+src/mean.stet defines the mean, and src/ideal.stet the tree. The claims share a few small readers with the code, such as those that find a label or a row in the bytes, so they take the format from those. Draws are proved with `random.Rng` as their generator. Lemmas are in src/proofs/.
+
+A program that imports the package can prove all this again by `stet prove deps`. But a `claim never panics` of its own, on a function that calls `drops` and `chance`, isn't proved from it.
 
 ## What's checked at run time
 - `open` checks all that the proofs above rely on: the schedules, the labels, that each table's chances add up to 1, and that each top and crown has just those chances' leaves.
@@ -138,6 +142,8 @@ src/mean.stet defines the mean, and src/ideal.stet the tree. The claims share a 
 - That images from earlier releases still open and give the same drops. test/game.sh checks the large game against its answers from before the tuning.
 - That `Coins` hands out each of its generator's bits once and in order.
 - That the same odds share their bytes, however many tables have them and however they're written.
+- That a program which imports the package can be proved, as it must be for a release.
+- That copied tables and refusals take no undue time.
 - That accidental damage is refused, and that `open` and `sources` don't panic on a forged image.
 
-`compile` isn't proved never to panic. The refusal of an image over 4 GiB is only tested where its directory alone is that large, and the largest image that's been tried is 1 GB.
+`compile` isn't proved never to panic. The gate doesn't run slow/, which has the refusal of trees over 4 GiB, and an importer of each call. Images of just about 4 GiB have been compiled, opened and searched only by hand.
