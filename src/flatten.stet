@@ -153,6 +153,7 @@ fn inner_tables(world: World) -> List<Bool> {
 
   var marks = List.filled(world.tables.size, false)
   for outer in 0..world.tables.size {
+    // The marks are right for the tables that have been read so far.
     invariant every table_id, found in marks { found == is_inner(world, table_id, outer) }
 
     written = world.tables.value_at(outer)
