@@ -11,6 +11,7 @@ import ./src/coins
 import ./src/damaged
 import ./src/ideal
 import ./src/image
+import ./src/invisible { is_first_ruled_out, points_to }
 import ./src/pack { pack }
 import ./src/parse { parse }
 import ./src/refusal
@@ -39,4 +40,13 @@ pub type Series = coins.Series
 
 // Turns the text of some tables into the bytes of an image, which `Image.open` reads. The same text
 // always gives the same bytes.
-pub fn compile(source: Str) -> List<u8> fails Refusal { pack(parse(source)) }
+pub fn compile(source: Str) -> List<u8> fails Refusal {
+  spec text = source.char_list()
+
+  // A character that's ruled out never reaches an image, and no other problem hides it.
+  claim every at in 0..text.size {
+    if is_first_ruled_out(text, at) { fails reason and points_to(reason, text, at) }
+  }
+
+  pack(parse(source))
+}

@@ -34,6 +34,7 @@ test answer_to_rows {
   "1 gem\r\r\u{a0}"                                => "line 4: U+000D"
   "1 gem\u{a0}\r1 axe"                             => "line 4: U+00A0"
   "1 gem # \u{a0}\n\n1 axe\u{200b}# x"             => "line 6: U+200B"
+  "\u{c}1\tgem\u{c}"                               => "gem 1/1"
   "1 a\u{200c}b\n1 a\u{200d}b"                     => "a\u{200c}b 1/2, a\u{200d}b 1/2"
 }
 
@@ -49,6 +50,53 @@ test "a file from Windows may have a byte order mark, but only at its start" {
   expect answer_to(source.trim_suffix("\n")) == answer_to(source)
   expect answer_to(source.replace("table", "\u{feff}table")) == "line 3: U+FEFF"
   expect answer_to("\u{feff}{source}") == "line 1: U+FEFF"
+}
+
+// These are all the characters near those that are ruled out, and a sample of the rest.
+fn many_chars() -> List<Char> {
+  var chars = List<Char>()
+  for code in 0..=0x10ffff {
+    is_near = code >> 8 is 0x00 | 0x16 | 0x20 | 0x2f | 0x30 | 0xfe | 0xff
+    if (is_near or code % 4099 == 0) and Char.of(u32(code)) is some(char) { chars.push(char) }
+  }
+
+  chars
+}
+
+fn refusal_of(char: Char) -> Text { "line 4: U+{Int(char).hex(4).upper_ascii()}" }
+
+test "a character in a name is refused by its code, or else kept" {
+  var refused = List<Int>()
+  for char in many_chars() {
+    // These can't be in one.
+    if char is ' ' | '\t' | '\n' | '\u{c}' | '\r' | '#' | ',' { continue }
+    answer = answer_to_rows("1 a{char}b")
+    if answer == refusal_of(char) {
+      refused.push(Int(char))
+    } else {
+      expect answer == "a{char}b 1/1"
+    }
+  }
+
+  var expected = List<Int>()
+  for run in "0-8 b e-1f 7f-a0 ad 1680 2000-200b 200e-200f 2028-202f 205f-206f 3000 feff".words() {
+    ends = run.split('-').filter_map(code => code.parse_digits(16))
+    for code in ends[0]..=ends[ends.size - 1] { expected.push(code) }
+  }
+
+  expect refused == expected
+}
+
+test "a comment leaves the image as it is, unless it seems to end its line" {
+  bytes = loot.compile("{header}1 gem")
+  for char in many_chars() {
+    source = "{header}1 gem #{char}# more"
+    if Int(char) is 0x0b | 0x0d | 0x85 | 0x2028 | 0x2029 {
+      expect answer_to(source) == refusal_of(char)
+    } else {
+      expect loot.compile(source) == bytes
+    }
+  }
 }
 
 // An earlier release made this from the rows "9 nothing" and "1 Iron\u{a0}Sword".
