@@ -4,7 +4,6 @@
 - **What does a table drop where none of its rows has any weight?** Here it drops nothing, and so does a roll that reaches it from another table. Sharing that roll among the outer table's other rows would silently raise their chances above what their weights say.
 - **When is a fraction too large?** Here, when the lowest common denominator of one table's chances, in some region and at some level, is over 2^63 - 1. Larger numbers on the way to that answer don't count.
 - **Is a loop refused if no roll could follow it,** because one of its rows has no weight, or its rows apply in different regions? Here it is, so that changing a weight can never bring a loop to life.
-- **Should a name with a no-break space be refused?** Here only ASCII spaces separate words, so a row that's pasted from a web page can quietly mean something else: `6 nothing` with one after it drops an item, and `1 gem in crypt` with two inside it drops "gem in crypt" everywhere. Refusing them would stop that, but they're also the only way to write "Iron Sword", and rule 8 keeps such tables working.
 - **Should `compile` have a limit on its memory?** Here only the image has one, so a vast world can run out first (see Speed in README.md). A limit would refuse it cleanly, but would also refuse some worlds that a large machine can compile.
 - **Must shared odds be stored in their smallest form?** Here they're stored once, in the way that suits the first table written with them. So a table that's just `1 @goblin` costs 10 bytes below goblin, but can more than double a small image above it. Trying each spelling would slow `compile`.
 
@@ -16,7 +15,8 @@
 5. A table that includes itself, or whose fractions grow too large, is refused by name, and no other table is refused for those reasons.
 6. Tables with the same odds share their bits.
 7. A damaged image is refused when it's opened, and never crashes the server later.
-8. An image in an earlier version of the format still opens, and the same tables and seed give the same drops in every version.
+8. An image from an earlier release still opens and answers as before. The same tables and seed give the same drops in every version, except that text which rule 9 refuses no longer compiles.
+9. Text with an invisible character where README.md rules it out is refused, by the first one's line and code, before any other problem. No other text is refused for that reason.
 
 ## Other rules
 - Rows that name the same item or table add up. A row for one region doesn't replace a general one.
@@ -27,6 +27,5 @@
 - A helper that nothing uses is still refused for a loop or for large fractions.
 - Only the first problem is reported. For large fractions, that's a table whose own nested tables all fit.
 - A table with the same odds as an earlier one adds only its name and its directory entries.
-- A line ends with LF or CR LF, so a lone CR doesn't end a comment.
 - `chance` and `sources` accept "nothing" as an item, and `chances` lists it, but `items` doesn't.
 - Sources that tie are in the order that their tables were written, then by region, and then by level. Items that tie are in the order that they were first written, after "nothing".

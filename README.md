@@ -43,7 +43,7 @@ dropped copper
 demo/ has a larger world to start from. Build it with `stet build demo/main.stet -o tmp/demo`, and run `tmp/demo`.
 
 ## Writing tables
-The text begins with the world's `regions` and `levels`. Each `table` then has rows, and a roll picks one of them in proportion to its weight. A `helper` is a table that's only there for others to include, so it isn't in the image or among an item's sources. Names are single words, `#` starts a comment, and indentation doesn't matter.
+The text begins with the world's `regions` and `levels`. Each `table` then has rows, and a roll picks one of them in proportion to its weight. A `helper` is a table that's only there for others to include, so it isn't in the image or among an item's sources. Names are single words, so write `Iron_Sword` for one of two words. `#` starts a comment, and indentation doesn't matter.
 
 | Row | Meaning |
 |-|-|
@@ -53,6 +53,14 @@ The text begins with the world's `regions` and `levels`. Each `table` then has r
 | `1 opal in fen crypt` | Only in those regions |
 | `1 opal at 10-20` | Only at those levels. `at 10` and `at 10+` work too, and `in` can go with `at` |
 | `5+2/level sword at 10+` | A weight of 5 at the row's first level, and 2 more at each one after it. `39-1/level` falls |
+
+A row that's pasted from a wiki, a chat or a spreadsheet can hold invisible characters that would change its meaning. So these are refused:
+- **Outside a comment:** U+0000 to U+001F (but for tab, LF, form feed and CR), U+007F to U+00A0, U+00AD, U+1680, U+2000 to U+200B, U+200E, U+200F, U+2028 to U+202F, U+205F to U+206F, U+3000 and U+FEFF. One U+FEFF at the very start of the text is skipped.
+- **Anywhere, even in a comment,** what looks like a line's end and isn't: U+000B, U+0085, U+2028, U+2029, and a CR that has anything but more CRs between it and the next LF or the end of the text.
+
+The first one is reported before any other problem, with lines counted by LFs, as in `line 5: the invisible character U+00A0 isn't allowed here`. An image that an earlier release made from such text still opens.
+
+Accented and non-Latin letters are allowed, and so are U+200C and U+200D, which some languages need. Letters that merely look alike still make different names, such as a Latin and a Cyrillic `a`, or an `é` written as one character and as two.
 
 ## Calls
 | Call | What it gives |
@@ -109,6 +117,7 @@ With a cheap generator, a binary search of unpacked running totals is about two 
 These are about the code that runs. Unless they say otherwise, they hold for calls that return. No one proof goes from a table's text to its drops: those about compiling stop before the image is put together, and the rest start from whatever odds an image has.
 
 **Compiling**
+- `compile` refuses any text that has an invisible character where it's ruled out, for the first such character and at its line, whatever else is wrong. The check that does so passes all other text, and never panics. How the character's code is written is only tested.
 - A row has no weight outside its regions and levels, and inside them has its starting weight plus its steps.
 - Regions and levels are only grouped where a table's rows and nested odds give the same mix, so no change in the odds is missed.
 - Each way of mixing rows gives each item exactly the weighted mean of its chances in them. That's the fast mixer, the plain way, and the way for numbers over 64 bits. The mean is 0 just when no row that has a weight can give the item.
@@ -136,7 +145,7 @@ A program that imports the package can prove all this again by `stet prove deps`
 - `compile` checks that each table comes after those that it includes, that a nested table's chances add up to 1, and that a factor of a number over 64 bits divides it exactly.
 
 ## What's only tested
-- Reading the text, and putting the image together: numbering recipes and parts, and writing trees, labels and schedules where they belong. Random worlds are compared with a plain model that uses fractions of any size, from their text to every series of flips.
+- Reading the text's words, and putting the image together: numbering recipes and parts, and writing trees, labels and schedules where they belong. Random worlds are compared with a plain model that uses fractions of any size, from their text to every series of flips.
 - That `compile` accepts what it should, both kinds of refusal by name, and that `open` accepts what `compile` wrote.
 - That the tuned code agrees with the plain version in tests/plain.tests, on every draw, chance, source and refusal that's tried. That covers the order of `chances`, and that a source's run of levels is as long as it can be.
 - That images from earlier releases still open and give the same drops. test/game.sh checks the large game against its answers from before the tuning.

@@ -1,15 +1,17 @@
 // Reads the text that world builders write. README.md describes it.
 
+import ./invisible { refuse_invisible }
 import ./refusal { Refusal }
 import ./world { Level, Levels, Row, Table, Target, Weight, World }
 
 // A line that isn't blank, without its comment.
 type Line { number: Int, words: List<Str> }
 
-const byte_order_mark = "\u{feff}"
-
 pub fn parse(source: Str) -> World fails Refusal {
-  lines = split_lines(source.trim_prefix(byte_order_mark))
+  // This comes first, since such a character is often the cause of other problems.
+  refuse_invisible(source)
+
+  lines = split_lines(source)
   header_size = lines.find_where(line => line.begins_table()) else lines.size
   var world = parse_header(lines[..header_size])
 
@@ -31,6 +33,7 @@ pub fn parse(source: Str) -> World fails Refusal {
   world
 }
 
+// `lines` drops a byte order mark from the start of the text.
 fn split_lines(source: Str) -> List<Line> {
   var lines = List<Line>()
   for index, text in source.lines() {

@@ -14,6 +14,7 @@ fn main() {
   wide_first_level()
   huge_fractions()
   huge_directory()
+  many_returns()
 }
 
 fn ensure(is_true: Bool, rule: Str) {
@@ -122,4 +123,15 @@ fn huge_directory() {
   for number in 0..1 << 15 { text.add("table t{number}\n") }
   _ = loot.compile(text) catch :image_too_large { return }
   panic("a huge directory was accepted")
+}
+
+// Looking for the line's end again from each CR would take hours.
+fn many_returns() {
+  text = "{header}table t\n1 gem" + "\r".repeat(10_000_000)
+  ensure(Image.open(loot.compile(text)).items() == ["gem"], "any number of CRs can end a line")
+  _ = loot.compile(text + "1 coal") catch :bad_line(number, problem) {
+    return ensure(number == 4 and problem.contains("U+000D"), "CRs within a line are named")
+  }
+
+  panic("CRs within a line were accepted")
 }
