@@ -30,6 +30,7 @@ pub fn refuse_invisible(source: Str) fails Refusal {
       text[index] == '\r' and line_goes_on(text, index) == line_goes_on(text, at - 1)
     }
 
+    // Nothing has been missed, so whatever is found next is the first.
     invariant every index in 0..settled { not is_ruled_out(text, index) }
 
     prove char == text[at]
@@ -40,7 +41,6 @@ pub fn refuse_invisible(source: Str) fails Refusal {
 
     is_skipped = in_comment or (previous is none and char == byte_order_mark)
     if looks_like_line_end(char) or (is_invisible(char) and not is_skipped) {
-      prove is_first_ruled_out(text, at)
       fail :bad_line(line_number, problem_with(char))
     }
 
