@@ -54,6 +54,7 @@ The text begins with the world's `regions` and `levels`. Each `table` then has r
 | `1 opal at 10-20` | Only at those levels. `at 10` and `at 10+` work too, and `in` can go with `at` |
 | `5+2/level sword at 10+` | A weight of 5 at the row's first level, and 2 more at each one after it. `39-1/level` falls |
 
+### Invisible characters
 A row that's pasted from a wiki, a chat or a spreadsheet can hold invisible characters that would change its meaning. So these are refused:
 - **Outside a comment:** U+0000 to U+001F (but for tab, LF, form feed and CR), U+007F to U+00A0, U+00AD, U+1680, U+2000 to U+200B, U+200E, U+200F, U+2028 to U+202F, U+205F to U+206F, U+3000 and U+FEFF. One U+FEFF at the very start of the text is skipped.
 - **Anywhere, even in a comment,** what looks like a line's end and isn't: U+000B, U+0085, U+2028, U+2029, and a CR that has anything but more CRs between it and the next LF or the end of the text.
@@ -61,6 +62,11 @@ A row that's pasted from a wiki, a chat or a spreadsheet can hold invisible char
 The first one is reported before any other problem, with lines counted by LFs, as in `line 5: the invisible character U+00A0 isn't allowed here`. An image that an earlier release made from such text still opens.
 
 Accented and non-Latin letters are allowed, and so are U+200C and U+200D, which some languages need. Letters that merely look alike still make different names, such as a Latin and a Cyrillic `a`, or an `é` written as one character and as two.
+
+### Fractions that grow too large
+A table is refused if its chances, in some region and at some level, have no common denominator below 2^63. Ordinary tables can reach that. The totals of the pools that a table mixes multiply where they share no factor, so eight pools whose weights each add up to about 600 are often too many.
+
+To get under the limit, give those pools the same total weight, such as 1,000, by adjusting their weights or filling the gap with a `nothing` row. The denominator is then at most that total times the table's own, however many pools there are. Totals that all divide one small number, such as 100, 250 and 1,000, do as well. Only the rows that apply count, so check the totals in the region and at the level that the refusal names. Each further layer of nesting multiplies the denominator again, so fewer layers help too.
 
 ## Calls
 | Call | What it gives |

@@ -106,3 +106,22 @@ test "a helper passes on its odds, but isn't a place to find anything" {
 test "a helper that includes itself is refused, even if nothing uses it" {
   expect loot.compile("regions fen\nlevels 1\nhelper gem\n1 @gem") fails :includes_itself(["gem"])
 }
+
+// A monster that mixes pools of twelve items, whose weights have these totals.
+fn monster_with_pools(totals: [Int]) -> Text {
+  var rows = "", pools = ""
+  for pool, total in totals {
+    rows.add("{pool + 1} @pool{pool}\n")
+    pools.add("helper pool{pool}\n{total - 11 * 47} last{pool}\n")
+    for item in 0..11 { pools.add("47 item{pool}_{item}\n") }
+  }
+
+  "regions fen\nlevels 1\ntable monster\n{rows}{pools}"
+}
+
+test "giving pools the same total weight brings their fractions under the limit" {
+  uneven = monster_with_pools([569, 571, 577, 587, 593, 599, 601, 607])
+  expect loot.compile(uneven) fails :fractions_too_large(loot.Place { table_name: "monster", .. })
+  even = opened(monster_with_pools([600; 8]))
+  expect even.drops("monster", "fen", 1).chance("item0_0") == Chance(47, 36 * 600)
+}
