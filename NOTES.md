@@ -1,11 +1,7 @@
 # Notes
 
 ## Open questions about the spec
-- **What does a table drop where none of its rows has any weight?** Here it drops nothing, and so does a roll that reaches it from another table. Sharing that roll among the outer table's other rows would silently raise their chances above what their weights say.
-- **When is a fraction too large?** Here, when the lowest common denominator of one table's chances, in some region and at some level, is over 2^63 - 1. Larger numbers on the way to that answer don't count.
-- **Is a loop refused if no roll could follow it,** because one of its rows has no weight, or its rows apply in different regions? Here it is, so that changing a weight can never bring a loop to life.
-- **Should `compile` have a limit on its memory?** Here only the image has one, so a vast world can run out first (see Speed in README.md). A limit would refuse it cleanly, but would also refuse some worlds that a large machine can compile.
-- **Must shared odds be stored in their smallest form?** Here they're stored once, in the way that suits the first table written with them. So a table that's just `1 @goblin` costs 10 bytes below goblin, but can more than double a small image above it. Trying each spelling would slow `compile`.
+None.
 
 ## Rules that must always hold
 1. An item drops with exactly the chance that its nested weights imply, and that's the chance that a designer is told.
@@ -20,12 +16,17 @@
 
 ## Other rules
 - Rows that name the same item or table add up. A row for one region doesn't replace a general one.
+- A table drops nothing where none of its rows has any weight, and so does a roll that reaches it from another table.
 - A weight is a whole number below 2^63. A row whose step would take it below 0, or past that, at any of its levels is refused.
 - A row's levels have to lie within the world's.
 - A name is case-sensitive, and can't be `in` or `at`, start with `@`, or hold a comma.
 - Items aren't declared, and one may have a table's name. So `1 gem` drops an item called gem, and only `1 @gem` rolls on the table.
+- A loop is refused even if no roll could follow it, because one of its rows has no weight, or its rows apply in different regions.
+- Fractions are too large when the lowest common denominator of one table's chances, in some region and at some level, is 2^63 or more. Larger numbers on the way to that answer don't count.
 - A helper that nothing uses is still refused for a loop or for large fractions.
 - Only the first problem is reported. For large fractions, that's a table whose own nested tables all fit.
 - A table with the same odds as an earlier one adds only its name and its directory entries.
+- Shared odds are stored once, in the way that suits the first table written with them, which needn't be their smallest form. So a table that's just `1 @goblin` can make the image larger above goblin than below it.
+- `compile` has no limit on its memory, so a vast world can run out before it's refused.
 - `chance` and `sources` accept "nothing" as an item, and `chances` lists it, but `items` doesn't.
 - Sources that tie are in the order that their tables were written, then by region, and then by level. Items that tie are in the order that they were first written, after "nothing".
