@@ -66,7 +66,7 @@ Accented and non-Latin letters are allowed, and so are U+200C and U+200D, which 
 ### Fractions that grow too large
 A table is refused if its chances, in some region and at some level, have no common denominator below 2^63. Ordinary tables can reach that. The totals of the pools that a table mixes multiply where they share no factor, so eight pools whose weights each add up to about 600 are often too many.
 
-To get under the limit, give those pools the same total weight, such as 1,000, by adjusting their weights or filling the gap with a `nothing` row. The denominator is then at most that total times the table's own, however many pools there are. Totals that all divide one small number, such as 100, 250 and 1,000, do as well. Only the rows that apply count, so check the totals in the region and at the level that the refusal names. Each further layer of nesting multiplies the denominator again, so fewer layers help too.
+To get under the limit, give those pools the same total weight, such as 1,000, by adjusting their weights or filling the gap with a `nothing` row. Either changes the odds, so choose a total that suits them. For pools of plain items, the denominator is then at most that total times the table's own, however many pools there are. Totals that all divide one small number, such as 100, 250 and 1,000, do as well. Only the rows that apply count, so check the totals in the region and at the level that the refusal names. Each further layer of nesting multiplies the denominator again, so fewer layers help too.
 
 ## Calls
 | Call | What it gives |
