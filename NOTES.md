@@ -10,12 +10,14 @@ None.
 4. An item's sources are all the places where it drops, best first by exact odds.
 5. A table that includes itself, or whose fractions grow too large, is refused by name, and no other table is refused for those reasons.
 6. Tables with the same odds share their bits.
-7. A damaged image is refused when it's opened, and never crashes the server later.
+7. A damaged image, or one with damaged kills, is refused when it's opened, and never crashes the server later.
 8. An image from an earlier release still opens and answers as before. The same tables and seed give the same drops in every version, except that text which rule 9 refuses no longer compiles.
 9. Text with an invisible character where README.md rules it out is refused, by the first one's line and code, before any other problem. No other text is refused for that reason.
+10. A kill drops each item with exactly the chance and mean count that its rows imply. Those are what a designer is told, and its sources are complete and ranked by them exactly.
+11. Adding kills anywhere among the tables changes no table's chances, sources or seeded drops.
 
 ## Other rules
-- Rows that name the same item or table add up. A row for one region doesn't replace a general one.
+- A table's rows that name the same item or table add up. A row for one region doesn't replace a general one.
 - A table drops nothing where none of its rows has any weight, and so does a roll that reaches it from another table.
 - A weight is a whole number below 2^63. A row whose step would take it below 0, or past that, at any of its levels is refused.
 - A row's levels have to lie within the world's.
@@ -28,5 +30,8 @@ None.
 - A table with the same odds as an earlier one adds only its name and its directory entries.
 - Shared odds are stored once, in the way that suits the first table written with them, which needn't be their smallest form. So a table that's just `1 @goblin` can make the image larger above goblin than below it.
 - `compile` has no limit on its memory, so a vast world can run out before it's refused.
-- `chance` and `sources` accept "nothing" as an item, and `chances` lists it, but `items` doesn't.
+- `chance`, `sources`, `payout` and `kill_sources` accept "nothing" as an item, and `chances` and `payouts` list it, but `items` doesn't.
 - Sources that tie are in the order that their tables were written, then by region, and then by level. Items that tie are in the order that they were first written, after "nothing".
+- An item that only kills name is known to tables too, where it has a chance of 0 and no sources. So is one whose only row has 0 rolls.
+- A size is only the word just after a kill's target. So `1 x5` drops an item called x5, and `1 gold in crypt x5` is accepted if there's a region called x5.
+- A helper takes room in the image as a table does, once, if a kill has at least one roll on it.
