@@ -2,7 +2,9 @@
 
 import ./invisible { refuse_invisible }
 import ./refusal { Refusal }
-import ./world { Level, Levels, Row, Table, Target, Weight, World }
+import ./world {
+  KillRow, Level, Levels, Row, StackSize, StackSizes, Table, Target, Weight, World, max_rolls,
+}
 
 // A line that isn't blank, without its comment.
 type Line { number: Int, words: List<Str> }
@@ -12,25 +14,52 @@ pub fn parse(source: Str) -> World fails Refusal {
   refuse_invisible(source)
 
   lines = split_lines(source)
-  header_size = lines.find_where(line => line.begins_table()) else lines.size
+  header_size = lines.find_where(line => line.begins_table() or line.begins_kill()) else lines.size
   var world = parse_header(lines[..header_size])
 
   // Tables are declared first, so that a row can name one that's further down.
   for line in lines {
     if line.begins_table() { declare_table(edit world, line) }
+    if line.begins_kill() { declare_kill(edit world, line) }
   }
 
-  var current = -1
+  var table_id = -1, kill_id = -1, is_in_kill = false, rolls = 0, kill_items = Set<Text>()
   for line in lines[header_size..] {
     if line.begins_table() {
-      current += 1
+      table_id += 1
+      is_in_kill = false
+    } else if line.begins_kill() {
+      kill_id += 1
+      is_in_kill = true
+      rolls = 0
+    } else if is_in_kill {
+      row = parse_kill_row(world, line, max_rolls - rolls, edit kill_items)
+      rolls += row.rolls
+      world.kills.value_at(kill_id).push(row)
     } else {
       row = parse_row(edit world, line)
-      world.tables.value_at(current).rows.push(row)
+      world.tables.value_at(table_id).rows.push(row)
     }
   }
 
+  number_kill_items(edit world, kill_items)
   world
+}
+
+// Items' numbers break ties in a tree. So kills number theirs apart, in `items`, until all the
+// tables have been read, or adding a kill could change a table's seeded drops.
+fn number_kill_items(edit world: World, items: Set<Text>) {
+  var numbers = List<u32>()
+  for item in items {
+    numbers.push(u32(world.outcomes.position(item) else world.outcomes.size))
+    world.outcomes.add(item)
+  }
+
+  for _, edit rows in world.kills {
+    for edit row in rows {
+      if row.target is :outcome(own) { row.target = :outcome(numbers[own]) }
+    }
+  }
 }
 
 // `lines` drops a byte order mark from the start of the text.
@@ -45,6 +74,7 @@ fn split_lines(source: Str) -> List<Line> {
 }
 
 fn Line.begins_table(self) -> Bool { @words is ["table" | "helper", ..] }
+fn Line.begins_kill(self) -> Bool { @words is ["kill", ..] }
 
 fn Line.refusal(self, problem: Str) -> Refusal { :bad_line(@number, problem) }
 
@@ -93,7 +123,14 @@ fn declare_table(edit world: World, line: Line) {
   world.tables[name] = Table { is_helper: keyword == "helper" }
 }
 
-// Reads "WEIGHT TARGET", and then "in REGIONS" and "at LEVELS" if they're there, in either order.
+fn declare_kill(edit world: World, line: Line) {
+  [_, name] = line.words else fail line.refusal("a kill's name has to be one word")
+  line.check_name(name)
+  if world.kills.has(name) { fail line.refusal("there's already a kill '{name}'") }
+  world.kills[name] = []
+}
+
+// Reads "WEIGHT TARGET", and then where the row applies.
 fn parse_row(edit world: World, line: Line) -> Row {
   [weight_word, target_word, ..] =
     line.words else fail line.refusal("a row needs a weight and something to drop")
@@ -101,8 +138,46 @@ fn parse_row(edit world: World, line: Line) -> Row {
   (weight, step) = parse_weight(weight_word)
     else fail line.refusal("'{weight_word}' isn't a weight, such as 5 or 5+2/level, below 2^63")
 
+  (regions, levels) = parse_places(world, line, 2)
+  last_weight = i128(step) * (levels.last - levels.first) + weight
+  if not 0 <= last_weight <= Int.max_value() {
+    fail line.refusal("the weight would reach {last_weight} at level {levels.last}")
+  }
+
+  target = parse_target(world.tables, edit world.outcomes, line, target_word)
+  Row { target, regions, levels, weight, step }
+}
+
+// Reads "ROLLS TARGET", then "xSIZES" if it's there, and then where the row applies.
+fn parse_kill_row(world: World, line: Line, rolls_left: Int, edit items: Set<Text>) -> KillRow {
+  [rolls_word, target_word, ..] =
+    line.words else fail line.refusal("a kill's row needs a number of rolls and something to drop")
+
+  rolls = rolls_word.parse_digits(10)
+    else fail line.refusal("'{rolls_word}' isn't a number of rolls, from 0 to {max_rolls}")
+  if rolls > rolls_left {
+    fail line.refusal("a kill can't have over {max_rolls} rolls in all")
+  }
+
+  if target_word == "nothing" { fail line.refusal("a kill's row can't drop 'nothing'") }
+
+  var sizes = StackSizes { first: 1, last: 1 }, places_start = 2
+  if line.words.get(2) is some(word) and word.strip_prefix("x") is some(range) {
+    sizes = parse_sizes(range)
+      else fail line.refusal("'{word}' isn't a size, such as x5 or x5-9, within 1-1000000000")
+    places_start = 3
+  }
+
+  (regions, levels) = parse_places(world, line, places_start)
+  target = parse_target(world.tables, edit items, line, target_word)
+  KillRow { rolls, target, sizes, regions, levels }
+}
+
+// Reads a line's words from `start`: "in REGIONS" and "at LEVELS" if they're there, in either
+// order.
+fn parse_places(world: World, line: Line, start: Int) -> (List<Size>?, Levels) {
   var regions: List<Size>? = none, own_levels: Levels? = none
-  var rest = line.words[2..]
+  var rest = line.words[start..]
   while rest is [keyword, ..] {
     decreases rest.size
 
@@ -116,24 +191,23 @@ fn parse_row(edit world: World, line: Line) -> Row {
     rest = rest[end..]
   }
 
-  levels = own_levels else world.levels
-  last_weight = i128(step) * (levels.last - levels.first) + weight
-  if not 0 <= last_weight <= Int.max_value() {
-    fail line.refusal("the weight would reach {last_weight} at level {levels.last}")
-  }
-
-  Row { target: parse_target(edit world, line, target_word), regions, levels, weight, step }
+  (regions, own_levels else world.levels)
 }
 
-fn parse_target(edit world: World, line: Line, word: Str) -> Target {
+fn parse_target(
+  tables: Map<Text, Table>,
+  edit outcomes: Set<Text>,
+  line: Line,
+  word: Str,
+) -> Target {
   if word.strip_prefix("@") is some(name) {
-    return :nested(world.tables.position(name) else fail line.refusal("there's no table '{name}'"))
+    return :nested(tables.position(name) else fail line.refusal("there's no table '{name}'"))
   }
 
-  if world.outcomes.position(word) is some(outcome) { return :outcome(u32(outcome)) }
+  if outcomes.position(word) is some(outcome) { return :outcome(u32(outcome)) }
   line.check_name(word)
-  world.outcomes.add(word)
-  :outcome(u32.of(world.outcomes.size - 1) else fail line.refusal("there are over 2^32 items"))
+  outcomes.add(word)
+  :outcome(u32.of(outcomes.size - 1) else fail line.refusal("there are over 2^32 items"))
 }
 
 fn parse_row_regions(world: World, line: Line, names: [Str]) -> List<Size> {
@@ -167,6 +241,14 @@ fn parse_levels(word: Str) -> Levels? {
   first = try Level.of(try first_word.parse_digits(10))
   last = try Level.of(try (last_word else first_word).parse_digits(10))
   if first <= last { Levels { first, last } } else { none }
+}
+
+// Reads "5" or "100-250".
+fn parse_sizes(word: Str) -> StackSizes? {
+  (first_word, last_word) = word.cut('-')
+  first = try StackSize.of(try first_word.parse_digits(10))
+  last = try StackSize.of(try (last_word else first_word).parse_digits(10))
+  if first <= last { StackSizes { first, last } } else { none }
 }
 
 // Reads "5", "5+2/level" or "5-2/level", as a weight and its step.

@@ -94,3 +94,83 @@ test "a row's levels have to be among the world's" {
   range = each("0", "61", "61+", "50-70", "9-7", "7-", "7-9+", "high")
   expect problem_in_row("1 ruby at {range}") == "'{range}' isn't a range of levels within 1-60"
 }
+
+test "every kind of row in a kill" {
+  world = parse("{header}kill gem\n0 x5\n3 @gem x2-9 at 7+ in peak\n1 kill x1000000000\nhelper gem")
+  expect world.outcomes.keys() == ["nothing", "x5", "kill"]
+  usual = KillRow {
+    rolls: 0,
+    target: :outcome(1),
+    sizes: StackSizes { first: 1, last: 1 },
+    regions: none,
+    levels: world.levels,
+  }
+
+  largest = StackSizes { first: 1_000_000_000, last: 1_000_000_000 }
+  expect world.kills["gem"] == [
+    usual,
+    KillRow {
+      rolls: 3,
+      target: :nested(0),
+      sizes: StackSizes { first: 2, last: 9 },
+      regions: [2],
+      levels: Levels { first: 7, last: 60 },
+    },
+    KillRow { ..usual, rolls: 1, target: :outcome(2), sizes: largest },
+  ]
+}
+
+test "items that only kills name come after the others" {
+  world = parse("{header}kill imp\n1 horn\n1 opal\n1 @chest\ntable chest\n1 ruby\n1 opal")
+  expect world.outcomes.keys() == ["nothing", "ruby", "opal", "horn"]
+  expect world.kills["imp"].map(row => row.target) == [:outcome(3), :outcome(2), :nested(0)]
+}
+
+fn problem_in_kill(rows: Str) -> Text { problem_in("{header}kill imp\n{rows}") }
+
+test problem_in_kill {
+  "gold"               => "line 4: a kill's row needs a number of rolls and something to drop"
+  "6 nothing"          => "line 4: a kill's row can't drop 'nothing'"
+  "0 nothing"          => "line 4: a kill's row can't drop 'nothing'"
+  "1001 gold"          => "line 4: a kill can't have over 1000 rolls in all"
+  "1 gold in crypt x5" => "line 4: there's no region 'x5'"
+  "1 gold x5 x5"       => "line 4: didn't expect 'x5' here"
+  "1 gold X5"          => "line 4: didn't expect 'X5' here"
+  "1 gold at 61"       => "line 4: '61' isn't a range of levels within 1-60"
+  "1 at"               => "line 4: 'at' can't be a name"
+  "1 @imp"             => "line 4: there's no table 'imp'"
+  "0 @imp"             => "line 4: there's no table 'imp'"
+  "kill imp"           => "line 4: there's already a kill 'imp'"
+  "kill"               => "line 4: a kill's name has to be one word"
+  "kill big imp"       => "line 4: a kill's name has to be one word"
+  "kill @orc"          => "line 4: '@orc' can't be a name"
+  "1 gold\u{a0}x5"     => "line 4: the invisible character U+00A0 isn't allowed here"
+}
+
+test "rolls have to be a plain whole number" {
+  rolls = each("1+1/level", "-1", "+1", "1.5", "1,000", "1-3", "9223372036854775808")
+  expect problem_in_kill("{rolls} gold")
+    == "line 4: '{rolls}' isn't a number of rolls, from 0 to 1000"
+}
+
+test "each kill has up to 1,000 rolls, even if they never apply together" {
+  expect problem_in_kill("600 gold in fen\n401 gold in crypt")
+    == "line 5: a kill can't have over 1000 rolls in all"
+  expect problem_in_kill("600 gold in fen\n400 gold in crypt\n0 gem\nkill orc\n1000 gold")
+    == "no problem"
+}
+
+test "sizes run from 1 to a billion, smallest first" {
+  size = each("x0", "x0-2", "x5-2", "x1000000001", "x1-1000000001", "x", "x5-", "x-5", "x+5", "x5+")
+  expect problem_in_kill("1 gold {size}").starts_with("line 4: '{size}' isn't a size")
+}
+
+test "a table's row takes no size, even after a kill" {
+  expect problem_in("{header}table imp\n1 gold x5") == "line 4: didn't expect 'x5' here"
+  expect problem_in_kill("table imp\n1 gold x5") == "line 5: didn't expect 'x5' here"
+}
+
+test "the first bad row is reported, whether it's a kill's or a table's" {
+  expect problem_in_kill("1 @a\ntable t\n1 @b") == "line 4: there's no table 'a'"
+  expect problem_in_row("1 @a\nkill k\n1 @b") == "there's no table 'a'"
+}

@@ -1,4 +1,4 @@
-// Treasure tables as their builders wrote them, with each name replaced by its number.
+// Treasure tables and kills as their builders wrote them, with each name replaced by its number.
 
 import ./odds { Outcome }
 
@@ -47,6 +47,30 @@ pub fn Row.weight_at(self, region: Size, level: Level) -> Weight {
 // A helper is only there for other tables to include.
 pub data Table { is_helper: Bool, rows: List<Row> = [] }
 
+// This limits all of a kill's rows together.
+pub const max_rolls = 1000
+
+pub type Rolls = Int where 0 <= it <= max_rolls
+pub type StackSize = Int where 1 <= it <= 1_000_000_000
+
+// Both ends are included.
+pub data StackSizes { first: StackSize, last: StackSize } where first <= last
+
+pub data KillRow {
+  rolls: Rolls,
+  target: Target,
+  sizes: StackSizes,
+  regions: List<Size>?,  // This is none if the row applies everywhere.
+  levels: Levels,
+}
+
+pub type Kills = Map<Text, List<KillRow>>
+
 // The number of a region, a table or an outcome is its position here.
-pub data World { levels: Levels, regions: Set<Text>, tables: Map<Text, Table>, outcomes: Set<Text> }
-  where not regions.is_empty()
+pub data World {
+  levels: Levels,
+  regions: Set<Text>,
+  tables: Map<Text, Table>,
+  outcomes: Set<Text>,
+  kills: Kills = Map(),
+} where not regions.is_empty()
