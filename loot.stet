@@ -38,8 +38,8 @@ pub type Unknown = image.Unknown
 pub type IdealTree = ideal.IdealTree
 pub type Series = coins.Series
 
-// Turns the text of some tables into the bytes of an image, which `Image.open` reads. The same text
-// always gives the same bytes.
+// Turns the text of some tables and kills into the bytes of an image, which `Image.open` reads. The
+// same text always gives the same bytes.
 pub fn compile(source: Str) -> List<u8> fails Refusal {
   spec text = source.char_list()
 

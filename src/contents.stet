@@ -68,7 +68,7 @@ fn Contents.schedule_at(self, offset: u32) -> PackedSchedule {
 }
 
 fn Contents.look_up(self, table_id: u32, region: u32, level: Int) -> PackedOdds {
-  proved require @is_sound(), table_id < @header.tables.size, region < @header.regions.size
+  proved require @is_sound(), table_id < @header.stored_count(), region < @header.regions.size
   claim never panics
   claim result == @odds_at(table_id, region, level) and @are_sound(result)
 

@@ -12,7 +12,7 @@ pub type Drops {
   labels: u32,
   crown_bytes: [u8],
 } where crown_bytes.size == crown.packed_size
-  claim @table_id < @image.header.tables.size and @region < @image.header.regions.size
+  claim @table_id < @image.header.stored_count() and @region < @image.header.regions.size
   claim @tree == @packed_odds().tree and @labels == @packed_odds().labels
   claim @crown_bytes == crown.empty
     or crown.suits(
@@ -88,7 +88,7 @@ inline fn Image.pieces_at(self, card: Card, region: u32, level: Int) -> (u32, u3
 }
 
 fn Image.look_up(self, table_id: u32, region: u32, level: Int) -> PackedOdds {
-  proved require table_id < @header.tables.size, region < @header.regions.size
+  proved require table_id < @header.stored_count(), region < @header.regions.size
 
   @contents().look_up(table_id, region, level)
 }

@@ -123,9 +123,11 @@ fn Contents.card(self, table_id: Int, crown_offset: u32, edit unusual: List<Shor
 
 pub fn Image.levels(self) -> Levels { @header.levels }
 
-// These three return names in the order in which they were first written.
+// These four return names in the order in which they were first written, except that items which
+// only kills name come last.
 pub fn Image.regions(self) -> List<Text> { @header.regions.keys() }
 pub fn Image.tables(self) -> List<Text> { @header.tables.keys() }
+pub fn Image.kills(self) -> List<Text> { @header.kills.keys() }
 pub fn Image.items(self) -> List<Text> { copy @header.outcomes.keys()[1..] }
 
 inline fn Image.contents(self) -> Contents {

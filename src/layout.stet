@@ -4,7 +4,9 @@
 //   2 bytes        the format's version
 //   2 * 2 bytes    the first and last levels
 //   3 lists        the names of the regions, tables and outcomes: a varint size, and then words
-//   4 bytes each   the directory: for each table, and each region in turn, a schedule's offset
+//   the kills      only in version 3 (see packed_kills.stet)
+//   4 bytes each   the directory: for each table, and each region in turn, a schedule's offset,
+//                  and then the same for each helper that a kill rolls on
 //   4 bytes each   for each table, the offset of its crown (see crown.stet)
 //   4 bytes        the offset of the parts
 //   the pieces     trees (see tree.stet), labels, tails or recipes, schedules and crowns, each once
@@ -12,6 +14,8 @@
 //   8 bytes        the CRC-64 of all that, which is also the slack for reading pieces by words
 //
 // The first format has no crowns, recipes or parts, and no offsets for them.
+
+part packed_kills
 
 import crc
 import cursor { Cursor }
@@ -24,6 +28,10 @@ import ./world { Level, Levels }
 pub const magic = "LOOT"
 pub const checksum_size = 8
 
+// This is the second format with kills. An image that has none keeps that format's own version, so
+// that earlier releases can still open it.
+const version_with_kills: u16 = 3
+
 // The number of a region, a table or an outcome is its position here.
 pub data Header {
   format: Format,
@@ -31,16 +39,22 @@ pub data Header {
   regions: Set<Text>,
   tables: Set<Text>,
   outcomes: Set<Text>,
+  kills: Kills = Map(),
+  helper_count: Size = 0,
 }
+
+// Counts the tables and helpers whose odds are in the image.
+pub fn Header.stored_count(self) -> Int { @tables.size + @helper_count }
 
 pub fn Header.encode(self) -> List<u8> {
   var output = copy magic.bytes
-  output.put_le16(@format.version)
+  output.put_le16(if @kills.is_empty() { @format.version } else { version_with_kills })
   output.put_le16(u16(@levels.first))
   output.put_le16(u16(@levels.last))
   put_names(edit output, @regions)
   put_names(edit output, @tables)
   put_names(edit output, @outcomes)
+  if not @kills.is_empty() { @put_kills(edit output) }
   output
 }
 
@@ -68,20 +82,25 @@ pub fn read_header(image: [u8]) -> (Header, Size) fails Damaged {
 
   if not image.starts_with(magic) { fail :not_an_image }
   version = image.le16(magic.size) else fail :bad_checksum
-  format =
+  has_kills = version == version_with_kills
+  format: Format = if has_kills {
+    :second
+  } else {
     Format.all.first_where(known => known.version == version) else fail :unknown_version(version)
+  }
+
   contents = image.slice(0, image.size - checksum_size) else fail :bad_checksum
   if image.le64(contents.size) != checksum(contents) { fail :bad_checksum }
 
   var input = cursor.new(contents)
-  header = Header.decode(edit input, format) catch cursor.Error(error) {
+  header = Header.decode(edit input, format, has_kills) catch cursor.Error(error) {
     fail :malformed(error.offset)
   }
 
   (header, input.position())
 }
 
-fn Header.decode(edit input: Cursor, format: Format) -> Header {
+fn Header.decode(edit input: Cursor, format: Format, has_kills: Bool) -> Header {
   claim if succeeds { result.outcomes.position("nothing") == Int(nothing) }
 
   levels_offset = input.bytes(magic.size + 2).size
@@ -92,7 +111,8 @@ fn Header.decode(edit input: Cursor, format: Format) -> Header {
   outcomes_offset = input.position()
   outcomes = read_names(edit input)
   if outcomes.position("nothing") != nothing { fail Damaged.malformed(outcomes_offset) }
-  Header { format, levels: Levels { first, last }, regions, tables, outcomes }
+  header = Header { format, levels: Levels { first, last }, regions, tables, outcomes }
+  if has_kills { header.with_kills(edit input) } else { header }
 }
 
 fn read_names(edit input: Cursor) -> Set<Text> {
@@ -106,7 +126,7 @@ fn read_names(edit input: Cursor) -> Set<Text> {
   names
 }
 
-pub fn Header.directory_size(self) -> Int { 4 * @tables.size * @regions.size }
+pub fn Header.directory_size(self) -> Int { 4 * @stored_count() * @regions.size }
 
 // These two count from the directory's start.
 pub fn Header.crown_entry(self, table_id: Int) -> Int { @directory_size() + 4 * table_id }

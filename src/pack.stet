@@ -1,4 +1,4 @@
-// Writes tables as an image.
+// Writes tables and kills as an image.
 
 import parallel
 import ./crown
@@ -11,7 +11,7 @@ import ./pieces { PieceIndex, Pieces }
 import ./plan { Schedule }
 import ./recipes { Recipes }
 import ./refusal { Refusal }
-import ./world { World }
+import ./world { Kills, World }
 
 pub fn pack(world: World) -> List<u8> fails Refusal {
   write_image(world, flatten_nested(world)) catch problem {
@@ -29,12 +29,16 @@ fn write_image(world: World, flat: FlatWorld) -> List<u8> {
   table_ids = List
     .filled_by(world.tables.size, id => Size(id))
     .filter(id => not world.tables.value_at(id).is_helper)
+  var stored_ids = Set.of(table_ids)
+  kills = stored_kills(world.kills, edit stored_ids)
   header = Header {
     format: :second,
     levels: world.levels,
     regions: world.regions,
     tables: Set.of(table_ids.map(id => copy world.tables.key_at(id))),
     outcomes: world.outcomes,
+    kills,
+    helper_count: stored_ids.size - table_ids.size,
   }
 
   var packer = Packer { output: header.encode(), is_used: List.filled(flat.odds.size, false) }
@@ -43,7 +47,7 @@ fn write_image(world: World, flat: FlatWorld) -> List<u8> {
   if directory + header.directory_size() > u32.max_value() { fail Refusal.image_too_large }
   packer.output.grow_by(header.parts_entry() + 4, 0)
 
-  recipes = Recipes(world, table_ids, flat)
+  recipes = Recipes(world, stored_ids.keys(), flat)
   packer.place_recipes(recipes, flat, header)
   for table_id, plan in recipes.plans {
     offsets = plan.schedules.map(schedule => packer.place_schedule(schedule))
@@ -57,6 +61,23 @@ fn write_image(world: World, flat: FlatWorld) -> List<u8> {
   parts.write(edit packer.output, recipes.part_ids, flat.odds, packer.is_used)
   packer.output.put_le64(layout.checksum(packer.output))
   packer.output
+}
+
+// Returns the rows that have any rolls, with their tables numbered by position in `stored_ids`. It
+// adds the helpers that they roll on to those.
+fn stored_kills(written: Kills, edit stored_ids: Set<Size>) -> Kills {
+  var kills = copy written
+  for _, edit rows in kills {
+    rows.retain(row => row.rolls > 0)
+    for edit row in rows {
+      :nested(table_id) = row.target else continue
+      number = stored_ids.position(table_id) else stored_ids.size
+      stored_ids.add(table_id)
+      row.target = :nested(number)
+    }
+  }
+
+  kills
 }
 
 type Packer {

@@ -135,3 +135,31 @@ test "pieces whose hashes collide are only shared if their bytes are the same" {
   var packer = Packer { output: [], is_used: [] }
   expect ["ab", "cd", "ab", "cd"].map(piece => Int(packer.place(piece, 7))) == [0, 2, 0, 2]
 }
+
+test "kills in the format, worked by hand" {
+  image =
+    packed("regions r\nlevels 1-9\nkill k\n1 gem x2-3 in r at 4-5\n999 @h x1000000000\nhelper h")
+  expect image[..10] == ['L', 'O', 'O', 'T', 3, 0, 1, 0, 9, 0]
+  expect image[10..25] == "\u{1}r\u{0}\u{b}nothing gem".bytes
+  expect image[25..29] == [1, 1, 'k', 2]  // One helper, the kill's name, and its two rows.
+  expect image[29..37] == [1, 2, 2, 3, 4, 5, 1, 0]
+
+  billion: List<u8> = [0x80, 0x94, 0xeb, 0xdc, 3]
+  expect image[37..40] == [0xe7, 7, 1] and image[40..50] == billion + billion
+  expect image[50..53] == [1, 9, 0]
+}
+
+test "another kill on a table or a helper takes only its name and its rows" {
+  (text, rows) = ("{base}helper h\n5 axe\n4 @a\n", "3 @a\n2 @h\n")
+  (name, count, row) = (2, 1, 7)
+  expect packed("{text}kill k\n{rows}kill l\n{rows}").size
+    == packed("{text}kill k\n{rows}").size + name + count + 2 * row
+}
+
+test "a kill's helper that has a table's odds takes only its directory entry" {
+  expect packed("{base}helper h\n1 @a\nkill k\n1 @h").size == packed("{base}kill k\n1 @a").size + 4
+}
+
+test "a row with no rolls takes no room, and nor does its helper" {
+  expect packed("{base}helper h\n5 axe\n4 @a\nkill k\n0 @h") == packed("{base}kill k")
+}

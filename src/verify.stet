@@ -24,7 +24,7 @@ fn read_parts(bytes: [u8], header: Header, directory: Size) -> Parts fails Damag
 spec fn Contents.is_sound(self) -> Bool {
   opaque
 
-  every table_id in 0..@header.tables.size {
+  every table_id in 0..@header.stored_count() {
     every region in 0..@header.regions.size {
       @directory + 4 * (table_id * @header.regions.size + region) + 4 <= @bytes.size
         and @is_sound_schedule(@schedule_in(table_id, region))
@@ -67,8 +67,8 @@ fn Contents.verify(self) fails Damaged {
   claim if succeeds { @is_sound() }
 
   var schedules = Set<u32>(), reached = Reached {}, bad_schedule: u32? = none
-  spec entry_count = @header.tables.size * @header.regions.size
-  for entry in 0..@header.tables.size * @header.regions.size {
+  spec entry_count = @header.stored_count() * @header.regions.size
+  for entry in 0..@header.stored_count() * @header.regions.size {
     invariant every done in 0..entry { @is_among(done, schedules) }
 
     offset = @schedule_offset(entry)

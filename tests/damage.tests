@@ -29,8 +29,29 @@ const with_recipes = """
     900000000000000 z
   """
 
+const with_kills = """
+  regions a b
+  levels 1-3
+  kill k
+    1 w x2-4
+    3 @t in b at 2
+    2 @u x7
+  kill l
+  table t
+    2 nothing
+    1 @u
+  helper u
+    1 x
+    2 y in a
+  """
+
 fn each_image() -> List<u8> {
-  each(loot.compile(source), loot.compile(with_recipes), PlainGame(source).first_format())
+  each(
+    loot.compile(source),
+    loot.compile(with_recipes),
+    loot.compile(with_kills),
+    PlainGame(source).first_format(),
+  )
 }
 
 fn with_checksum(contents: [u8]) -> List<u8> {
@@ -61,8 +82,8 @@ fn expect_consistent(image: Image) {
 test "other files and other versions are told apart from damage" {
   expect Image.open(copy source.bytes) fails :not_an_image
   var bytes = each_image()
-  bytes[4] = 3
-  expect Image.open(bytes) fails :unknown_version(3)
+  bytes[4] = 4
+  expect Image.open(bytes) fails :unknown_version(4)
 }
 
 test "an image that's cut short, or has any bit flipped, is refused" {
@@ -111,7 +132,12 @@ fn forge(edit contents: [u8], edit rng: Rng) {
 test "an image that's forged in several places is either refused or works" (seed: Int) {
   set_time_limit(120s)
   var rng = random.new(seed)
-  for bytes in [copy larger_image, loot.compile(with_recipes), PlainGame(source).first_format()] {
+  for bytes in [
+    copy larger_image,
+    loot.compile(with_recipes),
+    PlainGame(source).first_format(),
+    loot.compile(with_kills),
+  ] {
     for _ in 0..10 {
       var forged = copy bytes[..bytes.size - 8]
       for _ in 0..1 + rng.below(3) { forge(edit forged, edit rng) }
@@ -140,4 +166,31 @@ test "those forgeries are refused in the first format too" {
   expect Image.open(with_checksum(unsorted)) fails :malformed(30)
   overrun.store_le32(100, 105)
   expect Image.open(with_checksum(overrun)) fails :malformed(105)
+}
+
+test "a forged kill is refused at the row that breaks a rule" {
+  // src/pack.tests shows where each number of these kills is.
+  bytes = loot.compile(
+    "regions r\nlevels 1-9\nkill k\n1 gem x2-3 in r at 4-5\n999 @h x1000000000\nhelper h"
+  )
+  (at, value, refused_at) = each(
+    (25, 3, 25),     // There are more helpers than rows.
+    (25, 0, 37),     // The helper isn't there.
+    (29, 0, 29),     // The row has no rolls.
+    (29, 2, 37),     // The kill has 1,001.
+    (30, 0, 29),     // The target is nothing,
+    (30, 4, 29),     // or an item that isn't there,
+    (30, 3, 29),     // or a table that isn't.
+    (31, 0, 29),     // The sizes start at 0,
+    (31, 4, 29),     // or are backward,
+    (45, 0x81, 37),  // or end at a billion and one.
+    (33, 0, 29),     // The levels start too low,
+    (33, 6, 29),     // or are backward,
+    (34, 10, 29),    // or end too high.
+    (36, 1, 29),     // The region isn't there.
+  )
+
+  var forged = copy bytes[..bytes.size - 8]
+  forged[at] = u8(value)
+  expect Image.open(with_checksum(forged)) fails :malformed(offset) and offset == refused_at
 }

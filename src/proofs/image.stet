@@ -11,7 +11,7 @@ spec fn Contents.is_among(self, entry: Int, offsets: Set<u32>) -> Bool {
 proof fn all_that_is_reached_is_sound(contents: Contents, offsets: Set<u32>, reached: Reached) {
   spec region_count = contents.header.regions.size
 
-  require every entry in 0..contents.header.tables.size * region_count {
+  require every entry in 0..contents.header.stored_count() * region_count {
     contents.is_among(entry, offsets)
   }
 
@@ -23,7 +23,7 @@ proof fn all_that_is_reached_is_sound(contents: Contents, offsets: Set<u32>, rea
 
   claim contents.is_sound()
 
-  prove every table_id in 0..contents.header.tables.size {
+  prove every table_id in 0..contents.header.stored_count() {
     every region in 0..region_count {
       contents.directory + 4 * (table_id * region_count + region) + 4 <= contents.bytes.size
         and contents.is_sound_schedule(contents.schedule_in(table_id, region))
@@ -37,7 +37,7 @@ proof fn schedule_is_sound(contents: Contents, table_id: Int, region: Int) {
   spec schedule = contents.schedule_in(table_id, region)
 
   require contents.is_sound(),
-    0 <= table_id < contents.header.tables.size,
+    0 <= table_id < contents.header.stored_count(),
     0 <= region < contents.header.regions.size
 
   claim contents.is_sound_schedule(schedule)

@@ -1,0 +1,100 @@
+// The kills that end a header in version 3. All the numbers here are varints.
+//
+//   a number       how many helpers the kills roll on
+//   a list         the kills' names
+//   each kill      its number of rows, and then each row that has any rolls
+//   a row          its rolls, its target, its first and last sizes, its first and last levels, and
+//                  then its number of regions, which is 0 if it applies everywhere, and each region
+//
+// A target is twice an item's number, or twice a table's plus 1. The helpers have no names, and are
+// numbered after the tables.
+
+part of layout
+
+import ./varints
+import ./world { KillRow, Kills, StackSize, StackSizes, Target, max_rolls }
+
+fn Header.put_kills(self, edit output: List<u8>) {
+  varints.write(edit output, @helper_count)
+  put_names(edit output, Set.of(@kills.keys()))
+  for _, rows in @kills {
+    varints.write(edit output, rows.size)
+    for row in rows { put_row(edit output, row) }
+  }
+}
+
+fn put_row(edit output: List<u8>, row: KillRow) {
+  target = match row.target {
+    :outcome(outcome) => 2 * Int(outcome)
+    :nested(table_id) => 2 * table_id + 1
+  }
+
+  (sizes, levels, regions) = (row.sizes, row.levels, row.regions else [])
+  for number in [Int(row.rolls), target, sizes.first, sizes.last, levels.first, levels.last] {
+    varints.write(edit output, number)
+  }
+
+  varints.write(edit output, regions.size)
+  for region in regions { varints.write(edit output, region) }
+}
+
+// Returns the header with its kills.
+fn Header.with_kills(take self, edit input: Cursor) -> Header {
+  offset = input.position()
+  header = Header { ..self, helper_count: input.varint_size() }
+  var kills = Kills(), row_count = 0
+  for name in read_names(edit input) {
+    rows = header.read_rows(edit input)
+    row_count += rows.size
+    kills[name] = rows
+  }
+
+  // Each helper is there for some row, so a forged count can't cost more than its bytes do.
+  if kills.is_empty() or header.helper_count > row_count { fail Damaged.malformed(offset) }
+  Header { ..header, kills }
+}
+
+fn Header.read_rows(self, edit input: Cursor) -> List<KillRow> {
+  var rows = List<KillRow>(), rolls_left = max_rolls
+  for _ in 0..input.varint_size() {
+    offset = input.position()
+    row = @read_row(edit input, rolls_left) else fail Damaged.malformed(offset)
+    rolls_left -= row.rolls
+    rows.push(row)
+  }
+
+  rows
+}
+
+// Returns none for a row that the compiler can't have written.
+fn Header.read_row(self, edit input: Cursor, rolls_left: Int) -> KillRow? {
+  rolls = input.varint_size()
+  if not 1 <= rolls <= rolls_left { return none }
+
+  code = input.varint_size()
+  target: Target = if code % 2 == 0 { :outcome(try u32.of(code / 2)) } else { :nested(code / 2) }
+  if not @has_target(target) { return none }
+
+  (least, most) = (try StackSize.of(input.varint_size()), try StackSize.of(input.varint_size()))
+  (first, last) = (input.varint_size(), input.varint_size())
+  if least > most or not @levels.first <= first <= last <= @levels.last { return none }
+
+  var regions = List<Size>()
+  for _ in 0..input.varint_size() { regions.push(input.varint_size()) }
+  if regions.any(region => region >= @regions.size) { return none }
+  KillRow {
+    rolls,
+    target,
+    sizes: StackSizes { first: least, last: most },
+    regions: if regions.is_empty() { none } else { regions },
+    levels: Levels { first, last },
+  }
+}
+
+// Says whether a kill can roll on this.
+pub fn Header.has_target(self, target: Target) -> Bool {
+  match target {
+    :outcome(outcome) => outcome != nothing and outcome < @outcomes.size
+    :nested(table_id) => table_id < @stored_count()
+  }
+}
