@@ -26,6 +26,10 @@ pub type Source = image.Source
 pub type Chance = chance.Chance
 pub type Levels = world.Levels
 
+pub type Kill = image.Kill
+pub type Stack = image.Stack
+pub type Bag = image.Bag
+
 pub trait Generator = coins.Generator
 pub type Coins<G: Generator> = coins.Coins<G>
 

@@ -14,4 +14,5 @@ test unknown_text {
   :no_region("moon") => "there's no region 'moon'"
   :no_item("gem")    => "there's no item 'gem'"
   :no_level(0)       => "there's no level 0"
+  :no_kill("orc")    => "there's no kill 'orc'"
 }

@@ -1,6 +1,6 @@
 // Draws and chances, read straight from a packed image.
 
-part contents, drops, sources, stock, verify, proofs/image, proofs/sources
+part contents, drops, kill, sources, stock, verify, proofs/image, proofs/sources
 
 import ./chance { Chance }
 import ./coins { Coins, Generator, Series, first_flips }
@@ -19,7 +19,7 @@ import ./world { Levels }
 
 // A name or a level that an image doesn't have. It's a failure, so that a typo can't pass for an
 // item that never drops.
-pub type Unknown = no_table(Text) | no_region(Text) | no_item(Text) | no_level(Int)
+pub type Unknown = no_table(Text) | no_region(Text) | no_item(Text) | no_level(Int) | no_kill(Text)
 
 pub Unknown is Shown {
   fn text(self) -> Text {
@@ -28,6 +28,7 @@ pub Unknown is Shown {
       :no_region(name) => "there's no region '{name}'"
       :no_item(name) => "there's no item '{name}'"
       :no_level(level) => "there's no level {level}"
+      :no_kill(name) => "there's no kill '{name}'"
     }
   }
 }

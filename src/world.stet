@@ -64,6 +64,10 @@ pub data KillRow {
   levels: Levels,
 }
 
+pub fn KillRow.applies(self, region: Size, level: Int) -> Bool {
+  @levels.has(level) and (@regions else return true).has(region)
+}
+
 pub type Kills = Map<Text, List<KillRow>>
 
 // The number of a region, a table or an outcome is its position here.

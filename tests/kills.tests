@@ -1,6 +1,8 @@
 // Kills whose figures and draws were worked out by hand.
 
-import loot { Image }
+import loot { Bag, Image }
+import random
+import ./paths { rigged }
 
 const header = "regions meadow crypt\nlevels 1-60\n"
 
@@ -60,3 +62,76 @@ test "loops and large fractions are still refused in a helper that only a kill r
 const second_image: [u8] = embed "golden/second.bin"
 
 test "an older image has no kills" { expect Image.open(second_image).kills().is_empty() }
+
+test "an unknown kill, region or level fails" {
+  image = lair()
+  expect image.kill(each("hoard", "gem"), "crypt", 35) fails :no_kill(_)
+  expect image.kill("dragon", "moon", 35) fails :no_region("moon")
+  expect image.kill("dragon", "crypt", each(0, 61, 65_537, Int.min_value())) fails :no_level(_)
+}
+
+// Returns the stacks that some flips give at level 1, and how many are spent.
+fn drawn(text: Str, kill_name: Str, region: Str, flips: Str) -> (Text, Int) {
+  image = opened(text)
+  var coins = rigged(flips.replace(" ", "")), bag = Bag()
+  image.kill(kill_name, region, 1).draw(edit coins, edit bag)
+  (bag.stacks().map(stack => "{stack}").join(", "), Int(coins.flips))
+}
+
+const thief = "helper purse / 1 nothing / 1 gold / kill thief / 1 dagger / 3 @purse x1-3 / 0 crown"
+
+const spirits = "kill wisp / 1 dust x1-2 at 1-9 / 1 dust x8 at 10+ / kill ghost / 2 dust x4 in crypt / kill statue"
+
+test drawn {
+  thief, "thief", "crypt", "1 10 0 1 1101" => ("1 dagger, 3 gold, 2 gold", 9)
+  thief, "thief", "crypt", "0 0 0"         => ("1 dagger", 3)
+  spirits, "ghost", "crypt", ""            => ("4 dust, 4 dust", 0)
+  spirits, "ghost", "meadow", ""           => ("", 0)
+  spirits, "statue", "crypt", ""           => ("", 0)
+  spirits, "wisp", "meadow", "1"           => ("2 dust", 1)
+}
+
+const imp = "kill imp / 1 horn / 1 opal / 1 @chest"
+const chest = "table chest / 1 ruby / 1 opal"
+
+test "a kill that names a table's items first doesn't change its drops" {
+  expect opened("{imp} / {chest}").items() == ["ruby", "opal", "horn"]
+  image = opened(each("{imp} / {chest}", "{chest}"))
+  var coins = rigged("0")
+  expect image.drops("chest", "crypt", 1).draw(edit coins) == "ruby"
+}
+
+test "a size spends the same flips, for the same result, as a table of those sizes" {
+  for count in List.filled_by(70, below => below + 1) + [151, 1023, 1024, 1025] {
+    rows = List.filled_by(count, above => "1 {100 + above}").join(" / ")
+    image = opened("kill k / 1 gold x100-{99 + count} / table sizes / {rows}")
+    var rng = random.new(count), bag = Bag()
+
+    // A run of ones leads down the tree's right edge.
+    for ones in 0..80 {
+      path = "1".repeat(ones) + rng.next().to_radix(2, 64)
+      var coins = rigged(path), table_coins = rigged(path)
+      image.kill("k", "crypt", 1).draw(edit coins, edit bag)
+      expect image.drops("sizes", "crypt", 1).draw(edit table_coins) == "{bag.stacks()[0].count}"
+      expect coins.flips == table_coins.flips
+    }
+  }
+}
+
+test "the widest sizes reach both of their ends" {
+  text = "kill k / 1 gold x1-1000000000"
+  expect drawn(text, "k", "crypt", "0".repeat(30)) == ("1 gold", 30)
+  expect drawn(text, "k", "crypt", Int(999_999_999).to_radix(2, 30)) == ("1000000000 gold", 30)
+
+  // The next binary 1 of a billionth is its 34th digit.
+  expect drawn(text, "k", "crypt", Int(1_000_000_000).to_radix(2, 30) + "0000") == ("1 gold", 34)
+}
+
+test "a bag holds the largest kill, and keeps nothing for the next" {
+  image = opened("kill big / 400 gold / 600 @h / kill small / 1 bone / helper h / 1 gem")
+  var coins = rigged(""), bag = Bag()
+  image.kill("big", "crypt", 1).draw(edit coins, edit bag)
+  expect bag.stacks().map(stack => "{stack}").join("") == "1 gold".repeat(400) + "1 gem".repeat(600)
+  image.kill("small", "crypt", 1).draw(edit coins, edit bag)
+  expect bag.stacks() == [loot.Stack { item: "bone", count: 1 }]
+}

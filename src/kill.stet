@@ -1,0 +1,85 @@
+// What one kill drops in one region at one level.
+
+part of image
+
+import ./sizes
+import ./world { KillRow, Rolls, max_rolls }
+
+// One kill in one region at one level. It borrows its image.
+pub type Kill { image: read Image, rows: [KillRow], region: u32, level: Int }
+
+// Finds a kill in one region at one level.
+pub fn Image.kill(self, kill_name: Str, region: Str, level: Int) -> Kill fails Unknown {
+  from self
+
+  rows = @header.kills.get(kill_name) else fail :no_kill(kill_name)
+  region_id = @region_index.find(region, @header.regions) else fail :no_region(region)
+  if not @header.levels.has(level) { fail :no_level(level) }
+  Kill { image: self, rows, region: region_id, level }
+}
+
+pub data Stack { item: Str, count: Int }
+
+pub Stack is Shown {
+  fn text(self) -> Text { "{@count} {@item}" }
+}
+
+// The stacks of the last kill that was drawn into it. It has room for any kill's, so a server that
+// uses one bag again and again allocates nothing.
+pub type Bag { room: List<Stack>, filled: Rolls = 0 } where room.size == max_rolls
+
+pub fn Bag.new() -> Bag {
+  Bag { room: List.filled(max_rolls, Stack { item: "", count: 0 }) }
+}
+
+// These are in the order rolled, and are never merged.
+pub fn Bag.stacks(self) -> [Stack] { @room[..@filled] }
+
+inline fn Bag.add(edit self, take stack: Stack) {
+  @room[@filled] = stack
+  @filled += 1
+}
+
+// Empties the bag, and then makes all of the kill's rolls into it.
+pub fn Kill.draw<G: Generator>(self, edit coins: Coins<G>, edit bag: Bag) {
+  from self
+
+  bag.filled = 0
+  for row in @rows {
+    if row.applies(@region, @level) { @draw_row(row, edit coins, edit bag) }
+  }
+}
+
+fn Kill.draw_row<G: Generator>(self, row: KillRow, edit coins: Coins<G>, edit bag: Bag) {
+  from self
+
+  match row.target {
+    :outcome(outcome) => {
+      item = @image.header.outcomes.key_at(outcome)
+      for _ in 0..row.rolls {
+        bag.add(Stack { item, count: sizes.draw(row.sizes, edit coins) })
+      }
+    }
+    :nested(table_id) => {
+      drops = @drops_of(table_id)
+      for _ in 0..row.rolls {
+        item = drops.draw(edit coins) else continue
+        bag.add(Stack { item, count: sizes.draw(row.sizes, edit coins) })
+      }
+    }
+  }
+}
+
+// This may be a helper, which has no card or crown.
+fn Kill.drops_of(self, table_id: Size) -> Drops {
+  odds = @image.look_up(u32(table_id), @region, @level)
+  Drops {
+    image: @image,
+    table_id: u32(table_id),
+    region: @region,
+    level: @level,
+    tree: odds.tree,
+    labels: odds.labels,
+    crown_bytes: crown.empty[..],
+  }
+}
