@@ -35,3 +35,4 @@ None.
 - An item that only kills name is known to tables too, where it has a chance of 0 and no sources. So is one whose only row has 0 rolls.
 - A size is only the word just after a kill's target. So `1 x5` drops an item called x5, and `1 gold in crypt x5` is accepted if there's a region called x5.
 - A helper takes room in the image as a table does, once, if a kill has at least one roll on it.
+- A whole number prints as a fraction, as in `1/1 (mean 175/1)`, which is how a sure chance from a table prints.

@@ -9,11 +9,13 @@ pub module
 import ./src/chance
 import ./src/coins
 import ./src/damaged
+import ./src/fraction
 import ./src/ideal
 import ./src/image
 import ./src/invisible { is_first_ruled_out, points_to }
 import ./src/pack { pack }
 import ./src/parse { parse }
+import ./src/payout
 import ./src/refusal
 import ./src/world
 
@@ -29,6 +31,9 @@ pub type Levels = world.Levels
 pub type Kill = image.Kill
 pub type Stack = image.Stack
 pub type Bag = image.Bag
+pub type ItemPayout = image.ItemPayout
+pub type Payout = payout.Payout
+pub type Fraction = fraction.Fraction
 
 pub trait Generator = coins.Generator
 pub type Coins<G: Generator> = coins.Coins<G>

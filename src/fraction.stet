@@ -1,4 +1,4 @@
-// Fractions of any size, for odds that overflow on their way to a small answer.
+// Fractions of any size, for kills, and for odds that overflow on their way to a small answer.
 //
 // `Nat.gcd` isn't proved, so each division by a common factor checks that it leaves no remainder.
 
@@ -7,8 +7,8 @@ import ./chance { Chance }
 import ./mean
 import ./odds { Positive }
 
-// It's kept in lowest terms.
-pub type Fraction { numerator: Nat, denominator: Nat }
+// It's kept in lowest terms, so `==` compares values.
+pub type Fraction { pub readonly numerator: Nat, pub readonly denominator: Nat }
   claim @denominator.value() > 0
 
 pub spec fn Fraction.top(self) -> Int { @numerator.value() }
@@ -26,7 +26,12 @@ fn Fraction.new(numerator: Nat, denominator: Nat) -> Fraction {
   Fraction { numerator: divide(numerator, common), denominator: divide(denominator, common) }
 }
 
-pub fn Fraction.of_product(weight: Positive, ways: Positive, total: Positive) -> Fraction {
+internal fn Fraction.of(ways: Int, total: Int) -> Fraction {
+  chance = Chance(ways, total)
+  Fraction { numerator: to_nat(chance.numerator), denominator: to_nat(chance.denominator) }
+}
+
+internal fn Fraction.of_product(weight: Positive, ways: Positive, total: Positive) -> Fraction {
   claim result.equals(weight * ways, total)
 
   Fraction(to_nat(weight).mul(to_nat(ways)), to_nat(total))
@@ -34,7 +39,7 @@ pub fn Fraction.of_product(weight: Positive, ways: Positive, total: Positive) ->
 
 // Only a factor that both denominators have can cancel in a sum (Knuth, TAOCP 4.5.1). Looking just
 // there keeps it cheap to add a small fraction to a huge one.
-pub fn Fraction.plus(self, other: Fraction) -> Fraction {
+internal fn Fraction.plus(self, other: Fraction) -> Fraction {
   claim result.equals(@top() * other.bottom() + other.top() * @bottom(), @bottom() * other.bottom())
 
   shared_factor = @denominator.gcd(other.denominator)
@@ -44,8 +49,44 @@ pub fn Fraction.plus(self, other: Fraction) -> Fraction {
   Fraction { ..sum, denominator: sum.denominator.mul(other_factor).mul(own_factor) }
 }
 
+// Only one's numerator and the other's denominator can share a factor.
+internal fn Fraction.times(self, other: Fraction) -> Fraction {
+  (a, b) = (Fraction(@numerator, other.denominator), Fraction(other.numerator, @denominator))
+  Fraction {
+    numerator: a.numerator.mul(b.numerator),
+    denominator: a.denominator.mul(b.denominator),
+  }
+}
+
+internal fn Fraction.power(self, exponent: Size) -> Fraction {
+  Fraction { numerator: @numerator.pow(exponent), denominator: @denominator.pow(exponent) }
+}
+
+// Returns 1 minus this chance.
+internal fn Fraction.complement(self) -> Fraction {
+  numerator = @denominator.checked_sub(@numerator) else panic("a chance is at most 1")
+  Fraction { numerator, denominator: @denominator }
+}
+
+pub fn Fraction.is_zero(self) -> Bool { @numerator.is_zero() }
+
+// Returns -1, 0 or 1, as this is less than, equal to or greater than the other.
+pub fn Fraction.compare(self, other: Fraction) -> Int {
+  @numerator.mul(other.denominator).compare(other.numerator.mul(@denominator))
+}
+
+// Returns the nearest float, which is 0 for a fraction that's too small for any other.
+pub fn Fraction.to_float(self) -> F64 {
+  @numerator.to_integer().divide_to_float(@denominator.to_integer())
+    else panic("no chance or mean is too large for a float")
+}
+
+pub Fraction is Shown {
+  fn text(self) -> Text { "{@numerator}/{@denominator}" }
+}
+
 // Divides by `whole`, and returns none if the answer's numbers don't fit in an Int.
-pub fn Fraction.chance_out_of(self, whole: Nat) -> Chance? {
+internal fn Fraction.chance_out_of(self, whole: Nat) -> Chance? {
   proved require whole.value() > 0
   claim if result is some(chance) { chance.equals(@top(), @bottom() * whole.value()) }
 
@@ -55,7 +96,7 @@ pub fn Fraction.chance_out_of(self, whole: Nat) -> Chance? {
   chance
 }
 
-fn to_nat(number: Positive) -> Nat { Nat.from_u64(u64(number)) }
+fn to_nat(number: Int) -> Nat { Nat.from_u64(u64(number)) }
 
 fn divide(number: Nat, factor: Nat) -> Nat {
   claim factor.value() > 0 and number.value() == result.value() * factor.value()

@@ -1,6 +1,6 @@
 // Draws and chances, read straight from a packed image.
 
-part contents, drops, kill, sources, stock, verify, proofs/image, proofs/sources
+part contents, drops, kill, payouts, sources, stock, verify, proofs/image, proofs/sources
 
 import ./chance { Chance }
 import ./coins { Coins, Generator, Series, first_flips }

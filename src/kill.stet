@@ -3,7 +3,7 @@
 part of image
 
 import ./sizes
-import ./world { KillRow, Rolls, max_rolls }
+import ./world { KillRow, Rolls, Target, max_rolls }
 
 // One kill in one region at one level. It borrows its image.
 pub type Kill { image: read Image, rows: [KillRow], region: u32, level: Int }

@@ -63,8 +63,9 @@ const second_image: [u8] = embed "golden/second.bin"
 
 test "an older image has no kills" { expect Image.open(second_image).kills().is_empty() }
 
-test "an unknown kill, region or level fails" {
+test "an unknown kill, region, level or item fails" {
   image = lair()
+  expect image.kill("dragon", "crypt", 35).payout("gem") fails :no_item("gem")
   expect image.kill(each("hoard", "gem"), "crypt", 35) fails :no_kill(_)
   expect image.kill("dragon", "moon", 35) fails :no_region("moon")
   expect image.kill("dragon", "crypt", each(0, 61, 65_537, Int.min_value())) fails :no_level(_)
@@ -134,4 +135,67 @@ test "a bag holds the largest kill, and keeps nothing for the next" {
   expect bag.stacks().map(stack => "{stack}").join("") == "1 gold".repeat(400) + "1 gem".repeat(600)
   image.kill("small", "crypt", 1).draw(edit coins, edit bag)
   expect bag.stacks() == [loot.Stack { item: "bone", count: 1 }]
+}
+
+fn listed(text: Str, kill_name: Str, region: Str) -> List<Text> {
+  image = opened(text)
+  image.kill(kill_name, region, 35).payouts().map(row => "{row.item} {row.payout}")
+}
+
+test "a kill lists what it gives by chance, and then by mean" {
+  expect listed("{tables}\n{kills}", "dragon", "crypt") == [
+    "copper 1/1 (mean 175/1)",
+    "scale 1/1 (mean 1/1)",
+    "garnet 9/10 (mean 9/5)",
+    "diamond 191159/1250000 (mean 13/50)",
+  ]
+
+  expect listed("{imp} / {chest}", "imp", "crypt")
+    == ["opal 1/1 (mean 3/2)", "horn 1/1 (mean 1/1)", "ruby 1/2 (mean 1/2)"]
+}
+
+test "items that tie are in the image's order" {
+  expect listed("kill k / 2 horn / 1 opal x2 / 1 ruby x1-3 / {chest}", "k", "crypt")
+    == ["ruby 1/1 (mean 2/1)", "opal 1/1 (mean 2/1)", "horn 1/1 (mean 2/1)"]
+}
+
+test "an item with no chance isn't listed" {
+  image = lair()
+  dragon = image.kill("dragon", "meadow", 35)
+  expect "{dragon.payout(each("garnet", "nothing"))}" == "0/1 (mean 0/1)"
+  expect dragon.payouts().map(row => row.item) == ["copper", "scale", "diamond"]
+  expect listed(thief, "thief", "crypt") == ["dagger 1/1 (mean 1/1)", "gold 7/8 (mean 3/1)"]
+}
+
+test "nothing has the chance of no stack at all" {
+  expect listed(spirits, each("ghost", "statue"), "meadow") == ["nothing 1/1 (mean 0/1)"]
+  expect listed("{thief} / kill k / 2 @purse", "k", "crypt")
+    == ["gold 3/4 (mean 1/1)", "nothing 1/4 (mean 0/1)"]
+  expect listed("{thief} / kill k / 1 @purse", "k", "crypt")
+    == ["gold 1/2 (mean 1/2)", "nothing 1/2 (mean 0/1)"]
+}
+
+test "factors cancel between rows" {
+  text = "table a / 1 gem / 2 nothing / table b / 1 gem / 3 nothing / kill k / 3 @a / 2 @b"
+  expect listed(text, "k", "crypt") == ["gem 5/6 (mean 3/2)", "nothing 1/6 (mean 0/1)"]
+}
+
+const rivals = "table a / 4611686018427387904 nothing / 1 relic / "
+  + "table b / 4611686018427387903 nothing / 1 relic / "
+  + "kill first / 1000 @a x1000000000 / kill second / 1000 @b"
+
+test "figures are exact beyond 64 bits" {
+  image = opened("table rare / 12799 nothing / 1 relic / kill boss / 5 @rare")
+  payout = image.kill("boss", "crypt", 1).payout("relic")
+  expect "{payout}" == "134196758118336001/343597383680000000000 (mean 1/2560)"
+  expect payout.mean.to_float() == 1.0 / 2560.0
+}
+
+test "a figure is a float too, even if its numbers are too large for one" {
+  image = opened("{rivals} / table c / 1 nothing / 9 dust / kill third / 1000 @c")
+  chance = image.kill(each("first", "second"), "crypt", 1).payout("relic").chance
+  expect (chance.to_float() / 2.168404344971009e-16 - 1.0).abs() < 1e-15
+
+  tiny = image.kill("third", "crypt", 1).payouts()[1]
+  expect "{tiny.payout.chance}" == "1/1{"0".repeat(1000)}" and tiny.payout.chance.to_float() == 0.0
 }

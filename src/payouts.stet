@@ -1,0 +1,80 @@
+// What a designer is told about one kill in one place.
+
+part of image
+
+import ./payout { Attempt, Payout }
+
+// Returns an item's chance of dropping at all, and its mean count. For "nothing", those are the
+// chance of no stack at all, and 0.
+pub fn Kill.payout(self, item: Str) -> Payout fails Unknown {
+  outcome = @image.header.outcomes.position(item) else fail :no_item(item)
+  Payout(@attempts(outcome), outcome)
+}
+
+// Lists the rows that can hit.
+fn Kill.attempts(self, outcome: Int) -> List<Attempt> {
+  var attempts = List<Attempt>()
+  for row in @rows {
+    if not row.applies(@region, @level) { continue }
+    (ways, total) = match row.target {
+      :outcome(sure) => (Int(sure == outcome), 1)
+      :nested(table_id) =>
+        @image.contents().fraction(@image.look_up(u32(table_id), @region, @level), outcome)
+    }
+
+    hits = if outcome == nothing { total - ways } else { ways }
+    if hits > 0 {
+      attempts.push(Attempt { rolls: row.rolls, sizes: row.sizes, chance: Chance(hits, total) })
+    }
+  }
+
+  attempts
+}
+
+pub data ItemPayout { item: Str, payout: Payout }
+
+// Lists all that the kill can give, by chance, then by mean, and then in the image's order. That
+// may include "nothing".
+pub fn Kill.payouts(self) -> List<ItemPayout> {
+  by_outcome = @all_attempts()
+  var payouts = List<ItemPayout>()
+  for outcome in by_outcome.keys().sorted() {
+    payout = Payout(by_outcome[outcome], outcome)
+    if payout.chance.is_zero() { continue }
+    payouts.push(ItemPayout { item: @image.header.outcomes.key_at(outcome), payout })
+  }
+
+  payouts.sort_with((a, b) => a.payout.is_better_than(b.payout))
+  payouts
+}
+
+// This reads each row's table once. Asking for one item at a time would read it for each of them.
+fn Kill.all_attempts(self) -> Map<Outcome, List<Attempt>> {
+  var by_outcome = Map<Outcome, List<Attempt>>()
+  for row in @rows {
+    if not row.applies(@region, @level) { continue }
+    for (outcome, chance) in @chances_of(row.target) {
+      by_outcome.get_or_insert(outcome, [])
+        .push(Attempt { rolls: row.rolls, sizes: row.sizes, chance })
+    }
+  }
+
+  by_outcome[nothing] = @attempts(nothing)
+  by_outcome
+}
+
+// Lists all that one roll can give.
+fn Kill.chances_of(self, target: Target) -> List<(Outcome, Chance)> {
+  match target {
+    :outcome(sure) => [(sure, Chance(1, 1))]
+    :nested(table_id) => {
+      drops = @drops_of(table_id)
+      (ways, total) = drops.all_ways()
+      labels = @image.contents().labels_at(drops.labels)
+      List.filled_by(
+        ways.size,
+        position => (labels.outcome(position), Chance(ways[position], total)),
+      )
+    }
+  }
+}
