@@ -32,6 +32,7 @@ pub type Kill = image.Kill
 pub type Stack = image.Stack
 pub type Bag = image.Bag
 pub type ItemPayout = image.ItemPayout
+pub type KillSource = image.KillSource
 pub type Payout = payout.Payout
 pub type Fraction = fraction.Fraction
 

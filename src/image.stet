@@ -1,6 +1,15 @@
 // Draws and chances, read straight from a packed image.
 
-part contents, drops, kill, payouts, sources, stock, verify, proofs/image, proofs/sources
+part contents
+part drops
+part kill
+part kill_sources
+part payouts
+part sources
+part stock
+part verify
+part proofs/image
+part proofs/sources
 
 import ./chance { Chance }
 import ./coins { Coins, Generator, Series, first_flips }
@@ -52,7 +61,7 @@ pub type Image {
   claim identical(@outcome_names.names, @header.outcomes)
   claim @header.format is :first
     or every table_id, card in @cards.values { @contents().has_crown(table_id, card.crown) }
-  claim @stock.covers(@contents(), @header.tables.size)
+  claim @stock.covers(@contents(), @header.stored_count())
   claim every region, number in @region_index.values { number == region }
   claim every table_id, card in @cards.values {
     @contents().has_card(table_id, card, @unusual_shortcuts)

@@ -48,3 +48,19 @@ pub fn Payout.is_better_than(self, other: Payout) -> Bool {
   order = @chance.compare(other.chance)
   order > 0 or (order == 0 and @mean.compare(other.mean) > 0)
 }
+
+// Returns, for each payout, how many of the others are better. So those that tie have one rank.
+pub fn ranks_of(payouts: [Frozen<Payout>]) -> List<Size> {
+  order = payouts.sorted_indexes((a, b) => a.is_better_than(b.value))
+  var ranks = List<Size>.filled(order.size, 0)
+  for place in 1..order.size {
+    (above, own) = (order[place - 1], order[place])
+    ranks[own] = if payouts[above].is_better_than(payouts[own].value) {
+      place
+    } else {
+      ranks[above]
+    }
+  }
+
+  ranks
+}

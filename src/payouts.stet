@@ -8,18 +8,19 @@ import ./payout { Attempt, Payout }
 // chance of no stack at all, and 0.
 pub fn Kill.payout(self, item: Str) -> Payout fails Unknown {
   outcome = @image.header.outcomes.position(item) else fail :no_item(item)
-  Payout(@attempts(outcome), outcome)
+  var known = KnownFractions()
+  Payout(@attempts(outcome, edit known), outcome)
 }
 
 // Lists the rows that can hit.
-fn Kill.attempts(self, outcome: Int) -> List<Attempt> {
+fn Kill.attempts(self, outcome: Int, edit known: KnownFractions) -> List<Attempt> {
   var attempts = List<Attempt>()
   for row in @rows {
     if not row.applies(@region, @level) { continue }
     (ways, total) = match row.target {
       :outcome(sure) => (Int(sure == outcome), 1)
-      :nested(table_id) =>
-        @image.contents().fraction(@image.look_up(u32(table_id), @region, @level), outcome)
+      :nested(table_id) => @image.contents()
+        .known_fraction(@image.look_up(u32(table_id), @region, @level), outcome, edit known)
     }
 
     hits = if outcome == nothing { total - ways } else { ways }
@@ -59,7 +60,8 @@ fn Kill.all_attempts(self) -> Map<Outcome, List<Attempt>> {
     }
   }
 
-  by_outcome[nothing] = @attempts(nothing)
+  var known = KnownFractions()
+  by_outcome[nothing] = @attempts(nothing, edit known)
   by_outcome
 }
 

@@ -21,7 +21,7 @@ pub fn Image.sources(self, item: Str) -> List<Source> fails Unknown {
   }
 
   outcome = @header.outcomes.position(item) else fail :no_item(item)
-  table_ids = @stock.tables_for(outcome)
+  table_ids = @stock.tables_for(outcome).filter(table_id => table_id < @header.tables.size)
   found = @contents().find_all_sites(table_ids, outcome)
   @ranked(found, proof_only(outcome))
 }

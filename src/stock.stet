@@ -1,4 +1,5 @@
-// Which tables can drop each outcome, so that finding its sources needn't read the others.
+// Which tables can drop each outcome, so that finding its sources needn't read the others. Here the
+// helpers that kills roll on count as tables.
 
 part of image
 
@@ -52,10 +53,10 @@ spec fn Stock.has(self, table_id: Int, outcome: Int) -> Bool {
 }
 
 fn Stock.new(contents: Contents) -> Stock {
-  claim result.covers(contents, contents.header.tables.size)
+  claim result.covers(contents, contents.header.stored_count())
 
   is_affordable = contents.affordable_tables()
-  by_table = parallel.filled_by(contents.header.tables.size, table_id => {
+  by_table = parallel.filled_by(contents.header.stored_count(), table_id => {
     if is_affordable[table_id] { contents.outcomes_of(table_id) } else { none }
   })
 
@@ -73,7 +74,7 @@ fn Stock.new(contents: Contents) -> Stock {
 
 fn Contents.affordable_tables(self) -> List<Bool> {
   var left = max_reads_per_byte * @bytes.size, is_affordable = List<Bool>()
-  for reads in parallel.filled_by(@header.tables.size, table_id => @reads_to_list(table_id)) {
+  for reads in parallel.filled_by(@header.stored_count(), table_id => @reads_to_list(table_id)) {
     is_affordable.push(reads <= left)
     if reads <= left { left -= reads }
   }

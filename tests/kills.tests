@@ -66,6 +66,7 @@ test "an older image has no kills" { expect Image.open(second_image).kills().is_
 test "an unknown kill, region, level or item fails" {
   image = lair()
   expect image.kill("dragon", "crypt", 35).payout("gem") fails :no_item("gem")
+  expect image.kill_sources("gem") fails :no_item("gem")
   expect image.kill(each("hoard", "gem"), "crypt", 35) fails :no_kill(_)
   expect image.kill("dragon", "moon", 35) fails :no_region("moon")
   expect image.kill("dragon", "crypt", each(0, 61, 65_537, Int.min_value())) fails :no_level(_)
@@ -198,4 +199,56 @@ test "a figure is a float too, even if its numbers are too large for one" {
 
   tiny = image.kill("third", "crypt", 1).payouts()[1]
   expect "{tiny.payout.chance}" == "1/1{"0".repeat(1000)}" and tiny.payout.chance.to_float() == 0.0
+}
+
+fn sources_of(item: Str, text: Str) -> List<Text> {
+  image = opened(text)
+  image.kill_sources(item).map(source => "{source}")
+}
+
+test "three rolls on a hoard rank above a goblin's one" {
+  expect sources_of("diamond", "{tables}\n{kills}") == [
+    "191159/1250000 (mean 13/50) from dragon in crypt at 30-60",
+    "7351/125000 (mean 3/50) from dragon in meadow at 1-60",
+    "7351/125000 (mean 3/50) from dragon in crypt at 1-29",
+    "1/40 (mean 1/40) from goblin in crypt at 30-60",
+    "1/100 (mean 1/100) from goblin in meadow at 30-60",
+  ]
+}
+
+test "an item with no rolls has no sources, and nor does any in a world without kills" {
+  expect sources_of("crown", thief).is_empty()
+  expect sources_of(each("diamond", "nothing"), tables).is_empty()
+}
+
+test "sources with the same chance go by mean, and then by kill, region and level" {
+  expect sources_of("dust", spirits) == [
+    "1/1 (mean 8/1) from wisp in meadow at 10-60",
+    "1/1 (mean 8/1) from wisp in crypt at 10-60",
+    "1/1 (mean 8/1) from ghost in crypt at 1-60",
+    "1/1 (mean 3/2) from wisp in meadow at 1-9",
+    "1/1 (mean 3/2) from wisp in crypt at 1-9",
+  ]
+}
+
+test "the sources of nothing are where a kill can give no stack" {
+  expect sources_of("nothing", "{spirits} / {chest} / kill k / 1 @chest at 2+") == [
+    "1/1 (mean 0/1) from ghost in meadow at 1-60",
+    "1/1 (mean 0/1) from statue in meadow at 1-60",
+    "1/1 (mean 0/1) from statue in crypt at 1-60",
+    "1/1 (mean 0/1) from k in meadow at 1",
+    "1/1 (mean 0/1) from k in crypt at 1",
+  ]
+}
+
+test "a source spans different rows that come to the same figures, but not a gap" {
+  rows = "2 gem in crypt at 1-9 / 1 gem x1-3 in crypt at 10-19 / 1 gem x2 in crypt at 21+"
+  expect sources_of("gem", "kill k / {rows}")
+    == ["1/1 (mean 2/1) from k in crypt at 1-19", "1/1 (mean 2/1) from k in crypt at 21-60"]
+}
+
+test "kills are ranked even where floats would tie" {
+  image = opened(rivals)
+  expect image.kill_sources("relic").map(source => source.kill_name)
+    == ["second", "second", "first", "first"]
 }
