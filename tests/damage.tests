@@ -1,7 +1,7 @@
 // Images that were damaged by accident, or forged with a good checksum.
 
 import crc
-import loot { Image }
+import loot { Bag, Coins, Image }
 import random { Rng }
 import ./paths { ideal_leaves, leaves_by_depth }
 import ./plain { PlainGame }
@@ -60,6 +60,7 @@ fn with_checksum(contents: [u8]) -> List<u8> {
 
 // Whatever an image now says, its chances have to add up to 1 and its draws have to follow them.
 fn expect_consistent(image: Image) {
+  expect_consistent_kills(image)
   for item in image.items() { expect image.sources(item) succeeds }
   for table_name in image.tables() {
     for region in image.regions() {
@@ -74,6 +75,26 @@ fn expect_consistent(image: Image) {
 
         fractions = listed.map(row => (row.chance.numerator, row.chance.denominator))
         expect leaves == ideal_leaves(20, fractions)
+      }
+    }
+  }
+}
+
+fn expect_consistent_kills(image: Image) {
+  if image.kills().is_empty() { return }
+  for item in image.items() + ["nothing"] { expect image.kill_sources(item) succeeds }
+  var coins = Coins(random.new(1)), bag = Bag()
+  for kill_name in image.kills() {
+    for region in image.regions() {
+      for level in [image.levels().first, 2, image.levels().last] {
+        kill = image.kill(kill_name, region, level)
+        listed = kill.payouts()
+        expect listed.all(row => kill.payout(row.item) == row.payout)
+        kill.draw(edit coins, edit bag)
+        for stack in bag.stacks() {
+          expect listed.any(row => row.item == stack.item) and stack.item != "nothing"
+          expect 1 <= stack.count <= 1_000_000_000
+        }
       }
     }
   }

@@ -110,6 +110,18 @@ pub fn Ratio.exceeds(self, other: Ratio) -> Bool {
   @top.mul(other.bottom).compare(other.top.mul(@bottom)) > 0
 }
 
+pub fn Ratio.plus(self, other: Ratio) -> Ratio {
+  reduced(@top.mul(other.bottom).add(other.top.mul(@bottom)), @bottom.mul(other.bottom))
+}
+
+pub fn Ratio.times(self, other: Ratio) -> Ratio {
+  reduced(@top.mul(other.top), @bottom.mul(other.bottom))
+}
+
+pub fn Ratio.opposite(self) -> Ratio {
+  reduced(@bottom.checked_sub(@top) else panic("a chance is over 1"), @bottom)
+}
+
 // Adds up each entry's weight times its own chance of the outcome, and divides by the total weight.
 pub fn Sketch.chance(self, spot: Spot, outcome: Str) -> Ratio {
   var sum = Ratio(0, 1), total = nat(0)
