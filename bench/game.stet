@@ -38,7 +38,7 @@ fn timed<T, E>(job: LogLine, work: fn() -> T fails E) -> T fails E {
   answer
 }
 
-fn game_source() -> Text {
+pub fn game_source() -> Text {
   var rng = random.new(1), text = "levels 1-{level_count}\n"
   for region in 0..region_count { text.add("regions region{region}\n") }
   for pool in 0..pool_count {

@@ -41,6 +41,7 @@ pub data Header {
   outcomes: Set<Text>,
   kills: Kills = Map(),
   helper_count: Size = 0,
+  kill_item_count: Size = 0,
 }
 
 // Counts the tables and helpers whose odds are in the image.
@@ -135,7 +136,10 @@ pub fn Header.parts_entry(self) -> Int { @crown_entry(@tables.size) }
 // Returns the number of an entry in the directory.
 pub fn Header.entry(self, table_id: Int, region: Int) -> Int { table_id * @regions.size + region }
 
-pub fn Header.label_width(self) -> LabelWidth { u64(@outcomes.size - 1).bit_width() }
+// Items that only kills name are in no tree, so they don't widen its labels.
+pub fn Header.label_width(self) -> LabelWidth {
+  u64(@outcomes.size - @kill_item_count - 1).bit_width()
+}
 
 // The offsets of the pieces that make up some odds.
 pub data PackedOdds { tree: u32, labels: u32, tail: u32 }

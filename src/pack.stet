@@ -39,6 +39,7 @@ fn write_image(world: World, flat: FlatWorld) -> List<u8> {
     outcomes: world.outcomes,
     kills,
     helper_count: stored_ids.size - table_ids.size,
+    kill_item_count: world.kill_item_count,
   }
 
   var packer = Packer { output: header.encode(), is_used: List.filled(flat.odds.size, false) }

@@ -147,6 +147,7 @@ test "kills in the format, worked by hand" {
   billion: List<u8> = [0x80, 0x94, 0xeb, 0xdc, 3]
   expect image[37..40] == [0xe7, 7, 1] and image[40..50] == billion + billion
   expect image[50..53] == [1, 9, 0]
+  expect image[53] == 1  // Only a kill names the gem.
 }
 
 test "another kill on a table or a helper takes only its name and its rows" {

@@ -5,6 +5,7 @@
 //   each kill      its number of rows, and then each row that has any rolls
 //   a row          its rolls, its target, its first and last sizes, its first and last levels, and
 //                  then its number of regions, which is 0 if it applies everywhere, and each region
+//   a number       how many items only kills name
 //
 // A target is twice an item's number, or twice a table's plus 1. The helpers have no names, and are
 // numbered after the tables.
@@ -21,6 +22,8 @@ fn Header.put_kills(self, edit output: List<u8>) {
     varints.write(edit output, rows.size)
     for row in rows { put_row(edit output, row) }
   }
+
+  varints.write(edit output, @kill_item_count)
 }
 
 fn put_row(edit output: List<u8>, row: KillRow) {
@@ -51,7 +54,11 @@ fn Header.with_kills(take self, edit input: Cursor) -> Header {
 
   // Each helper is there for some row, so a forged count can't cost more than its bytes do.
   if kills.is_empty() or header.helper_count > row_count { fail Damaged.malformed(offset) }
-  Header { ..header, kills }
+
+  count_offset = input.position()
+  kill_item_count = input.varint_size()
+  if kill_item_count >= header.outcomes.size { fail Damaged.malformed(count_offset) }
+  Header { ..header, kills, kill_item_count }
 }
 
 fn Header.read_rows(self, edit input: Cursor) -> List<KillRow> {

@@ -52,7 +52,7 @@ fn number_kill_items(edit world: World, items: Set<Text>) {
   var numbers = List<u32>()
   for item in items {
     numbers.push(u32(world.outcomes.position(item) else world.outcomes.size))
-    world.outcomes.add(item)
+    if world.outcomes.add(item) { world.kill_item_count += 1 }
   }
 
   for _, edit rows in world.kills {

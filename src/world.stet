@@ -77,4 +77,5 @@ pub data World {
   tables: Map<Text, Table>,
   outcomes: Set<Text>,
   kills: Kills = Map(),
+  kill_item_count: Size = 0,  // Only kills name this many of the outcomes, which are the last.
 } where not regions.is_empty()

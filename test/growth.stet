@@ -10,7 +10,7 @@ fn main() {
   copies()
 }
 
-fn cpu_time() -> Duration {
+pub fn cpu_time() -> Duration {
   :ok(user, kernel, _) = Process.resource_usage() else panic("a process can read its own times")
   Duration.from_ms((user + kernel) / 1000)
 }

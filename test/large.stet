@@ -17,7 +17,7 @@ fn main() {
   many_returns()
 }
 
-fn ensure(is_true: Bool, rule: Str) {
+pub fn ensure(is_true: Bool, rule: Str) {
   if not is_true { panic("it's not true that {rule}") }
 }
 

@@ -209,6 +209,7 @@ test "a forged kill is refused at the row that breaks a rule" {
     (33, 6, 29),     // or are backward,
     (34, 10, 29),    // or end too high.
     (36, 1, 29),     // The region isn't there.
+    (53, 2, 53),     // Kills have more items than there are.
   )
 
   var forged = copy bytes[..bytes.size - 8]
