@@ -72,7 +72,13 @@ pub fn Fraction.is_zero(self) -> Bool { @numerator.is_zero() }
 
 // Returns -1, 0 or 1, as this is less than, equal to or greater than the other.
 pub fn Fraction.compare(self, other: Fraction) -> Int {
+  if @denominator == other.denominator { return @numerator.compare(other.numerator) }
   @numerator.mul(other.denominator).compare(other.numerator.mul(@denominator))
+}
+
+// Returns 2^128 divided by this, rounded down, or none if this is 0.
+internal fn Fraction.rarity(self) -> Nat? {
+  (try @denominator.shl(128).div_rem(@numerator)).quotient
 }
 
 // Returns the nearest float, which is 0 for a fraction that's too small for any other.

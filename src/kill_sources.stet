@@ -20,7 +20,7 @@ pub fn Image.kill_sources(self, item: Str) -> List<KillSource> fails Unknown {
   outcome = @header.outcomes.position(item) else fail :no_item(item)
   survey = @survey(outcome)
   payouts = parallel.filled_by(survey.cases.size, number => {
-    Frozen.of(Payout(survey.cases.key_at(number), outcome))
+    Payout(survey.cases.key_at(number), outcome)
   })
 
   // Different attempts can come to the same payout, so spans are joined again once they're ranked.
@@ -32,11 +32,13 @@ pub fn Image.kill_sources(self, item: Str) -> List<KillSource> fails Unknown {
   }
 
   spans.sort_by_int(span => ranks[span.case])
+  var frozen = List<Frozen<Payout>>()
+  for own in take payouts { frozen.push(Frozen.of(own)) }
   spans.map(span => KillSource {
     kill_name: @header.kills.key_at(span.kill_id),
     region: @header.regions.key_at(span.region),
     levels: span.levels,
-    payout: payouts[span.case],
+    payout: frozen[span.case],
   })
 }
 

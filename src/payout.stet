@@ -1,5 +1,6 @@
 // What a kill's rolls add up to, for one outcome.
 
+import big { Nat }
 import ./chance { Chance }
 import ./fraction { Fraction }
 import ./odds { nothing }
@@ -50,17 +51,39 @@ pub fn Payout.is_better_than(self, other: Payout) -> Bool {
 }
 
 // Returns, for each payout, how many of the others are better. So those that tie have one rank.
-pub fn ranks_of(payouts: [Frozen<Payout>]) -> List<Size> {
-  order = payouts.sorted_indexes((a, b) => a.is_better_than(b.value))
+pub fn ranks_of(payouts: [Payout]) -> List<Size> {
+  var estimates = List<Estimate>()
+  for payout in payouts { estimates.push(Estimate(payout)) }
+  order = estimates.sorted_indexes((a, b) => a.is_better_than(b))
   var ranks = List<Size>.filled(order.size, 0)
   for place in 1..order.size {
     (above, own) = (order[place - 1], order[place])
-    ranks[own] = if payouts[above].is_better_than(payouts[own].value) {
-      place
-    } else {
-      ranks[above]
-    }
+    ranks[own] = if estimates[above].is_better_than(estimates[own]) { place } else { ranks[above] }
   }
 
   ranks
 }
+
+// Sorting by exact products is slow, as a chance can have 63,000 bits. So this has the chances of a
+// drop and of none, each as "one in N". It takes both to tell apart those near 0 and those near 1.
+type Estimate { payout: read Payout, drop_rarity: Nat?, miss_rarity: Nat? }
+
+fn Estimate.new(payout: Payout) -> Estimate {
+  Estimate {
+    payout,
+    drop_rarity: payout.chance.rarity(),
+    miss_rarity: payout.chance.complement().rarity(),
+  }
+}
+
+fn Estimate.is_better_than(self, other: Estimate) -> Bool {
+  if @is_clearly_likelier(other) { return true }
+  not other.is_clearly_likelier(self) and @payout.is_better_than(other.payout)
+}
+
+fn Estimate.is_clearly_likelier(self, other: Estimate) -> Bool {
+  is_less(@drop_rarity, other.drop_rarity) or is_less(other.miss_rarity, @miss_rarity)
+}
+
+// None stands for infinity.
+fn is_less(a: Nat?, b: Nat?) -> Bool { (a else return false).compare(b else return true) < 0 }

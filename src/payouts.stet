@@ -38,15 +38,12 @@ pub data ItemPayout { item: Str, payout: Payout }
 // may include "nothing".
 pub fn Kill.payouts(self) -> List<ItemPayout> {
   by_outcome = @all_attempts()
-  var payouts = List<ItemPayout>()
-  for outcome in by_outcome.keys().sorted() {
-    payout = Payout(by_outcome[outcome], outcome)
-    if payout.chance.is_zero() { continue }
-    payouts.push(ItemPayout { item: @image.header.outcomes.key_at(outcome), payout })
-  }
-
-  payouts.sort_with((a, b) => a.payout.is_better_than(b.payout))
-  payouts
+  outcomes = by_outcome.keys().sorted()
+  payouts = outcomes.map(outcome => Payout(by_outcome[outcome], outcome))
+  order = payout.ranks_of(payouts).sorted_indexes((a, b) => a < b)
+  order.filter(index => not payouts[index].chance.is_zero()).map(index => {
+    ItemPayout { item: @image.header.outcomes.key_at(outcomes[index]), payout: payouts[index] }
+  })
 }
 
 // This reads each row's table once. Asking for one item at a time would read it for each of them.

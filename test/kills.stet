@@ -9,6 +9,7 @@ import ./large { ensure }
 fn main() {
   large_game(_ => "gold")
   large_game(monster => "trophy{monster}")
+  close_chances()
 }
 
 fn within_ten_seconds<T, E>(job: Str, work: fn() -> T fails E) -> T fails E {
@@ -41,4 +42,25 @@ fn large_game(sure_item: fn(Int) -> Text) {
   }
 
   ensure((sum / 100_000 - 500_000_000).abs() < 4_000_000, "a billion sizes are drawn evenly")
+}
+
+// These chances have 62,000 bits, and are all very near 0 or very near 1.
+fn close_chances() {
+  image = Image.open(loot.compile("""
+    regions r
+    levels 1-3000
+    helper vault
+      1+1/level nothing
+      4611686018427387904 relic
+    kill first
+      999 @vault
+    kill second
+      1000 @vault
+    """))
+
+  for (item, best) in [("relic", "second at 1"), ("nothing", "first at 3000")] {
+    sources = within_ten_seconds("ranking huge fractions", () => image.kill_sources(item))
+    ensure(sources.size == 6000, "each level has its own chance")
+    ensure("{sources[0].kill_name} at {sources[0].levels}" == best, "the best is first")
+  }
 }

@@ -252,3 +252,14 @@ test "kills are ranked even where floats would tie" {
   expect image.kill_sources("relic").map(source => source.kill_name)
     == ["second", "second", "first", "first"]
 }
+
+test "kills are ranked even where their chances differ by under 2^-180" {
+  // (n + 1)(n + 2)(n + 6) is just 12 more than n(n + 4)(n + 5).
+  n = 1 << 61
+  helpers = List.filled_by(7, k => "helper h{k} / {n + k} nothing / {n - k} relic").join(" / ")
+  image = opened(
+    "{helpers} / kill worse / 1 @h1 x9 / 1 @h2 / 1 @h6 / kill better / 1 @h0 / 1 @h4 / 1 @h5"
+  )
+  expect image.kill_sources("relic").map(source => source.kill_name)
+    == ["better", "better", "worse", "worse"]
+}
