@@ -57,6 +57,7 @@ pub type Image {
   stock: Stock,
 }
   claim @contents().is_sound() and @header.outcomes.position("nothing") == Int(nothing)
+  claim @header.has_sound_kills()
   claim identical(@cards.names, @header.tables) and identical(@region_index.names, @header.regions)
   claim identical(@outcome_names.names, @header.outcomes)
   claim @header.format is :first

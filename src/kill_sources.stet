@@ -54,6 +54,8 @@ type Survey {
 }
 
 fn Image.survey(self, outcome: Int) -> Survey {
+  proved require 0 <= outcome < @header.outcomes.size
+
   var may_hit = List.filled(@header.stored_count(), outcome == nothing)
   for table_id in @stock.tables_for(outcome) { may_hit[table_id] = true }
 
@@ -78,6 +80,10 @@ fn Image.survey(self, outcome: Int) -> Survey {
 
 // Adds the span that starts at the kill's level, and returns the level after it.
 fn Survey.add(edit self, kill_id: Size, kill: Kill) -> Int {
+  proved require 0 <= @outcome < kill.image.header.outcomes.size,
+    kill.image.contents().are_right(@known, @outcome)
+  claim kill.image.contents().are_right(@known, @outcome) and @outcome == old @outcome
+
   case = @cases.position_or_insert(kill.attempts(@outcome, edit @known), ())
   end = kill.next_change()
   span = Span {

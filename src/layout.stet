@@ -80,6 +80,7 @@ pub fn checksum(bytes: [u8], chunk_size: Positive = 1 << 20) -> u64 {
 // Tests the image's checksum, and returns its header and the offset of its directory.
 pub fn read_header(image: [u8]) -> (Header, Size) fails Damaged {
   claim if succeeds { result.0.outcomes.position("nothing") == Int(nothing) }
+  claim if succeeds { result.0.has_sound_kills() }
 
   if not image.starts_with(magic) { fail :not_an_image }
   version = image.le16(magic.size) else fail :bad_checksum
@@ -103,6 +104,7 @@ pub fn read_header(image: [u8]) -> (Header, Size) fails Damaged {
 
 fn Header.decode(edit input: Cursor, format: Format, has_kills: Bool) -> Header {
   claim if succeeds { result.outcomes.position("nothing") == Int(nothing) }
+  claim if succeeds { result.has_sound_kills() }
 
   levels_offset = input.bytes(magic.size + 2).size
   (first, last) = (input.le16(), input.le16())

@@ -41,8 +41,20 @@ fn put_row(edit output: List<u8>, row: KillRow) {
   for region in regions { varints.write(edit output, region) }
 }
 
+pub spec fn Header.has_sound_kills(self) -> Bool {
+  every kill_id in 0..@kills.size { @is_sound_kill(@kills.value_at(kill_id)) }
+}
+
+pub spec fn Header.is_sound_kill(self, rows: [KillRow]) -> Bool {
+  rows.sum(row => row.rolls) <= max_rolls and every row in rows { @has_target(row.target) }
+}
+
 // Returns the header with its kills.
 fn Header.with_kills(take self, edit input: Cursor) -> Header {
+  claim if succeeds {
+    result.has_sound_kills() and identical(result.outcomes, old @outcomes)
+  }
+
   offset = input.position()
   header = Header { ..self, helper_count: input.varint_size() }
   var kills = Kills(), row_count = 0
@@ -62,6 +74,8 @@ fn Header.with_kills(take self, edit input: Cursor) -> Header {
 }
 
 fn Header.read_rows(self, edit input: Cursor) -> List<KillRow> {
+  claim if succeeds { @is_sound_kill(result) }
+
   var rows = List<KillRow>(), rolls_left = max_rolls
   for _ in 0..input.varint_size() {
     offset = input.position()
@@ -75,6 +89,8 @@ fn Header.read_rows(self, edit input: Cursor) -> List<KillRow> {
 
 // Returns none for a row that the compiler can't have written.
 fn Header.read_row(self, edit input: Cursor, rolls_left: Int) -> KillRow? {
+  claim if succeeds and result is some(row) { row.rolls <= rolls_left and @has_target(row.target) }
+
   rolls = input.varint_size()
   if not 1 <= rolls <= rolls_left { return none }
 
@@ -102,6 +118,6 @@ fn Header.read_row(self, edit input: Cursor, rolls_left: Int) -> KillRow? {
 pub fn Header.has_target(self, target: Target) -> Bool {
   match target {
     :outcome(outcome) => outcome != nothing and outcome < @outcomes.size
-    :nested(table_id) => table_id < @stored_count()
+    :nested(table_id) => table_id < @stored_count() and table_id <= u32.max_value()
   }
 }

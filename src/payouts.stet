@@ -14,6 +14,10 @@ pub fn Kill.payout(self, item: Str) -> Payout fails Unknown {
 
 // Lists the rows that can hit.
 fn Kill.attempts(self, outcome: Int, edit known: KnownFractions) -> List<Attempt> {
+  proved require 0 <= outcome < @image.header.outcomes.size,
+    @image.contents().are_right(known, outcome)
+  claim @image.contents().are_right(known, outcome)
+
   var attempts = List<Attempt>()
   for row in @rows {
     if not row.applies(@region, @level) { continue }
@@ -64,6 +68,8 @@ fn Kill.all_attempts(self) -> Map<Outcome, List<Attempt>> {
 
 // Lists all that one roll can give.
 fn Kill.chances_of(self, target: Target) -> List<(Outcome, Chance)> {
+  proved require @image.header.has_target(target)
+
   match target {
     :outcome(sure) => [(sure, Chance(1, 1))]
     :nested(table_id) => {
