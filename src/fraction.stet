@@ -2,10 +2,11 @@
 //
 // `Nat.gcd` isn't proved, so each division by a common factor checks that it leaves no remainder.
 
-import big { Nat }
+import big { Nat, power }
 import ./chance { Chance }
 import ./mean
 import ./odds { Positive }
+import ./trials { Ratio }
 
 // It's kept in lowest terms, so `==` compares values.
 pub type Fraction { pub readonly numerator: Nat, pub readonly denominator: Nat }
@@ -13,6 +14,8 @@ pub type Fraction { pub readonly numerator: Nat, pub readonly denominator: Nat }
 
 pub spec fn Fraction.top(self) -> Int { @numerator.value() }
 pub spec fn Fraction.bottom(self) -> Int { @denominator.value() }
+
+internal spec fn Fraction.ratio(self) -> Ratio { Ratio { top: @top(), bottom: @bottom() } }
 
 pub spec fn Fraction.equals(self, top: Int, bottom: Int) -> Bool {
   @top() * bottom == top * @bottom()
@@ -26,8 +29,9 @@ fn Fraction.new(numerator: Nat, denominator: Nat) -> Fraction {
   Fraction { numerator: divide(numerator, common), denominator: divide(denominator, common) }
 }
 
-internal fn Fraction.of(ways: Int, total: Int) -> Fraction {
-  chance = Chance(ways, total)
+internal fn Fraction.of(chance: Chance) -> Fraction {
+  claim result.top() == chance.numerator and result.bottom() == chance.denominator
+
   Fraction { numerator: to_nat(chance.numerator), denominator: to_nat(chance.denominator) }
 }
 
@@ -51,6 +55,8 @@ internal fn Fraction.plus(self, other: Fraction) -> Fraction {
 
 // Only one's numerator and the other's denominator can share a factor.
 internal fn Fraction.times(self, other: Fraction) -> Fraction {
+  claim result.equals(@top() * other.top(), @bottom() * other.bottom())
+
   (a, b) = (Fraction(@numerator, other.denominator), Fraction(other.numerator, @denominator))
   Fraction {
     numerator: a.numerator.mul(b.numerator),
@@ -59,11 +65,15 @@ internal fn Fraction.times(self, other: Fraction) -> Fraction {
 }
 
 internal fn Fraction.power(self, exponent: Size) -> Fraction {
+  claim result.top() == power(@top(), exponent) and result.bottom() == power(@bottom(), exponent)
+
   Fraction { numerator: @numerator.pow(exponent), denominator: @denominator.pow(exponent) }
 }
 
 // Returns 1 minus this chance.
 internal fn Fraction.complement(self) -> Fraction {
+  claim result.top() == @bottom() - @top() and result.bottom() == @bottom()
+
   numerator = @denominator.checked_sub(@numerator) else panic("a chance is at most 1")
   Fraction { numerator, denominator: @denominator }
 }

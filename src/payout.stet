@@ -1,9 +1,12 @@
 // What a kill's rolls add up to, for one outcome.
 
+part proofs/payout
+
 import big { Nat }
 import ./chance { Chance }
 import ./fraction { Fraction }
 import ./odds { nothing }
+import ./trials { Ratio, Trial }
 import ./world { Rolls, StackSizes }
 
 // An item's chance of dropping at all, and its mean count per kill.
@@ -13,35 +16,98 @@ pub Payout is Shown {
   fn text(self) -> Text { "{@chance} (mean {@mean})" }
 }
 
-// A row in one place. Each of its rolls has this chance of a hit, which is a stack of the item in
-// question, or where "nothing" is in question, any stack.
+internal spec fn Payout.is_for(self, all: [Trial], outcome: Int) -> Bool {
+  opaque
+
+  @chance.ratio().equals(trials.chance_of(all, outcome))
+    and @mean.ratio().equals(trials.mean_of(all, outcome))
+}
+
+// A row in one place, with each roll's chance of a hit (see trials.stet).
 pub data Attempt { rolls: Rolls, sizes: StackSizes, chance: Chance }
 
+pub spec fn Attempt.trial(self) -> Trial {
+  Trial {
+    rolls: @rolls,
+    sizes: @sizes,
+    chance: Ratio { top: @chance.numerator, bottom: @chance.denominator },
+  }
+}
+
+pub spec fn trials_of(attempts: [Attempt]) -> [Trial] { attempts.map(attempt => attempt.trial()) }
+
+pub spec fn stand_for(attempts: [Attempt], all: [Trial]) -> Bool {
+  attempts.size == all.size
+    and every index, attempt in attempts { attempt.trial().is_like(all[index]) }
+}
+
 internal fn Payout.new(attempts: [Attempt], outcome: Int) -> Payout {
+  claim result.is_for(trials_of(attempts), outcome)
+
   misses = chance_of_no_hit(attempts)
-  if outcome == nothing { return Payout { chance: misses, mean: Fraction.of(0, 1) } }
+  if outcome == nothing {
+    return Payout { chance: misses, mean: Fraction.of(Chance(0, 1)) }
+  }
+
   Payout { chance: misses.complement(), mean: mean_count(attempts) }
 }
 
 fn chance_of_no_hit(attempts: [Attempt]) -> Fraction {
-  var product = Fraction.of(1, 1)
-  for attempt in attempts {
-    (ways, total) = (attempt.chance.numerator, attempt.chance.denominator)
-    product = product.times(Fraction.of(total - ways, total).power(attempt.rolls))
+  spec all = trials_of(attempts)
+
+  claim result.ratio().equals(trials.no_hit(all))
+
+  var product = Fraction.of(Chance(1, 1))
+  for index, attempt in attempts {
+    invariant product.ratio().equals(trials.no_hit(all[..index]))
+
+    miss = Fraction.of(attempt.chance).complement()
+    own = miss.power(attempt.rolls)
+    spec earlier = product.ratio()
+    product = product.times(own)
+    proof {
+      trials.same_power(miss.ratio(), all[index].chance.opposite(), attempt.rolls)
+      trials.same_product(
+        product.ratio(),
+        earlier,
+        own.ratio(),
+        trials.no_hit(all[..index]),
+        all[index].no_hit(),
+      )
+    }
   }
 
   product
 }
 
 fn mean_count(attempts: [Attempt]) -> Fraction {
-  var doubled = Fraction.of(0, 1)
-  for attempt in attempts {
-    weight = attempt.rolls * (attempt.sizes.first + attempt.sizes.last)
-    (ways, total) = (attempt.chance.numerator, attempt.chance.denominator)
-    doubled = doubled.plus(Fraction.of_product(weight, ways, total))
+  spec all = trials_of(attempts)
+
+  claim result.ratio().equals(trials.mean_count(all))
+
+  var sum = Fraction.of(Chance(0, 1))
+  for index, attempt in attempts {
+    invariant sum.ratio().equals(trials.mean_count(all[..index]))
+
+    own = attempt.mean()
+    spec earlier = sum.ratio()
+    sum = sum.plus(own)
+    proof trials.same_sum(
+      sum.ratio(),
+      earlier,
+      own.ratio(),
+      trials.mean_count(all[..index]),
+      all[index].mean(),
+    )
   }
 
-  doubled.times(Fraction.of(1, 2))
+  sum
+}
+
+fn Attempt.mean(self) -> Fraction {
+  claim result.ratio().equals(@trial().mean())
+
+  Fraction.of(@chance).times(Fraction.of_product(@rolls, @sizes.first + @sizes.last, 2))
 }
 
 // Compares exactly, by chance and then by mean.
