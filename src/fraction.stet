@@ -21,6 +21,12 @@ pub spec fn Fraction.equals(self, top: Int, bottom: Int) -> Bool {
   @top() * bottom == top * @bottom()
 }
 
+pub spec fn Fraction.exceeds(self, other: Fraction) -> Bool {
+  opaque
+
+  @top() * other.bottom() > other.top() * @bottom()
+}
+
 fn Fraction.new(numerator: Nat, denominator: Nat) -> Fraction {
   proved require denominator.value() > 0
   claim result.equals(numerator.value(), denominator.value())
@@ -82,13 +88,22 @@ pub fn Fraction.is_zero(self) -> Bool { @numerator.is_zero() }
 
 // Returns -1, 0 or 1, as this is less than, equal to or greater than the other.
 pub fn Fraction.compare(self, other: Fraction) -> Int {
+  claim (result > 0) == @exceeds(other) and (result < 0) == other.exceeds(self)
+
   if @denominator == other.denominator { return @numerator.compare(other.numerator) }
   @numerator.mul(other.denominator).compare(other.numerator.mul(@denominator))
 }
 
 // Returns 2^128 divided by this, rounded down, or none if this is 0.
 internal fn Fraction.rarity(self) -> Nat? {
+  claim is_rarity(result, @ratio())
+
   (try @denominator.shl(128).div_rem(@numerator)).quotient
+}
+
+pub spec fn is_rarity(rarity: Nat?, own: Ratio) -> Bool {
+  found = rarity else return own.top == 0
+  own.top > 0 and found.value() == own.bottom * power(2, 128) / own.top
 }
 
 // Returns the nearest float, which is 0 for a fraction that's too small for any other.

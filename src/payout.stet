@@ -4,7 +4,7 @@ part proofs/payout
 
 import big { Nat }
 import ./chance { Chance }
-import ./fraction { Fraction }
+import ./fraction { Fraction, is_rarity }
 import ./odds { nothing }
 import ./trials { Ratio, Trial }
 import ./world { Rolls, StackSizes }
@@ -110,29 +110,60 @@ fn Attempt.mean(self) -> Fraction {
   Fraction.of(@chance).times(Fraction.of_product(@rolls, @sizes.first + @sizes.last, 2))
 }
 
+pub spec fn Payout.exceeds(self, other: Payout) -> Bool {
+  opaque
+
+  @chance.exceeds(other.chance) or (not other.chance.exceeds(@chance) and @mean.exceeds(other.mean))
+}
+
 // Compares exactly, by chance and then by mean.
 pub fn Payout.is_better_than(self, other: Payout) -> Bool {
+  claim result == @exceeds(other)
+
   order = @chance.compare(other.chance)
   order > 0 or (order == 0 and @mean.compare(other.mean) > 0)
 }
 
 // Returns, for each payout, how many of the others are better. So those that tie have one rank.
 pub fn ranks_of(payouts: [Payout]) -> List<Size> {
+  claim are_ranks(result, payouts)
+
   var estimates = List<Estimate>()
-  for payout in payouts { estimates.push(Estimate(payout)) }
+  for index, payout in payouts {
+    invariant estimates.size == index
+      and every done, own in estimates { own.payout == payouts[done] }
+
+    estimates.push(Estimate(payout))
+  }
+
   order = estimates.sorted_indexes((a, b) => a.is_better_than(b))
   var ranks = List<Size>.filled(order.size, 0)
   for place in 1..order.size {
+    invariant has_ranked(ranks, payouts, order, min(place, order.size))
+
     (above, own) = (order[place - 1], order[place])
+
+    // The sort is only proved for comparisons that can't run out of stack, and `Nat.mul` recurses.
+    if estimates[own].is_better_than(estimates[above]) { panic("sorted payouts are in order") }
+    spec earlier = ranks
     ranks[own] = if estimates[above].is_better_than(estimates[own]) { place } else { ranks[above] }
+    proof one_more_rank(earlier, ranks, payouts, order, place)
   }
 
   ranks
 }
 
+pub spec fn are_ranks(ranks: [Size], payouts: [Payout]) -> Bool {
+  ranks.size == payouts.size and every a in 0..ranks.size {
+    every b in 0..ranks.size { (ranks[a] < ranks[b]) == payouts[a].exceeds(payouts[b]) }
+  }
+}
+
 // Sorting by exact products is slow, as a chance can have 63,000 bits. So this has the chances of a
 // drop and of none, each as "one in N". It takes both to tell apart those near 0 and those near 1.
 type Estimate { payout: read Payout, drop_rarity: Nat?, miss_rarity: Nat? }
+  claim is_rarity(@drop_rarity, @payout.chance.ratio())
+  claim is_rarity(@miss_rarity, @payout.chance.ratio().opposite())
 
 fn Estimate.new(payout: Payout) -> Estimate {
   Estimate {
@@ -143,11 +174,21 @@ fn Estimate.new(payout: Payout) -> Estimate {
 }
 
 fn Estimate.is_better_than(self, other: Estimate) -> Bool {
+  claim result == @payout.exceeds(other.payout)
+
   if @is_clearly_likelier(other) { return true }
   not other.is_clearly_likelier(self) and @payout.is_better_than(other.payout)
 }
 
 fn Estimate.is_clearly_likelier(self, other: Estimate) -> Bool {
+  claim if result { @payout.chance.exceeds(other.payout.chance) }
+
+  proof {
+    (own, others) = (@payout.chance.ratio(), other.payout.chance.ratio())
+    rarer_is_smaller(@drop_rarity, other.drop_rarity, own, others)
+    rarer_is_smaller(other.miss_rarity, @miss_rarity, others.opposite(), own.opposite())
+  }
+
   is_less(@drop_rarity, other.drop_rarity) or is_less(other.miss_rarity, @miss_rarity)
 }
 
