@@ -72,10 +72,16 @@ fn Contents.look_up(self, table_id: u32, region: u32, level: Int) -> PackedOdds 
   claim never panics
   claim result == @odds_at(table_id, region, level) and @are_sound(result)
 
+  @schedule_of(table_id, region).odds_at(level)
+}
+
+inline fn Contents.schedule_of(self, table_id: u32, region: u32) -> PackedSchedule {
+  proved require @is_sound(), table_id < @header.stored_count(), region < @header.regions.size
+  claim never panics
+  claim result == @schedule_in(table_id, region) and @is_sound_schedule(result)
+
   proof schedule_is_sound(self, table_id, region)
-  schedule = @schedule_at(@schedule_offset(@header.entry(table_id, region)))
-  prove schedule == @schedule_in(table_id, region)
-  schedule.odds_at(level)
+  @schedule_at(@schedule_offset(@header.entry(table_id, region)))
 }
 
 fn Contents.schedules_of(self, table_id: Int) -> (List<PackedSchedule>, List<Int>) {

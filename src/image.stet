@@ -1,15 +1,7 @@
 // Draws and chances, read straight from a packed image.
 
-part contents
-part drops
-part kill
-part kill_sources
-part payouts
-part sources
-part stock
-part verify
-part proofs/image
-part proofs/sources
+part contents, drops, sources, stock, verify, proofs/image, proofs/sources
+part kill, kill_sources, payouts, proofs/kill_sources
 
 import ./chance { Chance }
 import ./coins { Coins, Generator, Series, first_flips }

@@ -110,3 +110,11 @@ proof fn one_more_rank(
     payouts_have_an_order(other, own, above)
   }
 }
+
+pub proof fn ties_are_alike(own: Payout, other: Payout, all: [Trial], outcome: Int) {
+  require own.is_for(all, outcome), not own.exceeds(other), not other.exceeds(own)
+  claim other.is_for(all, outcome)
+
+  trials.equal_in_turn(other.chance.ratio(), own.chance.ratio(), trials.chance_of(all, outcome))
+  trials.equal_in_turn(other.mean.ratio(), own.mean.ratio(), trials.mean_of(all, outcome))
+}
