@@ -80,7 +80,6 @@ inline fn Contents.schedule_of(self, table_id: u32, region: u32) -> PackedSchedu
   claim never panics
   claim result == @schedule_in(table_id, region) and @is_sound_schedule(result)
 
-  proof schedule_is_sound(self, table_id, region)
   @schedule_at(@schedule_offset(@header.entry(table_id, region)))
 }
 

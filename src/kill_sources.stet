@@ -129,7 +129,6 @@ fn Image.survey(self, outcome: Int) -> Survey {
       var level: Int = @header.levels.first
       while level <= @header.levels.last {
         decreases @header.levels.last - level
-        invariant level >= @header.levels.first
         invariant survey.outcome == outcome and survey.reaches(self, (kill_id, region), level)
 
         level = survey.add(kill_id, Kill { image: self, rows, region: u32(region), level })
@@ -153,12 +152,6 @@ fn Image.may_drop(self, outcome: Int) -> List<Bool> {
     marks[table_id] = true
   }
 
-  prove every table_id, is_marked in marks { is_marked or not @stock.has(table_id, outcome) } by {
-    if table_id < 1 << 32 {
-      prove table_ids.has(u32(table_id)) == @stock.has(table_id, outcome)
-    }
-  }
-
   marks
 }
 
@@ -170,7 +163,6 @@ fn Image.rows_that_may_hit(self, all: [KillRow], outcome: Int, may_drop: [Bool])
   for index, row in all {
     invariant rows.sum(own => own.rolls) <= all[..index].sum(own => own.rolls)
     invariant every own in rows { @header.has_target(own.target) }
-    invariant @are_enough(rows, all[..index], outcome)
 
     may_hit = outcome == nothing or match row.target {
       :outcome(sure) => sure == outcome
@@ -208,8 +200,6 @@ fn Survey.add(edit self, kill_id: Size, kill: Kill) -> Int {
   end = kill.next_change(proof_only(@outcome))
   levels = Levels { first: kill.level, last: end - 1 }
   span = Span { kill_id, region: kill.region, levels, case }
-  prove image.has_attempts(span, attempts, @outcome)
-  prove every other in @spans { image.is_surveyed(other, @cases, @outcome) }
   add_span(edit @spans, span, @spans.last()?.case == case)
   proof one_more_span(old @spans, @spans, span)
   end
@@ -224,12 +214,8 @@ fn Kill.next_change(self, outcome: ProofOnly<Int>) -> Int {
   }
 
   var next: Int = @image.header.levels.last + 1
-  for index, row in @rows {
+  for row in @rows {
     invariant @level < next <= @image.header.levels.last + 1
-    invariant every level in @level..next {
-      @image.contents().trials(@rows[..index], @region, level, outcome)
-        == @image.contents().trials(@rows[..index], @region, @level, outcome)
-    }
 
     next = min(next, @next_change_of(row, outcome))
   }
@@ -323,12 +309,7 @@ fn Image.ranked_spans(
   claim @are_kill_sources(result, outcome)
 
   var frozen = List<Frozen<Payout>>()
-  for index, own in take payouts {
-    invariant frozen.size == index
-      and every done, found in frozen { found.value == (old payouts)[done] }
-
-    frozen.push(Frozen.of(own))
-  }
+  for own in take payouts { frozen.push(Frozen.of(own)) }
 
   order = spans.map(span => ranks[span.case]).sorted_indexes((a, b) => a < b)
   sources = order.map(index => {

@@ -64,12 +64,7 @@ fn Kill.attempts(self, outcome: Int, edit known: KnownFractions) -> List<Attempt
   claim @image.contents().are_right(known, outcome) and stand_for(result, @trials(outcome))
 
   var attempts = List<Attempt>()
-  for index, row in @rows {
-    invariant stand_for(
-      attempts,
-      @image.contents().trials(@rows[..index], @region, @level, outcome),
-    )
-
+  for row in @rows {
     if @attempt(row, outcome, edit known) is some(attempt) { attempts.push(attempt) }
   }
 

@@ -34,8 +34,10 @@ pub fn draw<G: Generator>(sizes: StackSizes, edit coins: Coins<G>) -> Int {
   loop {
     // The flips so far lead to one of the `width` nodes at this depth.
     invariant 0 <= node < width < 2 * count and coins.start() == old coins.flips
-    invariant coins.drawn.length >= 0 and width == (1 << coins.drawn.length) % (2 * count)
     invariant node == coins.drawn.value - 2 * tree_of(sizes).ended(coins.drawn.length - 1)
+
+    // `width` is also what long division has left, as it finds this digit of 1 / count.
+    invariant coins.drawn.length >= 0 and width == (1 << coins.drawn.length) % (2 * count)
 
     proof depth_has_all_or_none(sizes, coins.drawn.length, width, node)
     if width >= count {

@@ -133,7 +133,6 @@ proof fn unstocked_has_no_ways(image: Image, table_id: Int, region: Int, level: 
     or contents.ways_of(contents.odds_at(table_id, region, level), outcome) <= 0
 
   schedule_is_sound(contents, table_id, region)
-  unfold contents.is_in_schedule(contents.schedule_in(table_id, region), outcome)
 }
 
 // At each of the span's levels, the kill has this payout.

@@ -19,11 +19,6 @@ pub proof fn attempts_give_the_payout(
     trials.chance_of(reduced, outcome),
     trials.chance_of(all, outcome),
   )
-  trials.equal_in_turn(
-    own.mean.ratio(),
-    trials.mean_of(reduced, outcome),
-    trials.mean_of(all, outcome),
-  )
 }
 
 proof fn rarer_is_smaller(a_rarity: Nat?, b_rarity: Nat?, a: Ratio, b: Ratio) {
@@ -48,19 +43,9 @@ proof fn quotients_keep_order(a: Int, b: Int, c: Int, d: Int) {
   }
 }
 
-proof fn fractions_have_an_order(a: Fraction, b: Fraction, c: Fraction) {
-  claim not (a.exceeds(b) and b.exceeds(a))
-  claim if a.exceeds(c) { a.exceeds(b) or b.exceeds(c) }
-}
-
 proof fn payouts_have_an_order(a: Payout, b: Payout, c: Payout) {
   claim not (a.exceeds(b) and b.exceeds(a))
   claim if a.exceeds(c) { a.exceeds(b) or b.exceeds(c) }
-
-  fractions_have_an_order(a.chance, b.chance, c.chance)
-  fractions_have_an_order(b.chance, c.chance, a.chance)
-  fractions_have_an_order(c.chance, a.chance, b.chance)
-  fractions_have_an_order(a.mean, b.mean, c.mean)
 }
 
 // The ranks are right for the first few payouts in this order.
@@ -96,18 +81,14 @@ proof fn one_more_rank(
   claim has_ranked(ranks, payouts, order, place + 1)
 
   (above, own) = (payouts[order[place - 1]], payouts[order[place]])
-  payouts_have_an_order(own, own, own)
   prove every done in 0..place {
     not own.exceeds(payouts[order[done]])
       and (ranks[order[done]] < ranks[order[place]]) == payouts[order[done]].exceeds(own)
   } by {
     other = payouts[order[done]]
-    prove not above.exceeds(other)
-    prove other.exceeds(above) == (ranks[order[done]] < ranks[order[place - 1]])
     payouts_have_an_order(own, above, other)
     payouts_have_an_order(other, above, own)
     payouts_have_an_order(above, other, own)
-    payouts_have_an_order(other, own, above)
   }
 }
 

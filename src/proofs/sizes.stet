@@ -15,7 +15,6 @@ proof fn depth_has_all_or_none(sizes: StackSizes, depth: Int, width: Int, node: 
   claim (1 << (depth + 1)) % (2 * count) == 2 * (width - own.leaf_count(depth))
 
   last_digit(1 << depth, count)
-  prove ideal.digits_to(depth, 1, count) % 2 == Int(width >= count)
   equal_digits_add_up(own.leaves(depth), Int(width >= count), count)
   if 0 <= node < count {
     equal_digits_add_up(own.leaves(depth), Int(width >= count), node)
@@ -29,8 +28,6 @@ proof fn last_digit(number: Int, count: Int) {
 
   claim number / count % 2 == Int(left >= count)
   claim 2 * number % (2 * count) == 2 * (if left >= count { left - count } else { left })
-
-  prove number / count == 2 * (number / (2 * count)) + Int(left >= count)
 }
 
 proof fn equal_digits_add_up(row: [Int], digit: Int, end: Int) {

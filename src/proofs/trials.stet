@@ -11,15 +11,11 @@ pub proof fn equal_in_turn(a: Ratio, b: Ratio, c: Ratio) {
 pub proof fn same_product(product: Ratio, a: Ratio, b: Ratio, like_a: Ratio, like_b: Ratio) {
   require product.equals(a.times(b)), a.equals(like_a), b.equals(like_b)
   claim product.equals(like_a.times(like_b))
-
-  equal_in_turn(product, a.times(b), like_a.times(like_b))
 }
 
 pub proof fn same_sum(sum: Ratio, a: Ratio, b: Ratio, like_a: Ratio, like_b: Ratio) {
   require sum.equals(a.plus(b)), a.equals(like_a), b.equals(like_b)
   claim sum.equals(like_a.plus(like_b))
-
-  equal_in_turn(sum, a.plus(b), like_a.plus(like_b))
 }
 
 pub proof fn same_power(a: Ratio, b: Ratio, exponent: Int) {
@@ -27,10 +23,7 @@ pub proof fn same_power(a: Ratio, b: Ratio, exponent: Int) {
   decreases max(exponent, 0)
   claim a.to_power(exponent).equals(b.to_power(exponent))
 
-  if exponent > 0 {
-    same_power(a, b, exponent - 1)
-    same_product(a.to_power(exponent), a, a.to_power(exponent - 1), b, b.to_power(exponent - 1))
-  }
+  if exponent > 0 { same_power(a, b, exponent - 1) }
 }
 
 // These lists differ only in how their fractions are written.
@@ -42,7 +35,6 @@ pub proof fn alike_trials_agree(a: [Trial], b: [Trial]) {
   if a.size > 0 {
     end = a.size - 1
     alike_trials_agree(a[..end], b[..end])
-    prove a[end].is_like(b[end])
     same_power(a[end].chance.opposite(), b[end].chance.opposite(), a[end].rolls)
     same_product(no_hit(a), no_hit(a[..end]), a[end].no_hit(), no_hit(b[..end]), b[end].no_hit())
     same_sum(
