@@ -1,6 +1,6 @@
 // Compiles a small world, draws from it as a server would, and asks it a designer's questions.
 
-import loot { Chance, Coins, Image }
+import loot { Bag, Chance, Coins, Image }
 import random
 
 const world: Str = embed "world.loot"
@@ -13,6 +13,11 @@ fn main() {
   slay_goblins(image)
   print_chances(image)
   for item in ["diamond", "moonblade", "frost_axe"] { print_sources(image, item) }
+
+  slay_dragons(image)
+  print_payouts(image)
+  Console.print("\nThe best kills for a diamond:")
+  for source in image.kill_sources("diamond").first_items(4) { Console.print("  {source}") }
 
   Console.print("\nA mimic that holds a hoard that holds a mimic:")
   _ = loot.compile("{world}\ntable mimic\n1 @hoard\ntable hoard\n1 @mimic") catch refusal {
@@ -52,4 +57,24 @@ fn print_sources(image: Image, item: Str) {
 fn columns(chance: Chance) -> Text {
   percent = (100.0 * chance.to_float()).to_fixed(2)
   "{percent.pad_start(7)}%  {chance.text().pad_end(7)}"
+}
+
+fn slay_dragons(image: Image) {
+  // Make the bag once too, and then no kill allocates memory.
+  var coins = Coins(random.new(2027)), bag = Bag()
+  dragon = image.kill("dragon", "crypt", 45)
+  Console.print("\nThree dragons in the crypt, at level 45:")
+  for _ in 0..3 {
+    dragon.draw(edit coins, edit bag)
+    Console.print("  {bag.stacks().map(stack => "{stack}").join(", ")}")
+  }
+}
+
+fn print_payouts(image: Image) {
+  Console.print("\nWhat such a dragon gives, and how many on average:")
+  for row in image.kill("dragon", "crypt", 45).payouts() {
+    percent = (100.0 * row.payout.chance.to_float()).to_fixed(2)
+    mean = row.payout.mean.to_float().to_fixed(2)
+    Console.print("{percent.pad_start(8)}%{mean.pad_start(8)}  {row.item}")
+  }
 }

@@ -29,3 +29,12 @@ table chest
   2 @weapon
   1 @gem
   1 @gem in crypt
+
+kill goblin
+  1 @goblin
+
+kill dragon
+  1 scale                           # This is sure to drop.
+  1 copper x100-250
+  3 @chest
+  1 @gem x2 in crypt at 20+

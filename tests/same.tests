@@ -140,7 +140,8 @@ test "random games get the plain version's answers" (seed: Int) {
 
 // These checksums are of images that the first release compiled.
 test "the plain version writes the first format exactly" {
-  sources = [copy demo_world, random_game(1), random_game(2), random_game(3)]
+  demo_tables = demo_world.cut_text("\nkill ").0
+  sources = [copy demo_tables, random_game(1), random_game(2), random_game(3)]
   expect sources.map(source => crc.crc32(0, PlainGame(source).first_format()))
     == [2212483361, 1865627298, 3298718033, 1339954932]
 }

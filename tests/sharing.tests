@@ -1,7 +1,7 @@
 // Bytes that tables share, and an image that tasks share.
 
 import cores
-import loot { Coins, Image }
+import loot { Bag, Coins, Image }
 import random
 import ./games { random_game }
 
@@ -66,4 +66,17 @@ test "tasks that share an image get the answers that each would get alone" {
   seeds = [1, 2, 3]
   alone = seeds.map(seed => play(image, seed))
   simulate(only: [], () => { expect cores.map(seeds, seed => play(image, seed)) == alone })
+}
+
+fn slay(image: Image, seed: Int) -> List<Text> {
+  var coins = Coins(random.new(seed)), bag = Bag()
+  image.kill("dragon", "crypt", 45).draw(edit coins, edit bag)
+  bag.stacks().map(stack => "{stack}: {image.kill_sources(stack.item)[0]}")
+}
+
+test "tasks that share an image get the kills that each would get alone" {
+  image = Image.open(loot.compile(demo_world))
+  seeds = [1, 2, 3]
+  alone = seeds.map(seed => slay(image, seed))
+  simulate(only: [], () => { expect cores.map(seeds, seed => slay(image, seed)) == alone })
 }
