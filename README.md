@@ -1,5 +1,5 @@
 # loot
-Compiles nested treasure tables into a packed image of Knuth-Yao trees. A game server draws straight from the image, with exact odds and as few random bits as one draw can take: on average, under two more than the table's entropy. Designers can ask the same image for an item's true chance, and for the best places to find it.
+Compiles nested treasure tables into a packed image of Knuth-Yao trees. A game server draws straight from the image, with exact odds and as few random bits as one draw can take: on average, under two more than the table's entropy. Designers can ask the same image for an item's true chance, and for the best places to find it. An image can hold whole kills too, with sure drops, several rolls and stacks.
 
 Add it with `stet add PATH games/loot`, where PATH is this folder.
 
@@ -20,6 +20,11 @@ const tables = """
     3 copper
     1 @gem
     2 @gem in crypt
+
+  kill chief
+    1 banner
+    1 copper x100-250
+    3 @goblin
   """
 
 fn main() {
@@ -32,6 +37,14 @@ fn main() {
 
   Console.print("{goblin.chance("diamond")}")
   for source in image.sources("diamond") { Console.print("{source}") }
+
+  var bag = loot.Bag()  // Make this once too, and then no kill allocates memory.
+  chief = image.kill("chief", "crypt", 35)
+  chief.draw(edit coins, edit bag)
+  for stack in bag.stacks() { Console.print("looted {stack.count} {stack.item}") }
+
+  Console.print("{chief.payout("copper").mean.to_float()}")
+  for source in image.kill_sources("diamond") { Console.print("{source}") }
 }
 ```
 ```text
@@ -39,11 +52,17 @@ dropped copper
 1/40
 1/40 from goblin in crypt at 30-60
 1/100 from goblin in meadow at 30-60
+looted 1 banner
+looted 208 copper
+looted 1 garnet
+175.75
+4681/64000 (mean 3/40) from chief in crypt at 30-60
+29701/1000000 (mean 3/100) from chief in meadow at 30-60
 ```
 demo/ has a larger world to start from. Build it with `stet build demo/main.stet -o tmp/demo`, and run `tmp/demo`.
 
 ## Writing tables
-The text begins with the world's `regions` and `levels`. Each `table` then has rows, and a roll picks one of them in proportion to its weight. A `helper` is a table that's only there for others to include, so it isn't in the image or among an item's sources. Names are single words, so write `Iron_Sword` for one of two words. `#` starts a comment, and indentation doesn't matter.
+The text begins with the world's `regions` and `levels`. Each `table` then has rows, and a roll picks one of them in proportion to its weight. A `helper` is a table that's only there for other tables and kills to roll on, so it isn't listed, drawn directly or among an item's sources. Names are single words, so write `Iron_Sword` for one of two words. `#` starts a comment, and indentation doesn't matter.
 
 | Row | Meaning |
 |-|-|
@@ -53,6 +72,23 @@ The text begins with the world's `regions` and `levels`. Each `table` then has r
 | `1 opal in fen crypt` | Only in those regions |
 | `1 opal at 10-20` | Only at those levels. `at 10` and `at 10+` work too, and `in` can go with `at` |
 | `5+2/level sword at 10+` | A weight of 5 at the row's first level, and 2 more at each one after it. `39-1/level` falls |
+
+### Kills
+A `kill` is all that one monster gives, and may stand wherever a table may. It may share a table's name, but not another kill's. Every row of it that applies happens, so a row starts with a number of rolls, and not a weight.
+
+| Row | Meaning |
+|-|-|
+| `1 scale` | A sure item |
+| `3 @hoard` | Three independent rolls on a table or a helper. `@` never means a kill |
+| `2 arrow x5` | Two stacks of five |
+| `1 copper x100-250` | A stack of any of those sizes, all equally likely |
+| `1 @gem x2 in crypt at 20+` | Two of whatever the roll gives. The size comes before `in` and `at` |
+
+Rolls are plain whole numbers, and may be 0. A kill's rows add up to 1,000 rolls at most, even if they never apply together. Sizes run from 1 to 1,000,000,000. A kill's row can't name `nothing`, and a table's row takes no size.
+
+Rolls are made in the order written, and stacks are never merged. Each roll is an ordinary draw on its table, and then, unless that gave nothing, a draw of the size. That spends the same flips, for the same result, as a table of those sizes with equal weights, smallest first. A sure item or a fixed size spends none.
+
+Adding kills changes no table's chances, sources or seeded drops. Items that only kills name come after the others, in the order first written.
 
 ### Invisible characters
 A row that's pasted from a wiki, a chat or a spreadsheet can hold invisible characters that would change its meaning. So these are refused:
@@ -78,9 +114,16 @@ To get under the limit, give those pools the same total weight, such as 1,000, b
 | `drops.chance(item)` | A `Chance`, with a `numerator` and `denominator` in lowest terms, and `to_float()` |
 | `drops.chances()` | All that can drop there, likeliest first |
 | `image.sources(item)` | Each table, region and run of levels where the item drops, best first |
-| `image.tables()`, `regions()`, `items()`, `levels()` | What the image has. Asking about anything else fails with `Unknown` |
+| `image.kill(kill, region, level)` | The `Kill` there, which borrows the image |
+| `kill.draw(edit coins, edit bag)` | It empties the `Bag`, and rolls into it. `bag.stacks()` then has each `item` and `count`, in the order rolled |
+| `kill.payout(item)` | A `Payout`: the item's `chance` of dropping at all, and its `mean` count per kill. For "nothing", those are the chance of no stack at all, and 0 |
+| `kill.payouts()` | Each `item` that has a chance there, with its `payout` |
+| `image.kill_sources(item)` | Each kill, region and longest run of levels over which the item has a chance and the same `payout` |
+| `image.tables()`, `kills()`, `regions()`, `items()`, `levels()` | What the image has. Asking about anything else fails with `Unknown` |
 
-An Image never changes, so tasks can share one, each with its own `Coins`. `coins.flips` counts the bits that have been used. A seeded generator suits replays and tests. Where players mustn't be able to predict drops, use `loot.Coins(SecureBits {})`, with:
+Both of a payout's figures are a `Fraction` of any size, whose `numerator` and `denominator` are `big.Nat`s in lowest terms. `to_float()` gives the nearest float, which is 0 for a chance below about 10^-324. The two lists of payouts go by higher chance, and then by higher mean. Further ties go by the image's order of items, or by kill, region and level.
+
+An Image never changes, so tasks can share one, each with its own `Coins` and `Bag`. `coins.flips` counts the bits that have been used. A seeded generator suits replays and tests. Where players mustn't be able to predict drops, use `loot.Coins(SecureBits {})`, with:
 ```stet
 type SecureBits {}
 
@@ -92,7 +135,7 @@ SecureBits is loot.Generator {
 ## The image
 An item has a leaf at each depth where its chance has a binary 1, so a tree is stored as a row of bits for each depth. Only its top is stored that way for draws, 20 depths for 100 items, and nearly every draw ends there. The rare one that goes below carries on by long division, so nothing is rounded. That needs the exact numerators, as a reported chance does. They come from further rows, or where it's smaller, from a recipe of a few bytes that weighs the flat odds of nested tables. Tables with the same odds share one tree, even if their items differ.
 
-The first few leaves that all of a table's trees have in common are also kept together, so that a draw of "nothing" or gold seldom waits for memory. src/layout.stet describes the bytes. The format allows levels from 0 to 65,535, and about 4 GiB in all, since each piece has to start within that. `compile` writes version 2 of it. Images in version 1 still open, and give the same drops from the same seed, but compiling them again makes a large game's draws faster.
+The first few leaves that all of a table's trees have in common are also kept together, so that a draw of "nothing" or gold seldom waits for memory. src/layout.stet describes the bytes. The format allows levels from 0 to 65,535, and about 4 GiB in all, since each piece has to start within that. `compile` writes version 2 of it, or version 3 if there are kills, which earlier releases can't open. A kill takes its name and about ten bytes a row, and shares the trees of the tables that it rolls on. Images in version 1 still open, have no kills, and give the same drops from the same seed, but compiling them again makes a large game's draws faster.
 
 ## Speed
 `compile`, `open` and `sources` use all the cores that are free, and their answers don't depend on how many there are. These times are from four cores of a shared Intel Xeon, and vary with its load.
@@ -103,9 +146,11 @@ bench/game.stet has 3,000 tables of about 100 outcomes each, 24 regions and 80 l
 |-|-|
 | Compile the game | 0.2 to 0.3 s, or 0.7 s on one core |
 | Open its image | 0.1 s, or 0.3 s on one core |
-| 20 million kills, each of which finds a place by name and draws one to five times | 2.3 to 4.6 s |
+| Find a table's place by name and draw one to five times, 20 million times over | 2.3 to 4.6 s |
 | 100,000 single chances | 0.04 to 0.12 s |
 | Rank the sources of 100 items | 0.1 s |
+
+test/kills.stet gives each of those tables a kill, with five rolls on it and a sure stack. The image grows by about 0.1%, a kill takes about 0.4 µs to find and draw, and ranking one item's sources among kills takes up to 0.3 s. `kill_sources` reads the places on one core, so with ten such rows in each kill, an item that every table has takes about 4 s. A chance can have 63,000 bits, and one that comes from 1,000 different tables takes about 10 ms. Nothing limits the memory of a list of payouts, at up to about 32 KB for each different one.
 
 Besides the image, `compile` keeps about 16 bytes for each item of a helper or nested table, and 4 for each row of a table, at every place where their odds differ. Nothing limits those, so 80,000 rows whose odds change at each of 65,535 levels run out of memory before they can be refused. And tables that reach the same odds by different weights are mixed and compared on one core.
 
@@ -132,7 +177,7 @@ These are about the code that runs. Unless they say otherwise, they hold for cal
 - A tree's further rows go deep enough to recover every chance exactly.
 - A recipe gives back every chance exactly too, if its terms name the right parts, and the parts read back as the odds that were written. Both suppose that `open` accepts those bytes.
 
-**Any image that `open` accepts,** in either format, and even if it was forged
+**Any image that `open` accepts,** in any version, and even if it was forged
 - `drops` finds the odds that the image's schedules have for the table, region and level that were asked for. It fails just when one of those is unknown.
 - Those odds add up to 1.
 - A draw gives the item at the leaf that its flips reach in the endless Knuth-Yao tree of those odds, whether it ends in a crown, in a top or below it. It spends just the flips on the way there.
@@ -142,23 +187,35 @@ These are about the code that runs. Unless they say otherwise, they hold for cal
 - `drops`, `chance` and `chances` never panic. Nor does `draw`, apart from the step that spends flips, which is only tested. That calls the generator, and can count 2^64 flips.
 - A draw doesn't allocate, unless its generator does.
 
-src/mean.stet defines the mean, and src/ideal.stet the tree. The claims share a few small readers with the code, such as those that find a label or a row in the bytes, so they take the format from those. Draws are proved with `random.Rng` as their generator. Lemmas are in src/proofs/.
+**The kills of any such image**
+- `kill` finds the rows that the image has under that name. It fails just when the kill, region or level is unknown, and never panics.
+- `payout` gives exactly the chance and mean that the rows which apply there imply, if each roll is independent and has the chances of its table's tree.
+- `payouts` has each item that has a chance, once, with those figures, and has no other. `kill_sources` has the same for each place.
+- Payouts are compared exactly, by chance and then by mean. That the sort put both lists in that order is checked on every call. Ties are in order of item, or of kill, region and level.
+- A draw of a size gives the leaf that its flips reach in the tree of equal chances, and spends just the flips on the way there.
+- After a kill's `draw`, each stack in the bag has an item and a size that some row which applies there can give. That every roll is made, in order, is only tested.
+- A kill's `draw` never panics or allocates, with the same exceptions as a table's.
+
+src/mean.stet defines the mean of a table's rows, src/trials.stet a kill's figures, and src/ideal.stet the tree. The claims share a few small readers with the code, such as those that find a label or a row in the bytes, so they take the format from those. Draws are proved with `random.Rng` as their generator. Lemmas are in src/proofs/.
 
 A program that imports the package can prove all this again by `stet prove deps`. But a `claim never panics` of its own, on a function that calls `drops` and `chance`, isn't proved from it.
 
 ## What's checked at run time
-- `open` checks all that the proofs above rely on: the schedules, the labels, that each table's chances add up to 1, and that each top and crown has just those chances' leaves.
+- `open` checks all that the proofs above rely on: the schedules, the labels, that each table's chances add up to 1, and that each top and crown has just those chances' leaves. For kills, it checks each row's rolls, target, sizes, regions and levels.
+- `payouts` and `kill_sources` check that each payout they've sorted is no better than the one before it. They and `payout` check that each common factor divides exactly.
 - `compile` checks that each table comes after those that it includes, that a nested table's chances add up to 1, and that a factor of a number over 64 bits divides it exactly.
 
 ## What's only tested
 - Reading the text's words, and putting the image together: numbering recipes and parts, and writing trees, labels and schedules where they belong. Random worlds are compared with a plain model that uses fractions of any size, from their text to every series of flips.
 - That `compile` accepts what it should, both kinds of refusal by name, and that `open` accepts what `compile` wrote.
 - That the tuned code agrees with the plain version in tests/plain.tests, on every draw, chance, source and refusal that's tried. That covers the order of `chances`, and that a source's run of levels is as long as it can be.
+- That kills are read and stored as written, that a kill's stacks and flips are those of its rolls in order, that its figures are in lowest terms, and that its sources' runs are as long as they can be. Random kills are compared with a plain model for those.
+- That adding kills changes no table's answers, and that a figure's float is right.
 - That images from earlier releases still open and give the same drops. test/game.sh checks the large game against its answers from before the tuning.
 - That `Coins` hands out each of its generator's bits once and in order.
 - That the same odds share their bytes, however many tables have them and however they're written.
 - That a program which imports the package can be proved, as it must be for a release.
 - That copied tables and refusals take no undue time.
-- That accidental damage is refused, and that `open` and `sources` don't panic on a forged image.
+- That accidental damage is refused, and that `open`, `sources` and a designer's questions about kills don't panic on a forged image.
 
 `compile` isn't proved never to panic. The gate doesn't run slow/, which has the refusal of trees over 4 GiB, and an importer of each call. Images of just about 4 GiB have been compiled, opened and searched only by hand.

@@ -7,4 +7,9 @@ exec test/importer.sh \
   'image.drops("t", "r", 1).draw(edit coins)' \
   'image.drops("t", "r", 1).chance("gem").to_float()' \
   'image.drops("t", "r", 1).chances()' \
-  'image.sources("gem")'
+  'image.sources("gem")' \
+  'image.kills()' \
+  'image.kill("k", "r", 1).draw(edit coins, edit bag)' \
+  'image.kill("k", "r", 1).payout("gem").chance.to_float()' \
+  'image.kill("k", "r", 1).payouts()' \
+  'image.kill_sources("gem")'

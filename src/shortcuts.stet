@@ -150,7 +150,7 @@ fn Block.with_marks(self, offset: Int, has_new_tree: Bool, has_new_labels: Bool)
   }
 }
 
-// What a kill needs to know about its table. It's kept with the table's name, so that one wait for
+// What a draw needs to know about its table. It's kept with the table's name, so that one wait for
 // memory brings both.
 pub data Card {
   table_id: u32 = 0,

@@ -25,6 +25,7 @@ for call in "$@"; do
     echo 'fn main() {'
     case $call in image*) echo '  image = loot.Image.open(Random.bytes(99))' ;; esac
     case $call in *coins*) echo '  var coins = loot.Coins(SecureBits {})' ;; esac
+    case $call in *bag*) echo '  var bag = loot.Bag()' ;; esac
     echo "  _ = $call"
     echo '}'
   } > src/main.stet
