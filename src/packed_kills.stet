@@ -114,7 +114,7 @@ fn Header.read_row(self, edit input: Cursor, rolls_left: Int) -> KillRow? {
   }
 }
 
-// Says whether a kill can roll on this.
+// Says whether a kill can roll on this. A draw keeps its table's number in 32 bits.
 pub fn Header.has_target(self, target: Target) -> Bool {
   match target {
     :outcome(outcome) => outcome != nothing and outcome < @outcomes.size
