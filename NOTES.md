@@ -15,6 +15,8 @@ None.
 9. Text with an invisible character where README.md rules it out is refused, by the first one's line and code, before any other problem. No other text is refused for that reason.
 10. A kill drops each item with exactly the chance and mean count that its rows imply. Those are what a designer is told, and its sources are complete and ranked by them exactly.
 11. Adding kills anywhere among the tables changes no table's chances, sources or seeded drops.
+12. The server is never handed a stack of 0.
+13. Every size in a range is exactly as likely as the others, and that includes 0.
 
 ## Other rules
 - A table's rows that name the same item or table add up. A row for one region doesn't replace a general one.
@@ -34,5 +36,6 @@ None.
 - Sources that tie are in the order that their tables were written, then by region, and then by level. Items that tie are in the order that they were first written, after "nothing".
 - An item that only kills name is known to tables too, where it has a chance of 0 and no sources. So is one whose only row has 0 rolls.
 - A size is only the word just after a kill's target. So `1 x5` drops an item called x5, and `1 gold in crypt x5` is accepted if there's a region called x5.
+- A roll whose size is 0 isn't a drop. So `1 bone x0-2` gives bone a chance of 2/3 and a mean of 1, and "nothing" a chance of 1/3.
 - A helper takes room in the image as a table does, once, if a kill has at least one roll on it.
 - A whole number prints as a fraction, as in `1/1 (mean 175/1)`, which is how a sure chance from a table prints.
