@@ -263,3 +263,27 @@ test "kills are ranked even where their chances differ by under 2^-180" {
   expect image.kill_sources("relic").map(source => source.kill_name)
     == ["better", "better", "worse", "worse"]
 }
+
+// The size and the checksum are from the first release that had kills.
+test "README.md's first example keeps its bytes and its answers" {
+  bytes = compiled(
+    tables.cut_text("table hoard").0 + "kill chief / 1 banner / 1 copper x100-250 / 3 @goblin"
+  )
+  expect bytes.size == 462 and bytes.load_le64(bytes.size - 8) == 17521250406803672533
+
+  image = Image.open(bytes)
+  var coins = loot.Coins(random.new(7)), bag = Bag()
+  goblin = image.drops("goblin", "crypt", 35)
+  expect goblin.draw(edit coins) == "copper" and "{goblin.chance("diamond")}" == "1/40"
+  expect image.sources("diamond").map(source => "{source}")
+    == ["1/40 from goblin in crypt at 30-60", "1/100 from goblin in meadow at 30-60"]
+
+  chief = image.kill("chief", "crypt", 35)
+  chief.draw(edit coins, edit bag)
+  expect bag.stacks().map(stack => "{stack}") == ["1 banner", "208 copper", "1 garnet"]
+  expect chief.payout("copper").mean.to_float() == 175.75
+  expect image.kill_sources("diamond").map(source => "{source}") == [
+    "4681/64000 (mean 3/40) from chief in crypt at 30-60",
+    "29701/1000000 (mean 3/100) from chief in meadow at 30-60",
+  ]
+}
