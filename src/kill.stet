@@ -43,10 +43,12 @@ pub fn Bag.new() -> Bag {
   Bag { room: List.filled(max_rolls, Stack { item: "", count: 0 }) }
 }
 
-// These are in the order rolled, and are never merged.
+// These are in the order rolled, and are never merged. None has a count of 0.
 pub fn Bag.stacks(self) -> [Stack] { @room[..@filled] }
 
+// A size of 0 gives no stack.
 inline fn Bag.add(edit self, take stack: Stack) {
+  if stack.count == 0 { return }
   @room[@filled] = stack
   @filled += 1
 }

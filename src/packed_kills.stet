@@ -100,7 +100,8 @@ fn Header.read_row(self, edit input: Cursor, rolls_left: Int) -> KillRow? {
 
   (least, most) = (try StackSize.of(input.varint_size()), try StackSize.of(input.varint_size()))
   (first, last) = (input.varint_size(), input.varint_size())
-  if least > most or not @levels.first <= first <= last <= @levels.last { return none }
+  if least > most or most == 0 { return none }
+  if not @levels.first <= first <= last <= @levels.last { return none }
 
   var regions = List<Size>()
   for _ in 0..input.varint_size() { regions.push(input.varint_size()) }

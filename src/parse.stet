@@ -163,8 +163,9 @@ fn parse_kill_row(world: World, line: Line, rolls_left: Int, edit items: Set<Tex
 
   var sizes = StackSizes { first: 1, last: 1 }, places_start = 2
   if line.words.get(2) is some(word) and word.strip_prefix("x") is some(range) {
-    sizes = parse_sizes(range)
-      else fail line.refusal("'{word}' isn't a size, such as x5 or x5-9, within 1-1000000000")
+    sizes = parse_sizes(range) else fail line.refusal(
+      "'{word}' isn't a size, such as x5, x5-9 or x0-2, that ends within 1-1000000000"
+    )
     places_start = 3
   }
 
@@ -243,12 +244,12 @@ fn parse_levels(word: Str) -> Levels? {
   if first <= last { Levels { first, last } } else { none }
 }
 
-// Reads "5" or "100-250".
+// Reads "5", "100-250" or "0-2".
 fn parse_sizes(word: Str) -> StackSizes? {
   (first_word, last_word) = word.cut('-')
   first = try StackSize.of(try first_word.parse_digits(10))
   last = try StackSize.of(try (last_word else first_word).parse_digits(10))
-  if first <= last { StackSizes { first, last } } else { none }
+  if first <= last and last > 0 { StackSizes { first, last } } else { none }
 }
 
 // Reads "5", "5+2/level" or "5-2/level", as a weight and its step.

@@ -160,13 +160,21 @@ test "each kill has up to 1,000 rolls, even if they never apply together" {
     == "no problem"
 }
 
-test "sizes run from 1 to a billion, smallest first" {
-  size = each("x0", "x0-2", "x5-2", "x1000000001", "x1-1000000001", "x", "x5-", "x-5", "x+5", "x5+")
+test "sizes end from 1 to a billion, smallest first" {
+  size = each("x0", "x5-2", "x1000000001", "x1-1000000001", "x", "x5-", "x-5", "x+5", "x5+")
   expect problem_in_kill("1 gold {size}").starts_with("line 4: '{size}' isn't a size")
+}
+
+test "sizes may start at 0, but not end there" {
+  expect problem_in_kill("1 gold x0-1\n1 @h x0-1000000000\nhelper h") == "no problem"
+  size = each("x0", "x0-0", "x2-0", "x-1-2", "x0-1000000001", "x0-")
+  expect problem_in_kill("{each(1, 0)} gold {size}")
+    == "line 4: '{size}' isn't a size, such as x5, x5-9 or x0-2, that ends within 1-1000000000"
 }
 
 test "a table's row takes no size, even after a kill" {
   expect problem_in("{header}table imp\n1 gold x5") == "line 4: didn't expect 'x5' here"
+  expect problem_in("{header}table imp\n1 gold x0-2") == "line 4: didn't expect 'x0-2' here"
   expect problem_in_kill("table imp\n1 gold x5") == "line 5: didn't expect 'x5' here"
 }
 

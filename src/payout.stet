@@ -23,7 +23,7 @@ internal spec fn Payout.is_for(self, all: [Trial], outcome: Int) -> Bool {
     and @mean.ratio().equals(trials.mean_of(all, outcome))
 }
 
-// A row in one place, with each roll's chance of a hit (see trials.stet).
+// A row in one place, with each roll's chance of picking the item (see trials.stet).
 pub data Attempt { rolls: Rolls, sizes: StackSizes, chance: Chance }
 
 pub spec fn Attempt.trial(self) -> Trial {
@@ -61,12 +61,12 @@ fn chance_of_no_hit(attempts: [Attempt]) -> Fraction {
   for index, attempt in attempts {
     invariant product.ratio().equals(trials.no_hit(all[..index]))
 
-    miss = Fraction.of(attempt.chance).complement()
+    miss = attempt.hit().complement()
     own = miss.power(attempt.rolls)
     spec earlier = product.ratio()
     product = product.times(own)
     proof {
-      trials.same_power(miss.ratio(), all[index].chance.opposite(), attempt.rolls)
+      trials.same_power(miss.ratio(), all[index].hit().opposite(), attempt.rolls)
       trials.same_product(
         product.ratio(),
         earlier,
@@ -78,6 +78,15 @@ fn chance_of_no_hit(attempts: [Attempt]) -> Fraction {
   }
 
   product
+}
+
+// Returns one roll's chance of giving a stack, which may not fit in a Chance.
+fn Attempt.hit(self) -> Fraction {
+  claim result.ratio().equals(@trial().hit())
+
+  picked = Fraction.of(@chance)
+  if @sizes.first > 0 { return picked }
+  picked.times(Fraction.of(Chance(@sizes.last, @sizes.last + 1)))
 }
 
 fn mean_count(attempts: [Attempt]) -> Fraction {

@@ -6,8 +6,8 @@ import big { power }
 import ./odds { nothing }
 import ./world { StackSizes }
 
-// A row in one place. Each of its rolls has this chance of a hit, which is a stack of the item in
-// question, or where "nothing" is in question, any stack.
+// A row in one place. Each of its rolls has this chance of picking the item in question, or where
+// "nothing" is in question, any item.
 pub spec data Trial { rolls: Int, sizes: StackSizes, chance: Ratio }
 
 pub spec fn chance_of(trials: [Trial], outcome: Int) -> Ratio {
@@ -24,7 +24,13 @@ pub spec fn no_hit(trials: [Trial]) -> Ratio {
   no_hit(trials[..trials.size - 1]).times(last.no_hit())
 }
 
-pub spec fn Trial.no_hit(self) -> Ratio { @chance.opposite().to_power(@rolls) }
+pub spec fn Trial.no_hit(self) -> Ratio { @hit().opposite().to_power(@rolls) }
+
+// A roll hits, and gives a stack, if it picks the item and then one of the sizes from 1 up.
+pub spec fn Trial.hit(self) -> Ratio {
+  (first, last) = (@sizes.first, @sizes.last)
+  @chance.times(Ratio { top: last - max(first, 1) + 1, bottom: last - first + 1 })
+}
 
 pub spec fn mean_count(trials: [Trial]) -> Ratio {
   last = trials.last() else return Ratio { top: 0, bottom: 1 }

@@ -51,10 +51,10 @@ pub data Table { is_helper: Bool, rows: List<Row> = [] }
 pub const max_rolls = 1000
 
 pub type Rolls = Int where 0 <= it <= max_rolls
-pub type StackSize = Int where 1 <= it <= 1_000_000_000
+pub type StackSize = Int where 0 <= it <= 1_000_000_000
 
-// Both ends are included.
-pub data StackSizes { first: StackSize, last: StackSize } where first <= last
+// Both ends are included. A size of 0 gives no stack.
+pub data StackSizes { first: StackSize, last: StackSize } where first <= last and last > 0
 
 pub data KillRow {
   rolls: Rolls,

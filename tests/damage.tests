@@ -202,8 +202,7 @@ test "a forged kill is refused at the row that breaks a rule" {
     (30, 0, 29),     // The target is nothing,
     (30, 4, 29),     // or an item that isn't there,
     (30, 3, 29),     // or a table that isn't.
-    (31, 0, 29),     // The sizes start at 0,
-    (31, 4, 29),     // or are backward,
+    (31, 4, 29),     // The sizes are backward,
     (45, 0x81, 37),  // or end at a billion and one.
     (33, 0, 29),     // The levels start too low,
     (33, 6, 29),     // or are backward,
@@ -215,4 +214,12 @@ test "a forged kill is refused at the row that breaks a rule" {
   var forged = copy bytes[..bytes.size - 8]
   forged[at] = u8(value)
   expect Image.open(with_checksum(forged)) fails :malformed(offset) and offset == refused_at
+}
+
+test "a forged kill whose only size is 0 is refused" {
+  bytes = loot.compile("regions r\nlevels 1-9\nkill k\n1 gem x0-3")
+  expect bytes[31..33] == [0, 3]
+  var forged = copy bytes[..bytes.size - 8]
+  forged[32] = 0
+  expect Image.open(with_checksum(forged)) fails :malformed(29)
 }

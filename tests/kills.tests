@@ -33,7 +33,7 @@ const kills = """
 // A " / " separates lines.
 fn compiled(text: Str) -> List<u8> { loot.compile(header + text.replace(" / ", "\n")) }
 
-fn opened(text: Str) -> Image { Image.open(compiled(text)) }
+pub fn opened(text: Str) -> Image { Image.open(compiled(text)) }
 
 fn lair() -> Image { opened("{tables}\n{kills}") }
 
@@ -138,7 +138,7 @@ test "a bag holds the largest kill, and keeps nothing for the next" {
   expect bag.stacks() == [loot.Stack { item: "bone", count: 1 }]
 }
 
-fn listed(text: Str, kill_name: Str, region: Str) -> List<Text> {
+pub fn listed(text: Str, kill_name: Str, region: Str) -> List<Text> {
   image = opened(text)
   image.kill(kill_name, region, 35).payouts().map(row => "{row.item} {row.payout}")
 }
@@ -201,7 +201,7 @@ test "a figure is a float too, even if its numbers are too large for one" {
   expect "{tiny.payout.chance}" == "1/1{"0".repeat(1000)}" and tiny.payout.chance.to_float() == 0.0
 }
 
-fn sources_of(item: Str, text: Str) -> List<Text> {
+pub fn sources_of(item: Str, text: Str) -> List<Text> {
   image = opened(text)
   image.kill_sources(item).map(source => "{source}")
 }

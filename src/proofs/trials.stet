@@ -35,7 +35,7 @@ pub proof fn alike_trials_agree(a: [Trial], b: [Trial]) {
   if a.size > 0 {
     end = a.size - 1
     alike_trials_agree(a[..end], b[..end])
-    same_power(a[end].chance.opposite(), b[end].chance.opposite(), a[end].rolls)
+    same_power(a[end].hit().opposite(), b[end].hit().opposite(), a[end].rolls)
     same_product(no_hit(a), no_hit(a[..end]), a[end].no_hit(), no_hit(b[..end]), b[end].no_hit())
     same_sum(
       mean_count(a),
