@@ -9,7 +9,8 @@ import ./large { ensure }
 fn main() {
   large_game(_ => "gold")
   large_game(monster => "trophy{monster}")
-  close_chances()
+  close_chances("x1")
+  close_chances("x0-1000000000")
 }
 
 fn within_ten_seconds<T, E>(job: Str, work: fn() -> T fails E) -> T fails E {
@@ -44,8 +45,8 @@ fn large_game(sure_item: fn(Int) -> Text) {
   ensure((sum / 100_000 - 500_000_000).abs() < 4_000_000, "a billion sizes are drawn evenly")
 }
 
-// These chances have 62,000 bits, and are all very near 0 or very near 1.
-fn close_chances() {
+// These chances have 62,000 bits or more, and are all very near 0 or very near 1.
+fn close_chances(sizes: Str) {
   image = Image.open(loot.compile("""
     regions r
     levels 1-3000
@@ -53,9 +54,9 @@ fn close_chances() {
       1+1/level nothing
       4611686018427387904 relic
     kill first
-      999 @vault
+      999 @vault {sizes}
     kill second
-      1000 @vault
+      1000 @vault {sizes}
     """))
 
   for (item, best) in [("relic", "second at 1"), ("nothing", "first at 3000")] {

@@ -36,6 +36,7 @@ const with_kills = """
     1 w x2-4
     3 @t in b at 2
     2 @u x7
+    2 v x0-1
   kill l
   table t
     2 nothing

@@ -115,7 +115,8 @@ fn Trial.plain_stacks(
     if item == "nothing" { continue }
     total = roll.most - roll.least + 1
     shares = List.filled_by(total, step => Share { outcome: u32(roll.least + step), ways: 1 })
-    stacks.push("{plain.draw(Odds { total, shares }, edit flips)} {item}")
+    size = plain.draw(Odds { total, shares }, edit flips)
+    if size > 0 { stacks.push("{size} {item}") }
   }
 
   stacks

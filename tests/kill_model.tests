@@ -27,7 +27,7 @@ pub fn Setting.random_kills(self, edit rng: Rng) -> Map<Text, List<Line>> {
 }
 
 fn Setting.random_line(self, edit rng: Rng) -> Line {
-  least = if rng.below(10) == 0 { 999_999_996 } else { 1 + rng.below(2) }
+  least = if rng.below(10) == 0 { 999_999_996 } else { rng.below(3) }
   var first = @first_level, last = @last_level
   if rng.below(3) == 0 { first += rng.below(last - first + 1) }
   if rng.below(3) == 0 { last -= rng.below(last - first + 1) }
@@ -35,7 +35,7 @@ fn Setting.random_line(self, edit rng: Rng) -> Line {
     rolls: rng.below(4),
     target: @targets[rng.below(@targets.size)],
     least,
-    most: least + rng.below(2) * rng.below(5),
+    most: max(least, 1) + rng.below(2) * rng.below(5),
     regions: @regions.filter(_ => rng.below(4) == 0),
     first,
     last,
@@ -91,11 +91,17 @@ pub fn figures<E>(rolls: [Line], item: Str, chance_in: fn(Str, Str) -> Ratio fai
       Ratio(Int(roll.target == item), 1)
     }
 
-    chance = chance.plus(chance.opposite().times(own))
-    always = always.times(own)
+    // A size of 0 gives nothing, whatever was rolled.
+    var given = Ratio(0, 1)
+    share = Ratio(1, roll.most - roll.least + 1)
     for size in roll.least..=roll.most {
+      given =
+        given.plus(share.times(if size == 0 { Ratio(Int(item == "nothing"), 1) } else { own }))
       mean = mean.plus(own.times(Ratio(size, roll.most - roll.least + 1)))
     }
+
+    chance = chance.plus(chance.opposite().times(given))
+    always = always.times(given)
   }
 
   if item == "nothing" {

@@ -104,9 +104,11 @@ test "a kill that names a table's items first doesn't change its drops" {
 }
 
 test "a size spends the same flips, for the same result, as a table of those sizes" {
+  first = each(0, 100)
   for count in List.filled_by(70, below => below + 1) + [151, 1023, 1024, 1025] {
-    rows = List.filled_by(count, above => "1 {100 + above}").join(" / ")
-    image = opened("kill k / 1 gold x100-{99 + count} / table sizes / {rows}")
+    last = max(first, 1) + count - 1
+    rows = List.filled_by(last - first + 1, above => "1 {first + above}").join(" / ")
+    image = opened("kill k / 1 gold x{first}-{last} / table sizes / {rows}")
     var rng = random.new(count), bag = Bag()
 
     // A run of ones leads down the tree's right edge.
@@ -114,7 +116,8 @@ test "a size spends the same flips, for the same result, as a table of those siz
       path = "1".repeat(ones) + rng.next().to_radix(2, 64)
       var coins = rigged(path), table_coins = rigged(path)
       image.kill("k", "crypt", 1).draw(edit coins, edit bag)
-      expect image.drops("sizes", "crypt", 1).draw(edit table_coins) == "{bag.stacks()[0].count}"
+      size = image.drops("sizes", "crypt", 1).draw(edit table_coins) else panic("no size")
+      expect bag.stacks().map(stack => "{stack.count}") == if size == "0" { [] } else { [size] }
       expect coins.flips == table_coins.flips
     }
   }
