@@ -59,6 +59,9 @@ pub fn Kill.draw<G: Generator>(self, edit coins: Coins<G>, edit bag: Bag) {
   claim never panics except [Coins.spend]
   claim never allocates
 
+  // The server is never handed a stack of 0.
+  claim every stack in bag.stacks() { stack.count > 0 }
+
   // No stack is left from an earlier kill, or has an item or a size that the rows here can't give.
   claim every stack in bag.stacks() {
     any row in @rows { row.applies(@region, @level) and @can_give(row, stack) }
@@ -88,7 +91,9 @@ fn Kill.draw_row<G: Generator>(self, row: KillRow, edit coins: Coins<G>, edit ba
   claim never panics except [Coins.spend]
   claim old bag.filled <= bag.filled <= old bag.filled + row.rolls
   claim every at in 0..old bag.filled { bag.room[at] == (old bag.room)[at] }
-  claim every at in old bag.filled..bag.filled { @can_give(row, bag.room[at]) }
+  claim every at in old bag.filled..bag.filled {
+    bag.room[at].count > 0 and @can_give(row, bag.room[at])
+  }
 
   match row.target {
     :outcome(outcome) => {

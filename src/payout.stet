@@ -84,9 +84,17 @@ fn chance_of_no_hit(attempts: [Attempt]) -> Fraction {
 fn Attempt.hit(self) -> Fraction {
   claim result.ratio().equals(@trial().hit())
 
+  // A size of 0 never lets an item pass for a sure drop, or for one that can't drop.
+  claim if @sizes.first == 0 { result.top() < result.bottom() }
+  claim if @chance.numerator > 0 { result.top() > 0 }
+
   picked = Fraction.of(@chance)
   if @sizes.first > 0 { return picked }
-  picked.times(Fraction.of(Chance(@sizes.last, @sizes.last + 1)))
+
+  above_zero = Fraction.of(Chance(@sizes.last, @sizes.last + 1))
+  hit = picked.times(above_zero)
+  proof product_is_below_one(hit.ratio(), picked.ratio(), above_zero.ratio())
+  hit
 }
 
 fn mean_count(attempts: [Attempt]) -> Fraction {

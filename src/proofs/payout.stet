@@ -21,6 +21,11 @@ pub proof fn attempts_give_the_payout(
   )
 }
 
+proof fn product_is_below_one(product: Ratio, a: Ratio, b: Ratio) {
+  require product.equals(a.times(b)), 0 <= a.top <= a.bottom, 0 <= b.top < b.bottom
+  claim product.top < product.bottom
+}
+
 proof fn rarer_is_smaller(a_rarity: Nat?, b_rarity: Nat?, a: Ratio, b: Ratio) {
   require is_rarity(a_rarity, a), is_rarity(b_rarity, b), a.bottom > 0, b.bottom > 0
   claim if a_rarity is some(low) and b_rarity is some(high) and low.value() < high.value() {
