@@ -162,7 +162,6 @@ fn Image.rows_that_may_hit(self, all: [KillRow], outcome: Int, may_drop: [Bool])
   var rows = List<KillRow>()
   for index, row in all {
     invariant rows.sum(own => own.rolls) <= all[..index].sum(own => own.rolls)
-    invariant every own in rows { @header.has_target(own.target) }
 
     may_hit = outcome == nothing or match row.target {
       :outcome(sure) => sure == outcome

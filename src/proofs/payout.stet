@@ -93,7 +93,6 @@ proof fn one_more_rank(
     other = payouts[order[done]]
     payouts_have_an_order(own, above, other)
     payouts_have_an_order(other, above, own)
-    payouts_have_an_order(above, other, own)
   }
 }
 

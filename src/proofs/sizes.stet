@@ -16,6 +16,8 @@ proof fn depth_has_all_or_none(sizes: StackSizes, depth: Int, width: Int, node: 
 
   last_digit(1 << depth, count)
   equal_digits_add_up(own.leaves(depth), Int(width >= count), count)
+
+  // Each smaller size has a leaf before this one, so a leaf's place is its size's.
   if 0 <= node < count {
     equal_digits_add_up(own.leaves(depth), Int(width >= count), node)
   }
