@@ -82,11 +82,12 @@ A `kill` is all that one monster gives, and may stand wherever a table may. It m
 | `3 @hoard` | Three independent rolls on a table or a helper. `@` never means a kill |
 | `2 arrow x5` | Two stacks of five |
 | `1 copper x100-250` | A stack of any of those sizes, all equally likely |
+| `1 bone x0-2` | No stack, one bone or two, all equally likely |
 | `1 @gem x2 in crypt at 20+` | Two of whatever the roll gives. The size comes before `in` and `at` |
 
-Rolls are plain whole numbers, and may be 0. A kill's rows add up to 1,000 rolls at most, even if they never apply together. Sizes run from 1 to 1,000,000,000. A kill's row can't name `nothing`, and a table's row takes no size.
+Rolls are plain whole numbers, and may be 0. A kill's rows add up to 1,000 rolls at most, even if they never apply together. Sizes run from 1 to 1,000,000,000, and a range may also start at 0. `x0` and `x0-0` are refused, so switch a row off by giving it 0 rolls. A kill's row can't name `nothing`, and a table's row takes no size.
 
-Rolls are made in the order written, and stacks are never merged. Each roll is an ordinary draw on its table, and then, unless that gave nothing, a draw of the size. That spends the same flips, for the same result, as a table of those sizes with equal weights, smallest first. A sure item or a fixed size spends none.
+Rolls are made in the order written, and stacks are never merged. Each roll is an ordinary draw on its table, and then, unless that gave nothing, a draw of the size. That spends the same flips, for the same result, as a table of those sizes with equal weights, smallest first. A sure item or a fixed size spends none. A size of 0 gives no stack and isn't drawn again, so it doesn't count as a drop in the chances that a designer is told.
 
 Adding kills changes no table's chances, sources or seeded drops. Items that only kills name come after the others, in the order first written.
 
@@ -135,7 +136,7 @@ SecureBits is loot.Generator {
 ## The image
 An item has a leaf at each depth where its chance has a binary 1, so a tree is stored as a row of bits for each depth. Only its top is stored that way for draws, 20 depths for 100 items, and nearly every draw ends there. The rare one that goes below carries on by long division, so nothing is rounded. That needs the exact numerators, as a reported chance does. They come from further rows, or where it's smaller, from a recipe of a few bytes that weighs the flat odds of nested tables. Tables with the same odds share one tree, even if their items differ.
 
-The first few leaves that all of a table's trees have in common are also kept together, so that a draw of "nothing" or gold seldom waits for memory. src/layout.stet describes the bytes. The format allows levels from 0 to 65,535, and about 4 GiB in all, since each piece has to start within that. `compile` writes version 2 of it, or version 3 if there are kills, which earlier releases can't open. A kill takes its name and about ten bytes a row, and shares the trees of the tables that it rolls on. Images in version 1 still open, have no kills, and give the same drops from the same seed, but compiling them again makes a large game's draws faster.
+The first few leaves that all of a table's trees have in common are also kept together, so that a draw of "nothing" or gold seldom waits for memory. src/layout.stet describes the bytes. The format allows levels from 0 to 65,535, and about 4 GiB in all, since each piece has to start within that. `compile` writes version 2 of it, or version 3 if there are kills, which earlier releases can't open. A release that has kills, but no sizes from 0, refuses an image with such a size as malformed, so update servers first. A kill takes its name and about ten bytes a row, and shares the trees of the tables that it rolls on. Images in version 1 still open, have no kills, and give the same drops from the same seed, but compiling them again makes a large game's draws faster.
 
 ## Speed
 `compile`, `open` and `sources` use all the cores that are free, and their answers don't depend on how many there are. These times are from four cores of a shared Intel Xeon, and vary with its load.
@@ -150,7 +151,7 @@ bench/game.stet has 3,000 tables of about 100 outcomes each, 24 regions and 80 l
 | 100,000 single chances | 0.04 to 0.12 s |
 | Rank the sources of 100 items | 0.1 s |
 
-test/kills.stet gives each of those tables a kill, with five rolls on it and a sure stack. The image grows by about 0.1%, a kill takes about 0.4 µs to find and draw, and ranking one item's sources among kills takes up to 0.3 s. `kill_sources` reads the places on one core, so with ten such rows in each kill, an item that every table has takes about 4 s. A chance can have 63,000 bits, and one that comes from 1,000 different tables takes about 10 ms. Nothing limits the memory of a list of payouts, at up to about 32 KB for each different one.
+test/kills.stet gives each of those tables a kill, with five rolls on it and a sure stack. The image grows by about 0.1%, a kill takes about 0.4 µs to find and draw, and ranking one item's sources among kills takes up to 0.3 s. `kill_sources` reads the places on one core, so with ten such rows in each kill, an item that every table has takes about 4 s. A chance can have 93,000 bits, and one that comes from 1,000 different tables takes 10 to 25 ms. Nothing limits the memory of a list of payouts, at up to about 48 KB for each different one.
 
 Besides the image, `compile` keeps about 16 bytes for each item of a helper or nested table, and 4 for each row of a table, at every place where their odds differ. Nothing limits those, so 80,000 rows whose odds change at each of 65,535 levels run out of memory before they can be refused. And tables that reach the same odds by different weights are mixed and compared on one core.
 
@@ -189,11 +190,11 @@ These are about the code that runs. Unless they say otherwise, they hold for cal
 
 **The kills of any such image**
 - `kill` finds the rows that the image has under that name. It fails just when the kill, region or level is unknown, and never panics.
-- `payout` gives exactly the chance and mean that the rows which apply there imply, if each roll is independent and has the chances of its table's tree.
+- `payout` gives exactly the chance and mean that the rows which apply there imply, if each roll is independent and has the chances of its table's tree, its sizes are equally likely, and a size of 0 gives no stack.
 - `payouts` has each item that has a chance, once, with those figures, and has no other. `kill_sources` has the same for each place.
 - Payouts are compared exactly, by chance and then by mean. That the sort put both lists in that order is checked on every call. Ties are in order of item, or of kill, region and level.
-- A draw of a size gives the leaf that its flips reach in the tree of equal chances, and spends just the flips on the way there.
-- After a kill's `draw`, each stack in the bag has an item and a size that some row which applies there can give. That every roll is made, in order, is only tested.
+- A draw of a size gives the leaf that its flips reach in the tree of equal chances, and spends just the flips on the way there. Where a range starts at 0, that's one of the tree's sizes.
+- After a kill's `draw`, no stack in the bag has a count of 0, and each has an item and a size that some row which applies there can give. That every roll is made, in order, is only tested.
 - A kill's `draw` never panics or allocates, with the same exceptions as a table's.
 
 src/mean.stet defines the mean of a table's rows, src/trials.stet a kill's figures, and src/ideal.stet the tree. The claims share a few small readers with the code, such as those that find a label or a row in the bytes, so they take the format from those. Draws are proved with `random.Rng` as their generator. Lemmas are in src/proofs/.

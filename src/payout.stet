@@ -176,7 +176,7 @@ pub spec fn are_ranks(ranks: [Size], payouts: [Payout]) -> Bool {
   }
 }
 
-// Sorting by exact products is slow, as a chance can have 63,000 bits. So this has the chances of a
+// Sorting by exact products is slow, as a chance can have 93,000 bits. So this has the chances of a
 // drop and of none, each as "one in N". It takes both to tell apart those near 0 and those near 1.
 type Estimate { payout: read Payout, drop_rarity: Nat?, miss_rarity: Nat? }
   claim is_rarity(@drop_rarity, @payout.chance.ratio())
