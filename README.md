@@ -166,23 +166,22 @@ bench/main.stet draws again and again from one table.
 With a cheap generator, a binary search of unpacked running totals is about two to three times as fast as those. It takes 64 bits for each draw, and more memory.
 
 ## What's proved
-These are about the code that runs. Unless they say otherwise, they hold for calls that return. No one proof goes from a table's text to its drops: those about compiling stop before the image is put together, and the rest start from whatever odds an image has.
+These are about the code that runs. Unless they say otherwise, they hold for calls that return. No one proof goes from the text to the drops. The main steps of compiling are proved one by one, and the other proofs start from whatever odds and kills an image has. So it's only tested that an image has the odds and kills that were written.
 
 **Compiling**
 - `compile` refuses any text that has an invisible character where it's ruled out, for the first such character and at its line, whatever else is wrong. The check that does so passes all other text, and never panics. How the character's code is written is only tested.
 - A row has no weight outside its regions and levels, and inside them has its starting weight plus its steps.
-- Regions and levels are only grouped where a table's rows and nested odds give the same mix, so no change in the odds is missed.
-- Each way of mixing rows gives each item exactly the weighted mean of its chances in them. That's the fast mixer, the plain way, and the way for numbers over 64 bits. The mean is 0 just when no row that has a weight can give the item.
-- Every helper and nested table is flattened to that mean of its rows, in every region and at every level.
+- When a table is divided into regions and runs of levels, no change in its rows or its nested tables is missed. Finding the tables and places that can then share one tree is only tested.
+- Mixing rows gives each item exactly the weighted mean of its chances in them, even if the numbers on the way are over 64 bits. The mean is 0 just when no row that has a weight can give the item.
+- The odds that a helper or nested table passes to other tables are that mean of its rows, in every region and at every level.
 - The leaves that are found for a tree are the binary digits of its chances.
-- A tree's further rows go deep enough to recover every chance exactly.
-- A recipe gives back every chance exactly too, if its terms name the right parts, and the parts read back as the odds that were written. Both suppose that `open` accepts those bytes.
+- Neither way of storing chances rounds them. A tree's further rows go deep enough to recover each one. So does a recipe, if it names the right nested odds and `open` accepts it.
 
 **Any image that `open` accepts,** in any version, and even if it was forged
-- `drops` finds the odds that the image's schedules have for the table, region and level that were asked for. It fails just when one of those is unknown.
+- `drops` finds the odds that the image has for the table, region and level that were asked for. It fails just when one of those is unknown.
 - Those odds add up to 1.
-- A draw gives the item at the leaf that its flips reach in the endless Knuth-Yao tree of those odds, whether it ends in a crown, in a top or below it. It spends just the flips on the way there.
-- Of all the series of n flips, for any n, the share that reaches an item in that tree is its chance, rounded down to a whole series.
+- A draw gives the item at the leaf that its flips reach in the endless Knuth-Yao tree of those odds, however deep that is. It spends just the flips on the way there.
+- Fair flips reach each item in that tree with exactly its chance: of all 2^n series of n flips, the number that reach it is its chance times 2^n, rounded down. That `Coins` hands out each of its generator's bits once, and in order, is only tested.
 - `chance` and `chances` report those same chances, in lowest terms. An item whose chance is 0 never drops.
 - `sources` has each place where the item has a chance, once, with that chance, and has no other. They're best first, and ties are in order of table, region and level.
 - `drops`, `chance` and `chances` never panic. Nor does `draw`, apart from the step that spends flips, which is only tested. That calls the generator, and can count 2^64 flips.
@@ -193,27 +192,26 @@ These are about the code that runs. Unless they say otherwise, they hold for cal
 - `payout` gives exactly the chance and mean that the rows which apply there imply, if each roll is independent and has the chances of its table's tree, its sizes are equally likely, and a size of 0 gives no stack.
 - `payouts` has each item that has a chance, once, with those figures, and has no other. `kill_sources` has the same for each place.
 - Payouts are compared exactly, by chance and then by mean. That the sort put both lists in that order is checked on every call. Ties are in order of item, or of kill, region and level.
-- A draw of a size gives the leaf that its flips reach in the tree of equal chances, and spends just the flips on the way there. Where a range starts at 0, that's one of the tree's sizes.
-- After a kill's `draw`, no stack in the bag has a count of 0, and each has an item and a size that some row which applies there can give. That every roll is made, in order, is only tested.
+- The step that picks a size follows a tree in which every size of the range is equally likely, including 0. It spends just the flips on the way to its leaf.
+- After a kill's `draw`, no stack in the bag has a count of 0, and each has an item and a size that some row which applies there can give. That a kill drops as often and as much as `payout` says is only tested. No proof says that it makes every roll, in order, and keeps the item and the size that each one picked.
 - A kill's `draw` never panics or allocates, with the same exceptions as a table's.
 
-src/mean.stet defines the mean of a table's rows, src/trials.stet a kill's figures, and src/ideal.stet the tree. The claims share a few small readers with the code, such as those that find a label or a row in the bytes, so they take the format from those. Draws are proved with `random.Rng` as their generator. Lemmas are in src/proofs/.
+src/mean.stet defines the mean of a table's rows, src/trials.stet a kill's figures, and src/ideal.stet the tree. The claims share a few small readers with the code, such as those that find a leaf's item or a kill's row in the bytes, so they take the format from those. Draws are proved with `random.Rng` as their generator. Lemmas are in src/proofs/.
 
 A program that imports the package can prove all this again by `stet prove deps`. But a `claim never panics` of its own, on a function that calls `drops` and `chance`, isn't proved from it.
 
 ## What's checked at run time
-- `open` checks all that the proofs above rely on: the schedules, the labels, that each table's chances add up to 1, and that each top and crown has just those chances' leaves. For kills, it checks each row's rolls, target, sizes, regions and levels.
+- `open` checks all that the proofs above rely on: that each table has odds in every region and at every level, that those name real items once each and add up to 1, and that the stored leaves are just those of the chances. For kills, it checks each row's rolls, target, sizes, regions and levels.
 - `payouts` and `kill_sources` check that each payout they've sorted is no better than the one before it. They and `payout` check that each common factor divides exactly.
 - `compile` checks that each table comes after those that it includes, that a nested table's chances add up to 1, and that a factor of a number over 64 bits divides it exactly.
 
 ## What's only tested
-- Reading the text's words, and putting the image together: numbering recipes and parts, and writing trees, labels and schedules where they belong. Random worlds are compared with a plain model that uses fractions of any size, from their text to every series of flips.
+- Reading the text's words, and putting the image together so that each table, region and level gets its own odds. Random worlds are compared with a plain model that uses fractions of any size, from their text to every series of flips.
 - That `compile` accepts what it should, both kinds of refusal by name, and that `open` accepts what `compile` wrote.
 - That the tuned code agrees with the plain version in tests/plain.tests, on every draw, chance, source and refusal that's tried. That covers the order of `chances`, and that a source's run of levels is as long as it can be.
 - That kills are read and stored as written, that a kill's stacks and flips are those of its rolls in order, that its figures are in lowest terms, and that its sources' runs are as long as they can be. Random kills are compared with a plain model for those.
 - That adding kills changes no table's answers, and that a figure's float is right.
 - That images from earlier releases still open and give the same drops. test/game.sh checks the large game against its answers from before the tuning.
-- That `Coins` hands out each of its generator's bits once and in order.
 - That the same odds share their bytes, however many tables have them and however they're written.
 - That a program which imports the package can be proved, as it must be for a release.
 - That copied tables and refusals take no undue time.
