@@ -1,5 +1,6 @@
 // Where a comment may start.
 
+import codec
 import loot { Image }
 
 const header = "regions meadow crypt\nlevels 1-60\n"
@@ -32,4 +33,33 @@ test "a comment starts a line or follows white space, and may hold more #s" {
   (start, space) = (each("", "\u{feff}#world\n"), each(" ", "\t", "\u{c}"))
   tables = "#loot\ntable t # boss#2\n3 nothing{space}#usual\n1 gem ## rare"
   expect answer_to("{start}{header}{tables}") == "nothing 3/4, gem 1/4"
+}
+
+const every_kind_of_line = """
+  regions meadow crypt
+  levels 1-60
+
+  helper rare
+    5+2/level gem at 10+
+  table t
+    6 nothing
+    12 @rare in meadow crypt at 1-20
+  kill chief
+    10 key x5-19 in crypt
+    2 @t
+  """
+
+fn compiled(source: Str) -> Text {
+  bytes = loot.compile(source) catch refusal { return "{refusal}" }
+  codec.hex(bytes)
+}
+
+test "a # anywhere in any line either is refused, or hides only whole words" {
+  (text, at) = (every_kind_of_line, each(0..=every_kind_of_line.size))
+  (before, after) = (text.first_bytes(at), text.last_bytes(text.size - at))
+  if before.bytes.last() is some(byte) and byte is not ' ' | '\n' {
+    expect answer_to("{before}#{after}") == "line {1 + before.count("\n")}: #"
+  } else {
+    expect compiled("{before}#{after}") == compiled("{before}\n{after.cut('\n').1 else ""}")
+  }
 }
