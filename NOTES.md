@@ -11,12 +11,13 @@ None.
 5. A table that includes itself, or whose fractions grow too large, is refused by name, and no other table is refused for those reasons.
 6. Tables with the same odds share their bits.
 7. A damaged image, or one with damaged kills, is refused when it's opened, and never crashes the server later.
-8. An image from an earlier release still opens and answers as before. The same tables and seed give the same drops in every version, except that text which rule 9 refuses no longer compiles.
+8. An image from an earlier release still opens and answers as before. The same tables and seed give the same drops in every version, except that text which rule 9 or 14 refuses no longer compiles.
 9. Text with an invisible character where README.md rules it out is refused, by the first one's line and code, before any other problem. No other text is refused for that reason.
 10. A kill drops each item with exactly the chance and mean count that its rows imply. Those are what a designer is told, and its sources are complete and ranked by them exactly.
 11. Adding kills anywhere among the tables changes no table's chances, sources or seeded drops.
 12. The server is never handed a stack of 0.
 13. Every size in a range is exactly as likely as the others, and that includes 0.
+14. No word is ever cut short by a `#` without a refusal.
 
 ## Other rules
 - A table's rows that name the same item or table add up. A row for one region doesn't replace a general one.
@@ -24,6 +25,7 @@ None.
 - A weight is a whole number below 2^63. A row whose step would take it below 0, or past that, at any of its levels is refused.
 - A row's levels have to lie within the world's.
 - A name is case-sensitive, and can't be `in` or `at`, start with `@`, or hold a comma.
+- A line with a `#` inside a word is refused for that, whatever else is wrong with it. But what follows the `#` counts as a comment in the search for invisible characters.
 - Items aren't declared, and one may have a table's name. So `1 gem` drops an item called gem, and only `1 @gem` rolls on the table.
 - A loop is refused even if no roll could follow it, because one of its rows has no weight, or its rows apply in different regions.
 - Fractions are too large when the lowest common denominator of one table's chances, in some region and at some level, is 2^63 or more. Larger numbers on the way to that answer don't count.

@@ -62,7 +62,9 @@ looted 1 garnet
 demo/ has a larger world to start from. Build it with `stet build demo/main.stet -o tmp/demo`, and run `tmp/demo`.
 
 ## Writing tables
-The text begins with the world's `regions` and `levels`. Each `table` then has rows, and a roll picks one of them in proportion to its weight. A `helper` is a table that's only there for other tables and kills to roll on, so it isn't listed, drawn directly or among an item's sources. Names are single words, so write `Iron_Sword` for one of two words. `#` starts a comment, and indentation doesn't matter.
+The text begins with the world's `regions` and `levels`. Each `table` then has rows, and a roll picks one of them in proportion to its weight. A `helper` is a table that's only there for other tables and kills to roll on, so it isn't listed, drawn directly or among an item's sources. Names are single words, so write `Iron_Sword` for one of two words. Indentation doesn't matter.
+
+`#` starts a comment at the start of a line or after white space, and the comment may hold more of them. A line whose first `#` directly follows anything else is refused, as `1 potion#2` and `1 gem# note` are, so a name can't hold one. An image that an earlier release made from such text still opens.
 
 | Row | Meaning |
 |-|-|

@@ -6,8 +6,8 @@ import ./world {
   KillRow, Level, Levels, Row, StackSize, StackSizes, Table, Target, Weight, World, max_rolls,
 }
 
-// A line that isn't blank, without its comment.
-type Line { number: Int, words: List<Str> }
+// A line that isn't blank, up to its first `#`.
+type Line { number: Int, words: List<Str>, has_hash_in_word: Bool }
 
 pub fn parse(source: Str) -> World fails Refusal {
   // This comes first, since such a character is often the cause of other problems.
@@ -19,6 +19,7 @@ pub fn parse(source: Str) -> World fails Refusal {
 
   // Tables are declared first, so that a row can name one that's further down.
   for line in lines {
+    line.check_comment()
     if line.begins_table() { declare_table(edit world, line) }
     if line.begins_kill() { declare_kill(edit world, line) }
   }
@@ -66,8 +67,11 @@ fn number_kill_items(edit world: World, items: Set<Text>) {
 fn split_lines(source: Str) -> List<Line> {
   var lines = List<Line>()
   for index, text in source.lines() {
-    words = text.cut('#').0.words().list()
-    if not words.is_empty() { lines.push(Line { number: index + 1, words }) }
+    (content, comment) = text.cut('#')
+    words = content.words().list()
+    if words.is_empty() { continue }
+    has_hash_in_word = comment is not none and not content[content.size - 1].is_space()
+    lines.push(Line { number: index + 1, words, has_hash_in_word })
   }
 
   lines
@@ -77,6 +81,13 @@ fn Line.begins_table(self) -> Bool { @words is ["table" | "helper", ..] }
 fn Line.begins_kill(self) -> Bool { @words is ["kill", ..] }
 
 fn Line.refusal(self, problem: Str) -> Refusal { :bad_line(@number, problem) }
+
+// This comes before a line's other checks, which would see a word that's been cut short.
+fn Line.check_comment(self) {
+  if @has_hash_in_word {
+    fail @refusal("a name can't hold '#', and a comment needs a space before it")
+  }
+}
 
 fn Line.check_name(self, name: Str) {
   // A comma is refused so that "regions a, b" doesn't declare a region called "a,".
@@ -89,6 +100,7 @@ fn Line.check_name(self, name: Str) {
 fn parse_header(lines: [Line]) -> World {
   var regions = Set<Text>(), levels: Levels? = none
   for line in lines {
+    line.check_comment()
     match line.words {
       ["regions", _, ..] => for name in line.words[1..] {
         line.check_name(name)
