@@ -30,7 +30,9 @@ None.
 - A loop is refused even if no roll could follow it, because one of its rows has no weight, or its rows apply in different regions.
 - Fractions are too large when the lowest common denominator of one table's chances, in some region and at some level, is 2^63 or more. Larger numbers on the way to that answer don't count.
 - A helper that nothing uses is still refused for a loop or for large fractions.
-- Only the first problem is reported. For large fractions, that's a table whose own nested tables all fit.
+- Only the first problem is reported: an invisible character, or else the earliest bad line, or else a loop, or else large fractions. For those, it's a table whose own nested tables all fit.
+- A missing `regions` or `levels` line is reported as line 1. It comes after any bad line above the first table or kill, and before the others.
+- A row isn't blamed for rolling on a table whose own `table` or `helper` line is bad. Such a line names its second word, up to any `#`.
 - A table with the same odds as an earlier one adds only its name and its directory entries.
 - Shared odds are stored once, in the way that suits the first table written with them, which needn't be their smallest form. So a table that's just `1 @goblin` can make the image larger above goblin than below it.
 - `compile` has no limit on its memory, so a vast world can run out before it's refused.

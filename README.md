@@ -110,7 +110,7 @@ To get under the limit, give those pools the same total weight, such as 1,000, b
 ## Calls
 | Call | What it gives |
 |-|-|
-| `compile(text)` | An image's bytes. It fails with a `Refusal`, which names the bad line, the tables on a loop, or the table, region and level whose chances have no common denominator below 2^63 |
+| `compile(text)` | An image's bytes. It fails with a `Refusal`, which names the earliest bad line, the tables on a loop, or the table, region and level whose chances have no common denominator below 2^63 |
 | `Image.open(bytes)` | An `Image`, once all of it has been checked. It fails with `Damaged` |
 | `image.drops(table, region, level)` | The `Drops` there, which borrow the image |
 | `drops.draw(edit coins)` | An item's name, or none |

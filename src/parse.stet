@@ -16,21 +16,18 @@ pub fn parse(source: Str) -> World fails Refusal {
   lines = split_lines(source)
   header_size = lines.find_where(line => line.begins_table() or line.begins_kill()) else lines.size
   var world = parse_header(lines[..header_size])
-
-  // Tables are declared first, so that a row can name one that's further down.
-  for line in lines {
-    line.check_comment()
-    if line.begins_table() { declare_table(edit world, line) }
-    if line.begins_kill() { declare_kill(edit world, line) }
-  }
+  world.tables = named_tables(lines)
 
   var table_id = -1, kill_id = -1, is_in_kill = false, rolls = 0, kill_items = Set<Text>()
   for line in lines[header_size..] {
+    line.check_comment()
     if line.begins_table() {
       table_id += 1
+      check_table(world, line, table_id)
       is_in_kill = false
     } else if line.begins_kill() {
       kill_id += 1
+      declare_kill(edit world, line)
       is_in_kill = true
       rolls = 0
     } else if is_in_kill {
@@ -128,11 +125,26 @@ fn missing_header(keyword: Str) -> Refusal {
   :bad_line(1, "a '{keyword}' line has to come before the tables")
 }
 
-fn declare_table(edit world: World, line: Line) {
-  [keyword, name] = line.words else fail line.refusal("a table's name has to be one word")
+// Tables are listed first, so that a row can name one that's further down. Even a bad line names
+// one, and is refused in its turn, so that the earliest is reported and no row is blamed for it.
+fn named_tables(lines: [Line]) -> Map<Text, Table> {
+  var tables = Map<Text, Table>()
+  for line in lines {
+    if line.begins_table() and line.words is [keyword, name, ..] {
+      tables[name] = Table { is_helper: keyword == "helper" }
+    }
+  }
+
+  tables
+}
+
+// `table_id` counts the tables that are above this line.
+fn check_table(world: World, line: Line, table_id: Int) {
+  [_, name] = line.words else fail line.refusal("a table's name has to be one word")
   line.check_name(name)
-  if world.tables.has(name) { fail line.refusal("there's already a table '{name}'") }
-  world.tables[name] = Table { is_helper: keyword == "helper" }
+  if world.tables.position(name) != table_id {
+    fail line.refusal("there's already a table '{name}'")
+  }
 }
 
 fn declare_kill(edit world: World, line: Line) {
