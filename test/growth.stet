@@ -15,7 +15,7 @@ pub fn cpu_time() -> Duration {
   Duration.from_ms((user + kernel) / 1000)
 }
 
-fn compile_time(text: Str) -> Duration {
+pub fn compile_time(text: Str) -> Duration {
   start = cpu_time()
   _ = loot.compile(text) catch :fractions_too_large(_) {}
   cpu_time() - start
@@ -28,7 +28,7 @@ fn open_time(text: Str) -> Duration {
   cpu_time() - start
 }
 
-fn ensure_comparable(time: Duration, ordinary: Duration, job: Str) {
+pub fn ensure_comparable(time: Duration, ordinary: Duration, job: Str) {
   if time > ordinary * 10 + 500ms { panic("{job} took {time}, where {ordinary} is ordinary") }
 }
 
