@@ -5,7 +5,9 @@ import ./growth { compile_time, cpu_time, ensure_comparable }
 import ./large { ensure }
 
 fn main() {
+  late_overflow()
   ensure_quick_refusal(monsters(3000, 5000), rows(3000, m => "1 @m{m}"))
+  ensure_quick_refusal(monsters(100_000, 20), rows(100_000, m => "1 @m{m}"))
   weights_that_cancel()
   tables_that_cancel()
 }
@@ -34,6 +36,22 @@ fn ensure_quick_refusal(world: Str, mixed_rows: Str) {
   }
 
   panic("vast fractions were accepted")
+}
+
+// All but a few chances are vast only on the way. Those few may come anywhere, and may each fit,
+// with no common denominator that does.
+fn late_overflow() {
+  (first_half, second_half) = (rows(500, m => "1 @m{m}"), rows(500, m => "1 @w{m}"))
+  for weight in [1 << 40, 1 << 62] {
+    world = monsters(500, 2000)
+      + opposites(500)
+      + "helper a\n1 axe\n{weight} bow\nhelper b\n1 cap\n{weight + 2} dart\n"
+    for position in 0..=2 {
+      var groups: List<Text> = [first_half, second_half]
+      groups.insert(position, "1 @a\n1 @b\n")
+      ensure_quick_refusal(world, groups.join(""))
+    }
+  }
 }
 
 fn weights_that_cancel() {
