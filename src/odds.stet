@@ -8,6 +8,7 @@ import big { Nat }
 import ./chance { Chance }
 import ./fraction { Fraction }
 import ./mean { Weighted, adds_up_to, is_mean }
+import ./overflow
 
 // An item's number, or `nothing`.
 pub type Outcome = u32
@@ -54,7 +55,17 @@ pub fn mix(ingredients: [Ingredient]) -> Odds? {
   require not ingredients.is_empty()
   claim if result is some(odds) { odds.is_mix_of(ingredients) }
 
-  mix_small(ingredients) else mix_large(ingredients)
+  if mix_small(ingredients) is some(mixed) { return mixed }
+  if is_wide(ingredients) and overflow.is_certain(ingredients, large_total_weight(ingredients)) {
+    return none
+  }
+
+  mix_large(ingredients)
+}
+
+// Exact sums are quick with a few ingredients or few shares, so estimates would only slow those.
+fn is_wide(ingredients: [Ingredient]) -> Bool {
+  ingredients.size > 8 and ingredients.sum(ingredient => ingredient.odds.shares.size) > 256
 }
 
 // Puts everything over one denominator and then reduces it. Returns none if that overflows before

@@ -7,6 +7,7 @@ import ./large { ensure }
 fn main() {
   late_overflow()
   ensure_quick_refusal(monsters(3000, 5000), rows(3000, m => "1 @m{m}"))
+  ensure_quick_refusal(monsters(3000, 5000), rows(3000, m => "1 @m{m % 12}"))
   ensure_quick_refusal(monsters(100_000, 20), rows(100_000, m => "1 @m{m}"))
   weights_that_cancel()
   tables_that_cancel()
