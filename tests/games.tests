@@ -56,3 +56,24 @@ fn Scale.row(self, target: Str, edit rng: Rng) -> Text {
 
   text + "\n"
 }
+
+// Small tables, nearly all of whose rows have regions and levels of their own. A row may name a
+// region twice, or have no weight.
+pub fn random_patchwork(seed: Int) -> Text {
+  var rng = random.new(seed), text = "regions r0 r1 r2 r3 r4 r5 r6\nlevels 0-11\n"
+  for number in 0..4 {
+    text.add("{if rng.below(4) == 0 { "helper" } else { "table" }} t{number}\n")
+    for _ in 0..rng.below(2 << rng.below(5)) {
+      text.add("{rng.below(4)}{if rng.below(8) == 0 { "+1/level" } else { "" }}")
+      is_nested = number > 0 and rng.below(4) == 0
+      text.add(if is_nested { " @t{rng.below(number)}" } else { " item{rng.below(20)}" })
+      regions = List.filled_by(rng.below(5), _ => "r{rng.below(7)}")
+      if not regions.is_empty() { text.add(" in {regions.join(" ")}") }
+      first = rng.below(12)
+      if rng.below(4) > 0 { text.add(" at {first}-{first + rng.below(12 - first)}") }
+      text.add("\n")
+    }
+  }
+
+  text
+}

@@ -3,7 +3,7 @@
 import crc
 import loot { Coins, Image }
 import random
-import ./games { random_game }
+import ./games { random_game, random_patchwork }
 import ./model { Sketch }
 import ./paths { rigged }
 import ./plain { Flips, PlainGame }
@@ -136,6 +136,19 @@ test "some fixed games get the plain version's answers" {
 test "random games get the plain version's answers" (seed: Int) {
   set_time_limit(120s)
   expect_same(random_game(seed))
+}
+
+test "rows for scattered places get the plain version's answers" (seed: Int) {
+  expect_same(random_patchwork(seed))
+}
+
+// This checksum is from an earlier release. The same answers could come from other bytes, if places
+// were grouped or ordered another way.
+test "the same text gives the same bytes as it did" {
+  var sum = u32(0)
+  for seed in 0..100 { sum = crc.crc32(sum, loot.compile(random_patchwork(seed))) }
+  for seed in 1..=3 { sum = crc.crc32(sum, loot.compile(random_game(seed))) }
+  expect sum == 1126886962
 }
 
 // These checksums are of images that the first release compiled.
