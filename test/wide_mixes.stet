@@ -13,7 +13,7 @@ fn main() {
   tables_that_cancel()
 }
 
-fn rows(count: Size, row: fn(Int) -> Text) -> Text {
+pub fn rows(count: Size, row: fn(Int) -> Text) -> Text {
   List.filled_by(count, number => "{row(number)}\n").join("")
 }
 
