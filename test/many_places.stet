@@ -6,6 +6,11 @@ import ./large { ensure }
 import ./wide_mixes { rows }
 
 fn main() {
+  ensure_linear(20_000, rolls_by_region)
+  ensure_linear(60_000, rolls_by_level)
+  ensure_linear(60_000, long_list_of_regions)
+  ensure_linear(20_000, rows_by_place)
+  ensure_linear(40_000, rows_switched_off)
   ensure_linear(4000, rows_by_region)
   ensure_linear(10_000, rows_by_level)
   right_answers()
@@ -29,6 +34,35 @@ fn rows_by_region(count: Size) -> Text {
 fn rows_by_level(count: Size) -> Text {
   "regions r\nlevels 1-{count}\ntable t\n"
     + rows(count, below => rows(30, j => "{j + 1} i{below + 1}_{j} at {below + 1}"))
+}
+
+fn rolls_by_region(count: Size) -> Text {
+  "regions {regions(count)}\nlevels 1\nhelper h\n"
+    + rows(count, r => "1 i{r} in r{r}")
+    + "table t\n1 gold\n"
+    + rows(count, r => "2 @h in r{r}")
+}
+
+// These rows overlap, and the highest levels come first.
+fn rolls_by_level(count: Size) -> Text {
+  "regions r\nlevels 0-{count + 5}\nhelper h\n"
+    + rows(count, level => "1 i{level} at {level}")
+    + "table t\n1 gold\n"
+    + rows(count, above => "2 @h at {count - above}-{count - above + 5}")
+}
+
+fn long_list_of_regions(count: Size) -> Text {
+  "regions town {regions(count)}\nlevels 1-4\ntable t\n1+1/level gold in {regions(count)}\n"
+    + rows(count, r => "1 i{r} in r{r}")
+}
+
+fn rows_by_place(count: Size) -> Text {
+  "regions {regions(count)}\nlevels 0-{count}\ntable t\n1 gold\n"
+    + rows(count, r => "1 i{r} in r{r} r{r / 2} at {r}")
+}
+
+fn rows_switched_off(count: Size) -> Text {
+  "regions {regions(count)}\nlevels 1\ntable t\n" + rows(count, r => "1 i{r} in r{r}\n0 old{r}")
 }
 
 fn right_answers() {
