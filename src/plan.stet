@@ -1,6 +1,6 @@
 // Divides a table's places into groups that have the same odds.
 
-part proofs/plan
+part sweep, proofs/plan
 
 import leb128
 import ./mean { Weighted }
@@ -206,7 +206,8 @@ pub fn Plan.new<N: Numbering>(world: World, rows: [Row], plans: [Plan], edit num
   claim if succeeds and is_ready { result.follows(rows, world.levels, plans, numbering) }
   claim keeps_ids(old numbering, numbering)
 
-  classes = region_classes(world, rows, plans)
+  index = RowIndex(rows)
+  classes = region_classes(world, rows, index, plans)
   var schedules = List<Schedule>(), recipe = List<Term>(), bands = Schedule()
   spec var first_regions: List<Int> = []
   for region, class in classes {
@@ -232,7 +233,7 @@ pub fn Plan.new<N: Numbering>(world: World, rows: [Row], plans: [Plan], edit num
     if class < schedules.size { continue }
     prove class == schedules.size by { unfold follows_a_smaller(classes, region) }
     spec earlier = numbering
-    find_bands(world, rows, region, plans, edit numbering, edit recipe, edit bands)
+    find_bands(world, rows, index, region, plans, edit numbering, edit recipe, edit bands)
     prove every number, first in first_regions {
       if is_ready {
         bands_follow(
@@ -289,6 +290,7 @@ pub fn Plan.new<N: Numbering>(world: World, rows: [Row], plans: [Plan], edit num
 fn find_bands<N: Numbering>(
   world: World,
   rows: [Row],
+  index: RowIndex,
   region: Size,
   plans: [Plan],
   edit numbering: N,
@@ -297,6 +299,7 @@ fn find_bands<N: Numbering>(
 ) fails Refused {
   spec is_ready = are_ready(rows, plans, world)
 
+  proved require index.is_for(rows)
   claim keeps_ids(old numbering, numbering)
   claim if succeeds { divide_up(bands, world.levels) }
   claim if succeeds and is_ready {
@@ -304,7 +307,7 @@ fn find_bands<N: Numbering>(
   }
 
   bands.clear()
-  var level: Int = world.levels.first
+  var level: Int = world.levels.first, sweep = Sweep(rows, index, region)
   while level <= world.levels.last {
     decreases world.levels.last - level
     invariant keeps_ids(old numbering, numbering) and level >= world.levels.first
@@ -314,12 +317,13 @@ fn find_bands<N: Numbering>(
       divide_up(bands, world.levels)
     }
 
+    invariant sweep.has_reached(rows, region, level) and are_rising(sweep.active)
     invariant every band in bands { band.first_level < level }
     invariant if is_ready {
       bands_follow(bands, rows, region, world.levels.first, level, plans, numbering)
     }
 
-    next_change = find_recipe(world, rows, region, level, plans, edit recipe)
+    next_change = find_recipe(world, rows, region, level, plans, edit sweep, edit recipe)
     spec earlier = numbering
     spec earlier_bands = bands
     id = numbering.id_of(recipe) else fail Refused { region, level }
@@ -337,26 +341,34 @@ fn find_bands<N: Numbering>(
 }
 
 // Classes are numbered in the order of their first regions.
-fn region_classes(world: World, rows: [Row], plans: [Plan]) -> List<u32> {
+fn region_classes(world: World, rows: [Row], index: RowIndex, plans: [Plan]) -> List<u32> {
   spec is_ready = are_ready(rows, plans, world)
 
+  proved require index.is_for(rows)
   claim result.size == world.regions.size and are_numbered_in_order(result)
   claim if is_ready {
     every row in rows { tells_no_class_apart(row, result, plans) }
   }
 
-  var classes = List.filled(world.regions.size, u32(0))
-  for index, row in rows {
+  var classes = List.filled(world.regions.size, u32(0)), split_by = Set<Size>()
+  if not index.by_region.is_empty() { split(edit classes, index.region_keys(world.regions.size)) }
+  for number, row in rows {
     invariant classes.size == world.regions.size and are_numbered_in_order(classes)
+    invariant every a in 0..classes.size {
+      every b in 0..classes.size {
+        if classes[a] == classes[b] {
+          index.naming(a) == index.naming(b) and every inner in split_by {
+            inner < plans.size and plans[inner].bands_in(a) == plans[inner].bands_in(b)
+          }
+        }
+      }
+    }
+
     invariant if is_ready {
-      every done in rows[..index] { tells_no_class_apart(done, classes, plans) }
+      every done in rows[..number] { tells_no_class_apart(done, classes, plans) }
     }
 
-    if row.regions is not none {
-      split(edit classes, List.filled_by(world.regions.size, region => u32(row.applies_in(region))))
-    }
-
-    if row.target is :nested(inner) and plans[inner].schedules.size > 1 {
+    if row.target is :nested(inner) and plans[inner].schedules.size > 1 and split_by.add(inner) {
       split(edit classes, plans[inner].classes)
     }
 
@@ -397,25 +409,35 @@ fn find_recipe(
   region: Size,
   level: Level,
   plans: [Plan],
+  edit sweep: Sweep,
   edit recipe: List<Term>,
 ) -> Int {
   spec is_ready = are_ready(rows, plans, world)
 
-  claim result > level
+  proved require sweep.has_reached(rows, region, level), are_rising(sweep.active)
+  claim result > level and sweep.has_reached(rows, region, result) and are_rising(sweep.active)
   claim if is_ready {
     every later in level..min(result, 0x1_0000) { recipe_at(rows, region, later, plans) == recipe }
   }
 
-  var next_change = Int.max_value()
+  next_start = sweep.advance(rows, proof_only(region), level)
+  var next_change = next_start
   recipe.clear()
-  for index, row in rows {
+  for at, number in sweep.active {
+    invariant level < next_change <= next_start
     invariant if is_ready {
       every later in level..min(next_change, 0x1_0000) {
-        terms_at(rows[..index], region, later, plans) == recipe
+        terms_among(sweep.active[..at], rows, region, later, plans) == recipe
       }
     }
 
-    next_change = min(next_change, add_term(row, region, level, plans, edit recipe))
+    next_change = min(next_change, add_term(rows[number], region, level, plans, edit recipe))
+  }
+
+  prove every later in level..min(next_change, 0x1_0000) {
+    terms_among(sweep.active, rows, region, later, plans) == terms_at(rows, region, later, plans)
+  } by {
+    other_rows_have_no_terms(sweep.active, rows, rows.size, region, later, plans)
   }
 
   if recipe.is_empty() { recipe.push(Term { weight: 1, odds_id: nothing }) }
@@ -425,7 +447,7 @@ fn find_recipe(
   next_change
 }
 
-// Adds a row's term if it has one here, and returns the next level at which that may differ.
+// Adds a row's term if it has weight here, and returns the next level at which that may differ.
 inline fn add_term(
   row: Row,
   region: Size,
@@ -437,6 +459,7 @@ inline fn add_term(
     inner < plans.size and every bands in plans[inner].schedules { are_in_order(bands) }
   }
 
+  proved require row.applies_in(region), row.levels.has(level)
   claim result > level
   claim if is_ready {
     every later in level..min(result, 0x1_0000) {
@@ -444,11 +467,8 @@ inline fn add_term(
     }
   }
 
-  if level > row.levels.last or not row.applies_in(region) { return Int.max_value() }
-  if level < row.levels.first { return row.levels.first }
-
   next_change = 1 + (if row.step == 0 { row.levels.last } else { level })
-  weight = Positive.of(row.weight_at(region, level)) else return next_change
+  weight = Positive.of(row.weight_where_it_applies(level)) else return next_change
   match row.target {
     :outcome(outcome) => recipe.push(Term { weight, odds_id: outcome })
     :nested(inner) => {

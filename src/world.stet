@@ -41,8 +41,17 @@ pub fn Row.weight_at(self, region: Size, level: Level) -> Weight {
   }
 
   if not (@levels.has(level) and @applies_in(region)) { return 0 }
+  @weight_where_it_applies(level)
+}
+
+pub inline fn Row.weight_where_it_applies(self, level: Level) -> Weight {
+  require @levels.has(level)
+
   @weight + @step * (level - @levels.first)
 }
+
+// Says whether the row has no weight at any level.
+pub fn Row.is_off(self) -> Bool { @weight == 0 and @step == 0 }
 
 // A helper is only there for other tables to include.
 pub data Table { is_helper: Bool, rows: List<Row> = [] }

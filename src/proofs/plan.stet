@@ -69,6 +69,39 @@ proof fn same_terms_same_recipe(
   }
 }
 
+// The terms of just the rows that have these numbers.
+spec fn terms_among(
+  numbers: [Size],
+  rows: [Row],
+  region: Size,
+  level: Level,
+  plans: [Plan],
+) -> [Term] {
+  last = numbers.last() else return []
+  row = rows.get(last) else return []
+  terms_among(numbers[..numbers.size - 1], rows, region, level, plans)
+    + term_of(row, region, level, plans)
+}
+
+proof fn other_rows_have_no_terms(
+  numbers: [Size],
+  rows: [Row],
+  end: Size,
+  region: Size,
+  level: Level,
+  plans: [Plan],
+) {
+  require end <= rows.size, are_rising(numbers), every number in numbers { number < end }
+  require have_all_weight(numbers, rows[..end], region, level)
+  claim terms_among(numbers, rows, region, level, plans)
+    == terms_at(rows[..end], region, level, plans)
+
+  if end > 0 {
+    earlier = if numbers.last() == end - 1 { numbers[..numbers.size - 1] } else { numbers }
+    other_rows_have_no_terms(earlier, rows, end - 1, region, level, plans)
+  }
+}
+
 proof fn recipe_is_short(rows: [Row], region: Size, level: Level, plans: [Plan]) {
   claim terms_at(rows, region, level, plans).size <= rows.size
   claim recipe_at(rows, region, level, plans).size <= max(rows.size, 1)
