@@ -1,0 +1,52 @@
+// A designer who exports a wiki asks for the sources of every item.
+
+import loot { Image }
+import ./growth { cpu_time }
+import ./large { ensure }
+import ./many_places { regions }
+import ./wide_mixes { rows }
+
+fn main() {
+  right_answers()
+  ordinary = time_per_source(monsters(16))
+  for width in [17, 40, 100] { ensure_in_step(monsters(width), ordinary) }
+}
+
+fn monsters(width: Size) -> Text {
+  rows(3000, n => "table t{n}\n{rows(width, j => "{j + 1} i{3 * n + j}")}kill k{n}\n1 @t{n}")
+}
+
+fn image_of(tables: Str) -> Image {
+  Image.open(loot.compile("regions {regions(24)}\nlevels 1-60\n{tables}"))
+}
+
+fn time_per_source(tables: Str) -> F64 {
+  image = image_of(tables)
+  start = cpu_time()
+  var count = 0
+  for item in 0..9000 {
+    count += image.sources("i{item}").size + image.kill_sources("i{item}").size
+  }
+
+  (cpu_time() - start).float_seconds() / F64(count)
+}
+
+fn ensure_in_step(tables: Str, ordinary: F64) {
+  ensure(time_per_source(tables) < 5.0 * ordinary, "finding sources takes time in step with them")
+}
+
+fn right_answers() {
+  image = image_of(monsters(17))
+  ensure(
+    image.sources("i3").map(source => "{source}\n").join("")
+      == rows(24, r => "4/153 from t0 in r{r} at 1-60")
+        + rows(24, r => "1/153 from t1 in r{r} at 1-60"),
+    "both tables are sources in every region",
+  )
+  ensure(
+    image.kill_sources("i3").map(source => "{source}\n").join("")
+      == rows(24, r => "4/153 (mean 4/153) from k0 in r{r} at 1-60")
+        + rows(24, r => "1/153 (mean 1/153) from k1 in r{r} at 1-60"),
+    "both kills are sources in every region",
+  )
+}
