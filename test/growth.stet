@@ -21,7 +21,7 @@ pub fn compile_time(text: Str) -> Duration {
   cpu_time() - start
 }
 
-fn open_time(text: Str) -> Duration {
+pub fn open_time(text: Str) -> Duration {
   bytes = loot.compile(text)
   start = cpu_time()
   _ = loot.Image.open(bytes)

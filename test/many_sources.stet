@@ -1,7 +1,7 @@
 // A designer who exports a wiki asks for the sources of every item.
 
 import loot { Image }
-import ./growth { cpu_time }
+import ./growth { cpu_time, ensure_comparable, open_time }
 import ./large { ensure }
 import ./many_places { regions }
 import ./wide_mixes { rows }
@@ -10,15 +10,29 @@ fn main() {
   right_answers()
   ordinary = time_per_source(monsters(16))
   for width in [17, 40, 100] { ensure_in_step(monsters(width), ordinary) }
+
+  // Sharing very large odds mustn't use up the room that the other tables need in an index.
+  wide = "helper wide\n" + rows(100_000, item => "1 w{item}")
+  ensure_in_step(wide + sharers() + monsters(17), ordinary)
+  ensure_comparable(
+    open_time(world_of(wide + sharers())),
+    open_time(world_of(wide + "table one\n1 @wide"))
+      + open_time(world_of("helper wide\n" + sharers())),
+    "opening shared odds",
+  )
+}
+
+fn sharers() -> Text {
+  rows(3000, n => "table copy{n}\n1 @wide\ntable own{n}\n1 @wide at 1-59\n1 key{n} at 60")
 }
 
 fn monsters(width: Size) -> Text {
   rows(3000, n => "table t{n}\n{rows(width, j => "{j + 1} i{3 * n + j}")}kill k{n}\n1 @t{n}")
 }
 
-fn image_of(tables: Str) -> Image {
-  Image.open(loot.compile("regions {regions(24)}\nlevels 1-60\n{tables}"))
-}
+fn world_of(tables: Str) -> Text { "regions {regions(24)}\nlevels 1-60\n{tables}" }
+
+fn image_of(tables: Str) -> Image { Image.open(loot.compile(world_of(tables))) }
 
 fn time_per_source(tables: Str) -> F64 {
   image = image_of(tables)
