@@ -1,6 +1,6 @@
 // Draws and chances, read straight from a packed image.
 
-part contents, drops, sources, stock, verify, proofs/image, proofs/sources
+part contents, drops, sources, stock, verify, proofs/image, proofs/sources, proofs/stock
 part kill, kill_sources, payouts, proofs/kill_sources
 
 import ./chance { Chance }
@@ -54,7 +54,7 @@ pub type Image {
   claim identical(@outcome_names.names, @header.outcomes)
   claim @header.format is :first
     or every table_id, card in @cards.values { @contents().has_crown(table_id, card.crown) }
-  claim @stock.covers(@contents(), @header.stored_count())
+  claim @stock.covers(@contents())
   claim every region, number in @region_index.values { number == region }
   claim every table_id, card in @cards.values {
     @contents().has_card(table_id, card, @unusual_shortcuts)

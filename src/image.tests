@@ -46,3 +46,25 @@ test "just the tables that can drop an outcome are searched, however wide or sha
   expect_exact_stock(random_patchwork(seed))
   expect_exact_stock(random_game(seed))
 }
+
+test "what many tables share is listed once" {
+  var text = "regions r s\nlevels 1-20\nhelper wide\n1+1/level gold\n"
+  for item in 1..=500 { text.add("{item} item{item}\n") }
+  has_own_rows = each(false, true)
+  for number in 0..200 {
+    text.add(
+      "table t{number}\n1 @wide{if has_own_rows { " in r\n1 key{number} in s" } else { "" }}\n"
+    )
+  }
+
+  stock = Image.open(pack(parse(text))).stock
+  all = stock.families + stock.lots + stock.lot_families + stock.family_tables
+  expect all.sum(list => list.size) < 2 * (500 + 200)
+}
+
+test "no more labels are listed than an image has room for" {
+  image = Image.open(pack(parse("regions r\nlevels 1\ntable t\n1 gem\n1 coal\n1 opal")))
+  overlapping = List.filled_by(100, offset => List<Roster>.filled(1, :labels(u32(offset), 200)))
+  expect image.contents().affordable_lots(overlapping).count(is_listed => is_listed)
+    == image.bytes.size / 50
+}

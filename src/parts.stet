@@ -237,17 +237,14 @@ pub spec fn Parts.has_only(self, odds_id: Int, outcomes: Set<Outcome>) -> Bool {
   every outcome: Outcome { @ways_for(odds_id, outcome) == 0 or outcomes.has(outcome) }
 }
 
-// Adds the outcomes that some odds have, or returns false if there are over `limit` of them.
-pub fn Parts.add_outcomes(self, odds_id: Int, limit: Int, edit found: Set<Outcome>) -> Bool {
+// Adds the outcomes that some odds have.
+pub fn Parts.add_outcomes(self, odds_id: Int, edit found: Set<Outcome>) {
   claim every outcome: Outcome { found.has(outcome) or not (old found).has(outcome) }
-  claim if result { @has_only(odds_id, found) }
+  claim @has_only(odds_id, found)
 
   if @part(odds_id) is some(part) {
-    if part.end - part.start > limit { return false }
     found.extend(@outcomes[part.start..part.end])
   } else {
     found.add(u32(odds_id))
   }
-
-  true
 }

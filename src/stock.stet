@@ -1,20 +1,37 @@
 // Which tables can drop each outcome, so that finding its sources needn't read the others. Here the
 // helpers that kills roll on count as tables.
+//
+// Tables can share long schedules and very large odds at no cost, so listing each table under each
+// of its outcomes could take far more room than the image. What's shared is listed just once:
+//
+//   a family   the schedules that all have the same tables, which is usually one
+//   a roster   the outcomes of a recipe's term, or of some long labels
+//   a lot      the rosters that are all in the same families
 
 part of image
 
+import ./links { Links, are_rising, leads }
+
 type Stock {
-  tables: List<List<u32>>,   // These are by outcome.
-  unlisted: List<u32> = [],  // These tables may drop anything.
+  families: Links,      // For each outcome, these have it in some short labels.
+  lots: Links,          // For each outcome, these have it in a roster.
+  unlisted: List<u32>,  // These lots may have any outcome.
+  lot_families: Links,
+  family_tables: Links,
 }
 
-// Tables can share very large odds at no cost, so one that has more outcomes than this for each of
-// its bands isn't listed.
-const max_outcomes_per_band = 16
+// This has an odds_id, or else the offset and the count of some labels.
+type Roster = term(Int) | labels(u32, Width)
 
-// Listing reads shared odds again for each band that has them. This limit keeps all that reading,
-// and the lists, in proportion to the image. Only one whose odds are widely shared can reach it.
-const max_reads_per_byte = 8
+// A table may have other labels at each level, and for short ones, finding out which are shared
+// would take more room than it could save.
+const max_short_labels = 128
+
+// Tables that each add an item to a huge pool all have huge labels of their own, and listing those
+// would take longer than all the rest of opening. So lots that have over `max_ordinary_labels` in
+// one roster are listed only until those add up to `huge_labels_budget`.
+const max_ordinary_labels = 1024
+const huge_labels_budget = 1 << 20
 
 spec fn Contents.can_drop(self, table_id: Int, outcome: Int) -> Bool {
   opaque
@@ -32,137 +49,170 @@ spec fn Contents.is_in_odds(self, odds: PackedOdds, outcome: Int) -> Bool {
   @are_sound(odds) and @ways_of(odds, outcome) > 0
 }
 
-// It has each of the first few tables under all that the table can drop, and has no other table.
-spec fn Stock.covers(self, contents: Contents, table_count: Int) -> Bool {
-  @tables.size == contents.header.outcomes.size
-    and (every listed in @unlisted { listed < table_count })
-    and (every all in @tables {
-      every listed in all { listed < table_count }
-    })
-    and every table_id in 0..table_count {
-      every outcome in 0..@tables.size {
+// It has each table under all that the table can drop, and has only tables that exist.
+spec fn Stock.covers(self, contents: Contents) -> Bool {
+  (every all in @family_tables {
+    every listed in all { listed < contents.header.stored_count() }
+  })
+    and every table_id in 0..contents.header.stored_count() {
+      every outcome in 0..contents.header.outcomes.size {
         @has(table_id, outcome) or not contents.can_drop(table_id, outcome)
       }
     }
 }
 
 spec fn Stock.has(self, table_id: Int, outcome: Int) -> Bool {
-  0 <= table_id < 1 << 32
-    and 0 <= outcome < @tables.size
-    and (@tables[outcome].has(u32(table_id)) or @unlisted.has(u32(table_id)))
+  any family: u32 {
+    @has_family(family, outcome) and leads(@family_tables, family, table_id)
+  }
+}
+
+spec fn Stock.has_family(self, family: Int, outcome: Int) -> Bool {
+  leads(@families, outcome, family) or any lot: u32 {
+    (leads(@lots, outcome, lot) or @unlisted.has(lot)) and leads(@lot_families, lot, family)
+  }
 }
 
 fn Stock.new(contents: Contents) -> Stock {
-  claim result.covers(contents, contents.header.stored_count())
+  claim result.covers(contents)
 
-  is_affordable = contents.affordable_tables()
-  by_table = parallel.filled_by(contents.header.stored_count(), table_id => {
-    if is_affordable[table_id] { contents.outcomes_of(table_id) } else { none }
-  })
+  families = links.group_by_users(
+    parallel.filled_by(
+      contents.header.stored_count(),
+      table_id => contents.schedule_offsets(table_id),
+    )
+  )
 
-  var stock = Stock { tables: List.filled(contents.header.outcomes.size, List<u32>()) }
-  for table_id, listed in by_table {
-    if listed is some(outcomes) {
-      add_table(edit stock.tables, u32(table_id), outcomes)
-    } else {
-      stock.unlisted.push(u32(table_id))
+  (outcomes, rosters) = contents.gather_all(families.members)
+  lots = links.group_by_users(rosters)
+  (listed, unlisted) = contents.list_lots(lots.members)
+  spec all_families = families
+  spec all_lots = lots
+  stock = Stock {
+    families: links.reversed(outcomes, contents.header.outcomes.size),
+    lots: links.reversed(listed, contents.header.outcomes.size),
+    unlisted,
+    lot_families: lots.users,
+    family_tables: families.users,
+  }
+
+  prove every family in 0..outcomes.size {
+    every outcome: Outcome {
+      if contents.is_gathered(outcome, outcomes[family], rosters[family]) {
+        stock.has_family(family, outcome)
+      }
+    }
+  } by {
+    if contents.is_gathered(outcome, outcomes[family], rosters[family])
+        and not outcomes[family].has(outcome) {
+      roster_is_stocked(contents, stock, all_lots, rosters[family], family, outcome)
     }
   }
 
+  proof tables_are_stocked(contents, stock, all_families)
   stock
 }
 
-fn Contents.affordable_tables(self) -> List<Bool> {
-  var left = max_reads_per_byte * @bytes.size, is_affordable = List<Bool>()
-  for reads in parallel.filled_by(@header.stored_count(), table_id => @reads_to_list(table_id)) {
-    is_affordable.push(reads <= left)
-    if reads <= left { left -= reads }
-  }
-
-  is_affordable
-}
-
-fn Contents.reads_to_list(self, table_id: Int) -> Int {
-  var reads = 0
-  for schedule in @schedules_of(table_id).0 {
-    for index in 0..schedule.band_count() { reads += @tree_at(schedule.odds(index).tree).size }
-  }
-
-  reads
-}
-
-fn add_table(edit tables: [List<u32>], table_id: u32, outcomes: [Outcome]) {
-  claim every outcome, all in tables { has_gained((old tables)[outcome], all, table_id) }
-  claim every outcome in outcomes { outcome < tables.size and tables[outcome].has(table_id) }
-
-  for outcome in outcomes { tables[outcome].push(table_id) }
-}
-
-spec fn has_gained(earlier: [u32], later: [u32], added: u32) -> Bool {
-  earlier.is_prefix_of(later) and every index in earlier.size..later.size { later[index] == added }
-}
-
-// Returns, in order, all the tables that can drop an outcome, and perhaps some others.
+// Returns, in order, all the tables that can drop an outcome. It has no others, unless some lots
+// are unlisted.
 fn Stock.tables_for(self, outcome: Int) -> List<u32> {
   claim every table_id: u32 { result.has(table_id) == @has(table_id, outcome) }
   claim are_rising(result)
 
-  var table_ids = (@tables[outcome] + @unlisted).sorted()
-  table_ids.dedup()
-  table_ids
+  links.follow(@family_tables, @families_for(outcome))
 }
 
-spec fn are_rising(table_ids: [u32]) -> Bool {
-  every later, table_id in table_ids {
-    every earlier in 0..later { table_ids[earlier] < table_id }
+fn Stock.families_for(self, outcome: Int) -> List<u32> {
+  claim every family: u32 { result.has(family) == @has_family(family, outcome) }
+
+  @families[outcome] + links.follow(@lot_families, @lots[outcome] + @unlisted)
+}
+
+fn Contents.schedule_offsets(self, table_id: Int) -> List<u32> {
+  claim every region in 0..@header.regions.size {
+    any offset in result { @schedule_at(offset) == @schedule_in(table_id, region) }
   }
+
+  var offsets = Set<u32>()
+  for region in 0..@header.regions.size {
+    invariant every done in 0..region { @is_among(table_id * @header.regions.size + done, offsets) }
+
+    offsets.add(@schedule_offset(@header.entry(table_id, region)))
+  }
+
+  offsets.keys()
 }
 
-// Returns none if there are too many.
-fn Contents.outcomes_of(self, table_id: Int) -> List<Outcome>? {
-  claim if result is some(all) {
-    every outcome in 0..@header.outcomes.size {
-      not @can_drop(table_id, outcome) or (outcome < 1 << 32 and all.has(u32(outcome)))
+// Returns, for each family, the outcomes of its short labels, and its rosters.
+fn Contents.gather_all(self, families: [List<u32>]) -> (Links, List<List<Roster>>) {
+  claim result.0.size == families.size and result.1.size == families.size
+  claim every family, offsets in families {
+    @are_gathered(offsets, result.0[family], result.1[family])
+  }
+
+  gathered = parallel.filled_by(families.size, family => @gather_family(families[family]))
+  var all_outcomes = Links(), all_rosters = List<List<Roster>>()
+  for family, (outcomes, rosters) in take gathered {
+    invariant all_outcomes.size == family and all_rosters.size == family
+    invariant every done in 0..family {
+      @are_gathered(families[done], all_outcomes[done], all_rosters[done])
+    }
+
+    all_outcomes.push(outcomes)
+    all_rosters.push(rosters)
+  }
+
+  (all_outcomes, all_rosters)
+}
+
+fn Contents.gather_family(self, offsets: [u32]) -> (List<Outcome>, List<Roster>) {
+  claim @are_gathered(offsets, result.0, result.1)
+
+  var found = Gathered {}
+  for number, offset in offsets {
+    invariant every done in offsets[..number] {
+      every outcome: Outcome {
+        found.has(self, outcome) or not @is_in_schedule(@schedule_at(done), outcome)
+      }
+    }
+
+    @gather_schedule(@schedule_at(offset), edit found)
+  }
+
+  (found.outcomes.keys(), found.rosters.keys())
+}
+
+type Gathered { outcomes: Set<Outcome> = Set(), rosters: Set<Roster> = Set() }
+
+fn Contents.gather_schedule(self, schedule: PackedSchedule, edit found: Gathered) {
+  claim every outcome: Outcome {
+    if (old found).has(self, outcome) or @is_in_schedule(schedule, outcome) {
+      found.has(self, outcome)
     }
   }
 
-  (schedules, _) = @schedules_of(table_id)
-  limit = max_outcomes_per_band * schedules.sum(schedule => schedule.band_count())
-  var found = Gathered { parts: @parts, limit }
-  for number, schedule in schedules {
-    for index in 0..schedule.band_count() {
-      invariant identical(found.parts, @parts) and @is_gathered(schedule, index, found.outcomes)
-      invariant every done in schedules[..number] {
-        @is_gathered(done, done.count(), found.outcomes)
-      }
+  for index in 0..schedule.band_count() {
+    invariant every outcome: Outcome {
+      found.has(self, outcome) or not (old found).has(self, outcome)
+    }
 
-      if not @gather(schedule.odds(index), edit found) or found.outcomes.size > limit {
-        return none
+    invariant every done in 0..index {
+      every outcome: Outcome {
+        found.has(self, outcome) or not @is_in_odds(schedule.odds_of(done), outcome)
       }
     }
+
+    @gather(schedule.odds(index), edit found)
+  }
+}
+
+inline fn Contents.gather(self, odds: PackedOdds, edit found: Gathered) {
+  claim every outcome: Outcome {
+    found.has(self, outcome) or not (old found).has(self, outcome)
   }
 
-  proof table_is_gathered(self, table_id, found.outcomes)
-  found.outcomes.keys()
-}
-
-// Some outcomes, which include all those of the odds_ids that have been seen.
-type Gathered {
-  parts: read Parts,
-  limit: Int,
-  outcomes: Set<Outcome> = Set(),
-  odds_ids: Set<Int> = Set(),
-  last_ids: [Int; parts.max_terms] = [-1; parts.max_terms],
-}
-  claim every odds_id in @odds_ids { @parts.has_only(odds_id, @outcomes) }
-  claim every odds_id in @last_ids { odds_id == -1 or @odds_ids.has(odds_id) }
-
-// Returns false if there are too many.
-inline fn Contents.gather(self, odds: PackedOdds, edit found: Gathered) -> Bool {
-  proved require identical(found.parts, @parts)
-  claim found.extends(old found)
-  claim if result and @are_sound(odds) {
-    every outcome in @outcomes_in(odds) { found.outcomes.has(outcome) }
+  claim if @are_sound(odds) {
+    every outcome in @outcomes_in(odds) { found.has(self, outcome) }
   }
 
   proof if @are_sound(odds) {
@@ -170,70 +220,112 @@ inline fn Contents.gather(self, odds: PackedOdds, edit found: Gathered) -> Bool 
     first_byte_tells_a_recipe(self, odds)
   }
 
-  if not @has_recipe(odds) {
-    return found.add_labels(@labels_at(odds.labels), @tree_at(odds.tree).size)
+  if @has_recipe(odds) {
+    add_terms(@terms(odds), edit found.rosters)
+    proof if @are_sound(odds) { recipe_is_gathered(self, odds, found) }
+    return
   }
 
-  if not found.add_terms(@terms(odds)) { return false }
-  proof if @are_sound(odds) { recipe_is_gathered(self, odds, found.outcomes) }
-  true
+  count = @tree_at(odds.tree).size
+  if count <= max_short_labels {
+    add_labels(@labels_at(odds.labels), count, edit found.outcomes)
+  } else {
+    found.rosters.add(:labels(odds.labels, count))
+  }
 }
 
-spec fn Gathered.extends(self, earlier: Gathered) -> Bool {
-  identical(@parts, earlier.parts)
-    and every outcome: Outcome { @outcomes.has(outcome) or not earlier.outcomes.has(outcome) }
-}
-
-inline fn Gathered.add_labels(edit self, labels: Labels, count: Width) -> Bool {
-  claim @extends(old self)
-  claim if result and labels.has_room_for(count) {
-    every outcome in labels.first(count) { @outcomes.has(outcome) }
+inline fn add_labels(labels: Labels, count: Width, edit found: Set<Outcome>) {
+  claim every outcome: Outcome { found.has(outcome) or not (old found).has(outcome) }
+  claim if labels.has_room_for(count) {
+    every outcome in labels.first(count) { found.has(outcome) }
   }
 
-  if count > @limit { return false }
   for position in 0..count {
     invariant if labels.has_room_for(count) {
-      every done in 0..position { @outcomes.has(labels.first(count)[done]) }
+      every done in 0..position { found.has(labels.first(count)[done]) }
     }
 
-    @outcomes.add(labels.outcome(position))
+    found.add(labels.outcome(position))
   }
-
-  true
 }
 
-inline fn Gathered.add_terms(edit self, terms: Terms) -> Bool {
+inline fn add_terms(terms: Terms, edit found: Set<Roster>) {
   spec are_there = every number in 0..terms.count() { terms.has(number) }
 
-  claim @extends(old self)
-  claim if result and are_there {
-    every number in 0..terms.count() { @parts.has_only(terms.odds_id(number), @outcomes) }
+  claim every roster: Roster { found.has(roster) or not (old found).has(roster) }
+  claim if are_there {
+    every number in 0..terms.count() { found.has(:term(terms.odds_id(number))) }
   }
 
   var at = 1
   for number in 0..terms.bytes[0] {
     invariant if are_there {
       at == terms.start(number)
-        and every done in 0..number { @parts.has_only(terms.odds_id(done), @outcomes) }
+        and every done in 0..number { found.has(:term(terms.odds_id(done))) }
     }
 
     (_, odds_id) = terms.next(edit at, proof_only(number))
-    if not @add_odds(odds_id, number) { return false }
+    found.add(:term(odds_id))
   }
-
-  true
 }
 
-inline fn Gathered.add_odds(edit self, odds_id: Size, number: Int) -> Bool {
-  claim @extends(old self) and if result { @parts.has_only(odds_id, @outcomes) }
-
-  // Most terms are as they were in the last band.
-  if @last_ids[number] == odds_id { return true }
-  if not @odds_ids.has(odds_id) {
-    if not @parts.add_outcomes(odds_id, @limit, edit @outcomes) { return false }
-    @odds_ids.add(odds_id)
+// Returns each lot's outcomes, and the lots for which they're left out.
+fn Contents.list_lots(self, lots: [List<Roster>]) -> (Links, List<u32>) {
+  claim result.0.size == lots.size
+  claim every lot, rosters in lots {
+    lot < 1 << 32 and (result.1.has(u32(lot)) or @are_listed(rosters, result.0[lot]))
   }
 
-  @last_ids[number] = odds_id
-  true
+  is_affordable = @affordable_lots(lots)
+  listed = parallel.filled_by(lots.size, lot => {
+    if is_affordable[lot] { @outcomes_of(lots[lot]) } else { List<Outcome>() }
+  })
+
+  var unlisted = List<u32>()
+  for lot in 0..u32(lots.size) {
+    invariant every done in 0..lot { is_affordable[done] or unlisted.has(u32(done)) }
+
+    if not is_affordable[lot] { unlisted.push(u32(lot)) }
+  }
+
+  (listed, unlisted)
+}
+
+fn Contents.affordable_lots(self, lots: [List<Roster>]) -> List<Bool> {
+  claim result.size == lots.size
+
+  // A forged image's labels may overlap, so that it has far more than it has room for.
+  var bits_left = 8 * @bytes.size, huge_left = huge_labels_budget, is_affordable = List<Bool>()
+  for rosters in lots {
+    var longest = 0
+    for roster in rosters {
+      :labels(_, count) = roster else continue
+      bits_left -= count * @label_width
+      longest = max(longest, count)
+    }
+
+    is_huge = longest > max_ordinary_labels
+    if is_huge { huge_left -= longest }
+    is_affordable.push(bits_left >= 0 and (huge_left >= 0 or not is_huge))
+  }
+
+  is_affordable
+}
+
+fn Contents.outcomes_of(self, rosters: [Roster]) -> List<Outcome> {
+  claim @are_listed(rosters, result)
+
+  var found = Set<Outcome>()
+  for index, roster in rosters {
+    invariant every done in rosters[..index] {
+      every outcome: Outcome { found.has(outcome) or not @is_in_roster(done, outcome) }
+    }
+
+    match roster {
+      :term(odds_id) => @parts.add_outcomes(odds_id, edit found)
+      :labels(offset, count) => add_labels(@labels_at(offset), count, edit found)
+    }
+  }
+
+  found.keys()
 }

@@ -8,6 +8,7 @@ import ./wide_mixes { rows }
 
 fn main() {
   right_answers()
+  huge_labels()
   ordinary = time_per_source(monsters(16))
   for width in [17, 40, 100] { ensure_in_step(monsters(width), ordinary) }
 
@@ -63,4 +64,18 @@ fn right_answers() {
         + rows(24, r => "1/153 (mean 1/153) from k1 in r{r} at 1-60"),
     "both kills are sources in every region",
   )
+}
+
+// Only some of these tables are in the index, and the rest have to be searched for every item.
+fn huge_labels() {
+  image = image_of(
+    "helper pool\n"
+      + rows(5000, item => "1 i{item}")
+      + rows(400, n => "table t{n}\n1 @pool\n1 own{n}\nkill k{n}\n1 @t{n}")
+  )
+
+  for (item, table_count) in [("i7", 400), ("own0", 1), ("own399", 1)] {
+    ensure(image.sources(item).size == 24 * table_count, "a huge table is a source")
+    ensure(image.kill_sources(item).size == 24 * table_count, "a huge table's kill is a source")
+  }
 }

@@ -38,7 +38,7 @@ test "copies that lengthen other odds' ids don't tip the choice between a recipe
   expect_free_copies(-14)
 }
 
-test "each of many copies of a wide table is a source, though most are left out of the stock" {
+test "each of many copies of a wide table is a source" {
   var text = "regions r\nlevels 1-20\nhelper wide\n1+1/level gold\n"
   for item in 0..200 { text.add("1 item{item}\n") }
   for number in 0..100 { text.add("table t{number}\n1 @wide\n") }

@@ -169,40 +169,3 @@ proof fn equal_fraction_is_the_chance(
   require contents.has_chance(odds, outcome, ways, total), chance.equals(ways, total)
   claim contents.has_chance(odds, outcome, chance.numerator, chance.denominator)
 }
-
-spec fn Contents.is_gathered(
-  self,
-  schedule: PackedSchedule,
-  end: Int,
-  found: Set<Outcome>,
-) -> Bool {
-  every index in 0..end {
-    if @are_sound(schedule.odds_of(index)) {
-      every outcome in @outcomes_in(schedule.odds_of(index)) { found.has(outcome) }
-    }
-  }
-}
-
-proof fn recipe_is_gathered(contents: Contents, odds: PackedOdds, found: Set<Outcome>) {
-  require contents.are_sound(odds)
-  require contents.recipe(odds) is some(own) and every number in 0..own.terms.count() {
-    own.parts.has_only(own.terms.odds_id(number), found)
-  }
-
-  claim every outcome in contents.outcomes_in(odds) { found.has(outcome) } by {
-    if contents.recipe(odds) is some(recipe) { parts.recipe_has_only_its_terms(recipe, outcome) }
-  }
-
-  odds_have_a_tree(contents, odds)
-}
-
-proof fn table_is_gathered(contents: Contents, table_id: Int, found: Set<Outcome>) {
-  require every region in 0..contents.header.regions.size {
-    schedule = contents.schedule_in(table_id, region)
-    contents.is_gathered(schedule, schedule.count(), found)
-  }
-
-  claim every outcome in 0..contents.header.outcomes.size {
-    not contents.can_drop(table_id, outcome) or (outcome < 1 << 32 and found.has(u32(outcome)))
-  }
-}
