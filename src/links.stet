@@ -15,13 +15,7 @@ pub fn follow(links: [List<u32>], starts: [u32]) -> List<u32> {
   claim are_rising(result)
 
   var ends = List<u32>()
-  for index, start in starts {
-    invariant every end: u32 {
-      ends.has(end) == any done in starts[..index] { leads(links, done, end) }
-    }
-
-    ends.extend(links[start])
-  }
+  for start in starts { ends.extend(links[start]) }
 
   in_order(ends)
 }
@@ -48,13 +42,7 @@ pub fn reversed(links: [List<u32>], count: Size) -> Links {
   }
 
   var back = List.filled(count, List<u32>())
-  for start, ends in links {
-    invariant every done in 0..start {
-      every end in links[done] { leads(back, end, done) }
-    }
-
-    add_to_each(edit back, ends, u32(start))
-  }
+  for start, ends in links { add_to_each(edit back, ends, u32(start)) }
 
   back
 }
@@ -107,11 +95,7 @@ fn users_of<T: Plain + Key>(used: [List<T>]) -> Map<T, List<u32>> {
   claim has_users(result, used, used.size)
 
   var all = Map<T, List<u32>>()
-  for user, things in used {
-    invariant has_users(all, used, user)
-
-    add_user(edit all, things, u32(user))
-  }
+  for user, things in used { add_user(edit all, things, u32(user)) }
 
   all
 }

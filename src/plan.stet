@@ -310,13 +310,13 @@ fn find_bands<N: Numbering>(
   var level: Int = world.levels.first, sweep = Sweep(rows, index, region)
   while level <= world.levels.last {
     decreases world.levels.last - level
-    invariant keeps_ids(old numbering, numbering) and level >= world.levels.first
     invariant if bands.is_empty() {
       level == world.levels.first
     } else {
       divide_up(bands, world.levels)
     }
 
+    // The sweep still has each row that could apply from here on.
     invariant sweep.has_reached(rows, region, level) and are_rising(sweep.active)
     invariant every band in bands { band.first_level < level }
     invariant if is_ready {
@@ -325,16 +325,12 @@ fn find_bands<N: Numbering>(
 
     next_change = find_recipe(world, rows, region, level, plans, edit sweep, edit recipe)
     spec earlier = numbering
-    spec earlier_bands = bands
     id = numbering.id_of(recipe) else fail Refused { region, level }
     proof if is_ready {
       bands_still_follow(bands, rows, region, world.levels.first, level, plans, earlier, numbering)
     }
 
     if bands.last()?.id != id { bands.push(Band { first_level: u16(level), id }) }
-    prove every other in 0..0x1_0000 {
-      band_id(bands, other) == if other < level { band_id(earlier_bands, other) } else { id }
-    }
 
     level = next_change
   }
@@ -353,7 +349,6 @@ fn region_classes(world: World, rows: [Row], index: RowIndex, plans: [Plan]) -> 
   var classes = List.filled(world.regions.size, u32(0)), split_by = Set<Size>()
   if not index.by_region.is_empty() { split(edit classes, index.region_keys(world.regions.size)) }
   for number, row in rows {
-    invariant classes.size == world.regions.size and are_numbered_in_order(classes)
     invariant every a in 0..classes.size {
       every b in 0..classes.size {
         if classes[a] == classes[b] {

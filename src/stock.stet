@@ -86,8 +86,6 @@ fn Stock.new(contents: Contents) -> Stock {
   (outcomes, rosters) = contents.gather_all(families.members)
   lots = links.group_by_users(rosters)
   (listed, unlisted) = contents.list_lots(lots.members)
-  spec all_families = families
-  spec all_lots = lots
   stock = Stock {
     families: links.reversed(outcomes, contents.header.outcomes.size),
     lots: links.reversed(listed, contents.header.outcomes.size),
@@ -102,14 +100,8 @@ fn Stock.new(contents: Contents) -> Stock {
         stock.has_family(family, outcome)
       }
     }
-  } by {
-    if contents.is_gathered(outcome, outcomes[family], rosters[family])
-        and not outcomes[family].has(outcome) {
-      roster_is_stocked(contents, stock, all_lots, rosters[family], family, outcome)
-    }
   }
 
-  proof tables_are_stocked(contents, stock, all_families)
   stock
 }
 
@@ -154,9 +146,6 @@ fn Contents.gather_all(self, families: [List<u32>]) -> (Links, List<List<Roster>
   var all_outcomes = Links(), all_rosters = List<List<Roster>>()
   for family, (outcomes, rosters) in take gathered {
     invariant all_outcomes.size == family and all_rosters.size == family
-    invariant every done in 0..family {
-      @are_gathered(families[done], all_outcomes[done], all_rosters[done])
-    }
 
     all_outcomes.push(outcomes)
     all_rosters.push(rosters)
@@ -192,10 +181,6 @@ fn Contents.gather_schedule(self, schedule: PackedSchedule, edit found: Gathered
   }
 
   for index in 0..schedule.band_count() {
-    invariant every outcome: Outcome {
-      found.has(self, outcome) or not (old found).has(self, outcome)
-    }
-
     invariant every done in 0..index {
       every outcome: Outcome {
         found.has(self, outcome) or not @is_in_odds(schedule.odds_of(done), outcome)

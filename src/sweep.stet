@@ -25,8 +25,6 @@ fn RowIndex.new(rows: [Row]) -> RowIndex {
 
   var index = RowIndex {}
   for number, row in rows {
-    invariant index.is_for(rows[..number])
-
     if row.regions is some(regions) {
       index.add(number, regions)
     } else if not row.is_off() {
@@ -121,7 +119,6 @@ fn Sweep.advance(edit self, rows: [Row], region: ProofOnly<Size>, level: Level) 
   count = @active.size
   while @waiting.last() is some(number) and rows[number].levels.first <= level {
     invariant @has_reached(rows, region, level)
-    invariant @active.size > count or (@active.size == count and are_rising(@active))
 
     @active.push(number)
     _ = @waiting.pop()

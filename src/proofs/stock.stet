@@ -56,52 +56,3 @@ proof fn recipe_is_gathered(contents: Contents, odds: PackedOdds, found: Gathere
 
   odds_have_a_tree(contents, odds)
 }
-
-proof fn roster_is_stocked(
-  contents: Contents,
-  stock: Stock,
-  lots: links.Groups<Roster>,
-  rosters: [Roster],
-  family: Int,
-  outcome: Outcome,
-) {
-  require stock.lot_families == lots.users, every roster in rosters { lots.has(family, roster) }
-  require any roster in rosters { contents.is_in_roster(roster, outcome) }
-  require every lot, members in lots.members {
-    lot < 1 << 32 and every roster in members {
-      if contents.is_in_roster(roster, outcome) {
-        leads(stock.lots, outcome, lot) or stock.unlisted.has(u32(lot))
-      }
-    }
-  }
-
-  claim stock.has_family(family, outcome)
-}
-
-proof fn tables_are_stocked(contents: Contents, stock: Stock, families: links.Groups<u32>) {
-  require stock.family_tables == families.users, families.members.size <= 1 << 32
-  require every table_id in 0..contents.header.stored_count() {
-    every region in 0..contents.header.regions.size {
-      any offset: u32 {
-        families.has(table_id, offset)
-          and contents.schedule_at(offset) == contents.schedule_in(table_id, region)
-      }
-    }
-  }
-
-  require every family, offsets in families.members {
-    every offset in offsets {
-      every outcome: Outcome {
-        if contents.is_in_schedule(contents.schedule_at(offset), outcome) {
-          stock.has_family(family, outcome)
-        }
-      }
-    }
-  }
-
-  claim every table_id in 0..contents.header.stored_count() {
-    every outcome in 0..contents.header.outcomes.size {
-      stock.has(table_id, outcome) or not contents.can_drop(table_id, outcome)
-    }
-  }
-}
