@@ -155,6 +155,10 @@ bench/game.stet has 3,000 tables of about 100 outcomes each, 24 regions and 80 l
 
 test/kills.stet gives each of those tables a kill, with five rolls on it and a sure stack. The image grows by about 0.1%, a kill takes about 0.4 µs to find and draw, and ranking one item's sources among kills takes up to 0.3 s. `kill_sources` reads the places on one core, so with ten such rows in each kill, an item that every table has takes about 4 s. A chance can have 93,000 bits, and one that comes from 1,000 different tables takes 10 to 25 ms. Nothing limits the memory of a list of payouts, at up to about 48 KB for each different one.
 
+`compile` reads just the rows that apply at each place, so a table with 30 rows for each of 4,000 regions takes 0.6 s, and one with 30 for each of 10,000 levels takes 0.2 s. A table that rolls on 3,000 others of 5,000 items each is refused for its fractions in 0.7 s. But if such a table's fractions are vast on the way and then cancel, or all but cancel to within about 2^-200, they're added up exactly, which can take minutes.
+
+`open` indexes which tables can drop each item, and only those are searched for its sources. With 3,000 tables of 17 items in 24 regions, asking about 9,000 items takes 0.05 s among tables and 0.25 s among kills. With 100 items a table, there are six times the answers, and it takes 0.2 s and 1 s. Odds that tables share are indexed once. Tables of over 1,024 items may be left out once their different lists of items add up to about a million, and those are then searched for every item.
+
 Besides the image, `compile` keeps about 16 bytes for each item of a helper or nested table, and 4 for each row of a table, at every place where their odds differ. Nothing limits those, so 80,000 rows whose odds change at each of 65,535 levels run out of memory before they can be refused. And tables that reach the same odds by different weights are mixed and compared on one core.
 
 bench/main.stet draws again and again from one table.
@@ -209,6 +213,8 @@ A program that imports the package can prove all this again by `stet prove deps`
 
 ## What's only tested
 - Reading the text's words, and putting the image together so that each table, region and level gets its own odds. Random worlds are compared with a plain model that uses fractions of any size, from their text to every series of flips.
+- That a `#` inside a word is refused, and that the earliest bad line is the one reported.
+- That the estimates which refuse a wide table early never refuse one whose fractions fit. They're compared with exact sums, and no odds come from them.
 - That `compile` accepts what it should, both kinds of refusal by name, and that `open` accepts what `compile` wrote.
 - That the tuned code agrees with the plain version in tests/plain.tests, on every draw, chance, source and refusal that's tried. That covers the order of `chances`, and that a source's run of levels is as long as it can be.
 - That kills are read and stored as written, that a kill's stacks and flips are those of its rolls in order, that its figures are in lowest terms, and that its sources' runs are as long as they can be. Random kills are compared with a plain model for those.
@@ -216,7 +222,7 @@ A program that imports the package can prove all this again by `stet prove deps`
 - That images from earlier releases still open and give the same drops. test/game.sh checks the large game against its answers from before the tuning.
 - That the same odds share their bytes, however many tables have them and however they're written.
 - That a program which imports the package can be proved, as it must be for a release.
-- That copied tables and refusals take no undue time.
+- That copied tables, refusals, tables with rows for many places, and searches for sources take no undue time.
 - That accidental damage is refused, and that `open`, `sources` and a designer's questions about kills don't panic on a forged image.
 
 `compile` isn't proved never to panic. The gate doesn't run slow/, which has the refusal of trees over 4 GiB, and an importer of each call. Images of just about 4 GiB have been compiled, opened and searched only by hand.

@@ -1,4 +1,5 @@
 # Reviews
+Each review describes the commit that it names. Bugs 1 to 3 have since been fixed, along with the `#` within a word, the slow sources and the slow rows for many levels.
 
 ## 2027-01-08, at e7d1f7f
 No wrong chance, drop or ranking was found, and no panic. There are two bugs: a slow compile, and a minor one in which problem is reported.
